@@ -1,0 +1,86 @@
+// What a converter declares about itself, and the check that a declaration has only one meaning.
+
+// The part of a field's worth that coarsening costs. At 100 the field would be lost.
+pub type Percent = Int where 1 <= it <= 99
+
+// The field `from` arrives as `to`, which may be the same name, with less detail than it had.
+pub data Coarsening { from: Text, to: Text, percent_lost: Percent }
+
+// A converter from one format to another. Any field that it doesn't mention is lost.
+pub data Converter {
+  name: Text,
+  from: Text,
+  to: Text,
+
+  // Fields that have to be populated in its input.
+  requires: List<Text> = [],
+
+  keeps: List<Text> = [],
+
+  // Each pair is the old name and the new one.
+  renames: List<(Text, Text)> = [],
+
+  coarsens: List<Coarsening> = [],
+  loses: List<Text> = [],
+
+  // Fields of its output that it fills in when no input field does.
+  defaults: List<Text> = [],
+}
+
+pub type BadDeclaration = duplicate_name(Text) | two_fates(Clash) | overwritten(Clash)
+
+pub data Clash { converter: Text, field: Text }
+
+BadDeclaration is Shown {
+  fn text(self) -> Text {
+    match self {
+      :duplicate_name(name) => "two converters are named {name}"
+      :two_fates(clash) => "{clash.converter} does two different things with {clash.field}"
+      :overwritten(clash) =>
+        "{clash.converter} puts several fields in {clash.field}, and doesn't coarsen them all"
+    }
+  }
+}
+
+// A field that a converter passes on, whether it's kept, renamed or coarsened.
+pub data Transfer { from: Text, to: Text, percent_lost: Int where 0 <= it <= 99 }
+
+pub fn transfers(converter: Converter) -> List<Transfer> {
+  kept = converter.keeps.map(name => Transfer { from: name, to: name, percent_lost: 0 })
+  renamed = converter.renames.map(((from, to)) => Transfer { from, to, percent_lost: 0 })
+  coarsened = converter.coarsens.map(each => Transfer {
+    from: each.from,
+    to: each.to,
+    percent_lost: each.percent_lost,
+  })
+
+  kept + renamed + coarsened
+}
+
+pub fn check_declarations(converters: [Converter]) fails BadDeclaration {
+  // A conversion function tells the steps apart by their names.
+  var names = Set<Text>()
+  for converter in converters {
+    if not names.add(converter.name) { fail :duplicate_name(converter.name) }
+    check_fields(converter)
+  }
+}
+
+fn check_fields(converter: Converter) fails BadDeclaration {
+  var by_source = Map<Text, Transfer>(), by_target = Map<Text, Transfer>()
+  for transfer in transfers(converter) {
+    if by_source.get_or_insert(transfer.from, transfer) != transfer {
+      fail :two_fates(Clash { converter: converter.name, field: transfer.from })
+    }
+
+    // Fields may be merged, as two names are into a full name, but then none of them is intact.
+    first = by_target.get_or_insert(transfer.to, transfer)
+    if first != transfer and min(first.percent_lost, transfer.percent_lost) == 0 {
+      fail :overwritten(Clash { converter: converter.name, field: transfer.to })
+    }
+  }
+
+  if converter.loses.first_where(field => by_source.has(field)) is some(field) {
+    fail :two_fates(Clash { converter: converter.name, field })
+  }
+}

@@ -1,0 +1,46 @@
+fn plain() -> Converter { Converter { name: "export", from: "a", to: "b" } }
+
+fn halved(from: Str, to: Str) -> Coarsening { Coarsening { from, to, percent_lost: 50 } }
+
+test "two converters can't share a name" {
+  other = Converter { ..plain(), to: "c" }
+  expect check_declarations([plain(), other]) fails :duplicate_name("export")
+}
+
+test "a field can't have two fates" {
+  converter = each(
+    Converter { ..plain(), keeps: ["x"], loses: ["x"] },
+    Converter { ..plain(), keeps: ["x"], renames: [("x", "y")] },
+    Converter { ..plain(), keeps: ["x"], coarsens: [halved("x", "x")] },
+    Converter { ..plain(), renames: [("x", "y"), ("x", "z")] },
+    Converter { ..plain(), coarsens: [halved("x", "y")], loses: ["x"] },
+  )
+
+  expect check_declarations([converter]) fails :two_fates(Clash { converter: "export", field: "x" })
+}
+
+test "a field that arrives intact can't share its place" {
+  converter = each(
+    Converter { ..plain(), keeps: ["y"], renames: [("x", "y")] },
+    Converter { ..plain(), renames: [("x", "y"), ("z", "y")] },
+    Converter { ..plain(), keeps: ["y"], coarsens: [halved("x", "y")] },
+  )
+
+  expect check_declarations([converter]) fails :overwritten(Clash {
+    converter: "export",
+    field: "y",
+  })
+}
+
+test "a declaration that has one meaning is accepted" {
+  check_declarations([
+    each(
+      Converter { ..plain(), keeps: ["x", "x"], renames: [("x", "x")] },
+      Converter { ..plain(), renames: [("x", "y"), ("y", "x")] },
+      Converter { ..plain(), coarsens: [halved("first", "name"), halved("last", "name")] },
+      Converter { ..plain(), loses: ["x"], defaults: ["x"] },
+      Converter { ..plain(), keeps: ["x"], defaults: ["x"] },
+      Converter { ..plain(), to: "a" },
+    ),
+  ])
+}
