@@ -4,9 +4,11 @@
 pub module
 
 import ./converters
+import ./fates
 
 pub type Converter = converters.Converter
 pub type Coarsening = converters.Coarsening
 pub type Percent = converters.Percent
 pub type BadDeclaration = converters.BadDeclaration
 pub type Clash = converters.Clash
+pub type Fate = fates.Fate
