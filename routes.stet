@@ -3,6 +3,7 @@
 
 pub module
 
+import ./chains
 import ./converters
 import ./fates
 
@@ -12,3 +13,6 @@ pub type Percent = converters.Percent
 pub type BadDeclaration = converters.BadDeclaration
 pub type Clash = converters.Clash
 pub type Fate = fates.Fate
+pub type Field = chains.Field
+pub type Outcome = chains.Outcome
+pub type Route = chains.Route

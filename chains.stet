@@ -1,0 +1,85 @@
+// Decides whether a record may take a chain of converters, and what that does to it. Every Route
+// is made here, so a mistake in the search can't produce one that breaks a rule.
+
+import ./converters { Converter, transfers }
+import ./fates { Fate, fate_of }
+
+// A field that's populated in the record. With an importance of 0, it only serves to meet
+// requirements.
+pub data Field { name: Text, importance: u32 = 1, is_essential: Bool = false }
+
+pub data Outcome { field: Field, fate: Fate }
+
+// A chain of converters that a particular record may take.
+pub type Route {
+  pub readonly from: Text,
+  pub readonly to: Text,
+  pub readonly steps: List<Converter>,
+
+  // One for each of the record's fields, in the order that they were given.
+  pub readonly outcomes: List<Outcome>,
+
+  // The fields of the result that hold a default, and nothing from the record.
+  pub readonly defaulted: List<Text>,
+
+  // The sum of each field's importance times the percentage of it that's lost.
+  pub readonly damage: Int,
+}
+
+// Returns the fate of a field, given its name in the original record.
+pub fn Route.fate(self, name: Str) -> Fate? {
+  @outcomes.first_where(outcome => outcome.field.name == name)?.fate
+}
+
+// Returns none if the steps don't join up, a requirement isn't met or an essential field is lost.
+pub fn follow(from: Str, to: Str, take steps: List<Converter>, fields: [Field]) -> Route? {
+  if not check_links(from, to, steps) { return none }
+  populated = try populated_at_end(steps, fields)
+  outcomes = fields.map(field => Outcome { field, fate: fate_of(field.name, steps) })
+  if outcomes.any(outcome => outcome.field.is_essential and outcome.fate is :lost(_)) {
+    return none
+  }
+
+  arrived = Set.of(outcomes.filter_map(final_name))
+  defaulted = populated.difference(arrived).into_list()
+  damage = outcomes.sum(outcome => Int(outcome.field.importance) * outcome.fate.percent_lost())
+  Route { from, to, steps, outcomes, defaulted, damage }
+}
+
+fn check_links(from: Str, to: Str, steps: [Converter]) -> Bool {
+  var format = from
+  for step in steps {
+    if step.from != format { return false }
+    format = step.to
+  }
+
+  format == to
+}
+
+// Returns none if a step doesn't find the fields that it requires.
+fn populated_at_end(steps: [Converter], fields: [Field]) -> Set<Text>? {
+  var populated = Set.of(fields.map(field => field.name))
+  for step in steps {
+    if not step.requires.all(name => populated.has(name)) { return none }
+    populated = populated_after(step, populated)
+  }
+
+  populated
+}
+
+fn populated_after(step: Converter, before: Set<Text>) -> Set<Text> {
+  var after = Set.of(step.defaults)
+  for transfer in transfers(step) {
+    if before.has(transfer.from) { after.add(transfer.to) }
+  }
+
+  after
+}
+
+fn final_name(outcome: Outcome) -> Text? {
+  match outcome.fate {
+    :kept => outcome.field.name
+    :renamed(name) | :coarsened(name, _) => name
+    :lost(_) => none
+  }
+}

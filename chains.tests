@@ -1,0 +1,60 @@
+import ./converters { Coarsening }
+
+fn link(from: Str, to: Str) -> Converter { Converter { name: "{from} to {to}", from, to } }
+
+test "the steps have to lead from one format to the other" {
+  expect follow("a", "c", [link("a", "b"), link("b", "c")], []) is not none
+  expect follow("a", "a", [], []) is not none
+  expect follow("a", "b", [], []) is none
+  expect follow("a", "c", [link("b", "c")], []) is none
+  expect follow("a", "c", [link("a", "b")], []) is none
+  expect follow("a", "d", [link("a", "b"), link("c", "d")], []) is none
+}
+
+test "an essential field may be coarsened, but not lost" {
+  fields = [Field { name: "x", is_essential: true }]
+  rounding = Converter {
+    ..link("a", "b"),
+    coarsens: [Coarsening { from: "x", to: "x", percent_lost: 99 }],
+  }
+
+  replacing = Converter { ..link("a", "b"), loses: ["x"], defaults: ["x"] }
+  expect follow("a", "b", [rounding], fields) is not none
+  expect follow("a", "b", [replacing], fields) is none
+}
+
+test "a requirement is met by what's populated at that step" {
+  needy = Converter { ..link("b", "c"), requires: ["y"] }
+  fields = [Field { name: "x" }]
+  giving = each(
+    Converter { ..link("a", "b"), renames: [("x", "y")] },
+    Converter { ..link("a", "b"), coarsens: [Coarsening { from: "x", to: "y", percent_lost: 5 }] },
+    Converter { ..link("a", "b"), defaults: ["y"] },
+  )
+
+  expect follow("a", "c", [giving, needy], fields) is not none
+  expect follow("a", "c", [Converter { ..link("a", "b"), keeps: ["y"] }, needy], fields) is none
+  expect follow("a", "c", [link("a", "b"), needy], [Field { name: "y" }]) is none
+  expect follow("b", "c", [Converter { ..needy, defaults: ["y"] }], fields) is none
+}
+
+test "a route reports each fate, the damage and the defaults" {
+  step = Converter {
+    ..link("a", "b"),
+    keeps: ["id", "unpopulated"],
+    coarsens: [Coarsening { from: "time", to: "day", percent_lost: 30 }],
+    defaults: ["id", "notes"],
+  }
+
+  fields = [
+    Field { name: "id", importance: 9 },
+    Field { name: "time", importance: 5 },
+    Field { name: "notes", importance: 2 },
+  ]
+
+  route = follow("a", "b", [step], fields) else panic("the chain is allowed")
+  expect route.outcomes.map(outcome => outcome.fate) == [:kept, :coarsened("day", 30), :lost(0)]
+  expect route.fate("notes") == :lost(0) and route.fate("day") is none
+  expect route.defaulted == ["notes"]
+  expect route.damage == 5 * 30 + 2 * 100
+}
