@@ -6,13 +6,54 @@ pub module
 import ./chains
 import ./converters
 import ./fates
+import ./network { Network }
+import ./search
 
 pub type Converter = converters.Converter
 pub type Coarsening = converters.Coarsening
 pub type Percent = converters.Percent
 pub type BadDeclaration = converters.BadDeclaration
 pub type Clash = converters.Clash
-pub type Fate = fates.Fate
 pub type Field = chains.Field
-pub type Outcome = chains.Outcome
 pub type Route = chains.Route
+pub type Outcome = chains.Outcome
+pub type Fate = fates.Fate
+
+// A product's converters. Make one catalog, and ask it about any number of records.
+pub type Catalog { pub readonly converters: List<Converter>, network: Network }
+
+pub type NoRoute = duplicate_field(Text) | unknown_format(Text) | no_allowed_chain
+
+NoRoute is Shown {
+  fn text(self) -> Text {
+    match self {
+      :duplicate_field(name) => "the field {name} is listed twice"
+      :unknown_format(name) => "no converter reads or writes the format {name}"
+      :no_allowed_chain => "no chain of converters can take this record"
+    }
+  }
+}
+
+pub fn Catalog.new(take declared: List<Converter>) -> Catalog fails BadDeclaration {
+  converters.check_declarations(declared)
+  Catalog { network: Network.new(declared), converters: declared }
+}
+
+// Returns the least damaging route for a record that has these fields populated, and the shortest
+// one if several do the same damage.
+pub fn Catalog.find_route(self, from: Str, to: Str, fields: [Field]) -> Route fails NoRoute {
+  var names = Set<Text>()
+  for field in fields {
+    if not names.add(field.name) { fail :duplicate_field(field.name) }
+  }
+
+  chain = if from == to { List<Size>() } else { @best_chain(from, to, fields) }
+  steps = chain.map(index => @converters[index])
+  chains.follow(from, to, steps, fields) else panic("the search only proposes allowed chains")
+}
+
+fn Catalog.best_chain(self, from: Str, to: Str, fields: [Field]) -> List<Size> fails NoRoute {
+  source = @network.formats.position(from) else fail :unknown_format(from)
+  target = @network.formats.position(to) else fail :unknown_format(to)
+  search.best_chain(@network, source, target, fields) else fail :no_allowed_chain
+}

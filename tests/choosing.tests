@@ -1,0 +1,113 @@
+// Which route is chosen, as a user of the package sees it.
+
+import routes { Catalog, Coarsening, Converter, Field }
+
+fn link(from: Str, to: Str, keeps: [Text]) -> Converter {
+  Converter { name: "{from}{to}", from, to, keeps: copy keeps }
+}
+
+fn chosen(take converters: List<Converter>, fields: [Field]) -> List<Text> {
+  Catalog.new(converters).find_route("a", "z", fields).steps.map(step => step.name)
+}
+
+const x_and_y: List<Field> = [Field { name: "x" }, Field { name: "y" }]
+
+test "a longer route wins if it keeps more of this record" {
+  converters: List<Converter> = [
+    link("a", "z", ["x"]),
+    link("a", "b", ["x", "y"]),
+    link("b", "z", ["x", "y"]),
+  ]
+  expect chosen(converters, x_and_y) == ["ab", "bz"]
+  expect chosen(converters, [Field { name: "x" }]) == ["az"]
+  expect chosen(converters, [Field { name: "y", importance: 0 }]) == ["az"]
+  expect chosen(converters, []) == ["az"]
+}
+
+test "importance decides what to give up, but never outweighs an essential field" {
+  converters: List<Converter> = [
+    link("a", "z", ["x"]),
+    link("a", "b", ["y"]),
+    link("b", "z", ["y"]),
+  ]
+  heavy_x = Field { name: "x", importance: u32.max_value() }
+  expect chosen(converters, [Field { name: "x" }, Field { name: "y", importance: 2 }])
+    == ["ab", "bz"]
+  expect chosen(converters, [heavy_x, Field { name: "y" }]) == ["az"]
+  expect chosen(converters, [heavy_x, Field { name: "y", importance: 0, is_essential: true }])
+    == ["ab", "bz"]
+}
+
+test "a milder coarsening beats a harsher one, which beats a loss" {
+  harsh = Converter {
+    ..link("a", "z", []),
+    name: "harsh",
+    coarsens: [Coarsening { from: "x", to: "x", percent_lost: 99 }],
+  }
+
+  mild = Converter {
+    ..harsh,
+    name: "mild",
+    coarsens: [Coarsening { from: "x", to: "x", percent_lost: 98 }],
+  }
+
+  expect chosen([link("a", "z", []), harsh], x_and_y) == ["harsh"]
+  expect chosen([link("a", "z", []), harsh, mild], x_and_y) == ["mild"]
+}
+
+test "a route gets no credit for a default" {
+  refilling = Converter { ..link("a", "z", ["x"]), defaults: ["y"] }
+  detour: List<Converter> = [link("a", "b", ["x", "y"]), link("b", "z", ["x", "y"])]
+  expect chosen([refilling] + detour, x_and_y) == ["ab", "bz"]
+  expect chosen([refilling], [Field { name: "y", is_essential: true }]) fails :no_allowed_chain
+}
+
+test "the best way to a format in the middle needn't be part of the best route" {
+  converters: List<Converter> = [
+    link("a", "m", ["x"]),
+    link("a", "b", ["y"]),
+    link("b", "m", ["y"]),
+    link("m", "z", ["y"]),
+  ]
+  expect chosen(converters, [Field { name: "x", importance: 9 }, Field { name: "y" }])
+    == ["ab", "bm", "mz"]
+}
+
+test "a detour that keeps a field only to lose it later isn't taken" {
+  converters: List<Converter> = [
+    link("a", "b", ["x"]),
+    link("b", "m", ["x"]),
+    link("a", "m", []),
+    link("m", "z", []),
+  ]
+  expect chosen(converters, x_and_y) == ["am", "mz"]
+}
+
+test "a route comes back to a format if that meets a requirement" {
+  converters: List<Converter> = [
+    Converter { ..link("a", "z", ["x"]), requires: ["id"] },
+    Converter { ..link("a", "b", ["x"]), defaults: ["id"] },
+    link("b", "a", ["x", "id"]),
+  ]
+
+  expect chosen(converters, x_and_y) == ["ab", "ba", "az"]
+  expect chosen(converters, [Field { name: "id", importance: 0 }]) == ["az"]
+}
+
+test "of two converters that do the same, the first is used" {
+  twin = Converter { ..link("a", "z", ["x"]), name: "twin" }
+  expect chosen([link("a", "z", ["x"]), twin], x_and_y) == ["az"]
+  expect chosen([twin, link("a", "z", ["x"])], x_and_y) == ["twin"]
+}
+
+test "a record that's already in the right format needs no steps" {
+  route = Catalog.new([]).find_route("a", "a", [Field { name: "x", is_essential: true }])
+  expect route.steps.is_empty() and route.damage == 0 and route.fate("x") == :kept
+}
+
+test "a mistake in the question is refused" {
+  catalog = Catalog.new([link("a", "z", ["x"])])
+  expect catalog.find_route("typo", "z", []) fails :unknown_format("typo")
+  expect catalog.find_route("a", "typo", []) fails :unknown_format("typo")
+  expect catalog.find_route("a", "z", x_and_y + [Field { name: "x" }]) fails :duplicate_field("x")
+}
