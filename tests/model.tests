@@ -1,0 +1,182 @@
+// Compares the package with a model that's written from the spec. The model moves a record through
+// the converters in every possible way, and shares no code with the package.
+
+import random
+import routes { Catalog, Coarsening, Converter, Field, Route }
+
+// Each value in a record is one of the original fields or, with no origin, a default.
+data Value { name: Text, origin: Text?, percent_lost: Int = 0 }
+data Record { format: Text, values: List<Value> }
+
+data Question { converters: List<Converter>, from: Text, to: Text, fields: List<Field> }
+
+fn original(question: Question) -> Record {
+  values = question.fields.map(field => Value { name: field.name, origin: field.name })
+  Record { format: question.from, values }
+}
+
+fn Record.has(self, name: Str) -> Bool { @values.any(value => value.name == name) }
+
+fn Record.value_from(self, field: Field) -> Value? {
+  try @values.first_where(value => value.origin == field.name)
+}
+
+fn converted(record: Record, converter: Converter) -> Record? {
+  if converter.from != record.format { return none }
+  if converter.requires.any(name => not record.has(name)) { return none }
+  var next = Record { format: converter.to, values: [] }
+  for value in record.values {
+    if converter.keeps.has(value.name) { next.values.push_unique(value) }
+    for (from, to) in converter.renames {
+      if from == value.name { next.values.push_unique(Value { ..value, name: to }) }
+    }
+
+    for each in converter.coarsens {
+      if each.from != value.name { continue }
+      sum = if value.origin is none { 0 } else { value.percent_lost + each.percent_lost }
+      next.values.push_unique(Value { ..value, name: each.to, percent_lost: min(sum, 99) })
+    }
+  }
+
+  for name in converter.defaults {
+    if not next.has(name) { next.values.push(Value { name, origin: none }) }
+  }
+
+  next.values.sort_by(value => (value.name[..], value.origin else ""))
+  next
+}
+
+// Every record that the converters can make in the target format, with the fewest steps it takes.
+fn all_results(question: Question) -> List<(Record, Int)> {
+  var steps_to = Map.of_pairs([(original(question), 0)]), at = 0
+  while at < steps_to.size {
+    for converter in question.converters {
+      next = converted(steps_to.key_at(at), converter) else continue
+      if not steps_to.has(next) { steps_to[next] = steps_to.value_at(at) + 1 }
+    }
+
+    at += 1
+  }
+
+  steps_to.into_list().filter(((record, _)) => record.format == question.to)
+}
+
+fn damage(record: Record, fields: [Field]) -> Int {
+  fields.sum(field => Int(field.importance) * (record.value_from(field)?.percent_lost else 100))
+}
+
+fn has_essentials(record: Record, fields: [Field]) -> Bool {
+  fields.all(field => not field.is_essential or record.value_from(field) is not none)
+}
+
+// Takes the record along the route, and checks all that the route says about it.
+fn check_report(question: Question, route: Route) {
+  var record = original(question), lost_at = Map<Text, Int>()
+  for at, step in route.steps {
+    expect question.converters.has(step)
+    record = converted(record, step) else panic("the step can't take the record")
+    for field in question.fields {
+      if record.value_from(field) is none { _ = lost_at.get_or_insert(field.name, at) }
+    }
+  }
+
+  expect record.format == question.to and has_essentials(record, question.fields)
+  expect route.damage == damage(record, question.fields)
+  expect route.outcomes.map(outcome => outcome.field) == question.fields
+  for outcome in route.outcomes {
+    origin = outcome.field.name
+    match outcome.fate {
+      :kept => expect record.values.has(Value { name: origin, origin })
+      :renamed(name) => expect name != origin and record.values.has(Value { name, origin })
+      :coarsened(name, percent_lost) =>
+        expect record.values.has(Value { name, origin, percent_lost })
+      :lost(step) => expect lost_at.get(origin) == step
+    }
+  }
+
+  own = record.values.filter(value => value.origin is not none).map(value => value.name)
+  expect route.defaulted.sorted()
+    == record.values.map(value => value.name).filter(name => not own.has(name))
+}
+
+// Returns the route, once it has been checked.
+fn compare(question: Question) -> Route? {
+  results = all_results(question)
+  best = results
+    .filter(((record, _)) => has_essentials(record, question.fields))
+    .map(((record, steps)) => (damage(record, question.fields), steps))
+    .min()
+
+  catalog = Catalog.new(question.converters)
+  route = catalog.find_route(question.from, question.to, question.fields) catch _ {
+    expect best is none
+    return none
+  }
+
+  expect best == (route.damage, route.steps.size)
+  check_report(question, route)
+  route
+}
+
+// Few names and few sizes of coarsening, so that converters interact and routes often tie.
+const names: List<Text> = ["p", "q", "r", "s"]
+
+fn random_converter(edit rng: random.Rng, name: Str, from: Int, to: Int) -> Converter {
+  var converter = Converter { name, from: "f{from}", to: "f{to}" }, targets = names
+  if rng.below(3) == 0 { rng.shuffle(edit targets) }
+  var merged: Text? = none
+  for at, source in names {
+    match rng.below(10) {
+      0 => converter.loses.push(source)
+      1 => {}
+      2 | 3 => {
+        target = if rng.below(2) == 0 { merged else targets[at] } else { targets[at] }
+        percent_lost = if rng.below(2) == 0 { 33 } else { 66 }
+        converter.coarsens.push(Coarsening { from: source, to: target, percent_lost })
+        merged = target
+      }
+      else => if targets[at] == source {
+        converter.keeps.push(source)
+      } else {
+        converter.renames.push((source, targets[at]))
+      }
+    }
+
+    if rng.below(8) == 0 { converter.requires.push(source) }
+    if rng.below(8) == 0 { converter.defaults.push(source) }
+  }
+
+  converter
+}
+
+// Most converters join neighbors in a row of formats, so that routes are several steps long.
+fn random_question(seed: u64) -> Question {
+  var rng = random.new(seed), converters = List<Converter>(), fields = List<Field>()
+  last = 1 + rng.below(4)
+  for index in 0..2 + rng.below(4 * last + 2) {
+    from = rng.below(last + 1)
+    to = if rng.below(3) == 0 { rng.below(last + 1) } else { (from + 1) % (last + 1) }
+    converters.push(random_converter(edit rng, "c{index}", from, to))
+  }
+
+  for name in names {
+    if rng.below(4) == 0 { continue }
+    fields.push(Field { name, importance: u32(rng.below(4)), is_essential: rng.below(6) == 0 })
+  }
+
+  Question { converters, from: "f0", to: "f{last}", fields }
+}
+
+test "the route is as good as any that the model can find" (seed: u64) {
+  _ = compare(random_question(seed))
+}
+
+test "the same holds for many fixed questions, which include the awkward kinds" {
+  set_time_limit(120s)
+  found = List.filled_by(1500, seed => seed).filter_map(seed => compare(random_question(u64(seed))))
+  expect 500 < found.size < 1250
+  expect found.count(route => route.steps.size >= 4) > 50
+  expect found.count(route => Set.of(route.steps.map(step => step.from)).size < route.steps.size)
+    > 25
+  expect found.count(route => not route.defaulted.is_empty()) > 100
+}
