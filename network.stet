@@ -1,5 +1,6 @@
 // The converters as a graph, with numbers in place of names, for the search.
 
+import graph
 import ./converters { Converter, transfers }
 
 pub type Format = Size
@@ -41,6 +42,11 @@ pub fn Network.new(converters: [Converter]) -> Network {
 // Returns none for a field that no converter requires, passes on or supplies.
 pub fn Network.slot(self, format: Format, name: Str) -> Slot? {
   try @slots.position((format, copy name))
+}
+
+// Whether any chain leads from one format to the other, whatever it requires or loses.
+pub fn Network.joins(self, from: Format, to: Format) -> Bool {
+  graph.reachable([from], format => @outgoing[format].map(index => @edges[index].to)).has(to)
 }
 
 fn Network.add(edit self, converter: Converter) {

@@ -59,7 +59,7 @@ test "a route gets no credit for a default" {
   refilling = Converter { ..link("a", "z", ["x"]), defaults: ["y"] }
   detour: List<Converter> = [link("a", "b", ["x", "y"]), link("b", "z", ["x", "y"])]
   expect chosen([refilling] + detour, x_and_y) == ["ab", "bz"]
-  expect chosen([refilling], [Field { name: "y", is_essential: true }]) fails :no_allowed_chain
+  expect chosen([refilling], [Field { name: "y", is_essential: true }]) fails :essential_lost("y")
 }
 
 test "the best way to a format in the middle needn't be part of the best route" {
@@ -110,4 +110,14 @@ test "a mistake in the question is refused" {
   expect catalog.find_route("typo", "z", []) fails :unknown_format("typo")
   expect catalog.find_route("a", "typo", []) fails :unknown_format("typo")
   expect catalog.find_route("a", "z", x_and_y + [Field { name: "x" }]) fails :duplicate_field("x")
+}
+
+test "a refusal says what's in the way" {
+  needy = Converter { ..link("a", "z", ["x"]), requires: ["id"] }
+  essential = x_and_y.map(field => Field { ..field, is_essential: true })
+  only_y = Converter { ..link("a", "z", ["y"]), name: "only y" }
+  expect chosen([link("z", "a", ["x"])], x_and_y) fails :not_connected
+  expect chosen([needy], x_and_y) fails :requirements_unmet
+  expect chosen([needy, only_y], essential) fails :essential_lost("x")
+  expect chosen([link("a", "z", ["x"]), only_y], essential) fails :essentials_conflict
 }

@@ -2,7 +2,7 @@
 // the converters in every possible way, and shares no code with the package.
 
 import random
-import routes { Catalog, Coarsening, Converter, Field, Route }
+import routes { Catalog, Coarsening, Converter, Field, NoRoute, Route }
 
 // Each value in a record is one of the original fields or, with no origin, a default.
 data Value { name: Text, origin: Text?, percent_lost: Int = 0 }
@@ -69,6 +69,26 @@ fn has_essentials(record: Record, fields: [Field]) -> Bool {
   fields.all(field => not field.is_essential or record.value_from(field) is not none)
 }
 
+fn obstacle(question: Question, results: [Record]) -> NoRoute {
+  for format in [question.from, question.to] {
+    if not question.converters.any(each => each.from == format or each.to == format) {
+      return :unknown_format(format)
+    }
+  }
+
+  bare =
+    question.converters.map(each => Converter { name: each.name, from: each.from, to: each.to })
+  if all_results(Question { ..question, converters: bare }).is_empty() { return :not_connected }
+  if results.is_empty() { return :requirements_unmet }
+  for field in question.fields {
+    if results.all(record => not has_essentials(record, [field])) {
+      return :essential_lost(field.name)
+    }
+  }
+
+  :essentials_conflict
+}
+
 // Takes the record along the route, and checks all that the route says about it.
 fn check_report(question: Question, route: Route) {
   var record = original(question), lost_at = Map<Text, Int>()
@@ -108,8 +128,9 @@ fn compare(question: Question) -> Route? {
     .min()
 
   catalog = Catalog.new(question.converters)
-  route = catalog.find_route(question.from, question.to, question.fields) catch _ {
+  route = catalog.find_route(question.from, question.to, question.fields) catch refusal {
     expect best is none
+    expect refusal == obstacle(question, results.map(((record, _)) => record))
     return none
   }
 
