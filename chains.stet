@@ -31,6 +31,18 @@ pub fn Route.fate(self, name: Str) -> Fate? {
   @outcomes.first_where(outcome => outcome.field.name == name)?.fate
 }
 
+// Passes the record through `convert` once for each step, in order. If a call fails, no later step
+// is run, and the failure is passed on. It's up to `convert` to do what each step declares.
+pub fn Route.run<Record: Owned, E>(
+  self,
+  take record: Record,
+  convert: fn(Converter, take Record) -> Record fails E,
+) -> Record fails E {
+  var current = record
+  for step in @steps { current = convert(step, current) }
+  current
+}
+
 // Returns none if the steps don't join up, a requirement isn't met or an essential field is lost.
 pub fn follow(from: Str, to: Str, take steps: List<Converter>, fields: [Field]) -> Route? {
   if not check_links(from, to, steps) { return none }
