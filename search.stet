@@ -3,20 +3,24 @@
 // What a converter costs depends on which fields are still there, so this searches the states of
 // the record and not just the formats. A chain may visit a format twice, as when a detour picks up
 // a default that a later step requires.
+//
+// It's an A* search. Chains take turns in order of the least damage and the fewest steps that they
+// might end with, so the first to arrive is the best.
 
 import ./chains { Field }
 import ./fates { all_lost, most_coarsened }
 import ./network { Edge, Format, Network, Position, Slot }
+import ./prospects { Prospects }
 
 // The record, at the end of some chain.
 data State {
   format: Format,
   steps: Size,
 
-  // One for each field that matters, which is none once the field is lost.
+  // One for each field that matters, which is none once the field is lost or sure to be.
   positions: List<Position?>,
 
-  // The slots that hold a value, whether it's the record's own or a default.
+  // The slots that hold a value which might meet a requirement, even if it's a default.
   populated: Set<Slot>,
 }
 
@@ -26,10 +30,11 @@ data Link { visit: Size, edge: Size }
 data Visit { state: State, link: Link? }
 
 // A chain that's waiting its turn. Most never get one, so its state isn't kept.
-data Candidate { damage: Int, steps: Size, link: Link }
+data Candidate { least_damage: Int, least_steps: Size, steps_left: Size, link: Link }
 
 type Search {
   network: read Network,
+  prospects: read Prospects,
 
   // The fields that matter.
   fields: List<Field>,
@@ -46,47 +51,67 @@ type Search {
 pub fn best_chain(network: Network, from: Format, to: Format, fields: [Field]) -> List<Size>? {
   require from != to
 
-  var search = Search {
+  populated = fields.filter_map(field => network.slot(from, field.name))
+  prospects = Prospects.new(network, from, to, populated)
+
+  // Finding no chain means trying every state, and there are far fewer if nothing is weighed.
+  essentials =
+    fields.filter(field => field.is_essential).map(field => Field { ..field, importance: 0 })
+  _ = try Search.new(network, prospects, essentials).run(from, to, populated)
+
+  weighed = fields.filter(field => field.is_essential or field.importance > 0)
+  Search.new(network, prospects, weighed).run(from, to, populated)
+}
+
+fn Search.new(network: Network, prospects: Prospects, take fields: List<Field>) -> Search {
+  Search {
     network,
-    fields: fields.filter(field => field.is_essential or field.importance > 0),
+    prospects,
+    fields,
     visits_by_format: List.filled(network.formats.size, List<Size>()),
   }
+}
 
-  search.visit(search.start(from, fields), none)
-  while search.queue.pop(comes_first) is some(candidate) {
+fn Search.run(take self, from: Format, to: Format, populated: [Slot]) -> List<Size>? {
+  @visit(@start(from, populated), none)
+  while @queue.pop(comes_first) is some(candidate) {
     link = candidate.link
-    state = search.visits[link.visit].state.after(network.edges[link.edge])
-    if state.format == to { return search.chain_ending_in(link) }
-    if not search.has_seen_better(state) { search.visit(state, link) }
+    state = @after(@visits[link.visit].state, @network.edges[link.edge])
+    if state.format == to { return @chain_ending_in(link) }
+    if not @has_seen_better(state) { @visit(state, link) }
   }
 
   none
 }
 
-// The link settles ties, so that they don't depend on the heap's layout.
+// Among equals, the one nearest the target goes first, so that one is finished before the others
+// are begun. The link settles any other tie, so that the heap's layout doesn't.
 fn comes_first(a: Candidate, b: Candidate) -> Bool {
-  (a.damage, a.steps, a.link.visit, a.link.edge) < (b.damage, b.steps, b.link.visit, b.link.edge)
+  (a.least_damage, a.least_steps, a.steps_left, a.link.visit, a.link.edge)
+    < (b.least_damage, b.least_steps, b.steps_left, b.link.visit, b.link.edge)
 }
 
-fn Search.start(self, format: Format, populated: [Field]) -> State {
+fn Search.start(self, format: Format, populated: [Slot]) -> State {
   State {
     format,
     steps: 0,
     positions: @fields.map(field => @network.slot(format, field.name)
       .map(slot => Position { slot, percent_lost: 0 })),
-    populated: Set.of(populated.filter_map(field => @network.slot(format, field.name))),
+    populated: Set.of(populated),
   }
 }
 
 // Records a state, and queues each step that may be taken from it.
 fn Search.visit(edit self, take state: State, link: Link?) {
   visit = @visits.size
-  for index in @network.outgoing[state.format] {
+  for index in @prospects.outgoing[state.format] {
     edge = @network.edges[index]
     if not edge.requires.all(slot => state.populated.has(slot)) { continue }
-    damage = @damage_after(state, edge) else continue
+    least_damage = @least_damage(state, edge) else continue
+    steps_left = @prospects.steps_left[edge.to] else panic("each usable edge leads to the target")
+    least_steps = state.steps + 1 + steps_left
     @queue.push(
-      Candidate { damage, steps: state.steps + 1, link: Link { visit, edge: index } },
+      Candidate { least_damage, least_steps, steps_left, link: Link { visit, edge: index } },
       comes_first,
     )
   }
@@ -95,13 +120,19 @@ fn Search.visit(edit self, take state: State, link: Link?) {
   @visits.push(Visit { state, link })
 }
 
-// Returns none if the step loses an essential field.
-fn Search.damage_after(self, state: State, edge: Edge) -> Int? {
+// The least damage that a chain can end with if it takes this step. It's exact for a step into the
+// target, and none if an essential field is sure to be lost.
+fn Search.least_damage(self, state: State, edge: Edge) -> Int? {
   var damage = 0
   for at, field in @fields {
-    position = moved(state.positions[at], edge)
-    if position is none and field.is_essential { return none }
-    damage += Int(field.importance) * (position?.percent_lost else all_lost)
+    percent_lost = if @moved(state.positions[at], edge) is some(position) {
+      min(position.percent_lost + @prospects.loss_left[position.slot], most_coarsened)
+    } else {
+      if field.is_essential { return none }
+      all_lost
+    }
+
+    damage += Int(field.importance) * percent_lost
   }
 
   damage
@@ -122,23 +153,20 @@ fn Search.chain_ending_in(self, last: Link) -> List<Size> {
   edges.reversed()
 }
 
-fn State.after(self, edge: Edge) -> State {
-  var populated = Set.of(edge.defaults)
-  for slot in @populated {
-    if edge.moves.get(slot) is some(move) { populated.add(move.slot) }
-  }
-
+fn Search.after(self, state: State, edge: Edge) -> State {
+  carried = state.populated.filter_map(slot => edge.moves.get(slot)?.slot)
   State {
     format: edge.to,
-    steps: @steps + 1,
-    positions: @positions.map(position => moved(position, edge)),
-    populated,
+    steps: state.steps + 1,
+    positions: state.positions.map(position => @moved(position, edge)),
+    populated: Set.of((carried + edge.defaults).filter(slot => @prospects.is_needed[slot])),
   }
 }
 
-fn moved(position: Position?, edge: Edge) -> Position? {
+fn Search.moved(self, position: Position?, edge: Edge) -> Position? {
   before = try position
   move = try edge.moves.get(before.slot)
+  if @prospects.loss_left[move.slot] == all_lost { return none }
   Position {
     slot: move.slot,
     percent_lost: min(before.percent_lost + move.percent_lost, most_coarsened),

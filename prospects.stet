@@ -1,0 +1,119 @@
+// What can be known about the rest of a chain without searching for it. Everything here errs on the
+// hopeful side, by treating each field and requirement as if it could take its own way. So the
+// search can rule out a chain by it, and never lose the best one.
+
+import ./fates { all_lost, most_coarsened }
+import ./network { Edge, Format, Network, Position, Slot }
+
+pub type Prospects {
+  // The indexes of the edges from each format that might be part of a route.
+  pub readonly outgoing: List<List<Size>>,
+
+  // The fewest steps from each format to the target, if there's a way.
+  pub readonly steps_left: List<Size?>,
+
+  // The least that a field in each slot has still to lose, which is all_lost if it can't arrive.
+  pub readonly loss_left: List<Int>,
+
+  // Whether a value in each slot might go on to meet a requirement.
+  pub readonly is_needed: List<Bool>,
+}
+
+pub fn Prospects.new(network: Network, from: Format, to: Format, populated: [Slot]) -> Prospects {
+  runnable = runnable_edges(network, from, to, populated)
+  steps_left = steps_to(network, runnable, to)
+  usable = runnable.filter(index => steps_left[network.edges[index].to] is not none)
+  var outgoing = List.filled(network.formats.size, List<Size>())
+  var arrivals = List.filled(network.slots.size, List<Position>())
+  for index in usable {
+    edge = network.edges[index]
+    outgoing[edge.from].push(index)
+    for source, move in edge.moves { arrivals[move.slot].push(Position { ..move, slot: source }) }
+  }
+
+  required = usable.flat_map(index => network.edges[index].requires)
+  Prospects {
+    outgoing,
+    steps_left,
+    loss_left: least_losses(network, arrivals, to),
+    is_needed: sources_of(required, arrivals),
+  }
+}
+
+// Returns the edges whose requirements might be met, in order. None of them leaves the target,
+// since going on from there can't undo any damage.
+fn runnable_edges(network: Network, from: Format, to: Format, populated: [Slot]) -> List<Size> {
+  var may_hold = List.filled(network.slots.size, false)
+  var is_runnable = List.filled(network.edges.size, false)
+  var is_reached = List.filled(network.formats.size, false), changed = Set.of([from])
+  for slot in populated { may_hold[slot] = true }
+  while changed.size > 0 {
+    format = changed.key_at(0)
+    changed.swap_remove(format)
+    if format == to { continue }
+    for index in network.outgoing[format] {
+      edge = network.edges[index]
+      if not edge.requires.all(slot => may_hold[slot]) { continue }
+      is_runnable[index] = true
+      if not replace(edit is_reached[edge.to], true) { changed.add(edge.to) }
+      for slot in edge.defaults {
+        if not replace(edit may_hold[slot], true) { changed.add(edge.to) }
+      }
+
+      for source, move in edge.moves {
+        if may_hold[source] and not replace(edit may_hold[move.slot], true) { changed.add(edge.to) }
+      }
+    }
+  }
+
+  List.filled_by(network.edges.size, index => Size(index)).filter(index => is_runnable[index])
+}
+
+fn steps_to(network: Network, edges: [Size], to: Format) -> List<Size?> {
+  var sources = List.filled(network.formats.size, List<Format>())
+  for index in edges {
+    sources[network.edges[index].to].push(network.edges[index].from)
+  }
+
+  var steps_left = List<Size?>.filled(network.formats.size, none), queue = Deque<(Format, Size)>()
+  queue.push_back((to, 0))
+  while queue.pop_front() is some((format, steps)) {
+    if steps_left[format] is not none { continue }
+    steps_left[format] = steps
+    for source in sources[format] { queue.push_back((source, steps + 1)) }
+  }
+
+  steps_left
+}
+
+// `arrivals` has, for each slot, the slots that move into it and what they lose on the way.
+fn least_losses(network: Network, arrivals: [List<Position>], to: Format) -> List<Int> {
+  var loss_left = List.filled(network.slots.size, all_lost), queue = Deque<Slot>()
+  for slot in 0..network.slots.size {
+    if network.slots.key_at(slot).0 != to { continue }
+    loss_left[slot] = 0
+    queue.push_back(slot)
+  }
+
+  while queue.pop_front() is some(slot) {
+    for source in arrivals[slot] {
+      loss = min(source.percent_lost + loss_left[slot], most_coarsened)
+      if loss >= loss_left[source.slot] { continue }
+      loss_left[source.slot] = loss
+      queue.push_back(source.slot)
+    }
+  }
+
+  loss_left
+}
+
+// Marks these slots, and all those from which a value can reach one.
+fn sources_of(slots: [Slot], arrivals: [List<Position>]) -> List<Bool> {
+  var is_source = List.filled(arrivals.size, false), pending = copy slots
+  while pending.pop() is some(slot) {
+    if replace(edit is_source[slot], true) { continue }
+    for source in arrivals[slot] { pending.push(source.slot) }
+  }
+
+  is_source
+}
