@@ -17,7 +17,7 @@ data State {
   format: Format,
   steps: Size,
 
-  // One for each field that matters, which is none once the field is lost or sure to be.
+  // One for each field that's followed, which is none once the field is lost or sure to be.
   positions: List<Position?>,
 
   // The slots that hold a value which might meet a requirement, even if it's a default.
@@ -32,12 +32,17 @@ data Visit { state: State, link: Link? }
 // A chain that's waiting its turn. Most never get one, so its state isn't kept.
 data Candidate { least_damage: Int, least_steps: Size, steps_left: Size, link: Link }
 
+data Chain { edges: List<Size>, damage: Int }
+
 type Search {
   network: read Network,
   prospects: read Prospects,
 
-  // The fields that matter.
-  fields: List<Field>,
+  // The fields that this search follows.
+  fields: [Field],
+
+  // No allowed chain does less damage than floors[n] to the first n fields.
+  floors: [Int],
 
   visits: List<Visit> = [],
 
@@ -54,30 +59,41 @@ pub fn best_chain(network: Network, from: Format, to: Format, fields: [Field]) -
   populated = fields.filter_map(field => network.slot(from, field.name))
   prospects = Prospects.new(network, from, to, populated)
 
-  // Finding no chain means trying every state, and there are far fewer if nothing is weighed.
-  essentials =
-    fields.filter(field => field.is_essential).map(field => Field { ..field, importance: 0 })
-  _ = try Search.new(network, prospects, essentials).run(from, to, populated)
+  ranked = fields
+    .filter(field => field.is_essential or field.importance > 0)
+    .sorted_by(field => (not field.is_essential, -Int(field.importance)))
 
-  weighed = fields.filter(field => field.is_essential or field.importance > 0)
-  Search.new(network, prospects, weighed).run(from, to, populated)
+  // Prospects can't see that two fields exclude each other, and the search would try every way of
+  // harming the lesser fields before it gave one of them up. So solve for the essential fields
+  // first, and then for more and more of the others. Each answer is a floor for the next search.
+  var floors = List.filled(ranked.size + 1, 0), count = ranked.count(field => field.is_essential)
+  loop {
+    best = try Search.new(network, prospects, ranked[..count], floors).run(from, to, populated)
+    if count == ranked.size { return best.edges }
+    floors[count] = best.damage
+    count = min(2 * count + 1, ranked.size)
+  }
 }
 
-fn Search.new(network: Network, prospects: Prospects, take fields: List<Field>) -> Search {
+fn Search.new(network: Network, prospects: Prospects, fields: [Field], floors: [Int]) -> Search {
   Search {
     network,
     prospects,
     fields,
+    floors,
     visits_by_format: List.filled(network.formats.size, List<Size>()),
   }
 }
 
-fn Search.run(take self, from: Format, to: Format, populated: [Slot]) -> List<Size>? {
+fn Search.run(take self, from: Format, to: Format, populated: [Slot]) -> Chain? {
   @visit(@start(from, populated), none)
   while @queue.pop(comes_first) is some(candidate) {
     link = candidate.link
     state = @after(@visits[link.visit].state, @network.edges[link.edge])
-    if state.format == to { return @chain_ending_in(link) }
+    if state.format == to {
+      return Chain { edges: @edges_ending_in(link), damage: candidate.least_damage }
+    }
+
     if not @has_seen_better(state) { @visit(state, link) }
   }
 
@@ -132,7 +148,7 @@ fn Search.least_damage(self, state: State, edge: Edge) -> Int? {
       all_lost
     }
 
-    damage += Int(field.importance) * percent_lost
+    damage = max(damage + Int(field.importance) * percent_lost, @floors[at + 1])
   }
 
   damage
@@ -143,7 +159,7 @@ fn Search.has_seen_better(self, state: State) -> Bool {
   @visits_by_format[state.format].any(visit => @visits[visit].state.is_as_good_as(state))
 }
 
-fn Search.chain_ending_in(self, last: Link) -> List<Size> {
+fn Search.edges_ending_in(self, last: Link) -> List<Size> {
   var edges = List<Size>(), next: Link? = last
   while next is some(link) {
     edges.push(link.edge)
