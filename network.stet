@@ -22,6 +22,16 @@ pub data Edge {
   defaults: List<Slot>,
 }
 
+// Returns the slots that hold a value after this step, given those that did before it.
+pub fn Edge.populated_after(self, before: Set<Slot>) -> Set<Slot> {
+  var after = Set.of(@defaults)
+  for slot in before {
+    if @moves.get(slot) is some(move) { after.add(move.slot) }
+  }
+
+  after
+}
+
 pub type Network {
   pub readonly formats: Set<Text> = Set(),
   pub readonly slots: Set<(Format, Text)> = Set(),
@@ -47,6 +57,18 @@ pub fn Network.slot(self, format: Format, name: Str) -> Slot? {
 // Whether any chain leads from one format to the other, whatever it requires or loses.
 pub fn Network.joins(self, from: Format, to: Format) -> Bool {
   graph.reachable([from], format => @outgoing[format].map(index => @edges[index].to)).has(to)
+}
+
+// Returns the slots that a chain requires and won't find populated.
+pub fn Network.unmet_requirements(self, chain: [Size], at_start: [Slot]) -> List<Slot> {
+  var populated = Set.of(at_start), unmet = List<Slot>()
+  for index in chain {
+    edge = @edges[index]
+    unmet.extend(edge.requires.filter(slot => not populated.has(slot)))
+    populated = edge.populated_after(populated)
+  }
+
+  unmet
 }
 
 fn Network.add(edit self, converter: Converter) {

@@ -15,8 +15,8 @@ pub type Prospects {
   // The least that a field in each slot has still to lose, which is all_lost if it can't arrive.
   pub readonly loss_left: List<Int>,
 
-  // Whether a value in each slot might go on to meet a requirement.
-  pub readonly is_needed: List<Bool>,
+  // For each slot, the slots that move into it and what they lose on the way.
+  arrivals: List<List<Position>>,
 }
 
 pub fn Prospects.new(network: Network, from: Format, to: Format, populated: [Slot]) -> Prospects {
@@ -31,12 +31,15 @@ pub fn Prospects.new(network: Network, from: Format, to: Format, populated: [Slo
     for source, move in edge.moves { arrivals[move.slot].push(Position { ..move, slot: source }) }
   }
 
-  required = usable.flat_map(index => network.edges[index].requires)
-  Prospects {
-    outgoing,
-    steps_left,
-    loss_left: least_losses(network, arrivals, to),
-    is_needed: sources_of(required, arrivals),
+  Prospects { outgoing, steps_left, loss_left: least_losses(network, arrivals, to), arrivals }
+}
+
+// Marks a slot, and all those from which a value might reach it.
+pub fn Prospects.mark_sources(self, slot: Slot, edit is_marked: [Bool]) {
+  var pending: List<Slot> = [slot]
+  while pending.pop() is some(next) {
+    if replace(edit is_marked[next], true) { continue }
+    for source in @arrivals[next] { pending.push(source.slot) }
   }
 }
 
@@ -86,7 +89,6 @@ fn steps_to(network: Network, edges: [Size], to: Format) -> List<Size?> {
   steps_left
 }
 
-// `arrivals` has, for each slot, the slots that move into it and what they lose on the way.
 fn least_losses(network: Network, arrivals: [List<Position>], to: Format) -> List<Int> {
   var loss_left = List.filled(network.slots.size, all_lost), queue = Deque<Slot>()
   for slot in 0..network.slots.size {
@@ -105,15 +107,4 @@ fn least_losses(network: Network, arrivals: [List<Position>], to: Format) -> Lis
   }
 
   loss_left
-}
-
-// Marks these slots, and all those from which a value can reach one.
-fn sources_of(slots: [Slot], arrivals: [List<Position>]) -> List<Bool> {
-  var is_source = List.filled(arrivals.size, false), pending = copy slots
-  while pending.pop() is some(slot) {
-    if replace(edit is_source[slot], true) { continue }
-    for source in arrivals[slot] { pending.push(source.slot) }
-  }
-
-  is_source
 }

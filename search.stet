@@ -20,7 +20,7 @@ data State {
   // One for each field that's followed, which is none once the field is lost or sure to be.
   positions: List<Position?>,
 
-  // The slots that hold a value which might meet a requirement, even if it's a default.
+  // The watched slots that hold a value, whether it's the record's own or a default.
   populated: Set<Slot>,
 }
 
@@ -43,6 +43,9 @@ type Search {
 
   // No allowed chain does less damage than floors[n] to the first n fields.
   floors: [Int],
+
+  // The slots whose requirements are enforced, and all those that might feed them.
+  is_watched: [Bool],
 
   visits: List<Visit> = [],
 
@@ -67,21 +70,28 @@ pub fn best_chain(network: Network, from: Format, to: Format, fields: [Field]) -
   // harming the lesser fields before it gave one of them up. So solve for the essential fields
   // first, and then for more and more of the others. Each answer is a floor for the next search.
   var floors = List.filled(ranked.size + 1, 0), count = ranked.count(field => field.is_essential)
-  loop {
-    best = try Search.new(network, prospects, ranked[..count], floors).run(from, to, populated)
-    if count == ranked.size { return best.edges }
-    floors[count] = best.damage
-    count = min(2 * count + 1, ranked.size)
-  }
-}
 
-fn Search.new(network: Network, prospects: Prospects, fields: [Field], floors: [Int]) -> Search {
-  Search {
-    network,
-    prospects,
-    fields,
-    floors,
-    visits_by_format: List.filled(network.formats.size, List<Size>()),
+  // Most requirements don't affect the answer, and each one multiplies the states. So a slot's are
+  // ignored until a chain breaks one. That only lets more chains in, so a floor still holds, and a
+  // best chain that breaks none is the best allowed one.
+  var is_watched = List.filled(network.slots.size, false)
+  loop {
+    search = Search {
+      network,
+      prospects,
+      fields: ranked[..count],
+      floors,
+      is_watched,
+      visits_by_format: List.filled(network.formats.size, List<Size>()),
+    }
+
+    best = try search.run(from, to, populated)
+    floors[count] = best.damage
+    unmet = network.unmet_requirements(best.edges, populated)
+    for slot in unmet { prospects.mark_sources(slot, edit is_watched) }
+    if not unmet.is_empty() { continue }
+    if count == ranked.size { return best.edges }
+    count = min(2 * count + 1, ranked.size)
   }
 }
 
@@ -113,7 +123,7 @@ fn Search.start(self, format: Format, populated: [Slot]) -> State {
     steps: 0,
     positions: @fields.map(field => @network.slot(format, field.name)
       .map(slot => Position { slot, percent_lost: 0 })),
-    populated: Set.of(populated),
+    populated: Set.of(populated.filter(slot => @is_watched[slot])),
   }
 }
 
@@ -122,7 +132,7 @@ fn Search.visit(edit self, take state: State, link: Link?) {
   visit = @visits.size
   for index in @prospects.outgoing[state.format] {
     edge = @network.edges[index]
-    if not edge.requires.all(slot => state.populated.has(slot)) { continue }
+    if edge.requires.any(slot => @is_watched[slot] and not state.populated.has(slot)) { continue }
     least_damage = @least_damage(state, edge) else continue
     steps_left = @prospects.steps_left[edge.to] else panic("each usable edge leads to the target")
     least_steps = state.steps + 1 + steps_left
@@ -170,12 +180,11 @@ fn Search.edges_ending_in(self, last: Link) -> List<Size> {
 }
 
 fn Search.after(self, state: State, edge: Edge) -> State {
-  carried = state.populated.filter_map(slot => edge.moves.get(slot)?.slot)
   State {
     format: edge.to,
     steps: state.steps + 1,
     positions: state.positions.map(position => @moved(position, edge)),
-    populated: Set.of((carried + edge.defaults).filter(slot => @prospects.is_needed[slot])),
+    populated: edge.populated_after(state.populated).filter(slot => @is_watched[slot]),
   }
 }
 
