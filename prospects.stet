@@ -5,6 +5,10 @@
 import ./fates { all_lost, most_coarsened }
 import ./network { Edge, Format, Network, Position, Slot }
 
+// The least that a field in each slot has still to lose, on chains that end with one edge. That's
+// all_lost if it can't arrive.
+pub data Ending { loss_left: List<u8> }
+
 pub type Prospects {
   // The indexes of the edges from each format that might be part of a route.
   pub readonly outgoing: List<List<Size>>,
@@ -12,10 +16,14 @@ pub type Prospects {
   // The fewest steps from each format to the target, if there's a way.
   pub readonly steps_left: List<Size?>,
 
-  // The least that a field in each slot has still to lose, which is all_lost if it can't arrive.
-  pub readonly loss_left: List<Int>,
+  // One for each edge into the target. All the fields have to take the same one, and a choice
+  // between two lossy exports would otherwise look free until the last step.
+  pub readonly endings: List<Ending>,
 
-  // For each slot, the slots that move into it and what they lose on the way.
+  // Whether a field in each slot might reach the target.
+  pub readonly may_arrive: List<Bool>,
+
+  // For each slot outside the target, the slots that move into it and what they lose on the way.
   arrivals: List<List<Position>>,
 }
 
@@ -28,10 +36,19 @@ pub fn Prospects.new(network: Network, from: Format, to: Format, populated: [Slo
   for index in usable {
     edge = network.edges[index]
     outgoing[edge.from].push(index)
+    if edge.to == to { continue }
     for source, move in edge.moves { arrivals[move.slot].push(Position { ..move, slot: source }) }
   }
 
-  Prospects { outgoing, steps_left, loss_left: least_losses(network, arrivals, to), arrivals }
+  endings = usable
+    .filter(index => network.edges[index].to == to)
+    .map(index => ending_with(network.edges[index], arrivals))
+
+  may_arrive = List.filled_by(
+    network.slots.size,
+    slot => endings.any(ending => ending.loss_left[slot] < all_lost),
+  )
+  Prospects { outgoing, steps_left, endings, may_arrive, arrivals }
 }
 
 // Marks a slot, and all those from which a value might reach it.
@@ -89,22 +106,22 @@ fn steps_to(network: Network, edges: [Size], to: Format) -> List<Size?> {
   steps_left
 }
 
-fn least_losses(network: Network, arrivals: [List<Position>], to: Format) -> List<Int> {
-  var loss_left = List.filled(network.slots.size, all_lost), queue = Deque<Slot>()
-  for slot in 0..network.slots.size {
-    if network.slots.key_at(slot).0 != to { continue }
-    loss_left[slot] = 0
-    queue.push_back(slot)
+fn ending_with(last: Edge, arrivals: [List<Position>]) -> Ending {
+  var loss_left = List.filled(arrivals.size, u8(all_lost)), queue = Deque<Slot>()
+  for source, move in last.moves {
+    loss_left[move.slot] = 0
+    loss_left[source] = u8(move.percent_lost)
+    queue.push_back(source)
   }
 
   while queue.pop_front() is some(slot) {
     for source in arrivals[slot] {
       loss = min(source.percent_lost + loss_left[slot], most_coarsened)
       if loss >= loss_left[source.slot] { continue }
-      loss_left[source.slot] = loss
+      loss_left[source.slot] = u8(loss)
       queue.push_back(source.slot)
     }
   }
 
-  loss_left
+  Ending { loss_left }
 }

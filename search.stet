@@ -10,7 +10,7 @@
 import ./chains { Field }
 import ./fates { all_lost, most_coarsened }
 import ./network { Edge, Format, Network, Position, Slot }
-import ./prospects { Prospects }
+import ./prospects { Ending, Prospects }
 
 // The record, at the end of some chain.
 data State {
@@ -149,10 +149,16 @@ fn Search.visit(edit self, take state: State, link: Link?) {
 // The least damage that a chain can end with if it takes this step. It's exact for a step into the
 // target, and none if an essential field is sure to be lost.
 fn Search.least_damage(self, state: State, edge: Edge) -> Int? {
+  positions = state.positions.map(position => @moved(position, edge))
+  @prospects.endings.filter_map(ending => @least_damage_by(ending, positions)).min()
+}
+
+fn Search.least_damage_by(self, ending: Ending, positions: [Position?]) -> Int? {
   var damage = 0
   for at, field in @fields {
-    percent_lost = if @moved(state.positions[at], edge) is some(position) {
-      min(position.percent_lost + @prospects.loss_left[position.slot], most_coarsened)
+    percent_lost = if positions[at] is some(position)
+        and ending.loss_left[position.slot] < all_lost {
+      min(position.percent_lost + ending.loss_left[position.slot], most_coarsened)
     } else {
       if field.is_essential { return none }
       all_lost
@@ -191,7 +197,7 @@ fn Search.after(self, state: State, edge: Edge) -> State {
 fn Search.moved(self, position: Position?, edge: Edge) -> Position? {
   before = try position
   move = try edge.moves.get(before.slot)
-  if @prospects.loss_left[move.slot] == all_lost { return none }
+  if not @prospects.may_arrive[move.slot] { return none }
   Position {
     slot: move.slot,
     percent_lost: min(before.percent_lost + move.percent_lost, most_coarsened),
