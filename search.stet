@@ -49,8 +49,8 @@ type Search {
 
   visits: List<Visit> = [],
 
-  // The indexes of the visits to each format.
-  visits_by_format: List<List<Size>>,
+  // The visits to each format, as their states' `harm_bits` and their indexes.
+  visits_by_format: List<List<(u64, Size)>>,
 
   queue: Heap<Candidate> = Heap(),
 }
@@ -82,7 +82,7 @@ pub fn best_chain(network: Network, from: Format, to: Format, fields: [Field]) -
       fields: ranked[..count],
       floors,
       is_watched,
-      visits_by_format: List.filled(network.formats.size, List<Size>()),
+      visits_by_format: List.filled(network.formats.size, List<(u64, Size)>()),
     }
 
     best = try search.run(from, to, populated)
@@ -142,7 +142,7 @@ fn Search.visit(edit self, take state: State, link: Link?) {
     )
   }
 
-  @visits_by_format[state.format].push(visit)
+  @visits_by_format[state.format].push((state.harm_bits(), visit))
   @visits.push(Visit { state, link })
 }
 
@@ -172,7 +172,10 @@ fn Search.least_damage_by(self, ending: Ending, positions: [Position?]) -> Int? 
 
 // This is also what stops a chain from going round a cycle forever.
 fn Search.has_seen_better(self, state: State) -> Bool {
-  @visits_by_format[state.format].any(visit => @visits[visit].state.is_as_good_as(state))
+  unharmed = ~state.harm_bits()
+  @visits_by_format[state.format].any(
+    ((harmed, visit)) => (harmed & unharmed) == 0 and @visits[visit].state.is_as_good_as(state)
+  )
 }
 
 fn Search.edges_ending_in(self, last: Link) -> List<Size> {
@@ -215,4 +218,15 @@ fn State.is_as_good_as(self, other: State) -> Bool {
   }
 
   @populated.has_all(other.populated)
+}
+
+// Has a bit set for each field that isn't intact, though fields may share one. A state with a bit
+// that another lacks can't be as good as it, and that's much quicker to test.
+fn State.harm_bits(self) -> u64 {
+  var bits: u64 = 0
+  for at, position in @positions {
+    if position?.percent_lost != 0 { bits |= u64(1) << (at % 64) }
+  }
+
+  bits
 }
