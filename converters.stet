@@ -45,7 +45,23 @@ BadDeclaration is Shown {
 // A field that a converter passes on, whether it's kept, renamed or coarsened.
 pub data Transfer { from: Text, to: Text, percent_lost: Int where 0 <= it <= 99 }
 
+// Whether the converter declares this transfer. Its defaults have no say in that.
+pub spec fn declares(converter: Converter, transfer: Transfer) -> Bool {
+  if transfer.percent_lost == 0 {
+    (transfer.from == transfer.to and converter.keeps.has(transfer.from))
+      or any names in converter.renames { names.0 == transfer.from and names.1 == transfer.to }
+  } else {
+    any each in converter.coarsens {
+      each.from == transfer.from
+        and each.to == transfer.to
+        and each.percent_lost == transfer.percent_lost
+    }
+  }
+}
+
 pub fn transfers(converter: Converter) -> List<Transfer> {
+  claim every transfer: Transfer { result.has(transfer) == declares(converter, transfer) }
+
   kept = converter.keeps.map(name => Transfer { from: name, to: name, percent_lost: 0 })
   renamed = converter.renames.map(((from, to)) => Transfer { from, to, percent_lost: 0 })
   coarsened = converter.coarsens.map(each => Transfer {

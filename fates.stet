@@ -1,6 +1,6 @@
 // Follows one field through a chain of converters.
 
-import ./converters { Converter, Percent, Transfer }
+import ./converters { Converter, Percent, Transfer, declares }
 
 // What has become of a field at the end of a chain.
 pub type Fate =
@@ -27,8 +27,12 @@ pub fn Fate.percent_lost(self) -> Int {
 
 // Defaults play no part in this, so they can't bring a lost field back.
 pub fn fate_of(field: Str, steps: [Converter]) -> Fate {
+  claim is_fate(result, field, steps)
+
   var name: Text = field, percent_lost = 0
   for at, step in steps {
+    invariant percent_lost >= 0 and arrives(field, steps[..at], name, percent_lost)
+
     transfer = transfer_of(name, step) else return :lost(at)
     name = transfer.to
     percent_lost += transfer.percent_lost
@@ -39,6 +43,12 @@ pub fn fate_of(field: Str, steps: [Converter]) -> Fate {
 }
 
 fn transfer_of(field: Str, step: Converter) -> Transfer? {
+  claim if result is some(transfer) {
+    transfer.from == field and declares(step, transfer)
+  } else {
+    drops(step, field)
+  }
+
   if step.keeps.has(field) { return Transfer { from: field, to: field, percent_lost: 0 } }
   if step.renames.first_where(names => names.0 == field) is some(names) {
     return Transfer { from: field, to: names.1, percent_lost: 0 }
@@ -46,4 +56,38 @@ fn transfer_of(field: Str, step: Converter) -> Transfer? {
 
   coarsening = try step.coarsens.first_where(each => each.from == field)
   Transfer { from: field, to: coarsening.to, percent_lost: coarsening.percent_lost }
+}
+
+// The claims are written in terms of these definitions, which only look at the declarations.
+
+// Whether the steps hand the field's own value from one to the next, so that it ends up under this
+// name, with coarsenings that add up to this total.
+pub spec fn arrives(field: Str, steps: [Converter], name: Str, total: Int) -> Bool {
+  last = steps.last() else return name == field and total == 0
+  any transfer: Transfer {
+    declares(last, transfer)
+      and transfer.to == name
+      and arrives(field, steps[..steps.size - 1], transfer.from, total - transfer.percent_lost)
+  }
+}
+
+pub spec fn drops(step: Converter, name: Str) -> Bool {
+  every transfer: Transfer {
+    if declares(step, transfer) { transfer.from != name }
+  }
+}
+
+pub spec fn is_fate(fate: Fate, field: Str, steps: [Converter]) -> Bool {
+  match fate {
+    :kept => arrives(field, steps, field, 0)
+    :renamed(name) => name != field and arrives(field, steps, name, 0)
+    :coarsened(name, percent) => any total: Int {
+      arrives(field, steps, name, total) and percent == min(total, 99)
+    }
+    :lost(at) => at < steps.size and any name: Text {
+      any total: Int {
+        arrives(field, steps[..at], name, total) and drops(steps[at], name)
+      }
+    }
+  }
 }
