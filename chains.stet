@@ -1,8 +1,8 @@
 // Decides whether a record may take a chain of converters, and what that does to it. Every Route
 // is made here, so a mistake in the search can't produce one that breaks a rule.
 
-import ./converters { Converter, transfers }
-import ./fates { Fate, fate_of }
+import ./converters { Converter, Transfer, declares, transfers }
+import ./fates { Fate, arrives, fate_of, is_fate }
 
 // A field that's populated in the record. With an importance of 0, it only serves to meet
 // requirements.
@@ -25,6 +25,18 @@ pub type Route {
   // The sum of each field's importance times the percentage of it that's lost.
   pub readonly damage: Int,
 }
+  claim leads(@from, @to, @steps)
+  claim meets_requirements(@steps, @outcomes.map(outcome => outcome.field))
+  claim every outcome in @outcomes { is_fate(outcome.fate, outcome.field.name, @steps) }
+
+  // An essential field's own value gets to the end, whatever its fate is said to be.
+  claim every outcome in @outcomes {
+    if outcome.field.is_essential {
+      any name: Text {
+        any total: Int { arrives(outcome.field.name, @steps, name, total) }
+      }
+    }
+  }
 
 // Returns the fate of a field, given its name in the original record.
 pub fn Route.fate(self, name: Str) -> Fate? {
@@ -45,6 +57,13 @@ pub fn Route.run<Record: Owned, E>(
 
 // Returns none if the steps don't join up, a requirement isn't met or an essential field is lost.
 pub fn follow(from: Str, to: Str, take steps: List<Converter>, fields: [Field]) -> Route? {
+  claim if result is some(route) {
+    route.from == from
+      and route.to == to
+      and route.steps == old steps
+      and route.outcomes.map(outcome => outcome.field) == fields
+  }
+
   if not check_links(from, to, steps) { return none }
   populated = try populated_at_end(steps, fields)
   outcomes = fields.map(field => Outcome { field, fate: fate_of(field.name, steps) })
@@ -59,6 +78,8 @@ pub fn follow(from: Str, to: Str, take steps: List<Converter>, fields: [Field]) 
 }
 
 fn check_links(from: Str, to: Str, steps: [Converter]) -> Bool {
+  claim result == leads(from, to, steps)
+
   var format = from
   for step in steps {
     if step.from != format { return false }
@@ -70,8 +91,16 @@ fn check_links(from: Str, to: Str, steps: [Converter]) -> Bool {
 
 // Returns none if a step doesn't find the fields that it requires.
 fn populated_at_end(steps: [Converter], fields: [Field]) -> Set<Text>? {
+  claim (result is not none) == meets_requirements(steps, fields)
+
   var populated = Set.of(fields.map(field => field.name))
-  for step in steps {
+  for at, step in steps {
+    invariant every name: Text {
+      populated.has(name) == is_populated(name, steps[..at], fields)
+    }
+
+    invariant meets_requirements(steps[..at], fields)
+
     if not step.requires.all(name => populated.has(name)) { return none }
     populated = populated_after(step, populated)
   }
@@ -80,6 +109,13 @@ fn populated_at_end(steps: [Converter], fields: [Field]) -> Set<Text>? {
 }
 
 fn populated_after(step: Converter, before: Set<Text>) -> Set<Text> {
+  claim every name: Text {
+    result.has(name)
+      == (step.defaults.has(name) or any transfer: Transfer {
+        declares(step, transfer) and transfer.to == name and before.has(transfer.from)
+      })
+  }
+
   var after = Set.of(step.defaults)
   for transfer in transfers(step) {
     if before.has(transfer.from) { after.add(transfer.to) }
@@ -93,5 +129,30 @@ fn final_name(outcome: Outcome) -> Text? {
     :kept => outcome.field.name
     :renamed(name) | :coarsened(name, _) => name
     :lost(_) => none
+  }
+}
+
+// The claims are written in terms of these definitions.
+
+pub spec fn leads(from: Str, to: Str, steps: [Converter]) -> Bool {
+  if steps.size == 0 { return from == to }
+  steps[0].from == from
+    and steps[steps.size - 1].to == to
+    and every at in 1..steps.size { steps[at - 1].to == steps[at].from }
+}
+
+pub spec fn meets_requirements(steps: [Converter], fields: [Field]) -> Bool {
+  every at, step in steps {
+    every name in step.requires { is_populated(name, steps[..at], fields) }
+  }
+}
+
+// Whether a record that began with these fields has a value under this name after the steps.
+pub spec fn is_populated(name: Str, steps: [Converter], fields: [Field]) -> Bool {
+  last = steps.last() else return fields.any(field => field.name == name)
+  last.defaults.has(name) or any transfer: Transfer {
+    declares(last, transfer)
+      and transfer.to == name
+      and is_populated(transfer.from, steps[..steps.size - 1], fields)
   }
 }

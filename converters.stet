@@ -73,7 +73,22 @@ pub fn transfers(converter: Converter) -> List<Transfer> {
   kept + renamed + coarsened
 }
 
+// No field can go two ways, and none that's said to be lost is passed on.
+pub spec fn is_unambiguous(converter: Converter) -> Bool {
+  every a: Transfer {
+    if declares(converter, a) {
+      not converter.loses.has(a.from) and every b: Transfer {
+        if declares(converter, b) and a.from == b.from { a == b }
+      }
+    }
+  }
+}
+
 pub fn check_declarations(converters: [Converter]) fails BadDeclaration {
+  claim if succeeds {
+    every converter in converters { is_unambiguous(converter) }
+  }
+
   // A conversion function tells the steps apart by their names.
   var names = Set<Text>()
   for converter in converters {
@@ -83,8 +98,13 @@ pub fn check_declarations(converters: [Converter]) fails BadDeclaration {
 }
 
 fn check_fields(converter: Converter) fails BadDeclaration {
+  claim if succeeds { is_unambiguous(converter) }
+
   var by_source = Map<Text, Transfer>(), by_target = Map<Text, Transfer>()
-  for transfer in transfers(converter) {
+  all = transfers(converter)
+  for at, transfer in all {
+    invariant every earlier in all[..at] { by_source.get(earlier.from) == earlier }
+
     if by_source.get_or_insert(transfer.from, transfer) != transfer {
       fail :two_fates(Clash { converter: converter.name, field: transfer.from })
     }

@@ -21,6 +21,7 @@ pub type Fate = fates.Fate
 
 // A product's converters. Make one catalog, and ask it about any number of records.
 pub type Catalog { pub readonly converters: List<Converter>, network: Network }
+  claim every converter in @converters { converters.is_unambiguous(converter) }
 
 // If several of these apply, the first is the one that's reported.
 pub type NoRoute =
@@ -49,6 +50,8 @@ NoRoute is Shown {
 }
 
 pub fn Catalog.new(take declared: List<Converter>) -> Catalog fails BadDeclaration {
+  claim if succeeds { result.converters == old declared }
+
   converters.check_declarations(declared)
   Catalog { network: Network.new(declared), converters: declared }
 }
@@ -56,6 +59,14 @@ pub fn Catalog.new(take declared: List<Converter>) -> Catalog fails BadDeclarati
 // Returns the least damaging route for a record that has these fields populated, and the shortest
 // one if several do the same damage.
 pub fn Catalog.find_route(self, from: Str, to: Str, fields: [Field]) -> Route fails NoRoute {
+  // Route's own claims say the rest.
+  claim if succeeds {
+    result.from == from
+      and result.to == to
+      and result.outcomes.map(outcome => outcome.field) == fields
+      and every step in result.steps { @converters.has(step) }
+  }
+
   var names = Set<Text>()
   for field in fields {
     if not names.add(field.name) { fail :duplicate_field(field.name) }
