@@ -1,6 +1,6 @@
 // Which route is chosen, as a user of the package sees it.
 
-import routes { Catalog, Coarsening, Converter, Field }
+import routes { Catalog, Coarsening, Converter, Field, Percent }
 
 fn link(from: Str, to: Str, keeps: [Text]) -> Converter {
   Converter { name: "{from}{to}", from, to, keeps: copy keeps }
@@ -138,4 +138,38 @@ test "a conflict between essential fields is found without weighing the others" 
   for edit last in converters[60..] { last.keeps.extend(names[2..]) }
   essential = x_and_y.map(field => Field { ..field, is_essential: true })
   expect chosen(converters, small + essential) fails :essentials_conflict
+}
+
+// From m, a record has to give up y to keep the essential field, which the search can't foresee.
+fn forced_choice() -> List<Converter> {
+  [
+    link("m", "n", ["x", "id"]),
+    Converter { ..link("m", "n", ["x", "y"]), name: "no id" },
+    link("n", "z", ["x", "y", "id"]),
+  ]
+}
+
+const with_id: List<Field> = [
+  Field { name: "x" },
+  Field { name: "y", importance: 9 },
+  Field { name: "id", is_essential: true },
+]
+
+test "a short chain isn't set aside for a longer one that only looks better so far" {
+  all = with_id.map(field => field.name)
+  starts: List<Converter> = [link("a", "b", all), link("b", "m", all), link("a", "m", ["x", "id"])]
+  expect chosen(starts + forced_choice(), with_id) == ["am", "mn", "nz"]
+}
+
+fn blurring(name: Str, x: Percent, y: Percent) -> Converter {
+  coarsens: List<Coarsening> = [
+    Coarsening { from: "x", to: "x", percent_lost: x },
+    Coarsening { from: "y", to: "y", percent_lost: y },
+  ]
+  Converter { ..link("a", "m", ["id"]), name, coarsens }
+}
+
+test "two chains that coarsen the same fields are told apart by how much" {
+  starts: List<Converter> = [blurring("spare y", 50, 10), blurring("spare x", 10, 50)]
+  expect chosen(starts + forced_choice(), with_id) == ["spare x", "mn", "nz"]
 }
