@@ -189,6 +189,7 @@ fn random_question(seed: u64) -> Question {
 }
 
 test "the route is as good as any that the model can find" (seed: u64) {
+  set_time_limit(300s)  // On about one seed in a thousand, the model has 100,000 records to try.
   _ = compare(random_question(seed))
 }
 
