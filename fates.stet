@@ -12,6 +12,17 @@ pub type Fate =
   // The step at this index dropped it.
   | lost(Size)
 
+Fate is Shown {
+  fn text(self) -> Text {
+    match self {
+      :kept => "kept"
+      :renamed(name) => "renamed to {name}"
+      :coarsened(name, percent) => "coarsened to {name}, losing {percent}%"
+      :lost(at) => "lost at step {at + 1}"
+    }
+  }
+}
+
 pub const all_lost = 100
 
 // However often a field is coarsened, that's better than losing it.

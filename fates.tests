@@ -35,3 +35,9 @@ test "a default doesn't bring a lost field back" {
   expect fate_of("x", [Converter { ..losing, defaults: ["x"] }]) == :lost(0)
   expect fate_of("x", [supplying]) == :kept
 }
+
+test "a fate prints in words, which count steps from 1" {
+  fates: List<Fate> = [:kept, :renamed("y"), :coarsened("y", 20), :lost(0)]
+  expect fates.map(fate => "{fate}")
+    == ["kept", "renamed to y", "coarsened to y, losing 20%", "lost at step 1"]
+}

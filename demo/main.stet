@@ -1,7 +1,7 @@
 // Moves contacts from a CRM to a phone. The direct export drops a contact's notes, so one that has
 // notes goes by way of vCard.
 
-import routes { Catalog, Coarsening, Converter, Fate, Field }
+import routes { Catalog, Coarsening, Converter, Field }
 
 type Contact = Map<Text, Text>
 
@@ -56,21 +56,10 @@ fn weigh(name: Str) -> Field {
   }
 }
 
-fn describe(fate: Fate, steps: [Converter]) -> Text {
-  match fate {
-    :kept => "kept"
-    :renamed(name) => "renamed to {name}"
-    :coarsened(name, percent) => "coarsened to {name}, losing {percent}%"
-    :lost(step) => "lost by {steps[step].name}"
-  }
-}
-
 fn send_to_phone(catalog: Catalog, take contact: Contact) {
   route = catalog.find_route("crm", "phone", contact.keys().map(name => weigh(name)))
   Console.print("Route: {route.steps.map(step => step.name).join(", then ")}")
-  for outcome in route.outcomes {
-    Console.print("  {outcome.field.name}: {describe(outcome.fate, route.steps)}")
-  }
+  for outcome in route.outcomes { Console.print("  {outcome.field.name}: {outcome.fate}") }
 
   for name in route.defaulted { Console.print("  {name}: only a default in the result") }
   converted = route.run(contact, convert)

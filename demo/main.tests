@@ -17,7 +17,7 @@ test "each contact takes the route that suits it" {
       Result: name=Bo, notes=vegan, birth_year=1990
     Route: quick export
       email: kept
-      notes: lost by quick export
+      notes: lost at step 1
       notes: only a default in the result
       Result: email=cy@example.com, notes=(none)
 
