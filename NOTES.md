@@ -13,3 +13,12 @@
 4. No allowed route does less damage to my record than the one I get, and none that does the same damage is shorter.
 5. I'm told that there's no route only when there is none.
 6. A route leads from my format to the one I asked for, and running it calls my function once for each step, in order, until one fails.
+
+## Other rules
+- A route may pass through a format more than once, as when a detour picks up a default that a later step requires. A converter may lead from a format to itself.
+- From a format to itself the route has no steps, even if no converter knows that format.
+- If routes tie in both damage and length, the same question always gets the same one. Of two converters that do the same, the one declared first is used.
+- A field goes to only one place. If a converter also derives a second field from it, that can only be declared as a default.
+- Names are compared exactly, so case and spaces matter.
+- Repeating the same rule within a converter is accepted.
+- If several essential fields can't get through, the refusal names the first one given.
