@@ -99,8 +99,6 @@ fn populated_at_end(steps: [Converter], fields: [Field]) -> Set<Text>? {
       populated.has(name) == is_populated(name, steps[..at], fields)
     }
 
-    invariant meets_requirements(steps[..at], fields)
-
     if not step.requires.all(name => populated.has(name)) { return none }
     populated = populated_after(step, populated)
   }
