@@ -58,3 +58,12 @@ test "a route reports each fate, the damage and the defaults" {
   expect route.defaulted == ["notes"]
   expect route.damage == 5 * 30 + 2 * 100
 }
+
+test "a fate is looked up by the field's exact name" {
+  step = Converter { ..link("a", "b"), keeps: ["name"], renames: [("Name", "title")] }
+  fields = ["name 2", "surname", "name ", "Name", "name"].map(name => Field { name })
+  route = follow("a", "b", [step], fields) else panic("the chain is allowed")
+  expect route.fate("name") == :kept and route.fate("Name") == :renamed("title")
+  expect route.fate("name ") == :lost(0)
+  expect route.fate(each("", "nam", "names", "NAME", "title")) is none
+}

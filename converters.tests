@@ -32,6 +32,33 @@ test "a field that arrives intact can't share its place" {
   })
 }
 
+test "nor can it share its place with one that's coarsened, by however much" {
+  coarsening = Coarsening { from: "x", to: "y", percent_lost: each(1, 50, 51, 99) }
+  converter = each(
+    Converter { ..plain(), keeps: ["y"], coarsens: [coarsening] },
+    Converter { ..plain(), renames: [("z", "y")], coarsens: [coarsening] },
+  )
+
+  expect check_declarations([converter]) fails :overwritten(Clash {
+    converter: "export",
+    field: "y",
+  })
+}
+
+test "a bad declaration is explained in words" {
+  clash = Clash { converter: "export", field: "x" }
+  problems: List<BadDeclaration> = [
+    :duplicate_name("export"),
+    :two_fates(clash),
+    :overwritten(clash),
+  ]
+  expect problems.map(problem => "{problem}") == [
+    "two converters are named export",
+    "export does two different things with x",
+    "export puts several fields in x, and doesn't coarsen them all",
+  ]
+}
+
 test "a declaration that has one meaning is accepted" {
   check_declarations([
     each(

@@ -1,6 +1,6 @@
 // Which route is chosen, as a user of the package sees it.
 
-import routes { Catalog, Coarsening, Converter, Field, Percent }
+import routes { Catalog, Coarsening, Converter, Field, NoRoute, Percent }
 
 fn link(from: Str, to: Str, keeps: [Text]) -> Converter {
   Converter { name: "{from}{to}", from, to, keeps: copy keeps }
@@ -36,6 +36,18 @@ test "importance decides what to give up, but never outweighs an essential field
   expect chosen(converters, [heavy_x, Field { name: "y" }]) == ["az"]
   expect chosen(converters, [heavy_x, Field { name: "y", importance: 0, is_essential: true }])
     == ["ab", "bz"]
+}
+
+test "one point of importance decides, however large the importances are" {
+  converters: List<Converter> = [
+    link("a", "z", ["x"]),
+    link("a", "b", ["y"]),
+    link("b", "z", ["y"]),
+  ]
+  importance = u32(each(1, 255, 1_000, 65_535, 1 << 24, (1 << 31) - 1, (1 << 32) - 2))
+  x = Field { name: "x", importance }
+  expect chosen(converters, [x, Field { name: "y", importance }]) == ["az"]
+  expect chosen(converters, [x, Field { name: "y", importance: importance + 1 }]) == ["ab", "bz"]
 }
 
 test "a milder coarsening beats a harsher one, which beats a loss" {
@@ -120,6 +132,36 @@ test "a refusal says what's in the way" {
   expect chosen([needy], x_and_y) fails :requirements_unmet
   expect chosen([needy, only_y], essential) fails :essential_lost("x")
   expect chosen([link("a", "z", ["x"]), only_y], essential) fails :essentials_conflict
+}
+
+test "a refusal is explained in words" {
+  refusals: List<NoRoute> = [
+    :duplicate_field("x"),
+    :unknown_format("csv"),
+    :not_connected,
+    :requirements_unmet,
+    :essential_lost("x"),
+    :essentials_conflict,
+  ]
+
+  expect refusals.map(refusal => "{refusal}") == [
+    "the field x is listed twice",
+    "no converter reads or writes the format csv",
+    "no chain of converters joins the two formats",
+    "every route requires a field that the record won't have",
+    "every route loses the essential field x",
+    "no one route keeps all of the essential fields",
+  ]
+}
+
+test "names are compared exactly" {
+  near = each("X", "x ", "xx", "")
+  essential = [Field { name: "x", is_essential: true }]
+  needy = Converter { ..link("a", "z", ["x"]), requires: [near] }
+  expect chosen([link("a", "z", [near])], essential) fails :essential_lost("x")
+  expect chosen([needy], essential) fails :requirements_unmet
+  expect chosen([link("a", "x", []), link(near, "z", [])], []) fails :not_connected
+  expect chosen([needy], essential + [Field { name: near }]) == ["az"]
 }
 
 // There are 2^30 ways through, and no two of them keep the same small fields.
