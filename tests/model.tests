@@ -202,3 +202,81 @@ test "the same holds for many fixed questions, which include the awkward kinds" 
     > 25
   expect found.count(route => not route.defaulted.is_empty()) > 100
 }
+
+// The wide questions have any coarsening, importances of every size, and at times more fields than
+// the search has bits to tell them apart by. Their converters only lead forward, since the model
+// would otherwise go round each cycle once for each percentage.
+fn wide_question(seed: u64) -> Question {
+  var rng = random.new(seed), converters = List<Converter>(), fields = List<Field>()
+  count = if rng.below(8) == 0 { 65 + rng.below(10) } else { 5 + rng.below(10) }
+  all = List.filled_by(count, index => "n{index}")
+  last = 2 + rng.below(3)
+  for from in 0..last {
+    for index in 0..2 + rng.below(2) {
+      to = if rng.below(6) == 0 { min(from + 2, last) } else { from + 1 }
+      plain = Converter { name: "c{from}.{index}", from: "f{from}", to: "f{to}" }
+      converters.push(with_random_rules(edit rng, plain, all))
+    }
+  }
+
+  // Importances that are nearly equal make for close decisions.
+  usual = rng.below(1 << (1 + rng.below(32)))
+  for name in all {
+    if rng.below(count) == 0 { continue }
+    importance = if rng.below(3) == 0 { rng.below(usual + 1) } else { max(usual - rng.below(3), 0) }
+    fields.push(Field { name, importance: u32(importance), is_essential: rng.below(count) == 0 })
+  }
+
+  Question { converters, from: "f0", to: "f{last}", fields }
+}
+
+// However many fields there are, it harms about three.
+fn with_random_rules(edit rng: random.Rng, take plain: Converter, all: [Text]) -> Converter {
+  var converter = plain, targets = copy all
+  targets.swap(rng.below(all.size), rng.below(all.size))
+  for at, from in all {
+    to = targets[at]
+    match rng.below(all.size) {
+      0 => converter.loses.push(from)
+      1 | 2 => converter.coarsens.push(Coarsening { from, to, percent_lost: 1 + rng.below(99) })
+      else => if from == to {
+        converter.keeps.push(from)
+      } else {
+        converter.renames.push((from, to))
+      }
+    }
+
+    if rng.below(all.size) == 0 { converter.requires.push(from) }
+    if rng.below(all.size) == 0 { converter.defaults.push(from) }
+  }
+
+  converter
+}
+
+test "the route is as good as the model's for a wide record too" (seed: u64) {
+  _ = compare(wide_question(seed))
+}
+
+test "the same holds for many fixed wide questions, which reach the extremes" {
+  set_time_limit(120s)
+  found = List.filled_by(400, seed => seed).filter_map(seed => compare(wide_question(u64(seed))))
+  expect 250 < found.size < 390
+  expect found.count(route => route.outcomes.size > 64) > 20
+  expect found.count(route => route.damage > u32.max_value()) > 20
+  expect found.count(route => route.outcomes.any(each => each.fate is :coarsened(_, 99))) > 20
+}
+
+test "a converter's later twin is never used, and the same question gets the same route" (
+  seed: u64,
+) {
+  question = if seed % 2 == 0 { random_question(seed) } else { wide_question(seed) }
+  twins = question.converters.map(each => Converter { ..each, name: "twin of {each.name}" })
+  all = question.converters + twins.reversed()
+  route = Catalog.new(all).find_route(question.from, question.to, question.fields) catch _ {
+    return
+  }
+
+  expect route.steps.all(step => question.converters.has(step))
+  expect Catalog.new(all).find_route(question.from, question.to, question.fields).steps
+    == route.steps
+}
