@@ -2,7 +2,7 @@
 // is made here, so a mistake in the search can't produce one that breaks a rule.
 
 import ./converters { Converter, Transfer, declares, transfers }
-import ./fates { Fate, arrives, fate_of, is_fate }
+import ./fates { Fate, arrives, fate_of, is_fate, share_lost }
 
 // A field that's populated in the record. With an importance of 0, it only serves to meet
 // requirements.
@@ -29,6 +29,20 @@ pub type Route {
   claim meets_requirements(@steps, @outcomes.map(outcome => outcome.field))
   claim every outcome in @outcomes { is_fate(outcome.fate, outcome.field.name, @steps) }
 
+  claim @damage
+    == @outcomes.sum(outcome => Int(outcome.field.importance) * share_lost(outcome.fate))
+
+  // A name is listed if it's populated at the end, and none of the record's fields ends up there.
+  claim every name: Text {
+    @defaulted.has(name)
+      == (is_populated(name, @steps, @outcomes.map(outcome => outcome.field))
+        and not any outcome in @outcomes { ends_in(outcome, name) })
+  }
+
+  claim every j in 0..@defaulted.size {
+    every i in 0..j { @defaulted[i] != @defaulted[j] }
+  }
+
   // An essential field's own value gets to the end, whatever its fate is said to be.
   claim every outcome in @outcomes {
     if outcome.field.is_essential {
@@ -40,6 +54,12 @@ pub type Route {
 
 // Returns the fate of a field, given its name in the original record.
 pub fn Route.fate(self, name: Str) -> Fate? {
+  claim if result is some(fate) {
+    any outcome in @outcomes { outcome.field.name == name and outcome.fate == fate }
+  } else {
+    every outcome in @outcomes { outcome.field.name != name }
+  }
+
   @outcomes.first_where(outcome => outcome.field.name == name)?.fate
 }
 
@@ -92,6 +112,9 @@ fn check_links(from: Str, to: Str, steps: [Converter]) -> Bool {
 // Returns none if a step doesn't find the fields that it requires.
 fn populated_at_end(steps: [Converter], fields: [Field]) -> Set<Text>? {
   claim (result is not none) == meets_requirements(steps, fields)
+  claim if result is some(names) {
+    every name: Text { names.has(name) == is_populated(name, steps, fields) }
+  }
 
   var populated = Set.of(fields.map(field => field.name))
   for at, step in steps {
@@ -137,6 +160,14 @@ pub spec fn leads(from: Str, to: Str, steps: [Converter]) -> Bool {
   steps[0].from == from
     and steps[steps.size - 1].to == to
     and every at in 1..steps.size { steps[at - 1].to == steps[at].from }
+}
+
+spec fn ends_in(outcome: Outcome, name: Str) -> Bool {
+  match outcome.fate {
+    :kept => name == outcome.field.name
+    :renamed(last) | :coarsened(last, _) => name == last
+    :lost(_) => false
+  }
 }
 
 pub spec fn meets_requirements(steps: [Converter], fields: [Field]) -> Bool {

@@ -84,26 +84,55 @@ pub spec fn is_unambiguous(converter: Converter) -> Bool {
   }
 }
 
-pub fn check_declarations(converters: [Converter]) fails BadDeclaration {
-  claim if succeeds {
-    every converter in converters { is_unambiguous(converter) }
+// Two fields only go to the same place if both are coarsened.
+pub spec fn overwrites_nothing(converter: Converter) -> Bool {
+  every a: Transfer {
+    every b: Transfer {
+      if declares(converter, a) and declares(converter, b) and a.to == b.to and a != b {
+        a.percent_lost > 0 and b.percent_lost > 0
+      }
+    }
   }
+}
+
+pub spec fn are_well_declared(converters: [Converter]) -> Bool {
+  every at, converter in converters {
+    is_unambiguous(converter)
+      and overwrites_nothing(converter)
+      and every earlier in 0..at { converters[earlier].name != converter.name }
+  }
+}
+
+pub fn check_declarations(converters: [Converter]) fails BadDeclaration {
+  claim succeeds == are_well_declared(converters)
 
   // A conversion function tells the steps apart by their names.
   var names = Set<Text>()
-  for converter in converters {
+  for at, converter in converters {
+    invariant every name: Text {
+      names.has(name) == any earlier in 0..at { converters[earlier].name == name }
+    }
+
+    invariant are_well_declared(converters[..at])
+
     if not names.add(converter.name) { fail :duplicate_name(converter.name) }
     check_fields(converter)
   }
 }
 
 fn check_fields(converter: Converter) fails BadDeclaration {
-  claim if succeeds { is_unambiguous(converter) }
+  claim succeeds == (is_unambiguous(converter) and overwrites_nothing(converter))
 
   var by_source = Map<Text, Transfer>(), by_target = Map<Text, Transfer>()
   all = transfers(converter)
   for at, transfer in all {
     invariant every earlier in all[..at] { by_source.get(earlier.from) == earlier }
+    invariant every name, seen in by_source { seen.from == name and declares(converter, seen) }
+    invariant every name, seen in by_target { seen.to == name and declares(converter, seen) }
+    invariant every earlier in all[..at] {
+      by_target.get(earlier.to) is some(seen)
+        and (seen == earlier or (seen.percent_lost > 0 and earlier.percent_lost > 0))
+    }
 
     if by_source.get_or_insert(transfer.from, transfer) != transfer {
       fail :two_fates(Clash { converter: converter.name, field: transfer.from })

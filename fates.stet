@@ -29,6 +29,8 @@ pub const all_lost = 100
 pub const most_coarsened = 99
 
 pub fn Fate.percent_lost(self) -> Int {
+  claim result == share_lost(self)
+
   match self {
     :kept | :renamed(_) => 0
     :coarsened(_, percent) => percent
@@ -101,4 +103,9 @@ pub spec fn is_fate(fate: Fate, field: Str, steps: [Converter]) -> Bool {
       }
     }
   }
+}
+
+// The percentage of a field's worth that this fate costs.
+pub spec fn share_lost(fate: Fate) -> Int {
+  if fate is :lost(_) { 100 } else if fate is :coarsened(_, percent) { percent } else { 0 }
 }

@@ -50,6 +50,7 @@ NoRoute is Shown {
 }
 
 pub fn Catalog.new(take declared: List<Converter>) -> Catalog fails BadDeclaration {
+  claim succeeds == converters.are_well_declared(old declared)
   claim if succeeds { result.converters == old declared }
 
   converters.check_declarations(declared)
