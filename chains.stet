@@ -1,8 +1,8 @@
 // Decides whether a record may take a chain of converters, and what that does to it. Every Route
 // is made here, so a mistake in the search can't produce one that breaks a rule.
 
-import ./converters { Converter, Transfer, declares, transfers }
-import ./fates { Fate, arrives, fate_of, is_fate, share_lost }
+import ./converters { Converter, Transfer, declares, is_unambiguous, transfers }
+import ./fates { Fate, arrives, fate_of, fate_has_its_loss, is_fate, loss, share_lost }
 
 // A field that's populated in the record. With an importance of 0, it only serves to meet
 // requirements.
@@ -84,9 +84,24 @@ pub fn follow(from: Str, to: Str, take steps: List<Converter>, fields: [Field]) 
       and route.outcomes.map(outcome => outcome.field) == fields
   }
 
+  claim if every step in old steps { is_unambiguous(step) } {
+    (result is not none) == is_allowed(from, to, old steps, fields)
+      and if result is some(route) { route.damage == damage_of(route.steps, fields) }
+  }
+
   if not check_links(from, to, steps) { return none }
   populated = try populated_at_end(steps, fields)
   outcomes = fields.map(field => Outcome { field, fate: fate_of(field.name, steps) })
+  prove if every step in steps { is_unambiguous(step) } {
+    every at, field in fields { share_lost(outcomes[at].fate) == loss(field.name, steps) }
+  } by {
+    prove every at, field in fields {
+      share_lost(outcomes[at].fate) == loss(field.name, steps)
+    } by {
+      fate_has_its_loss(outcomes[at].fate, field.name, steps)
+    }
+  }
+
   if outcomes.any(outcome => outcome.field.is_essential and outcome.fate is :lost(_)) {
     return none
   }
@@ -154,6 +169,16 @@ fn final_name(outcome: Outcome) -> Text? {
 }
 
 // The claims are written in terms of these definitions.
+
+pub spec fn is_allowed(from: Str, to: Str, steps: [Converter], fields: [Field]) -> Bool {
+  leads(from, to, steps) and meets_requirements(steps, fields) and every field in fields {
+    if field.is_essential { loss(field.name, steps) < 100 }
+  }
+}
+
+pub spec fn damage_of(steps: [Converter], fields: [Field]) -> Int {
+  fields.sum(field => Int(field.importance) * loss(field.name, steps))
+}
 
 pub spec fn leads(from: Str, to: Str, steps: [Converter]) -> Bool {
   if steps.size == 0 { return from == to }

@@ -1,6 +1,6 @@
 // Follows one field through a chain of converters.
 
-import ./converters { Converter, Percent, Transfer, declares }
+import ./converters { Converter, Percent, Transfer, declares, is_unambiguous }
 
 // What has become of a field at the end of a chain.
 pub type Fate =
@@ -108,4 +108,83 @@ pub spec fn is_fate(fate: Fate, field: Str, steps: [Converter]) -> Bool {
 // The percentage of a field's worth that this fate costs.
 pub spec fn share_lost(fate: Fate) -> Int {
   if fate is :lost(_) { 100 } else if fate is :coarsened(_, percent) { percent } else { 0 }
+}
+
+// To compare one chain with all others, claims need a field's loss as a number. These work it out,
+// and the lemma below shows that they agree with `is_fate`.
+
+pub data Carried { name: Text, percent_lost: Int where 0 <= it <= 99 }
+
+pub spec fn declared_from(step: Converter, name: Text) -> Transfer? {
+  opaque
+
+  claim if result is some(transfer) {
+    transfer.from == name and declares(step, transfer)
+  } else {
+    drops(step, name)
+  }
+
+  if step.coarsens.first_where(each => each.from == name) is some(each) {
+    Transfer { from: name, to: each.to, percent_lost: each.percent_lost }
+  } else if step.renames.first_where(names => names.0 == name) is some(names) {
+    Transfer { from: name, to: names.1, percent_lost: 0 }
+  } else if step.keeps.has(name) {
+    Transfer { from: name, to: name, percent_lost: 0 }
+  } else {
+    none
+  }
+}
+
+// Where the field's own value is after the steps, unless one of them has dropped it.
+pub spec fn carried(field: Text, steps: [Converter]) -> Carried? {
+  last = steps.last() else return Carried { name: field, percent_lost: 0 }
+  before = try carried(field, steps[..steps.size - 1])
+  transfer = try declared_from(last, before.name)
+  Carried { name: transfer.to, percent_lost: min(before.percent_lost + transfer.percent_lost, 99) }
+}
+
+// The percentage of the field's worth that the steps cost.
+pub spec fn loss(field: Text, steps: [Converter]) -> Int {
+  carried(field, steps)?.percent_lost else 100
+}
+
+pub proof fn fate_has_its_loss(fate: Fate, field: Text, steps: [Converter]) {
+  require is_fate(fate, field, steps), every step in steps { is_unambiguous(step) }
+  claim share_lost(fate) == loss(field, steps)
+
+  at = if fate is :lost(index) { index } else { steps.size }
+  prove every name: Text {
+    every total: Int {
+      if arrives(field, steps[..at], name, total) { is_carried(field, steps[..at], name, total) }
+    }
+  } by {
+    arrival_is_carried(field, steps[..at], name, total)
+  }
+
+  if fate is :lost(_) {
+    prove carried(field, steps[..at + 1]) is none
+    prove every n in at + 1..steps.size + 1 { carried(field, steps[..n]) is none }
+  }
+}
+
+spec fn is_carried(field: Text, steps: [Converter], name: Text, total: Int) -> Bool {
+  carried(field, steps) is some(value)
+    and value.name == name
+    and value.percent_lost == min(total, 99)
+}
+
+proof fn arrival_is_carried(field: Text, steps: [Converter], name: Text, total: Int) {
+  require arrives(field, steps, name, total), every step in steps { is_unambiguous(step) }
+  claim is_carried(field, steps, name, total)
+
+  if steps.last() is some(last) {
+    before = steps[..steps.size - 1]
+    prove every transfer: Transfer {
+      if arrives(field, before, transfer.from, total - transfer.percent_lost) {
+        is_carried(field, before, transfer.from, total - transfer.percent_lost)
+      }
+    } by {
+      arrival_is_carried(field, before, transfer.from, total - transfer.percent_lost)
+    }
+  }
 }
