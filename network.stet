@@ -1,7 +1,7 @@
 // The converters as a graph, with numbers in place of names, for the search.
 
 import graph
-import ./converters { Converter, transfers }
+import ./converters { Converter, Transfer, declares, transfers }
 
 pub type Format = Size
 
@@ -9,7 +9,7 @@ pub type Format = Size
 pub type Slot = Size
 
 // Where a field is, and how much of it has been lost.
-pub data Position { slot: Slot, percent_lost: Int }
+pub data Position { slot: Slot, percent_lost: Int where 0 <= it <= 99 }
 
 pub data Edge {
   from: Format,
@@ -42,15 +42,36 @@ pub type Network {
   // The indexes of the edges that leave each format.
   pub readonly outgoing: List<List<Size>> = [],
 }
+  claim @outgoing.size == @formats.size
+  claim every edge in @edges { fits(edge, @formats.size, @slots) }
+  claim every at, edge in @edges {
+    @outgoing.get(edge.from) is some(leaving) and leaving.has(at)
+  }
+  claim every format, leaving in @outgoing {
+    every index in leaving { @edges.get(index) is some(edge) and edge.from == format }
+  }
 
 pub fn Network.new(converters: [Converter]) -> Network {
+  claim result.models(converters)
+
   var network = Network {}
-  for converter in converters { network.add(converter) }
+  for at, converter in converters {
+    invariant network.models(converters[..at])
+
+    network.add(converter)
+  }
+
   network
 }
 
 // Returns none for a field that no converter requires, passes on or supplies.
 pub fn Network.slot(self, format: Format, name: Str) -> Slot? {
+  claim if result is some(slot) {
+    is_slot(@slots, slot, format, name)
+  } else {
+    every slot in 0..@slots.size { not is_slot(@slots, slot, format, name) }
+  }
+
   try @slots.position((format, copy name))
 }
 
@@ -72,10 +93,24 @@ pub fn Network.unmet_requirements(self, chain: [Size], at_start: [Slot]) -> List
 }
 
 fn Network.add(edit self, converter: Converter) {
+  claim @edges.size == old @edges.size + 1 and identical(@edges[..old @edges.size], old @edges)
+  claim @extends(old self) and @is_edge_of(@edges[old @edges.size], converter)
+
   from = @add_format(converter.from)
   to = @add_format(converter.to)
   var moves = Map<Slot, Position>()
-  for transfer in transfers(converter) {
+  all = transfers(converter)
+  spec start = self
+  for at, transfer in all {
+    invariant @extends(start)
+      and identical(@edges, start.edges)
+      and identical(@formats, start.formats)
+    invariant every source, move in moves {
+      is_declared_move(@slots, from, to, source, move, converter)
+    }
+
+    invariant every earlier in all[..at] { has_move_from(@slots, moves, from, earlier.from) }
+
     source = @add_slot(from, transfer.from)
     moves[source] = Position {
       slot: @add_slot(to, transfer.to),
@@ -83,21 +118,126 @@ fn Network.add(edit self, converter: Converter) {
     }
   }
 
-  requires = converter.requires.map(name => @add_slot(from, name))
-  defaults = converter.defaults.map(name => @add_slot(to, name))
+  requires = @add_slots(from, converter.requires)
+  defaults = @add_slots(to, converter.defaults)
   @outgoing[from].push(@edges.size)
   @edges.push(Edge { from, to, requires, moves, defaults })
 }
 
 fn Network.add_format(edit self, name: Str) -> Format {
+  claim @extends(old self) and identical(@edges, old @edges) and @is_format(result, name)
+
   if @formats.position(name) is some(format) { return format }
   @formats.add(name)
   @outgoing.push([])
   @formats.size - 1
 }
 
+fn Network.add_slots(edit self, format: Format, names: [Text]) -> List<Slot> {
+  claim @extends(old self) and identical(@edges, old @edges)
+  claim are_slots(@slots, result, format, names)
+
+  var slots = List<Slot>()
+  for at, name in names {
+    invariant @extends(old self) and identical(@edges, old @edges)
+    invariant are_slots(@slots, slots, format, names[..at])
+
+    slots.push(@add_slot(format, name))
+  }
+
+  slots
+}
+
 fn Network.add_slot(edit self, format: Format, name: Str) -> Slot {
+  claim @extends(old self) and identical(@edges, old @edges) and identical(@formats, old @formats)
+  claim is_slot(@slots, result, format, name)
+
   if @slot(format, name) is some(slot) { return slot }
   @slots.put((format, copy name))
   @slots.size - 1
+}
+
+// The claims are written in terms of these definitions.
+
+pub type Slots = Set<(Format, Text)>
+
+pub spec fn is_in(slots: Slots, slot: Slot, format: Format) -> Bool {
+  slot < slots.size and slots.key_at(slot).0 == format
+}
+
+pub spec fn is_slot(slots: Slots, slot: Slot, format: Format, name: Str) -> Bool {
+  is_in(slots, slot, format) and slots.key_at(slot).1 == name
+}
+
+pub spec fn are_slots(slots: Slots, listed: [Slot], format: Format, names: [Text]) -> Bool {
+  listed.size == names.size
+    and every at in 0..names.size { is_slot(slots, listed[at], format, names[at]) }
+}
+
+pub spec fn Network.is_format(self, format: Format, name: Str) -> Bool {
+  format < @formats.size and @formats.key_at(format) == name
+}
+
+// The edge only reads its first format's slots, and only writes its second's.
+pub spec fn fits(edge: Edge, format_count: Size, slots: Slots) -> Bool {
+  edge.from < format_count
+    and edge.to < format_count
+    and (every slot in edge.requires { is_in(slots, slot, edge.from) })
+    and (every slot in edge.defaults { is_in(slots, slot, edge.to) })
+    and every source, move in edge.moves {
+      is_in(slots, source, edge.from) and is_in(slots, move.slot, edge.to)
+    }
+}
+
+// Each converter's edge says all that it declares, and nothing else.
+pub spec fn Network.models(self, converters: [Converter]) -> Bool {
+  @edges.size == converters.size
+    and every at in 0..converters.size { @is_edge_of(@edges[at], converters[at]) }
+}
+
+pub spec fn Network.is_edge_of(self, edge: Edge, converter: Converter) -> Bool {
+  @is_format(edge.from, converter.from)
+    and @is_format(edge.to, converter.to)
+    and are_slots(@slots, edge.requires, edge.from, converter.requires)
+    and are_slots(@slots, edge.defaults, edge.to, converter.defaults)
+    and (every source, move in edge.moves {
+      is_declared_move(@slots, edge.from, edge.to, source, move, converter)
+    })
+    and every transfer: Transfer {
+      if declares(converter, transfer) {
+        has_move_from(@slots, edge.moves, edge.from, transfer.from)
+      }
+    }
+}
+
+pub spec fn is_declared_move(
+  slots: Slots,
+  from: Format,
+  to: Format,
+  source: Slot,
+  move: Position,
+  converter: Converter,
+) -> Bool {
+  is_in(slots, source, from) and is_in(slots, move.slot, to) and declares(converter, Transfer {
+    from: slots.key_at(source).1,
+    to: slots.key_at(move.slot).1,
+    percent_lost: move.percent_lost,
+  })
+}
+
+pub spec fn has_move_from(
+  slots: Slots,
+  moves: Map<Slot, Position>,
+  format: Format,
+  name: Str,
+) -> Bool {
+  any source in 0..slots.size { is_slot(slots, source, format, name) and moves.has(source) }
+}
+
+// Each format and slot of the earlier network has kept its number.
+spec fn Network.extends(self, earlier: Network) -> Bool {
+  earlier.formats.size <= @formats.size
+    and earlier.slots.size <= @slots.size
+    and (every at in 0..earlier.formats.size { @formats.key_at(at) == earlier.formats.key_at(at) })
+    and every at in 0..earlier.slots.size { @slots.key_at(at) == earlier.slots.key_at(at) }
 }
