@@ -1,0 +1,151 @@
+// Shows that a walk and its chain of converters are allowed alike, and do the same damage.
+
+part of walks
+
+pub proof fn walk_matches_chain(
+  network: Network,
+  source: Format,
+  target: Format,
+  walk: [Size],
+  from: Str,
+  to: Str,
+  steps: [Converter],
+  fields: [Field],
+) {
+  require takes(network, walk, steps), source != target
+  require network.is_format(source, from), network.is_format(target, to)
+  claim is_walk(network, source, target, walk) == leads(from, to, steps)
+  claim may_take(network, source, target, walk, fields) == is_allowed(from, to, steps, fields)
+  claim if leads(from, to, steps) {
+    damage_on(network, source, walk, fields) == damage_of(steps, fields)
+  }
+
+  links_match(network, source, target, walk, from, to, steps)
+  if leads(from, to, steps) {
+    requirements_match(network, source, target, walk, steps, fields)
+    prove every field in fields {
+      loss_on(network, source, walk, field) == loss(field.name, steps)
+    } by {
+      positions_match(network, source, target, walk, steps, field.name, walk.size)
+    }
+  }
+}
+
+proof fn links_match(
+  network: Network,
+  source: Format,
+  target: Format,
+  walk: [Size],
+  from: Str,
+  to: Str,
+  steps: [Converter],
+) {
+  require takes(network, walk, steps),
+    network.is_format(source, from),
+    network.is_format(target, to)
+  claim is_walk(network, source, target, walk) == leads(from, to, steps)
+}
+
+proof fn requirements_match(
+  network: Network,
+  from: Format,
+  to: Format,
+  walk: [Size],
+  steps: [Converter],
+  fields: [Field],
+) {
+  require takes(network, walk, steps), is_walk(network, from, to, walk)
+  claim can_run(network, slots_of(network, from, fields), walk) == meets_requirements(steps, fields)
+
+  prove every at in 0..walk.size {
+    (every slot in edge_at(network, walk, at).requires {
+      is_held(network, slots_of(network, from, fields), walk, at, slot)
+    }) == every name in steps[at].requires { is_populated(name, steps[..at], fields) }
+  } by {
+    holdings_match(network, from, to, walk, steps, fields, at)
+    edge = edge_at(network, walk, at)
+    prove every n in 0..edge.requires.size {
+      is_held(network, slots_of(network, from, fields), walk, at, edge.requires[n])
+        == is_populated(steps[at].requires[n], steps[..at], fields)
+    }
+  }
+}
+
+spec fn holds_the_same(
+  network: Network,
+  from: Format,
+  walk: [Size],
+  steps: [Converter],
+  fields: [Field],
+  at: Int,
+) -> Bool {
+  0 <= at <= steps.size and every slot in 0..network.slots.size {
+    if network.slots.key_at(slot).0 == format_at(network, from, walk, at) {
+      is_held(network, slots_of(network, from, fields), walk, at, slot)
+        == is_populated(network.slots.key_at(slot).1, steps[..at], fields)
+    }
+  }
+}
+
+proof fn holdings_match(
+  network: Network,
+  from: Format,
+  to: Format,
+  walk: [Size],
+  steps: [Converter],
+  fields: [Field],
+  at: Int,
+) {
+  require takes(network, walk, steps), is_walk(network, from, to, walk), 0 <= at <= walk.size
+  claim holds_the_same(network, from, walk, steps, fields, at)
+
+  if at > 0 {
+    holdings_match(network, from, to, walk, steps, fields, at - 1)
+    edge = edge_at(network, walk, at - 1)
+    prove every transfer: Transfer {
+      if declares(steps[at - 1], transfer) {
+        slot_of(network, edge.from, transfer.from) is some(source)
+          and edge.moves.get(source) is some(move)
+          and is_slot(network.slots, move.slot, edge.to, transfer.to)
+      }
+    } by {
+      move_matches(network, edge, steps[at - 1], transfer)
+    }
+  }
+}
+
+proof fn move_matches(network: Network, edge: Edge, step: Converter, transfer: Transfer) {
+  require network.is_edge_of(edge, step), is_unambiguous(step), declares(step, transfer)
+  claim slot_of(network, edge.from, transfer.from) is some(source)
+    and edge.moves.get(source) is some(move)
+    and is_slot(network.slots, move.slot, edge.to, transfer.to)
+    and move.percent_lost == transfer.percent_lost
+}
+
+// A field that no converter mentions has no slot to start in, so the two only agree after a step.
+proof fn positions_match(
+  network: Network,
+  from: Format,
+  to: Format,
+  walk: [Size],
+  steps: [Converter],
+  name: Text,
+  at: Int,
+) {
+  require takes(network, walk, steps), is_walk(network, from, to, walk), 0 <= at <= walk.size
+  claim if position_at(network, slot_of(network, from, name), walk, at) is some(position) {
+    carried(name, steps[..at]) is some(value)
+      and is_slot(network.slots, position.slot, format_at(network, from, walk, at), value.name)
+      and position.percent_lost == value.percent_lost
+  } else {
+    at == 0 or carried(name, steps[..at]) is none
+  }
+
+  if at > 0 {
+    positions_match(network, from, to, walk, steps, name, at - 1)
+    if carried(name, steps[..at - 1]) is some(value)
+        and declared_from(steps[at - 1], value.name) is some(transfer) {
+      move_matches(network, edge_at(network, walk, at - 1), steps[at - 1], transfer)
+    }
+  }
+}

@@ -1,0 +1,119 @@
+// The rules again, for a walk through the network, which is a list of its edges' indexes. The
+// search is proved against these, and the lemmas in proofs/walks.stet show that they mean the same
+// as the rules for a chain of converters. None of this is ever run.
+
+part proofs/walks
+
+import ./chains { Field, damage_of, is_allowed, is_populated, leads, meets_requirements }
+import ./converters { Converter, Transfer, declares, is_unambiguous }
+import ./fates { Carried, carried, declared_from, loss }
+import ./network { Edge, Format, Network, Position, Slot, is_slot }
+
+// The edge that a walk takes at this step. Where there's none, it's one that passes nothing on.
+pub spec fn edge_at(network: Network, walk: [Size], at: Int) -> Edge {
+  if 0 <= at < walk.size and walk[at] < network.edges.size { return network.edges[walk[at]] }
+  Edge { from: 0, to: 0, requires: [], moves: Map(), defaults: [] }
+}
+
+// The format that a walk is in after this many steps.
+pub spec fn format_at(network: Network, from: Format, walk: [Size], steps: Int) -> Format {
+  if steps <= 0 { from } else { edge_at(network, walk, steps - 1).to }
+}
+
+pub spec fn is_walk(network: Network, from: Format, to: Format, walk: [Size]) -> Bool {
+  format_at(network, from, walk, walk.size) == to and every at in 0..walk.size {
+    walk[at] < network.edges.size
+      and edge_at(network, walk, at).from == format_at(network, from, walk, at)
+  }
+}
+
+pub spec fn slot_of(network: Network, format: Format, name: Text) -> Slot? {
+  opaque
+
+  claim if result is some(slot) {
+    is_slot(network.slots, slot, format, name)
+  } else {
+    every slot in 0..network.slots.size { not is_slot(network.slots, slot, format, name) }
+  }
+
+  try network.slots.position((format, name))
+}
+
+// Whether the slot has a value after this many steps.
+pub spec fn is_held(
+  network: Network,
+  at_start: [Slot],
+  walk: [Size],
+  steps: Int,
+  slot: Slot,
+) -> Bool {
+  if steps <= 0 { return at_start.has(slot) }
+  edge = edge_at(network, walk, steps - 1)
+  edge.defaults.has(slot) or any source, move in edge.moves {
+    move.slot == slot and is_held(network, at_start, walk, steps - 1, source)
+  }
+}
+
+pub spec fn can_run(network: Network, at_start: [Slot], walk: [Size]) -> Bool {
+  every at in 0..walk.size {
+    every slot in edge_at(network, walk, at).requires { is_held(network, at_start, walk, at, slot) }
+  }
+}
+
+pub spec fn moved_by(edge: Edge, position: Position?) -> Position? {
+  before = try position
+  move = try edge.moves.get(before.slot)
+  Position { slot: move.slot, percent_lost: min(before.percent_lost + move.percent_lost, 99) }
+}
+
+// Where the value that started in a slot is after this many steps.
+pub spec fn position_at(network: Network, start: Slot?, walk: [Size], steps: Int) -> Position? {
+  if steps <= 0 { return Position { slot: try start, percent_lost: 0 } }
+  moved_by(edge_at(network, walk, steps - 1), position_at(network, start, walk, steps - 1))
+}
+
+pub spec fn loss_at(position: Position?) -> Int { position?.percent_lost else 100 }
+
+pub spec fn loss_on(network: Network, from: Format, walk: [Size], field: Field) -> Int {
+  loss_at(position_at(network, slot_of(network, from, field.name), walk, walk.size))
+}
+
+pub spec fn damage_on(network: Network, from: Format, walk: [Size], fields: [Field]) -> Int {
+  fields.sum(field => Int(field.importance) * loss_on(network, from, walk, field))
+}
+
+pub spec fn keeps_essentials(
+  network: Network,
+  from: Format,
+  walk: [Size],
+  fields: [Field],
+) -> Bool {
+  every field in fields {
+    if field.is_essential { loss_on(network, from, walk, field) < 100 }
+  }
+}
+
+pub spec fn slots_of(network: Network, format: Format, fields: [Field]) -> [Slot] {
+  fields.filter_map(field => slot_of(network, format, field.name))
+}
+
+pub spec fn may_take(
+  network: Network,
+  from: Format,
+  to: Format,
+  walk: [Size],
+  fields: [Field],
+) -> Bool {
+  is_walk(network, from, to, walk)
+    and can_run(network, slots_of(network, from, fields), walk)
+    and keeps_essentials(network, from, walk, fields)
+}
+
+// The walk takes these converters' edges.
+pub spec fn takes(network: Network, walk: [Size], steps: [Converter]) -> Bool {
+  walk.size == steps.size and every at in 0..walk.size {
+    walk[at] < network.edges.size
+      and network.is_edge_of(edge_at(network, walk, at), steps[at])
+      and is_unambiguous(steps[at])
+  }
+}
