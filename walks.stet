@@ -109,6 +109,20 @@ pub spec fn may_take(
     and keeps_essentials(network, from, walk, fields)
 }
 
+// The walks that the search has to consider, which stop as soon as they reach the target.
+pub spec fn is_direct(
+  network: Network,
+  from: Format,
+  to: Format,
+  at_start: [Slot],
+  walk: [Size],
+) -> Bool {
+  walk.size > 0
+    and is_walk(network, from, to, walk)
+    and can_run(network, at_start, walk)
+    and every at in 0..walk.size { edge_at(network, walk, at).from != to }
+}
+
 // The walk takes these converters' edges.
 pub spec fn takes(network: Network, walk: [Size], steps: [Converter]) -> Bool {
   walk.size == steps.size and every at in 0..walk.size {
