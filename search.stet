@@ -34,9 +34,15 @@ data Candidate { least_damage: Int, least_steps: Size, steps_left: Size, link: L
 
 data Chain { edges: List<Size>, damage: Int }
 
-type Search {
+// What stays the same throughout one search.
+type Problem {
   network: read Network,
   prospects: read Prospects,
+  from: Format,
+  to: Format,
+
+  // The slots that the record has populated.
+  at_start: [Slot],
 
   // The fields that this search follows.
   fields: [Field],
@@ -46,7 +52,9 @@ type Search {
 
   // The slots whose requirements are enforced, and all those that might feed them.
   is_watched: [Bool],
+}
 
+type Search {
   visits: List<Visit> = [],
 
   // The visits to each format, as their states' `harm_bits` and their indexes.
@@ -59,8 +67,8 @@ type Search {
 pub fn best_chain(network: Network, from: Format, to: Format, fields: [Field]) -> List<Size>? {
   require from != to
 
-  populated = fields.filter_map(field => network.slot(from, field.name))
-  prospects = Prospects.new(network, from, to, populated)
+  at_start = fields.filter_map(field => network.slot(from, field.name))
+  prospects = Prospects.new(network, from, to, at_start)
 
   ranked = fields
     .filter(field => field.is_essential or field.importance > 0)
@@ -76,18 +84,20 @@ pub fn best_chain(network: Network, from: Format, to: Format, fields: [Field]) -
   // best chain that breaks none is the best allowed one.
   var is_watched = List.filled(network.slots.size, false)
   loop {
-    search = Search {
+    problem = Problem {
       network,
       prospects,
+      from,
+      to,
+      at_start,
       fields: ranked[..count],
       floors,
       is_watched,
-      visits_by_format: List.filled(network.formats.size, List<(u64, Size)>()),
     }
 
-    best = try search.run(from, to, populated)
+    best = try solve(problem)
     floors[count] = best.damage
-    unmet = network.unmet_requirements(best.edges, populated)
+    unmet = network.unmet_requirements(best.edges, at_start)
     for slot in unmet { prospects.mark_sources(slot, edit is_watched) }
     if not unmet.is_empty() { continue }
     if count == ranked.size { return best.edges }
@@ -95,19 +105,22 @@ pub fn best_chain(network: Network, from: Format, to: Format, fields: [Field]) -
   }
 }
 
-fn Search.run(take self, from: Format, to: Format, populated: [Slot]) -> Chain? {
-  @visit(@start(from, populated), none)
-  while @queue.pop(comes_first) is some(candidate) {
-    link = candidate.link
-    state = @after(@visits[link.visit].state, @network.edges[link.edge])
-    if state.format == to {
-      return Chain { edges: @edges_ending_in(link), damage: candidate.least_damage }
-    }
-
-    if not @has_seen_better(state) { @visit(state, link) }
+fn solve(problem: Problem) -> Chain? {
+  var search = Search {
+    visits_by_format: List.filled(problem.network.formats.size, List<(u64, Size)>()),
   }
 
-  none
+  search.visit(problem, problem.start(), none)
+  loop {
+    candidate = try search.queue.pop(comes_first)
+    link = candidate.link
+    state = problem.after(search.visits[link.visit].state, link.edge)
+    if state.format == problem.to {
+      return Chain { edges: search.edges_ending_in(link), damage: candidate.least_damage }
+    }
+
+    if not search.has_seen_better(state) { search.visit(problem, state, link) }
+  }
 }
 
 // Among equals, the one nearest the target goes first, so that one is finished before the others
@@ -117,43 +130,44 @@ fn comes_first(a: Candidate, b: Candidate) -> Bool {
     < (b.least_damage, b.least_steps, b.steps_left, b.link.visit, b.link.edge)
 }
 
-fn Search.start(self, format: Format, populated: [Slot]) -> State {
+fn Problem.start(self) -> State {
   State {
-    format,
+    format: @from,
     steps: 0,
-    positions: @fields.map(field => @network.slot(format, field.name)
+    positions: @fields.map(field => @network.slot(@from, field.name)
       .map(slot => Position { slot, percent_lost: 0 })),
-    populated: Set.of(populated.filter(slot => @is_watched[slot])),
+    populated: Set.of(@at_start.filter(slot => @is_watched[slot])),
   }
 }
 
 // Records a state, and queues each step that may be taken from it.
-fn Search.visit(edit self, take state: State, link: Link?) {
+fn Search.visit(edit self, problem: Problem, take state: State, link: Link?) {
   visit = @visits.size
-  for index in @prospects.outgoing[state.format] {
-    edge = @network.edges[index]
-    if edge.requires.any(slot => @is_watched[slot] and not state.populated.has(slot)) { continue }
-    least_damage = @least_damage(state, edge) else continue
-    steps_left = @prospects.steps_left[edge.to] else panic("each usable edge leads to the target")
-    least_steps = state.steps + 1 + steps_left
-    @queue.push(
-      Candidate { least_damage, least_steps, steps_left, link: Link { visit, edge: index } },
-      comes_first,
-    )
+  for edge in problem.prospects.outgoing[state.format] {
+    candidate = problem.candidate(state, Link { visit, edge }) else continue
+    @queue.push(candidate, comes_first)
   }
 
   @visits_by_format[state.format].push((state.harm_bits(), visit))
   @visits.push(Visit { state, link })
 }
 
-// The least damage that a chain can end with if it takes this step. It's exact for a step into the
-// target, and none if an essential field is sure to be lost.
-fn Search.least_damage(self, state: State, edge: Edge) -> Int? {
-  positions = state.positions.map(position => @moved(position, edge))
+// Returns none if the link's edge can't be taken from this state.
+fn Problem.candidate(self, state: State, link: Link) -> Candidate? {
+  edge = @network.edges[link.edge]
+  if edge.requires.any(slot => @is_watched[slot] and not state.populated.has(slot)) { return none }
+  least_damage = try @least_damage(@all_moved(state.positions, edge))
+  steps_left = @prospects.steps_left[edge.to] else panic("each usable edge leads to the target")
+  Candidate { least_damage, least_steps: state.steps + 1 + steps_left, steps_left, link }
+}
+
+// The least damage that a chain can end with once its fields are in these positions. It's exact in
+// the target, and none if an essential field is sure to be lost.
+fn Problem.least_damage(self, positions: [Position?]) -> Int? {
   @prospects.endings.filter_map(ending => @least_damage_by(ending, positions)).min()
 }
 
-fn Search.least_damage_by(self, ending: Ending, positions: [Position?]) -> Int? {
+fn Problem.least_damage_by(self, ending: Ending, positions: [Position?]) -> Int? {
   var damage = 0
   for at, field in @fields {
     percent_lost = if positions[at] is some(position)
@@ -188,16 +202,21 @@ fn Search.edges_ending_in(self, last: Link) -> List<Size> {
   edges.reversed()
 }
 
-fn Search.after(self, state: State, edge: Edge) -> State {
+fn Problem.after(self, state: State, index: Size) -> State {
+  edge = @network.edges[index]
   State {
     format: edge.to,
     steps: state.steps + 1,
-    positions: state.positions.map(position => @moved(position, edge)),
+    positions: @all_moved(state.positions, edge),
     populated: edge.populated_after(state.populated).filter(slot => @is_watched[slot]),
   }
 }
 
-fn Search.moved(self, position: Position?, edge: Edge) -> Position? {
+fn Problem.all_moved(self, positions: [Position?], edge: Edge) -> List<Position?> {
+  positions.map(position => @moved(position, edge))
+}
+
+fn Problem.moved(self, position: Position?, edge: Edge) -> Position? {
   before = try position
   move = try edge.moves.get(before.slot)
   if not @prospects.may_arrive[move.slot] { return none }
