@@ -24,8 +24,21 @@ pub data Edge {
 
 // Returns the slots that hold a value after this step, given those that did before it.
 pub fn Edge.populated_after(self, before: Set<Slot>) -> Set<Slot> {
+  claim every slot: Slot {
+    result.has(slot)
+      == (@defaults.has(slot)
+        or any source, move in @moves { move.slot == slot and before.has(source) })
+  }
+
   var after = Set.of(@defaults)
   for slot in before {
+    invariant every each: Slot {
+      after.has(each)
+        == (@defaults.has(each) or any source, move in @moves {
+          move.slot == each and before.has(source) and not _rest.has(source)
+        })
+    }
+
     if @moves.get(slot) is some(move) { after.add(move.slot) }
   }
 

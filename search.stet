@@ -7,10 +7,16 @@
 // It's an A* search. Chains take turns in order of the least damage and the fewest steps that they
 // might end with, so the first to arrive is the best.
 
+part proofs/search
+
 import ./chains { Field }
 import ./fates { all_lost, most_coarsened }
 import ./network { Edge, Format, Network, Position, Slot }
-import ./prospects { Ending, Prospects }
+import ./prospects { Ending, Prospects, foresees, has_moves, is_floor_on, is_set }
+import ./walks {
+  damage_on, edge_at, format_at, is_direct, is_held, is_walk, keeps_essentials, loss_at, loss_on,
+  moved_by, position_at, slot_of,
+}
 
 // The record, at the end of some chain.
 data State {
@@ -22,6 +28,8 @@ data State {
 
   // The watched slots that hold a value, whether it's the record's own or a default.
   populated: Set<Slot>,
+  // The edges that led here.
+  walk: ProofOnly<List<Size>>,
 }
 
 // The last step of a chain: the index of the visit that it started from, and that of its edge.
@@ -131,12 +139,18 @@ fn comes_first(a: Candidate, b: Candidate) -> Bool {
 }
 
 fn Problem.start(self) -> State {
+  claim @is_real(result) and result.walk == []
+  claim every walk: List<Size> {
+    if @is_rival(walk) { @covers(result, walk, 0) }
+  }
+
   State {
     format: @from,
     steps: 0,
     positions: @fields.map(field => @network.slot(@from, field.name)
       .map(slot => Position { slot, percent_lost: 0 })),
     populated: Set.of(@at_start.filter(slot => @is_watched[slot])),
+    walk: proof_only([]),
   }
 }
 
@@ -154,9 +168,44 @@ fn Search.visit(edit self, problem: Problem, take state: State, link: Link?) {
 
 // Returns none if the link's edge can't be taken from this state.
 fn Problem.candidate(self, state: State, link: Link) -> Candidate? {
+  claim if result is some(found) {
+    found.link == link
+      and if @is_real(state) and @leaves(state, link.edge) {
+        @is_honest(found, state.walk + [link.edge])
+      }
+  }
+
+  claim every walk: List<Size> {
+    every at in 0..walk.size {
+      if @is_rival(walk) and @covers(state, walk, at) and walk[at] == link.edge {
+        result is some(found) and @is_no_worse(found, walk)
+      }
+    }
+  }
+
   edge = @network.edges[link.edge]
   if edge.requires.any(slot => @is_watched[slot] and not state.populated.has(slot)) { return none }
-  least_damage = try @least_damage(@all_moved(state.positions, edge))
+  positions = @all_moved(state.positions, edge)
+  prove every walk: List<Size> {
+    every at in 0..walk.size {
+      if @is_rival(walk) and @covers(state, walk, at) and walk[at] == link.edge {
+        @are_ahead(positions, walk, at + 1)
+      }
+    }
+  } by {
+    moves_keep_ahead(self, state.positions, positions, walk, at)
+  }
+
+  least_damage = try @least_damage(positions)
+  prove if @is_real(state) and @leaves(state, link.edge) {
+    is_walk(@network, @from, edge.to, state.walk + [link.edge])
+      and damage_on(@network, @from, state.walk + [link.edge], @fields) <= least_damage
+      and keeps_essentials(@network, @from, state.walk + [link.edge], @fields)
+  } by {
+    moves_stay_real(self, state, link.edge, positions)
+    real_positions_show_the_damage(self, positions, state.walk + [link.edge], @fields.size)
+  }
+
   steps_left = @prospects.steps_left[edge.to] else panic("each usable edge leads to the target")
   Candidate { least_damage, least_steps: state.steps + 1 + steps_left, steps_left, link }
 }
@@ -164,18 +213,60 @@ fn Problem.candidate(self, state: State, link: Link) -> Candidate? {
 // The least damage that a chain can end with once its fields are in these positions. It's exact in
 // the target, and none if an essential field is sure to be lost.
 fn Problem.least_damage(self, positions: [Position?]) -> Int? {
+  claim if result is some(least) { @is_paid_for(positions, least) }
+  claim every walk: List<Size> {
+    every at in 1..walk.size + 1 {
+      if @is_rival(walk) and @are_ahead(positions, walk, at) {
+        result is some(least) and least <= damage_on(@network, @from, walk, @fields)
+      }
+    }
+  }
+
+  prove every walk: List<Size> {
+    every at in 1..walk.size + 1 {
+      if @is_rival(walk) and @are_ahead(positions, walk, at) {
+        any ending in @prospects.endings { @foresees_all(ending, positions, walk) }
+      }
+    }
+  } by {
+    some_ending_foresees_all(self, positions, walk, at)
+  }
+
   @prospects.endings.filter_map(ending => @least_damage_by(ending, positions)).min()
 }
 
 fn Problem.least_damage_by(self, ending: Ending, positions: [Position?]) -> Int? {
+  claim if result is some(least) { @is_paid_for(positions, least) }
+  claim every walk: List<Size> {
+    if @foresees_all(ending, positions, walk) {
+      result is some(least) and least <= damage_on(@network, @from, walk, @fields)
+    }
+  }
+
   var damage = 0
   for at, field in @fields {
+    invariant damage >= damage_in(@fields, positions, at) and has_essentials(@fields, positions, at)
+    invariant every walk: List<Size> {
+      if @foresees_all(ending, positions, walk) {
+        damage <= damage_on(@network, @from, walk, @fields[..at])
+      }
+    }
+
     percent_lost = if positions[at] is some(position)
         and ending.loss_left[position.slot] < all_lost {
       min(position.percent_lost + ending.loss_left[position.slot], most_coarsened)
     } else {
       if field.is_essential { return none }
       all_lost
+    }
+
+    prove every walk: List<Size> {
+      if @foresees_all(ending, positions, walk) {
+        damage + Int(field.importance) * percent_lost
+          <= damage_on(@network, @from, walk, @fields[..at + 1])
+      }
+    } by {
+      prove percent_lost <= loss_on(@network, @from, walk, field)
     }
 
     damage = max(damage + Int(field.importance) * percent_lost, @floors[at + 1])
@@ -203,16 +294,50 @@ fn Search.edges_ending_in(self, last: Link) -> List<Size> {
 }
 
 fn Problem.after(self, state: State, index: Size) -> State {
+  claim result.walk == state.walk + [index]
+  claim @network.edges.get(index) is some(taken) and result.format == taken.to
+  claim if @is_real(state) and @leaves(state, index) { @is_real(result) }
+  claim every walk: List<Size> {
+    every at in 0..walk.size {
+      if @is_rival(walk)
+          and @covers(state, walk, at)
+          and walk[at] == index
+          and result.format != @to {
+        @covers(result, walk, at + 1)
+      }
+    }
+  }
+
   edge = @network.edges[index]
-  State {
+  next = State {
     format: edge.to,
     steps: state.steps + 1,
     positions: @all_moved(state.positions, edge),
     populated: edge.populated_after(state.populated).filter(slot => @is_watched[slot]),
+    walk: proof_only(state.walk + [index]),
   }
+
+  prove if @is_real(state) and @leaves(state, index) { @is_real(next) } by {
+    moves_stay_real(self, state, index, next.positions)
+  }
+
+  prove every walk: List<Size> {
+    every at in 0..walk.size {
+      if @is_rival(walk) and @covers(state, walk, at) and walk[at] == index and next.format != @to {
+        @covers(next, walk, at + 1)
+      }
+    }
+  } by {
+    moves_keep_ahead(self, state.positions, next.positions, walk, at)
+    watched_values_follow(self, state.populated, next.populated, walk, at)
+  }
+
+  next
 }
 
 fn Problem.all_moved(self, positions: [Position?], edge: Edge) -> List<Position?> {
+  claim @are_moved(positions, edge, result)
+
   positions.map(position => @moved(position, edge))
 }
 
@@ -229,6 +354,8 @@ fn Problem.moved(self, position: Position?, edge: Edge) -> Position? {
 // Whether every way to go on from the other state is open to this one, and ends at least as well.
 // Less damage in total isn't enough, since the fields that this one kept may be lost later anyway.
 fn State.is_as_good_as(self, other: State) -> Bool {
+  claim if result { dominates(self, other) }
+
   if @steps > other.steps { return false }
   for at, position in other.positions {
     theirs = position else continue

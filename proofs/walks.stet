@@ -149,3 +149,16 @@ proof fn positions_match(
     }
   }
 }
+
+pub proof fn prefix_moves_alike(
+  network: Network,
+  start: Slot?,
+  short: [Size],
+  long: [Size],
+  steps: Int,
+) {
+  require short.is_prefix_of(long), 0 <= steps <= short.size
+  claim position_at(network, start, short, steps) == position_at(network, start, long, steps)
+
+  if steps > 0 { prefix_moves_alike(network, start, short, long, steps - 1) }
+}

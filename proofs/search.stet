@@ -1,0 +1,243 @@
+// Why the search finds the best chain. There are two halves:
+// - It never flatters a chain. Each state is real, and so each candidate is honest.
+// - It never loses track of a rival, which is any allowed walk. The start covers the rival, and
+//   from a state that covers it, its next step is either queued with no worse a score, or leads to
+//   another such state. So whatever leaves the queue first is no worse than the rival.
+
+part of search
+
+spec fn position_in(positions: [Position?], field: Int) -> Position? {
+  if 0 <= field < positions.size { positions[field] } else { none }
+}
+
+// Where the field at this index really is, after some steps of a walk.
+spec fn Problem.position_on(self, walk: [Size], steps: Int, field: Int) -> Position? {
+  if not (0 <= field < @fields.size) { return none }
+  position_at(@network, slot_of(@network, @from, @fields[field].name), walk, steps)
+}
+
+// Each value has taken the edge, unless it has been given up because it can't arrive.
+spec fn Problem.are_moved(self, before: [Position?], edge: Edge, after: [Position?]) -> Bool {
+  every field in 0..@fields.size {
+    position_in(after, field)
+      == if moved_by(edge, position_in(before, field)) is some(position)
+          and is_set(@prospects.may_arrive, position.slot) {
+            position
+          } else {
+            none
+          }
+  }
+}
+
+// The first half.
+
+spec fn Problem.leaves(self, state: State, index: Size) -> Bool {
+  @network.edges.get(index) is some(edge) and edge.from == state.format
+}
+
+spec fn Problem.are_real(self, positions: [Position?], walk: [Size]) -> Bool {
+  every field in 0..@fields.size {
+    position_in(positions, field) is none
+      or position_in(positions, field) == @position_on(walk, walk.size, field)
+  }
+}
+
+spec fn Problem.is_real(self, state: State) -> Bool {
+  opaque
+  state.steps == state.walk.size
+    and is_walk(@network, @from, state.format, state.walk)
+    and @are_real(state.positions, state.walk)
+}
+
+spec fn damage_in(fields: [Field], positions: [Position?], count: Int) -> Int {
+  if not (0 < count <= fields.size) { return 0 }
+  damage_in(fields, positions, count - 1)
+    + Int(fields[count - 1].importance) * loss_at(position_in(positions, count - 1))
+}
+
+spec fn has_essentials(fields: [Field], positions: [Position?], count: Int) -> Bool {
+  every at, field in fields {
+    if at < count and field.is_essential { position_in(positions, at) is not none }
+  }
+}
+
+// The estimate includes all the damage that has been done so far.
+spec fn Problem.is_paid_for(self, positions: [Position?], estimate: Int) -> Bool {
+  estimate >= damage_in(@fields, positions, @fields.size)
+    and has_essentials(@fields, positions, @fields.size)
+}
+
+spec fn Problem.is_honest(self, candidate: Candidate, walk: [Size]) -> Bool {
+  opaque
+  @network.edges.get(candidate.link.edge) is some(edge)
+    and edge.from == format_at(@network, @from, walk, walk.size - 1)
+    and is_walk(@network, @from, edge.to, walk)
+    and keeps_essentials(@network, @from, walk, @fields)
+    and damage_on(@network, @from, walk, @fields) <= candidate.least_damage
+    and walk.size <= candidate.least_steps
+}
+
+proof fn moves_stay_real(problem: Problem, state: State, index: Size, after: [Position?]) {
+  require problem.is_real(state), problem.leaves(state, index)
+  require problem.are_moved(state.positions, problem.network.edges[index], after)
+  claim problem.are_real(after, state.walk + [index])
+  claim is_walk(
+    problem.network,
+    problem.from,
+    problem.network.edges[index].to,
+    state.walk + [index],
+  )
+
+  longer = state.walk + [index]
+  prove every field in 0..problem.fields.size {
+    problem.position_on(longer, state.walk.size, field)
+      == problem.position_on(state.walk, state.walk.size, field)
+  } by {
+    start = slot_of(problem.network, problem.from, problem.fields[field].name)
+    walks.prefix_moves_alike(problem.network, start, state.walk, longer, state.walk.size)
+  }
+}
+
+proof fn real_positions_show_the_damage(
+  problem: Problem,
+  positions: [Position?],
+  walk: [Size],
+  count: Int,
+) {
+  require problem.are_real(positions, walk), 0 <= count <= problem.fields.size
+  claim damage_on(problem.network, problem.from, walk, problem.fields[..count])
+    <= damage_in(problem.fields, positions, count)
+
+  if count > 0 {
+    real_positions_show_the_damage(problem, positions, walk, count - 1)
+    prove loss_on(problem.network, problem.from, walk, problem.fields[count - 1])
+      <= loss_at(position_in(positions, count - 1))
+  }
+}
+
+// The second half.
+
+spec fn Problem.is_rival(self, walk: [Size]) -> Bool {
+  opaque
+  is_direct(@network, @from, @to, @at_start, walk)
+    and @prospects.is_hopeful_of(@network, walk)
+    and @prospects.marks_all_sources(@is_watched)
+    and @is_within_limits(walk)
+}
+
+spec fn Problem.is_within_limits(self, walk: [Size]) -> Bool {
+  keeps_essentials(@network, @from, walk, @fields) and every count in 0..@fields.size + 1 {
+    count < @floors.size and @floors[count] <= damage_on(@network, @from, walk, @fields[..count])
+  }
+}
+
+spec fn is_ahead(ours: Position?, theirs: Position?) -> Bool {
+  other = theirs else return true
+  ours is some(own) and own.slot == other.slot and own.percent_lost <= other.percent_lost
+}
+
+// Each field that the walk will deliver is where the walk has it now, and in as good a condition.
+spec fn Problem.are_ahead(self, positions: [Position?], walk: [Size], steps: Int) -> Bool {
+  every field in 0..@fields.size {
+    @position_on(walk, walk.size, field) is none
+      or is_ahead(position_in(positions, field), @position_on(walk, steps, field))
+  }
+}
+
+spec fn Problem.has_watched_values(self, populated: Set<Slot>, walk: [Size], steps: Int) -> Bool {
+  every slot in 0..@is_watched.size {
+    if @is_watched[slot] and is_held(@network, @at_start, walk, steps, slot) { populated.has(slot) }
+  }
+}
+
+// The state could take the rest of the walk after these steps, and would end at least as well.
+spec fn Problem.covers(self, state: State, walk: [Size], steps: Int) -> Bool {
+  opaque
+  0 <= steps < walk.size
+    and state.format == format_at(@network, @from, walk, steps)
+    and state.steps <= steps
+    and @are_ahead(state.positions, walk, steps)
+    and @has_watched_values(state.populated, walk, steps)
+}
+
+spec fn dominates(state: State, other: State) -> Bool {
+  state.steps <= other.steps
+    and (every field in 0..other.positions.size {
+      is_ahead(position_in(state.positions, field), other.positions[field])
+    })
+    and every slot in other.populated { state.populated.has(slot) }
+}
+
+spec fn Problem.foresees_all(self, ending: Ending, positions: [Position?], walk: [Size]) -> Bool {
+  @is_within_limits(walk) and every field in 0..@fields.size {
+    foresees(ending, position_in(positions, field), @position_on(walk, walk.size, field))
+  }
+}
+
+spec fn Problem.is_no_worse(self, candidate: Candidate, walk: [Size]) -> Bool {
+  candidate.least_damage <= damage_on(@network, @from, walk, @fields)
+    and candidate.least_steps <= walk.size
+}
+
+proof fn moves_keep_ahead(
+  problem: Problem,
+  before: [Position?],
+  after: [Position?],
+  walk: [Size],
+  at: Int,
+) {
+  require problem.is_rival(walk), 0 <= at < walk.size, problem.are_ahead(before, walk, at)
+  require problem.are_moved(before, edge_at(problem.network, walk, at), after)
+  claim problem.are_ahead(after, walk, at + 1)
+
+  prove every field in 0..problem.fields.size {
+    if problem.position_on(walk, walk.size, field) is not none {
+      problem.position_on(walk, at + 1, field) is some(position)
+        and is_set(problem.prospects.may_arrive, position.slot)
+    }
+  }
+}
+
+proof fn watched_values_follow(
+  problem: Problem,
+  before: Set<Slot>,
+  after: Set<Slot>,
+  walk: [Size],
+  at: Int,
+) {
+  require problem.is_rival(walk),
+    0 <= at < walk.size - 1,
+    problem.has_watched_values(before, walk, at)
+  require every slot in 0..problem.is_watched.size {
+    if problem.is_watched[slot]
+        and (edge_at(problem.network, walk, at).defaults.has(slot)
+          or any source, move in edge_at(problem.network, walk, at).moves {
+            move.slot == slot and before.has(source)
+          }) {
+      after.has(slot)
+    }
+  }
+
+  claim problem.has_watched_values(after, walk, at + 1)
+
+  prove every source, move in edge_at(problem.network, walk, at).moves {
+    if is_set(problem.is_watched, move.slot) { is_set(problem.is_watched, source) }
+  }
+}
+
+proof fn some_ending_foresees_all(problem: Problem, positions: [Position?], walk: [Size], at: Int) {
+  require problem.is_rival(walk), 1 <= at <= walk.size, problem.are_ahead(positions, walk, at)
+  claim any ending in problem.prospects.endings { problem.foresees_all(ending, positions, walk) }
+
+  prove every ending in problem.prospects.endings {
+    if is_floor_on(ending, problem.network, walk) { problem.foresees_all(ending, positions, walk) }
+  } by {
+    prove every field in 0..problem.fields.size {
+      foresees(
+        ending,
+        problem.position_on(walk, at, field),
+        problem.position_on(walk, walk.size, field),
+      )
+    }
+  }
+}
