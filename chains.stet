@@ -180,6 +180,11 @@ pub spec fn damage_of(steps: [Converter], fields: [Field]) -> Int {
   fields.sum(field => Int(field.importance) * loss(field.name, steps))
 }
 
+// Less damage wins, and then fewer steps.
+pub spec fn is_at_most(damage: Int, steps: Int, other_damage: Int, other_steps: Int) -> Bool {
+  damage < other_damage or (damage == other_damage and steps <= other_steps)
+}
+
 pub spec fn leads(from: Str, to: Str, steps: [Converter]) -> Bool {
   if steps.size == 0 { return from == to }
   steps[0].from == from

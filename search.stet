@@ -9,7 +9,7 @@
 
 part proofs/search
 
-import ./chains { Field }
+import ./chains { Field, is_at_most }
 import ./fates { all_lost, most_coarsened }
 import ./network { Edge, Format, Network, Position, Slot }
 import ./prospects { Ending, Prospects, foresees, has_moves, is_floor_on, is_set }
@@ -114,20 +114,73 @@ pub fn best_chain(network: Network, from: Format, to: Format, fields: [Field]) -
 }
 
 fn solve(problem: Problem) -> Chain? {
+  proved require problem.prospects.has_true_edges(problem.network)
+  claim if result is some(best) {
+    is_walk(problem.network, problem.from, problem.to, best.edges)
+      and keeps_essentials(problem.network, problem.from, best.edges, problem.fields)
+      and damage_on(problem.network, problem.from, best.edges, problem.fields) <= best.damage
+  }
+
+  claim every walk: List<Size> {
+    if problem.is_rival(walk) {
+      result is some(best)
+        and is_at_most(
+          best.damage,
+          best.edges.size,
+          damage_on(problem.network, problem.from, walk, problem.fields),
+          walk.size,
+        )
+    }
+  }
+
   var search = Search {
     visits_by_format: List.filled(problem.network.formats.size, List<(u64, Size)>()),
   }
 
   search.visit(problem, problem.start(), none)
   loop {
+    invariant search.is_sound(problem)
+    invariant every walk: List<Size> {
+      if problem.is_rival(walk) {
+        search.has_cover(problem, walk, 0) and search.tracks(problem, walk, none)
+      }
+    }
+
+    spec before = search
+    prove every walk: List<Size> {
+      if problem.is_rival(walk) {
+        any each in before.queue.items() { problem.is_no_worse(each, walk) }
+      }
+    } by {
+      rival_is_queued(problem, before, walk, 0)
+    }
+
     candidate = try search.queue.pop(comes_first)
     link = candidate.link
+    prove before.queue.items().has(candidate) and search.is_sound(problem)
+    prove every each in before.queue.items() { not comes_first(each, candidate) }
+    prove every walk: List<Size> {
+      if problem.is_rival(walk) {
+        search.has_cover(problem, walk, 0) and search.tracks(problem, walk, link)
+      }
+    } by {
+      popping_keeps_track(problem, before, search, candidate, walk)
+    }
+
     state = problem.after(search.visits[link.visit].state, link.edge)
     if state.format == problem.to {
       return Chain { edges: search.edges_ending_in(link), damage: candidate.least_damage }
     }
 
+    spec reached = state
     if not search.has_seen_better(state) { search.visit(problem, state, link) }
+    prove every walk: List<Size> {
+      if problem.is_rival(walk) {
+        search.has_cover(problem, walk, 0) and search.tracks(problem, walk, none)
+      }
+    } by {
+      tracking_resumes(problem, search, link, reached, walk)
+    }
   }
 }
 
@@ -156,23 +209,56 @@ fn Problem.start(self) -> State {
 
 // Records a state, and queues each step that may be taken from it.
 fn Search.visit(edit self, problem: Problem, take state: State, link: Link?) {
+  proved require problem.prospects.has_true_edges(problem.network)
+  proved require @is_sound(problem) and problem.is_real(state) and leads_to(@visits, link, state)
+  claim @is_sound(problem)
+  claim @visits.size == old @visits.size + 1 and identical(@visits[..old @visits.size], old @visits)
+  claim identical(@visits[old @visits.size].state, old state)
+  claim every walk: List<Size> {
+    if problem.is_rival(walk) and (old self).tracks(problem, walk, link) {
+      @tracks(problem, walk, link)
+    }
+  }
+
   visit = @visits.size
-  for edge in problem.prospects.outgoing[state.format] {
+  for done, edge in problem.prospects.outgoing[state.format] {
+    invariant is_heap(@queue.items(), comes_first)
+    invariant every each in old @queue.items() { @queue.items().has(each) }
+    invariant every each in @queue.items() {
+      (old @queue.items()).has(each)
+        or (each.link.visit == visit and problem.is_honest_from(state, each))
+    }
+
+    invariant every walk: List<Size> {
+      every at in 0..walk.size {
+        if problem.is_rival(walk)
+            and problem.covers(state, walk, at)
+            and problem.prospects.outgoing[state.format][..done].has(walk[at]) {
+          is_queued(problem, @queue.items(), Link { visit, edge: walk[at] }, walk)
+        }
+      }
+    }
+
     candidate = problem.candidate(state, Link { visit, edge }) else continue
     @queue.push(candidate, comes_first)
   }
 
   @visits_by_format[state.format].push((state.harm_bits(), visit))
   @visits.push(Visit { state, link })
+  prove every walk: List<Size> {
+    if problem.is_rival(walk) and (old self).tracks(problem, walk, link) {
+      @tracks(problem, walk, link)
+    }
+  } by {
+    visiting_keeps_track(problem, old self, self, link, walk)
+  }
 }
 
 // Returns none if the link's edge can't be taken from this state.
 fn Problem.candidate(self, state: State, link: Link) -> Candidate? {
   claim if result is some(found) {
     found.link == link
-      and if @is_real(state) and @leaves(state, link.edge) {
-        @is_honest(found, state.walk + [link.edge])
-      }
+      and if @is_real(state) and @leaves(state, link.edge) { @is_honest_from(state, found) }
   }
 
   claim every walk: List<Size> {
@@ -277,6 +363,13 @@ fn Problem.least_damage_by(self, ending: Ending, positions: [Position?]) -> Int?
 
 // This is also what stops a chain from going round a cycle forever.
 fn Search.has_seen_better(self, state: State) -> Bool {
+  proved require @is_indexed()
+  claim if result {
+    any visit in @visits {
+      visit.state.format == state.format and dominates(visit.state, state)
+    }
+  }
+
   unharmed = ~state.harm_bits()
   @visits_by_format[state.format].any(
     ((harmed, visit)) => (harmed & unharmed) == 0 and @visits[visit].state.is_as_good_as(state)
@@ -284,8 +377,14 @@ fn Search.has_seen_better(self, state: State) -> Bool {
 }
 
 fn Search.edges_ending_in(self, last: Link) -> List<Size> {
+  proved require are_linked(@visits) and last.visit < @visits.size
+  claim result == walk_of(@visits, last)
+
   var edges = List<Size>(), next: Link? = last
   while next is some(link) {
+    invariant if next is some(earlier) { earlier.visit < @visits.size }
+    invariant walk_of(@visits, next) + edges.reversed() == walk_of(@visits, last)
+
     edges.push(link.edge)
     next = @visits[link.visit].link
   }

@@ -241,3 +241,154 @@ proof fn some_ending_foresees_all(problem: Problem, positions: [Position?], walk
     }
   }
 }
+
+// The search as a whole.
+
+spec fn walk_of(visits: [Visit], link: Link?) -> [Size] {
+  if link is some(last) and last.visit < visits.size {
+    visits[last.visit].state.walk + [last.edge]
+  } else {
+    []
+  }
+}
+
+spec fn leads_to(visits: [Visit], link: Link?, state: State) -> Bool {
+  state.walk == walk_of(visits, link) and if link is some(last) { last.visit < visits.size }
+}
+
+spec fn are_linked(visits: [Visit]) -> Bool {
+  every visit in visits { leads_to(visits, visit.link, visit.state) }
+}
+
+spec fn Search.is_indexed(self) -> Bool {
+  every format, entries in @visits_by_format {
+    every entry in entries {
+      entry.1 < @visits.size and @visits[entry.1].state.format == format
+    }
+  }
+}
+
+spec fn Problem.is_honest_from(self, state: State, candidate: Candidate) -> Bool {
+  @leaves(state, candidate.link.edge) and @is_honest(candidate, state.walk + [candidate.link.edge])
+}
+
+spec fn Search.is_sound(self, problem: Problem) -> Bool {
+  are_linked(@visits)
+    and @is_indexed()
+    and is_heap(@queue.items(), comes_first)
+    and (every visit in @visits { problem.is_real(visit.state) })
+    and every candidate in @queue.items() {
+      candidate.link.visit < @visits.size
+        and problem.is_honest_from(@visits[candidate.link.visit].state, candidate)
+    }
+}
+
+spec fn is_queued(problem: Problem, queue: [Candidate], link: Link, walk: [Size]) -> Bool {
+  any candidate in queue {
+    candidate.link == link and problem.is_no_worse(candidate, walk)
+  }
+}
+
+spec fn Search.has_cover(self, problem: Problem, walk: [Size], steps: Int) -> Bool {
+  any visit in @visits { problem.covers(visit.state, walk, steps) }
+}
+
+// Wherever a visit covers the walk, the next step has been dealt with, or is the one in hand.
+spec fn Search.tracks(self, problem: Problem, walk: [Size], in_hand: Link?) -> Bool {
+  opaque
+  every visit in 0..@visits.size {
+    every at in 0..walk.size {
+      if problem.covers(@visits[visit].state, walk, at) {
+        in_hand == Link { visit, edge: walk[at] }
+          or is_queued(problem, @queue.items(), Link { visit, edge: walk[at] }, walk)
+          or @has_cover(problem, walk, at + 1)
+      }
+    }
+  }
+}
+
+proof fn rival_is_queued(problem: Problem, search: Search, walk: [Size], at: Int) {
+  require search.tracks(problem, walk, none), search.has_cover(problem, walk, at)
+  claim any candidate in search.queue.items() { problem.is_no_worse(candidate, walk) }
+  decreases max(walk.size - at, 0)
+
+  if at < walk.size and search.has_cover(problem, walk, at + 1) {
+    rival_is_queued(problem, search, walk, at + 1)
+  }
+}
+
+proof fn popping_keeps_track(
+  problem: Problem,
+  before: Search,
+  after: Search,
+  popped: Candidate,
+  walk: [Size],
+) {
+  require before.tracks(problem, walk, none), identical(after.visits, before.visits)
+  require every each in before.queue.items() { each == popped or after.queue.items().has(each) }
+  claim after.tracks(problem, walk, popped.link)
+}
+
+proof fn visiting_keeps_track(
+  problem: Problem,
+  before: Search,
+  after: Search,
+  in_hand: Link?,
+  walk: [Size],
+) {
+  require before.tracks(problem, walk, in_hand), problem.is_rival(walk)
+  require after.visits.size == before.visits.size + 1,
+    identical(after.visits[..before.visits.size], before.visits)
+  require every each in before.queue.items() { after.queue.items().has(each) }
+  require every at in 0..walk.size {
+    state = after.visits[before.visits.size].state
+    if problem.covers(state, walk, at)
+        and problem.prospects.outgoing.get(state.format) is some(leaving)
+        and leaving.has(walk[at]) {
+      is_queued(
+        problem,
+        after.queue.items(),
+        Link { visit: before.visits.size, edge: walk[at] },
+        walk,
+      )
+    }
+  }
+
+  claim after.tracks(problem, walk, in_hand)
+
+  prove every at in 0..walk.size + 1 {
+    if before.has_cover(problem, walk, at) { after.has_cover(problem, walk, at) }
+  }
+}
+
+// The step in hand led to this state, and some visit is now at least as good.
+proof fn tracking_resumes(
+  problem: Problem,
+  search: Search,
+  link: Link,
+  reached: State,
+  walk: [Size],
+) {
+  require search.tracks(problem, walk, link), link.visit < search.visits.size
+  require any visit in search.visits {
+    visit.state.format == reached.format and dominates(visit.state, reached)
+  }
+
+  require every at in 0..walk.size {
+    if problem.covers(search.visits[link.visit].state, walk, at) and walk[at] == link.edge {
+      problem.covers(reached, walk, at + 1)
+    }
+  }
+
+  claim search.tracks(problem, walk, none)
+
+  prove every visit in search.visits {
+    every at in 0..walk.size + 1 {
+      if visit.state.format == reached.format
+          and dominates(visit.state, reached)
+          and problem.covers(reached, walk, at) {
+        problem.covers(visit.state, walk, at)
+      }
+    }
+  }
+}
