@@ -2,6 +2,7 @@
 
 import graph
 import ./converters { Converter, Transfer, declares, transfers }
+import ./walks { can_run, is_held }
 
 pub type Format = Size
 
@@ -95,8 +96,20 @@ pub fn Network.joins(self, from: Format, to: Format) -> Bool {
 
 // Returns the slots that a chain requires and won't find populated.
 pub fn Network.unmet_requirements(self, chain: [Size], at_start: [Slot]) -> List<Slot> {
+  claim result.is_empty() == can_run(self, at_start, chain)
+
   var populated = Set.of(at_start), unmet = List<Slot>()
-  for index in chain {
+  for at, index in chain {
+    invariant every slot: Slot {
+      populated.has(slot) == is_held(self, at_start, chain, at, slot)
+    }
+
+    invariant unmet.is_empty() == every step in 0..at {
+      every slot in walks.edge_at(self, chain, step).requires {
+        is_held(self, at_start, chain, step, slot)
+      }
+    }
+
     edge = @edges[index]
     unmet.extend(edge.requires.filter(slot => not populated.has(slot)))
     populated = edge.populated_after(populated)

@@ -15,7 +15,7 @@ import ./network { Edge, Format, Network, Position, Slot }
 import ./prospects { Ending, Prospects, foresees, has_moves, is_floor_on, is_set }
 import ./walks {
   damage_on, edge_at, format_at, is_direct, is_held, is_walk, keeps_essentials, loss_at, loss_on,
-  moved_by, position_at, slot_of,
+  moved_by, may_take, position_at, slot_of, slots_of,
 }
 
 // The record, at the end of some chain.
@@ -74,13 +74,35 @@ type Search {
 // Returns the indexes of the chain's converters, or none if no chain is allowed.
 pub fn best_chain(network: Network, from: Format, to: Format, fields: [Field]) -> List<Size>? {
   require from != to
+  claim if result is some(best) { may_take(network, from, to, best, fields) }
+  claim every walk: List<Size> {
+    if may_take(network, from, to, walk, fields) {
+      result is some(best)
+        and is_at_most(
+          damage_on(network, from, best, fields),
+          best.size,
+          damage_on(network, from, walk, fields),
+          walk.size,
+        )
+    }
+  }
 
   at_start = fields.filter_map(field => network.slot(from, field.name))
   prospects = Prospects.new(network, from, to, at_start)
 
-  ranked = fields
-    .filter(field => field.is_essential or field.importance > 0)
-    .sorted_by(field => (not field.is_essential, -Int(field.importance)))
+  ranked = by_rank(fields)
+  prove at_start == slots_of(network, from, fields)
+  prove every walk: List<Size> {
+    if may_take(network, from, to, walk, fields) {
+      is_contender(network, from, to, at_start, walks.cut_short(network, to, walk), ranked)
+        and walks.cut_short(network, to, walk).size <= walk.size
+        and damage_on(network, from, walks.cut_short(network, to, walk), ranked)
+          <= damage_on(network, from, walk, fields)
+    }
+  } by {
+    walks.cutting_short_does_no_harm(network, from, to, walk, fields)
+    ranking_changes_nothing(network, from, walks.cut_short(network, to, walk), fields, ranked)
+  }
 
   // Prospects can't see that two fields exclude each other, and the search would try every way of
   // harming the lesser fields before it gave one of them up. So solve for the essential fields
@@ -92,6 +114,15 @@ pub fn best_chain(network: Network, from: Format, to: Format, fields: [Field]) -
   // best chain that breaks none is the best allowed one.
   var is_watched = List.filled(network.slots.size, false)
   loop {
+    invariant count <= ranked.size
+      and floors.size == ranked.size + 1
+      and prospects.marks_all_sources(is_watched)
+    invariant every walk: List<Size> {
+      if is_contender(network, from, to, at_start, walk, ranked) {
+        are_floors_of(network, from, floors, walk, ranked)
+      }
+    }
+
     problem = Problem {
       network,
       prospects,
@@ -103,14 +134,49 @@ pub fn best_chain(network: Network, from: Format, to: Format, fields: [Field]) -
       is_watched,
     }
 
+    prove every walk: List<Size> {
+      if is_contender(network, from, to, at_start, walk, ranked) { problem.is_rival(walk) }
+    } by {
+      contender_is_a_rival(problem, walk, ranked)
+    }
+
     best = try solve(problem)
+    prove every walk: List<Size> {
+      if is_contender(network, from, to, at_start, walk, ranked) {
+        is_at_most(
+          best.damage,
+          best.edges.size,
+          damage_on(network, from, walk, ranked[..count]),
+          walk.size,
+        )
+      }
+    }
+
     floors[count] = best.damage
     unmet = network.unmet_requirements(best.edges, at_start)
-    for slot in unmet { prospects.mark_sources(slot, edit is_watched) }
+    for slot in unmet {
+      invariant prospects.marks_all_sources(is_watched)
+
+      prospects.mark_sources(slot, edit is_watched)
+    }
+
     if not unmet.is_empty() { continue }
-    if count == ranked.size { return best.edges }
+    if count == ranked.size {
+      proof ranking_changes_nothing(network, from, best.edges, fields, ranked)
+      return best.edges
+    }
+
     count = min(2 * count + 1, ranked.size)
   }
+}
+
+// Returns the fields that matter, with the essential ones first and then the most important.
+fn by_rank(fields: [Field]) -> List<Field> {
+  claim is_permutation(result, fields.filter(field => field.is_essential or field.importance > 0))
+
+  fields
+    .filter(field => field.is_essential or field.importance > 0)
+    .sorted_by(field => (not field.is_essential, -Int(field.importance)))
 }
 
 fn solve(problem: Problem) -> Chain? {

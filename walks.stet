@@ -79,6 +79,8 @@ pub spec fn loss_on(network: Network, from: Format, walk: [Size], field: Field) 
 }
 
 pub spec fn damage_on(network: Network, from: Format, walk: [Size], fields: [Field]) -> Int {
+  claim result >= 0
+
   fields.sum(field => Int(field.importance) * loss_on(network, from, walk, field))
 }
 
@@ -121,6 +123,14 @@ pub spec fn is_direct(
     and is_walk(network, from, to, walk)
     and can_run(network, at_start, walk)
     and every at in 0..walk.size { edge_at(network, walk, at).from != to }
+}
+
+// The walk as far as its first arrival in a format.
+pub spec fn cut_short(network: Network, to: Format, walk: [Size]) -> [Size] {
+  opaque
+  last = walk.find_where(index => index < network.edges.size and network.edges[index].to == to)
+    else return walk
+  walk[..last + 1]
 }
 
 // The walk takes these converters' edges.

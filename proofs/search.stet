@@ -392,3 +392,53 @@ proof fn tracking_resumes(
     }
   }
 }
+
+// From one search to the next.
+
+// A walk that every search has to reckon with.
+spec fn is_contender(
+  network: Network,
+  from: Format,
+  to: Format,
+  at_start: [Slot],
+  walk: [Size],
+  ranked: [Field],
+) -> Bool {
+  is_direct(network, from, to, at_start, walk) and keeps_essentials(network, from, walk, ranked)
+}
+
+spec fn are_floors_of(
+  network: Network,
+  from: Format,
+  floors: [Int],
+  walk: [Size],
+  ranked: [Field],
+) -> Bool {
+  every count in 0..ranked.size + 1 {
+    count < floors.size and floors[count] <= damage_on(network, from, walk, ranked[..count])
+  }
+}
+
+proof fn contender_is_a_rival(problem: Problem, walk: [Size], ranked: [Field]) {
+  require is_contender(problem.network, problem.from, problem.to, problem.at_start, walk, ranked)
+  require problem.fields.is_prefix_of(ranked),
+    are_floors_of(problem.network, problem.from, problem.floors, walk, ranked)
+  require problem.prospects.is_hopeful_of(problem.network, walk),
+    problem.prospects.marks_all_sources(problem.is_watched)
+  claim problem.is_rival(walk)
+
+  prove every count in 0..problem.fields.size + 1 { problem.fields[..count] == ranked[..count] }
+}
+
+proof fn ranking_changes_nothing(
+  network: Network,
+  from: Format,
+  walk: [Size],
+  fields: [Field],
+  ranked: [Field],
+) {
+  require is_permutation(ranked, fields.filter(field => field.is_essential or field.importance > 0))
+  claim damage_on(network, from, walk, ranked) == damage_on(network, from, walk, fields)
+  claim keeps_essentials(network, from, walk, ranked)
+    == keeps_essentials(network, from, walk, fields)
+}

@@ -162,3 +162,60 @@ pub proof fn prefix_moves_alike(
 
   if steps > 0 { prefix_moves_alike(network, start, short, long, steps - 1) }
 }
+
+proof fn prefix_holds_alike(
+  network: Network,
+  at_start: [Slot],
+  short: [Size],
+  long: [Size],
+  steps: Int,
+) {
+  require short.is_prefix_of(long), 0 <= steps <= short.size
+  claim every slot: Slot {
+    is_held(network, at_start, short, steps, slot) == is_held(network, at_start, long, steps, slot)
+  }
+
+  if steps > 0 {
+    prefix_holds_alike(network, at_start, short, long, steps - 1)
+  }
+}
+
+proof fn losses_only_grow(network: Network, start: Slot?, walk: [Size], earlier: Int, later: Int) {
+  require 0 <= earlier <= later
+  claim loss_at(position_at(network, start, walk, earlier))
+    <= loss_at(position_at(network, start, walk, later))
+
+  if earlier < later { losses_only_grow(network, start, walk, earlier, later - 1) }
+}
+
+pub proof fn cutting_short_does_no_harm(
+  network: Network,
+  from: Format,
+  to: Format,
+  walk: [Size],
+  fields: [Field],
+) {
+  require may_take(network, from, to, walk, fields), from != to
+
+  spec short = cut_short(network, to, walk)
+  claim short.size <= walk.size
+    and is_direct(network, from, to, slots_of(network, from, fields), short)
+  claim keeps_essentials(network, from, short, fields)
+  claim damage_on(network, from, short, fields) <= damage_on(network, from, walk, fields)
+
+  prove short.is_prefix_of(walk) and short.size > 0
+  prove every at in 0..short.size {
+    every slot in edge_at(network, short, at).requires {
+      is_held(network, slots_of(network, from, fields), short, at, slot)
+    }
+  } by {
+    prefix_holds_alike(network, slots_of(network, from, fields), short, walk, at)
+  }
+
+  prove every field in fields {
+    loss_on(network, from, short, field) <= loss_on(network, from, walk, field)
+  } by {
+    prefix_moves_alike(network, slot_of(network, from, field.name), short, walk, short.size)
+    losses_only_grow(network, slot_of(network, from, field.name), walk, short.size, walk.size)
+  }
+}
