@@ -177,6 +177,8 @@ pub spec fn is_allowed(from: Str, to: Str, steps: [Converter], fields: [Field]) 
 }
 
 pub spec fn damage_of(steps: [Converter], fields: [Field]) -> Int {
+  claim result >= 0
+
   fields.sum(field => Int(field.importance) * loss(field.name, steps))
 }
 

@@ -1,8 +1,7 @@
 // The converters as a graph, with numbers in place of names, for the search.
 
-import graph
 import ./converters { Converter, Transfer, declares, transfers }
-import ./walks { can_run, is_held }
+import ./walks { can_run, is_held, is_walk }
 
 pub type Format = Size
 
@@ -91,7 +90,32 @@ pub fn Network.slot(self, format: Format, name: Str) -> Slot? {
 
 // Whether any chain leads from one format to the other, whatever it requires or loses.
 pub fn Network.joins(self, from: Format, to: Format) -> Bool {
-  graph.reachable([from], format => @outgoing[format].map(index => @edges[index].to)).has(to)
+  claim result or every walk: List<Size> { not is_walk(self, from, to, walk) }
+
+  var reached = Set.of([from]), pending: List<Format> = [from]
+  while pending.pop() is some(format) {
+    invariant reached.has(from) and every edge in @edges {
+      if reached.has(edge.from) { reached.has(edge.to) or pending.has(edge.from) }
+    }
+
+    for done, index in @outgoing[format] {
+      invariant reached.has(from) and every at, edge in @edges {
+        if reached.has(edge.from) {
+          reached.has(edge.to) or pending.has(edge.from) or @outgoing[format][done..].has(at)
+        }
+      }
+
+      if reached.add(@edges[index].to) { pending.push(@edges[index].to) }
+    }
+  }
+
+  prove every walk: List<Size> {
+    if is_walk(self, from, to, walk) {
+      every at in 0..walk.size + 1 { reached.has(walks.format_at(self, from, walk, at)) }
+    }
+  }
+
+  reached.has(to)
 }
 
 // Returns the slots that a chain requires and won't find populated.

@@ -3,11 +3,14 @@
 
 pub module
 
-import ./chains
+part proofs/routes
+
+import ./chains { damage_of, is_allowed, is_at_most, leads, meets_requirements }
 import ./converters
 import ./fates
 import ./network { Format, Network }
 import ./search
+import ./walks { damage_on, may_take, takes }
 
 pub type Converter = converters.Converter
 pub type Coarsening = converters.Coarsening
@@ -22,6 +25,7 @@ pub type Fate = fates.Fate
 // A product's converters. Make one catalog, and ask it about any number of records.
 pub type Catalog { pub readonly converters: List<Converter>, network: Network }
   claim every converter in @converters { converters.is_unambiguous(converter) }
+  claim @network.models(@converters)
 
 // If several of these apply, the first is the one that's reported.
 pub type NoRoute =
@@ -65,39 +69,163 @@ pub fn Catalog.find_route(self, from: Str, to: Str, fields: [Field]) -> Route fa
     result.from == from
       and result.to == to
       and result.outcomes.map(outcome => outcome.field) == fields
-      and every step in result.steps { @converters.has(step) }
+      and @allows(from, to, result.steps, fields)
+      and result.damage == damage_of(result.steps, fields)
   }
 
+  // If any chain is allowed then there's a route, which does less damage, or else the same damage
+  // in no more steps.
+  claim every other: List<Converter> {
+    if have_distinct_names(fields) and @allows(from, to, other, fields) {
+      succeeds
+        and is_at_most(result.damage, result.steps.size, damage_of(other, fields), other.size)
+    }
+  }
+
+  claim if succeeds { have_distinct_names(fields) }
+  claim if fails NoRoute(reason) { @is_true(reason, from, to, fields) }
+
   var names = Set<Text>()
-  for field in fields {
+  for at, field in fields {
+    invariant every name: Text {
+      names.has(name) == any earlier in 0..at { fields[earlier].name == name }
+    }
+
+    invariant have_distinct_names(fields[..at])
+
     if not names.add(field.name) { fail :duplicate_field(field.name) }
   }
 
-  chain = if from == to { List<Size>() } else { @best_chain(from, to, fields) }
-  steps = chain.map(index => @converters[index])
+  steps = if from == to { List<Converter>() } else { @best_steps(from, to, fields) }
+
+  // So `follow` never refuses them.
+  prove is_allowed(from, to, steps, fields)
+  prove damage_of([], fields) == 0
   chains.follow(from, to, steps, fields) else panic("the search only proposes allowed chains")
 }
 
-fn Catalog.best_chain(self, from: Str, to: Str, fields: [Field]) -> List<Size> fails NoRoute {
+fn Catalog.best_steps(self, from: Str, to: Str, fields: [Field]) -> List<Converter> fails NoRoute {
+  proved require from != to
+  claim if succeeds { @is_best(from, to, result, fields) } else { @allows_none(from, to, fields) }
+  claim if fails NoRoute(reason) { @is_true(reason, from, to, fields) }
+
   source = @network.formats.position(from) else fail :unknown_format(from)
   target = @network.formats.position(to) else fail :unknown_format(to)
-  search.best_chain(@network, source, target, fields) else fail @obstacle(source, target, fields)
+  @search(source, target, fields) else fail @obstacle(source, target, fields)
+}
+
+fn Catalog.search(self, source: Format, target: Format, fields: [Field]) -> List<Converter>? {
+  proved require source != target and max(source, target) < @network.formats.size
+  spec from = @network.formats.key_at(source)
+  spec to = @network.formats.key_at(target)
+  claim if result is some(steps) {
+    @is_best(from, to, steps, fields)
+  } else {
+    @allows_none(from, to, fields)
+  }
+
+  prove every other: List<Converter> {
+    if @allows(from, to, other, fields) {
+      may_take(@network, source, target, @walk_for(other), fields)
+        and damage_on(@network, source, @walk_for(other), fields) == damage_of(other, fields)
+    }
+  } by {
+    chain_has_a_walk(self, other)
+    walks.walk_matches_chain(@network, source, target, @walk_for(other), from, to, other, fields)
+  }
+
+  chain = try search.best_chain(@network, source, target, fields)
+  steps = chain.map(index => @converters[index])
+  proof walks.walk_matches_chain(@network, source, target, chain, from, to, steps, fields)
+  steps
 }
 
 // Finds out why there's no route, by asking for less and less of one.
 fn Catalog.obstacle(self, source: Format, target: Format, fields: [Field]) -> NoRoute {
-  if not @network.joins(source, target) { return :not_connected }
-  var relaxed = fields.map(field => Field { name: field.name, importance: 0 })
-  if search.best_chain(@network, source, target, relaxed) is none { return :requirements_unmet }
-  for at, field in fields {
-    if not field.is_essential { continue }
-    relaxed[at].is_essential = true
-    if search.best_chain(@network, source, target, relaxed) is none {
-      return :essential_lost(field.name)
+  proved require source != target and max(source, target) < @network.formats.size
+  spec from = @network.formats.key_at(source)
+  spec to = @network.formats.key_at(target)
+  proved require @allows_none(from, to, fields)
+  claim @is_true(result, from, to, fields)
+
+  if not @network.joins(source, target) {
+    prove every other: List<Converter> {
+      if @offers(other) { not leads(from, to, other) }
+    } by {
+      chain_has_a_walk(self, other)
+      walks.walk_matches_chain(@network, source, target, @walk_for(other), from, to, other, fields)
     }
 
+    return :not_connected
+  }
+
+  var relaxed = fields.map(field => Field { name: field.name, importance: 0 })
+  proof relaxing_keeps_requirements(fields, relaxed)
+  if @search(source, target, relaxed) is none { return :requirements_unmet }
+  for at, field in fields {
+    invariant have_same_names(fields, relaxed) and every each in relaxed { not each.is_essential }
+    invariant every earlier in fields[..at] {
+      if earlier.is_essential { @can_deliver(earlier.name, from, to, fields) }
+    }
+
+    if not field.is_essential { continue }
+    relaxed[at].is_essential = true
+    proof relaxing_keeps_requirements(fields, relaxed)
+    if @search(source, target, relaxed) is none { return :essential_lost(field.name) }
+    prove @can_deliver(field.name, from, to, fields)
     relaxed[at].is_essential = false
   }
 
   :essentials_conflict
+}
+
+// The claims are written in terms of these definitions.
+
+pub spec fn have_distinct_names(fields: [Field]) -> Bool {
+  every j in 0..fields.size {
+    every i in 0..j { fields[i].name != fields[j].name }
+  }
+}
+
+pub spec fn Catalog.offers(self, steps: [Converter]) -> Bool {
+  every step in steps { @converters.has(step) }
+}
+
+pub spec fn Catalog.allows(self, from: Str, to: Str, steps: [Converter], fields: [Field]) -> Bool {
+  @offers(steps) and is_allowed(from, to, steps, fields)
+}
+
+pub spec fn Catalog.allows_none(self, from: Str, to: Str, fields: [Field]) -> Bool {
+  every steps: List<Converter> { not @allows(from, to, steps, fields) }
+}
+
+// The record could take these steps, if it had no essential fields.
+pub spec fn Catalog.can_run(self, from: Str, to: Str, steps: [Converter], fields: [Field]) -> Bool {
+  @offers(steps) and leads(from, to, steps) and meets_requirements(steps, fields)
+}
+
+pub spec fn Catalog.can_deliver(self, name: Text, from: Str, to: Str, fields: [Field]) -> Bool {
+  any steps: List<Converter> {
+    @can_run(from, to, steps, fields) and fates.loss(name, steps) < 100
+  }
+}
+
+// What the refusal says is so. It needn't be the first that applies, which is only tested.
+pub spec fn Catalog.is_true(self, reason: NoRoute, from: Str, to: Str, fields: [Field]) -> Bool {
+  match reason {
+    :duplicate_field(name) => any j in 0..fields.size {
+      fields[j].name == name and any i in 0..j { fields[i].name == name }
+    }
+    :unknown_format(name) => (name == from or name == to)
+      and every each in @converters { each.from != name and each.to != name }
+    :not_connected => every steps: List<Converter> {
+      not (@offers(steps) and leads(from, to, steps))
+    }
+    :requirements_unmet => every steps: List<Converter> { not @can_run(from, to, steps, fields) }
+    :essential_lost(name) => (any field in fields { field.name == name and field.is_essential })
+      and not @can_deliver(name, from, to, fields)
+    :essentials_conflict => @allows_none(from, to, fields) and every field in fields {
+      if field.is_essential { @can_deliver(field.name, from, to, fields) }
+    }
+  }
 }

@@ -1,0 +1,55 @@
+// Carries what's proved of the search over to the catalog's own converters.
+
+part of routes
+
+spec fn Catalog.is_best(self, from: Str, to: Str, steps: [Converter], fields: [Field]) -> Bool {
+  @allows(from, to, steps, fields) and every other: List<Converter> {
+    if @allows(from, to, other, fields) {
+      is_at_most(damage_of(steps, fields), steps.size, damage_of(other, fields), other.size)
+    }
+  }
+}
+
+spec fn Catalog.walk_for(self, steps: [Converter]) -> [Size] {
+  opaque
+
+  claim result.size == steps.size
+
+  steps.map(step => Size(@converters.find(step) else 0))
+}
+
+proof fn chain_has_a_walk(catalog: Catalog, steps: [Converter]) {
+  require catalog.offers(steps)
+  claim takes(catalog.network, catalog.walk_for(steps), steps)
+}
+
+spec fn have_same_names(fields: [Field], others: [Field]) -> Bool {
+  fields.size == others.size and every at in 0..fields.size { fields[at].name == others[at].name }
+}
+
+proof fn relaxing_keeps_requirements(fields: [Field], relaxed: [Field]) {
+  require have_same_names(fields, relaxed)
+  claim every steps: List<Converter> {
+    meets_requirements(steps, fields) == meets_requirements(steps, relaxed)
+  }
+
+  prove every steps: List<Converter> {
+    every at in 0..steps.size {
+      every name: Text {
+        chains.is_populated(name, steps[..at], fields)
+          == chains.is_populated(name, steps[..at], relaxed)
+      }
+    }
+  } by {
+    only_names_populate(steps[..at], fields, relaxed)
+  }
+}
+
+proof fn only_names_populate(steps: [Converter], fields: [Field], others: [Field]) {
+  require have_same_names(fields, others)
+  claim every name: Text {
+    chains.is_populated(name, steps, fields) == chains.is_populated(name, steps, others)
+  }
+
+  if steps.size > 0 { only_names_populate(steps[..steps.size - 1], fields, others) }
+}
