@@ -113,8 +113,6 @@ pub fn check_declarations(converters: [Converter]) fails BadDeclaration {
       names.has(name) == any earlier in 0..at { converters[earlier].name == name }
     }
 
-    invariant are_well_declared(converters[..at])
-
     if not names.add(converter.name) { fail :duplicate_name(converter.name) }
     check_fields(converter)
   }

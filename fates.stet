@@ -160,11 +160,6 @@ pub proof fn fate_has_its_loss(fate: Fate, field: Text, steps: [Converter]) {
   } by {
     arrival_is_carried(field, steps[..at], name, total)
   }
-
-  if fate is :lost(_) {
-    prove carried(field, steps[..at + 1]) is none
-    prove every n in at + 1..steps.size + 1 { carried(field, steps[..n]) is none }
-  }
 }
 
 spec fn is_carried(field: Text, steps: [Converter], name: Text, total: Int) -> Bool {

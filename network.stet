@@ -188,13 +188,7 @@ fn Network.add_slots(edit self, format: Format, names: [Text]) -> List<Slot> {
   claim are_slots(@slots, result, format, names)
 
   var slots = List<Slot>()
-  for at, name in names {
-    invariant @extends(old self) and identical(@edges, old @edges)
-    invariant are_slots(@slots, slots, format, names[..at])
-
-    slots.push(@add_slot(format, name))
-  }
-
+  for name in names { slots.push(@add_slot(format, name)) }
   slots
 }
 

@@ -80,12 +80,7 @@ pub fn Prospects.new(network: Network, from: Format, to: Format, populated: [Slo
 fn add_arrivals(edge: Edge, edit arrivals: [List<Position>]) {
   claim has_moves(arrivals, edge) and only_adds_for(edge, old arrivals, arrivals)
 
-  for source, move in edge.moves {
-    invariant only_adds_for(edge, old arrivals, arrivals)
-    invariant every each, step in edge.moves { _rest.has(each) or has_move(arrivals, each, step) }
-
-    arrivals[move.slot].push(Position { ..move, slot: source })
-  }
+  for source, move in edge.moves { arrivals[move.slot].push(Position { ..move, slot: source }) }
 }
 
 // Marks a slot, and all those from which a value might reach it.
@@ -178,7 +173,6 @@ fn indexes_of(flags: [Bool]) -> List<Size> {
   claim every index: Size { result.has(index) == is_set(flags, index) }
 
   all = List.filled_by(flags.size, index => Size(index))
-  prove every index in 0..flags.size { all[index] == index and all.has(index) }
   all.filter(index => flags[index])
 }
 
@@ -205,10 +199,6 @@ fn fill_outputs(edge: Edge, edit may_hold: [Bool]) -> Bool {
   for source, move in edge.moves {
     invariant every slot in 0..may_hold.size {
       if (old may_hold)[slot] { may_hold[slot] }
-    }
-
-    invariant every each, step in edge.moves {
-      if is_set(old may_hold, each) and not _rest.has(each) { is_set(may_hold, step.slot) }
     }
 
     if may_hold[source] and not replace(edit may_hold[move.slot], true) { has_grown = true }

@@ -91,15 +91,15 @@ pub fn Catalog.find_route(self, from: Str, to: Str, fields: [Field]) -> Route fa
       names.has(name) == any earlier in 0..at { fields[earlier].name == name }
     }
 
-    invariant have_distinct_names(fields[..at])
-
     if not names.add(field.name) { fail :duplicate_field(field.name) }
   }
 
   steps = if from == to { List<Converter>() } else { @best_steps(from, to, fields) }
 
-  // So `follow` never refuses them.
+  // This shows that `follow` never refuses them.
   prove is_allowed(from, to, steps, fields)
+
+  // No chain can beat one with no steps.
   prove damage_of([], fields) == 0
   chains.follow(from, to, steps, fields) else panic("the search only proposes allowed chains")
 }
@@ -130,7 +130,6 @@ fn Catalog.search(self, source: Format, target: Format, fields: [Field]) -> List
         and damage_on(@network, source, @walk_for(other), fields) == damage_of(other, fields)
     }
   } by {
-    chain_has_a_walk(self, other)
     walks.walk_matches_chain(@network, source, target, @walk_for(other), from, to, other, fields)
   }
 
@@ -163,7 +162,6 @@ fn Catalog.obstacle(self, source: Format, target: Format, fields: [Field]) -> No
   proof relaxing_keeps_requirements(fields, relaxed)
   if @search(source, target, relaxed) is none { return :requirements_unmet }
   for at, field in fields {
-    invariant have_same_names(fields, relaxed) and every each in relaxed { not each.is_essential }
     invariant every earlier in fields[..at] {
       if earlier.is_essential { @can_deliver(earlier.name, from, to, fields) }
     }
@@ -172,7 +170,6 @@ fn Catalog.obstacle(self, source: Format, target: Format, fields: [Field]) -> No
     relaxed[at].is_essential = true
     proof relaxing_keeps_requirements(fields, relaxed)
     if @search(source, target, relaxed) is none { return :essential_lost(field.name) }
-    prove @can_deliver(field.name, from, to, fields)
     relaxed[at].is_essential = false
   }
 

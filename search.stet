@@ -6,6 +6,9 @@
 //
 // It's an A* search. Chains take turns in order of the least damage and the fewest steps that they
 // might end with, so the first to arrive is the best.
+//
+// proofs/search.stet says why that's so, and defines the terms in the claims here. To read just the
+// code, run `stet doc search.stet --code`.
 
 part proofs/search
 
@@ -28,6 +31,7 @@ data State {
 
   // The watched slots that hold a value, whether it's the record's own or a default.
   populated: Set<Slot>,
+
   // The edges that led here.
   walk: ProofOnly<List<Size>>,
 }
@@ -92,6 +96,8 @@ pub fn best_chain(network: Network, from: Format, to: Format, fields: [Field]) -
 
   ranked = by_rank(fields)
   prove at_start == slots_of(network, from, fields)
+
+  // It's enough to beat the walks that stop as soon as they arrive, on the fields that matter.
   prove every walk: List<Size> {
     if may_take(network, from, to, walk, fields) {
       is_contender(network, from, to, at_start, walks.cut_short(network, to, walk), ranked)
@@ -212,6 +218,7 @@ fn solve(problem: Problem) -> Chain? {
       }
     }
 
+    // The queue holds something as good as each rival, so the first in it is as good as them all.
     spec before = search
     prove every walk: List<Size> {
       if problem.is_rival(walk) {
@@ -289,11 +296,6 @@ fn Search.visit(edit self, problem: Problem, take state: State, link: Link?) {
   visit = @visits.size
   for done, edge in problem.prospects.outgoing[state.format] {
     invariant is_heap(@queue.items(), comes_first)
-    invariant every each in old @queue.items() { @queue.items().has(each) }
-    invariant every each in @queue.items() {
-      (old @queue.items()).has(each)
-        or (each.link.visit == visit and problem.is_honest_from(state, each))
-    }
 
     invariant every walk: List<Size> {
       every at in 0..walk.size {
@@ -355,7 +357,6 @@ fn Problem.candidate(self, state: State, link: Link) -> Candidate? {
       and keeps_essentials(@network, @from, state.walk + [link.edge], @fields)
   } by {
     moves_stay_real(self, state, link.edge, positions)
-    real_positions_show_the_damage(self, positions, state.walk + [link.edge], @fields.size)
   }
 
   steps_left = @prospects.steps_left[edge.to] else panic("each usable edge leads to the target")
@@ -380,8 +381,6 @@ fn Problem.least_damage(self, positions: [Position?]) -> Int? {
         any ending in @prospects.endings { @foresees_all(ending, positions, walk) }
       }
     }
-  } by {
-    some_ending_foresees_all(self, positions, walk, at)
   }
 
   @prospects.endings.filter_map(ending => @least_damage_by(ending, positions)).min()
@@ -397,6 +396,7 @@ fn Problem.least_damage_by(self, ending: Ending, positions: [Position?]) -> Int?
 
   var damage = 0
   for at, field in @fields {
+    // The estimate lies between the damage that's already done and what any rival ends with.
     invariant damage >= damage_in(@fields, positions, at) and has_essentials(@fields, positions, at)
     invariant every walk: List<Size> {
       if @foresees_all(ending, positions, walk) {
@@ -410,15 +410,6 @@ fn Problem.least_damage_by(self, ending: Ending, positions: [Position?]) -> Int?
     } else {
       if field.is_essential { return none }
       all_lost
-    }
-
-    prove every walk: List<Size> {
-      if @foresees_all(ending, positions, walk) {
-        damage + Int(field.importance) * percent_lost
-          <= damage_on(@network, @from, walk, @fields[..at + 1])
-      }
-    } by {
-      prove percent_lost <= loss_on(@network, @from, walk, field)
     }
 
     damage = max(damage + Int(field.importance) * percent_lost, @floors[at + 1])
@@ -448,7 +439,6 @@ fn Search.edges_ending_in(self, last: Link) -> List<Size> {
 
   var edges = List<Size>(), next: Link? = last
   while next is some(link) {
-    invariant if next is some(earlier) { earlier.visit < @visits.size }
     invariant walk_of(@visits, next) + edges.reversed() == walk_of(@visits, last)
 
     edges.push(link.edge)

@@ -237,14 +237,8 @@ proof fn settled_is_hopeful(
   claim prospects.is_hopeful_of(network, walk)
 
   steps_are_a_floor(network, from, to, at_start, walk, edges, prospects.steps_left, 0)
-  prove every at in 0..walk.size - 1 {
-    has_moves(prospects.arrivals, edge_at(network, walk, at))
-  } by {
-    prove edge_at(network, walk, at + 1).from != to
-  }
 
   last = edge_at(network, walk, walk.size - 1)
-  prove any ending in prospects.endings { is_ending_of(ending, last, prospects.arrivals) }
   prove every ending in prospects.endings {
     if is_ending_of(ending, last, prospects.arrivals) { is_floor_on(ending, network, walk) }
   } by {

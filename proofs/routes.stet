@@ -40,16 +40,5 @@ proof fn relaxing_keeps_requirements(fields: [Field], relaxed: [Field]) {
           == chains.is_populated(name, steps[..at], relaxed)
       }
     }
-  } by {
-    only_names_populate(steps[..at], fields, relaxed)
   }
-}
-
-proof fn only_names_populate(steps: [Converter], fields: [Field], others: [Field]) {
-  require have_same_names(fields, others)
-  claim every name: Text {
-    chains.is_populated(name, steps, fields) == chains.is_populated(name, steps, others)
-  }
-
-  if steps.size > 0 { only_names_populate(steps[..steps.size - 1], fields, others) }
 }

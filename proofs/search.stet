@@ -87,32 +87,6 @@ proof fn moves_stay_real(problem: Problem, state: State, index: Size, after: [Po
     problem.network.edges[index].to,
     state.walk + [index],
   )
-
-  longer = state.walk + [index]
-  prove every field in 0..problem.fields.size {
-    problem.position_on(longer, state.walk.size, field)
-      == problem.position_on(state.walk, state.walk.size, field)
-  } by {
-    start = slot_of(problem.network, problem.from, problem.fields[field].name)
-    walks.prefix_moves_alike(problem.network, start, state.walk, longer, state.walk.size)
-  }
-}
-
-proof fn real_positions_show_the_damage(
-  problem: Problem,
-  positions: [Position?],
-  walk: [Size],
-  count: Int,
-) {
-  require problem.are_real(positions, walk), 0 <= count <= problem.fields.size
-  claim damage_on(problem.network, problem.from, walk, problem.fields[..count])
-    <= damage_in(problem.fields, positions, count)
-
-  if count > 0 {
-    real_positions_show_the_damage(problem, positions, walk, count - 1)
-    prove loss_on(problem.network, problem.from, walk, problem.fields[count - 1])
-      <= loss_at(position_in(positions, count - 1))
-  }
 }
 
 // The second half.
@@ -222,23 +196,6 @@ proof fn watched_values_follow(
 
   prove every source, move in edge_at(problem.network, walk, at).moves {
     if is_set(problem.is_watched, move.slot) { is_set(problem.is_watched, source) }
-  }
-}
-
-proof fn some_ending_foresees_all(problem: Problem, positions: [Position?], walk: [Size], at: Int) {
-  require problem.is_rival(walk), 1 <= at <= walk.size, problem.are_ahead(positions, walk, at)
-  claim any ending in problem.prospects.endings { problem.foresees_all(ending, positions, walk) }
-
-  prove every ending in problem.prospects.endings {
-    if is_floor_on(ending, problem.network, walk) { problem.foresees_all(ending, positions, walk) }
-  } by {
-    prove every field in 0..problem.fields.size {
-      foresees(
-        ending,
-        problem.position_on(walk, at, field),
-        problem.position_on(walk, walk.size, field),
-      )
-    }
   }
 }
 
@@ -355,10 +312,6 @@ proof fn visiting_keeps_track(
   }
 
   claim after.tracks(problem, walk, in_hand)
-
-  prove every at in 0..walk.size + 1 {
-    if before.has_cover(problem, walk, at) { after.has_cover(problem, walk, at) }
-  }
 }
 
 // The step in hand led to this state, and some visit is now at least as good.
@@ -426,8 +379,6 @@ proof fn contender_is_a_rival(problem: Problem, walk: [Size], ranked: [Field]) {
   require problem.prospects.is_hopeful_of(problem.network, walk),
     problem.prospects.marks_all_sources(problem.is_watched)
   claim problem.is_rival(walk)
-
-  prove every count in 0..problem.fields.size + 1 { problem.fields[..count] == ranked[..count] }
 }
 
 proof fn ranking_changes_nothing(

@@ -20,7 +20,6 @@ pub proof fn walk_matches_chain(
     damage_on(network, source, walk, fields) == damage_of(steps, fields)
   }
 
-  links_match(network, source, target, walk, from, to, steps)
   if leads(from, to, steps) {
     requirements_match(network, source, target, walk, steps, fields)
     prove every field in fields {
@@ -29,21 +28,6 @@ pub proof fn walk_matches_chain(
       positions_match(network, source, target, walk, steps, field.name, walk.size)
     }
   }
-}
-
-proof fn links_match(
-  network: Network,
-  source: Format,
-  target: Format,
-  walk: [Size],
-  from: Str,
-  to: Str,
-  steps: [Converter],
-) {
-  require takes(network, walk, steps),
-    network.is_format(source, from),
-    network.is_format(target, to)
-  claim is_walk(network, source, target, walk) == leads(from, to, steps)
 }
 
 proof fn requirements_match(
@@ -63,11 +47,6 @@ proof fn requirements_match(
     }) == every name in steps[at].requires { is_populated(name, steps[..at], fields) }
   } by {
     holdings_match(network, from, to, walk, steps, fields, at)
-    edge = edge_at(network, walk, at)
-    prove every n in 0..edge.requires.size {
-      is_held(network, slots_of(network, from, fields), walk, at, edge.requires[n])
-        == is_populated(steps[at].requires[n], steps[..at], fields)
-    }
   }
 }
 
@@ -203,7 +182,6 @@ pub proof fn cutting_short_does_no_harm(
   claim keeps_essentials(network, from, short, fields)
   claim damage_on(network, from, short, fields) <= damage_on(network, from, walk, fields)
 
-  prove short.is_prefix_of(walk) and short.size > 0
   prove every at in 0..short.size {
     every slot in edge_at(network, short, at).requires {
       is_held(network, slots_of(network, from, fields), short, at, slot)
