@@ -206,11 +206,11 @@ fn Network.add_slot(edit self, format: Format, name: Str) -> Slot {
 pub type Slots = Set<(Format, Text)>
 
 pub spec fn is_in(slots: Slots, slot: Slot, format: Format) -> Bool {
-  slot < slots.size and slots.key_at(slot).0 == format
+  slot < slots.size and slots.keys()[slot].0 == format
 }
 
 pub spec fn is_slot(slots: Slots, slot: Slot, format: Format, name: Str) -> Bool {
-  is_in(slots, slot, format) and slots.key_at(slot).1 == name
+  is_in(slots, slot, format) and slots.keys()[slot].1 == name
 }
 
 pub spec fn are_slots(slots: Slots, listed: [Slot], format: Format, names: [Text]) -> Bool {
@@ -219,7 +219,7 @@ pub spec fn are_slots(slots: Slots, listed: [Slot], format: Format, names: [Text
 }
 
 pub spec fn Network.is_format(self, format: Format, name: Str) -> Bool {
-  format < @formats.size and @formats.key_at(format) == name
+  format < @formats.size and @formats.keys()[format] == name
 }
 
 // The edge only reads its first format's slots, and only writes its second's.
@@ -263,8 +263,8 @@ pub spec fn is_declared_move(
   converter: Converter,
 ) -> Bool {
   is_in(slots, source, from) and is_in(slots, move.slot, to) and declares(converter, Transfer {
-    from: slots.key_at(source).1,
-    to: slots.key_at(move.slot).1,
+    from: slots.keys()[source].1,
+    to: slots.keys()[move.slot].1,
     percent_lost: move.percent_lost,
   })
 }
@@ -282,6 +282,6 @@ pub spec fn has_move_from(
 spec fn Network.extends(self, earlier: Network) -> Bool {
   earlier.formats.size <= @formats.size
     and earlier.slots.size <= @slots.size
-    and (every at in 0..earlier.formats.size { @formats.key_at(at) == earlier.formats.key_at(at) })
-    and every at in 0..earlier.slots.size { @slots.key_at(at) == earlier.slots.key_at(at) }
+    and (every at in 0..earlier.formats.size { @formats.keys()[at] == earlier.formats.keys()[at] })
+    and every at in 0..earlier.slots.size { @slots.keys()[at] == earlier.slots.keys()[at] }
 }
