@@ -134,6 +134,38 @@ test "a refusal says what's in the way" {
   expect chosen([link("a", "z", ["x"]), only_y], essential) fails :essentials_conflict
 }
 
+test "of several reasons to refuse, the first that applies is given" {
+  needy = Converter { ..link("a", "z", []), requires: ["id"] }
+  essential = x_and_y.map(field => Field { ..field, is_essential: true })
+  expect Catalog.new([]).find_route("a", "z", x_and_y + x_and_y) fails :duplicate_field("x")
+  expect Catalog.new([]).find_route("a", "a", x_and_y + x_and_y) fails :duplicate_field("x")
+  expect chosen([], essential) fails :unknown_format("a")
+  expect chosen(
+    [Converter { ..needy, to: "b" }, link("z", "b", [])],
+    essential,
+  ) fails :not_connected
+  expect chosen([needy], essential) fails :requirements_unmet
+  expect chosen([link("a", "z", [])], essential) fails :essential_lost("x")
+  expect chosen([link("a", "z", [])], essential.reversed()) fails :essential_lost("y")
+}
+
+// The proofs don't say that the search ends. Here each field can arrive alone, so the search can't
+// tell beforehand that there's no route.
+test "a search with no answer ends, though it could go round a cycle forever" {
+  blur = Coarsening { from: "x", to: "x", percent_lost: 1 }
+  converters: List<Converter> = [
+    Converter { ..link("a", "a", ["y"]), coarsens: [blur] },
+    Converter { ..link("a", "b", []), renames: [("x", "y"), ("y", "x")] },
+    link("b", "a", ["x", "y"]),
+    link("a", "m", ["x"]),
+    link("b", "m", ["y"]),
+    link("m", "z", ["x", "y"]),
+  ]
+
+  essential = x_and_y.map(field => Field { ..field, is_essential: true })
+  expect chosen(converters, essential) fails :essentials_conflict
+}
+
 test "a refusal is explained in words" {
   refusals: List<NoRoute> = [
     :duplicate_field("x"),
