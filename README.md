@@ -72,16 +72,34 @@ The search is exact, and has no limit. On the random catalogs in test/large_cata
 The problem is NP-hard, so some catalogs take exponential time. The bad case is a long run of stages that each force a choice of which field to lose: 15 such stages take 0.1 s, and 20 take a minute. If strangers can declare converters, search inside `tasks.isolated` with a CPU limit.
 
 ## What's proved
-These are proved of every `Route` that you can get:
+These hold for every catalog and record, whatever their sizes, importances and percentages. A chain is *allowed* if it's made of the catalog's converters, leads from your format to the one that you asked for, meets each step's requirements and loses no essential field.
+
+**The choice of route** (`find_route` in routes.stet)
+- The route is allowed, and reports on exactly your fields.
+- No allowed chain does less damage, and none that does the same damage is shorter.
+- You're refused only if no chain is allowed, or you listed a field twice. The reason that's given is true.
+
+**What a route says** (`Route` in chains.stet)
 - Each fate is what the declarations say. A field only counts as kept, renamed or coarsened if every step hands on its own value, so a default never brings one back.
-- It leads from your format to the one that you asked for, uses only the catalog's converters, and reports on exactly your fields.
-- No essential field is lost, and each step's requirements are met.
+- `damage` is the sum that's described above.
+- `defaulted` lists, once each, just the fields of the result that are populated and hold nothing from your record.
+- `fate(name)` is the fate of the field with exactly that name, and none if there's no such field.
 
-The search itself isn't proved. That its steps join up, meet their requirements and keep the essential fields is checked on every call, by proved code, and a chain that failed would be a panic.
+**Running it** (proved.stet)
+- `run` calls your function once for each step, in order, with what the call before returned. It stops at the first failure, and gives you that or else the last result. This is proved for a record that's an `Int`, with a function that may return anything or fail at any step. Other types run the same code.
 
-It's also proved that no converter in a `Catalog` gives a field two fates.
+**Declarations** (`Catalog.new` in routes.stet)
+- They're accepted if, and only if, no two converters share a name, no field has two fates and no intact field shares its place.
+
+### Where the proofs stop
+- They're about calls that return or fail. It isn't proved that the search ends, or that it never panics. An index or a sum that the compiler can't show to be safe is checked at run time.
+- They take the declarations on trust. Nothing checks that your converters do what they declare.
 
 ## What's only tested
-- The route has the least damage and then the fewest steps, a refusal means that there's no route, and its reason, `damage` and `defaulted` are right. These are compared with a model that tries every chain, on over 1,500 small random catalogs.
-- `run` calls your function once for each step, in order, until one fails.
-- `fate(name)`, and the rest of what `Catalog.new` accepts and refuses.
+- The search ends without a panic, even among cycles. It's compared with a model that tries every chain, on 1,500 small random catalogs with cycles, and on 400 without that have up to 74 fields, any importance and any coarsening. The model also checks the proofs' definitions, since it shares nothing with them.
+- If several reasons to refuse apply, you get the first in the list above.
+- How ties in both damage and length are settled.
+- Which `BadDeclaration` you get, and the names in it.
+- The wording of each refusal, bad declaration and fate.
+
+A script prints the timings for the random catalogs under Speed, but doesn't fail if they grow.
