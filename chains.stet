@@ -2,7 +2,7 @@
 // is made here, so a mistake in the search can't produce one that breaks a rule.
 
 import ./converters { Converter, Transfer, declares, is_unambiguous, transfers }
-import ./fates { Fate, arrives, fate_of, fate_has_its_loss, is_fate, loss, share_lost }
+import ./fates { Fate, Tracker, arrives, fate_has_its_loss, is_fate, loss, share_lost }
 
 // A field that's populated in the record. With an importance of 0, it only serves to meet
 // requirements.
@@ -91,7 +91,8 @@ pub fn follow(from: Str, to: Str, take steps: List<Converter>, fields: [Field]) 
 
   if not check_links(from, to, steps) { return none }
   populated = try populated_at_end(steps, fields)
-  outcomes = fields.map(field => Outcome { field, fate: fate_of(field.name, steps) })
+  tracker = Tracker.new(steps)
+  outcomes = fields.map(field => Outcome { field, fate: tracker.fate_of(field.name) })
   prove if every step in steps { is_unambiguous(step) } {
     every at, field in fields { share_lost(outcomes[at].fate) == loss(field.name, steps) }
   } by {

@@ -1,6 +1,6 @@
-// Follows one field through a chain of converters.
+// Follows each field through a chain of converters.
 
-import ./converters { Converter, Percent, Transfer, declares, is_unambiguous }
+import ./converters { Converter, Percent, Transfer, declares, is_unambiguous, transfers }
 
 // What has become of a field at the end of a chain.
 pub type Fate =
@@ -38,37 +38,41 @@ pub fn Fate.percent_lost(self) -> Int {
   }
 }
 
+// A chain's transfers, indexed so that following a field takes one lookup for each step.
+pub type Tracker { pub readonly steps: [Converter], lookups: List<Lookup> }
+  claim @lookups.size == @steps.size
+  claim every at, step in @steps { is_lookup_for(@lookups[at], step) }
+
+// One step's transfers, by the name that the field comes in with.
+type Lookup = Map<Text, Transfer>
+
+pub fn Tracker.new(steps: [Converter]) -> Tracker {
+  claim result.steps == steps
+
+  Tracker { steps, lookups: steps.map(lookup_for) }
+}
+
+fn lookup_for(step: Converter) -> Lookup {
+  claim is_lookup_for(result, step)
+
+  Map.of(transfers(step), transfer => (transfer.from, transfer))
+}
+
 // Defaults play no part in this, so they can't bring a lost field back.
-pub fn fate_of(field: Str, steps: [Converter]) -> Fate {
-  claim is_fate(result, field, steps)
+pub fn Tracker.fate_of(self, field: Str) -> Fate {
+  claim is_fate(result, field, @steps)
 
   var name: Text = field, percent_lost = 0
-  for at, step in steps {
-    invariant percent_lost >= 0 and arrives(field, steps[..at], name, percent_lost)
+  for at, lookup in @lookups {
+    invariant percent_lost >= 0 and arrives(field, @steps[..at], name, percent_lost)
 
-    transfer = transfer_of(name, step) else return :lost(at)
+    transfer = lookup.get(name) else return :lost(at)
     name = transfer.to
     percent_lost += transfer.percent_lost
   }
 
   if percent_lost > 0 { return :coarsened(name, min(percent_lost, most_coarsened)) }
   if name == field { :kept } else { :renamed(name) }
-}
-
-fn transfer_of(field: Str, step: Converter) -> Transfer? {
-  claim if result is some(transfer) {
-    transfer.from == field and declares(step, transfer)
-  } else {
-    drops(step, field)
-  }
-
-  if step.keeps.has(field) { return Transfer { from: field, to: field, percent_lost: 0 } }
-  if step.renames.first_where(names => names.0 == field) is some(names) {
-    return Transfer { from: field, to: names.1, percent_lost: 0 }
-  }
-
-  coarsening = try step.coarsens.first_where(each => each.from == field)
-  Transfer { from: field, to: coarsening.to, percent_lost: coarsening.percent_lost }
 }
 
 // The claims are written in terms of these definitions, which only look at the declarations.
@@ -87,6 +91,16 @@ pub spec fn arrives(field: Str, steps: [Converter], name: Str, total: Int) -> Bo
 pub spec fn drops(step: Converter, name: Str) -> Bool {
   every transfer: Transfer {
     if declares(step, transfer) { transfer.from != name }
+  }
+}
+
+spec fn is_lookup_for(lookup: Lookup, step: Converter) -> Bool {
+  every name: Text {
+    if lookup.get(name) is some(transfer) {
+      transfer.from == name and declares(step, transfer)
+    } else {
+      drops(step, name)
+    }
   }
 }
 

@@ -8,6 +8,8 @@ fn coarsening(from: Str, to: Str, percent_lost: Percent) -> Converter {
   Converter { ..plain(), coarsens: [Coarsening { from, to, percent_lost }] }
 }
 
+fn fate_of(field: Str, steps: [Converter]) -> Fate { Tracker.new(steps).fate_of(field) }
+
 test "a field is followed through its renames" {
   expect fate_of("x", []) == :kept
   expect fate_of("x", [renaming("x", "y"), keeping("y")]) == :renamed("y")
