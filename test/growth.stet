@@ -2,7 +2,7 @@
 // choose. One wide record may only take a few times as long as many narrow ones that have as many
 // fields between them, so the machine's own speed doesn't matter.
 
-import routes { Catalog, Coarsening, Converter, Field }
+import routes { Catalog, Coarsening, Converter, Field, NoRoute }
 import tasks
 
 const narrow = 1_000
@@ -17,7 +17,9 @@ type Rule = keeps | renames | coarsens | merges | loses | ignores
 // What else is said about the fields.
 type Role = plain | essential | required | defaulted
 
-data Question { converters: List<Converter>, fields: List<Field> }
+type Obstacle = duplicate | unknown_format | gap | requirement | loss | conflict
+
+data Question { converters: List<Converter>, fields: List<Field>, refusal: NoRoute? = none }
 
 fn field_names(width: Size) -> List<Text> { List.filled_by(width, index => "field {index}") }
 
@@ -52,8 +54,52 @@ fn with_a_route(rule: Rule, role: Role, width: Size) -> Question {
   Question { converters, fields: names.map(name => Field { name, is_essential }) }
 }
 
+// Every field is essential, and where the obstacle concerns one field, that's the last.
+fn with_no_route(rule: Rule, obstacle: Obstacle, width: Size) -> Question {
+  names = field_names(width)
+  last = names[width - 1]
+  var fields = names.map(name => Field { name, is_essential: true })
+  var converters: List<Converter> = [
+    converter("first", "a", "m", :keeps, names),
+    converter("second", "m", "z", rule, names[..width - 1]),
+  ]
+
+  refusal: NoRoute = match obstacle {
+    :duplicate => {
+      fields.push(Field { name: last })
+      :duplicate_field(last)
+    }
+    :unknown_format => {
+      converters[1].to = "y"
+      :unknown_format("z")
+    }
+    :gap => {
+      converters[1].from = "n"
+      :not_connected
+    }
+    :requirement => {
+      converters[1].requires = names
+      converters[1].requires.push("absent")
+      :requirements_unmet
+    }
+    :loss => :essential_lost(last)
+    :conflict => {
+      converters.push(converter("second, the other way", "m", "z", rule, names[1..]))
+      :essentials_conflict
+    }
+  }
+
+  Question { converters, fields, refusal }
+}
+
 fn answer(question: Question) {
-  _ = Catalog.new(question.converters).find_route("a", "z", question.fields)
+  catalog = Catalog.new(question.converters)
+  _ = catalog.find_route("a", "z", question.fields) catch refusal {
+    if question.refusal != refusal { panic("the refusal isn't the one that was meant") }
+    return
+  }
+
+  if question.refusal is not none { panic("there shouldn't be a route") }
 }
 
 // Returns false if the wide question had to be stopped.
@@ -80,6 +126,13 @@ fn main() -> u8 {
   for rule in Rule.all {
     for role in Role.all {
       if not keeps_pace("{rule}, {role}", width => with_a_route(rule, role, width)) { slow += 1 }
+    }
+
+    if rule is :loses | :ignores { continue }
+    for obstacle in Obstacle.all {
+      if not keeps_pace("{rule}, {obstacle}", width => with_no_route(rule, obstacle, width)) {
+        slow += 1
+      }
     }
   }
 
