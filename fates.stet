@@ -75,6 +75,28 @@ pub fn Tracker.fate_of(self, field: Str) -> Fate {
   if name == field { :kept } else { :renamed(name) }
 }
 
+// Returns the fields that the steps don't lose.
+pub fn survivors(fields: [Text], steps: [Converter]) -> List<Text> {
+  proved require every step in steps { is_unambiguous(step) }
+  claim every field: Text {
+    result.has(field) == (fields.has(field) and loss(field, steps) < 100)
+  }
+
+  tracker = Tracker.new(steps)
+  var found = List<Text>()
+  for at, field in fields {
+    invariant every each: Text {
+      found.has(each) == (fields[..at].has(each) and loss(each, steps) < 100)
+    }
+
+    fate = tracker.fate_of(field)
+    proof fate_has_its_loss(fate, field, steps)
+    if fate is not :lost(_) { found.push(field) }
+  }
+
+  found
+}
+
 // The claims are written in terms of these definitions, which only look at the declarations.
 
 // Whether the steps hand the field's own value from one to the next, so that it ends up under this

@@ -161,16 +161,21 @@ fn Catalog.obstacle(self, source: Format, target: Format, fields: [Field]) -> No
   var relaxed = fields.map(field => Field { name: field.name, importance: 0 })
   proof relaxing_keeps_requirements(fields, relaxed)
   if @search(source, target, relaxed) is none { return :requirements_unmet }
+
+  // A chain that delivers one field usually delivers many, and those need no search of their own.
+  var deliverable = Set<Text>()
   for at, field in fields {
+    invariant every name in deliverable { @can_deliver(name, from, to, fields) }
     invariant every earlier in fields[..at] {
       if earlier.is_essential { @can_deliver(earlier.name, from, to, fields) }
     }
 
-    if not field.is_essential { continue }
+    if not field.is_essential or deliverable.has(field.name) { continue }
     relaxed[at].is_essential = true
     proof relaxing_keeps_requirements(fields, relaxed)
-    if @search(source, target, relaxed) is none { return :essential_lost(field.name) }
+    steps = @search(source, target, relaxed) else return :essential_lost(field.name)
     relaxed[at].is_essential = false
+    deliverable.extend(fates.survivors(fields.map(each => each.name), steps))
   }
 
   :essentials_conflict
