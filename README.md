@@ -77,7 +77,7 @@ These hold for every catalog and record, whatever their sizes, importances and p
 **The choice of route** (`find_route` in routes.stet)
 - The route is allowed, and reports on exactly your fields.
 - No allowed chain does less damage, and none that does the same damage is shorter.
-- You're refused only if no chain is allowed, or you listed a field twice. The reason that's given is true.
+- You're refused only if no chain is allowed, or you listed a field twice. The reason that's given is true, and it's the first in the list above that applies.
 
 **What a route says** (`Route` in chains.stet)
 - Each fate is what the declarations say. A field only counts as kept, renamed or coarsened if every step hands on its own value, so a default never brings one back.
@@ -97,7 +97,6 @@ These hold for every catalog and record, whatever their sizes, importances and p
 
 ## What's only tested
 - The search ends without a panic, even among cycles. It's compared with a model that tries every chain, on 1,500 small random catalogs with cycles, and on 400 without that have up to 74 fields, any importance and any coarsening. The model also checks the proofs' definitions, since it shares nothing with them.
-- If several reasons to refuse apply, you get the first in the list above.
 - How ties in both damage and length are settled.
 - Which `BadDeclaration` you get, and the names in it.
 - The wording of each refusal, bad declaration and fate.

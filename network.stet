@@ -1,7 +1,7 @@
 // The converters as a graph, with numbers in place of names, for the search.
 
 import ./converters { Converter, Transfer, declares, transfers }
-import ./walks { can_run, is_held, is_walk }
+import ./walks { can_run, has_walk, is_held, is_walk }
 
 pub type Format = Size
 
@@ -65,11 +65,11 @@ pub type Network {
   }
 
 pub fn Network.new(converters: [Converter]) -> Network {
-  claim result.models(converters)
+  claim result.models(converters) and result.only_has_formats_of(converters)
 
   var network = Network {}
   for at, converter in converters {
-    invariant network.models(converters[..at])
+    invariant network.models(converters[..at]) and network.only_has_formats_of(converters[..at])
 
     network.add(converter)
   }
@@ -90,21 +90,28 @@ pub fn Network.slot(self, format: Format, name: Str) -> Slot? {
 
 // Whether any chain leads from one format to the other, whatever it requires or loses.
 pub fn Network.joins(self, from: Format, to: Format) -> Bool {
-  claim result or every walk: List<Size> { not is_walk(self, from, to, walk) }
+  claim result == any walk: List<Size> { is_walk(self, from, to, walk) }
 
+  prove is_walk(self, from, from, [])
   var reached = Set.of([from]), pending: List<Format> = [from]
   while pending.pop() is some(format) {
+    invariant every each in reached { has_walk(self, from, each, reached.size) }
+    invariant every each in pending { reached.has(each) }
     invariant reached.has(from) and every edge in @edges {
       if reached.has(edge.from) { reached.has(edge.to) or pending.has(edge.from) }
     }
 
     for done, index in @outgoing[format] {
+      invariant reached.has(format)
+        and every each in reached { has_walk(self, from, each, reached.size) }
+      invariant every each in pending { reached.has(each) }
       invariant reached.has(from) and every at, edge in @edges {
         if reached.has(edge.from) {
           reached.has(edge.to) or pending.has(edge.from) or @outgoing[format][done..].has(at)
         }
       }
 
+      proof walks.walk_goes_on(self, from, index, reached.size)
       if reached.add(@edges[index].to) { pending.push(@edges[index].to) }
     }
   }
@@ -145,6 +152,9 @@ pub fn Network.unmet_requirements(self, chain: [Size], at_start: [Slot]) -> List
 fn Network.add(edit self, converter: Converter) {
   claim @edges.size == old @edges.size + 1 and identical(@edges[..old @edges.size], old @edges)
   claim @extends(old self) and @is_edge_of(@edges[old @edges.size], converter)
+  claim every name in @formats {
+    (old @formats).has(name) or name == converter.from or name == converter.to
+  }
 
   from = @add_format(converter.from)
   to = @add_format(converter.to)
@@ -176,6 +186,7 @@ fn Network.add(edit self, converter: Converter) {
 
 fn Network.add_format(edit self, name: Str) -> Format {
   claim @extends(old self) and identical(@edges, old @edges) and @is_format(result, name)
+  claim every each in @formats { (old @formats).has(each) or each == name }
 
   if @formats.position(name) is some(format) { return format }
   @formats.add(name)
@@ -184,7 +195,7 @@ fn Network.add_format(edit self, name: Str) -> Format {
 }
 
 fn Network.add_slots(edit self, format: Format, names: [Text]) -> List<Slot> {
-  claim @extends(old self) and identical(@edges, old @edges)
+  claim @extends(old self) and identical(@edges, old @edges) and identical(@formats, old @formats)
   claim are_slots(@slots, result, format, names)
 
   var slots = List<Slot>()
@@ -237,6 +248,12 @@ pub spec fn fits(edge: Edge, format_count: Size, slots: Slots) -> Bool {
 pub spec fn Network.models(self, converters: [Converter]) -> Bool {
   @edges.size == converters.size
     and every at in 0..converters.size { @is_edge_of(@edges[at], converters[at]) }
+}
+
+pub spec fn Network.only_has_formats_of(self, converters: [Converter]) -> Bool {
+  every name in @formats {
+    any each in converters { each.from == name or each.to == name }
+  }
 }
 
 pub spec fn Network.is_edge_of(self, edge: Edge, converter: Converter) -> Bool {

@@ -25,7 +25,7 @@ pub type Fate = fates.Fate
 // A product's converters. Make one catalog, and ask it about any number of records.
 pub type Catalog { pub readonly converters: List<Converter>, network: Network }
   claim every converter in @converters { converters.is_unambiguous(converter) }
-  claim @network.models(@converters)
+  claim @network.models(@converters) and @network.only_has_formats_of(@converters)
 
 // If several of these apply, the first is the one that's reported.
 pub type NoRoute =
@@ -82,7 +82,7 @@ pub fn Catalog.find_route(self, from: Str, to: Str, fields: [Field]) -> Route fa
     }
   }
 
-  claim if succeeds { have_distinct_names(fields) }
+  claim (fails NoRoute(reason) and reason is :duplicate_field(_)) == not have_distinct_names(fields)
   claim if fails NoRoute(reason) { @is_true(reason, from, to, fields) }
 
   var names = Set<Text>()
@@ -158,6 +158,7 @@ fn Catalog.obstacle(self, source: Format, target: Format, fields: [Field]) -> No
     return :not_connected
   }
 
+  proof walk_has_a_chain(self, source, target)
   var relaxed = fields.map(field => Field { name: field.name, importance: 0 })
   proof relaxing_keeps_requirements(fields, relaxed)
   if @search(source, target, relaxed) is none { return :requirements_unmet }
@@ -166,9 +167,7 @@ fn Catalog.obstacle(self, source: Format, target: Format, fields: [Field]) -> No
   var deliverable = Set<Text>()
   for at, field in fields {
     invariant every name in deliverable { @can_deliver(name, from, to, fields) }
-    invariant every earlier in fields[..at] {
-      if earlier.is_essential { @can_deliver(earlier.name, from, to, fields) }
-    }
+    invariant @can_deliver_each(fields[..at], from, to, fields)
 
     if not field.is_essential or deliverable.has(field.name) { continue }
     relaxed[at].is_essential = true
@@ -212,22 +211,49 @@ pub spec fn Catalog.can_deliver(self, name: Text, from: Str, to: Str, fields: [F
   }
 }
 
-// What the refusal says is so. It needn't be the first that applies, which is only tested.
+pub spec fn Catalog.knows(self, format: Str) -> Bool {
+  any each in @converters { each.from == format or each.to == format }
+}
+
+pub spec fn Catalog.connects(self, from: Str, to: Str) -> Bool {
+  any steps: List<Converter> { @offers(steps) and leads(from, to, steps) }
+}
+
+pub spec fn Catalog.can_run_any(self, from: Str, to: Str, fields: [Field]) -> Bool {
+  any steps: List<Converter> { @can_run(from, to, steps, fields) }
+}
+
+pub spec fn Catalog.can_deliver_each(
+  self,
+  some_fields: [Field],
+  from: Str,
+  to: Str,
+  fields: [Field],
+) -> Bool {
+  every field in some_fields {
+    if field.is_essential { @can_deliver(field.name, from, to, fields) }
+  }
+}
+
+// What the refusal says is so, and it's the first thing in the way. Without that, "every route
+// loses this field" would also be true where there's no route to lose it.
 pub spec fn Catalog.is_true(self, reason: NoRoute, from: Str, to: Str, fields: [Field]) -> Bool {
   match reason {
     :duplicate_field(name) => any j in 0..fields.size {
       fields[j].name == name and any i in 0..j { fields[i].name == name }
     }
-    :unknown_format(name) => (name == from or name == to)
-      and every each in @converters { each.from != name and each.to != name }
-    :not_connected => every steps: List<Converter> {
-      not (@offers(steps) and leads(from, to, steps))
-    }
-    :requirements_unmet => every steps: List<Converter> { not @can_run(from, to, steps, fields) }
-    :essential_lost(name) => (any field in fields { field.name == name and field.is_essential })
+    :unknown_format(name) => not @knows(name) and (name == from or (name == to and @knows(from)))
+    :not_connected => @knows(from) and @knows(to) and not @connects(from, to)
+    :requirements_unmet => @connects(from, to) and not @can_run_any(from, to, fields)
+    :essential_lost(name) => @can_run_any(from, to, fields)
       and not @can_deliver(name, from, to, fields)
-    :essentials_conflict => @allows_none(from, to, fields) and every field in fields {
-      if field.is_essential { @can_deliver(field.name, from, to, fields) }
-    }
+      and any at, field in fields {
+        field.name == name
+          and field.is_essential
+          and @can_deliver_each(fields[..at], from, to, fields)
+      }
+    :essentials_conflict => @can_run_any(from, to, fields)
+      and @can_deliver_each(fields, from, to, fields)
+      and @allows_none(from, to, fields)
   }
 }

@@ -27,6 +27,10 @@ pub spec fn is_walk(network: Network, from: Format, to: Format, walk: [Size]) ->
   }
 }
 
+pub spec fn has_walk(network: Network, from: Format, to: Format, most_steps: Int) -> Bool {
+  any walk: List<Size> { walk.size <= most_steps and is_walk(network, from, to, walk) }
+}
+
 pub spec fn slot_of(network: Network, format: Format, name: Text) -> Slot? {
   opaque
 

@@ -23,6 +23,40 @@ proof fn chain_has_a_walk(catalog: Catalog, steps: [Converter]) {
   claim takes(catalog.network, catalog.walk_for(steps), steps)
 }
 
+spec fn Catalog.chain_for(self, walk: [Size]) -> [Converter] {
+  walk.map(index => if index < @converters.size {
+    @converters[index]
+  } else {
+    Converter { name: "", from: "", to: "" }
+  })
+}
+
+proof fn walk_has_a_chain(catalog: Catalog, source: Format, target: Format) {
+  require source != target and max(source, target) < catalog.network.formats.size
+  require any walk: List<Size> { walks.is_walk(catalog.network, source, target, walk) }
+
+  spec from = catalog.network.formats.keys()[source]
+  spec to = catalog.network.formats.keys()[target]
+  claim catalog.connects(from, to)
+
+  prove every walk: List<Size> {
+    if walks.is_walk(catalog.network, source, target, walk) {
+      catalog.offers(catalog.chain_for(walk)) and leads(from, to, catalog.chain_for(walk))
+    }
+  } by {
+    walks.walk_matches_chain(
+      catalog.network,
+      source,
+      target,
+      walk,
+      from,
+      to,
+      catalog.chain_for(walk),
+      [],
+    )
+  }
+}
+
 spec fn have_same_names(fields: [Field], others: [Field]) -> Bool {
   fields.size == others.size and every at in 0..fields.size { fields[at].name == others[at].name }
 }

@@ -197,3 +197,22 @@ pub proof fn cutting_short_does_no_harm(
     losses_only_grow(network, slot_of(network, from, field.name), walk, short.size, walk.size)
   }
 }
+
+pub proof fn walk_goes_on(network: Network, from: Format, index: Size, most_steps: Int) {
+  require index < network.edges.size, has_walk(network, from, network.edges[index].from, most_steps)
+  require most_steps < 1 << 48  // A list has room for no more.
+  claim has_walk(network, from, network.edges[index].to, most_steps + 1)
+
+  prove every walk: List<Size> {
+    if walk.size <= most_steps and is_walk(network, from, network.edges[index].from, walk) {
+      has_walk(network, from, network.edges[index].to, most_steps + 1)
+    }
+  } by {
+    shows_a_walk(network, from, network.edges[index].to, walk + [index], most_steps + 1)
+  }
+}
+
+proof fn shows_a_walk(network: Network, from: Format, to: Format, walk: [Size], most_steps: Int) {
+  require is_walk(network, from, to, walk), walk.size <= most_steps <= 1 << 48
+  claim has_walk(network, from, to, most_steps)
+}
