@@ -90,15 +90,16 @@ These hold for every catalog and record, whatever their sizes, importances and p
 
 **Declarations** (`Catalog.new` in routes.stet)
 - They're accepted if, and only if, no two converters share a name, no field has two fates and no intact field shares its place.
+- A `BadDeclaration` names a converter, and a field, that do have that problem.
 
 ### Where the proofs stop
+- If declarations have several problems, they don't say which one you're told of.
 - They're about calls that return or fail. It isn't proved that the search ends, or that it never panics. An index or a sum that the compiler can't show to be safe is checked at run time.
 - They take the declarations on trust. Nothing checks that your converters do what they declare.
 
 ## What's only tested
 - The search ends without a panic, even among cycles. It's compared with a model that tries every chain, on 1,500 small random catalogs with cycles, and on 400 without that have up to 74 fields, any importance and any coarsening. The model also checks the proofs' definitions, since it shares nothing with them.
 - How ties in both damage and length are settled.
-- Which `BadDeclaration` you get, and the names in it.
 - The wording of each refusal, bad declaration and fate.
 
 A script prints the timings for the random catalogs under Speed, but doesn't fail if they grow.

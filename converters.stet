@@ -103,8 +103,47 @@ pub spec fn are_well_declared(converters: [Converter]) -> Bool {
   }
 }
 
+// The converter that's named does have this problem, and with the field that's named.
+pub spec fn has_problem(converters: [Converter], problem: BadDeclaration) -> Bool {
+  match problem {
+    :duplicate_name(name) => any j in 0..converters.size {
+      converters[j].name == name and any i in 0..j { converters[i].name == name }
+    }
+    else => any converter in converters { has_clash(converter, problem) }
+  }
+}
+
+spec fn has_clash(converter: Converter, problem: BadDeclaration) -> Bool {
+  match problem {
+    :duplicate_name(_) => false
+    :two_fates(clash) => clash.converter == converter.name and has_two_fates(converter, clash.field)
+    :overwritten(clash) => clash.converter == converter.name and overwrites(converter, clash.field)
+  }
+}
+
+spec fn has_two_fates(converter: Converter, field: Text) -> Bool {
+  any a: Transfer {
+    declares(converter, a)
+      and a.from == field
+      and (converter.loses.has(field)
+        or any b: Transfer { declares(converter, b) and b.from == field and b != a })
+  }
+}
+
+spec fn overwrites(converter: Converter, field: Text) -> Bool {
+  any intact: Transfer {
+    declares(converter, intact)
+      and intact.to == field
+      and intact.percent_lost == 0
+      and any other: Transfer {
+        declares(converter, other) and other.to == field and other.from != intact.from
+      }
+  }
+}
+
 pub fn check_declarations(converters: [Converter]) fails BadDeclaration {
   claim succeeds == are_well_declared(converters)
+  claim if fails BadDeclaration(problem) { has_problem(converters, problem) }
 
   // A conversion function tells the steps apart by their names.
   var names = Set<Text>()
@@ -120,13 +159,17 @@ pub fn check_declarations(converters: [Converter]) fails BadDeclaration {
 
 fn check_fields(converter: Converter) fails BadDeclaration {
   claim succeeds == (is_unambiguous(converter) and overwrites_nothing(converter))
+  claim if fails BadDeclaration(problem) { has_clash(converter, problem) }
 
   var by_source = Map<Text, Transfer>(), by_target = Map<Text, Transfer>()
   all = transfers(converter)
   for at, transfer in all {
     invariant every earlier in all[..at] { by_source.get(earlier.from) == earlier }
     invariant every name, seen in by_source { seen.from == name and declares(converter, seen) }
-    invariant every name, seen in by_target { seen.to == name and declares(converter, seen) }
+    invariant every name, seen in by_target {
+      seen.to == name and declares(converter, seen) and by_source.get(seen.from) == seen
+    }
+
     invariant every earlier in all[..at] {
       by_target.get(earlier.to) is some(seen)
         and (seen == earlier or (seen.percent_lost > 0 and earlier.percent_lost > 0))

@@ -5,6 +5,9 @@ fn halved(from: Str, to: Str) -> Coarsening { Coarsening { from, to, percent_los
 test "two converters can't share a name" {
   other = Converter { ..plain(), to: "c" }
   expect check_declarations([plain(), other]) fails :duplicate_name("export")
+
+  innocent = Converter { ..plain(), name: "import" }
+  expect check_declarations([innocent, plain(), other]) fails :duplicate_name("export")
 }
 
 test "a field can't have two fates" {

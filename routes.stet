@@ -56,6 +56,7 @@ NoRoute is Shown {
 pub fn Catalog.new(take declared: List<Converter>) -> Catalog fails BadDeclaration {
   claim succeeds == converters.are_well_declared(old declared)
   claim if succeeds { result.converters == old declared }
+  claim if fails BadDeclaration(problem) { converters.has_problem(old declared, problem) }
 
   converters.check_declarations(declared)
   Catalog { network: Network.new(declared), converters: declared }
