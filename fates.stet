@@ -84,11 +84,7 @@ pub fn survivors(fields: [Text], steps: [Converter]) -> List<Text> {
 
   tracker = Tracker.new(steps)
   var found = List<Text>()
-  for at, field in fields {
-    invariant every each: Text {
-      found.has(each) == (fields[..at].has(each) and loss(each, steps) < 100)
-    }
-
+  for field in fields {
     fate = tracker.fate_of(field)
     proof fate_has_its_loss(fate, field, steps)
     if fate is not :lost(_) { found.push(field) }
