@@ -247,3 +247,40 @@ test "two chains that coarsen the same fields are told apart by how much" {
   starts: List<Converter> = [blurring("spare y", 50, 10), blurring("spare x", 10, 50)]
   expect chosen(starts + forced_choice(), with_id) == ["spare x", "mn", "nz"]
 }
+
+// In these two, each of thirty stages has a worse converter that is declared before a better one.
+test "a converter that's plainly worse doesn't hold the search up if it only lacks a default" {
+  ids = List.filled_by(30, index => "id {index}")
+  var converters = List<Converter>()
+  for at, id in ids {
+    plain = link(if at == 0 { "a" } else { "{at}" }, "{at + 1}", ids)
+    converters.extend([plain, Converter { ..plain, name: "add {id}", defaults: [id] }])
+  }
+
+  converters.push(Converter { ..link("30", "z", ids), requires: ids })
+  expect chosen(converters, []) == ids.map(id => "add {id}") + ["30z"]
+}
+
+test "nor if it only rounds a field, on the way to a forced choice" {
+  others = List.filled_by(100, index => "field {index}")
+  all = others + with_id.map(field => field.name)
+  var converters = List<Converter>()
+  for at, name in others[..30] {
+    exact = link(if at == 0 { "a" } else { "{at}" }, if at == 29 { "m" } else { "{at + 1}" }, all)
+    keeps = all.filter(each => each != name)
+    rounding = Coarsening { from: name, to: name, percent_lost: 2 }
+    converters.extend([
+      Converter { ..exact, name: "round {name}", keeps, coarsens: [rounding] },
+      exact,
+    ])
+  }
+
+  for ending in forced_choice() {
+    converters.push(Converter { ..ending, keeps: ending.keeps + others })
+  }
+
+  fields =
+    others.map(name => Field { name, importance: if others[..30].has(name) { 10 } else { 1 } })
+  route = chosen(converters, with_id + fields)
+  expect route.size == 32 and not route.any(name => name.starts_with("round"))
+}
