@@ -42,7 +42,7 @@ data Link { visit: Size, edge: Size }
 data Visit { state: State, link: Link? }
 
 // A chain that's waiting its turn. Most never get one, so its state isn't kept.
-data Candidate { least_damage: Int, least_steps: Size, steps_left: Size, link: Link }
+data Candidate { least_damage: Int, least_steps: Size, steps_left: Size, wear: Int, link: Link }
 
 data Chain { edges: List<Size>, damage: Int }
 
@@ -258,10 +258,11 @@ fn solve(problem: Problem) -> Chain? {
 }
 
 // Among equals, the one nearest the target goes first, so that one is finished before the others
-// are begun. The link settles any other tie, so that the heap's layout doesn't.
+// are begun. Then the least worn does, since a state only rules out those that come after it. The
+// link settles any other tie, so that the heap's layout doesn't.
 fn comes_first(a: Candidate, b: Candidate) -> Bool {
-  (a.least_damage, a.least_steps, a.steps_left, a.link.visit, a.link.edge)
-    < (b.least_damage, b.least_steps, b.steps_left, b.link.visit, b.link.edge)
+  (a.least_damage, a.least_steps, a.steps_left, a.wear, a.link.visit, a.link.edge)
+    < (b.least_damage, b.least_steps, b.steps_left, b.wear, b.link.visit, b.link.edge)
 }
 
 fn Problem.start(self) -> State {
@@ -360,7 +361,14 @@ fn Problem.candidate(self, state: State, link: Link) -> Candidate? {
   }
 
   steps_left = @prospects.steps_left[edge.to] else panic("each usable edge leads to the target")
-  Candidate { least_damage, least_steps: state.steps + 1 + steps_left, steps_left, link }
+  wear = wear_of(positions, @populated_after(state, edge))
+  Candidate { least_damage, least_steps: state.steps + 1 + steps_left, steps_left, wear, link }
+}
+
+// Whichever of two states is plainly the better has the less wear, even if their estimates are the
+// same. It's only used for their order, so its units don't matter.
+fn wear_of(positions: [Position?], populated: Set<Slot>) -> Int {
+  positions.sum(position => Int(position?.percent_lost else all_lost)) - populated.size
 }
 
 // The least damage that a chain can end with once its fields are in these positions. It's exact in
@@ -468,7 +476,7 @@ fn Problem.after(self, state: State, index: Size) -> State {
     format: edge.to,
     steps: state.steps + 1,
     positions: @all_moved(state.positions, edge),
-    populated: edge.populated_after(state.populated).filter(slot => @is_watched[slot]),
+    populated: @populated_after(state, edge),
     walk: proof_only(state.walk + [index]),
   }
 
@@ -488,6 +496,10 @@ fn Problem.after(self, state: State, index: Size) -> State {
   }
 
   next
+}
+
+fn Problem.populated_after(self, state: State, edge: Edge) -> Set<Slot> {
+  edge.populated_after(state.populated).filter(slot => @is_watched[slot])
 }
 
 fn Problem.all_moved(self, positions: [Position?], edge: Edge) -> List<Position?> {
