@@ -49,7 +49,7 @@ A `Converter` has a unique `name`, the formats that it goes `from` and `to`, and
 `Catalog.new` fails with a `BadDeclaration` if two converters share a name, if a field has two fates, or if an intact field would share its place with another.
 
 ## Finding a route
-`catalog.find_route(from, to, fields)` takes every field that the record has populated. A `Field` has an `importance`, which is 1 unless you say and may be 0, and it may be marked `is_essential`. An essential field is never lost, though it may be coarsened.
+`catalog.find_route(from, to, fields)` takes every field that the record has populated. A `Field` has an `importance`, which is 1 unless you say and may be 0, and it may be marked `is_essential`. An essential field is never lost, but it may be coarsened, and only its importance counts against that. So give it a high one too.
 
 A route's **damage** is the sum of each field's importance times the percentage of it that's lost. That's 100 for a lost field. Coarsenings add up, to at most 99. The route with the least damage wins, and then the one with the fewest steps.
 
@@ -67,9 +67,19 @@ With no route, it fails with a `NoRoute` that says why: `:duplicate_field(name)`
 The package never looks inside a record, so it trusts your converters to do what they declare.
 
 ## Speed
-The search is exact, and has no limit. On the random catalogs in test/large_catalogs.stet, it takes under a millisecond with 100 converters and 30 fields, and up to a second with 600 converters, 100 fields and a route of 19 steps.
+The search is exact, and has no limit. On the random catalogs in test/large_catalogs.stet, it takes under a millisecond with 100 converters and 30 fields, and half a second with 600 converters, 100 fields and a route of 19 steps. Luck matters at that size: twelve such catalogs took from 0.1 s to 6 s, and up to 400 MB.
 
-The problem is NP-hard, so some catalogs take exponential time. The bad case is a long run of stages that each force a choice of which field to lose: 15 such stages take 0.1 s, and 20 take a minute. If strangers can declare converters, search inside `tasks.isolated` with a CPU limit.
+Where there's little to choose, the time grows in step with the record, and 80,000 fields take half a second. It grows with the square of the number of converters that lead into the target: 2,000 of them, each from its own format, take over a second and 240 MB.
+
+The problem is NP-hard, and some small catalogs take exponential time. These are the known kinds:
+
+| A catalog with | Takes |
+|-|-|
+| A run of stages that each force a choice of which field to lose | 0.05 s for 15 stages, and 25 s for 20 |
+| A converter that requires many defaults, which each take a step of their own, in any order | 1 s for 12 defaults, and 25 s for 14 |
+| A run of stages that each offer two ways of several steps, where the worse way is declared first and starts as well as the better | 0.4 s for 12 stages, and 9 s for 14 |
+
+If strangers can declare converters, search inside `tasks.isolated` with a CPU limit.
 
 ## What's proved
 These hold for every catalog and record, whatever their sizes, importances and percentages. A chain is *allowed* if it's made of the catalog's converters, leads from your format to the one that you asked for, meets each step's requirements and loses no essential field.
@@ -94,12 +104,13 @@ These hold for every catalog and record, whatever their sizes, importances and p
 
 ### Where the proofs stop
 - If declarations have several problems, they don't say which one you're told of.
-- They're about calls that return or fail. It isn't proved that the search ends, or that it never panics. An index or a sum that the compiler can't show to be safe is checked at run time.
+- They're about calls that return or fail. It isn't proved that the search ends, or that it never panics. An index or a sum that the compiler can't show to be safe is checked at run time. One sum is known to fail: it panics if a damage doesn't fit in an `Int`, which takes over 21 million fields of the greatest importance.
 - They take the declarations on trust. Nothing checks that your converters do what they declare.
 
 ## What's only tested
 - The search ends without a panic, even among cycles. It's compared with a model that tries every chain, on 1,500 small random catalogs with cycles, and on 400 without that have up to 74 fields, any importance and any coarsening. The model also checks the proofs' definitions, since it shares nothing with them.
 - How ties in both damage and length are settled.
+- That the time grows in step with the record, and that a converter which is plainly worse than another between the same formats doesn't hold the search up.
 - The wording of each refusal, bad declaration and fate.
 
-A script prints the timings for the random catalogs under Speed, but doesn't fail if they grow.
+A script prints the timings for its random catalogs, but doesn't fail if they grow. The other figures under Speed were measured by hand.
