@@ -232,6 +232,14 @@ fn solve(problem: Problem) -> Chain? {
     link = candidate.link
     prove before.queue.items().has(candidate) and search.is_sound(problem)
     prove every each in before.queue.items() { not comes_first(each, candidate) }
+
+    // This is why the first to arrive is the best. Without it, the proof needs the longer search.
+    prove every walk: List<Size> {
+      if problem.is_rival(walk) { problem.ranks_with(candidate, walk) }
+    } by {
+      first_ranks_with_all(problem, before.queue.items(), candidate, walk)
+    }
+
     prove every walk: List<Size> {
       if problem.is_rival(walk) {
         search.has_cover(problem, walk, 0) and search.tracks(problem, walk, link)

@@ -274,6 +274,27 @@ proof fn rival_is_queued(problem: Problem, search: Search, walk: [Size], at: Int
   }
 }
 
+// The candidate's estimate is less damage than the walk does, or the same in no more steps.
+spec fn Problem.ranks_with(self, candidate: Candidate, walk: [Size]) -> Bool {
+  is_at_most(
+    candidate.least_damage,
+    candidate.least_steps,
+    damage_on(@network, @from, walk, @fields),
+    walk.size,
+  )
+}
+
+proof fn first_ranks_with_all(
+  problem: Problem,
+  queue: [Candidate],
+  first: Candidate,
+  walk: [Size],
+) {
+  require every each in queue { not comes_first(each, first) }
+  require any each in queue { problem.is_no_worse(each, walk) }
+  claim problem.ranks_with(first, walk)
+}
+
 proof fn popping_keeps_track(
   problem: Problem,
   before: Search,
