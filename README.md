@@ -103,9 +103,9 @@ These hold for every catalog and record, whatever their sizes, importances and p
 - A `BadDeclaration` names a converter, and a field, that do have that problem.
 
 ### Where the proofs stop
-- If declarations have several problems, they don't say which one you're told of.
 - They're about calls that return or fail. It isn't proved that the search ends, or that it never panics. An index or a sum that the compiler can't show to be safe is checked at run time. One sum is known to fail: it panics if a damage doesn't fit in an `Int`, which takes over 21 million fields of the greatest importance.
 - They take the declarations on trust. Nothing checks that your converters do what they declare.
+- They don't say which `BadDeclaration` you get if there are several problems.
 
 ## What's only tested
 - The search ends without a panic, even among cycles. It's compared with a model that tries every chain, on 1,500 small random catalogs with cycles, and on 400 without that have up to 74 fields, any importance and any coarsening. The model also checks the proofs' definitions, since it shares nothing with them.
