@@ -2,7 +2,7 @@
 // is made here, so a mistake in the search can't produce one that breaks a rule.
 
 import ./converters { Converter, Transfer, declares, is_unambiguous, transfers }
-import ./fates { Fate, Tracker, arrives, fate_has_its_loss, is_fate, loss, share_lost }
+import ./fates { Fate, Tracker, all_lost, arrives, fate_has_its_loss, is_fate, loss, share_lost }
 
 // A field that's populated in the record. With an importance of 0, it only serves to meet
 // requirements.
@@ -109,8 +109,32 @@ pub fn follow(from: Str, to: Str, take steps: List<Converter>, fields: [Field]) 
 
   arrived = Set.of(outcomes.filter_map(final_name))
   defaulted = populated.difference(arrived).into_list()
-  damage = outcomes.sum(outcome => Int(outcome.field.importance) * outcome.fate.percent_lost())
-  Route { from, to, steps, outcomes, defaulted, damage }
+  Route { from, to, steps, defaulted, damage: total_damage(outcomes), outcomes }
+}
+
+fn total_damage(outcomes: [Outcome]) -> Int {
+  claim result == outcomes.sum(outcome => Int(outcome.field.importance) * share_lost(outcome.fate))
+
+  var damage = 0
+  for at, outcome in outcomes {
+    invariant damage
+      == outcomes[..at].sum(each => Int(each.field.importance) * share_lost(each.fate))
+
+    damage = add_damage(damage, outcome.field, outcome.fate.percent_lost())
+  }
+
+  damage
+}
+
+// The damage of losing one field of the greatest importance.
+pub const most_damage_per_field = Int(u32.max_value()) * all_lost
+
+// Every damage and every estimate of one is added up here, so that none of them can overflow.
+pub fn add_damage(total: Int, field: Field, percent_lost: Int) -> Int {
+  proved require 0 <= percent_lost <= all_lost and total <= Int.max_value() - most_damage_per_field
+  claim never panics
+
+  total + Int(field.importance) * percent_lost
 }
 
 fn check_links(from: Str, to: Str, steps: [Converter]) -> Bool {

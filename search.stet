@@ -12,7 +12,7 @@
 
 part proofs/search
 
-import ./chains { Field, is_at_most }
+import ./chains { Field, add_damage, is_at_most }
 import ./fates { all_lost, most_coarsened }
 import ./network { Edge, Format, Network, Position, Slot }
 import ./prospects { Ending, Prospects, foresees, has_moves, is_floor_on, is_set }
@@ -428,7 +428,7 @@ fn Problem.least_damage_by(self, ending: Ending, positions: [Position?]) -> Int?
       all_lost
     }
 
-    damage = max(damage + Int(field.importance) * percent_lost, @floors[at + 1])
+    damage = max(add_damage(damage, field, percent_lost), @floors[at + 1])
   }
 
   damage
