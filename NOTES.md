@@ -6,7 +6,6 @@
 - **How bad is a coarsening?** The spec gives no measure, so each one declares the percentage of the field's worth that it costs. A field's percentages add up along a route, and stop at 99, so a coarsened field always beats a lost one.
 - **What happens to a field that a converter doesn't mention?** It's lost, since assuming that it survives could lose an essential field unnoticed.
 - **Should the search give up?** The spec asks for the least damaging route, so it never does, and some catalogs of only 15 converters take half a minute (see Speed in README.md). The alternative is a budget, with a new kind of refusal or a route that may not be the best.
-- **Is there a limit on a record's total importance?** The spec gives none. `damage` is an `Int`, so a record of over 21 million fields of the greatest importance can cause a panic. The alternatives are an `i128` for every caller, or a new kind of refusal.
 - **May a converter accept either of two names for one field?** Not intact, since a record that has both would lose one unnoticed. It has to be declared as two converters, or as a merge that coarsens both. The alternative is a rule for which name wins.
 
 ## Rules that must always hold

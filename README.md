@@ -62,7 +62,9 @@ A route's **damage** is the sum of each field's importance times the percentage 
 | `damage` | The sum above |
 | `run(record, convert)` | Calls `convert(step, record)` for each step. If that fails, it stops and passes your failure on |
 
-With no route, it fails with a `NoRoute` that says why: `:duplicate_field(name)`, `:unknown_format(name)`, `:not_connected`, `:requirements_unmet`, `:essential_lost(name)` or `:essentials_conflict`.
+A record may have up to 1,000,000 fields (`max_fields`).
+
+With no route, it fails with a `NoRoute` that says why: `:too_many_fields`, `:duplicate_field(name)`, `:unknown_format(name)`, `:not_connected`, `:requirements_unmet`, `:essential_lost(name)` or `:essentials_conflict`.
 
 The package never looks inside a record, so it trusts your converters to do what they declare.
 
@@ -87,11 +89,11 @@ These hold for every catalog and record, whatever their sizes, importances and p
 **The choice of route** (`find_route` in routes.stet)
 - The route is allowed, and reports on exactly your fields.
 - No allowed chain does less damage, and none that does the same damage is shorter.
-- You're refused only if no chain is allowed, or you listed a field twice. The reason that's given is true, and it's the first in the list above that applies.
+- You're refused only if no chain is allowed, or your record has too many fields or lists one twice. The reason that's given is true, and it's the first in the list above that applies.
 
 **What a route says** (`Route` in chains.stet)
 - Each fate is what the declarations say. A field only counts as kept, renamed or coarsened if every step hands on its own value, so a default never brings one back.
-- `damage` is the sum that's described above.
+- `damage` is the sum that's described above. Neither it nor the search's estimates of it can overflow.
 - `defaulted` lists, once each, just the fields of the result that are populated and hold nothing from your record.
 - `fate(name)` is the fate of the field with exactly that name, and none if there's no such field.
 
@@ -103,7 +105,7 @@ These hold for every catalog and record, whatever their sizes, importances and p
 - A `BadDeclaration` names a converter, and a field, that do have that problem.
 
 ### Where the proofs stop
-- They're about calls that return or fail. It isn't proved that the search ends, or that it never panics. An index or a sum that the compiler can't show to be safe is checked at run time. One sum is known to fail: it panics if a damage doesn't fit in an `Int`, which takes over 21 million fields of the greatest importance.
+- They're about calls that return or fail. It isn't proved that the search ends, or that it never panics. An index or a sum that the compiler can't show to be safe is checked at run time.
 - They take the declarations on trust. Nothing checks that your converters do what they declare.
 - They don't say which `BadDeclaration` you get if there are several problems.
 

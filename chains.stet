@@ -8,6 +8,9 @@ import ./fates { Fate, Tracker, all_lost, arrives, fate_has_its_loss, is_fate, l
 // requirements.
 pub data Field { name: Text, importance: u32 = 1, is_essential: Bool = false }
 
+// The most fields that a record may have, so that its damage always fits in an Int.
+pub const max_fields = 1_000_000
+
 pub data Outcome { field: Field, fate: Fate }
 
 // A chain of converters that a particular record may take.
@@ -77,6 +80,7 @@ pub fn Route.run<Record: Owned, E>(
 
 // Returns none if the steps don't join up, a requirement isn't met or an essential field is lost.
 pub fn follow(from: Str, to: Str, take steps: List<Converter>, fields: [Field]) -> Route? {
+  proved require fields.size <= max_fields
   claim if result is some(route) {
     route.from == from
       and route.to == to
@@ -113,10 +117,12 @@ pub fn follow(from: Str, to: Str, take steps: List<Converter>, fields: [Field]) 
 }
 
 fn total_damage(outcomes: [Outcome]) -> Int {
+  proved require outcomes.size <= max_fields
   claim result == outcomes.sum(outcome => Int(outcome.field.importance) * share_lost(outcome.fate))
 
   var damage = 0
   for at, outcome in outcomes {
+    invariant damage <= at * most_damage_per_field
     invariant damage
       == outcomes[..at].sum(each => Int(each.field.importance) * share_lost(each.fate))
 

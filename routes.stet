@@ -22,6 +22,8 @@ pub type Route = chains.Route
 pub type Outcome = chains.Outcome
 pub type Fate = fates.Fate
 
+pub const max_fields = chains.max_fields
+
 // A product's converters. Make one catalog, and ask it about any number of records.
 pub type Catalog { pub readonly converters: List<Converter>, network: Network }
   claim every converter in @converters { converters.is_unambiguous(converter) }
@@ -29,6 +31,8 @@ pub type Catalog { pub readonly converters: List<Converter>, network: Network }
 
 // If several of these apply, the first is the one that's reported.
 pub type NoRoute =
+  // The record has more than `max_fields`.
+  | too_many_fields
   | duplicate_field(Text)
   | unknown_format(Text)
   // No chain of converters joins the two formats.
@@ -43,6 +47,7 @@ pub type NoRoute =
 NoRoute is Shown {
   fn text(self) -> Text {
     match self {
+      :too_many_fields => "the record has more than {max_fields.with_commas()} fields"
       :duplicate_field(name) => "the field {name} is listed twice"
       :unknown_format(name) => "no converter reads or writes the format {name}"
       :not_connected => "no chain of converters joins the two formats"
@@ -77,15 +82,20 @@ pub fn Catalog.find_route(self, from: Str, to: Str, fields: [Field]) -> Route fa
   // If any chain is allowed then there's a route, which does less damage, or else the same damage
   // in no more steps.
   claim every other: List<Converter> {
-    if have_distinct_names(fields) and @allows(from, to, other, fields) {
+    if fields.size <= 1_000_000
+        and have_distinct_names(fields)
+        and @allows(from, to, other, fields) {
       succeeds
         and is_at_most(result.damage, result.steps.size, damage_of(other, fields), other.size)
     }
   }
 
-  claim (fails NoRoute(reason) and reason is :duplicate_field(_)) == not have_distinct_names(fields)
+  claim (fails NoRoute(reason) and reason is :too_many_fields) == (fields.size > 1_000_000)
+  claim (fails NoRoute(reason) and reason is :duplicate_field(_))
+    == (fields.size <= 1_000_000 and not have_distinct_names(fields))
   claim if fails NoRoute(reason) { @is_true(reason, from, to, fields) }
 
+  if fields.size > max_fields { fail :too_many_fields }
   var names = Set<Text>()
   for at, field in fields {
     invariant every name: Text {
@@ -106,7 +116,7 @@ pub fn Catalog.find_route(self, from: Str, to: Str, fields: [Field]) -> Route fa
 }
 
 fn Catalog.best_steps(self, from: Str, to: Str, fields: [Field]) -> List<Converter> fails NoRoute {
-  proved require from != to
+  proved require from != to and fields.size <= max_fields
   claim if succeeds { @is_best(from, to, result, fields) } else { @allows_none(from, to, fields) }
   claim if fails NoRoute(reason) { @is_true(reason, from, to, fields) }
 
@@ -117,6 +127,7 @@ fn Catalog.best_steps(self, from: Str, to: Str, fields: [Field]) -> List<Convert
 
 fn Catalog.search(self, source: Format, target: Format, fields: [Field]) -> List<Converter>? {
   proved require source != target and max(source, target) < @network.formats.size
+  proved require fields.size <= max_fields
   spec from = @network.formats.key_at(source)
   spec to = @network.formats.key_at(target)
   claim if result is some(steps) {
@@ -143,6 +154,7 @@ fn Catalog.search(self, source: Format, target: Format, fields: [Field]) -> List
 // Finds out why there's no route, by asking for less and less of one.
 fn Catalog.obstacle(self, source: Format, target: Format, fields: [Field]) -> NoRoute {
   proved require source != target and max(source, target) < @network.formats.size
+  proved require fields.size <= max_fields
   spec from = @network.formats.key_at(source)
   spec to = @network.formats.key_at(target)
   proved require @allows_none(from, to, fields)
@@ -240,6 +252,7 @@ pub spec fn Catalog.can_deliver_each(
 // loses this field" would also be true where there's no route to lose it.
 pub spec fn Catalog.is_true(self, reason: NoRoute, from: Str, to: Str, fields: [Field]) -> Bool {
   match reason {
+    :too_many_fields => fields.size > 1_000_000
     :duplicate_field(name) => any j in 0..fields.size {
       fields[j].name == name and any i in 0..j { fields[i].name == name }
     }

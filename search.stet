@@ -12,7 +12,7 @@
 
 part proofs/search
 
-import ./chains { Field, add_damage, is_at_most }
+import ./chains { Field, add_damage, is_at_most, max_fields, most_damage_per_field }
 import ./fates { all_lost, most_coarsened }
 import ./network { Edge, Format, Network, Position, Slot }
 import ./prospects { Ending, Prospects, foresees, has_moves, is_floor_on, is_set }
@@ -65,6 +65,7 @@ type Problem {
   // The slots whose requirements are enforced, and all those that might feed them.
   is_watched: [Bool],
 }
+  claim @fields.size <= max_fields and are_in_range(@floors)
 
 type Search {
   visits: List<Visit> = [],
@@ -78,6 +79,7 @@ type Search {
 // Returns the indexes of the chain's converters, or none if no chain is allowed.
 pub fn best_chain(network: Network, from: Format, to: Format, fields: [Field]) -> List<Size>? {
   require from != to
+  proved require fields.size <= max_fields
   claim if result is some(best) { may_take(network, from, to, best, fields) }
   claim every walk: List<Size> {
     if may_take(network, from, to, walk, fields) {
@@ -122,6 +124,7 @@ pub fn best_chain(network: Network, from: Format, to: Format, fields: [Field]) -
   loop {
     invariant count <= ranked.size
       and floors.size == ranked.size + 1
+      and are_in_range(floors)
       and prospects.marks_all_sources(is_watched)
     invariant every walk: List<Size> {
       if is_contender(network, from, to, at_start, walk, ranked) {
@@ -191,6 +194,7 @@ fn solve(problem: Problem) -> Chain? {
     is_walk(problem.network, problem.from, problem.to, best.edges)
       and keeps_essentials(problem.network, problem.from, best.edges, problem.fields)
       and damage_on(problem.network, problem.from, best.edges, problem.fields) <= best.damage
+      and best.damage <= problem.fields.size * most_damage_per_field
   }
 
   claim every walk: List<Size> {
@@ -412,6 +416,8 @@ fn Problem.least_damage_by(self, ending: Ending, positions: [Position?]) -> Int?
 
   var damage = 0
   for at, field in @fields {
+    invariant damage <= at * most_damage_per_field
+
     // The estimate lies between the damage that's already done and what any rival ends with.
     invariant damage >= damage_in(@fields, positions, at) and has_essentials(@fields, positions, at)
     invariant every walk: List<Size> {

@@ -61,9 +61,10 @@ spec fn has_essentials(fields: [Field], positions: [Position?], count: Int) -> B
   }
 }
 
-// The estimate includes all the damage that has been done so far.
+// The estimate includes all the damage that has been done so far, and no more than could be.
 spec fn Problem.is_paid_for(self, positions: [Position?], estimate: Int) -> Bool {
   estimate >= damage_in(@fields, positions, @fields.size)
+    and estimate <= @fields.size * most_damage_per_field
     and has_essentials(@fields, positions, @fields.size)
 }
 
@@ -74,6 +75,7 @@ spec fn Problem.is_honest(self, candidate: Candidate, walk: [Size]) -> Bool {
     and is_walk(@network, @from, edge.to, walk)
     and keeps_essentials(@network, @from, walk, @fields)
     and damage_on(@network, @from, walk, @fields) <= candidate.least_damage
+    and candidate.least_damage <= @fields.size * most_damage_per_field
     and walk.size <= candidate.least_steps
 }
 
@@ -379,6 +381,10 @@ spec fn is_contender(
   ranked: [Field],
 ) -> Bool {
   is_direct(network, from, to, at_start, walk) and keeps_essentials(network, from, walk, ranked)
+}
+
+spec fn are_in_range(floors: [Int]) -> Bool {
+  every count, floor in floors { floor <= count * most_damage_per_field }
 }
 
 spec fn are_floors_of(

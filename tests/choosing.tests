@@ -168,6 +168,7 @@ test "a search with no answer ends, though it could go round a cycle forever" {
 
 test "a refusal is explained in words" {
   refusals: List<NoRoute> = [
+    :too_many_fields,
     :duplicate_field("x"),
     :unknown_format("csv"),
     :not_connected,
@@ -177,6 +178,7 @@ test "a refusal is explained in words" {
   ]
 
   expect refusals.map(refusal => "{refusal}") == [
+    "the record has more than 1,000,000 fields",
     "the field x is listed twice",
     "no converter reads or writes the format csv",
     "no chain of converters joins the two formats",
