@@ -16,7 +16,7 @@ fn answer(question: Question) -> Text {
 fn comes_back(title: Str, question: Question) -> Bool {
   start = Clock.monotonic()
   said = tasks.isolated(limits: limits, () => answer(question)) catch tasks.StopReport(report) {
-    Console.print("{title}: STOPPED for {report.reason}")
+    Console.print("{title}: STOPPED, since {report.reason}")
     return false
   }
 
@@ -28,6 +28,19 @@ fn main() -> u8 {
   results = [
     comes_back("ladder(40)", catalogs.ladder(40)),
     comes_back("stamps(16)", catalogs.stamps(16)),
+
+    // The README's exponential kinds, at twice their size there.
+    comes_back("forced choices", catalogs.forced_choices(40)),
+    comes_back("defaults in any order", catalogs.stamps(28)),
+    comes_back("false starts", catalogs.false_starts(28)),
+
+    // These are slow in other places: before the search, in its states, and after it.
+    comes_back("many exports", catalogs.exports(50_000, 3)),
+    comes_back("a value that goes round and round", catalogs.conveyor(200_000)),
+    comes_back("a wide record on a long way", catalogs.corridor(5_000, 100_000, 1)),
+    comes_back("a search for each essential field", catalogs.lone_essentials(20_000)),
+    comes_back("a long route of large converters", catalogs.wheels([7, 9, 10, 11], 10_000)),
+    comes_back("many fates on a long route", catalogs.funnel(100_000, 50_000)),
   ]
 
   if results.has(false) { 1 } else { 0 }

@@ -1,6 +1,6 @@
 // Questions that make the search work hard, each in its own way. The tests and scripts share them.
 
-import routes { Catalog, Converter, Field }
+import routes { Catalog, Coarsening, Converter, Field }
 
 pub data Question { catalog: Catalog, from: Text, to: Text, fields: List<Field> }
 
@@ -43,4 +43,87 @@ pub fn stamps(count: Size) -> Question {
   var converters = ids.map(id => Converter { ..link("in", "in", all, [id]), defaults: [id] })
   converters.push(Converter { ..link("in", "out", ["x"]), requires: ids })
   question(converters, "in", "out", ["x"])
+}
+
+// Each stage forces a choice of which field to lose.
+pub fn forced_choices(stages: Size) -> Question {
+  all = numbered("x", 2 * stages)
+  converters = List.filled_by(all.size, at => link("s{at / 2}", "s{at / 2 + 1}", all, [all[at]]))
+  question(converters, "s0", "s{stages}", all)
+}
+
+// Each stage has two ways that start alike, and only the second goes on to supply a default that's
+// required at the end.
+pub fn false_starts(stages: Size) -> Question {
+  ids = numbered("d", stages)
+  var converters = List<Converter>()
+  for at, id in ids {
+    for way in ["worse {at}", "better {at}"] { converters.push(link("s{at}", way, ids)) }
+    converters.push(link("worse {at}", "s{at + 1}", ids))
+    converters.push(Converter { ..link("better {at}", "s{at + 1}", ids), defaults: [id] })
+  }
+
+  converters.push(Converter { ..link("s{stages}", "end", []), requires: ids })
+  question(converters, "s0", "end", [])
+}
+
+// Many converters lead into the target, each from its own format.
+pub fn exports(count: Size, width: Size) -> Question {
+  names = numbered("x", width)
+  converters =
+    numbered("m", count).flat_map(format => [link("a", format, names), link(format, "z", names)])
+  question(converters, "a", "z", names)
+}
+
+// Every field is essential and has its own way through, so it takes its own search to show that.
+pub fn lone_essentials(count: Size) -> Question {
+  names = numbered("x", count)
+  converters = names.map(name => Converter { name, from: "a", to: "m", keeps: [name] })
+  var result = question(converters + [link("m", "z", names)], "a", "z", names)
+  for edit field in result.fields { field.is_essential = true }
+  result
+}
+
+// A value has to go round one converter once for each of its names, which are declared last first.
+pub fn conveyor(length: Size) -> Question {
+  renames = List.filled_by(length, at => ("x{length - at - 1}", "x{length - at}"))
+  converters: List<Converter> = [
+    Converter { name: "shift", from: "a", to: "a", renames },
+    link("a", "z", ["x{length}"]),
+  ]
+
+  question(converters, "a", "z", ["x0"])
+}
+
+// There's nothing to choose, but the record is wide and the way is long.
+pub fn corridor(length: Size, width: Size, kept: Size) -> Question {
+  names = numbered("x", width)
+  converters = List.filled_by(length, at => link("s{at}", "s{at + 1}", names[..kept]))
+  question(converters, "s0", "s{length}", names)
+}
+
+// One converter turns several wheels, each of which carries a field round a prime number of names.
+// The fields only get out when all the wheels line up, so a tiny catalog has a huge route.
+pub fn wheels(sizes: [Size], ballast: Size) -> Question {
+  var turn = link("a", "a", numbered("b", ballast)), out = link("a", "z", [])
+  for size in sizes {
+    for at in 0..size {
+      turn.renames.push(("{size}.{at}", "{size}.{(at + 1) % size}"))
+    }
+
+    out.keeps.push("{size}.{size - 1}")
+  }
+
+  question([turn, out], "a", "z", sizes.map(size => "{size}.0"))
+}
+
+// Many fields that don't count are merged into one, and each has its fate traced down a long way.
+pub fn funnel(width: Size, length: Size) -> Question {
+  names = numbered("x", width)
+  coarsens = names.map(from => Coarsening { from, to: "x", percent_lost: 1 })
+  var converters = List.filled_by(length, at => link("s{at}", "s{at + 1}", ["x"]))
+  converters.push(Converter { name: "merge", from: "a", to: "s0", coarsens })
+  var result = question(converters, "a", "s{length}", names)
+  for edit field in result.fields { field.importance = 0 }
+  result
 }
