@@ -39,7 +39,7 @@ data State {
 // The last step of a chain: the index of the visit that it started from, and that of its edge.
 data Link { visit: Size, edge: Size }
 
-data Visit { state: State, link: Link? }
+data Visit { state: State, link: Link?, populated_bits: u64 }
 
 // A chain that's waiting its turn. Most never get one, so its state isn't kept.
 data Candidate { least_damage: Int, least_steps: Size, steps_left: Size, wear: Int, link: Link }
@@ -325,7 +325,7 @@ fn Search.visit(edit self, problem: Problem, take state: State, link: Link?) {
   }
 
   @visits_by_format[state.format].push((state.harm_bits(), visit))
-  @visits.push(Visit { state, link })
+  @visits.push(Visit { populated_bits: state.populated_bits(), state, link })
   prove every walk: List<Size> {
     if problem.is_rival(walk) and (old self).tracks(problem, walk, link) {
       @tracks(problem, walk, link)
@@ -450,8 +450,11 @@ fn Search.has_seen_better(self, state: State) -> Bool {
   }
 
   unharmed = ~state.harm_bits()
+  needed = state.populated_bits()
   @visits_by_format[state.format].any(
-    ((harmed, visit)) => (harmed & unharmed) == 0 and @visits[visit].state.is_as_good_as(state)
+    ((harmed, visit)) => (harmed & unharmed) == 0
+      and (needed & ~@visits[visit].populated_bits) == 0
+      and @visits[visit].state.is_as_good_as(state)
   )
 }
 
@@ -555,5 +558,13 @@ fn State.harm_bits(self) -> u64 {
     if position?.percent_lost != 0 { bits |= u64(1) << (at % 64) }
   }
 
+  bits
+}
+
+// Has a bit set for each populated slot, though slots may share one. A state that lacks a bit of
+// another's can't be as good as it.
+fn State.populated_bits(self) -> u64 {
+  var bits: u64 = 0
+  for slot in @populated { bits |= u64(1) << (slot % 64) }
   bits
 }
