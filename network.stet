@@ -2,6 +2,7 @@
 
 import ./converters { Converter, Transfer, declares, transfers }
 import ./walks { can_run, has_walk, is_held, is_walk }
+import ./work { Budget, allocation, lookup, storing }
 
 pub type Format = Size
 
@@ -23,13 +24,14 @@ pub data Edge {
 }
 
 // Returns the slots that hold a value after this step, given those that did before it.
-pub fn Edge.populated_after(self, before: Set<Slot>) -> Set<Slot> {
+pub fn Edge.populated_after(self, before: Set<Slot>, edit budget: Budget) -> Set<Slot> {
   claim every slot: Slot {
     result.has(slot)
       == (@defaults.has(slot)
         or any source, move in @moves { move.slot == slot and before.has(source) })
   }
 
+  budget.count(allocation + (@defaults.size + before.size) * storing)
   var after = Set.of(@defaults)
   for slot in before {
     invariant every each: Slot {
@@ -126,8 +128,13 @@ pub fn Network.joins(self, from: Format, to: Format) -> Bool {
 }
 
 // Returns the slots that a chain requires and won't find populated.
-pub fn Network.unmet_requirements(self, chain: [Size], at_start: [Slot]) -> List<Slot> {
-  claim result.is_empty() == can_run(self, at_start, chain)
+pub fn Network.unmet_requirements(
+  self,
+  chain: [Size],
+  at_start: [Slot],
+  edit budget: Budget,
+) -> List<Slot> {
+  claim if succeeds { result.is_empty() == can_run(self, at_start, chain) }
 
   var populated = Set.of(at_start), unmet = List<Slot>()
   for at, index in chain {
@@ -142,8 +149,9 @@ pub fn Network.unmet_requirements(self, chain: [Size], at_start: [Slot]) -> List
     }
 
     edge = @edges[index]
+    budget.spend(edge.requires.size * lookup)
     unmet.extend(edge.requires.filter(slot => not populated.has(slot)))
-    populated = edge.populated_after(populated)
+    populated = edge.populated_after(populated, edit budget)
   }
 
   unmet

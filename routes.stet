@@ -11,6 +11,7 @@ import ./fates
 import ./network { Format, Network }
 import ./search
 import ./walks { damage_on, may_take, takes }
+import ./work { Budget }
 
 pub type Converter = converters.Converter
 pub type Coarsening = converters.Coarsening
@@ -21,8 +22,12 @@ pub type Field = chains.Field
 pub type Route = chains.Route
 pub type Outcome = chains.Outcome
 pub type Fate = fates.Fate
+pub type WorkLimit = work.WorkLimit
 
 pub const max_fields = chains.max_fields
+
+// The units of work that a call may do unless it's told otherwise, which take a few seconds.
+pub const default_work_limit = work.default_limit
 
 // A product's converters. Make one catalog, and ask it about any number of records.
 pub type Catalog { pub readonly converters: List<Converter>, network: Network }
@@ -37,7 +42,9 @@ pub type NoRoute =
   | unknown_format(Text)
   // No chain of converters joins the two formats.
   | not_connected
-  // Each chain that does has a requirement that this record can't meet.
+  // The call reached its work limit before it had an answer, so a route may still exist.
+  | gave_up
+  // Each chain between them has a requirement that this record can't meet.
   | requirements_unmet
   // Each chain that the record can take loses this essential field.
   | essential_lost(Text)
@@ -51,6 +58,7 @@ NoRoute is Shown {
       :duplicate_field(name) => "the field {name} is listed twice"
       :unknown_format(name) => "no converter reads or writes the format {name}"
       :not_connected => "no chain of converters joins the two formats"
+      :gave_up => "the search gave up at its work limit, and a route may still exist"
       :requirements_unmet => "every route requires a field that the record won't have"
       :essential_lost(name) => "every route loses the essential field {name}"
       :essentials_conflict => "no one route keeps all of the essential fields"
@@ -68,8 +76,14 @@ pub fn Catalog.new(take declared: List<Converter>) -> Catalog fails BadDeclarati
 }
 
 // Returns the least damaging route for a record that has these fields populated, and the shortest
-// one if several do the same damage.
-pub fn Catalog.find_route(self, from: Str, to: Str, fields: [Field]) -> Route fails NoRoute {
+// one if several do the same damage. If that's more work than the limit allows, it gives up.
+pub fn Catalog.find_route(
+  self,
+  from: Str,
+  to: Str,
+  fields: [Field],
+  work_limit: WorkLimit = :at_most(default_work_limit),
+) -> Route fails NoRoute {
   // Route's own claims say the rest.
   claim if succeeds {
     result.from == from
@@ -79,14 +93,17 @@ pub fn Catalog.find_route(self, from: Str, to: Str, fields: [Field]) -> Route fa
       and result.damage == damage_of(result.steps, fields)
   }
 
-  // If any chain is allowed then there's a route, which does less damage, or else the same damage
-  // in no more steps.
+  // If any chain is allowed, then the call either gives up or has a route. That does less damage,
+  // or else the same damage in no more steps.
   claim every other: List<Converter> {
     if fields.size <= 1_000_000
         and have_distinct_names(fields)
         and @allows(from, to, other, fields) {
-      succeeds
-        and is_at_most(result.damage, result.steps.size, damage_of(other, fields), other.size)
+      if succeeds {
+        is_at_most(result.damage, result.steps.size, damage_of(other, fields), other.size)
+      } else {
+        fails NoRoute(reason) and reason == :gave_up
+      }
     }
   }
 
@@ -105,7 +122,12 @@ pub fn Catalog.find_route(self, from: Str, to: Str, fields: [Field]) -> Route fa
     if not names.add(field.name) { fail :duplicate_field(field.name) }
   }
 
-  steps = if from == to { List<Converter>() } else { @best_steps(from, to, fields) }
+  var budget = Budget.new(work_limit)
+  steps = if from == to {
+    List<Converter>()
+  } else {
+    @best_steps(from, to, fields, edit budget) catch work.Exhausted(_) { fail :gave_up }
+  }
 
   // This shows that `follow` never refuses them.
   prove is_allowed(from, to, steps, fields)
@@ -115,25 +137,56 @@ pub fn Catalog.find_route(self, from: Str, to: Str, fields: [Field]) -> Route fa
   chains.follow(from, to, steps, fields) else panic("the search only proposes allowed chains")
 }
 
-fn Catalog.best_steps(self, from: Str, to: Str, fields: [Field]) -> List<Converter> fails NoRoute {
+fn Catalog.best_steps(
+  self,
+  from: Str,
+  to: Str,
+  fields: [Field],
+  edit budget: Budget,
+) -> List<Converter> fails NoRoute | work.Exhausted {
   proved require from != to and fields.size <= max_fields
-  claim if succeeds { @is_best(from, to, result, fields) } else { @allows_none(from, to, fields) }
-  claim if fails NoRoute(reason) { @is_true(reason, from, to, fields) }
+  claim if succeeds { @is_best(from, to, result, fields) }
+  claim if fails NoRoute(reason) {
+    reason != :gave_up and @is_true(reason, from, to, fields) and @allows_none(from, to, fields)
+  }
 
   source = @network.formats.position(from) else fail :unknown_format(from)
   target = @network.formats.position(to) else fail :unknown_format(to)
-  @search(source, target, fields) else fail @obstacle(source, target, fields)
+
+  // This takes one pass over the catalog, and comes first so that no limit can hide it.
+  if not @network.joins(source, target) {
+    prove every other: List<Converter> {
+      if @offers(other) { not leads(from, to, other) }
+    } by {
+      chain_has_a_walk(self, other)
+      walks.walk_matches_chain(@network, source, target, @walk_for(other), from, to, other, fields)
+    }
+
+    fail :not_connected
+  }
+
+  proof walk_has_a_chain(self, source, target)
+  @search(source, target, fields, edit budget)
+    else fail @obstacle(source, target, fields, edit budget)
 }
 
-fn Catalog.search(self, source: Format, target: Format, fields: [Field]) -> List<Converter>? {
+fn Catalog.search(
+  self,
+  source: Format,
+  target: Format,
+  fields: [Field],
+  edit budget: Budget,
+) -> List<Converter>? {
   proved require source != target and max(source, target) < @network.formats.size
   proved require fields.size <= max_fields
   spec from = @network.formats.key_at(source)
   spec to = @network.formats.key_at(target)
-  claim if result is some(steps) {
-    @is_best(from, to, steps, fields)
-  } else {
-    @allows_none(from, to, fields)
+  claim if succeeds {
+    if result is some(steps) {
+      @is_best(from, to, steps, fields)
+    } else {
+      @allows_none(from, to, fields)
+    }
   }
 
   prove every other: List<Converter> {
@@ -145,36 +198,30 @@ fn Catalog.search(self, source: Format, target: Format, fields: [Field]) -> List
     walks.walk_matches_chain(@network, source, target, @walk_for(other), from, to, other, fields)
   }
 
-  chain = try search.best_chain(@network, source, target, fields)
+  chain = try search.best_chain(@network, source, target, fields, edit budget)
   steps = chain.map(index => @converters[index])
   proof walks.walk_matches_chain(@network, source, target, chain, from, to, steps, fields)
   steps
 }
 
 // Finds out why there's no route, by asking for less and less of one.
-fn Catalog.obstacle(self, source: Format, target: Format, fields: [Field]) -> NoRoute {
+fn Catalog.obstacle(
+  self,
+  source: Format,
+  target: Format,
+  fields: [Field],
+  edit budget: Budget,
+) -> NoRoute {
   proved require source != target and max(source, target) < @network.formats.size
   proved require fields.size <= max_fields
   spec from = @network.formats.key_at(source)
   spec to = @network.formats.key_at(target)
-  proved require @allows_none(from, to, fields)
-  claim @is_true(result, from, to, fields)
+  proved require @connects(from, to) and @allows_none(from, to, fields)
+  claim if succeeds { @is_true(result, from, to, fields) }
 
-  if not @network.joins(source, target) {
-    prove every other: List<Converter> {
-      if @offers(other) { not leads(from, to, other) }
-    } by {
-      chain_has_a_walk(self, other)
-      walks.walk_matches_chain(@network, source, target, @walk_for(other), from, to, other, fields)
-    }
-
-    return :not_connected
-  }
-
-  proof walk_has_a_chain(self, source, target)
   var relaxed = fields.map(field => Field { name: field.name, importance: 0 })
   proof relaxing_keeps_requirements(fields, relaxed)
-  if @search(source, target, relaxed) is none { return :requirements_unmet }
+  if @search(source, target, relaxed, edit budget) is none { return :requirements_unmet }
 
   // A chain that delivers one field usually delivers many, and those need no search of their own.
   var deliverable = Set<Text>()
@@ -185,7 +232,7 @@ fn Catalog.obstacle(self, source: Format, target: Format, fields: [Field]) -> No
     if not field.is_essential or deliverable.has(field.name) { continue }
     relaxed[at].is_essential = true
     proof relaxing_keeps_requirements(fields, relaxed)
-    steps = @search(source, target, relaxed) else return :essential_lost(field.name)
+    steps = @search(source, target, relaxed, edit budget) else return :essential_lost(field.name)
     relaxed[at].is_essential = false
     deliverable.extend(fates.survivors(fields.map(each => each.name), steps))
   }
@@ -258,6 +305,7 @@ pub spec fn Catalog.is_true(self, reason: NoRoute, from: Str, to: Str, fields: [
     }
     :unknown_format(name) => not @knows(name) and (name == from or (name == to and @knows(from)))
     :not_connected => @knows(from) and @knows(to) and not @connects(from, to)
+    :gave_up => from != to and @connects(from, to)
     :requirements_unmet => @connects(from, to) and not @can_run_any(from, to, fields)
     :essential_lost(name) => @can_run_any(from, to, fields)
       and not @can_deliver(name, from, to, fields)

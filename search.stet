@@ -20,6 +20,7 @@ import ./walks {
   damage_on, edge_at, format_at, is_direct, is_held, is_walk, keeps_essentials, loss_at, loss_on,
   moved_by, may_take, position_at, slot_of, slots_of,
 }
+import ./work { Budget, allocation, fetch, glance, lookup, storing }
 
 // The record, at the end of some chain.
 data State {
@@ -77,12 +78,18 @@ type Search {
 }
 
 // Returns the indexes of the chain's converters, or none if no chain is allowed.
-pub fn best_chain(network: Network, from: Format, to: Format, fields: [Field]) -> List<Size>? {
+pub fn best_chain(
+  network: Network,
+  from: Format,
+  to: Format,
+  fields: [Field],
+  edit budget: Budget,
+) -> List<Size>? {
   require from != to
   proved require fields.size <= max_fields
-  claim if result is some(best) { may_take(network, from, to, best, fields) }
+  claim if succeeds and result is some(best) { may_take(network, from, to, best, fields) }
   claim every walk: List<Size> {
-    if may_take(network, from, to, walk, fields) {
+    if succeeds and may_take(network, from, to, walk, fields) {
       result is some(best)
         and is_at_most(
           damage_on(network, from, best, fields),
@@ -93,6 +100,7 @@ pub fn best_chain(network: Network, from: Format, to: Format, fields: [Field]) -
     }
   }
 
+  budget.spend(fields.sum(field => work.of_name(field.name)))
   at_start = fields.filter_map(field => network.slot(from, field.name))
   prospects = Prospects.new(network, from, to, at_start)
 
@@ -149,7 +157,7 @@ pub fn best_chain(network: Network, from: Format, to: Format, fields: [Field]) -
       contender_is_a_rival(problem, walk, ranked)
     }
 
-    best = try solve(problem)
+    best = try solve(problem, edit budget)
     prove every walk: List<Size> {
       if is_contender(network, from, to, at_start, walk, ranked) {
         is_at_most(
@@ -162,7 +170,7 @@ pub fn best_chain(network: Network, from: Format, to: Format, fields: [Field]) -
     }
 
     floors[count] = best.damage
-    unmet = network.unmet_requirements(best.edges, at_start)
+    unmet = network.unmet_requirements(best.edges, at_start, edit budget)
     for slot in unmet {
       invariant prospects.marks_all_sources(is_watched)
 
@@ -188,9 +196,9 @@ fn by_rank(fields: [Field]) -> List<Field> {
     .sorted_by(field => (not field.is_essential, -Int(field.importance)))
 }
 
-fn solve(problem: Problem) -> Chain? {
+fn solve(problem: Problem, edit budget: Budget) -> Chain? {
   proved require problem.prospects.has_true_edges(problem.network)
-  claim if result is some(best) {
+  claim if succeeds and result is some(best) {
     is_walk(problem.network, problem.from, problem.to, best.edges)
       and keeps_essentials(problem.network, problem.from, best.edges, problem.fields)
       and damage_on(problem.network, problem.from, best.edges, problem.fields) <= best.damage
@@ -198,7 +206,7 @@ fn solve(problem: Problem) -> Chain? {
   }
 
   claim every walk: List<Size> {
-    if problem.is_rival(walk) {
+    if succeeds and problem.is_rival(walk) {
       result is some(best)
         and is_at_most(
           best.damage,
@@ -209,11 +217,13 @@ fn solve(problem: Problem) -> Chain? {
     }
   }
 
+  budget.spend(problem.fields.sum(field => work.of_name(field.name)))
+  budget.spend((problem.network.formats.size + problem.at_start.size) * glance)
   var search = Search {
     visits_by_format: List.filled(problem.network.formats.size, List<(u64, Size)>()),
   }
 
-  search.visit(problem, problem.start(), none)
+  search.visit(problem, problem.start(), none, edit budget)
   loop {
     invariant search.is_sound(problem)
     invariant every walk: List<Size> {
@@ -252,13 +262,17 @@ fn solve(problem: Problem) -> Chain? {
       popping_keeps_track(problem, before, search, candidate, walk)
     }
 
-    state = problem.after(search.visits[link.visit].state, link.edge)
+    budget.spend(allocation)
+    state = problem.after(search.visits[link.visit].state, link.edge, edit budget)
     if state.format == problem.to {
       return Chain { edges: search.edges_ending_in(link), damage: candidate.least_damage }
     }
 
     spec reached = state
-    if not search.has_seen_better(state) { search.visit(problem, state, link) }
+    if not search.has_seen_better(state, edit budget) {
+      search.visit(problem, state, link, edit budget)
+    }
+
     prove every walk: List<Size> {
       if problem.is_rival(walk) {
         search.has_cover(problem, walk, 0) and search.tracks(problem, walk, none)
@@ -294,14 +308,18 @@ fn Problem.start(self) -> State {
 }
 
 // Records a state, and queues each step that may be taken from it.
-fn Search.visit(edit self, problem: Problem, take state: State, link: Link?) {
+fn Search.visit(edit self, problem: Problem, take state: State, link: Link?, edit budget: Budget) {
   proved require problem.prospects.has_true_edges(problem.network)
   proved require @is_sound(problem) and problem.is_real(state) and leads_to(@visits, link, state)
-  claim @is_sound(problem)
-  claim @visits.size == old @visits.size + 1 and identical(@visits[..old @visits.size], old @visits)
-  claim identical(@visits[old @visits.size].state, old state)
+  claim if succeeds {
+    @is_sound(problem)
+      and @visits.size == old @visits.size + 1
+      and identical(@visits[..old @visits.size], old @visits)
+      and identical(@visits[old @visits.size].state, old state)
+  }
+
   claim every walk: List<Size> {
-    if problem.is_rival(walk) and (old self).tracks(problem, walk, link) {
+    if succeeds and problem.is_rival(walk) and (old self).tracks(problem, walk, link) {
       @tracks(problem, walk, link)
     }
   }
@@ -320,10 +338,11 @@ fn Search.visit(edit self, problem: Problem, take state: State, link: Link?) {
       }
     }
 
-    candidate = problem.candidate(state, Link { visit, edge }) else continue
+    candidate = problem.candidate(state, Link { visit, edge }, edit budget) else continue
     @queue.push(candidate, comes_first)
   }
 
+  budget.spend(allocation + state.positions.size * storing)
   @visits_by_format[state.format].push((state.harm_bits(), visit))
   @visits.push(Visit { populated_bits: state.populated_bits(), state, link })
   prove every walk: List<Size> {
@@ -336,23 +355,27 @@ fn Search.visit(edit self, problem: Problem, take state: State, link: Link?) {
 }
 
 // Returns none if the link's edge can't be taken from this state.
-fn Problem.candidate(self, state: State, link: Link) -> Candidate? {
-  claim if result is some(found) {
+fn Problem.candidate(self, state: State, link: Link, edit budget: Budget) -> Candidate? {
+  claim if succeeds and result is some(found) {
     found.link == link
       and if @is_real(state) and @leaves(state, link.edge) { @is_honest_from(state, found) }
   }
 
   claim every walk: List<Size> {
     every at in 0..walk.size {
-      if @is_rival(walk) and @covers(state, walk, at) and walk[at] == link.edge {
+      if succeeds and @is_rival(walk) and @covers(state, walk, at) and walk[at] == link.edge {
         result is some(found) and @is_no_worse(found, walk)
       }
     }
   }
 
   edge = @network.edges[link.edge]
-  if edge.requires.any(slot => @is_watched[slot] and not state.populated.has(slot)) { return none }
-  positions = @all_moved(state.positions, edge)
+  for slot in edge.requires {
+    budget.spend(if @is_watched[slot] { lookup } else { glance })
+    if @is_watched[slot] and not state.populated.has(slot) { return none }
+  }
+
+  positions = @all_moved(state.positions, edge, edit budget)
   prove every walk: List<Size> {
     every at in 0..walk.size {
       if @is_rival(walk) and @covers(state, walk, at) and walk[at] == link.edge {
@@ -363,7 +386,7 @@ fn Problem.candidate(self, state: State, link: Link) -> Candidate? {
     moves_keep_ahead(self, state.positions, positions, walk, at)
   }
 
-  least_damage = try @least_damage(positions)
+  least_damage = try @least_damage(positions, edit budget)
   prove if @is_real(state) and @leaves(state, link.edge) {
     is_walk(@network, @from, edge.to, state.walk + [link.edge])
       and damage_on(@network, @from, state.walk + [link.edge], @fields) <= least_damage
@@ -373,7 +396,7 @@ fn Problem.candidate(self, state: State, link: Link) -> Candidate? {
   }
 
   steps_left = @prospects.steps_left[edge.to] else panic("each usable edge leads to the target")
-  wear = wear_of(positions, @populated_after(state, edge))
+  wear = wear_of(positions, @populated_after(state, edge, edit budget))
   Candidate { least_damage, least_steps: state.steps + 1 + steps_left, steps_left, wear, link }
 }
 
@@ -385,11 +408,11 @@ fn wear_of(positions: [Position?], populated: Set<Slot>) -> Int {
 
 // The least damage that a chain can end with once its fields are in these positions. It's exact in
 // the target, and none if an essential field is sure to be lost.
-fn Problem.least_damage(self, positions: [Position?]) -> Int? {
-  claim if result is some(least) { @is_paid_for(positions, least) }
+fn Problem.least_damage(self, positions: [Position?], edit budget: Budget) -> Int? {
+  claim if succeeds and result is some(least) { @is_paid_for(positions, least) }
   claim every walk: List<Size> {
     every at in 1..walk.size + 1 {
-      if @is_rival(walk) and @are_ahead(positions, walk, at) {
+      if succeeds and @is_rival(walk) and @are_ahead(positions, walk, at) {
         result is some(least) and least <= damage_on(@network, @from, walk, @fields)
       }
     }
@@ -403,10 +426,20 @@ fn Problem.least_damage(self, positions: [Position?]) -> Int? {
     }
   }
 
-  @prospects.endings.filter_map(ending => @least_damage_by(ending, positions)).min()
+  @prospects.endings
+    .filter_map(ending => {
+      budget.spend(2 * glance)
+      @least_damage_by(ending, positions, edit budget)
+    })
+    .min()
 }
 
-fn Problem.least_damage_by(self, ending: Ending, positions: [Position?]) -> Int? {
+fn Problem.least_damage_by(
+  self,
+  ending: Ending,
+  positions: [Position?],
+  edit budget: Budget,
+) -> Int? {
   claim if result is some(least) { @is_paid_for(positions, least) }
   claim every walk: List<Size> {
     if @foresees_all(ending, positions, walk) {
@@ -430,18 +463,23 @@ fn Problem.least_damage_by(self, ending: Ending, positions: [Position?]) -> Int?
         and ending.loss_left[position.slot] < all_lost {
       min(position.percent_lost + ending.loss_left[position.slot], most_coarsened)
     } else {
-      if field.is_essential { return none }
+      if field.is_essential {
+        budget.count(at * 2 * glance)
+        return none
+      }
+
       all_lost
     }
 
     damage = max(add_damage(damage, field, percent_lost), @floors[at + 1])
   }
 
+  budget.count(@fields.size * 2 * glance)
   damage
 }
 
 // This is also what stops a chain from going round a cycle forever.
-fn Search.has_seen_better(self, state: State) -> Bool {
+fn Search.has_seen_better(self, state: State, edit budget: Budget) -> Bool {
   proved require @is_indexed()
   claim if result {
     any visit in @visits {
@@ -451,11 +489,17 @@ fn Search.has_seen_better(self, state: State) -> Bool {
 
   unharmed = ~state.harm_bits()
   needed = state.populated_bits()
-  @visits_by_format[state.format].any(
-    ((harmed, visit)) => (harmed & unharmed) == 0
-      and (needed & ~@visits[visit].populated_bits) == 0
-      and @visits[visit].state.is_as_good_as(state)
-  )
+  seen = @visits_by_format[state.format]
+  better = seen.find_where(((harmed, visit)) => {
+    if (harmed & unharmed) != 0 { return false }
+    budget.count(fetch)
+    (needed & ~@visits[visit].populated_bits) == 0
+      and @visits[visit].state.is_as_good_as(state, edit budget)
+  })
+
+  // The first test is so quick that two make a glance.
+  budget.count((better else seen.size) * glance / 2)
+  better is not none
 }
 
 fn Search.edges_ending_in(self, last: Link) -> List<Size> {
@@ -473,7 +517,7 @@ fn Search.edges_ending_in(self, last: Link) -> List<Size> {
   edges.reversed()
 }
 
-fn Problem.after(self, state: State, index: Size) -> State {
+fn Problem.after(self, state: State, index: Size, edit budget: Budget) -> State {
   claim result.walk == state.walk + [index]
   claim @network.edges.get(index) is some(taken) and result.format == taken.to
   claim if @is_real(state) and @leaves(state, index) { @is_real(result) }
@@ -492,8 +536,8 @@ fn Problem.after(self, state: State, index: Size) -> State {
   next = State {
     format: edge.to,
     steps: state.steps + 1,
-    positions: @all_moved(state.positions, edge),
-    populated: @populated_after(state, edge),
+    positions: @all_moved(state.positions, edge, edit budget),
+    populated: @populated_after(state, edge, edit budget),
     walk: proof_only(state.walk + [index]),
   }
 
@@ -515,13 +559,20 @@ fn Problem.after(self, state: State, index: Size) -> State {
   next
 }
 
-fn Problem.populated_after(self, state: State, edge: Edge) -> Set<Slot> {
-  edge.populated_after(state.populated).filter(slot => @is_watched[slot])
+fn Problem.populated_after(self, state: State, edge: Edge, edit budget: Budget) -> Set<Slot> {
+  edge.populated_after(state.populated, edit budget).filter(slot => @is_watched[slot])
 }
 
-fn Problem.all_moved(self, positions: [Position?], edge: Edge) -> List<Position?> {
+fn Problem.all_moved(
+  self,
+  positions: [Position?],
+  edge: Edge,
+  edit budget: Budget,
+) -> List<Position?> {
   claim @are_moved(positions, edge, result)
 
+  moving = positions.count(position => position is not none)
+  budget.count(allocation + positions.size * 3 * glance + moving * 3 * lookup)
   positions.map(position => @moved(position, edge))
 }
 
@@ -537,17 +588,30 @@ fn Problem.moved(self, position: Position?, edge: Edge) -> Position? {
 
 // Whether every way to go on from the other state is open to this one, and ends at least as well.
 // Less damage in total isn't enough, since the fields that this one kept may be lost later anyway.
-fn State.is_as_good_as(self, other: State) -> Bool {
+fn State.is_as_good_as(self, other: State, edit budget: Budget) -> Bool {
   claim if result { dominates(self, other) }
 
   if @steps > other.steps { return false }
   for at, position in other.positions {
     theirs = position else continue
-    ours = @positions[at] else return false
-    if ours.slot != theirs.slot or ours.percent_lost > theirs.percent_lost { return false }
+    if @positions[at] is some(ours)
+        and ours.slot == theirs.slot
+        and ours.percent_lost <= theirs.percent_lost {
+      continue
+    }
+
+    budget.count((at + 1) * 2 * glance)
+    return false
   }
 
-  @populated.has_all(other.populated)
+  var matched = 0
+  for slot in other.populated {
+    if not @populated.has(slot) { break }
+    matched += 1
+  }
+
+  budget.count(other.positions.size * 2 * glance + matched * lookup)
+  matched == other.populated.size
 }
 
 // Has a bit set for each field that isn't intact, though fields may share one. A state with a bit

@@ -1,8 +1,12 @@
 // Questions that make the search work hard, each in its own way. The tests and scripts share them.
 
-import routes { Catalog, Coarsening, Converter, Field }
+import routes { Catalog, Coarsening, Converter, Field, Route, WorkLimit }
 
 pub data Question { catalog: Catalog, from: Text, to: Text, fields: List<Field> }
+
+pub fn Question.ask(self, limit: WorkLimit = :at_most(routes.default_work_limit)) -> Route {
+  @catalog.find_route(@from, @to, @fields, limit)
+}
 
 fn question(take converters: List<Converter>, from: Str, to: Str, names: [Text]) -> Question {
   Question { catalog: Catalog.new(converters), from, to, fields: names.map(name => Field { name }) }
@@ -43,6 +47,24 @@ pub fn stamps(count: Size) -> Question {
   var converters = ids.map(id => Converter { ..link("in", "in", all, [id]), defaults: [id] })
   converters.push(Converter { ..link("in", "out", ["x"]), requires: ids })
   question(converters, "in", "out", ["x"])
+}
+
+// Each stage has a short way that loses a small field, and a detour that doesn't. Then one of two
+// weighty fields has to go.
+pub fn detours(stages: Size) -> Question {
+  all = numbered("x", stages) + ["p", "q"]
+  var converters = List<Converter>()
+  for i in 1..=stages {
+    converters.push(link("s{i - 1}", "s{i}", all, ["x{i}"]))
+    converters.push(link("s{i - 1}", "m{i}", all))
+    converters.push(link("m{i}", "s{i}", all))
+  }
+
+  for name in ["p", "q"] { converters.push(link("s{stages}", "t", all, [name])) }
+  converters.push(link("t", "end", all))
+  var result = question(converters, "s0", "end", all)
+  for edit field in result.fields[stages..] { field.importance = 1_000 }
+  result
 }
 
 // Each stage forces a choice of which field to lose.

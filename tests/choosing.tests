@@ -172,6 +172,7 @@ test "a refusal is explained in words" {
     :duplicate_field("x"),
     :unknown_format("csv"),
     :not_connected,
+    :gave_up,
     :requirements_unmet,
     :essential_lost("x"),
     :essentials_conflict,
@@ -182,6 +183,7 @@ test "a refusal is explained in words" {
     "the field x is listed twice",
     "no converter reads or writes the format csv",
     "no chain of converters joins the two formats",
+    "the search gave up at its work limit, and a route may still exist",
     "every route requires a field that the record won't have",
     "every route loses the essential field x",
     "no one route keeps all of the essential fields",

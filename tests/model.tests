@@ -2,7 +2,7 @@
 // the converters in every possible way, and shares no code with the package.
 
 import random
-import routes { Catalog, Coarsening, Converter, Field, NoRoute, Route }
+import routes { Catalog, Coarsening, Converter, Field, NoRoute, Route, WorkLimit }
 
 // Each value in a record is one of the original fields or, with no origin, a default.
 data Value { name: Text, origin: Text?, percent_lost: Int = 0 }
@@ -279,4 +279,32 @@ test "a converter's later twin is never used, and the same question gets the sam
   expect route.steps.all(step => question.converters.has(step))
   expect Catalog.new(all).find_route(question.from, question.to, question.fields).steps
     == route.steps
+}
+
+type Answer = steps(List<Converter>) | refusal(NoRoute)
+
+fn answer(catalog: Catalog, question: Question, limit: WorkLimit) -> Answer {
+  route = catalog.find_route(question.from, question.to, question.fields, limit) catch refusal {
+    return :refusal(refusal)
+  }
+
+  :steps(route.steps)
+}
+
+// The limits are close enough together to stop the call in each part of its work.
+test "a call gives up below some limit, and from there on answers as it does with none" (
+  seed: u64,
+) {
+  question = if seed % 2 == 0 { random_question(seed) } else { wide_question(seed) }
+  catalog = Catalog.new(question.converters)
+  unlimited = answer(catalog, question, :unlimited)
+  expect unlimited != :refusal(:gave_up)
+
+  var limit = 0
+  while answer(catalog, question, :at_most(limit)) == :refusal(:gave_up) { limit += 1 + limit / 16 }
+  for higher in [limit, limit + 1, limit + limit / 16, 2 * limit, routes.default_work_limit] {
+    expect answer(catalog, question, :at_most(higher)) == unlimited
+  }
+
+  expect (limit == 0) == (unlimited is :refusal(:unknown_format(_) | :not_connected))
 }

@@ -1,0 +1,62 @@
+// What a caller gets under each limit on the work of a call.
+
+import routes { Field, Route, WorkLimit }
+import ./catalogs { Question, detours, ladder, stamps }
+
+const least: WorkLimit = :at_most(0)
+
+fn size_and_damage(route: Route) -> (Int, Int) { (route.steps.size, route.damage) }
+
+// Each is a quarter more than the last, from the least to well past what these questions need.
+fn rising_limits() -> List<Size> {
+  var limits: List<Size> = [0]
+  while limits.last() is some(last) and last < 1_000_000_000 { limits.push(last + last / 4 + 1) }
+  limits
+}
+
+test "the default limit gives the route that no limit does, and the least gives up" {
+  question = ladder(20)
+  route = question.ask()
+  expect size_and_damage(route) == (13, 4_300)
+  expect question.ask(:unlimited).steps == route.steps
+  expect question.ask(least) fails :gave_up
+}
+
+test "once a limit is high enough, so is every higher one, and they all get the same route" {
+  question = stamps(8)
+  best = question.ask(:unlimited)
+  expect size_and_damage(best) == (9, 0)
+
+  var answered = List<Bool>()
+  for limit in rising_limits() {
+    route = question.ask(:at_most(limit)) catch :gave_up {
+      answered.push(false)
+      continue
+    }
+
+    expect route.steps == best.steps
+    answered.push(true)
+  }
+
+  expect answered.is_sorted() and answered.first() == false and answered.last() == true
+}
+
+test "a limit that runs out while a refusal is being explained doesn't change the reason" {
+  var question = detours(30)
+  for edit field in question.fields[30..] { field.is_essential = true }
+  expect question.ask() fails :essentials_conflict
+
+  for limit in rising_limits() {
+    _ = question.ask(:at_most(limit)) catch :gave_up | :essentials_conflict { continue }
+    panic("a route kept two essential fields that exclude each other")
+  }
+}
+
+test "no limit hides a mistake in the question, or a route with no steps" {
+  question = ladder(40)
+  twice = question.fields + [Field { name: "x0" }]
+  expect Question { ..question, from: "v40", to: "v0" }.ask(least) fails :not_connected
+  expect Question { ..question, to: "v41" }.ask(least) fails :unknown_format("v41")
+  expect Question { ..question, fields: twice }.ask(least) fails :duplicate_field("x0")
+  expect Question { ..question, from: "v7", to: "v7" }.ask(least).steps.is_empty()
+}

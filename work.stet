@@ -1,0 +1,46 @@
+// Counts the work of one call, so that the call can give up.
+//
+// Nothing outside this module can see how much is left. So a limit can stop a call, but it can't
+// steer it to a different answer.
+
+pub type WorkLimit = at_most(Size) | unlimited
+
+// A unit is about a nanosecond's work on the machine where these prices were measured. The default
+// has to cover any call that takes a second, so each price is that of the quick case, and a loop
+// that may stop early only pays for what it did.
+pub const default_limit = 4_000_000_000
+
+// Reading one item of a list.
+pub const glance = 1
+
+// Finding a number in a Map or a Set.
+pub const lookup = 4
+
+// Going back to something that was stored long before.
+pub const fetch = 12
+
+// Adding an item to a Set, or keeping one in memory.
+pub const storing = 24
+
+// Making and dropping a small collection, or queueing an item.
+pub const allocation = 60
+
+// Copying a name and looking it up.
+pub fn of_name(name: Str) -> Size { 40 + name.size / 4 }
+
+pub data Exhausted {}
+
+pub type Budget { limit: WorkLimit, spent: Int = 0 }
+
+pub fn Budget.new(limit: WorkLimit) -> Budget { Budget { limit } }
+
+// Counts some work, and fails if the total is over the limit. Any loop that may run long calls
+// this.
+pub fn Budget.spend(edit self, units: Int) fails Exhausted {
+  @count(units)
+  if @limit is :at_most(most) and @spent > most { fail Exhausted {} }
+}
+
+// Counts some work, and leaves it to the next `spend` to fail. It's for a single pass over
+// something that has already been paid for.
+pub fn Budget.count(edit self, units: Int) { @spent += units }
