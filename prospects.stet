@@ -7,6 +7,7 @@ part proofs/prospects
 import ./fates { all_lost, most_coarsened }
 import ./network { Edge, Format, Network, Position, Slot, fits, is_in }
 import ./walks { edge_at, format_at, is_direct, is_held, position_at }
+import ./work { Budget, allocation, glance, lookup, storing }
 
 // The least that a field in each slot has still to lose, on chains that end with one edge. That's
 // all_lost if it can't arrive.
@@ -30,13 +31,22 @@ pub type Prospects {
   arrivals: List<List<Position>>,
 }
 
-pub fn Prospects.new(network: Network, from: Format, to: Format, populated: [Slot]) -> Prospects {
-  claim result.has_true_edges(network)
+pub fn Prospects.new(
+  network: Network,
+  from: Format,
+  to: Format,
+  populated: [Slot],
+  edit budget: Budget,
+) -> Prospects {
+  claim if succeeds { result.has_true_edges(network) }
   claim every walk: List<Size> {
-    if is_direct(network, from, to, populated, walk) { result.is_hopeful_of(network, walk) }
+    if succeeds and is_direct(network, from, to, populated, walk) {
+      result.is_hopeful_of(network, walk)
+    }
   }
 
-  runnable = runnable_edges(network, from, to, populated)
+  budget.spend((network.formats.size + network.slots.size + network.edges.size) * lookup)
+  runnable = runnable_edges(network, from, to, populated, edit budget)
   steps_left = steps_to(network, runnable, to)
   usable = runnable.filter(index => steps_left[network.edges[index].to] is not none)
   var outgoing = List.filled(network.formats.size, List<Size>())
@@ -54,18 +64,24 @@ pub fn Prospects.new(network: Network, from: Format, to: Format, populated: [Slo
     edge = network.edges[index]
     outgoing[edge.from].push(index)
     if edge.to == to { continue }
+    budget.spend(edge.moves.size * storing)
     add_arrivals(edge, edit arrivals)
   }
 
   lasts = usable.filter(index => network.edges[index].to == to)
+
+  // Each ending has a byte for every slot, which is paid for before any of the memory is taken.
+  budget.spend(lasts.size * (allocation + network.slots.size * glance))
   prove every index in lasts { stands_apart(network.edges[index], arrivals) }
-  endings = lasts.map(index => ending_with(network.edges[index], arrivals))
+  endings = lasts.map(index => ending_with(network.edges[index], arrivals, edit budget))
   prove every at, index in lasts { is_ending_of(endings[at], network.edges[index], arrivals) }
 
-  may_arrive = List.filled_by(
-    network.slots.size,
-    slot => endings.any(ending => ending.loss_left[slot] < all_lost),
-  )
+  may_arrive = List.filled_by(network.slots.size, slot => {
+    first = endings.find_where(ending => ending.loss_left[slot] < all_lost)
+    budget.spend((first else endings.size) * lookup)
+    first is not none
+  })
+
   prospects = Prospects { outgoing, steps_left, endings, may_arrive, arrivals }
   prove prospects.is_settled(network, to, runnable)
   prove every walk: List<Size> {
@@ -104,10 +120,19 @@ pub fn Prospects.mark_sources(self, slot: Slot, edit is_marked: [Bool]) {
 
 // Returns the edges whose requirements might be met, in order. None of them leaves the target,
 // since going on from there can't undo any damage.
-fn runnable_edges(network: Network, from: Format, to: Format, populated: [Slot]) -> List<Size> {
-  claim every index in result { network.edges.get(index) is some(edge) and edge.from != to }
+fn runnable_edges(
+  network: Network,
+  from: Format,
+  to: Format,
+  populated: [Slot],
+  edit budget: Budget,
+) -> List<Size> {
+  claim if succeeds {
+    every index in result { network.edges.get(index) is some(edge) and edge.from != to }
+  }
+
   claim every walk: List<Size> {
-    if is_direct(network, from, to, populated, walk) {
+    if succeeds and is_direct(network, from, to, populated, walk) {
       every index in walk { result.has(index) }
     }
   }
@@ -149,7 +174,10 @@ fn runnable_edges(network: Network, from: Format, to: Format, populated: [Slot])
       }
 
       edge = network.edges[index]
-      if not edge.requires.all(slot => may_hold[slot]) { continue }
+      missing = edge.requires.find_where(slot => not may_hold[slot])
+      budget.spend(lookup + (missing else edge.requires.size) * glance)
+      if missing is not none { continue }
+      budget.spend((edge.defaults.size + edge.moves.size) * glance)
       is_runnable[index] = true
       if not replace(edit is_reached[edge.to], true) { changed.add(edge.to) }
       if fill_outputs(edge, edit may_hold) { changed.add(edge.to) }
@@ -253,9 +281,9 @@ fn steps_to(network: Network, edges: [Size], to: Format) -> List<Size?> {
   steps_left
 }
 
-fn ending_with(last: Edge, arrivals: [List<Position>]) -> Ending {
-  claim result.loss_left.size == arrivals.size
-  claim if stands_apart(last, arrivals) { is_ending_of(result, last, arrivals) }
+fn ending_with(last: Edge, arrivals: [List<Position>], edit budget: Budget) -> Ending {
+  claim if succeeds { result.loss_left.size == arrivals.size }
+  claim if succeeds and stands_apart(last, arrivals) { is_ending_of(result, last, arrivals) }
 
   var loss_left = List.filled(arrivals.size, u8(all_lost)), queue = Deque<Slot>()
   for source, move in last.moves {
@@ -277,6 +305,7 @@ fn ending_with(last: Edge, arrivals: [List<Position>]) -> Ending {
         and is_relaxed_but(loss_left, arrivals, queue.items())
     }
 
+    budget.spend(lookup + arrivals[slot].size * 2 * glance)
     for at, source in arrivals[slot] {
       invariant if stands_apart(last, arrivals) {
         (every each, step in last.moves { is_last_move(loss_left, each, step) })

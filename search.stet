@@ -102,7 +102,7 @@ pub fn best_chain(
 
   budget.spend(fields.sum(field => work.of_name(field.name)))
   at_start = fields.filter_map(field => network.slot(from, field.name))
-  prospects = Prospects.new(network, from, to, at_start)
+  prospects = Prospects.new(network, from, to, at_start, edit budget)
 
   ranked = by_rank(fields)
   prove at_start == slots_of(network, from, fields)
