@@ -3,6 +3,7 @@
 
 import ./converters { Converter, Transfer, declares, is_unambiguous, transfers }
 import ./fates { Fate, Tracker, all_lost, arrives, fate_has_its_loss, is_fate, loss, share_lost }
+import ./work { Budget }
 
 // A field that's populated in the record. With an importance of 0, it only serves to meet
 // requirements.
@@ -79,16 +80,22 @@ pub fn Route.run<Record: Owned, E>(
 }
 
 // Returns none if the steps don't join up, a requirement isn't met or an essential field is lost.
-pub fn follow(from: Str, to: Str, take steps: List<Converter>, fields: [Field]) -> Route? {
+pub fn follow(
+  from: Str,
+  to: Str,
+  take steps: List<Converter>,
+  fields: [Field],
+  edit budget: Budget,
+) -> Route? {
   proved require fields.size <= max_fields
-  claim if result is some(route) {
+  claim if succeeds and result is some(route) {
     route.from == from
       and route.to == to
       and route.steps == old steps
       and route.outcomes.map(outcome => outcome.field) == fields
   }
 
-  claim if every step in old steps { is_unambiguous(step) } {
+  claim if succeeds and every step in old steps { is_unambiguous(step) } {
     (result is not none) == is_allowed(from, to, old steps, fields)
       and if result is some(route) { route.damage == damage_of(route.steps, fields) }
   }
@@ -96,7 +103,7 @@ pub fn follow(from: Str, to: Str, take steps: List<Converter>, fields: [Field]) 
   if not check_links(from, to, steps) { return none }
   populated = try populated_at_end(steps, fields)
   tracker = Tracker.new(steps)
-  outcomes = fields.map(field => Outcome { field, fate: tracker.fate_of(field.name) })
+  outcomes = fields.map(field => Outcome { field, fate: tracker.fate_of(field.name, edit budget) })
   prove if every step in steps { is_unambiguous(step) } {
     every at, field in fields { share_lost(outcomes[at].fate) == loss(field.name, steps) }
   } by {

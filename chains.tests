@@ -2,13 +2,18 @@ import ./converters { Coarsening }
 
 fn link(from: Str, to: Str) -> Converter { Converter { name: "{from} to {to}", from, to } }
 
+fn route_by(from: Str, to: Str, take steps: List<Converter>, fields: [Field]) -> Route? {
+  var budget = Budget.new(:unlimited)
+  follow(from, to, steps, fields, edit budget)
+}
+
 test "the steps have to lead from one format to the other" {
-  expect follow("a", "c", [link("a", "b"), link("b", "c")], []) is not none
-  expect follow("a", "a", [], []) is not none
-  expect follow("a", "b", [], []) is none
-  expect follow("a", "c", [link("b", "c")], []) is none
-  expect follow("a", "c", [link("a", "b")], []) is none
-  expect follow("a", "d", [link("a", "b"), link("c", "d")], []) is none
+  expect route_by("a", "c", [link("a", "b"), link("b", "c")], []) is not none
+  expect route_by("a", "a", [], []) is not none
+  expect route_by("a", "b", [], []) is none
+  expect route_by("a", "c", [link("b", "c")], []) is none
+  expect route_by("a", "c", [link("a", "b")], []) is none
+  expect route_by("a", "d", [link("a", "b"), link("c", "d")], []) is none
 }
 
 test "an essential field may be coarsened, but not lost" {
@@ -19,8 +24,8 @@ test "an essential field may be coarsened, but not lost" {
   }
 
   replacing = Converter { ..link("a", "b"), loses: ["x"], defaults: ["x"] }
-  expect follow("a", "b", [rounding], fields) is not none
-  expect follow("a", "b", [replacing], fields) is none
+  expect route_by("a", "b", [rounding], fields) is not none
+  expect route_by("a", "b", [replacing], fields) is none
 }
 
 test "a requirement is met by what's populated at that step" {
@@ -32,10 +37,10 @@ test "a requirement is met by what's populated at that step" {
     Converter { ..link("a", "b"), defaults: ["y"] },
   )
 
-  expect follow("a", "c", [giving, needy], fields) is not none
-  expect follow("a", "c", [Converter { ..link("a", "b"), keeps: ["y"] }, needy], fields) is none
-  expect follow("a", "c", [link("a", "b"), needy], [Field { name: "y" }]) is none
-  expect follow("b", "c", [Converter { ..needy, defaults: ["y"] }], fields) is none
+  expect route_by("a", "c", [giving, needy], fields) is not none
+  expect route_by("a", "c", [Converter { ..link("a", "b"), keeps: ["y"] }, needy], fields) is none
+  expect route_by("a", "c", [link("a", "b"), needy], [Field { name: "y" }]) is none
+  expect route_by("b", "c", [Converter { ..needy, defaults: ["y"] }], fields) is none
 }
 
 test "a route reports each fate, the damage and the defaults" {
@@ -52,7 +57,7 @@ test "a route reports each fate, the damage and the defaults" {
     Field { name: "notes", importance: 2 },
   ]
 
-  route = follow("a", "b", [step], fields) else panic("the chain is allowed")
+  route = route_by("a", "b", [step], fields) else panic("the chain is allowed")
   expect route.outcomes.map(outcome => outcome.fate) == [:kept, :coarsened("day", 30), :lost(0)]
   expect route.fate("notes") == :lost(0) and route.fate("day") is none
   expect route.defaulted == ["notes"]
@@ -62,7 +67,7 @@ test "a route reports each fate, the damage and the defaults" {
 test "a fate is looked up by the field's exact name" {
   step = Converter { ..link("a", "b"), keeps: ["name"], renames: [("Name", "title")] }
   fields = ["name 2", "surname", "name ", "Name", "name"].map(name => Field { name })
-  route = follow("a", "b", [step], fields) else panic("the chain is allowed")
+  route = route_by("a", "b", [step], fields) else panic("the chain is allowed")
   expect route.fate("name") == :kept and route.fate("Name") == :renamed("title")
   expect route.fate("name ") == :lost(0)
   expect route.fate(each("", "nam", "names", "NAME", "title")) is none

@@ -1,6 +1,7 @@
 // Follows each field through a chain of converters.
 
 import ./converters { Converter, Percent, Transfer, declares, is_unambiguous, transfers }
+import ./work { Budget }
 
 // What has become of a field at the end of a chain.
 pub type Fate =
@@ -59,13 +60,14 @@ fn lookup_for(step: Converter) -> Lookup {
 }
 
 // Defaults play no part in this, so they can't bring a lost field back.
-pub fn Tracker.fate_of(self, field: Str) -> Fate {
-  claim is_fate(result, field, @steps)
+pub fn Tracker.fate_of(self, field: Str, edit budget: Budget) -> Fate {
+  claim if succeeds { is_fate(result, field, @steps) }
 
   var name: Text = field, percent_lost = 0
   for at, lookup in @lookups {
     invariant percent_lost >= 0 and arrives(field, @steps[..at], name, percent_lost)
 
+    budget.spend(work.of_name(name) / 2)
     transfer = lookup.get(name) else return :lost(at)
     name = transfer.to
     percent_lost += transfer.percent_lost
@@ -76,16 +78,18 @@ pub fn Tracker.fate_of(self, field: Str) -> Fate {
 }
 
 // Returns the fields that the steps don't lose.
-pub fn survivors(fields: [Text], steps: [Converter]) -> List<Text> {
+pub fn survivors(fields: [Text], steps: [Converter], edit budget: Budget) -> List<Text> {
   proved require every step in steps { is_unambiguous(step) }
   claim every field: Text {
-    result.has(field) == (fields.has(field) and loss(field, steps) < 100)
+    if succeeds {
+      result.has(field) == (fields.has(field) and loss(field, steps) < 100)
+    }
   }
 
   tracker = Tracker.new(steps)
   var found = List<Text>()
   for field in fields {
-    fate = tracker.fate_of(field)
+    fate = tracker.fate_of(field, edit budget)
     proof fate_has_its_loss(fate, field, steps)
     if fate is not :lost(_) { found.push(field) }
   }

@@ -8,7 +8,10 @@ fn coarsening(from: Str, to: Str, percent_lost: Percent) -> Converter {
   Converter { ..plain(), coarsens: [Coarsening { from, to, percent_lost }] }
 }
 
-fn fate_of(field: Str, steps: [Converter]) -> Fate { Tracker.new(steps).fate_of(field) }
+fn fate_of(field: Str, steps: [Converter]) -> Fate {
+  var budget = Budget.new(:unlimited)
+  Tracker.new(steps).fate_of(field, edit budget)
+}
 
 test "a field is followed through its renames" {
   expect fate_of("x", []) == :kept

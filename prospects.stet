@@ -177,7 +177,7 @@ fn runnable_edges(
       missing = edge.requires.find_where(slot => not may_hold[slot])
       budget.spend(lookup + (missing else edge.requires.size) * glance)
       if missing is not none { continue }
-      budget.spend((edge.defaults.size + edge.moves.size) * glance)
+      budget.spend((edge.defaults.size + edge.moves.size) * 2 * glance)
       is_runnable[index] = true
       if not replace(edit is_reached[edge.to], true) { changed.add(edge.to) }
       if fill_outputs(edge, edit may_hold) { changed.add(edge.to) }

@@ -11,7 +11,7 @@ import ./fates
 import ./network { Format, Network }
 import ./search
 import ./walks { damage_on, may_take, takes }
-import ./work { Budget }
+import ./work { Budget, of_name }
 
 pub type Converter = converters.Converter
 pub type Coarsening = converters.Coarsening
@@ -123,18 +123,19 @@ pub fn Catalog.find_route(
   }
 
   var budget = Budget.new(work_limit)
-  steps = if from == to {
-    List<Converter>()
-  } else {
-    @best_steps(from, to, fields, edit budget) catch work.Exhausted(_) { fail :gave_up }
+  {
+    steps = if from == to { List<Converter>() } else { @best_steps(from, to, fields, edit budget) }
+
+    // This shows that `follow` never refuses them.
+    prove is_allowed(from, to, steps, fields)
+
+    // No chain can beat one with no steps.
+    prove damage_of([], fields) == 0
+    chains.follow(from, to, steps, fields, edit budget)
+      else panic("the search only proposes allowed chains")
+  } catch work.Exhausted(_) {
+    fail :gave_up
   }
-
-  // This shows that `follow` never refuses them.
-  prove is_allowed(from, to, steps, fields)
-
-  // No chain can beat one with no steps.
-  prove damage_of([], fields) == 0
-  chains.follow(from, to, steps, fields) else panic("the search only proposes allowed chains")
 }
 
 fn Catalog.best_steps(
@@ -199,9 +200,20 @@ fn Catalog.search(
   }
 
   chain = try search.best_chain(@network, source, target, fields, edit budget)
+  for index in chain { budget.spend(work_to_follow(@converters[index])) }
   steps = chain.map(index => @converters[index])
   proof walks.walk_matches_chain(@network, source, target, chain, from, to, steps, fields)
   steps
+}
+
+// The work of copying a step into a route and indexing it. A route may take one large converter
+// thousands of times.
+fn work_to_follow(step: Converter) -> Int {
+  passed = step.keeps.sum(of_name)
+    + step.renames.sum(((from, to)) => max(of_name(from), of_name(to)))
+    + step.coarsens.sum(each => max(of_name(each.from), of_name(each.to)))
+  others = step.requires.sum(of_name) + step.loses.sum(of_name) + step.defaults.sum(of_name)
+  8 * passed + others + of_name(step.name) + of_name(step.from) + of_name(step.to)
 }
 
 // Finds out why there's no route, by asking for less and less of one.
@@ -234,7 +246,7 @@ fn Catalog.obstacle(
     proof relaxing_keeps_requirements(fields, relaxed)
     steps = @search(source, target, relaxed, edit budget) else return :essential_lost(field.name)
     relaxed[at].is_essential = false
-    deliverable.extend(fates.survivors(fields.map(each => each.name), steps))
+    deliverable.extend(fates.survivors(fields.map(each => each.name), steps, edit budget))
   }
 
   :essentials_conflict

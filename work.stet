@@ -26,7 +26,7 @@ pub const storing = 24
 pub const allocation = 60
 
 // Copying a name and looking it up.
-pub fn of_name(name: Str) -> Size { 40 + name.size / 4 }
+pub fn of_name(name: Str) -> Size { 40 + name.size / 2 }
 
 pub data Exhausted {}
 

@@ -5,29 +5,29 @@ import ../tests/catalogs { Question }
 
 const limits = tasks.Limits { cpu: :total(10s), memory: 1_000_000_000 }
 
-fn answer(question: Question) -> Text {
-  route = question.catalog.find_route(question.from, question.to, question.fields) catch refusal {
-    return "{refusal}"
-  }
-
-  "{route.steps.size} steps, with damage {route.damage}"
+// Returns the route's length and damage, or none if the call gave up.
+fn answer(question: Question) -> (Int, Int)? {
+  route = question.ask() catch :gave_up { return none }
+  (route.steps.size, route.damage)
 }
 
-fn comes_back(title: Str, question: Question) -> Bool {
+// The call may give up. If it doesn't, it has to agree with the best route, where that's known.
+fn comes_back(title: Str, question: Question, best: (Int, Int)? = none) -> Bool {
   start = Clock.monotonic()
-  said = tasks.isolated(limits: limits, () => answer(question)) catch tasks.StopReport(report) {
+  found = tasks.isolated(limits: limits, () => answer(question)) catch tasks.StopReport(report) {
     Console.print("{title}: STOPPED, since {report.reason}")
     return false
   }
 
+  said = if found is some((steps, damage)) { "{steps} steps, damage {damage}" } else { "gave up" }
   Console.print("{title}: {said} ({(Clock.monotonic() - start).ms()} ms)")
-  true
+  found is none or best is none or found == best
 }
 
 fn main() -> u8 {
   results = [
     comes_back("ladder(40)", catalogs.ladder(40)),
-    comes_back("stamps(16)", catalogs.stamps(16)),
+    comes_back("stamps(16)", catalogs.stamps(16), best: (17, 0)),
 
     // The README's exponential kinds, at twice their size there.
     comes_back("forced choices", catalogs.forced_choices(40)),

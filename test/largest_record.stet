@@ -14,7 +14,7 @@ fn check_refused(catalog: Catalog, to: Str, fields: [Field]) {
 fn main() {
   catalog = Catalog.new([Converter { name: "keep nothing", from: "a", to: "b" }])
   var fields = heaviest_fields(1_000_000)
-  route = catalog.find_route("a", "b", fields)
+  route = catalog.find_route("a", "b", fields, :unlimited)
   if route.steps.size != 1 or route.damage != 429_496_729_500_000_000 {
     panic("the largest record got the wrong route")
   }
