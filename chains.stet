@@ -88,6 +88,7 @@ pub fn follow(
   edit budget: Budget,
 ) -> Route? {
   proved require fields.size <= max_fields
+  claim succeeds or (budget.is_limited() and old steps.size > 0)
   claim if succeeds and result is some(route) {
     route.from == from
       and route.to == to

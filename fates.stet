@@ -61,6 +61,7 @@ fn lookup_for(step: Converter) -> Lookup {
 
 // Defaults play no part in this, so they can't bring a lost field back.
 pub fn Tracker.fate_of(self, field: Str, edit budget: Budget) -> Fate {
+  claim succeeds or (budget.is_limited() and @steps.size > 0)
   claim if succeeds { is_fate(result, field, @steps) }
 
   var name: Text = field, percent_lost = 0
@@ -80,6 +81,7 @@ pub fn Tracker.fate_of(self, field: Str, edit budget: Budget) -> Fate {
 // Returns the fields that the steps don't lose.
 pub fn survivors(fields: [Text], steps: [Converter], edit budget: Budget) -> List<Text> {
   proved require every step in steps { is_unambiguous(step) }
+  claim succeeds or budget.is_limited()
   claim every field: Text {
     if succeeds {
       result.has(field) == (fields.has(field) and loss(field, steps) < 100)

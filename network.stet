@@ -134,6 +134,7 @@ pub fn Network.unmet_requirements(
   at_start: [Slot],
   edit budget: Budget,
 ) -> List<Slot> {
+  claim succeeds or budget.is_limited()
   claim if succeeds { result.is_empty() == can_run(self, at_start, chain) }
 
   var populated = Set.of(at_start), unmet = List<Slot>()

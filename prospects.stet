@@ -38,6 +38,7 @@ pub fn Prospects.new(
   populated: [Slot],
   edit budget: Budget,
 ) -> Prospects {
+  claim succeeds or budget.is_limited()
   claim if succeeds { result.has_true_edges(network) }
   claim every walk: List<Size> {
     if succeeds and is_direct(network, from, to, populated, walk) {
@@ -75,13 +76,9 @@ pub fn Prospects.new(
   prove every index in lasts { stands_apart(network.edges[index], arrivals) }
   endings = lasts.map(index => ending_with(network.edges[index], arrivals, edit budget))
   prove every at, index in lasts { is_ending_of(endings[at], network.edges[index], arrivals) }
+  prove every ending in endings { ending.loss_left.size == network.slots.size }
 
-  may_arrive = List.filled_by(network.slots.size, slot => {
-    first = endings.find_where(ending => ending.loss_left[slot] < all_lost)
-    budget.spend((first else endings.size) * lookup)
-    first is not none
-  })
-
+  may_arrive = slots_that_arrive(endings, network.slots.size, edit budget)
   prospects = Prospects { outgoing, steps_left, endings, may_arrive, arrivals }
   prove prospects.is_settled(network, to, runnable)
   prove every walk: List<Size> {
@@ -91,6 +88,28 @@ pub fn Prospects.new(
   }
 
   prospects
+}
+
+fn slots_that_arrive(endings: [Ending], slot_count: Size, edit budget: Budget) -> List<Bool> {
+  claim succeeds or budget.is_limited()
+  claim if succeeds {
+    result.size == slot_count and every slot, may_arrive in result {
+      may_arrive == any ending in endings { left_in(ending.loss_left, slot) < 100 }
+    }
+  }
+
+  var flags = List<Bool>()
+  for slot in 0..slot_count {
+    invariant flags.size == slot and every earlier, may_arrive in flags {
+      may_arrive == any ending in endings { left_in(ending.loss_left, earlier) < 100 }
+    }
+
+    first = endings.find_where(ending => ending.loss_left[slot] < all_lost)
+    budget.spend((first else endings.size) * lookup)
+    flags.push(first is not none)
+  }
+
+  flags
 }
 
 fn add_arrivals(edge: Edge, edit arrivals: [List<Position>]) {
@@ -127,6 +146,7 @@ fn runnable_edges(
   populated: [Slot],
   edit budget: Budget,
 ) -> List<Size> {
+  claim succeeds or budget.is_limited()
   claim if succeeds {
     every index in result { network.edges.get(index) is some(edge) and edge.from != to }
   }
@@ -282,6 +302,7 @@ fn steps_to(network: Network, edges: [Size], to: Format) -> List<Size?> {
 }
 
 fn ending_with(last: Edge, arrivals: [List<Position>], edit budget: Budget) -> Ending {
+  claim succeeds or budget.is_limited()
   claim if succeeds { result.loss_left.size == arrivals.size }
   claim if succeeds and stands_apart(last, arrivals) { is_ending_of(result, last, arrivals) }
 

@@ -111,6 +111,7 @@ pub fn Catalog.find_route(
   claim (fails NoRoute(reason) and reason is :duplicate_field(_))
     == (fields.size <= 1_000_000 and not have_distinct_names(fields))
   claim if fails NoRoute(reason) { @is_true(reason, from, to, fields) }
+  claim if fails NoRoute(reason) and reason == :gave_up { work_limit != :unlimited }
 
   if fields.size > max_fields { fail :too_many_fields }
   var names = Set<Text>()
@@ -146,9 +147,10 @@ fn Catalog.best_steps(
   edit budget: Budget,
 ) -> List<Converter> fails NoRoute | work.Exhausted {
   proved require from != to and fields.size <= max_fields
+  claim if fails work.Exhausted(_) { budget.is_limited() and @connects(from, to) }
   claim if succeeds { @is_best(from, to, result, fields) }
   claim if fails NoRoute(reason) {
-    reason != :gave_up and @is_true(reason, from, to, fields) and @allows_none(from, to, fields)
+    reason is not :gave_up and @is_true(reason, from, to, fields) and @allows_none(from, to, fields)
   }
 
   source = @network.formats.position(from) else fail :unknown_format(from)
@@ -182,6 +184,7 @@ fn Catalog.search(
   proved require fields.size <= max_fields
   spec from = @network.formats.key_at(source)
   spec to = @network.formats.key_at(target)
+  claim succeeds or budget.is_limited()
   claim if succeeds {
     if result is some(steps) {
       @is_best(from, to, steps, fields)
@@ -229,7 +232,10 @@ fn Catalog.obstacle(
   spec from = @network.formats.key_at(source)
   spec to = @network.formats.key_at(target)
   proved require @connects(from, to) and @allows_none(from, to, fields)
-  claim if succeeds { @is_true(result, from, to, fields) }
+  claim succeeds or budget.is_limited()
+  claim if succeeds {
+    result is not :gave_up and @is_true(result, from, to, fields)
+  }
 
   var relaxed = fields.map(field => Field { name: field.name, importance: 0 })
   proof relaxing_keeps_requirements(fields, relaxed)

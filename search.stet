@@ -87,6 +87,7 @@ pub fn best_chain(
 ) -> List<Size>? {
   require from != to
   proved require fields.size <= max_fields
+  claim succeeds or budget.is_limited()
   claim if succeeds and result is some(best) { may_take(network, from, to, best, fields) }
   claim every walk: List<Size> {
     if succeeds and may_take(network, from, to, walk, fields) {
@@ -198,6 +199,7 @@ fn by_rank(fields: [Field]) -> List<Field> {
 
 fn solve(problem: Problem, edit budget: Budget) -> Chain? {
   proved require problem.prospects.has_true_edges(problem.network)
+  claim succeeds or budget.is_limited()
   claim if succeeds and result is some(best) {
     is_walk(problem.network, problem.from, problem.to, best.edges)
       and keeps_essentials(problem.network, problem.from, best.edges, problem.fields)
@@ -265,6 +267,7 @@ fn solve(problem: Problem, edit budget: Budget) -> Chain? {
     budget.spend(allocation)
     state = problem.after(search.visits[link.visit].state, link.edge, edit budget)
     if state.format == problem.to {
+      prove walk_of(search.visits, link).size <= candidate.least_steps
       return Chain { edges: search.edges_ending_in(link), damage: candidate.least_damage }
     }
 
@@ -311,6 +314,7 @@ fn Problem.start(self) -> State {
 fn Search.visit(edit self, problem: Problem, take state: State, link: Link?, edit budget: Budget) {
   proved require problem.prospects.has_true_edges(problem.network)
   proved require @is_sound(problem) and problem.is_real(state) and leads_to(@visits, link, state)
+  claim succeeds or budget.is_limited()
   claim if succeeds {
     @is_sound(problem)
       and @visits.size == old @visits.size + 1
@@ -356,6 +360,7 @@ fn Search.visit(edit self, problem: Problem, take state: State, link: Link?, edi
 
 // Returns none if the link's edge can't be taken from this state.
 fn Problem.candidate(self, state: State, link: Link, edit budget: Budget) -> Candidate? {
+  claim succeeds or budget.is_limited()
   claim if succeeds and result is some(found) {
     found.link == link
       and if @is_real(state) and @leaves(state, link.edge) { @is_honest_from(state, found) }
@@ -409,6 +414,7 @@ fn wear_of(positions: [Position?], populated: Set<Slot>) -> Int {
 // The least damage that a chain can end with once its fields are in these positions. It's exact in
 // the target, and none if an essential field is sure to be lost.
 fn Problem.least_damage(self, positions: [Position?], edit budget: Budget) -> Int? {
+  claim succeeds or budget.is_limited()
   claim if succeeds and result is some(least) { @is_paid_for(positions, least) }
   claim every walk: List<Size> {
     every at in 1..walk.size + 1 {
@@ -426,12 +432,23 @@ fn Problem.least_damage(self, positions: [Position?], edit budget: Budget) -> In
     }
   }
 
-  @prospects.endings
-    .filter_map(ending => {
-      budget.spend(2 * glance)
-      @least_damage_by(ending, positions, edit budget)
-    })
-    .min()
+  var least: Int? = none
+  for at, ending in @prospects.endings {
+    invariant if least is some(so_far) { @is_paid_for(positions, so_far) }
+    invariant every walk: List<Size> {
+      every earlier in @prospects.endings[..at] {
+        if @foresees_all(earlier, positions, walk) {
+          least is some(so_far) and so_far <= damage_on(@network, @from, walk, @fields)
+        }
+      }
+    }
+
+    budget.spend(2 * glance)
+    damage = @least_damage_by(ending, positions, edit budget) else continue
+    least = min(least else damage, damage)
+  }
+
+  least
 }
 
 fn Problem.least_damage_by(
@@ -572,7 +589,7 @@ fn Problem.all_moved(
   claim @are_moved(positions, edge, result)
 
   moving = positions.count(position => position is not none)
-  budget.count(allocation + positions.size * 3 * glance + moving * 3 * lookup)
+  budget.count(allocation + positions.size * 3 * glance + moving * 4 * lookup)
   positions.map(position => @moved(position, edge))
 }
 

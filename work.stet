@@ -44,3 +44,5 @@ pub fn Budget.spend(edit self, units: Int) fails Exhausted {
 // Counts some work, and leaves it to the next `spend` to fail. It's for a single pass over
 // something that has already been paid for.
 pub fn Budget.count(edit self, units: Int) { @spent += units }
+
+pub spec fn Budget.is_limited(self) -> Bool { @limit != :unlimited }
