@@ -191,6 +191,15 @@ pub fn best_chain(
 // Returns the fields that matter, with the essential ones first and then the most important.
 fn by_rank(fields: [Field]) -> List<Field> {
   claim is_permutation(result, fields.filter(field => field.is_essential or field.importance > 0))
+  claim every j in 0..result.size {
+    every i in 0..j {
+      if result[i].is_essential == result[j].is_essential {
+        result[i].importance >= result[j].importance
+      } else {
+        result[i].is_essential
+      }
+    }
+  }
 
   fields
     .filter(field => field.is_essential or field.importance > 0)

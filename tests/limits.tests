@@ -1,5 +1,6 @@
 // What a caller gets under each limit on the work of a call.
 
+import random
 import routes { Field, Route, WorkLimit }
 import ./catalogs { Question, detours, ladder, stamps }
 
@@ -59,4 +60,25 @@ test "no limit hides a mistake in the question, or a route with no steps" {
   expect Question { ..question, to: "v41" }.ask(least) fails :unknown_format("v41")
   expect Question { ..question, fields: twice }.ask(least) fails :duplicate_field("x0")
   expect Question { ..question, from: "v7", to: "v7" }.ask(least).steps.is_empty()
+}
+
+// This is several times the work that's needed. A search that tried every way of harming thirty
+// lesser fields would run out of it at once, however fast the machine.
+const modest: WorkLimit = :at_most(20_000_000)
+
+test "weighty fields that exclude each other don't make the search weigh the lesser ones" {
+  question = detours(30)
+  route = question.ask(modest)
+  expect size_and_damage(route) == (62, 100_000)
+  expect route.outcomes[..30].all(outcome => outcome.fate == :kept)
+  expect question.ask().steps == route.steps
+}
+
+test "that holds whatever their importances are, and in whatever order they're listed" (seed: u64) {
+  var rng = random.new(seed), question = detours(30)
+  for edit field in question.fields[..30] { field.importance = u32(1 + rng.below(9)) }
+  for edit field in question.fields[30..] { field.importance = u32(10 + rng.below(1_000)) }
+  lighter = min(question.fields[30].importance, question.fields[31].importance)
+  rng.shuffle(edit question.fields)
+  expect size_and_damage(question.ask(modest)) == (62, Int(lighter) * 100)
 }
