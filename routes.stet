@@ -169,8 +169,12 @@ fn Catalog.best_steps(
   }
 
   proof walk_has_a_chain(self, source, target)
-  @search(source, target, fields, edit budget)
+  steps = @search(source, target, fields, edit budget)
     else fail @obstacle(source, target, fields, edit budget)
+
+  // Making a Route of the steps is as much work again as the search paid for them.
+  for step in steps { budget.spend(work_to_follow(step)) }
+  steps
 }
 
 fn Catalog.search(
@@ -216,7 +220,7 @@ fn work_to_follow(step: Converter) -> Int {
     + step.renames.sum(((from, to)) => max(of_name(from), of_name(to)))
     + step.coarsens.sum(each => max(of_name(each.from), of_name(each.to)))
   others = step.requires.sum(of_name) + step.loses.sum(of_name) + step.defaults.sum(of_name)
-  8 * passed + others + of_name(step.name) + of_name(step.from) + of_name(step.to)
+  4 * passed + others + of_name(step.name) + of_name(step.from) + of_name(step.to)
 }
 
 // Finds out why there's no route, by asking for less and less of one.

@@ -30,19 +30,25 @@ pub fn of_name(name: Str) -> Size { 40 + name.size / 2 }
 
 pub data Exhausted {}
 
-pub type Budget { limit: WorkLimit, spent: Int = 0 }
+// With no limit, the most is more than any call could count to in centuries.
+pub type Budget { most: Int, spent: Int = 0 }
 
-pub fn Budget.new(limit: WorkLimit) -> Budget { Budget { limit } }
+pub fn Budget.new(limit: WorkLimit) -> Budget {
+  match limit {
+    :at_most(units) => Budget { most: units }
+    :unlimited => Budget { most: Int.max_value() }
+  }
+}
 
 // Counts some work, and fails if the total is over the limit. Any loop that may run long calls
 // this.
 pub fn Budget.spend(edit self, units: Int) fails Exhausted {
   @count(units)
-  if @limit is :at_most(most) and @spent > most { fail Exhausted {} }
+  if @spent > @most { fail Exhausted {} }
 }
 
 // Counts some work, and leaves it to the next `spend` to fail. It's for a single pass over
 // something that has already been paid for.
 pub fn Budget.count(edit self, units: Int) { @spent += units }
 
-pub spec fn Budget.is_limited(self) -> Bool { @limit != :unlimited }
+pub spec fn Budget.is_limited(self) -> Bool { @most < Int.max_value() }

@@ -1,0 +1,31 @@
+// Checks that the default limit leaves room for each kind of question, at a size that takes up to
+// about a second. The work is counted, so the machine's own speed doesn't matter.
+
+import ../tests/catalogs { Question }
+
+fn is_answered(title: Str, question: Question) -> Bool {
+  _ = question.ask() catch refusal {
+    if refusal == :gave_up { Console.print("{title}: GAVE UP") }
+    return refusal != :gave_up
+  }
+
+  true
+}
+
+fn main() -> u8 {
+  results = [
+    is_answered("ladder", catalogs.ladder(24)),
+    is_answered("forced choices", catalogs.forced_choices(18)),
+    is_answered("defaults in any order", catalogs.stamps(12)),
+    is_answered("false starts", catalogs.false_starts(13)),
+    is_answered("many exports", catalogs.exports(4_000, 10)),
+    is_answered("a value that goes round and round", catalogs.conveyor(2_000)),
+    is_answered("a wide record on a long way", catalogs.corridor(1_000, 30_000, 1)),
+    is_answered("the largest record", catalogs.corridor(10, 1_000_000, 0)),
+    is_answered("a search for each essential field", catalogs.lone_essentials(2_500)),
+    is_answered("a long route of large converters", catalogs.wheels([7, 9, 10], 5_000)),
+    is_answered("many fates on a long route", catalogs.funnel(10_000, 10_000)),
+  ]
+
+  if results.has(false) { 1 } else { 0 }
+}
