@@ -64,32 +64,49 @@ A route's **damage** is the sum of each field's importance times the percentage 
 
 A record may have up to 1,000,000 fields (`max_fields`).
 
-With no route, it fails with a `NoRoute` that says why: `:too_many_fields`, `:duplicate_field(name)`, `:unknown_format(name)`, `:not_connected`, `:requirements_unmet`, `:essential_lost(name)` or `:essentials_conflict`.
+With no route, it fails with a `NoRoute` that says why: `:too_many_fields`, `:duplicate_field(name)`, `:unknown_format(name)`, `:not_connected`, `:requirements_unmet`, `:essential_lost(name)` or `:essentials_conflict`. Its one other case is `:gave_up`, which doesn't mean that there's no route (see The limit on work).
 
 The package never looks inside a record, so it trusts your converters to do what they declare.
 
+## The limit on work
+The search is exact, and some small catalogs would take it hours. So each call has a limit on its work, which includes finding out why there's no route. If that runs out, the call fails with `:gave_up`, and a route may still exist. It never settles for a route that may not be the best.
+
+| To | Pass `find_route` |
+|-|-|
+| Use the default of 4,000,000,000 units | Nothing |
+| Set a limit for this call, from 0 up | `work_limit: :at_most(routes.default_work_limit / 10)` |
+| Lift the limit | `work_limit: :unlimited` |
+
+Work is counted, not timed. The same question with the same limit always gets the same answer, and a higher limit can only turn `:gave_up` into an answer. Whatever the limit, you're told of too many fields, a duplicate field, an unknown format or unconnected formats, and a format's route to itself has no steps. Those take one pass over the record and the catalog, which isn't counted.
+
+A unit is roughly a nanosecond. A call that uses up the default usually takes 0.5 to 6 s and less than 600 MB. Three unusual kinds of question can take more memory: a very wide record on a long route about 1 GB, a route of thousands of steps with large converters about 3 GB, and a wide catalog with tens of thousands of converters into the target 4 GB. The last can also take 10 s. Both time and memory fall roughly in step with the limit.
+
+**When a call gives up,** asking again in the same way won't help. You can:
+- Raise or lift the limit, if you can spare the time and the memory.
+- Give the lesser fields an importance of 0, so that the search doesn't weigh them.
+- Make a catalog of fewer converters, or find a route to a format on the way and another from there. The result may then not be the best overall.
+
 ## Speed
-The search is exact, and has no limit. On the random catalogs in test/large_catalogs.stet, it takes under a millisecond with 100 converters and 30 fields, and half a second with 600 converters, 100 fields and a route of 19 steps. Luck matters at that size: twelve such catalogs took from 0.1 s to 6 s, and up to 400 MB.
+On the random catalogs in test/large_catalogs.stet, the search takes under a millisecond with 100 converters and 30 fields, and half a second with 600 converters, 100 fields and a route of 19 steps. Luck matters at that size: twelve such catalogs took from 0.1 s to 6 s, and up to 400 MB, and the slowest need more than the default limit.
 
 Where there's little to choose, the time grows in step with the record, and 80,000 fields take half a second. It grows with the square of the number of converters that lead into the target: 2,000 of them, each from its own format, take over a second and 240 MB.
 
 The problem is NP-hard, and some small catalogs take exponential time. These are the known kinds:
 
-| A catalog with | Takes |
-|-|-|
-| A run of stages that each force a choice of which field to lose | 0.05 s for 15 stages, and 25 s for 20 |
-| A converter that requires many defaults, which each take a step of their own, in any order | 1 s for 12 defaults, and 25 s for 14 |
-| A run of stages that each offer two ways of several steps, where the worse way is declared first and starts as well as the better | 0.4 s for 12 stages, and 9 s for 14 |
-
-If strangers can declare converters, search inside `tasks.isolated` with a CPU limit.
+| A catalog with | With no limit, takes | The default is enough for |
+|-|-|-|
+| A run of stages that each force a choice of which field to lose | 0.05 s for 15 stages, and 25 s for 20 | 18 stages |
+| A converter that requires many defaults, which each take a step of their own, in any order | 0.3 s for 12 defaults, and 8 s for 14 | 12 defaults |
+| A run of stages that each offer two ways of several steps, where the worse way is declared first and starts as well as the better | 0.03 s for 12 stages, and 2 s for 14 | 14 stages |
 
 ## What's proved
-These hold for every catalog and record, whatever their sizes, importances and percentages. A chain is *allowed* if it's made of the catalog's converters, leads from your format to the one that you asked for, meets each step's requirements and loses no essential field.
+These hold for every catalog and record, whatever their sizes, importances and percentages, and under any limit on work. A chain is *allowed* if it's made of the catalog's converters, leads from your format to the one that you asked for, meets each step's requirements and loses no essential field.
 
 **The choice of route** (`find_route` in routes.stet)
 - The route is allowed, and reports on exactly your fields.
 - No allowed chain does less damage, and none that does the same damage is shorter.
-- You're refused only if no chain is allowed, or your record has too many fields or lists one twice. The reason that's given is true, and it's the first in the list above that applies.
+- Unless the call gives up, you're refused only if no chain is allowed, or your record has too many fields or lists one twice. The reason that's given is true, and it's the first in the list above that applies.
+- A call never gives up if its limit is lifted. Nor does it if the record has too many fields or a duplicate, or the formats are unknown, unconnected or the same.
 
 **What a route says** (`Route` in chains.stet)
 - Each fate is what the declarations say. A field only counts as kept, renamed or coarsened if every step hands on its own value, so a default never brings one back.
@@ -106,13 +123,17 @@ These hold for every catalog and record, whatever their sizes, importances and p
 
 ### Where the proofs stop
 - They're about calls that return or fail. It isn't proved that the search ends, or that it never panics. An index or a sum that the compiler can't show to be safe is checked at run time.
+- They don't say how much work a call does, so they'd allow one with a limit to give up too soon, or too late.
 - They take the declarations on trust. Nothing checks that your converters do what they declare.
 - They don't say which `BadDeclaration` you get if there are several problems.
 
 ## What's only tested
 - The search ends without a panic, even among cycles. It's compared with a model that tries every chain, on 1,500 small random catalogs with cycles, and on 400 without that have up to 74 fields, any importance and any coarsening. The model also checks the proofs' definitions, since it shares nothing with them.
+- That a call gives up below some limit, and from there on gives the answer that it does with none.
+- That with the default limit, eleven hard questions each end within 10 s and about 1 GB, and smaller ones of the same kinds are answered.
+- That weighty fields which exclude each other don't make the search try every way of harming the lesser ones.
 - How ties in both damage and length are settled.
 - That the time grows in step with the record, and that a converter which is plainly worse than another between the same formats doesn't hold the search up.
 - The wording of each refusal, bad declaration and fate.
 
-A script prints the timings for its random catalogs, but doesn't fail if they grow. The other figures under Speed were measured by hand.
+A script prints the timings for its random catalogs, but doesn't fail if they grow. The other figures for time and memory were measured by hand.
