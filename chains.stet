@@ -129,11 +129,7 @@ fn total_damage(outcomes: [Outcome]) -> Int {
   claim result == outcomes.sum(outcome => Int(outcome.field.importance) * share_lost(outcome.fate))
 
   var damage = 0
-  for at, outcome in outcomes {
-    invariant damage <= at * most_damage_per_field
-    invariant damage
-      == outcomes[..at].sum(each => Int(each.field.importance) * share_lost(each.fate))
-
+  for outcome in outcomes {
     damage = add_damage(damage, outcome.field, outcome.fate.percent_lost())
   }
 

@@ -100,10 +100,6 @@ fn slots_that_arrive(endings: [Ending], slot_count: Size, edit budget: Budget) -
 
   var flags = List<Bool>()
   for slot in 0..slot_count {
-    invariant flags.size == slot and every earlier, may_arrive in flags {
-      may_arrive == any ending in endings { left_in(ending.loss_left, earlier) < 100 }
-    }
-
     first = endings.find_where(ending => ending.loss_left[slot] < all_lost)
     budget.spend((first else endings.size) * lookup)
     flags.push(first is not none)

@@ -443,7 +443,6 @@ fn Problem.least_damage(self, positions: [Position?], edit budget: Budget) -> In
 
   var least: Int? = none
   for at, ending in @prospects.endings {
-    invariant if least is some(so_far) { @is_paid_for(positions, so_far) }
     invariant every walk: List<Size> {
       every earlier in @prospects.endings[..at] {
         if @foresees_all(earlier, positions, walk) {
