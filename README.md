@@ -79,7 +79,7 @@ The search is exact, and some small catalogs would take it hours. So each call h
 
 Work is counted, not timed. The same question with the same limit always gets the same answer, and a higher limit can only turn `:gave_up` into an answer. Whatever the limit, you're told of too many fields, a duplicate field, an unknown format or unconnected formats, and a format's route to itself has no steps. Those take one pass over the record and the catalog, which isn't counted.
 
-A unit is roughly a nanosecond. A call that uses up the default usually takes 0.5 to 6 s and less than 600 MB. Three unusual kinds of question can take more memory: a very wide record on a long route about 1 GB, a route of thousands of steps with large converters about 3 GB, and a wide catalog with tens of thousands of converters into the target 4 GB. The last can also take 10 s. Both time and memory fall roughly in step with the limit.
+A unit is roughly a nanosecond. In an optimized build, a call that uses up the default usually takes 0.5 to 6 s and less than 600 MB. Three unusual kinds of question can take more memory: a very wide record on a long route about 1 GB, a route of thousands of steps with large converters about 3 GB, and a wide catalog with tens of thousands of converters into the target 4 GB. The last can also take 10 s. Both time and memory fall roughly in step with the limit.
 
 **When a call gives up,** asking again in the same way won't help. You can:
 - Raise or lift the limit, if you can spare the time and the memory.

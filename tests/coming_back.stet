@@ -1,7 +1,8 @@
 // Checks that a call comes back in reasonable time and memory, however hard its question is.
+// test/coming_back.sh runs it.
 
 import tasks
-import ../tests/catalogs { Question }
+import ./catalogs { Question }
 
 const limits = tasks.Limits { cpu: :total(10s), memory: 1_000_000_000 }
 
