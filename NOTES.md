@@ -6,19 +6,23 @@ None.
 ## Rules that must always hold
 1. No route loses a field that I marked essential.
 2. No route uses a converter whose required fields aren't populated when its turn comes.
-3. A field's reported fate is what the declarations say happens to it. Once it's lost it stays lost, whatever default a later step supplies.
+3. A field's reported fate is what the declarations say happens to its best value. It's lost only when its last value is dropped, and then it stays lost, whatever default a later step supplies.
 4. Under any limit on work, no allowed route does less damage to my record than the one I get, and none that does the same damage is shorter.
 5. Under any limit on work, I'm told that there's no route only when there is none, or my record has too many fields or a duplicate. The reason is true, and the first that applies. Giving up is a different failure.
 6. A route leads from my format to the one I asked for, and running it calls my function once for each step, in order, until one fails.
 7. With the limit lifted, a call never gives up.
 8. The same question with the same limit always gets the same answer, and raising the limit never changes an answer other than giving up.
 9. Weighty fields that exclude each other don't make the search try every way of harming the lesser ones.
+10. A route lists a place for a field exactly when the declarations hand that field's own value there, step by step. A default never earns a field a place, even by being copied.
+11. A field's values never add up. Its damage is that of the one that has lost least, and rules 1 to 9 hold with copies too.
 
 ## Other rules
 - A route may pass through a format more than once, as when a detour picks up a default that a later step requires. A converter may lead from a format to itself.
 - From a format to itself the route has no steps, even if no converter knows that format.
 - If routes tie in both damage and length, the same question always gets the same one. Of two converters whose declarations differ only in name, the first is used.
-- A field goes to only one place. If a converter also derives a second field from it, that can only be declared as a default.
+- How many places a route gives a field doesn't decide a tie either way, so a tie may go to the route with more copies or with fewer.
+- Places are ordered by their percentages as reported, so all that have reached 99 count as equal.
+- A copy doesn't excuse two other fates: keeping and renaming a field is refused even if a copy repeats one of the two.
 - A converter can't accept either of two names for one intact field. That has to be declared as two converters, or as a merge that coarsens both.
 - Names are compared exactly, so case and spaces matter.
 - Repeating the same rule within a converter is accepted.
