@@ -225,6 +225,17 @@ fn Network.add_slot(edit self, format: Format, name: Str) -> Slot {
 
 pub type Slots = Set<(Format, Text)>
 
+pub spec fn Edge.has_move(self, source: Slot, move: Position) -> Bool { @moves.get(source) == move }
+
+pub spec fn Position.after(self, move: Position) -> Position {
+  Position { slot: move.slot, percent_lost: min(@percent_lost + move.percent_lost, 99) }
+}
+
+// One of the edge's moves takes a value from the first position to the second.
+pub spec fn Edge.takes(self, before: Position, after: Position) -> Bool {
+  any move: Position { @has_move(before.slot, move) and after == before.after(move) }
+}
+
 pub spec fn is_in(slots: Slots, slot: Slot, format: Format) -> Bool {
   slot < slots.size and slots.keys()[slot].0 == format
 }

@@ -15,6 +15,7 @@ part proofs/search
 import ./chains { Field, add_damage, is_at_most, max_fields, most_damage_per_field }
 import ./fates { all_lost, most_coarsened }
 import ./network { Edge, Format, Network, Position, Slot }
+import ./values { Value, Values, are_moved, has_as_good }
 import ./prospects { Ending, Prospects, foresees, has_moves, is_floor_on, is_set }
 import ./walks {
   damage_on, edge_at, format_at, is_direct, is_held, is_walk, keeps_essentials, loss_at, loss_on,
@@ -27,8 +28,7 @@ data State {
   format: Format,
   steps: Size,
 
-  // One for each field that's followed, which is none once the field is lost or sure to be.
-  positions: List<Position?>,
+  values: Values,
 
   // The watched slots that hold a value, whether it's the record's own or a default.
   populated: Set<Slot>,
@@ -71,7 +71,7 @@ type Problem {
 type Search {
   visits: List<Visit> = [],
 
-  // The visits to each format, as their states' `harm_bits` and their indexes.
+  // The visits to each format, as their values' `harm_bits` and their indexes.
   visits_by_format: List<List<(u64, Size)>>,
 
   queue: Heap<Candidate> = Heap(),
@@ -312,8 +312,7 @@ fn Problem.start(self) -> State {
   State {
     format: @from,
     steps: 0,
-    positions: @fields.map(field => @network.slot(@from, field.name)
-      .map(slot => Position { slot, percent_lost: 0 })),
+    values: Values.new(@fields.map(field => @network.slot(@from, field.name))),
     populated: Set.of(@at_start.filter(slot => @is_watched[slot])),
     walk: proof_only([]),
   }
@@ -355,8 +354,8 @@ fn Search.visit(edit self, problem: Problem, take state: State, link: Link?, edi
     @queue.push(candidate, comes_first)
   }
 
-  budget.spend(allocation + state.positions.size * storing)
-  @visits_by_format[state.format].push((state.harm_bits(), visit))
+  budget.spend(state.values.work_to_keep())
+  @visits_by_format[state.format].push((state.values.harm_bits(), visit))
   @visits.push(Visit { populated_bits: state.populated_bits(), state, link })
   prove every walk: List<Size> {
     if problem.is_rival(walk) and (old self).tracks(problem, walk, link) {
@@ -389,45 +388,43 @@ fn Problem.candidate(self, state: State, link: Link, edit budget: Budget) -> Can
     if @is_watched[slot] and not state.populated.has(slot) { return none }
   }
 
-  positions = @all_moved(state.positions, edge, edit budget)
+  values = state.values.after(edge, @prospects.may_arrive, edit budget)
   prove every walk: List<Size> {
     every at in 0..walk.size {
       if @is_rival(walk) and @covers(state, walk, at) and walk[at] == link.edge {
-        @are_ahead(positions, walk, at + 1)
+        @are_ahead(values.all, walk, at + 1)
       }
     }
   } by {
-    moves_keep_ahead(self, state.positions, positions, walk, at)
+    moves_keep_ahead(self, state.values.all, values.all, walk, at)
   }
 
-  least_damage = try @least_damage(positions, edit budget)
+  least_damage = try @least_damage(values, edit budget)
   prove if @is_real(state) and @leaves(state, link.edge) {
     is_walk(@network, @from, edge.to, state.walk + [link.edge])
       and damage_on(@network, @from, state.walk + [link.edge], @fields) <= least_damage
       and keeps_essentials(@network, @from, state.walk + [link.edge], @fields)
   } by {
-    moves_stay_real(self, state, link.edge, positions)
+    moves_stay_real(self, state, link.edge, values.all)
   }
 
   steps_left = @prospects.steps_left[edge.to] else panic("each usable edge leads to the target")
-  wear = wear_of(positions, @populated_after(state, edge, edit budget))
+  wear = wear_of(values, @populated_after(state, edge, edit budget))
   Candidate { least_damage, least_steps: state.steps + 1 + steps_left, steps_left, wear, link }
 }
 
 // Whichever of two states is plainly the better has the less wear, even if their estimates are the
 // same. It's only used for their order, so its units don't matter.
-fn wear_of(positions: [Position?], populated: Set<Slot>) -> Int {
-  positions.sum(position => Int(position?.percent_lost else all_lost)) - populated.size
-}
+fn wear_of(values: Values, populated: Set<Slot>) -> Int { -values.condition() - populated.size }
 
-// The least damage that a chain can end with once its fields are in these positions. It's exact in
-// the target, and none if an essential field is sure to be lost.
-fn Problem.least_damage(self, positions: [Position?], edit budget: Budget) -> Int? {
+// The least damage that a chain can end with once its fields have these values. It's exact in the
+// target, and none if an essential field is sure to be lost.
+fn Problem.least_damage(self, values: Values, edit budget: Budget) -> Int? {
   claim succeeds or budget.is_limited()
-  claim if succeeds and result is some(least) { @is_paid_for(positions, least) }
+  claim if succeeds and result is some(least) { @is_paid_for(values.all, least) }
   claim every walk: List<Size> {
     every at in 1..walk.size + 1 {
-      if succeeds and @is_rival(walk) and @are_ahead(positions, walk, at) {
+      if succeeds and @is_rival(walk) and @are_ahead(values.all, walk, at) {
         result is some(least) and least <= damage_on(@network, @from, walk, @fields)
       }
     }
@@ -435,8 +432,8 @@ fn Problem.least_damage(self, positions: [Position?], edit budget: Budget) -> In
 
   prove every walk: List<Size> {
     every at in 1..walk.size + 1 {
-      if @is_rival(walk) and @are_ahead(positions, walk, at) {
-        any ending in @prospects.endings { @foresees_all(ending, positions, walk) }
+      if @is_rival(walk) and @are_ahead(values.all, walk, at) {
+        any ending in @prospects.endings { @foresees_all(ending, values.all, walk) }
       }
     }
   }
@@ -445,61 +442,68 @@ fn Problem.least_damage(self, positions: [Position?], edit budget: Budget) -> In
   for at, ending in @prospects.endings {
     invariant every walk: List<Size> {
       every earlier in @prospects.endings[..at] {
-        if @foresees_all(earlier, positions, walk) {
+        if @foresees_all(earlier, values.all, walk) {
           least is some(so_far) and so_far <= damage_on(@network, @from, walk, @fields)
         }
       }
     }
 
     budget.spend(2 * glance)
-    damage = @least_damage_by(ending, positions, edit budget) else continue
-    least = min(least else damage, damage)
+    damage = @least_damage_by(ending, values, least else Int.max_value(), edit budget) else continue
+    least = damage
   }
 
   least
 }
 
+// Returns none as soon as an essential field is lost, or the damage has reached `to_beat`.
 fn Problem.least_damage_by(
   self,
   ending: Ending,
-  positions: [Position?],
+  values: Values,
+  to_beat: Int,
   edit budget: Budget,
 ) -> Int? {
-  claim if result is some(least) { @is_paid_for(positions, least) }
+  claim if result is some(least) { @is_paid_for(values.all, least) and least <= max(to_beat, 0) }
   claim every walk: List<Size> {
-    if @foresees_all(ending, positions, walk) {
-      result is some(least) and least <= damage_on(@network, @from, walk, @fields)
+    if @foresees_all(ending, values.all, walk) {
+      if result is some(least) {
+        least <= damage_on(@network, @from, walk, @fields)
+      } else {
+        to_beat <= damage_on(@network, @from, walk, @fields)
+      }
     }
   }
 
-  var damage = 0
+  var damage = 0, next: Size = 0
   for at, field in @fields {
     invariant damage <= at * most_damage_per_field
 
     // The estimate lies between the damage that's already done and what any rival ends with.
-    invariant damage >= damage_in(@fields, positions, at) and has_essentials(@fields, positions, at)
+    invariant damage >= damage_in(@fields, values.all, at)
+      and has_essentials(@fields, values.all, at)
     invariant every walk: List<Size> {
-      if @foresees_all(ending, positions, walk) {
+      if @foresees_all(ending, values.all, walk) {
         damage <= damage_on(@network, @from, walk, @fields[..at])
       }
     }
 
-    percent_lost = if positions[at] is some(position)
-        and ending.loss_left[position.slot] < all_lost {
-      min(position.percent_lost + ending.loss_left[position.slot], most_coarsened)
-    } else {
-      if field.is_essential {
-        budget.count(at * 2 * glance)
-        return none
-      }
-
-      all_lost
+    var percent_lost = all_lost
+    while values.all.get(next) is some(value) and value.field == at {
+      next += 1
+      left = ending.loss_left[value.slot]
+      if left >= all_lost { continue }
+      percent_lost = min(min(percent_lost, most_coarsened), Int(value.percent_lost) + left)
     }
 
     damage = max(add_damage(damage, field, percent_lost), @floors[at + 1])
+    if damage >= to_beat or (percent_lost == all_lost and field.is_essential) {
+      budget.count(max(at, next - 1) * 2 * glance)
+      return none
+    }
   }
 
-  budget.count(@fields.size * 2 * glance)
+  budget.count(values.span() * 2 * glance)
   damage
 }
 
@@ -512,7 +516,7 @@ fn Search.has_seen_better(self, state: State, edit budget: Budget) -> Bool {
     }
   }
 
-  unharmed = ~state.harm_bits()
+  unharmed = ~state.values.harm_bits()
   needed = state.populated_bits()
   seen = @visits_by_format[state.format]
   better = seen.find_where(((harmed, visit)) => {
@@ -561,13 +565,13 @@ fn Problem.after(self, state: State, index: Size, edit budget: Budget) -> State 
   next = State {
     format: edge.to,
     steps: state.steps + 1,
-    positions: @all_moved(state.positions, edge, edit budget),
+    values: state.values.after(edge, @prospects.may_arrive, edit budget),
     populated: @populated_after(state, edge, edit budget),
     walk: proof_only(state.walk + [index]),
   }
 
   prove if @is_real(state) and @leaves(state, index) { @is_real(next) } by {
-    moves_stay_real(self, state, index, next.positions)
+    moves_stay_real(self, state, index, next.values.all)
   }
 
   prove every walk: List<Size> {
@@ -577,7 +581,7 @@ fn Problem.after(self, state: State, index: Size, edit budget: Budget) -> State 
       }
     }
   } by {
-    moves_keep_ahead(self, state.positions, next.positions, walk, at)
+    moves_keep_ahead(self, state.values.all, next.values.all, walk, at)
     watched_values_follow(self, state.populated, next.populated, walk, at)
   }
 
@@ -588,46 +592,13 @@ fn Problem.populated_after(self, state: State, edge: Edge, edit budget: Budget) 
   edge.populated_after(state.populated, edit budget).filter(slot => @is_watched[slot])
 }
 
-fn Problem.all_moved(
-  self,
-  positions: [Position?],
-  edge: Edge,
-  edit budget: Budget,
-) -> List<Position?> {
-  claim @are_moved(positions, edge, result)
-
-  moving = positions.count(position => position is not none)
-  budget.count(allocation + positions.size * 3 * glance + moving * 4 * lookup)
-  positions.map(position => @moved(position, edge))
-}
-
-fn Problem.moved(self, position: Position?, edge: Edge) -> Position? {
-  before = try position
-  move = try edge.moves.get(before.slot)
-  if not @prospects.may_arrive[move.slot] { return none }
-  Position {
-    slot: move.slot,
-    percent_lost: min(before.percent_lost + move.percent_lost, most_coarsened),
-  }
-}
-
 // Whether every way to go on from the other state is open to this one, and ends at least as well.
 // Less damage in total isn't enough, since the fields that this one kept may be lost later anyway.
 fn State.is_as_good_as(self, other: State, edit budget: Budget) -> Bool {
   claim if result { dominates(self, other) }
 
   if @steps > other.steps { return false }
-  for at, position in other.positions {
-    theirs = position else continue
-    if @positions[at] is some(ours)
-        and ours.slot == theirs.slot
-        and ours.percent_lost <= theirs.percent_lost {
-      continue
-    }
-
-    budget.count((at + 1) * 2 * glance)
-    return false
-  }
+  if not @values.are_as_good_as(other.values, edit budget) { return false }
 
   var matched = 0
   for slot in other.populated {
@@ -635,19 +606,8 @@ fn State.is_as_good_as(self, other: State, edit budget: Budget) -> Bool {
     matched += 1
   }
 
-  budget.count(other.positions.size * 2 * glance + matched * lookup)
+  budget.count(matched * lookup)
   matched == other.populated.size
-}
-
-// Has a bit set for each field that isn't intact, though fields may share one. A state with a bit
-// that another lacks can't be as good as it, and that's much quicker to test.
-fn State.harm_bits(self) -> u64 {
-  var bits: u64 = 0
-  for at, position in @positions {
-    if position?.percent_lost != 0 { bits |= u64(1) << (at % 64) }
-  }
-
-  bits
 }
 
 // Has a bit set for each populated slot, though slots may share one. A state that lacks a bit of

@@ -6,8 +6,21 @@
 
 part of search
 
-spec fn position_in(positions: [Position?], field: Int) -> Position? {
-  if 0 <= field < positions.size { positions[field] } else { none }
+// The least that any of the field's values has lost.
+spec fn loss_in(values: [Value], field: Int) -> Int {
+  claim 0 <= result <= 100
+  claim every value in values {
+    if value.field == field { result <= value.percent_lost }
+  }
+
+  claim result == 100
+    or any value in values { value.field == field and value.percent_lost == result }
+
+  last = values.last() else return 100
+  min(
+    loss_in(values[..values.size - 1], field),
+    if last.field == field { last.percent_lost } else { 100 },
+  )
 }
 
 // Where the field at this index really is, after some steps of a walk.
@@ -16,29 +29,15 @@ spec fn Problem.position_on(self, walk: [Size], steps: Int, field: Int) -> Posit
   position_at(@network, slot_of(@network, @from, @fields[field].name), walk, steps)
 }
 
-// Each value has taken the edge, unless it has been given up because it can't arrive.
-spec fn Problem.are_moved(self, before: [Position?], edge: Edge, after: [Position?]) -> Bool {
-  every field in 0..@fields.size {
-    position_in(after, field)
-      == if moved_by(edge, position_in(before, field)) is some(position)
-          and is_set(@prospects.may_arrive, position.slot) {
-            position
-          } else {
-            none
-          }
-  }
-}
-
 // The first half.
 
 spec fn Problem.leaves(self, state: State, index: Size) -> Bool {
   @network.edges.get(index) is some(edge) and edge.from == state.format
 }
 
-spec fn Problem.are_real(self, positions: [Position?], walk: [Size]) -> Bool {
-  every field in 0..@fields.size {
-    position_in(positions, field) is none
-      or position_in(positions, field) == @position_on(walk, walk.size, field)
+spec fn Problem.are_real(self, values: [Value], walk: [Size]) -> Bool {
+  every value in values {
+    @position_on(walk, walk.size, value.field) == value.position()
   }
 }
 
@@ -46,26 +45,26 @@ spec fn Problem.is_real(self, state: State) -> Bool {
   opaque
   state.steps == state.walk.size
     and is_walk(@network, @from, state.format, state.walk)
-    and @are_real(state.positions, state.walk)
+    and @are_real(state.values.all, state.walk)
 }
 
-spec fn damage_in(fields: [Field], positions: [Position?], count: Int) -> Int {
+spec fn damage_in(fields: [Field], values: [Value], count: Int) -> Int {
   if not (0 < count <= fields.size) { return 0 }
-  damage_in(fields, positions, count - 1)
-    + Int(fields[count - 1].importance) * loss_at(position_in(positions, count - 1))
+  damage_in(fields, values, count - 1)
+    + Int(fields[count - 1].importance) * loss_in(values, count - 1)
 }
 
-spec fn has_essentials(fields: [Field], positions: [Position?], count: Int) -> Bool {
+spec fn has_essentials(fields: [Field], values: [Value], count: Int) -> Bool {
   every at, field in fields {
-    if at < count and field.is_essential { position_in(positions, at) is not none }
+    if at < count and field.is_essential { loss_in(values, at) < 100 }
   }
 }
 
 // The estimate includes all the damage that has been done so far, and no more than could be.
-spec fn Problem.is_paid_for(self, positions: [Position?], estimate: Int) -> Bool {
-  estimate >= damage_in(@fields, positions, @fields.size)
+spec fn Problem.is_paid_for(self, values: [Value], estimate: Int) -> Bool {
+  estimate >= damage_in(@fields, values, @fields.size)
     and estimate <= @fields.size * most_damage_per_field
-    and has_essentials(@fields, positions, @fields.size)
+    and has_essentials(@fields, values, @fields.size)
 }
 
 spec fn Problem.is_honest(self, candidate: Candidate, walk: [Size]) -> Bool {
@@ -79,9 +78,14 @@ spec fn Problem.is_honest(self, candidate: Candidate, walk: [Size]) -> Bool {
     and walk.size <= candidate.least_steps
 }
 
-proof fn moves_stay_real(problem: Problem, state: State, index: Size, after: [Position?]) {
+proof fn moves_stay_real(problem: Problem, state: State, index: Size, after: [Value]) {
   require problem.is_real(state), problem.leaves(state, index)
-  require problem.are_moved(state.positions, problem.network.edges[index], after)
+  require are_moved(
+    state.values.all,
+    problem.network.edges[index],
+    problem.prospects.may_arrive,
+    after,
+  )
   claim problem.are_real(after, state.walk + [index])
   claim is_walk(
     problem.network,
@@ -107,16 +111,12 @@ spec fn Problem.is_within_limits(self, walk: [Size]) -> Bool {
   }
 }
 
-spec fn is_ahead(ours: Position?, theirs: Position?) -> Bool {
-  other = theirs else return true
-  ours is some(own) and own.slot == other.slot and own.percent_lost <= other.percent_lost
-}
-
 // Each field that the walk will deliver is where the walk has it now, and in as good a condition.
-spec fn Problem.are_ahead(self, positions: [Position?], walk: [Size], steps: Int) -> Bool {
+spec fn Problem.are_ahead(self, values: [Value], walk: [Size], steps: Int) -> Bool {
   every field in 0..@fields.size {
     @position_on(walk, walk.size, field) is none
-      or is_ahead(position_in(positions, field), @position_on(walk, steps, field))
+      or (@position_on(walk, steps, field) is some(position)
+        and has_as_good(values, field, position))
   }
 }
 
@@ -132,21 +132,24 @@ spec fn Problem.covers(self, state: State, walk: [Size], steps: Int) -> Bool {
   0 <= steps < walk.size
     and state.format == format_at(@network, @from, walk, steps)
     and state.steps <= steps
-    and @are_ahead(state.positions, walk, steps)
+    and @are_ahead(state.values.all, walk, steps)
     and @has_watched_values(state.populated, walk, steps)
 }
 
 spec fn dominates(state: State, other: State) -> Bool {
   state.steps <= other.steps
-    and (every field in 0..other.positions.size {
-      is_ahead(position_in(state.positions, field), other.positions[field])
+    and (every value in other.values.all {
+      has_as_good(state.values.all, value.field, value.position())
     })
     and every slot in other.populated { state.populated.has(slot) }
 }
 
-spec fn Problem.foresees_all(self, ending: Ending, positions: [Position?], walk: [Size]) -> Bool {
+spec fn Problem.foresees_all(self, ending: Ending, values: [Value], walk: [Size]) -> Bool {
   @is_within_limits(walk) and every field in 0..@fields.size {
-    foresees(ending, position_in(positions, field), @position_on(walk, walk.size, field))
+    outcome = @position_on(walk, walk.size, field)
+    outcome is none or any value in values {
+      value.field == field and foresees(ending, value.position(), outcome)
+    }
   }
 }
 
@@ -157,13 +160,13 @@ spec fn Problem.is_no_worse(self, candidate: Candidate, walk: [Size]) -> Bool {
 
 proof fn moves_keep_ahead(
   problem: Problem,
-  before: [Position?],
-  after: [Position?],
+  before: [Value],
+  after: [Value],
   walk: [Size],
   at: Int,
 ) {
   require problem.is_rival(walk), 0 <= at < walk.size, problem.are_ahead(before, walk, at)
-  require problem.are_moved(before, edge_at(problem.network, walk, at), after)
+  require are_moved(before, edge_at(problem.network, walk, at), problem.prospects.may_arrive, after)
   claim problem.are_ahead(after, walk, at + 1)
 
   prove every field in 0..problem.fields.size {

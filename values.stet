@@ -1,0 +1,143 @@
+// Where the fields that a search follows have their values, at the end of some chain.
+
+import ./fates { all_lost, most_coarsened }
+import ./network { Edge, Position, Slot }
+import ./prospects { is_set }
+import ./work { Budget, allocation, glance, lookup, storing }
+
+// One value of the field at this index. A search keeps millions of these, so they're packed.
+pub data Value { field: u32, percent_lost: u8 where it <= 99, slot: Slot }
+
+// They're in order of field and then slot. A field has none once it's lost, or sure to be.
+pub type Values { pub readonly all: List<Value>, field_count: Size }
+  claim are_by_field(@all)
+
+// Each field starts intact in its slot, if it has one.
+pub fn Values.new(starts: [Slot?]) -> Values {
+  claim every value in result.all {
+    value.percent_lost == 0 and value.field < starts.size and starts[value.field] == value.slot
+  }
+
+  claim every field, start in starts {
+    if start is some(slot) {
+      has_as_good(result.all, field, Position { slot, percent_lost: 0 })
+    }
+  }
+
+  var all = List<Value>()
+  for field, start in starts {
+    if start is some(slot) { all.push(Value { field: u32(field), percent_lost: 0, slot }) }
+  }
+
+  Values { all, field_count: starts.size }
+}
+
+// Takes each value along the edge, and gives up on those that can't reach the target from there.
+pub fn Values.after(self, edge: Edge, may_arrive: [Bool], edit budget: Budget) -> Values {
+  claim are_moved(@all, edge, may_arrive, result.all)
+
+  budget.count(allocation + @span() * 3 * glance + @all.size * 4 * lookup)
+  var all = List<Value>()
+  all.reserve_exact(@all.size)
+  for value in @all {
+    move = edge.moves.get(value.slot) else continue
+    if may_arrive[move.slot] { all.push(value.after(move)) }
+  }
+
+  Values { all, field_count: @field_count }
+}
+
+fn Value.after(self, move: Position) -> Value {
+  percent_lost = u8(min(@percent_lost + move.percent_lost, most_coarsened))
+  Value { field: @field, percent_lost, slot: move.slot }
+}
+
+// Whether each of the other's values is here too, in as good a condition.
+pub fn Values.are_as_good_as(self, other: Values, edit budget: Budget) -> Bool {
+  claim if result {
+    every value in other.all { has_as_good(@all, value.field, value.position()) }
+  }
+
+  var next: Size = 0
+  for at, theirs in other.all {
+    while next < @all.size and @all[next].key() < theirs.key() { next += 1 }
+    if next < @all.size
+        and @all[next].key() == theirs.key()
+        and @all[next].percent_lost <= theirs.percent_lost {
+      next += 1
+      continue
+    }
+
+    budget.count(max(max(Int(theirs.field), at) + 1, next) * 2 * glance)
+    return false
+  }
+
+  budget.count(max(other.span(), next) * 2 * glance)
+  true
+}
+
+fn Value.key(self) -> (u32, Slot) { (@field, @slot) }
+
+// Has a bit set for each field with no intact value, though fields may share one. Values with a bit
+// that others lack can't be as good as those, and that's much quicker to test.
+pub fn Values.harm_bits(self) -> u64 {
+  var bits: u64 = 0, next = 0
+  for value in @all {
+    if value.percent_lost > 0 { continue }
+    bits |= bits_for(next, value.field)
+    next = Int(value.field) + 1
+  }
+
+  bits | bits_for(next, @field_count)
+}
+
+fn bits_for(first: Int, end: Int) -> u64 {
+  var bits: u64 = 0
+  for field in first..min(end, first + 64) { bits |= u64(1) << (field % 64) }
+  bits
+}
+
+// It's more for values that are plainly better than others. It isn't a measure of damage.
+pub fn Values.condition(self) -> Int { @all.sum(value => all_lost - Int(value.percent_lost)) }
+
+pub fn Values.work_to_keep(self) -> Int { allocation + @span() * storing }
+
+// The length of a pass over the fields and their values.
+pub fn Values.span(self) -> Size { max(@field_count, @all.size) }
+
+// The claims are written in terms of these definitions.
+
+pub spec fn Value.position(self) -> Position {
+  Position { slot: @slot, percent_lost: @percent_lost }
+}
+
+pub spec fn are_by_field(values: [Value]) -> Bool {
+  every j in 0..values.size {
+    every i in 0..j { values[i].field <= values[j].field }
+  }
+}
+
+// The field has a value in this slot, which has lost no more than this.
+pub spec fn has_as_good(values: [Value], field: Int, position: Position) -> Bool {
+  any value in values {
+    value.field == field
+      and value.slot == position.slot
+      and value.percent_lost <= position.percent_lost
+  }
+}
+
+// Nothing has appeared but by a move, and no move is left out that might be of use.
+pub spec fn are_moved(before: [Value], edge: Edge, may_arrive: [Bool], after: [Value]) -> Bool {
+  (every value in after {
+    any source in before {
+      source.field == value.field and edge.takes(source.position(), value.position())
+    }
+  })
+    and every source in before {
+      every move: Position {
+        if edge.has_move(source.slot, move) and is_set(may_arrive, move.slot) {
+          has_as_good(after, source.field, source.position().after(move))
+        }
+      }
+    }
+}
