@@ -9,16 +9,19 @@ pub type Format = Size
 // A field of one format. Two formats' fields are different slots, even if they share a name.
 pub type Slot = Size
 
-// Where a field is, and how much of it has been lost.
+// Where a value is, and how much of it has been lost.
 pub data Position { slot: Slot, percent_lost: Int where 0 <= it <= 99 }
+
+pub type Moves = Map<Slot, List<Position>>
 
 pub data Edge {
   from: Format,
   to: Format,
   requires: List<Slot>,
 
-  // Where each field that survives goes, and how much this converter takes from it.
-  moves: Map<Slot, Position>,
+  // Everywhere that each slot's value goes, and how much this converter takes from it.
+  moves: Moves,
+  move_count: Size,
 
   defaults: List<Slot>,
 }
@@ -26,9 +29,7 @@ pub data Edge {
 // Returns the slots that hold a value after this step, given those that did before it.
 pub fn Edge.populated_after(self, before: Set<Slot>, edit budget: Budget) -> Set<Slot> {
   claim every slot: Slot {
-    result.has(slot)
-      == (@defaults.has(slot)
-        or any source, move in @moves { move.slot == slot and before.has(source) })
+    result.has(slot) == (@defaults.has(slot) or any source in before { @feeds(source, slot) })
   }
 
   budget.count(allocation + (@defaults.size + before.size) * storing)
@@ -36,12 +37,13 @@ pub fn Edge.populated_after(self, before: Set<Slot>, edit budget: Budget) -> Set
   for slot in before {
     invariant every each: Slot {
       after.has(each)
-        == (@defaults.has(each) or any source, move in @moves {
-          move.slot == each and before.has(source) and not _rest.has(source)
-        })
+        == (@defaults.has(each)
+          or any source in before { not _rest.has(source) and @feeds(source, each) })
     }
 
-    if @moves.get(slot) is some(move) { after.add(move.slot) }
+    moves = @moves.get(slot) else continue
+    budget.count((moves.size - 1) * storing)
+    for move in moves { after.add(move.slot) }
   }
 
   after
@@ -167,30 +169,45 @@ fn Network.add(edit self, converter: Converter) {
 
   from = @add_format(converter.from)
   to = @add_format(converter.to)
-  var moves = Map<Slot, Position>()
+  var moves = Moves(), move_count: Size = 0
   all = transfers(converter)
   spec start = self
   for at, transfer in all {
     invariant @extends(start)
       and identical(@edges, start.edges)
       and identical(@formats, start.formats)
-    invariant every source, move in moves {
-      is_declared_move(@slots, from, to, source, move, converter)
-    }
-
-    invariant every earlier in all[..at] { has_move_from(@slots, moves, from, earlier.from) }
+    invariant are_declared(@slots, moves, from, to, converter)
+    invariant every earlier in all[..at] { has_move_for(@slots, moves, from, to, earlier) }
 
     source = @add_slot(from, transfer.from)
-    moves[source] = Position {
-      slot: @add_slot(to, transfer.to),
-      percent_lost: transfer.percent_lost,
-    }
+    move = Position { slot: @add_slot(to, transfer.to), percent_lost: transfer.percent_lost }
+    if add_move(edit moves, source, move) { move_count += 1 }
   }
 
   requires = @add_slots(from, converter.requires)
   defaults = @add_slots(to, converter.defaults)
   @outgoing[from].push(@edges.size)
-  @edges.push(Edge { from, to, requires, moves, defaults })
+  @edges.push(Edge { from, to, requires, moves, move_count, defaults })
+}
+
+// Returns false if it only repeats the slot's first move. Any other repeat costs a little work,
+// and changes nothing.
+fn add_move(edit moves: Moves, source: Slot, move: Position) -> Bool {
+  claim every each: Slot {
+    every other: Position {
+      lists(moves, each, other)
+        == (lists(old moves, each, other) or (each == source and other == move))
+    }
+  }
+
+  if edit moves.get(source) is some(listed) {
+    if listed.first() == move { return false }
+    listed.push(move)
+  } else {
+    moves[source] = [move]
+  }
+
+  true
 }
 
 fn Network.add_format(edit self, name: Str) -> Format {
@@ -225,7 +242,17 @@ fn Network.add_slot(edit self, format: Format, name: Str) -> Slot {
 
 pub type Slots = Set<(Format, Text)>
 
-pub spec fn Edge.has_move(self, source: Slot, move: Position) -> Bool { @moves.get(source) == move }
+pub spec fn lists(moves: Moves, source: Slot, move: Position) -> Bool {
+  moves.get(source) is some(listed) and listed.has(move)
+}
+
+pub spec fn Edge.has_move(self, source: Slot, move: Position) -> Bool {
+  lists(@moves, source, move)
+}
+
+pub spec fn Edge.feeds(self, source: Slot, slot: Slot) -> Bool {
+  any move: Position { @has_move(source, move) and move.slot == slot }
+}
 
 pub spec fn Position.after(self, move: Position) -> Position {
   Position { slot: move.slot, percent_lost: min(@percent_lost + move.percent_lost, 99) }
@@ -259,8 +286,12 @@ pub spec fn fits(edge: Edge, format_count: Size, slots: Slots) -> Bool {
     and edge.to < format_count
     and (every slot in edge.requires { is_in(slots, slot, edge.from) })
     and (every slot in edge.defaults { is_in(slots, slot, edge.to) })
-    and every source, move in edge.moves {
-      is_in(slots, source, edge.from) and is_in(slots, move.slot, edge.to)
+    and every source: Slot {
+      every move: Position {
+        if edge.has_move(source, move) {
+          is_in(slots, source, edge.from) and is_in(slots, move.slot, edge.to)
+        }
+      }
     }
 }
 
@@ -281,14 +312,26 @@ pub spec fn Network.is_edge_of(self, edge: Edge, converter: Converter) -> Bool {
     and @is_format(edge.to, converter.to)
     and are_slots(@slots, edge.requires, edge.from, converter.requires)
     and are_slots(@slots, edge.defaults, edge.to, converter.defaults)
-    and (every source, move in edge.moves {
-      is_declared_move(@slots, edge.from, edge.to, source, move, converter)
-    })
+    and are_declared(@slots, edge.moves, edge.from, edge.to, converter)
     and every transfer: Transfer {
       if declares(converter, transfer) {
-        has_move_from(@slots, edge.moves, edge.from, transfer.from)
+        has_move_for(@slots, edge.moves, edge.from, edge.to, transfer)
       }
     }
+}
+
+pub spec fn are_declared(
+  slots: Slots,
+  moves: Moves,
+  from: Format,
+  to: Format,
+  converter: Converter,
+) -> Bool {
+  every source: Slot {
+    every move: Position {
+      if lists(moves, source, move) { is_declared_move(slots, from, to, source, move, converter) }
+    }
+  }
 }
 
 pub spec fn is_declared_move(
@@ -306,13 +349,21 @@ pub spec fn is_declared_move(
   })
 }
 
-pub spec fn has_move_from(
+pub spec fn has_move_for(
   slots: Slots,
-  moves: Map<Slot, Position>,
-  format: Format,
-  name: Str,
+  moves: Moves,
+  from: Format,
+  to: Format,
+  transfer: Transfer,
 ) -> Bool {
-  any source in 0..slots.size { is_slot(slots, source, format, name) and moves.has(source) }
+  any source: Slot {
+    any move: Position {
+      lists(moves, source, move)
+        and is_slot(slots, source, from, transfer.from)
+        and is_slot(slots, move.slot, to, transfer.to)
+        and move.percent_lost == transfer.percent_lost
+    }
+  }
 }
 
 // Each format and slot of the earlier network has kept its number.

@@ -6,7 +6,7 @@ part proofs/prospects
 
 import ./fates { all_lost, most_coarsened }
 import ./network { Edge, Format, Network, Position, Slot, fits, is_in }
-import ./walks { edge_at, format_at, is_direct, is_held, position_at }
+import ./walks { edge_at, format_at, is_direct, is_held, loss_from, reaches }
 import ./work { Budget, allocation, glance, lookup, storing }
 
 // The least that a field in each slot has still to lose, on chains that end with one edge. That's
@@ -65,7 +65,7 @@ pub fn Prospects.new(
     edge = network.edges[index]
     outgoing[edge.from].push(index)
     if edge.to == to { continue }
-    budget.spend(edge.moves.size * storing)
+    budget.spend(edge.move_count * storing)
     add_arrivals(edge, edit arrivals)
   }
 
@@ -111,7 +111,9 @@ fn slots_that_arrive(endings: [Ending], slot_count: Size, edit budget: Budget) -
 fn add_arrivals(edge: Edge, edit arrivals: [List<Position>]) {
   claim has_moves(arrivals, edge) and only_adds_for(edge, old arrivals, arrivals)
 
-  for source, move in edge.moves { arrivals[move.slot].push(Position { ..move, slot: source }) }
+  for source, moves in edge.moves {
+    for move in moves { arrivals[move.slot].push(Position { ..move, slot: source }) }
+  }
 }
 
 // Marks a slot, and all those from which a value might reach it.
@@ -193,7 +195,7 @@ fn runnable_edges(
       missing = edge.requires.find_where(slot => not may_hold[slot])
       budget.spend(lookup + (missing else edge.requires.size) * glance)
       if missing is not none { continue }
-      budget.spend((edge.defaults.size + edge.moves.size) * 2 * glance)
+      budget.spend((edge.defaults.size + edge.move_count) * 2 * glance)
       is_runnable[index] = true
       if not replace(edit is_reached[edge.to], true) { changed.add(edge.to) }
       if fill_outputs(edge, edit may_hold) { changed.add(edge.to) }
@@ -224,14 +226,17 @@ fn indexes_of(flags: [Bool]) -> List<Size> {
 fn fill_outputs(edge: Edge, edit may_hold: [Bool]) -> Bool {
   claim result or may_hold == old may_hold
   claim every slot in edge.defaults { is_set(may_hold, slot) }
-  claim every source, move in edge.moves {
-    if is_set(old may_hold, source) { is_set(may_hold, move.slot) }
+  claim every source: Slot {
+    every move: Position {
+      if edge.has_move(source, move) and is_set(old may_hold, source) {
+        is_set(may_hold, move.slot)
+      }
+    }
   }
 
   claim every slot in 0..may_hold.size {
     if may_hold[slot] != (old may_hold)[slot] {
-      may_hold[slot]
-        and (edge.defaults.has(slot) or any _, move in edge.moves { move.slot == slot })
+      may_hold[slot] and (edge.defaults.has(slot) or any source: Slot { edge.feeds(source, slot) })
     }
   }
 
@@ -240,12 +245,15 @@ fn fill_outputs(edge: Edge, edit may_hold: [Bool]) -> Bool {
     if not replace(edit may_hold[slot], true) { has_grown = true }
   }
 
-  for source, move in edge.moves {
+  for source, moves in edge.moves {
     invariant every slot in 0..may_hold.size {
       if (old may_hold)[slot] { may_hold[slot] }
     }
 
-    if may_hold[source] and not replace(edit may_hold[move.slot], true) { has_grown = true }
+    if not may_hold[source] { continue }
+    for move in moves {
+      if not replace(edit may_hold[move.slot], true) { has_grown = true }
+    }
   }
 
   has_grown
@@ -303,29 +311,35 @@ fn ending_with(last: Edge, arrivals: [List<Position>], edit budget: Budget) -> E
   claim if succeeds and stands_apart(last, arrivals) { is_ending_of(result, last, arrivals) }
 
   var loss_left = List.filled(arrivals.size, u8(all_lost)), queue = Deque<Slot>()
-  for source, move in last.moves {
+  for source, moves in last.moves {
     invariant if stands_apart(last, arrivals) {
-      (every each, step in last.moves { _rest.has(each) or is_last_move(loss_left, each, step) })
+      (every each: Slot {
+        every step: Position {
+          if last.has_move(each, step) { _rest.has(each) or is_last_move(loss_left, each, step) }
+        }
+      })
         and every slot in 0..arrivals.size {
           left_in(loss_left, slot) >= 100 or queue.items().has(slot) or arrivals[slot].is_empty()
         }
     }
 
-    loss_left[move.slot] = 0
-    loss_left[source] = u8(move.percent_lost)
+    for move in moves {
+      loss_left[move.slot] = 0
+      loss_left[source] = min(loss_left[source], u8(move.percent_lost))
+    }
+
     queue.push_back(source)
   }
 
   while queue.pop_front() is some(slot) {
     invariant if stands_apart(last, arrivals) {
-      (every each, step in last.moves { is_last_move(loss_left, each, step) })
-        and is_relaxed_but(loss_left, arrivals, queue.items())
+      has_last_moves(loss_left, last) and is_relaxed_but(loss_left, arrivals, queue.items())
     }
 
     budget.spend(lookup + arrivals[slot].size * 2 * glance)
     for at, source in arrivals[slot] {
       invariant if stands_apart(last, arrivals) {
-        (every each, step in last.moves { is_last_move(loss_left, each, step) })
+        has_last_moves(loss_left, last)
           and (every other in 0..arrivals.size {
             other == slot
               or queue.items().has(other)
@@ -375,6 +389,15 @@ pub spec fn Prospects.is_hopeful_of(self, network: Network, walk: [Size]) -> Boo
     and (every at in 0..walk.size - 1 { has_moves(@arrivals, edge_at(network, walk, at)) })
     and (any ending in @endings { is_floor_on(ending, network, walk) })
     and @marks_all_that_arrive()
+    and every at in 0..walk.size { marks_sources_on(@may_arrive, edge_at(network, walk, at)) }
+}
+
+pub spec fn marks_sources_on(is_marked: [Bool], edge: Edge) -> Bool {
+  every source: Slot {
+    every move: Position {
+      if edge.has_move(source, move) and is_set(is_marked, move.slot) { is_set(is_marked, source) }
+    }
+  }
 }
 
 pub spec fn Prospects.marks_all_that_arrive(self) -> Bool {
@@ -385,28 +408,37 @@ pub spec fn Prospects.marks_all_that_arrive(self) -> Bool {
   }
 }
 
-// A value that survives the walk loses at least what the ending foresees, after any of its steps.
+// After each step, a field that survives the walk has a value that the ending is hopeful enough of.
 pub spec fn is_floor_on(ending: Ending, network: Network, walk: [Size]) -> Bool {
   every start: Slot? {
-    every at in 1..walk.size + 1 {
-      foresees(
-        ending,
-        position_at(network, start, walk, at),
-        position_at(network, start, walk, walk.size),
-      )
-    }
+    every at in 1..walk.size + 1 { is_floor_at(ending, network, start, walk, at) }
   }
 }
 
-pub spec fn foresees(ending: Ending, position: Position?, outcome: Position?) -> Bool {
-  last = outcome else return true
-  now = position else return false
+pub spec fn is_floor_at(
+  ending: Ending,
+  network: Network,
+  start: Slot?,
+  walk: [Size],
+  at: Int,
+) -> Bool {
+  loss = loss_from(network, start, walk)
+  loss == 100 or any now: Position {
+    reaches(network, start, walk, at, now) and foresees(ending, now, loss)
+  }
+}
+
+pub spec fn foresees(ending: Ending, now: Position, loss: Int) -> Bool {
   left = left_in(ending.loss_left, now.slot)
-  left < 100 and min(now.percent_lost + left, 99) <= last.percent_lost
+  left < 100 and min(now.percent_lost + left, 99) <= loss
 }
 
 pub spec fn has_moves(arrivals: [List<Position>], edge: Edge) -> Bool {
-  every source, move in edge.moves { has_move(arrivals, source, move) }
+  every source: Slot {
+    every move: Position {
+      if edge.has_move(source, move) { has_move(arrivals, source, move) }
+    }
+  }
 }
 
 pub spec fn has_move(arrivals: [List<Position>], source: Slot, move: Position) -> Bool {

@@ -18,8 +18,8 @@ import ./network { Edge, Format, Network, Position, Slot }
 import ./values { Value, Values, are_moved, has_as_good }
 import ./prospects { Ending, Prospects, foresees, has_moves, is_floor_on, is_set }
 import ./walks {
-  damage_on, edge_at, format_at, is_direct, is_held, is_walk, keeps_essentials, loss_at, loss_on,
-  moved_by, may_take, position_at, slot_of, slots_of,
+  damage_on, edge_at, format_at, is_direct, is_held, is_walk, keeps_essentials, loss_on, may_take,
+  reaches, slot_of, slots_of,
 }
 import ./work { Budget, allocation, fetch, glance, lookup, storing }
 

@@ -34,17 +34,32 @@ pub fn Values.new(starts: [Slot?]) -> Values {
 
 // Takes each value along the edge, and gives up on those that can't reach the target from there.
 pub fn Values.after(self, edge: Edge, may_arrive: [Bool], edit budget: Budget) -> Values {
-  claim are_moved(@all, edge, may_arrive, result.all)
+  claim succeeds or budget.is_limited()
+  claim if succeeds { are_moved(@all, edge, may_arrive, result.all) }
 
   budget.count(allocation + @span() * 3 * glance + @all.size * 4 * lookup)
   var all = List<Value>()
   all.reserve_exact(@all.size)
   for value in @all {
-    move = edge.moves.get(value.slot) else continue
-    if may_arrive[move.slot] { all.push(value.after(move)) }
+    moves = edge.moves.get(value.slot) else continue
+    for move in moves {
+      if may_arrive[move.slot] { all.push(value.after(move)) }
+    }
   }
 
+  // Only a field with several values can be out of order, or have two that meet in one slot.
+  if any at in 1..all.size { all[at - 1].key() >= all[at].key() } { keep_best(edit all) }
   Values { all, field_count: @field_count }
+}
+
+// Puts the values in order, and leaves each field only its best in each slot.
+fn keep_best(edit values: List<Value>) {
+  claim are_by_field(values)
+  claim every value in values { (old values).has(value) }
+  claim every value in old values { has_as_good(values, value.field, value.position()) }
+
+  values.sort_by(value => (value.field, value.slot, value.percent_lost))
+  values.dedup_by(value => value.key())
 }
 
 fn Value.after(self, move: Position) -> Value {

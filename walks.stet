@@ -12,7 +12,7 @@ import ./network { Edge, Format, Network, Position, Slot, is_slot }
 // The edge that a walk takes at this step. Where there's none, it's one that passes nothing on.
 pub spec fn edge_at(network: Network, walk: [Size], at: Int) -> Edge {
   if 0 <= at < walk.size and walk[at] < network.edges.size { return network.edges[walk[at]] }
-  Edge { from: 0, to: 0, requires: [], moves: Map(), defaults: [] }
+  Edge { from: 0, to: 0, requires: [], moves: Map(), move_count: 0, defaults: [] }
 }
 
 // The format that a walk is in after this many steps.
@@ -53,8 +53,8 @@ pub spec fn is_held(
 ) -> Bool {
   if steps <= 0 { return at_start.has(slot) }
   edge = edge_at(network, walk, steps - 1)
-  edge.defaults.has(slot) or any source, move in edge.moves {
-    move.slot == slot and is_held(network, at_start, walk, steps - 1, source)
+  edge.defaults.has(slot) or any source: Slot {
+    edge.feeds(source, slot) and is_held(network, at_start, walk, steps - 1, source)
   }
 }
 
@@ -64,22 +64,41 @@ pub spec fn can_run(network: Network, at_start: [Slot], walk: [Size]) -> Bool {
   }
 }
 
-pub spec fn moved_by(edge: Edge, position: Position?) -> Position? {
-  before = try position
-  move = try edge.moves.get(before.slot)
-  Position { slot: move.slot, percent_lost: min(before.percent_lost + move.percent_lost, 99) }
+// Whether the value that started in a slot, or a copy of it, is here after this many steps.
+pub spec fn reaches(
+  network: Network,
+  start: Slot?,
+  walk: [Size],
+  steps: Int,
+  position: Position,
+) -> Bool {
+  if steps <= 0 { return start == position.slot and position.percent_lost == 0 }
+  any before: Position {
+    reaches(network, start, walk, steps - 1, before)
+      and edge_at(network, walk, steps - 1).takes(before, position)
+  }
 }
 
-// Where the value that started in a slot is after this many steps.
-pub spec fn position_at(network: Network, start: Slot?, walk: [Size], steps: Int) -> Position? {
-  if steps <= 0 { return Position { slot: try start, percent_lost: 0 } }
-  moved_by(edge_at(network, walk, steps - 1), position_at(network, start, walk, steps - 1))
-}
+// The least that it has lost, wherever the whole walk takes it.
+pub spec fn loss_from(network: Network, start: Slot?, walk: [Size]) -> Int {
+  opaque
 
-pub spec fn loss_at(position: Position?) -> Int { position?.percent_lost else 100 }
+  claim 0 <= result <= 100
+  claim result == 100 or any position: Position {
+    reaches(network, start, walk, walk.size, position) and position.percent_lost == result
+  }
+
+  claim every position: Position {
+    if reaches(network, start, walk, walk.size, position) { result <= position.percent_lost }
+  }
+
+  range_list(0, 100).find_where(percent => any position: Position {
+    reaches(network, start, walk, walk.size, position) and position.percent_lost == percent
+  }) else 100
+}
 
 pub spec fn loss_on(network: Network, from: Format, walk: [Size], field: Field) -> Int {
-  loss_at(position_at(network, slot_of(network, from, field.name), walk, walk.size))
+  loss_from(network, slot_of(network, from, field.name), walk)
 }
 
 pub spec fn damage_on(network: Network, from: Format, walk: [Size], fields: [Field]) -> Int {

@@ -8,8 +8,12 @@ spec fn is_spread(edge: Edge, is_runnable: Bool, may_hold: [Bool], is_reached: [
     is_runnable
       and is_set(is_reached, edge.to)
       and (every slot in edge.defaults { is_set(may_hold, slot) })
-      and every source, move in edge.moves {
-        if is_set(may_hold, source) { is_set(may_hold, move.slot) }
+      and every source: Slot {
+        every move: Position {
+          if edge.has_move(source, move) and is_set(may_hold, source) {
+            is_set(may_hold, move.slot)
+          }
+        }
       }
   }
 }
@@ -119,7 +123,7 @@ spec fn are_sorted_out(
 spec fn only_adds_for(edge: Edge, before: [List<Position>], after: [List<Position>]) -> Bool {
   before.size == after.size and every slot in 0..before.size {
     (every source in before[slot] { after[slot].has(source) })
-      and (after[slot].size == before[slot].size or any _, move in edge.moves { move.slot == slot })
+      and (after[slot].size == before[slot].size or any source: Slot { edge.feeds(source, slot) })
   }
 }
 
@@ -132,9 +136,21 @@ spec fn avoids(network: Network, arrivals: [List<Position>], format: Format) -> 
 
 // The last edge's outputs are neither its own inputs nor those of any other edge.
 spec fn stands_apart(last: Edge, arrivals: [List<Position>]) -> Bool {
-  every _, move in last.moves {
-    not last.moves.has(move.slot)
-      and if arrivals.get(move.slot) is some(sources) { sources.is_empty() }
+  every source: Slot {
+    every move: Position {
+      if last.has_move(source, move) {
+        (every other: Position { not last.has_move(move.slot, other) })
+          and if arrivals.get(move.slot) is some(sources) { sources.is_empty() }
+      }
+    }
+  }
+}
+
+spec fn has_last_moves(loss_left: [u8], last: Edge) -> Bool {
+  every source: Slot {
+    every move: Position {
+      if last.has_move(source, move) { is_last_move(loss_left, source, move) }
+    }
   }
 }
 
@@ -156,8 +172,7 @@ spec fn is_relaxed_but(loss_left: [u8], arrivals: [List<Position>], pending: [Sl
 }
 
 spec fn is_ending_of(ending: Ending, last: Edge, arrivals: [List<Position>]) -> Bool {
-  (every source, move in last.moves { is_last_move(ending.loss_left, source, move) })
-    and is_relaxed_but(ending.loss_left, arrivals, [])
+  has_last_moves(ending.loss_left, last) and is_relaxed_but(ending.loss_left, arrivals, [])
 }
 
 proof fn ending_is_a_floor(
@@ -171,13 +186,7 @@ proof fn ending_is_a_floor(
   claim is_floor_on(ending, network, walk)
 
   prove every start: Slot? {
-    every at in 1..walk.size + 1 {
-      foresees(
-        ending,
-        position_at(network, start, walk, at),
-        position_at(network, start, walk, walk.size),
-      )
-    }
+    every at in 1..walk.size + 1 { is_floor_at(ending, network, start, walk, at) }
   } by {
     ending_foresees(network, walk, ending, arrivals, start, at)
   }
@@ -194,11 +203,7 @@ proof fn ending_foresees(
   require 1 <= at <= walk.size,
     is_ending_of(ending, edge_at(network, walk, walk.size - 1), arrivals)
   require every step in 0..walk.size - 1 { has_moves(arrivals, edge_at(network, walk, step)) }
-  claim foresees(
-    ending,
-    position_at(network, start, walk, at),
-    position_at(network, start, walk, walk.size),
-  )
+  claim is_floor_at(ending, network, start, walk, at)
   decreases walk.size - at
 
   if at < walk.size {
@@ -208,19 +213,22 @@ proof fn ending_foresees(
 
 // All the passes have finished with each of these edges.
 spec fn Prospects.is_settled(self, network: Network, to: Format, edges: [Size]) -> Bool {
-  distance(@steps_left, to) == 0 and @marks_all_that_arrive() and every index in edges {
-    network.edges.get(index) is some(edge)
-      and is_within_a_step(@steps_left, edge.from, edge.to)
-      and if distance(@steps_left, edge.to) is not none {
-        @outgoing.get(edge.from) is some(leaving)
-          and leaving.has(index)
-          and if edge.to == to {
-            any ending in @endings { is_ending_of(ending, edge, @arrivals) }
-          } else {
-            has_moves(@arrivals, edge)
-          }
-      }
-  }
+  distance(@steps_left, to) == 0
+    and @marks_all_that_arrive()
+    and @marks_all_sources(@may_arrive)
+    and every index in edges {
+      network.edges.get(index) is some(edge)
+        and is_within_a_step(@steps_left, edge.from, edge.to)
+        and if distance(@steps_left, edge.to) is not none {
+          @outgoing.get(edge.from) is some(leaving)
+            and leaving.has(index)
+            and if edge.to == to {
+              any ending in @endings { is_ending_of(ending, edge, @arrivals) }
+            } else {
+              has_moves(@arrivals, edge)
+            }
+        }
+    }
 }
 
 proof fn settled_is_hopeful(

@@ -23,10 +23,10 @@ spec fn loss_in(values: [Value], field: Int) -> Int {
   )
 }
 
-// Where the field at this index really is, after some steps of a walk.
-spec fn Problem.position_on(self, walk: [Size], steps: Int, field: Int) -> Position? {
-  if not (0 <= field < @fields.size) { return none }
-  position_at(@network, slot_of(@network, @from, @fields[field].name), walk, steps)
+// Whether the field at this index really has a value here, after some steps of a walk.
+spec fn Problem.puts(self, walk: [Size], steps: Int, field: Int, position: Position) -> Bool {
+  0 <= field < @fields.size
+    and reaches(@network, slot_of(@network, @from, @fields[field].name), walk, steps, position)
 }
 
 // The first half.
@@ -36,9 +36,7 @@ spec fn Problem.leaves(self, state: State, index: Size) -> Bool {
 }
 
 spec fn Problem.are_real(self, values: [Value], walk: [Size]) -> Bool {
-  every value in values {
-    @position_on(walk, walk.size, value.field) == value.position()
-  }
+  every value in values { @puts(walk, walk.size, value.field, value.position()) }
 }
 
 spec fn Problem.is_real(self, state: State) -> Bool {
@@ -111,12 +109,14 @@ spec fn Problem.is_within_limits(self, walk: [Size]) -> Bool {
   }
 }
 
-// Each field that the walk will deliver is where the walk has it now, and in as good a condition.
+// Each value that the walk has now, and that may yet arrive, is here in as good a condition.
 spec fn Problem.are_ahead(self, values: [Value], walk: [Size], steps: Int) -> Bool {
   every field in 0..@fields.size {
-    @position_on(walk, walk.size, field) is none
-      or (@position_on(walk, steps, field) is some(position)
-        and has_as_good(values, field, position))
+    every position: Position {
+      if @puts(walk, steps, field, position) and is_set(@prospects.may_arrive, position.slot) {
+        has_as_good(values, field, position)
+      }
+    }
   }
 }
 
@@ -146,9 +146,9 @@ spec fn dominates(state: State, other: State) -> Bool {
 
 spec fn Problem.foresees_all(self, ending: Ending, values: [Value], walk: [Size]) -> Bool {
   @is_within_limits(walk) and every field in 0..@fields.size {
-    outcome = @position_on(walk, walk.size, field)
-    outcome is none or any value in values {
-      value.field == field and foresees(ending, value.position(), outcome)
+    loss = loss_on(@network, @from, walk, @fields[field])
+    loss == 100 or any value in values {
+      value.field == field and foresees(ending, value.position(), loss)
     }
   }
 }
@@ -168,13 +168,6 @@ proof fn moves_keep_ahead(
   require problem.is_rival(walk), 0 <= at < walk.size, problem.are_ahead(before, walk, at)
   require are_moved(before, edge_at(problem.network, walk, at), problem.prospects.may_arrive, after)
   claim problem.are_ahead(after, walk, at + 1)
-
-  prove every field in 0..problem.fields.size {
-    if problem.position_on(walk, walk.size, field) is not none {
-      problem.position_on(walk, at + 1, field) is some(position)
-        and is_set(problem.prospects.may_arrive, position.slot)
-    }
-  }
 }
 
 proof fn watched_values_follow(
@@ -190,18 +183,14 @@ proof fn watched_values_follow(
   require every slot in 0..problem.is_watched.size {
     if problem.is_watched[slot]
         and (edge_at(problem.network, walk, at).defaults.has(slot)
-          or any source, move in edge_at(problem.network, walk, at).moves {
-            move.slot == slot and before.has(source)
-          }) {
+          or any source in before { edge_at(problem.network, walk, at).feeds(source, slot) }) {
       after.has(slot)
     }
   }
 
   claim problem.has_watched_values(after, walk, at + 1)
 
-  prove every source, move in edge_at(problem.network, walk, at).moves {
-    if is_set(problem.is_watched, move.slot) { is_set(problem.is_watched, source) }
-  }
+  prove prospects.marks_sources_on(problem.is_watched, edge_at(problem.network, walk, at))
 }
 
 // The search as a whole.

@@ -84,8 +84,8 @@ proof fn holdings_match(
     prove every transfer: Transfer {
       if declares(steps[at - 1], transfer) {
         slot_of(network, edge.from, transfer.from) is some(source)
-          and edge.moves.get(source) is some(move)
-          and is_slot(network.slots, move.slot, edge.to, transfer.to)
+          and slot_of(network, edge.to, transfer.to) is some(slot)
+          and edge.feeds(source, slot)
       }
     } by {
       move_matches(network, edge, steps[at - 1], transfer)
@@ -96,9 +96,8 @@ proof fn holdings_match(
 proof fn move_matches(network: Network, edge: Edge, step: Converter, transfer: Transfer) {
   require network.is_edge_of(edge, step), is_unambiguous(step), declares(step, transfer)
   claim slot_of(network, edge.from, transfer.from) is some(source)
-    and edge.moves.get(source) is some(move)
-    and is_slot(network.slots, move.slot, edge.to, transfer.to)
-    and move.percent_lost == transfer.percent_lost
+    and slot_of(network, edge.to, transfer.to) is some(slot)
+    and edge.has_move(source, Position { slot, percent_lost: transfer.percent_lost })
 }
 
 // A field that no converter mentions has no slot to start in, so the two only agree after a step.
@@ -112,12 +111,11 @@ proof fn positions_match(
   at: Int,
 ) {
   require takes(network, walk, steps), is_walk(network, from, to, walk), 0 <= at <= walk.size
-  claim if position_at(network, slot_of(network, from, name), walk, at) is some(position) {
-    carried(name, steps[..at]) is some(value)
-      and is_slot(network.slots, position.slot, format_at(network, from, walk, at), value.name)
-      and position.percent_lost == value.percent_lost
-  } else {
-    at == 0 or carried(name, steps[..at]) is none
+  claim every position: Position {
+    reaches(network, slot_of(network, from, name), walk, at, position)
+      == (carried(name, steps[..at]) is some(value)
+        and is_slot(network.slots, position.slot, format_at(network, from, walk, at), value.name)
+        and position.percent_lost == value.percent_lost)
   }
 
   if at > 0 {
@@ -137,7 +135,10 @@ pub proof fn prefix_moves_alike(
   steps: Int,
 ) {
   require short.is_prefix_of(long), 0 <= steps <= short.size
-  claim position_at(network, start, short, steps) == position_at(network, start, long, steps)
+  claim every position: Position {
+    reaches(network, start, short, steps, position)
+      == reaches(network, start, long, steps, position)
+  }
 
   if steps > 0 { prefix_moves_alike(network, start, short, long, steps - 1) }
 }
@@ -161,8 +162,13 @@ proof fn prefix_holds_alike(
 
 proof fn losses_only_grow(network: Network, start: Slot?, walk: [Size], earlier: Int, later: Int) {
   require 0 <= earlier <= later
-  claim loss_at(position_at(network, start, walk, earlier))
-    <= loss_at(position_at(network, start, walk, later))
+  claim every after: Position {
+    if reaches(network, start, walk, later, after) {
+      any before: Position {
+        reaches(network, start, walk, earlier, before) and before.percent_lost <= after.percent_lost
+      }
+    }
+  }
 
   if earlier < later { losses_only_grow(network, start, walk, earlier, later - 1) }
 }
