@@ -1,8 +1,10 @@
 // Decides whether a record may take a chain of converters, and what that does to it. Every Route
 // is made here, so a mistake in the search can't produce one that breaks a rule.
 
-import ./converters { Converter, Transfer, declares, is_unambiguous, transfers }
-import ./fates { Fate, Tracker, all_lost, arrives, fate_has_its_loss, is_fate, loss, share_lost }
+import ./converters { Converter, Transfer, declares, transfers }
+import ./fates {
+  Fate, Place, Tracker, all_lost, fate_has_its_loss, is_report, loss, share_lost, survives,
+}
 import ./work { Budget }
 
 // A field that's populated in the record. With an importance of 0, it only serves to meet
@@ -23,6 +25,10 @@ pub type Route {
   // One for each of the record's fields, in the order that they were given.
   pub readonly outcomes: List<Outcome>,
 
+  // For the outcome at the same index, each name in the result that holds something of its field.
+  // The one that has lost least comes first, then the field's own name, and then the lowest bytes.
+  pub readonly places: List<List<Place>>,
+
   // The fields of the result that hold a default, and nothing from the record.
   pub readonly defaulted: List<Text>,
 
@@ -31,16 +37,19 @@ pub type Route {
 }
   claim leads(@from, @to, @steps)
   claim meets_requirements(@steps, @outcomes.map(outcome => outcome.field))
-  claim every outcome in @outcomes { is_fate(outcome.fate, outcome.field.name, @steps) }
+  claim @places.size == @outcomes.size
+  claim every at, outcome in @outcomes {
+    is_report(outcome.fate, @places[at], outcome.field.name, @steps)
+  }
 
   claim @damage
     == @outcomes.sum(outcome => Int(outcome.field.importance) * share_lost(outcome.fate))
 
-  // A name is listed if it's populated at the end, and none of the record's fields ends up there.
+  // A name is listed if it's populated at the end, and isn't a place of any of the record's fields.
   claim every name: Text {
     @defaulted.has(name)
       == (is_populated(name, @steps, @outcomes.map(outcome => outcome.field))
-        and not any outcome in @outcomes { ends_in(outcome, name) })
+        and not has_place(@places, name))
   }
 
   claim every j in 0..@defaulted.size {
@@ -49,11 +58,7 @@ pub type Route {
 
   // An essential field's own value gets to the end, whatever its fate is said to be.
   claim every outcome in @outcomes {
-    if outcome.field.is_essential {
-      any name: Text {
-        any total: Int { arrives(outcome.field.name, @steps, name, total) }
-      }
-    }
+    if outcome.field.is_essential { survives(outcome.field.name, @steps) }
   }
 
 // Returns the fate of a field, given its name in the original record.
@@ -65,6 +70,18 @@ pub fn Route.fate(self, name: Str) -> Fate? {
   }
 
   @outcomes.first_where(outcome => outcome.field.name == name)?.fate
+}
+
+// Returns the places of a field, given its name in the original record. A lost field has none, so
+// its list is empty.
+pub fn Route.places_of(self, name: Str) -> List<Place>? {
+  claim if result is some(places) {
+    any at, outcome in @outcomes { outcome.field.name == name and @places[at] == places }
+  } else {
+    every outcome in @outcomes { outcome.field.name != name }
+  }
+
+  @places[try @outcomes.find_where(outcome => outcome.field.name == name)]
 }
 
 // Passes the record through `convert` once for each step, in order. If a call fails, no later step
@@ -96,7 +113,7 @@ pub fn follow(
       and route.outcomes.map(outcome => outcome.field) == fields
   }
 
-  claim if succeeds and every step in old steps { is_unambiguous(step) } {
+  claim if succeeds {
     (result is not none) == is_allowed(from, to, old steps, fields)
       and if result is some(route) { route.damage == damage_of(route.steps, fields) }
   }
@@ -104,24 +121,22 @@ pub fn follow(
   if not check_links(from, to, steps) { return none }
   populated = try populated_at_end(steps, fields)
   tracker = Tracker.new(steps)
-  outcomes = fields.map(field => Outcome { field, fate: tracker.fate_of(field.name, edit budget) })
-  prove if every step in steps { is_unambiguous(step) } {
-    every at, field in fields { share_lost(outcomes[at].fate) == loss(field.name, steps) }
-  } by {
-    prove every at, field in fields {
-      share_lost(outcomes[at].fate) == loss(field.name, steps)
-    } by {
-      fate_has_its_loss(outcomes[at].fate, field.name, steps)
-    }
+  var outcomes = List<Outcome>(), places = List<List<Place>>()
+  outcomes.reserve_exact(fields.size)
+  places.reserve_exact(fields.size)
+  for field in fields {
+    trace = tracker.trace_of(field.name, edit budget)
+    proof fate_has_its_loss(trace.fate, trace.places, field.name, steps)
+    outcomes.push(Outcome { field, fate: take trace.fate })
+    places.push(take trace.places)
   }
 
   if outcomes.any(outcome => outcome.field.is_essential and outcome.fate is :lost(_)) {
     return none
   }
 
-  arrived = Set.of(outcomes.filter_map(final_name))
-  defaulted = populated.difference(arrived).into_list()
-  Route { from, to, steps, defaulted, damage: total_damage(outcomes), outcomes }
+  defaulted = populated.difference(names_in(places)).into_list()
+  Route { from, to, steps, defaulted, damage: total_damage(outcomes), outcomes, places }
 }
 
 fn total_damage(outcomes: [Outcome]) -> Int {
@@ -195,12 +210,15 @@ fn populated_after(step: Converter, before: Set<Text>) -> Set<Text> {
   after
 }
 
-fn final_name(outcome: Outcome) -> Text? {
-  match outcome.fate {
-    :kept => outcome.field.name
-    :renamed(name) | :coarsened(name, _) => name
-    :lost(_) => none
+fn names_in(places: [List<Place>]) -> Set<Text> {
+  claim every name: Text { result.has(name) == has_place(places, name) }
+
+  var names = Set<Text>()
+  for listed in places {
+    for place in listed { names.add(place.name) }
   }
+
+  names
 }
 
 // The claims are written in terms of these definitions.
@@ -229,11 +247,9 @@ pub spec fn leads(from: Str, to: Str, steps: [Converter]) -> Bool {
     and every at in 1..steps.size { steps[at - 1].to == steps[at].from }
 }
 
-spec fn ends_in(outcome: Outcome, name: Str) -> Bool {
-  match outcome.fate {
-    :kept => name == outcome.field.name
-    :renamed(last) | :coarsened(last, _) => name == last
-    :lost(_) => false
+spec fn has_place(places: [List<Place>], name: Str) -> Bool {
+  any listed in places {
+    any place in listed { place.name == name }
   }
 }
 

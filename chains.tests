@@ -43,7 +43,7 @@ test "a requirement is met by what's populated at that step" {
   expect route_by("b", "c", [Converter { ..needy, defaults: ["y"] }], fields) is none
 }
 
-test "a route reports each fate, the damage and the defaults" {
+test "a route reports each fate, its places, the damage and the defaults" {
   step = Converter {
     ..link("a", "b"),
     keeps: ["id", "unpopulated"],
@@ -60,6 +60,10 @@ test "a route reports each fate, the damage and the defaults" {
   route = route_by("a", "b", [step], fields) else panic("the chain is allowed")
   expect route.outcomes.map(outcome => outcome.fate) == [:kept, :coarsened("day", 30), :lost(0)]
   expect route.fate("notes") == :lost(0) and route.fate("day") is none
+  expect route.places
+    == [[Place { name: "id", percent_lost: 0 }], [Place { name: "day", percent_lost: 30 }], []]
+  expect route.places_of("time") == route.places[1] and route.places_of("day") is none
+  expect route.places_of("notes") is some([])
   expect route.defaulted == ["notes"]
   expect route.damage == 5 * 30 + 2 * 100
 }

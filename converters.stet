@@ -3,6 +3,9 @@
 // The part of a field's worth that coarsening costs. At 100 the field would be lost.
 pub type Percent = Int where 1 <= it <= 99
 
+// The part of a field's worth that one of its values has lost. At 0 it's intact.
+pub type Loss = Int where 0 <= it <= 99
+
 // The field `from` arrives as `to`, which may be the same name, with less detail than it had.
 pub data Coarsening { from: Text, to: Text, percent_lost: Percent }
 
@@ -43,7 +46,7 @@ BadDeclaration is Shown {
 }
 
 // A field that a converter passes on, whether it's kept, renamed or coarsened.
-pub data Transfer { from: Text, to: Text, percent_lost: Int where 0 <= it <= 99 }
+pub data Transfer { from: Text, to: Text, percent_lost: Loss }
 
 // Whether the converter declares this transfer. Its defaults have no say in that.
 pub spec fn declares(converter: Converter, transfer: Transfer) -> Bool {

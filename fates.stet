@@ -1,16 +1,20 @@
 // Follows each field through a chain of converters.
 
-import ./converters { Converter, Percent, Transfer, declares, is_unambiguous, transfers }
+import ./converters { Converter, Loss, Percent, Transfer, declares, transfers }
+import ./few { Few }
 import ./work { Budget }
 
-// What has become of a field at the end of a chain.
+// A name that holds something of a field, and how much of the field was lost on the way there.
+pub data Place { name: Text, percent_lost: Loss }
+
+// What has become of a field at the end of a chain, going by its first place.
 pub type Fate =
   | kept
   // It's intact, under this name.
   | renamed(Text)
   // It has this name, and has lost this much of its worth.
   | coarsened(Text, Percent)
-  // The step at this index dropped it.
+  // The step at this index dropped its last value.
   | lost(Size)
 
 Fate is Shown {
@@ -39,13 +43,15 @@ pub fn Fate.percent_lost(self) -> Int {
   }
 }
 
-// A chain's transfers, indexed so that following a field takes one lookup for each step.
+// A chain's transfers, indexed so that following a value takes one lookup for each step.
 pub type Tracker { pub readonly steps: [Converter], lookups: List<Lookup> }
   claim @lookups.size == @steps.size
   claim every at, step in @steps { is_lookup_for(@lookups[at], step) }
 
-// One step's transfers, by the name that the field comes in with.
-type Lookup = Map<Text, Transfer>
+// For each name that a value may come in with, everywhere that one step sends it and at what cost.
+type Lookup = Map<Text, Few<Place>>
+
+pub data Trace { fate: Fate, places: List<Place> }
 
 pub fn Tracker.new(steps: [Converter]) -> Tracker {
   claim result.steps == steps
@@ -56,31 +62,73 @@ pub fn Tracker.new(steps: [Converter]) -> Tracker {
 fn lookup_for(step: Converter) -> Lookup {
   claim is_lookup_for(result, step)
 
-  Map.of(transfers(step), transfer => (transfer.from, transfer))
-}
-
-// Defaults play no part in this, so they can't bring a lost field back.
-pub fn Tracker.fate_of(self, field: Str, edit budget: Budget) -> Fate {
-  claim succeeds or (budget.is_limited() and @steps.size > 0)
-  claim if succeeds { is_fate(result, field, @steps) }
-
-  var name: Text = field, percent_lost = 0
-  for at, lookup in @lookups {
-    invariant percent_lost >= 0 and arrives(field, @steps[..at], name, percent_lost)
-
-    budget.spend(work.of_name(name) / 2)
-    transfer = lookup.get(name) else return :lost(at)
-    name = transfer.to
-    percent_lost += transfer.percent_lost
+  all = transfers(step)
+  var lookup = Lookup()
+  lookup.reserve(all.size)
+  for transfer in take all {
+    way = Place { name: take transfer.to, percent_lost: transfer.percent_lost }
+    _ = few.add(edit lookup, take transfer.from, way)
   }
 
-  if percent_lost > 0 { return :coarsened(name, min(percent_lost, most_coarsened)) }
-  if name == field { :kept } else { :renamed(name) }
+  lookup
 }
+
+// Defaults play no part in this, so they can't bring a lost field back or give it a place.
+pub fn Tracker.trace_of(self, field: Str, edit budget: Budget) -> Trace {
+  claim succeeds or (budget.is_limited() and @steps.size > 0)
+  claim if succeeds { is_report(result.fate, result.places, field, @steps) }
+
+  // Most fields never have a second value, and are many times as quick to follow until they do.
+  var name = field, percent_lost: Loss = 0, followed: Size = 0
+  while @lookups.get(followed) is some(lookup) {
+    invariant followed <= @steps.size
+    invariant are_places([Place { name, percent_lost }], field, @steps[..followed])
+
+    budget.spend(work.of_name(name) / 2)
+    ways = lookup.get(name)?.items() else return Trace { fate: :lost(followed), places: [] }
+    [way] = ways else break
+    name = way.name
+    percent_lost = added(percent_lost, way)
+    followed += 1
+  }
+
+  var places: List<Place> = [Place { name, percent_lost }]
+  for at in followed..@lookups.size {
+    invariant places.size > 0 and are_places(places, field, @steps[..at])
+
+    places = hand_on(places, @lookups[at])
+    if places.is_empty() { return Trace { fate: :lost(at), places: [] } }
+  }
+
+  places.sort_by(place => (place.percent_lost, place.name != field, place.name[..]))
+  Trace { fate: fate_in(places[0], field), places }
+}
+
+fn fate_in(place: Place, field: Str) -> Fate {
+  if place.percent_lost > 0 { return :coarsened(place.name, place.percent_lost) }
+  if place.name == field { :kept } else { :renamed(place.name) }
+}
+
+// Takes a field's values through one step.
+fn hand_on(places: [Place], lookup: Lookup) -> List<Place> {
+  claim are_handed_on(places, lookup, result)
+
+  var best = Map<Text, Loss>()
+  for place in places {
+    for way in lookup.get(place.name)?.items() else continue {
+      percent_lost = added(place.percent_lost, way)
+      edit least = best.get_or_insert(way.name, percent_lost)
+      least = min(least, percent_lost)
+    }
+  }
+
+  best.map((name, percent_lost) => Place { name, percent_lost })
+}
+
+fn added(so_far: Loss, way: Place) -> Loss { min(so_far + way.percent_lost, most_coarsened) }
 
 // Returns the fields that the steps don't lose.
 pub fn survivors(fields: [Text], steps: [Converter], edit budget: Budget) -> List<Text> {
-  proved require every step in steps { is_unambiguous(step) }
   claim succeeds or budget.is_limited()
   claim every field: Text {
     if succeeds {
@@ -91,9 +139,9 @@ pub fn survivors(fields: [Text], steps: [Converter], edit budget: Budget) -> Lis
   tracker = Tracker.new(steps)
   var found = List<Text>()
   for field in fields {
-    fate = tracker.fate_of(field, edit budget)
-    proof fate_has_its_loss(fate, field, steps)
-    if fate is not :lost(_) { found.push(field) }
+    trace = tracker.trace_of(field, edit budget)
+    proof fate_has_its_loss(trace.fate, trace.places, field, steps)
+    if trace.fate is not :lost(_) { found.push(field) }
   }
 
   found
@@ -101,44 +149,107 @@ pub fn survivors(fields: [Text], steps: [Converter], edit budget: Budget) -> Lis
 
 // The claims are written in terms of these definitions, which only look at the declarations.
 
-// Whether the steps hand the field's own value from one to the next, so that it ends up under this
-// name, with coarsenings that add up to this total.
-pub spec fn arrives(field: Str, steps: [Converter], name: Str, total: Int) -> Bool {
-  last = steps.last() else return name == field and total == 0
-  any transfer: Transfer {
-    declares(last, transfer)
-      and transfer.to == name
-      and arrives(field, steps[..steps.size - 1], transfer.from, total - transfer.percent_lost)
+// Whether the steps hand the field's own value from one to the next, by a way that ends under this
+// name and has lost this much.
+pub spec fn arrives(field: Str, steps: [Converter], place: Place) -> Bool {
+  last = steps.last() else return place.name == field and place.percent_lost == 0
+  any before: Place {
+    arrives(field, steps[..steps.size - 1], before) and hands_on(last, before, place)
   }
 }
 
-pub spec fn drops(step: Converter, name: Str) -> Bool {
-  every transfer: Transfer {
-    if declares(step, transfer) { transfer.from != name }
+pub spec fn hands_on(step: Converter, before: Place, after: Place) -> Bool {
+  any transfer: Transfer {
+    declares(step, transfer)
+      and transfer.from == before.name
+      and transfer.to == after.name
+      and after.percent_lost == min(before.percent_lost + transfer.percent_lost, 99)
   }
+}
+
+pub spec fn survives(field: Str, steps: [Converter]) -> Bool {
+  any place: Place { arrives(field, steps, place) }
+}
+
+// These are all the names where the field arrives, once each, with the least that it loses there.
+pub spec fn are_places(places: [Place], field: Str, steps: [Converter]) -> Bool {
+  have_own_names(places)
+    and (every place in places { arrives(field, steps, place) })
+    and every other: Place {
+      if arrives(field, steps, other) { has_as_good(places, other.name, other.percent_lost) }
+    }
+}
+
+spec fn have_own_names(places: [Place]) -> Bool {
+  every j in 0..places.size {
+    every i in 0..j { places[i].name != places[j].name }
+  }
+}
+
+spec fn has_as_good(places: [Place], name: Str, percent_lost: Int) -> Bool {
+  any place in places { place.name == name and place.percent_lost <= percent_lost }
+}
+
+// The least lost comes first. Among equals the field's own name does, and the rest go by bytes.
+pub spec fn comes_before(a: Place, b: Place, field: Str) -> Bool {
+  if a.percent_lost != b.percent_lost { return a.percent_lost < b.percent_lost }
+  b.name != field and (a.name == field or a.name < b.name)
+}
+
+pub spec fn is_report(fate: Fate, places: [Place], field: Str, steps: [Converter]) -> Bool {
+  are_places(places, field, steps)
+    and (every j in 0..places.size {
+      every i in 0..j { comes_before(places[i], places[j], field) }
+    })
+    and is_fate(fate, places, field, steps)
+}
+
+pub spec fn is_fate(fate: Fate, places: [Place], field: Str, steps: [Converter]) -> Bool {
+  first = places.first()
+    else return fate is :lost(at)
+      and at < steps.size
+      and survives(field, steps[..at])
+      and not survives(field, steps[..at + 1])
+
+  match fate {
+    :kept => first.percent_lost == 0 and first.name == field
+    :renamed(name) => first.percent_lost == 0 and first.name == name and name != field
+    :coarsened(name, percent) => first.percent_lost == percent and first.name == name
+    :lost(_) => false
+  }
+}
+
+spec fn sends(lookup: Lookup, name: Text, way: Place) -> Bool {
+  lookup.get(name) is some(ways) and ways.items().has(way)
 }
 
 spec fn is_lookup_for(lookup: Lookup, step: Converter) -> Bool {
   every name: Text {
-    if lookup.get(name) is some(transfer) {
-      transfer.from == name and declares(step, transfer)
-    } else {
-      drops(step, name)
+    every way: Place {
+      sends(lookup, name, way)
+        == declares(step, Transfer { from: name, to: way.name, percent_lost: way.percent_lost })
     }
   }
 }
 
-pub spec fn is_fate(fate: Fate, field: Str, steps: [Converter]) -> Bool {
-  match fate {
-    :kept => arrives(field, steps, field, 0)
-    :renamed(name) => name != field and arrives(field, steps, name, 0)
-    :coarsened(name, percent) => any total: Int {
-      arrives(field, steps, name, total) and percent == min(total, 99)
-    }
-    :lost(at) => at < steps.size and any name: Text {
-      any total: Int {
-        arrives(field, steps[..at], name, total) and drops(steps[at], name)
+spec fn are_handed_on(before: [Place], lookup: Lookup, after: [Place]) -> Bool {
+  have_own_names(after)
+    and (every place in after { is_sent(before, lookup, place.name, place.percent_lost) })
+    and every source in before {
+      every way: Place {
+        if sends(lookup, source.name, way) {
+          has_as_good(after, way.name, min(source.percent_lost + way.percent_lost, 99))
+        }
       }
+    }
+}
+
+spec fn is_sent(before: [Place], lookup: Lookup, name: Str, percent_lost: Int) -> Bool {
+  any source in before {
+    any way: Place {
+      sends(lookup, source.name, way)
+        and way.name == name
+        and percent_lost == min(source.percent_lost + way.percent_lost, 99)
     }
   }
 }
@@ -148,76 +259,25 @@ pub spec fn share_lost(fate: Fate) -> Int {
   if fate is :lost(_) { 100 } else if fate is :coarsened(_, percent) { percent } else { 0 }
 }
 
-// To compare one chain with all others, claims need a field's loss as a number. These work it out,
-// and the lemma below shows that they agree with `is_fate`.
-
-pub data Carried { name: Text, percent_lost: Int where 0 <= it <= 99 }
-
-pub spec fn declared_from(step: Converter, name: Text) -> Transfer? {
+// The percentage of the field's worth that the steps cost, which is what its best value has lost.
+pub spec fn loss(field: Text, steps: [Converter]) -> Int {
   opaque
 
-  claim if result is some(transfer) {
-    transfer.from == name and declares(step, transfer)
-  } else {
-    drops(step, name)
+  claim 0 <= result <= 100
+  claim result == 100 or any place: Place {
+    arrives(field, steps, place) and place.percent_lost == result
   }
 
-  if step.coarsens.first_where(each => each.from == name) is some(each) {
-    Transfer { from: name, to: each.to, percent_lost: each.percent_lost }
-  } else if step.renames.first_where(names => names.0 == name) is some(names) {
-    Transfer { from: name, to: names.1, percent_lost: 0 }
-  } else if step.keeps.has(name) {
-    Transfer { from: name, to: name, percent_lost: 0 }
-  } else {
-    none
+  claim every place: Place {
+    if arrives(field, steps, place) { result <= place.percent_lost }
   }
+
+  range_list(0, 100).find_where(percent => any place: Place {
+    arrives(field, steps, place) and place.percent_lost == percent
+  }) else 100
 }
 
-// Where the field's own value is after the steps, unless one of them has dropped it.
-pub spec fn carried(field: Text, steps: [Converter]) -> Carried? {
-  last = steps.last() else return Carried { name: field, percent_lost: 0 }
-  before = try carried(field, steps[..steps.size - 1])
-  transfer = try declared_from(last, before.name)
-  Carried { name: transfer.to, percent_lost: min(before.percent_lost + transfer.percent_lost, 99) }
-}
-
-// The percentage of the field's worth that the steps cost.
-pub spec fn loss(field: Text, steps: [Converter]) -> Int {
-  carried(field, steps)?.percent_lost else 100
-}
-
-pub proof fn fate_has_its_loss(fate: Fate, field: Text, steps: [Converter]) {
-  require is_fate(fate, field, steps), every step in steps { is_unambiguous(step) }
+pub proof fn fate_has_its_loss(fate: Fate, places: [Place], field: Text, steps: [Converter]) {
+  require is_report(fate, places, field, steps)
   claim share_lost(fate) == loss(field, steps)
-
-  at = if fate is :lost(index) { index } else { steps.size }
-  prove every name: Text {
-    every total: Int {
-      if arrives(field, steps[..at], name, total) { is_carried(field, steps[..at], name, total) }
-    }
-  } by {
-    arrival_is_carried(field, steps[..at], name, total)
-  }
-}
-
-spec fn is_carried(field: Text, steps: [Converter], name: Text, total: Int) -> Bool {
-  carried(field, steps) is some(value)
-    and value.name == name
-    and value.percent_lost == min(total, 99)
-}
-
-proof fn arrival_is_carried(field: Text, steps: [Converter], name: Text, total: Int) {
-  require arrives(field, steps, name, total), every step in steps { is_unambiguous(step) }
-  claim is_carried(field, steps, name, total)
-
-  if steps.last() is some(last) {
-    before = steps[..steps.size - 1]
-    prove every transfer: Transfer {
-      if arrives(field, before, transfer.from, total - transfer.percent_lost) {
-        is_carried(field, before, transfer.from, total - transfer.percent_lost)
-      }
-    } by {
-      arrival_is_carried(field, before, transfer.from, total - transfer.percent_lost)
-    }
-  }
 }

@@ -10,7 +10,7 @@ fn coarsening(from: Str, to: Str, percent_lost: Percent) -> Converter {
 
 fn fate_of(field: Str, steps: [Converter]) -> Fate {
   var budget = Budget.new(:unlimited)
-  Tracker.new(steps).fate_of(field, edit budget)
+  Tracker.new(steps).trace_of(field, edit budget).fate
 }
 
 test "a field is followed through its renames" {

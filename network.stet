@@ -1,6 +1,7 @@
 // The converters as a graph, with numbers in place of names, for the search.
 
 import ./converters { Converter, Transfer, declares, transfers }
+import ./few { Few }
 import ./walks { can_run, has_walk, is_held, is_walk }
 import ./work { Budget, allocation, lookup, storing }
 
@@ -12,7 +13,7 @@ pub type Slot = Size
 // Where a value is, and how much of it has been lost.
 pub data Position { slot: Slot, percent_lost: Int where 0 <= it <= 99 }
 
-pub type Moves = Map<Slot, List<Position>>
+pub type Moves = Map<Slot, Few<Position>>
 
 pub data Edge {
   from: Format,
@@ -41,7 +42,7 @@ pub fn Edge.populated_after(self, before: Set<Slot>, edit budget: Budget) -> Set
           or any source in before { not _rest.has(source) and @feeds(source, each) })
     }
 
-    moves = @moves.get(slot) else continue
+    moves = @moves.get(slot)?.items() else continue
     budget.count((moves.size - 1) * storing)
     for move in moves { after.add(move.slot) }
   }
@@ -181,33 +182,13 @@ fn Network.add(edit self, converter: Converter) {
 
     source = @add_slot(from, transfer.from)
     move = Position { slot: @add_slot(to, transfer.to), percent_lost: transfer.percent_lost }
-    if add_move(edit moves, source, move) { move_count += 1 }
+    if few.add(edit moves, source, move) { move_count += 1 }
   }
 
   requires = @add_slots(from, converter.requires)
   defaults = @add_slots(to, converter.defaults)
   @outgoing[from].push(@edges.size)
   @edges.push(Edge { from, to, requires, moves, move_count, defaults })
-}
-
-// Returns false if it only repeats the slot's first move. Any other repeat costs a little work,
-// and changes nothing.
-fn add_move(edit moves: Moves, source: Slot, move: Position) -> Bool {
-  claim every each: Slot {
-    every other: Position {
-      lists(moves, each, other)
-        == (lists(old moves, each, other) or (each == source and other == move))
-    }
-  }
-
-  if edit moves.get(source) is some(listed) {
-    if listed.first() == move { return false }
-    listed.push(move)
-  } else {
-    moves[source] = [move]
-  }
-
-  true
 }
 
 fn Network.add_format(edit self, name: Str) -> Format {
@@ -243,7 +224,7 @@ fn Network.add_slot(edit self, format: Format, name: Str) -> Slot {
 pub type Slots = Set<(Format, Text)>
 
 pub spec fn lists(moves: Moves, source: Slot, move: Position) -> Bool {
-  moves.get(source) is some(listed) and listed.has(move)
+  moves.get(source) is some(listed) and listed.items().has(move)
 }
 
 pub spec fn Edge.has_move(self, source: Slot, move: Position) -> Bool {

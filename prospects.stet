@@ -112,7 +112,7 @@ fn add_arrivals(edge: Edge, edit arrivals: [List<Position>]) {
   claim has_moves(arrivals, edge) and only_adds_for(edge, old arrivals, arrivals)
 
   for source, moves in edge.moves {
-    for move in moves { arrivals[move.slot].push(Position { ..move, slot: source }) }
+    for move in moves.items() { arrivals[move.slot].push(Position { ..move, slot: source }) }
   }
 }
 
@@ -251,7 +251,7 @@ fn fill_outputs(edge: Edge, edit may_hold: [Bool]) -> Bool {
     }
 
     if not may_hold[source] { continue }
-    for move in moves {
+    for move in moves.items() {
       if not replace(edit may_hold[move.slot], true) { has_grown = true }
     }
   }
@@ -323,7 +323,7 @@ fn ending_with(last: Edge, arrivals: [List<Position>], edit budget: Budget) -> E
         }
     }
 
-    for move in moves {
+    for move in moves.items() {
       loss_left[move.slot] = 0
       loss_left[source] = min(loss_left[source], u8(move.percent_lost))
     }

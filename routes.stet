@@ -16,12 +16,14 @@ import ./work { Budget, of_name }
 pub type Converter = converters.Converter
 pub type Coarsening = converters.Coarsening
 pub type Percent = converters.Percent
+pub type Loss = converters.Loss
 pub type BadDeclaration = converters.BadDeclaration
 pub type Clash = converters.Clash
 pub type Field = chains.Field
 pub type Route = chains.Route
 pub type Outcome = chains.Outcome
 pub type Fate = fates.Fate
+pub type Place = fates.Place
 pub type WorkLimit = work.WorkLimit
 
 pub const max_fields = chains.max_fields

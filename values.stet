@@ -41,7 +41,7 @@ pub fn Values.after(self, edge: Edge, may_arrive: [Bool], edit budget: Budget) -
   var all = List<Value>()
   all.reserve_exact(@all.size)
   for value in @all {
-    moves = edge.moves.get(value.slot) else continue
+    moves = edge.moves.get(value.slot)?.items() else continue
     for move in moves {
       if may_arrive[move.slot] { all.push(value.after(move)) }
     }

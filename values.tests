@@ -1,3 +1,5 @@
+import ./few
+
 // Each move is the slot that it leaves, the slot that it enters and the percentage that it loses.
 fn along(values: Values, moves: [(Slot, Slot, u8)], dead_end: Slot? = none) -> Values {
   var edge = Edge {
@@ -10,7 +12,7 @@ fn along(values: Values, moves: [(Slot, Slot, u8)], dead_end: Slot? = none) -> V
   }
 
   for (source, slot, percent_lost) in moves {
-    edge.moves.get_or_insert(source, []).push(Position { slot, percent_lost })
+    _ = few.add(edit edge.moves, source, Position { slot, percent_lost })
   }
 
   var budget = Budget.new(:unlimited)

@@ -5,8 +5,8 @@
 part proofs/walks
 
 import ./chains { Field, damage_of, is_allowed, is_populated, leads, meets_requirements }
-import ./converters { Converter, Transfer, declares, is_unambiguous }
-import ./fates { Carried, carried, declared_from, loss }
+import ./converters { Converter, Transfer, declares }
+import ./fates { Place, arrives, hands_on, loss }
 import ./network { Edge, Format, Network, Position, Slot, is_slot }
 
 // The edge that a walk takes at this step. Where there's none, it's one that passes nothing on.
@@ -159,8 +159,6 @@ pub spec fn cut_short(network: Network, to: Format, walk: [Size]) -> [Size] {
 // The walk takes these converters' edges.
 pub spec fn takes(network: Network, walk: [Size], steps: [Converter]) -> Bool {
   walk.size == steps.size and every at in 0..walk.size {
-    walk[at] < network.edges.size
-      and network.is_edge_of(edge_at(network, walk, at), steps[at])
-      and is_unambiguous(steps[at])
+    walk[at] < network.edges.size and network.is_edge_of(edge_at(network, walk, at), steps[at])
   }
 }

@@ -94,7 +94,7 @@ proof fn holdings_match(
 }
 
 proof fn move_matches(network: Network, edge: Edge, step: Converter, transfer: Transfer) {
-  require network.is_edge_of(edge, step), is_unambiguous(step), declares(step, transfer)
+  require network.is_edge_of(edge, step), declares(step, transfer)
   claim slot_of(network, edge.from, transfer.from) is some(source)
     and slot_of(network, edge.to, transfer.to) is some(slot)
     and edge.has_move(source, Position { slot, percent_lost: transfer.percent_lost })
@@ -111,20 +111,33 @@ proof fn positions_match(
   at: Int,
 ) {
   require takes(network, walk, steps), is_walk(network, from, to, walk), 0 <= at <= walk.size
+
+  spec start = slot_of(network, from, name)
+  spec format = format_at(network, from, walk, at)
   claim every position: Position {
-    reaches(network, slot_of(network, from, name), walk, at, position)
-      == (carried(name, steps[..at]) is some(value)
-        and is_slot(network.slots, position.slot, format_at(network, from, walk, at), value.name)
-        and position.percent_lost == value.percent_lost)
+    if reaches(network, start, walk, at, position) {
+      any place: Place {
+        arrives(name, steps[..at], place) and is_at(network, format, position, place)
+      }
+    }
+  }
+
+  claim every place: Place {
+    if arrives(name, steps[..at], place) and (at > 0 or start is not none) {
+      any position: Position {
+        reaches(network, start, walk, at, position) and is_at(network, format, position, place)
+      }
+    }
   }
 
   if at > 0 {
     positions_match(network, from, to, walk, steps, name, at - 1)
-    if carried(name, steps[..at - 1]) is some(value)
-        and declared_from(steps[at - 1], value.name) is some(transfer) {
-      move_matches(network, edge_at(network, walk, at - 1), steps[at - 1], transfer)
-    }
   }
+}
+
+spec fn is_at(network: Network, format: Format, position: Position, place: Place) -> Bool {
+  is_slot(network.slots, position.slot, format, place.name)
+    and position.percent_lost == place.percent_lost
 }
 
 pub proof fn prefix_moves_alike(
