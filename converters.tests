@@ -48,6 +48,54 @@ test "nor can it share its place with one that's coarsened, by however much" {
   })
 }
 
+fn copied(from: Str, to: Str, percent_lost: Loss = 0) -> Copying {
+  Copying { from, to, percent_lost }
+}
+
+test "a copy can't be of a lost field, or give a field two percentages under one name" {
+  converter = each(
+    Converter { ..plain(), loses: ["x"], copies: [copied("x", "y")] },
+    Converter { ..plain(), copies: [copied("x", "y", 10), copied("x", "y", 20)] },
+    Converter { ..plain(), keeps: ["x"], copies: [copied("x", "x", 10)] },
+    Converter { ..plain(), renames: [("x", "y")], copies: [copied("x", "y", 10)] },
+    Converter { ..plain(), coarsens: [halved("x", "y")], copies: [copied("x", "y")] },
+    Converter {
+      ..plain(),
+      coarsens: [halved("z", "y")],
+      copies: [copied("x", "y", 10), copied("x", "w"), copied("x", "y", 20)],
+    },
+    Converter { ..plain(), keeps: ["x"], renames: [("x", "y")], copies: [copied("x", "y")] },
+  )
+
+  expect check_declarations([converter]) fails :two_fates(Clash { converter: "export", field: "x" })
+}
+
+test "a copy only shares a place if all that arrive there are coarsened" {
+  converter = each(
+    Converter { ..plain(), keeps: ["y"], copies: [copied("x", "y", 10)] },
+    Converter { ..plain(), coarsens: [halved("z", "y")], copies: [copied("x", "y")] },
+    Converter { ..plain(), copies: [copied("x", "y", 10), copied("z", "y", 10), copied("w", "y")] },
+  )
+
+  expect check_declarations([converter]) fails :overwritten(Clash {
+    converter: "export",
+    field: "y",
+  })
+}
+
+test "a copy may join a merge, or repeat another rule" {
+  check_declarations([
+    each(
+      Converter { ..plain(), coarsens: [halved("z", "y")], copies: [copied("x", "y", 10)] },
+      Converter { ..plain(), renames: [("x", "y")], copies: [copied("x", "y")] },
+      Converter { ..plain(), renames: [("x", "y")], copies: [copied("x", "x")] },
+      Converter { ..plain(), coarsens: [halved("x", "y")], copies: [copied("x", "y", 50)] },
+      Converter { ..plain(), keeps: ["x"], copies: [copied("x", "y"), copied("x", "y")] },
+      Converter { ..plain(), loses: ["y"], defaults: ["y"], copies: [copied("x", "y")] },
+    ),
+  ])
+}
+
 test "a bad declaration is explained in words" {
   clash = Clash { converter: "export", field: "x" }
   problems: List<BadDeclaration> = [

@@ -15,6 +15,7 @@ import ./work { Budget, of_name }
 
 pub type Converter = converters.Converter
 pub type Coarsening = converters.Coarsening
+pub type Copying = converters.Copying
 pub type Percent = converters.Percent
 pub type Loss = converters.Loss
 pub type BadDeclaration = converters.BadDeclaration
@@ -221,6 +222,7 @@ fn work_to_follow(step: Converter) -> Int {
   passed = step.keeps.sum(of_name)
     + step.renames.sum(((from, to)) => max(of_name(from), of_name(to)))
     + step.coarsens.sum(each => max(of_name(each.from), of_name(each.to)))
+    + step.copies.sum(each => max(of_name(each.from), of_name(each.to)))
   others = step.requires.sum(of_name) + step.loses.sum(of_name) + step.defaults.sum(of_name)
   4 * passed + others + of_name(step.name) + of_name(step.from) + of_name(step.to)
 }
