@@ -2,7 +2,7 @@
 // the converters in every possible way, and shares no code with the package.
 
 import random
-import routes { Catalog, Coarsening, Converter, Field, NoRoute, Route, WorkLimit }
+import routes { Catalog, Coarsening, Converter, Copying, Field, NoRoute, Place, Route, WorkLimit }
 
 // Each value in a record is one of the original fields or, with no origin, a default.
 data Value { name: Text, origin: Text?, percent_lost: Int = 0 }
@@ -17,8 +17,14 @@ fn original(question: Question) -> Record {
 
 fn Record.has(self, name: Str) -> Bool { @values.any(value => value.name == name) }
 
+// The field's best value.
 fn Record.value_from(self, field: Field) -> Value? {
-  try @values.first_where(value => value.origin == field.name)
+  try @values.filter(value => value.origin == field.name).min_by(value => value.percent_lost)
+}
+
+fn Value.worn(self, name: Str, percent_lost: Int) -> Value {
+  sum = if @origin is none { 0 } else { @percent_lost + percent_lost }
+  Value { name, origin: @origin, percent_lost: min(sum, 99) }
 }
 
 fn converted(record: Record, converter: Converter) -> Record? {
@@ -32,9 +38,15 @@ fn converted(record: Record, converter: Converter) -> Record? {
     }
 
     for each in converter.coarsens {
-      if each.from != value.name { continue }
-      sum = if value.origin is none { 0 } else { value.percent_lost + each.percent_lost }
-      next.values.push_unique(Value { ..value, name: each.to, percent_lost: min(sum, 99) })
+      if each.from == value.name {
+        next.values.push_unique(value.worn(each.to, each.percent_lost))
+      }
+    }
+
+    for each in converter.copies {
+      if each.from == value.name {
+        next.values.push_unique(value.worn(each.to, each.percent_lost))
+      }
     }
   }
 
@@ -42,7 +54,10 @@ fn converted(record: Record, converter: Converter) -> Record? {
     if not next.has(name) { next.values.push(Value { name, origin: none }) }
   }
 
-  next.values.sort_by(value => (value.name[..], value.origin else ""))
+  next.values.sort_by(value => (value.name[..], value.origin else "", value.percent_lost))
+
+  // Where two values of one field meet, the better is what that name holds of it.
+  next.values.dedup_by(value => (copy value.name, copy value.origin))
   next
 }
 
@@ -89,6 +104,17 @@ fn obstacle(question: Question, results: [Record]) -> NoRoute {
   :essentials_conflict
 }
 
+fn places_of(record: Record, field: Field) -> List<Place> {
+  own = record.values.filter(value => value.origin == field.name)
+
+  // A record's values are already in the order of their names.
+  in_order =
+    own.filter(value => value.name == field.name) + own.filter(value => value.name != field.name)
+  in_order
+    .sorted_by(value => value.percent_lost)
+    .map(value => Place { name: value.name, percent_lost: value.percent_lost })
+}
+
 // Takes the record along the route, and checks all that the route says about it.
 fn check_report(question: Question, route: Route) {
   var record = original(question), lost_at = Map<Text, Int>()
@@ -103,13 +129,15 @@ fn check_report(question: Question, route: Route) {
   expect record.format == question.to and has_essentials(record, question.fields)
   expect route.damage == damage(record, question.fields)
   expect route.outcomes.map(outcome => outcome.field) == question.fields
-  for outcome in route.outcomes {
+  expect route.places == question.fields.map(field => places_of(record, field))
+  for at, outcome in route.outcomes {
     origin = outcome.field.name
+    first = route.places[at].first()
+      .map(place => Value { name: place.name, origin, percent_lost: place.percent_lost })
     match outcome.fate {
-      :kept => expect record.values.has(Value { name: origin, origin })
-      :renamed(name) => expect name != origin and record.values.has(Value { name, origin })
-      :coarsened(name, percent_lost) =>
-        expect record.values.has(Value { name, origin, percent_lost })
+      :kept => expect first == Value { name: origin, origin }
+      :renamed(name) => expect name != origin and first == Value { name, origin }
+      :coarsened(name, percent_lost) => expect first == Value { name, origin, percent_lost }
       :lost(step) => expect lost_at.get(origin) == step
     }
   }
@@ -266,10 +294,82 @@ test "the same holds for many fixed wide questions, which reach the extremes" {
   expect found.count(route => route.outcomes.any(each => each.fate is :coarsened(_, 99))) > 20
 }
 
+// Gives each converter a few copies, among the names that it has, and turns some rules into splits.
+fn with_copies(edit rng: random.Rng, take question: Question, percents: [Int]) -> Question {
+  for edit converter in question.converters {
+    all = converter.keeps
+      + converter.loses
+      + converter.defaults
+      + converter.coarsens.map(each => each.to)
+      + converter.renames.map(((_, to)) => to)
+    if all.is_empty() { continue }
+    if rng.below(3) == 0 { _ = converter.keeps.pop() }
+    for _ in 0..rng.below(2 * all.size + 2) {
+      from = all[rng.below(all.size)]
+      to = all[rng.below(all.size)]
+      converter.copies.push(Copying { from, to, percent_lost: percents[rng.below(percents.size)] })
+      _ = Catalog.new([converter]) catch _ { _ = converter.copies.pop() }
+    }
+  }
+
+  question
+}
+
+// Those with cycles have at most two fields, since the model tries every spread of their values.
+fn copying_question(seed: u64) -> Question {
+  var rng = random.new(~seed)
+  if seed % 2 == 0 {
+    var question = random_question(seed)
+    rng.shuffle(edit question.fields)
+    question.fields.truncate(2)
+    return with_copies(edit rng, question, [0, 0, 33, 66])
+  }
+
+  // Dropping rules leaves free names for the copies to go to, and fields that rely on them.
+  var question = wide_question(seed)
+  for edit converter in question.converters {
+    for _ in 0..3 {
+      if converter.keeps.is_empty() { break }
+      converter.defaults.push(converter.keeps.swap_remove(rng.below(converter.keeps.size)))
+    }
+  }
+
+  with_copies(edit rng, question, [0, 0, 1, 1 + rng.below(99), 1 + rng.below(99), 99])
+}
+
+test "the route is as good as the model's with copies too" (seed: u64) {
+  set_time_limit(300s)
+  _ = compare(copying_question(seed))
+}
+
+test "the same holds for many fixed questions, whose answers often turn on their copies" {
+  set_time_limit(120s)
+  var spread = 0, changed = 0, refused = 0
+  for seed in 0..1200 {
+    var question = copying_question(u64(seed))
+    route = compare(question) else {
+      refused += 1
+      continue
+    }
+
+    if route.places.any(places => places.size > 2) { spread += 1 }
+    for edit converter in question.converters { converter.copies.clear() }
+    if compare(question)?.steps.map(step => step.name) != route.steps.map(step => step.name) {
+      changed += 1
+    }
+  }
+
+  expect spread > 250 and changed > 250 and 200 < refused < 500
+}
+
+fn plain_question(seed: u64) -> Question {
+  if seed % 2 == 0 { random_question(seed) } else { wide_question(seed) }
+}
+
 test "a converter's later twin is never used, and the same question gets the same route" (
   seed: u64,
 ) {
-  question = if seed % 2 == 0 { random_question(seed) } else { wide_question(seed) }
+  question = each(plain_question(seed), copying_question(seed))
   twins = question.converters.map(each => Converter { ..each, name: "twin of {each.name}" })
   all = question.converters + twins.reversed()
   route = Catalog.new(all).find_route(question.from, question.to, question.fields) catch _ {
@@ -295,7 +395,7 @@ fn answer(catalog: Catalog, question: Question, limit: WorkLimit) -> Answer {
 test "a call gives up below some limit, and from there on answers as it does with none" (
   seed: u64,
 ) {
-  question = if seed % 2 == 0 { random_question(seed) } else { wide_question(seed) }
+  question = each(plain_question(seed), copying_question(seed))
   catalog = Catalog.new(question.converters)
   unlimited = answer(catalog, question, :unlimited)
   expect unlimited != :refusal(:gave_up)
