@@ -44,7 +44,8 @@ pub fn Fate.percent_lost(self) -> Int {
 }
 
 // A chain's transfers, indexed so that following a value takes one lookup for each step.
-pub type Tracker { pub readonly steps: [Converter], lookups: List<Lookup> }
+pub type Tracker { pub readonly steps: [Converter], lookups: List<Lookup>, has_copies: Bool }
+  claim @steps.size > 0 or not @has_copies
   claim @lookups.size == @steps.size
   claim every at, step in @steps { is_lookup_for(@lookups[at], step) }
 
@@ -56,7 +57,11 @@ pub data Trace { fate: Fate, places: List<Place> }
 pub fn Tracker.new(steps: [Converter]) -> Tracker {
   claim result.steps == steps
 
-  Tracker { steps, lookups: steps.map(lookup_for) }
+  Tracker {
+    steps,
+    lookups: steps.map(lookup_for),
+    has_copies: steps.any(step => not step.copies.is_empty()),
+  }
 }
 
 fn lookup_for(step: Converter) -> Lookup {
@@ -96,12 +101,20 @@ pub fn Tracker.trace_of(self, field: Str, edit budget: Budget) -> Trace {
   for at in followed..@lookups.size {
     invariant places.size > 0 and are_places(places, field, @steps[..at])
 
-    places = hand_on(places, @lookups[at])
+    places = hand_on(places, @lookups[at], edit budget)
     if places.is_empty() { return Trace { fate: :lost(at), places: [] } }
   }
 
+  if @has_copies { budget.spend(work_to_list(places)) }
   places.sort_by(place => (place.percent_lost, place.name != field, place.name[..]))
   Trace { fate: fate_in(places[0], field), places }
+}
+
+// The work of sorting a field's places and keeping them in a route, where its fate repeats a name.
+// It's mostly a price on their memory. With no copies, following the field has paid for its one.
+fn work_to_list(places: [Place]) -> Int {
+  prices = places.map(place => 12 * work.of_name(place.name))
+  prices.sum() + (prices.max() else 0)
 }
 
 fn fate_in(place: Place, field: Str) -> Fate {
@@ -110,12 +123,16 @@ fn fate_in(place: Place, field: Str) -> Fate {
 }
 
 // Takes a field's values through one step.
-fn hand_on(places: [Place], lookup: Lookup) -> List<Place> {
-  claim are_handed_on(places, lookup, result)
+fn hand_on(places: [Place], lookup: Lookup, edit budget: Budget) -> List<Place> {
+  claim succeeds or budget.is_limited()
+  claim if succeeds { are_handed_on(places, lookup, result) }
 
+  budget.spend(2 * work.allocation)
   var best = Map<Text, Loss>()
   for place in places {
+    budget.spend(work.of_name(place.name) / 2)
     for way in lookup.get(place.name)?.items() else continue {
+      budget.spend(work.of_name(way.name))
       percent_lost = added(place.percent_lost, way)
       edit least = best.get_or_insert(way.name, percent_lost)
       least = min(least, percent_lost)

@@ -547,12 +547,18 @@ fn Search.edges_ending_in(self, last: Link) -> List<Size> {
 }
 
 fn Problem.after(self, state: State, index: Size, edit budget: Budget) -> State {
-  claim result.walk == state.walk + [index]
-  claim @network.edges.get(index) is some(taken) and result.format == taken.to
-  claim if @is_real(state) and @leaves(state, index) { @is_real(result) }
+  claim succeeds or budget.is_limited()
+  claim if succeeds {
+    result.walk == state.walk + [index]
+      and @network.edges.get(index) is some(taken)
+      and result.format == taken.to
+  }
+
+  claim if succeeds and @is_real(state) and @leaves(state, index) { @is_real(result) }
   claim every walk: List<Size> {
     every at in 0..walk.size {
-      if @is_rival(walk)
+      if succeeds
+          and @is_rival(walk)
           and @covers(state, walk, at)
           and walk[at] == index
           and result.format != @to {

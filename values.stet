@@ -3,7 +3,7 @@
 import ./fates { all_lost, most_coarsened }
 import ./network { Edge, Position, Slot }
 import ./prospects { is_set }
-import ./work { Budget, allocation, glance, lookup, storing }
+import ./work { Budget, allocation, copying, glance, lookup, storing }
 
 // One value of the field at this index. A search keeps millions of these, so they're packed.
 pub data Value { field: u32, percent_lost: u8 where it <= 99, slot: Slot }
@@ -42,13 +42,18 @@ pub fn Values.after(self, edge: Edge, may_arrive: [Bool], edit budget: Budget) -
   all.reserve_exact(@all.size)
   for value in @all {
     moves = edge.moves.get(value.slot)?.items() else continue
+    if moves.size > 1 { budget.spend((moves.size - 1) * copying) }
     for move in moves {
       if may_arrive[move.slot] { all.push(value.after(move)) }
     }
   }
 
   // Only a field with several values can be out of order, or have two that meet in one slot.
-  if any at in 1..all.size { all[at - 1].key() >= all[at].key() } { keep_best(edit all) }
+  if any at in 1..all.size { all[at - 1].key() >= all[at].key() } {
+    budget.spend(work.of_sorting(all.size))
+    keep_best(edit all)
+  }
+
   Values { all, field_count: @field_count }
 }
 
@@ -60,6 +65,7 @@ fn keep_best(edit values: List<Value>) {
 
   values.sort_by(value => (value.field, value.slot, value.percent_lost))
   values.dedup_by(value => value.key())
+  values.shrink_to_fit()
 }
 
 fn Value.after(self, move: Position) -> Value {
@@ -115,7 +121,9 @@ fn bits_for(first: Int, end: Int) -> u64 {
 // It's more for values that are plainly better than others. It isn't a measure of damage.
 pub fn Values.condition(self) -> Int { @all.sum(value => all_lost - Int(value.percent_lost)) }
 
-pub fn Values.work_to_keep(self) -> Int { allocation + @span() * storing }
+pub fn Values.work_to_keep(self) -> Int {
+  allocation + @field_count * storing + (@span() - @field_count) * copying
+}
 
 // The length of a pass over the fields and their values.
 pub fn Values.span(self) -> Size { max(@field_count, @all.size) }

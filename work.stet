@@ -25,8 +25,17 @@ pub const storing = 24
 // Making and dropping a small collection, or queueing an item.
 pub const allocation = 60
 
+// Making or keeping a further value of a field. One step can multiply those, so this is a price on
+// their memory.
+pub const copying = 96
+
 // Copying a name and looking it up.
 pub fn of_name(name: Str) -> Size { 40 + name.size / 2 }
+
+// Sorting small items, which takes a pass over them for each bit of their number.
+pub fn of_sorting(count: Size) -> Int {
+  count * (64 - Int(u64(count).leading_zeros())) * 2 * glance
+}
 
 pub data Exhausted {}
 

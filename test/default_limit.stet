@@ -25,6 +25,10 @@ fn main() -> u8 {
     is_answered("a search for each essential field", catalogs.lone_essentials(2_500)),
     is_answered("a long route of large converters", catalogs.wheels([7, 9, 10], 5_000)),
     is_answered("many fates on a long route", catalogs.funnel(10_000, 10_000)),
+    is_answered("a ladder with copies", catalogs.backed_up_ladder(22)),
+    is_answered("a choice of spare copies", catalogs.spare_copies(13, 0)),
+    is_answered("a million places", catalogs.hourglass(1_000, 1_000, 1)),
+    is_answered("copies that merge", catalogs.mixer(30, 100, 1)),
   ]
 
   if results.has(false) { 1 } else { 0 }

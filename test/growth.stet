@@ -2,7 +2,7 @@
 // choose. One wide record may only take a few times as long as many narrow ones that have as many
 // fields between them, so the machine's own speed doesn't matter.
 
-import routes { Catalog, Coarsening, Converter, Field, NoRoute }
+import routes { Catalog, Coarsening, Converter, Copying, Field, NoRoute }
 import tasks
 
 const narrow = 1_000
@@ -12,7 +12,7 @@ const wide = 64_000
 const slack = 6
 
 // What each converter does with the fields.
-type Rule = keeps | renames | coarsens | merges | loses | ignores
+type Rule = keeps | renames | coarsens | merges | splits | fans_out | loses | ignores
 
 // What else is said about the fields.
 type Role = plain | essential | required | defaulted
@@ -31,6 +31,13 @@ fn converter(name: Str, from: Str, to: Str, rule: Rule, names: [Text]) -> Conver
       :renames => result.renames.push((field, names[names.size - 1 - at]))
       :coarsens => result.coarsens.push(Coarsening { from: field, to: field, percent_lost: 10 })
       :merges => result.coarsens.push(Coarsening { from: field, to: names[0], percent_lost: 10 })
+      :splits => for half in [field, "more of {field}"] {
+        result.copies.push(Copying { from: field, to: half, percent_lost: 10 })
+      }
+      :fans_out => {
+        result.keeps.push(field)
+        result.copies.push(Copying { from: names[0], to: "copy {at}" })
+      }
       :loses => result.loses.push(field)
       :ignores => {}
     }

@@ -1,6 +1,6 @@
 // Questions that make the search work hard, each in its own way. The tests and scripts share them.
 
-import routes { Catalog, Coarsening, Converter, Field, Route, WorkLimit }
+import routes { Catalog, Coarsening, Converter, Copying, Field, Route, WorkLimit }
 
 pub data Question { catalog: Catalog, from: Text, to: Text, fields: List<Field> }
 
@@ -148,4 +148,62 @@ pub fn funnel(width: Size, length: Size) -> Question {
   var result = question(converters, "a", "s{length}", names)
   for edit field in result.fields { field.importance = 0 }
   result
+}
+
+// The ladder, after a step that gives each field a coarse copy, which every later step keeps.
+pub fn backed_up_ladder(versions: Size) -> Question {
+  plain = ladder(versions)
+  names = plain.fields.map(field => field.name)
+  copies =
+    List.filled_by(names.size, at => Copying { from: "x{at}", to: "y{at}", percent_lost: 50 })
+  rungs = plain.catalog.converters.map(rung => Converter {
+    ..rung,
+    keeps: rung.keeps + copies.map(each => each.to),
+  })
+
+  question([Converter { ..link("in", "v0", names), copies }] + rungs, "in", plain.to, names)
+}
+
+fn copies_of(from: Str, names: [Text], percent_lost: routes.Percent = 1) -> List<Copying> {
+  names.map(to => Copying { from, to, percent_lost })
+}
+
+fn with_importance(take asked: Question, importance: u32) -> Question {
+  for edit field in asked.fields { field.importance = importance }
+  asked
+}
+
+// Many fields are merged into one, which is copied to many names, so each field has all of those
+// places. With no importance, the search ignores them, and only the report has to list them.
+pub fn hourglass(width: Size, spread: Size, importance: u32, stem: Str = "y") -> Question {
+  names = numbered("x", width)
+  merge = Converter { ..link("a", "m", []), copies: names.flat_map(name => copies_of(name, ["x"])) }
+  fan = Converter { ..link("m", "z", []), copies: copies_of("x", numbered(stem, spread)) }
+  with_importance(question([merge, fan], "a", "z", names), importance)
+}
+
+// Each step copies every name to every other, so most values are made only to be merged again.
+pub fn mixer(width: Size, length: Size, importance: u32) -> Question {
+  names = numbered("x", width)
+  copies = names.flat_map(name => copies_of(name, names))
+  converters = List.filled_by(length, at => Converter { ..link("s{at}", "s{at + 1}", []), copies })
+  with_importance(question(converters, "s0", "s{length}", names), importance)
+}
+
+// Each stage offers a choice of two names to copy a field to, and every copy is kept from then on,
+// along with some that were made at the start. Then one of two fields has to go.
+pub fn spare_copies(stages: Size, ballast: Size) -> Question {
+  spares = numbered("c", 2 * stages)
+  all = ["p", "q"] + numbered("b", ballast) + spares
+  var converters: List<Converter> = [
+    Converter { ..link("a", "s0", ["p", "q"]), copies: copies_of("p", numbered("b", ballast)) },
+  ]
+  for at, name in spares {
+    stage = link("s{at / 2}", "s{at / 2 + 1}", all, spares[at / 2 * 2..])
+    converters.push(Converter { ..stage, name, copies: copies_of("p", [name]) })
+  }
+
+  for name in ["p", "q"] { converters.push(link("s{stages}", "t", all, [name])) }
+  converters.push(link("t", "end", all))
+  question(converters, "a", "end", ["p", "q"])
 }

@@ -1,6 +1,6 @@
 // Which route is chosen, as a user of the package sees it.
 
-import routes { Catalog, Coarsening, Converter, Field, NoRoute, Percent }
+import routes { Catalog, Coarsening, Converter, Copying, Field, NoRoute, Percent }
 
 fn link(from: Str, to: Str, keeps: [Text]) -> Converter {
   Converter { name: "{from}{to}", from, to, keeps: copy keeps }
@@ -252,7 +252,7 @@ test "two chains that coarsen the same fields are told apart by how much" {
   expect chosen(starts + forced_choice(), with_id) == ["spare x", "mn", "nz"]
 }
 
-// In these two, each of thirty stages has a worse converter that is declared before a better one.
+// In these three, each of thirty stages has a worse converter that is declared before a better one.
 test "a converter that's plainly worse doesn't hold the search up if it only lacks a default" {
   ids = List.filled_by(30, index => "id {index}")
   var converters = List<Converter>()
@@ -287,4 +287,23 @@ test "nor if it only rounds a field, on the way to a forced choice" {
     others.map(name => Field { name, importance: if others[..30].has(name) { 10 } else { 1 } })
   route = chosen(converters, with_id + fields)
   expect route.size == 32 and not route.any(name => name.starts_with("round"))
+}
+
+test "nor if it only lacks a copy" {
+  spares = List.filled_by(30, index => "spare {index}")
+  all = spares + with_id.map(field => field.name)
+  var converters = List<Converter>()
+  for at, spare in spares {
+    keeps = all.filter(name => name != spare)
+    plain = link(if at == 0 { "a" } else { "{at}" }, if at == 29 { "m" } else { "{at + 1}" }, keeps)
+    copies: List<Copying> = [Copying { from: "y", to: spare, percent_lost: 50 }]
+    converters.extend([plain, Converter { ..plain, name: "add {spare}", copies }])
+  }
+
+  for ending in forced_choice() {
+    converters.push(Converter { ..ending, keeps: ending.keeps + spares })
+  }
+
+  route = Catalog.new(converters).find_route("a", "z", with_id, :at_most(20_000_000))
+  expect route.steps.size == 32 and route.damage == 9 * 50
 }

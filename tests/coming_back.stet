@@ -25,6 +25,12 @@ fn comes_back(title: Str, question: Question, best: (Int, Int)? = none) -> Bool 
   found is none or best is none or found == best
 }
 
+// The search then has to follow all the fields from the start.
+fn all_essential(take question: Question) -> Question {
+  for edit field in question.fields { field.is_essential = true }
+  question
+}
+
 fn main() -> u8 {
   results = [
     comes_back("ladder(40)", catalogs.ladder(40)),
@@ -42,6 +48,16 @@ fn main() -> u8 {
     comes_back("a search for each essential field", catalogs.lone_essentials(20_000)),
     comes_back("a long route of large converters", catalogs.wheels([7, 9, 10, 11], 10_000)),
     comes_back("many fates on a long route", catalogs.funnel(100_000, 50_000)),
+
+    // Copies multiply a field's values, in the search or only in the report.
+    comes_back("a ladder with copies", catalogs.backed_up_ladder(40)),
+    comes_back("a choice of spare copies", catalogs.spare_copies(28, 0)),
+    comes_back("many copies in every state", catalogs.spare_copies(28, 20_000)),
+    comes_back("many values to weigh", all_essential(catalogs.hourglass(100_000, 100_000, 1))),
+    comes_back("many places to list", catalogs.hourglass(100_000, 100_000, 0)),
+    comes_back("places with long names", catalogs.hourglass(100_000, 1, 0, "y".repeat(100_000))),
+    comes_back("copies that merge, in the search", catalogs.mixer(300, 20, 1)),
+    comes_back("copies that merge, in the report", catalogs.mixer(300, 20, 0)),
   ]
 
   if results.has(false) { 1 } else { 0 }

@@ -82,3 +82,34 @@ test "that holds whatever their importances are, and in whatever order they're l
   rng.shuffle(edit question.fields)
   expect size_and_damage(question.ask(modest)) == (62, Int(lighter) * 100)
 }
+
+test "the default limit is enough for a ladder on which every field has a coarse copy" {
+  route = catalogs.backed_up_ladder(20).ask()
+  expect size_and_damage(route) == (14, 2_150)
+  expect route.outcomes.all(outcome => outcome.fate is not :lost(_))
+}
+
+// Each of these has 40,000 values at some point, from a few hundred copies, or else makes 125,000
+// at each step. With one copy for each field, the same limit is plenty.
+test "following copies and listing places count as work, whether or not the fields do" {
+  limit: WorkLimit = :at_most(3_000_000)
+  importance = u32(each(0, 1))
+  expect catalogs.hourglass(200, 1, importance).ask(limit).places.all(places => places.size == 1)
+  expect catalogs.hourglass(200, 200, importance).ask(limit) fails :gave_up
+  expect catalogs.hourglass(200, 200, importance).ask().places.all(places => places.size == 200)
+  expect catalogs.mixer(50, 2, importance).ask(limit) fails :gave_up
+}
+
+// Each limit is just what its question needed before there were copies.
+test "a catalog with no copies pays nothing for them" {
+  (question, limit) = each(
+    (ladder(12), 9_972_054),
+    (stamps(8), 9_796_334),
+    (catalogs.exports(50, 10), 299_904),
+    (catalogs.corridor(20, 500, 100), 2_320_304),
+    (catalogs.wheels([3, 4, 5], 100), 2_274_481),
+    (catalogs.funnel(200, 200), 1_108_521),
+  )
+
+  expect question.ask(:at_most(limit)).steps == question.ask(:unlimited).steps
+}
