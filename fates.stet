@@ -1,5 +1,7 @@
 // Follows each field through a chain of converters.
 
+part proofs/fates
+
 import ./converters { Converter, Loss, Percent, Transfer, declares, transfers }
 import ./few { Few }
 import ./work { Budget }
@@ -70,7 +72,15 @@ fn lookup_for(step: Converter) -> Lookup {
   all = transfers(step)
   var lookup = Lookup()
   lookup.reserve(all.size)
-  for transfer in take all {
+  spec listed = all
+  for at, transfer in take all {
+    invariant every name: Text {
+      every way: Place {
+        sends(lookup, name, way)
+          == listed[..at].has(Transfer { from: name, to: way.name, percent_lost: way.percent_lost })
+      }
+    }
+
     way = Place { name: take transfer.to, percent_lost: transfer.percent_lost }
     _ = few.add(edit lookup, take transfer.from, way)
   }
@@ -90,10 +100,17 @@ pub fn Tracker.trace_of(self, field: Str, edit budget: Budget) -> Trace {
     invariant are_places([Place { name, percent_lost }], field, @steps[..followed])
 
     budget.spend(work.of_name(name) / 2)
-    ways = lookup.get(name)?.items() else return Trace { fate: :lost(followed), places: [] }
+    spec before = [Place { name, percent_lost }]
+    ways = lookup.get(name)?.items() else {
+      proof places_follow(before, lookup, [], field, @steps, followed)
+      proof last_value_is_dropped(before, field, @steps, followed)
+      return Trace { fate: :lost(followed), places: [] }
+    }
+
     [way] = ways else break
     name = way.name
     percent_lost = added(percent_lost, way)
+    proof places_follow(before, lookup, [Place { name, percent_lost }], field, @steps, followed)
     followed += 1
   }
 
@@ -101,12 +118,20 @@ pub fn Tracker.trace_of(self, field: Str, edit budget: Budget) -> Trace {
   for at in followed..@lookups.size {
     invariant places.size > 0 and are_places(places, field, @steps[..at])
 
+    spec before = places
     places = hand_on(places, @lookups[at], edit budget)
-    if places.is_empty() { return Trace { fate: :lost(at), places: [] } }
+    proof places_follow(before, @lookups[at], places, field, @steps, at)
+    if places.is_empty() {
+      proof last_value_is_dropped(before, field, @steps, at)
+      return Trace { fate: :lost(at), places: [] }
+    }
   }
 
   if @has_copies { budget.spend(work_to_list(places)) }
+  spec unsorted = places
   places.sort_by(place => (place.percent_lost, place.name != field, place.name[..]))
+  prove every place in unsorted { places.has(place) }
+  prove are_places(places, field, @steps)
   Trace { fate: fate_in(places[0], field), places }
 }
 
@@ -129,9 +154,17 @@ fn hand_on(places: [Place], lookup: Lookup, edit budget: Budget) -> List<Place> 
 
   budget.spend(2 * work.allocation)
   var best = Map<Text, Loss>()
-  for place in places {
+  for at, place in places {
+    invariant every name, least in best { is_sent(places, lookup, name, least) }
+    invariant are_taken(places[..at], lookup, best)
+
     budget.spend(work.of_name(place.name) / 2)
-    for way in lookup.get(place.name)?.items() else continue {
+    ways = lookup.get(place.name)?.items() else continue
+    for done, way in ways {
+      invariant every name, least in best { is_sent(places, lookup, name, least) }
+      invariant are_taken(places[..at], lookup, best)
+      invariant every each in ways[..done] { is_taken(place, each, best) }
+
       budget.spend(work.of_name(way.name))
       percent_lost = added(place.percent_lost, way)
       edit least = best.get_or_insert(way.name, percent_lost)
@@ -236,41 +269,6 @@ pub spec fn is_fate(fate: Fate, places: [Place], field: Str, steps: [Converter])
   }
 }
 
-spec fn sends(lookup: Lookup, name: Text, way: Place) -> Bool {
-  lookup.get(name) is some(ways) and ways.items().has(way)
-}
-
-spec fn is_lookup_for(lookup: Lookup, step: Converter) -> Bool {
-  every name: Text {
-    every way: Place {
-      sends(lookup, name, way)
-        == declares(step, Transfer { from: name, to: way.name, percent_lost: way.percent_lost })
-    }
-  }
-}
-
-spec fn are_handed_on(before: [Place], lookup: Lookup, after: [Place]) -> Bool {
-  have_own_names(after)
-    and (every place in after { is_sent(before, lookup, place.name, place.percent_lost) })
-    and every source in before {
-      every way: Place {
-        if sends(lookup, source.name, way) {
-          has_as_good(after, way.name, min(source.percent_lost + way.percent_lost, 99))
-        }
-      }
-    }
-}
-
-spec fn is_sent(before: [Place], lookup: Lookup, name: Str, percent_lost: Int) -> Bool {
-  any source in before {
-    any way: Place {
-      sends(lookup, source.name, way)
-        and way.name == name
-        and percent_lost == min(source.percent_lost + way.percent_lost, 99)
-    }
-  }
-}
-
 // The percentage of a field's worth that this fate costs.
 pub spec fn share_lost(fate: Fate) -> Int {
   if fate is :lost(_) { 100 } else if fate is :coarsened(_, percent) { percent } else { 0 }
@@ -289,9 +287,33 @@ pub spec fn loss(field: Text, steps: [Converter]) -> Int {
     if arrives(field, steps, place) { result <= place.percent_lost }
   }
 
-  range_list(0, 100).find_where(percent => any place: Place {
+  least_loss(field, steps, 0)
+}
+
+// The first percentage, from this one up, with which the field arrives.
+spec fn least_loss(field: Text, steps: [Converter], percent: Int) -> Int {
+  require 0 <= percent <= 100
+  decreases 100 - percent
+  claim percent <= result <= 100
+  claim result == 100 or any place: Place {
+    arrives(field, steps, place) and place.percent_lost == result
+  }
+
+  claim every place: Place {
+    if arrives(field, steps, place) { not (percent <= place.percent_lost < result) }
+  }
+
+  is_found = any place: Place {
     arrives(field, steps, place) and place.percent_lost == percent
-  }) else 100
+  }
+
+  if is_found or percent == 100 { percent } else { least_loss(field, steps, percent + 1) }
+}
+
+pub proof fn no_steps_lose_nothing(field: Text) {
+  claim loss(field, []) == 0
+
+  prove arrives(field, [], Place { name: field, percent_lost: 0 })
 }
 
 pub proof fn fate_has_its_loss(fate: Fate, places: [Place], field: Text, steps: [Converter]) {

@@ -44,7 +44,14 @@ pub fn Edge.populated_after(self, before: Set<Slot>, edit budget: Budget) -> Set
 
     moves = @moves.get(slot)?.items() else continue
     budget.count((moves.size - 1) * storing)
-    for move in moves { after.add(move.slot) }
+    spec earlier = after
+    for at, move in moves {
+      invariant every each: Slot {
+        after.has(each) == (earlier.has(each) or any done in moves[..at] { done.slot == each })
+      }
+
+      after.add(move.slot)
+    }
   }
 
   after

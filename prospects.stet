@@ -80,6 +80,7 @@ pub fn Prospects.new(
 
   may_arrive = slots_that_arrive(endings, network.slots.size, edit budget)
   prospects = Prospects { outgoing, steps_left, endings, may_arrive, arrivals }
+  proof arrivals_have_sources(prospects)
   prove prospects.is_settled(network, to, runnable)
   prove every walk: List<Size> {
     if is_direct(network, from, to, populated, walk) { prospects.is_hopeful_of(network, walk) }
@@ -112,7 +113,22 @@ fn add_arrivals(edge: Edge, edit arrivals: [List<Position>]) {
   claim has_moves(arrivals, edge) and only_adds_for(edge, old arrivals, arrivals)
 
   for source, moves in edge.moves {
-    for move in moves.items() { arrivals[move.slot].push(Position { ..move, slot: source }) }
+    invariant only_adds_for(edge, old arrivals, arrivals)
+    invariant every each: Slot {
+      every move: Position {
+        if edge.has_move(each, move) { _rest.has(each) or has_move(arrivals, each, move) }
+      }
+    }
+
+    spec before = arrivals
+    for at, move in moves.items() {
+      invariant only_adds_for(edge, old arrivals, arrivals)
+        and only_adds_for(edge, before, arrivals)
+      invariant every done in moves.items()[..at] { has_move(arrivals, source, done) }
+
+      prove edge.has_move(source, move) and edge.feeds(source, move.slot)
+      arrivals[move.slot].push(Position { ..move, slot: source })
+    }
   }
 }
 
@@ -250,8 +266,24 @@ fn fill_outputs(edge: Edge, edit may_hold: [Bool]) -> Bool {
       if (old may_hold)[slot] { may_hold[slot] }
     }
 
+    invariant every each: Slot {
+      every move: Position {
+        if edge.has_move(each, move) and is_set(old may_hold, each) {
+          _rest.has(each) or is_set(may_hold, move.slot)
+        }
+      }
+    }
+
     if not may_hold[source] { continue }
-    for move in moves.items() {
+    spec before = may_hold
+    for at, move in moves.items() {
+      invariant every slot in 0..may_hold.size {
+        if before[slot] { may_hold[slot] }
+      }
+
+      invariant every done in moves.items()[..at] { is_set(may_hold, done.slot) }
+
+      prove edge.has_move(source, move) and edge.feeds(source, move.slot)
       if not replace(edit may_hold[move.slot], true) { has_grown = true }
     }
   }
@@ -323,7 +355,16 @@ fn ending_with(last: Edge, arrivals: [List<Position>], edit budget: Budget) -> E
         }
     }
 
-    for move in moves.items() {
+    spec before = loss_left
+    for at, move in moves.items() {
+      invariant every slot in 0..arrivals.size {
+        loss_left[slot] <= before[slot]
+          and (loss_left[slot] == before[slot] or slot == source or last.feeds(source, slot))
+      }
+
+      invariant every done in moves.items()[..at] { is_last_move(loss_left, source, done) }
+
+      prove last.has_move(source, move) and last.feeds(source, move.slot)
       loss_left[move.slot] = 0
       loss_left[source] = min(loss_left[source], u8(move.percent_lost))
     }

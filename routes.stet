@@ -130,6 +130,10 @@ pub fn Catalog.find_route(
   {
     steps = if from == to { List<Converter>() } else { @best_steps(from, to, fields, edit budget) }
 
+    prove every field in fields { fates.loss(field.name, []) == 0 } by {
+      fates.no_steps_lose_nothing(field.name)
+    }
+
     // This shows that `follow` never refuses them.
     prove is_allowed(from, to, steps, fields)
 

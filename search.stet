@@ -478,6 +478,8 @@ fn Problem.least_damage_by(
   var damage = 0, next: Size = 0
   for at, field in @fields {
     invariant damage <= at * most_damage_per_field
+    invariant next <= values.all.size
+      and every index, value in values.all { (index < next) == (value.field < at) }
 
     // The estimate lies between the damage that's already done and what any rival ends with.
     invariant damage >= damage_in(@fields, values.all, at)
@@ -490,6 +492,15 @@ fn Problem.least_damage_by(
 
     var percent_lost = all_lost
     while values.all.get(next) is some(value) and value.field == at {
+      invariant next <= values.all.size and every index, each in values.all {
+        if index < next { each.field <= at } else { each.field >= at }
+      }
+
+      invariant loss_in(values.all, at) <= percent_lost <= all_lost
+      invariant every each in values.all[..next] {
+        if each.field == at { percent_lost <= hope_for(each, ending) }
+      }
+
       next += 1
       left = ending.loss_left[value.slot]
       if left >= all_lost { continue }
@@ -497,6 +508,14 @@ fn Problem.least_damage_by(
     }
 
     damage = max(add_damage(damage, field, percent_lost), @floors[at + 1])
+    prove every walk: List<Size> {
+      if @foresees_all(ending, values.all, walk) {
+        percent_lost <= loss_on(@network, @from, walk, field)
+          and damage <= damage_on(@network, @from, walk, @fields[..at + 1])
+          and damage <= damage_on(@network, @from, walk, @fields)
+      }
+    }
+
     if damage >= to_beat or (percent_lost == all_lost and field.is_essential) {
       budget.count(max(at, next - 1) * 2 * glance)
       return none

@@ -40,10 +40,17 @@ pub fn Values.after(self, edge: Edge, may_arrive: [Bool], edit budget: Budget) -
   budget.count(allocation + @span() * 3 * glance + @all.size * 4 * lookup)
   var all = List<Value>()
   all.reserve_exact(@all.size)
-  for value in @all {
+  for at, value in @all {
+    invariant are_moved(@all[..at], edge, may_arrive, all)
+
     moves = edge.moves.get(value.slot)?.items() else continue
     if moves.size > 1 { budget.spend((moves.size - 1) * copying) }
-    for move in moves {
+    for done, move in moves {
+      invariant come_from(@all[..at + 1], edge, all) and go_to(@all[..at], edge, may_arrive, all)
+      invariant every each in moves[..done] { goes_to(value, each, may_arrive, all) }
+
+      prove edge.has_move(value.slot, move)
+        and edge.takes(value.position(), value.position().after(move))
       if may_arrive[move.slot] { all.push(value.after(move)) }
     }
   }
@@ -151,16 +158,27 @@ pub spec fn has_as_good(values: [Value], field: Int, position: Position) -> Bool
 
 // Nothing has appeared but by a move, and no move is left out that might be of use.
 pub spec fn are_moved(before: [Value], edge: Edge, may_arrive: [Bool], after: [Value]) -> Bool {
-  (every value in after {
+  come_from(before, edge, after) and go_to(before, edge, may_arrive, after)
+}
+
+pub spec fn come_from(before: [Value], edge: Edge, after: [Value]) -> Bool {
+  every value in after {
     any source in before {
       source.field == value.field and edge.takes(source.position(), value.position())
     }
-  })
-    and every source in before {
-      every move: Position {
-        if edge.has_move(source.slot, move) and is_set(may_arrive, move.slot) {
-          has_as_good(after, source.field, source.position().after(move))
-        }
-      }
+  }
+}
+
+pub spec fn go_to(before: [Value], edge: Edge, may_arrive: [Bool], after: [Value]) -> Bool {
+  every source in before {
+    every move: Position {
+      if edge.has_move(source.slot, move) { goes_to(source, move, may_arrive, after) }
     }
+  }
+}
+
+pub spec fn goes_to(source: Value, move: Position, may_arrive: [Bool], after: [Value]) -> Bool {
+  if is_set(may_arrive, move.slot) {
+    has_as_good(after, source.field, source.position().after(move))
+  }
 }

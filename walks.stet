@@ -92,9 +92,29 @@ pub spec fn loss_from(network: Network, start: Slot?, walk: [Size]) -> Int {
     if reaches(network, start, walk, walk.size, position) { result <= position.percent_lost }
   }
 
-  range_list(0, 100).find_where(percent => any position: Position {
+  least_loss(network, start, walk, 0)
+}
+
+// The first percentage, from this one up, with which it arrives.
+spec fn least_loss(network: Network, start: Slot?, walk: [Size], percent: Int) -> Int {
+  require 0 <= percent <= 100
+  decreases 100 - percent
+  claim percent <= result <= 100
+  claim result == 100 or any position: Position {
+    reaches(network, start, walk, walk.size, position) and position.percent_lost == result
+  }
+
+  claim every position: Position {
+    if reaches(network, start, walk, walk.size, position) {
+      not (percent <= position.percent_lost < result)
+    }
+  }
+
+  is_found = any position: Position {
     reaches(network, start, walk, walk.size, position) and position.percent_lost == percent
-  }) else 100
+  }
+
+  if is_found or percent == 100 { percent } else { least_loss(network, start, walk, percent + 1) }
 }
 
 pub spec fn loss_on(network: Network, from: Format, walk: [Size], field: Field) -> Int {

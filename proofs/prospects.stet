@@ -211,6 +211,22 @@ proof fn ending_foresees(
   }
 }
 
+// If a value might arrive from some slot, so might one in any slot that moves into it.
+proof fn arrivals_have_sources(prospects: Prospects) {
+  require prospects.marks_all_that_arrive()
+  require every ending in prospects.endings {
+    is_relaxed_but(ending.loss_left, prospects.arrivals, [])
+  }
+
+  require every slot, may_arrive in prospects.may_arrive {
+    if may_arrive {
+      any ending in prospects.endings { left_in(ending.loss_left, slot) < 100 }
+    }
+  }
+
+  claim prospects.marks_all_sources(prospects.may_arrive)
+}
+
 // All the passes have finished with each of these edges.
 spec fn Prospects.is_settled(self, network: Network, to: Format, edges: [Size]) -> Bool {
   distance(@steps_left, to) == 0

@@ -91,6 +91,18 @@ proof fn moves_stay_real(problem: Problem, state: State, index: Size, after: [Va
     problem.network.edges[index].to,
     state.walk + [index],
   )
+
+  prove every value in state.values.all {
+    problem.puts(state.walk + [index], state.walk.size, value.field, value.position())
+  } by {
+    walks.prefix_moves_alike(
+      problem.network,
+      slot_of(problem.network, problem.from, problem.fields[value.field].name),
+      state.walk,
+      state.walk + [index],
+      state.walk.size,
+    )
+  }
 }
 
 // The second half.
@@ -142,6 +154,12 @@ spec fn dominates(state: State, other: State) -> Bool {
       has_as_good(state.values.all, value.field, value.position())
     })
     and every slot in other.populated { state.populated.has(slot) }
+}
+
+// The least that a value can have lost when it arrives by this ending.
+spec fn hope_for(value: Value, ending: Ending) -> Int {
+  left = prospects.left_in(ending.loss_left, value.slot)
+  if left < 100 { min(value.percent_lost + left, 99) } else { 100 }
 }
 
 spec fn Problem.foresees_all(self, ending: Ending, values: [Value], walk: [Size]) -> Bool {

@@ -132,7 +132,77 @@ proof fn positions_match(
 
   if at > 0 {
     positions_match(network, from, to, walk, steps, name, at - 1)
+    edge = edge_at(network, walk, at - 1)
+    prove every before: Position {
+      every after: Position {
+        every place: Place {
+          if arrives(name, steps[..at - 1], place)
+              and is_at(network, edge.from, before, place)
+              and edge.takes(before, after) {
+            any next: Place {
+              arrives(name, steps[..at], next) and is_at(network, format, after, next)
+            }
+          }
+        }
+      }
+    } by {
+      move_is_declared(network, edge, steps[at - 1], before, after, place)
+    }
+
+    prove every place: Place {
+      every next: Place {
+        if arrives(name, steps[..at - 1], place) and hands_on(steps[at - 1], place, next) {
+          any after: Position {
+            reaches(network, start, walk, at, after) and is_at(network, format, after, next)
+          }
+        }
+      }
+    } by {
+      transfer_has_a_move(network, edge, steps[at - 1], place, next)
+    }
+  } else {
+    prove arrives(name, steps[..at], Place { name, percent_lost: 0 })
+    if start is some(slot) {
+      prove reaches(network, start, walk, at, Position { slot, percent_lost: 0 })
+    }
   }
+}
+
+proof fn move_is_declared(
+  network: Network,
+  edge: Edge,
+  step: Converter,
+  before: Position,
+  after: Position,
+  place: Place,
+) {
+  require network.is_edge_of(edge, step),
+    is_at(network, edge.from, before, place),
+    edge.takes(before, after)
+  claim any next: Place {
+    hands_on(step, place, next) and is_at(network, edge.to, after, next)
+  }
+
+  prove after.slot < network.slots.size
+
+  next = Place { name: network.slots.keys()[after.slot].1, percent_lost: after.percent_lost }
+  prove hands_on(step, place, next) and is_at(network, edge.to, after, next)
+}
+
+proof fn transfer_has_a_move(
+  network: Network,
+  edge: Edge,
+  step: Converter,
+  place: Place,
+  next: Place,
+) {
+  require network.is_edge_of(edge, step), hands_on(step, place, next)
+  claim slot_of(network, edge.from, place.name) is some(source)
+    and slot_of(network, edge.to, next.name) is some(slot)
+    and edge.takes(
+      Position { slot: source, percent_lost: place.percent_lost },
+      Position { slot, percent_lost: next.percent_lost },
+    )
 }
 
 spec fn is_at(network: Network, format: Format, position: Position, place: Place) -> Bool {
