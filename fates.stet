@@ -96,8 +96,9 @@ pub fn Tracker.trace_of(self, field: Str, edit budget: Budget) -> Trace {
   // Most fields never have a second value, and are many times as quick to follow until they do.
   var name = field, percent_lost: Loss = 0, followed: Size = 0
   while @lookups.get(followed) is some(lookup) {
+    // So far, this is the field's only place.
     invariant followed <= @steps.size
-    invariant are_places([Place { name, percent_lost }], field, @steps[..followed])
+      and are_places([Place { name, percent_lost }], field, @steps[..followed])
 
     budget.spend(work.of_name(name) / 2)
     spec before = [Place { name, percent_lost }]
@@ -121,16 +122,11 @@ pub fn Tracker.trace_of(self, field: Str, edit budget: Budget) -> Trace {
     spec before = places
     places = hand_on(places, @lookups[at], edit budget)
     proof places_follow(before, @lookups[at], places, field, @steps, at)
-    if places.is_empty() {
-      proof last_value_is_dropped(before, field, @steps, at)
-      return Trace { fate: :lost(at), places: [] }
-    }
+    if places.is_empty() { return Trace { fate: :lost(at), places: [] } }
   }
 
   if @has_copies { budget.spend(work_to_list(places)) }
-  spec unsorted = places
   places.sort_by(place => (place.percent_lost, place.name != field, place.name[..]))
-  prove every place in unsorted { places.has(place) }
   prove are_places(places, field, @steps)
   Trace { fate: fate_in(places[0], field), places }
 }
@@ -190,7 +186,6 @@ pub fn survivors(fields: [Text], steps: [Converter], edit budget: Budget) -> Lis
   var found = List<Text>()
   for field in fields {
     trace = tracker.trace_of(field, edit budget)
-    proof fate_has_its_loss(trace.fate, trace.places, field, steps)
     if trace.fate is not :lost(_) { found.push(field) }
   }
 

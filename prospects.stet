@@ -54,11 +54,6 @@ pub fn Prospects.new(
   var arrivals = List.filled(network.slots.size, List<Position>())
   for at, index in usable {
     invariant are_sorted_out(network, to, usable[..at], outgoing, arrivals)
-    invariant every format, leaving in outgoing {
-      every each in leaving {
-        network.edges.get(each) is some(edge) and edge.from == format
-      }
-    }
 
     invariant arrivals.size == network.slots.size and avoids(network, arrivals, to)
 
@@ -81,6 +76,8 @@ pub fn Prospects.new(
   may_arrive = slots_that_arrive(endings, network.slots.size, edit budget)
   prospects = Prospects { outgoing, steps_left, endings, may_arrive, arrivals }
   proof arrivals_have_sources(prospects)
+
+  // This sums up the passes above, and is all that the lemma below needs of them.
   prove prospects.is_settled(network, to, runnable)
   prove every walk: List<Size> {
     if is_direct(network, from, to, populated, walk) { prospects.is_hopeful_of(network, walk) }
@@ -114,11 +111,6 @@ fn add_arrivals(edge: Edge, edit arrivals: [List<Position>]) {
 
   for source, moves in edge.moves {
     invariant only_adds_for(edge, old arrivals, arrivals)
-    invariant every each: Slot {
-      every move: Position {
-        if edge.has_move(each, move) { _rest.has(each) or has_move(arrivals, each, move) }
-      }
-    }
 
     spec before = arrivals
     for at, move in moves.items() {
@@ -126,7 +118,6 @@ fn add_arrivals(edge: Edge, edit arrivals: [List<Position>]) {
         and only_adds_for(edge, before, arrivals)
       invariant every done in moves.items()[..at] { has_move(arrivals, source, done) }
 
-      prove edge.has_move(source, move) and edge.feeds(source, move.slot)
       arrivals[move.slot].push(Position { ..move, slot: source })
     }
   }
@@ -266,14 +257,6 @@ fn fill_outputs(edge: Edge, edit may_hold: [Bool]) -> Bool {
       if (old may_hold)[slot] { may_hold[slot] }
     }
 
-    invariant every each: Slot {
-      every move: Position {
-        if edge.has_move(each, move) and is_set(old may_hold, each) {
-          _rest.has(each) or is_set(may_hold, move.slot)
-        }
-      }
-    }
-
     if not may_hold[source] { continue }
     spec before = may_hold
     for at, move in moves.items() {
@@ -283,7 +266,6 @@ fn fill_outputs(edge: Edge, edit may_hold: [Bool]) -> Bool {
 
       invariant every done in moves.items()[..at] { is_set(may_hold, done.slot) }
 
-      prove edge.has_move(source, move) and edge.feeds(source, move.slot)
       if not replace(edit may_hold[move.slot], true) { has_grown = true }
     }
   }
@@ -364,7 +346,6 @@ fn ending_with(last: Edge, arrivals: [List<Position>], edit budget: Budget) -> E
 
       invariant every done in moves.items()[..at] { is_last_move(loss_left, source, done) }
 
-      prove last.has_move(source, move) and last.feeds(source, move.slot)
       loss_left[move.slot] = 0
       loss_left[source] = min(loss_left[source], u8(move.percent_lost))
     }

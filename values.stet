@@ -49,8 +49,6 @@ pub fn Values.after(self, edge: Edge, may_arrive: [Bool], edit budget: Budget) -
       invariant come_from(@all[..at + 1], edge, all) and go_to(@all[..at], edge, may_arrive, all)
       invariant every each in moves[..done] { goes_to(value, each, may_arrive, all) }
 
-      prove edge.has_move(value.slot, move)
-        and edge.takes(value.position(), value.position().after(move))
       if may_arrive[move.slot] { all.push(value.after(move)) }
     }
   }

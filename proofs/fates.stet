@@ -62,7 +62,6 @@ proof fn places_follow(
   require are_places(before, field, steps[..at]), are_handed_on(before, lookup, after)
   claim are_places(after, field, steps[..at + 1])
 
-  prove every place in after { arrives(field, steps[..at + 1], place) }
   prove every source: Place {
     every transfer: Transfer {
       if arrives(field, steps[..at], source)
@@ -83,8 +82,6 @@ proof fn last_value_is_dropped(before: [Place], field: Str, steps: [Converter], 
   require at < steps.size, before.size > 0, are_places(before, field, steps[..at])
   require are_places([], field, steps[..at + 1])
   claim is_report(:lost(at), [], field, steps)
-
-  prove survives(field, steps[..at]) by { prove arrives(field, steps[..at], before[0]) }
 
   lost_stays_lost(field, steps, at + 1, steps.size)
 }
