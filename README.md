@@ -39,25 +39,63 @@ A `Converter` has a unique `name`, the formats that it goes `from` and `to`, and
 
 | List | Meaning |
 |-|-|
-| `requires` | These have to be populated in its input. A default or a coarsened value will do. |
+| `requires` | These have to be populated in its input. A default, a copy or a coarsened value will do. |
 | `keeps` | These arrive intact. |
 | `renames` | These arrive intact, under a new name. |
 | `coarsens` | These arrive with less detail, which costs `percent_lost` (1 to 99) of their worth. Several may be merged into one field. |
+| `copies` | These arrive under a further name, which costs that copy `percent_lost` (0, unless you say, to 99). See Copies and splits. |
 | `loses` | These don't arrive. |
 | `defaults` | It fills these in when no input field does. If it overwrites a field, list that under `loses` too. |
 
-`Catalog.new` fails with a `BadDeclaration` if two converters share a name, if a field has two fates, or if an intact field would share its place with another.
+`Catalog.new` fails with a `BadDeclaration` if two converters share a name, if a field has two fates, or if an intact field would share its place with another. A copy isn't a second fate, unless the field is listed under `loses`, or is sent to one name with two different percentages.
+
+### Copies and splits
+A copy arrives in addition to whatever else the converter does with that field, and a field may have any number. A field that's copied, and not otherwise mentioned, arrives only as its copies, which is a split.
+
+```stet
+import local/routes { Catalog, Converter, Copying, Field }
+
+fn main() {
+  catalog = Catalog.new([
+    // A copy: the name goes to FN, and less exactly to N as well.
+    Converter { name: "write vCard", from: "crm", to: "vcard", renames: [("name", "FN")],
+      copies: [Copying { from: "name", to: "N", percent_lost: 10 }] },
+    // A split: the name only arrives as its two halves.
+    Converter { name: "write CSV", from: "crm", to: "csv", copies: [
+      Copying { from: "name", to: "first", percent_lost: 50 },
+      Copying { from: "name", to: "last", percent_lost: 50 },
+    ] },
+  ])
+
+  for format in ["vcard", "csv"] {
+    route = catalog.find_route("crm", format, [Field { name: "name" }])
+    Console.print("{format}: {route.outcomes[0].fate}, damage {route.damage}")
+    for place in route.places[0] { Console.print("  in {place.name}, losing {place.percent_lost}%") }
+  }
+}
+```
+```
+vcard: renamed to FN, damage 0
+  in FN, losing 0%
+  in N, losing 10%
+csv: coarsened to first, losing 50%, damage 50
+  in first, losing 50%
+  in last, losing 50%
+```
+From there on each value goes its own way, by the name that it then has. **Values never add up.** A field is worth what its best value is, so two halves count as one half, even if they're merged again. It's only lost when its last value is dropped. A copy is populated only if its source is, and a copy of a default is still only a default.
 
 ## Finding a route
 `catalog.find_route(from, to, fields)` takes every field that the record has populated. A `Field` has an `importance`, which is 1 unless you say and may be 0, and it may be marked `is_essential`. An essential field is never lost, but it may be coarsened, and only its importance counts against that. So give it a high one too.
 
-A route's **damage** is the sum of each field's importance times the percentage of it that's lost. That's 100 for a lost field. Coarsenings add up, to at most 99. The route with the least damage wins, and then the one with the fewest steps.
+A route's **damage** is the sum of each field's importance times the percentage that its best value has lost. That's 100 for a lost field. Percentages add up along a value's way, to at most 99. The route with the least damage wins, and then the one with the fewest steps.
 
 | A `Route` has | Which is |
 |-|-|
 | `steps` | The converters, in order |
-| `outcomes` | Each field and its fate: `:kept`, `:renamed(name)`, `:coarsened(name, percent)` or `:lost(index of the step)` |
+| `outcomes` | Each field and its fate: `:kept`, `:renamed(name)`, `:coarsened(name, percent)` or `:lost(index of the step)`. It's that of the field's first place |
 | `fate(name)` | One field's fate, by its original name |
+| `places` | A list for the outcome at each index. It has a `Place` for every `name` in the result that holds something of that field, with the least `percent_lost` by which it gets there. The least lost is first. Among equals the field's original name is, and the rest are in the order of their bytes. A lost field's list is empty |
+| `places_of(name)` | One field's places, by its original name |
 | `defaulted` | The fields of the result that only hold a default |
 | `damage` | The sum above |
 | `run(record, convert)` | Calls `convert(step, record)` for each step. If that fails, it stops and passes your failure on |
@@ -69,7 +107,7 @@ With no route, it fails with a `NoRoute` that says why: `:too_many_fields`, `:du
 The package never looks inside a record, so it trusts your converters to do what they declare.
 
 ## The limit on work
-The search is exact, and some small catalogs would take it hours. So each call has a limit on its work, which includes finding out why there's no route. If that runs out, the call fails with `:gave_up`, and a route may still exist. It never settles for a route that may not be the best.
+The search is exact, and some small catalogs would take it hours. So each call has a limit on its work, which includes following copies, listing places and finding out why there's no route. If that runs out, the call fails with `:gave_up`, and a route may still exist. It never settles for a route that may not be the best.
 
 | To | Pass `find_route` |
 |-|-|
@@ -79,7 +117,7 @@ The search is exact, and some small catalogs would take it hours. So each call h
 
 Work is counted, not timed. The same question with the same limit always gets the same answer, and a higher limit can only turn `:gave_up` into an answer. Whatever the limit, you're told of too many fields, a duplicate field, an unknown format or unconnected formats, and a format's route to itself has no steps. Those take one pass over the record and the catalog, which isn't counted.
 
-A unit is roughly a nanosecond. In an optimized build, a call that uses up the default usually takes 0.5 to 6 s and less than 600 MB. Three unusual kinds of question can take more memory: a very wide record on a long route about 1 GB, a route of thousands of steps with large converters about 3 GB, and a wide catalog with tens of thousands of converters into the target 4 GB. The last can also take 10 s. Both time and memory fall roughly in step with the limit.
+A unit is roughly a nanosecond. In an optimized build, a call that uses up the default usually takes 0.5 to 6 s and less than 600 MB. Three unusual kinds of question can take more memory: a very wide record on a long route about 1 GB, a route of thousands of steps with large converters about 3 GB, and a wide catalog with tens of thousands of converters into the target 4 GB. The last can also take 10 s. Copies can take a call to about 1 GB too. The default is enough for a few million places in all, though not for a copy of every field of the largest record. Both time and memory fall roughly in step with the limit.
 
 **When a call gives up,** asking again in the same way won't help. You can:
 - Raise or lift the limit, if you can spare the time and the memory.
@@ -98,9 +136,10 @@ The problem is NP-hard, and some small catalogs take exponential time. These are
 | A run of stages that each force a choice of which field to lose | 0.05 s for 15 stages, and 25 s for 20 | 18 stages |
 | A converter that requires many defaults, which each take a step of their own, in any order | 0.3 s for 12 defaults, and 8 s for 14 | 12 defaults |
 | A run of stages that each offer two ways of several steps, where the worse way is declared first and starts as well as the better | 0.03 s for 12 stages, and 2 s for 14 | 14 stages |
+| A run of stages that each offer a choice of spare copies, which all last until a forced choice of which field to lose | 0.1 s for 12 stages, and 2 s for 14 | 14 stages |
 
 ## What's proved
-These hold for every catalog and record, whatever their sizes, importances and percentages, and under any limit on work. A chain is *allowed* if it's made of the catalog's converters, leads from your format to the one that you asked for, meets each step's requirements and loses no essential field.
+These hold for every catalog and record, whatever their sizes, copies, importances and percentages, and under any limit on work. A chain is *allowed* if it's made of the catalog's converters, leads from your format to the one that you asked for, meets each step's requirements and loses no essential field.
 
 **The choice of route** (`find_route` in routes.stet)
 - The route is allowed, and reports on exactly your fields.
@@ -109,10 +148,11 @@ These hold for every catalog and record, whatever their sizes, importances and p
 - A call never gives up if its limit is lifted. Nor does it if the record has too many fields or a duplicate, or the formats are unknown, unconnected or the same.
 
 **What a route says** (`Route` in chains.stet)
-- Each fate is what the declarations say. A field only counts as kept, renamed or coarsened if every step hands on its own value, so a default never brings one back.
+- A field has a place exactly where the declarations hand its own value, step by step, so a default never earns it one, even by being copied. Each is listed once, with the least that's lost on the way there, and in the order that's described above.
+- A field's fate is that of its first place. If it has none, it's lost, at the step that drops its last value.
 - `damage` is the sum that's described above. Neither it nor the search's estimates of it can overflow.
 - `defaulted` lists, once each, just the fields of the result that are populated and hold nothing from your record.
-- `fate(name)` is the fate of the field with exactly that name, and none if there's no such field.
+- `fate(name)` is the fate of the field with exactly that name, and `places_of(name)` is its places. Each is none if there's no such field.
 
 **Running it** (proved.stet)
 - `run` calls your function once for each step, in order, with what the call before returned. It stops at the first failure, and gives you that or else the last result. This is proved for a record that's an `Int`, with a function that may return anything or fail at any step. Other types run the same code.
@@ -128,9 +168,10 @@ These hold for every catalog and record, whatever their sizes, importances and p
 - They don't say which `BadDeclaration` you get if there are several problems.
 
 ## What's only tested
-- The search ends without a panic, even among cycles. It's compared with a model that tries every chain, on 1,500 small random catalogs with cycles, and on 400 without that have up to 74 fields, any importance and any coarsening. The model also checks the proofs' definitions, since it shares nothing with them.
+- The search ends without a panic, even among cycles. It's compared with a model that tries every chain, on 1,500 small random catalogs with cycles, and on 400 without that have up to 74 fields, any importance and any coarsening. Another 1,200, of both kinds, have copies, and there the ones with cycles have at most two fields. The model also checks the proofs' definitions, since it shares nothing with them.
 - That a call gives up below some limit, and from there on gives the answer that it does with none.
-- That with the default limit, eleven hard questions each end within 10 s and about 1 GB, and smaller ones of the same kinds are answered.
+- That with the default limit, nineteen hard questions each end within 10 s and about 1 GB, and smaller ones of the same kinds are answered. Eight of them have copies.
+- That following copies and listing places count as work, and that six questions with no copies need no more work than they did before there were any.
 - That weighty fields which exclude each other don't make the search try every way of harming the lesser ones.
 - How ties in both damage and length are settled.
 - That the time grows in step with the record, and that a converter which is plainly worse than another between the same formats doesn't hold the search up.
