@@ -170,7 +170,7 @@ These hold for every catalog and record, whatever their sizes, copies, importanc
 ## What's only tested
 - The search ends without a panic, even among cycles. It's compared with a model that tries every chain, on 1,500 small random catalogs with cycles, and on 400 without that have up to 74 fields, any importance and any coarsening. Another 1,200, of both kinds, have copies, and there the ones with cycles have at most two fields. The model also checks the proofs' definitions, since it shares nothing with them.
 - That a call gives up below some limit, and from there on gives the answer that it does with none.
-- That with the default limit, nineteen hard questions each end within 10 s and about 1 GB, and smaller ones of the same kinds are answered. Eight of them have copies.
+- That with the default limit, twenty hard questions each end within 10 s and about 1 GB, and smaller ones of the same kinds are answered. Nine of them have copies.
 - That following copies and listing places count as work, and that six questions with no copies need no more work than they did before there were any.
 - That weighty fields which exclude each other don't make the search try every way of harming the lesser ones.
 - How ties in both damage and length are settled.

@@ -15,8 +15,8 @@ part proofs/search
 import ./chains { Field, add_damage, is_at_most, max_fields, most_damage_per_field }
 import ./fates { all_lost, most_coarsened }
 import ./network { Edge, Format, Network, Position, Slot }
-import ./values { Value, Values, are_moved, has_as_good }
 import ./prospects { Ending, Prospects, foresees, has_moves, is_floor_on, is_set }
+import ./values { Value, Values, are_moved, has_as_good }
 import ./walks {
   damage_on, edge_at, format_at, is_direct, is_held, is_walk, keeps_essentials, loss_on, may_take,
   reaches, slot_of, slots_of,

@@ -59,6 +59,8 @@ pub fn Values.after(self, edge: Edge, may_arrive: [Bool], edit budget: Budget) -
     keep_best(edit all)
   }
 
+  // A state is only charged for the values that it has, so it mustn't hold room for many more.
+  if all.size < @all.size / 2 { all.shrink_to_fit() }
   Values { all, field_count: @field_count }
 }
 

@@ -207,3 +207,15 @@ pub fn spare_copies(stages: Size, ballast: Size) -> Question {
   converters.push(link("t", "end", all))
   question(converters, "a", "end", ["p", "q"])
 }
+
+// A field has many copies, and each of many ways on keeps just one. Then one of two fields has to
+// go.
+pub fn dropped_copies(spread: Size, ways: Size) -> Question {
+  names = numbered("y", spread)
+  var converters = names[..ways].map(name => Converter { ..link("m", "n", ["p", "q", name]), name })
+  converters.push(Converter { ..link("a", "m", ["p", "q"]), copies: copies_of("p", names) })
+  converters.push(Converter { ..link("m", "n", names), name: "keep the copies" })
+  converters.extend([link("n", "t", ["p"], ["q"]), link("n", "t", names + ["q"], ["p"])])
+  converters.push(link("t", "end", names + ["p", "q"]))
+  question(converters, "a", "end", ["p", "q"])
+}

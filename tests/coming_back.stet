@@ -53,6 +53,11 @@ fn main() -> u8 {
     comes_back("a ladder with copies", catalogs.backed_up_ladder(40)),
     comes_back("a choice of spare copies", catalogs.spare_copies(28, 0)),
     comes_back("many copies in every state", catalogs.spare_copies(28, 20_000)),
+    comes_back(
+      "many copies that are soon dropped",
+      all_essential(catalogs.dropped_copies(100_000, 1_000)),
+      best: (4, 1),
+    ),
     comes_back("many values to weigh", all_essential(catalogs.hourglass(100_000, 100_000, 1))),
     comes_back("many places to list", catalogs.hourglass(100_000, 100_000, 0)),
     comes_back("places with long names", catalogs.hourglass(100_000, 1, 0, "y".repeat(100_000))),
