@@ -1,15 +1,30 @@
 // Decides whether a record may take a chain of converters, and what that does to it. Every Route
 // is made here, so a mistake in the search can't produce one that breaks a rule.
 
-import ./converters { Converter, Transfer, declares, transfers }
+import ./converters { Converter, Loss, Transfer, declares, transfers }
 import ./fates {
-  Fate, Place, Tracker, all_lost, fate_has_its_loss, is_report, loss, share_lost, survives,
+  Fate, Place, Tracker, all_lost, fate_has_its_loss, is_report, loss, most_coarsened, share_lost,
+  survives,
 }
 import ./work { Budget }
 
 // A field that's populated in the record. With an importance of 0, it only serves to meet
 // requirements.
-pub data Field { name: Text, importance: u32 = 1, is_essential: Bool = false }
+pub data Field {
+  name: Text,
+  importance: u32 = 1,
+  is_essential: Bool = false,
+
+  // The greatest percentage of it that a route may lose. A lost field is over every ceiling.
+  ceiling: Loss? = none,
+}
+
+// The greatest percentage that the field may lose.
+pub fn most_loss(field: Field) -> Int {
+  claim every percent in 0..=100 { (percent <= result) == tolerates(field, percent) }
+
+  field.ceiling else if field.is_essential { most_coarsened } else { all_lost }
+}
 
 // The most fields that a record may have, so that its damage always fits in an Int.
 pub const max_fields = 1_000_000
@@ -61,6 +76,14 @@ pub type Route {
     if outcome.field.is_essential { survives(outcome.field.name, @steps) }
   }
 
+  // No fate is worse than its field's ceiling, and some place really holds that much of the field.
+  claim every at, outcome in @outcomes {
+    if outcome.field.ceiling is some(ceiling) {
+      share_lost(outcome.fate) <= ceiling
+        and any place in @places[at] { place.percent_lost <= ceiling }
+    }
+  }
+
 // Returns the fate of a field, given its name in the original record.
 pub fn Route.fate(self, name: Str) -> Fate? {
   claim if result is some(fate) {
@@ -96,7 +119,8 @@ pub fn Route.run<Record: Owned, E>(
   current
 }
 
-// Returns none if the steps don't join up, a requirement isn't met or an essential field is lost.
+// Returns none if the steps don't join up, a requirement isn't met, an essential field is lost or a
+// field is over its ceiling.
 pub fn follow(
   from: Str,
   to: Str,
@@ -131,9 +155,7 @@ pub fn follow(
     places.push(take trace.places)
   }
 
-  if outcomes.any(outcome => outcome.field.is_essential and outcome.fate is :lost(_)) {
-    return none
-  }
+  if outcomes.any(outcome => outcome.fate.percent_lost() > most_loss(outcome.field)) { return none }
 
   defaulted = populated.difference(names_in(places)).into_list()
   Route { from, to, steps, defaulted, damage: total_damage(outcomes), outcomes, places }
@@ -224,9 +246,15 @@ fn names_in(places: [List<Place>]) -> Set<Text> {
 // The claims are written in terms of these definitions.
 
 pub spec fn is_allowed(from: Str, to: Str, steps: [Converter], fields: [Field]) -> Bool {
-  leads(from, to, steps) and meets_requirements(steps, fields) and every field in fields {
-    if field.is_essential { loss(field.name, steps) < 100 }
-  }
+  leads(from, to, steps)
+    and meets_requirements(steps, fields)
+    and every field in fields { tolerates(field, loss(field.name, steps)) }
+}
+
+// Losing this much of the field doesn't rule a route out. A lost field has lost 100.
+pub spec fn tolerates(field: Field, percent_lost: Int) -> Bool {
+  (if field.is_essential { percent_lost < 100 })
+    and if field.ceiling is some(ceiling) { percent_lost <= ceiling }
 }
 
 pub spec fn damage_of(steps: [Converter], fields: [Field]) -> Int {

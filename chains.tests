@@ -28,6 +28,18 @@ test "an essential field may be coarsened, but not lost" {
   expect route_by("a", "b", [replacing], fields) is none
 }
 
+test "a field may lose as much as its ceiling, but no more" {
+  rounding = Converter {
+    ..link("a", "b"),
+    coarsens: [Coarsening { from: "x", to: "x", percent_lost: 30 }],
+  }
+
+  x = Field { name: "x", is_essential: each(false, true) }
+  expect route_by("a", "b", [rounding], [Field { ..x, ceiling: 30 }]) is not none
+  expect route_by("a", "b", [rounding], [Field { ..x, ceiling: 29 }]) is none
+  expect route_by("a", "b", [link("a", "b")], [Field { ..x, ceiling: 99 }]) is none
+}
+
 test "a requirement is met by what's populated at that step" {
   needy = Converter { ..link("b", "c"), requires: ["y"] }
   fields = [Field { name: "x" }]

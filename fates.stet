@@ -173,20 +173,19 @@ fn hand_on(places: [Place], lookup: Lookup, edit budget: Budget) -> List<Place> 
 
 fn added(so_far: Loss, way: Place) -> Loss { min(so_far + way.percent_lost, most_coarsened) }
 
-// Returns the fields that the steps don't lose.
-pub fn survivors(fields: [Text], steps: [Converter], edit budget: Budget) -> List<Text> {
+// Returns the percentage of each field that the steps lose.
+pub fn losses(fields: [Text], steps: [Converter], edit budget: Budget) -> List<Int> {
   claim succeeds or budget.is_limited()
-  claim every field: Text {
-    if succeeds {
-      result.has(field) == (fields.has(field) and loss(field, steps) < 100)
-    }
+  claim if succeeds {
+    result.size == fields.size and every at, field in fields { result[at] == loss(field, steps) }
   }
 
   tracker = Tracker.new(steps)
-  var found = List<Text>()
+  var found = List<Int>()
   for field in fields {
     trace = tracker.trace_of(field, edit budget)
-    if trace.fate is not :lost(_) { found.push(field) }
+    proof fate_has_its_loss(trace.fate, trace.places, field, steps)
+    found.push(trace.fate.percent_lost())
   }
 
   found

@@ -5,7 +5,9 @@ pub module
 
 part proofs/routes
 
-import ./chains { damage_of, is_allowed, is_at_most, leads, meets_requirements }
+import ./chains {
+  damage_of, is_allowed, is_at_most, leads, meets_requirements, most_loss, tolerates,
+}
 import ./converters
 import ./fates
 import ./network { Format, Network }
@@ -53,6 +55,10 @@ pub type NoRoute =
   | essential_lost(Text)
   // Each essential field can get through, but no one chain keeps them all.
   | essentials_conflict
+  // Each chain that the record can take loses more of this field than its ceiling.
+  | over_ceiling(Text)
+  // Each ceiling can be met, but no one chain meets them all and keeps the essential fields.
+  | ceilings_conflict
 
 NoRoute is Shown {
   fn text(self) -> Text {
@@ -65,6 +71,8 @@ NoRoute is Shown {
       :requirements_unmet => "every route requires a field that the record won't have"
       :essential_lost(name) => "every route loses the essential field {name}"
       :essentials_conflict => "no one route keeps all of the essential fields"
+      :over_ceiling(name) => "every route takes the field {name} over its ceiling"
+      :ceilings_conflict => "no one route meets all of the ceilings and keeps any essential fields"
     }
   }
 }
@@ -249,25 +257,49 @@ fn Catalog.obstacle(
     result is not :gave_up and @is_true(result, from, to, fields)
   }
 
-  var relaxed = fields.map(field => Field { name: field.name, importance: 0 })
+  relaxed = fields.map(field => Field { name: field.name, importance: 0 })
   proof relaxing_keeps_requirements(fields, relaxed)
   if @search(source, target, relaxed, edit budget) is none { return :requirements_unmet }
 
-  // A chain that delivers one field usually delivers many, and those need no search of their own.
-  var deliverable = Set<Text>()
-  for at, field in fields {
-    invariant every name in deliverable { @can_deliver(name, from, to, fields) }
-    invariant @can_deliver_each(fields[..at], from, to, fields)
-
-    if not field.is_essential or deliverable.has(field.name) { continue }
-    relaxed[at].is_essential = true
-    proof relaxing_keeps_requirements(fields, relaxed)
-    steps = @search(source, target, relaxed, edit budget) else return :essential_lost(field.name)
-    relaxed[at].is_essential = false
-    deliverable.extend(fates.survivors(fields.map(each => each.name), steps, edit budget))
+  essentials = fields.map(field => Field { ..field, importance: 0, ceiling: none })
+  if @first_undeliverable(source, target, essentials, relaxed, edit budget) is some(at) {
+    return :essential_lost(fields[at].name)
   }
 
-  :essentials_conflict
+  if fields.all(field => field.ceiling is none)
+      or @search(source, target, essentials, edit budget) is none {
+    return :essentials_conflict
+  }
+
+  ceilings = fields.map(field => Field { ..field, importance: 0, is_essential: false })
+  at = @first_undeliverable(source, target, ceilings, relaxed, edit budget)
+    else return :ceilings_conflict
+  :over_ceiling(fields[at].name)
+}
+
+// Returns the index of the first field that loses more than it may on every chain, even if nothing
+// is asked for the others. The relaxed fields have the same names, and ask for nothing.
+fn Catalog.first_undeliverable(
+  self,
+  source: Format,
+  target: Format,
+  fields: [Field],
+  take relaxed: List<Field>,
+  edit budget: Budget,
+) -> Size? {
+  // A chain that delivers one field usually delivers many, and those need no search of their own.
+  var least_lost = List.filled(fields.size, fates.all_lost)
+  for at, field in fields {
+    if least_lost[at] <= most_loss(field) { continue }
+    bare = replace(edit relaxed[at], field)
+    steps = @search(source, target, relaxed, edit budget) else return at
+    relaxed[at] = bare
+    for each, lost in fates.losses(fields.map(each => each.name), steps, edit budget) {
+      least_lost[each] = min(least_lost[each], lost)
+    }
+  }
+
+  none
 }
 
 // The claims are written in terms of these definitions.
@@ -290,7 +322,7 @@ pub spec fn Catalog.allows_none(self, from: Str, to: Str, fields: [Field]) -> Bo
   every steps: List<Converter> { not @allows(from, to, steps, fields) }
 }
 
-// The record could take these steps, if it had no essential fields.
+// The record could take these steps, if it had no essential fields and no ceilings.
 pub spec fn Catalog.can_run(self, from: Str, to: Str, steps: [Converter], fields: [Field]) -> Bool {
   @offers(steps) and leads(from, to, steps) and meets_requirements(steps, fields)
 }
@@ -298,6 +330,29 @@ pub spec fn Catalog.can_run(self, from: Str, to: Str, steps: [Converter], fields
 pub spec fn Catalog.can_deliver(self, name: Text, from: Str, to: Str, fields: [Field]) -> Bool {
   any steps: List<Converter> {
     @can_run(from, to, steps, fields) and fates.loss(name, steps) < 100
+  }
+}
+
+pub spec fn Catalog.can_meet_ceiling(
+  self,
+  field: Field,
+  from: Str,
+  to: Str,
+  fields: [Field],
+) -> Bool {
+  if field.ceiling is some(ceiling) {
+    any steps: List<Converter> {
+      @can_run(from, to, steps, fields) and fates.loss(field.name, steps) <= ceiling
+    }
+  }
+}
+
+// Some chain would be allowed, if the record had no ceilings.
+pub spec fn Catalog.can_keep_essentials(self, from: Str, to: Str, fields: [Field]) -> Bool {
+  any steps: List<Converter> {
+    @can_run(from, to, steps, fields) and every field in fields {
+      if field.is_essential { fates.loss(field.name, steps) < 100 }
+    }
   }
 }
 
@@ -346,6 +401,14 @@ pub spec fn Catalog.is_true(self, reason: NoRoute, from: Str, to: Str, fields: [
       }
     :essentials_conflict => @can_run_any(from, to, fields)
       and @can_deliver_each(fields, from, to, fields)
+      and not @can_keep_essentials(from, to, fields)
+    :over_ceiling(name) => @can_keep_essentials(from, to, fields) and any at, field in fields {
+      field.name == name
+        and not @can_meet_ceiling(field, from, to, fields)
+        and every earlier in fields[..at] { @can_meet_ceiling(earlier, from, to, fields) }
+    }
+    :ceilings_conflict => @can_keep_essentials(from, to, fields)
+      and (every field in fields { @can_meet_ceiling(field, from, to, fields) })
       and @allows_none(from, to, fields)
   }
 }

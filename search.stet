@@ -12,13 +12,15 @@
 
 part proofs/search
 
-import ./chains { Field, add_damage, is_at_most, max_fields, most_damage_per_field }
+import ./chains {
+  Field, add_damage, is_at_most, max_fields, most_damage_per_field, most_loss, tolerates,
+}
 import ./fates { all_lost, most_coarsened }
 import ./network { Edge, Format, Network, Position, Slot }
 import ./prospects { Ending, Prospects, foresees, has_moves, is_floor_on, is_set }
 import ./values { Value, Values, are_moved, has_as_good }
 import ./walks {
-  damage_on, edge_at, format_at, is_direct, is_held, is_walk, keeps_essentials, loss_on, may_take,
+  damage_on, edge_at, format_at, is_direct, is_held, is_walk, is_tolerable, loss_on, may_take,
   reaches, slot_of, slots_of,
 }
 import ./work { Budget, allocation, fetch, glance, lookup, storing }
@@ -190,7 +192,7 @@ pub fn best_chain(
 
 // Returns the fields that matter, with the essential ones first and then the most important.
 fn by_rank(fields: [Field]) -> List<Field> {
-  claim is_permutation(result, fields.filter(field => field.is_essential or field.importance > 0))
+  claim is_permutation(result, fields.filter(matters))
   claim every j in 0..result.size {
     every i in 0..j {
       if result[i].is_essential == result[j].is_essential {
@@ -201,9 +203,11 @@ fn by_rank(fields: [Field]) -> List<Field> {
     }
   }
 
-  fields
-    .filter(field => field.is_essential or field.importance > 0)
-    .sorted_by(field => (not field.is_essential, -Int(field.importance)))
+  fields.filter(matters).sorted_by(field => (not field.is_essential, -Int(field.importance)))
+}
+
+fn matters(field: Field) -> Bool {
+  field.is_essential or field.ceiling is not none or field.importance > 0
 }
 
 fn solve(problem: Problem, edit budget: Budget) -> Chain? {
@@ -211,7 +215,7 @@ fn solve(problem: Problem, edit budget: Budget) -> Chain? {
   claim succeeds or budget.is_limited()
   claim if succeeds and result is some(best) {
     is_walk(problem.network, problem.from, problem.to, best.edges)
-      and keeps_essentials(problem.network, problem.from, best.edges, problem.fields)
+      and is_tolerable(problem.network, problem.from, best.edges, problem.fields)
       and damage_on(problem.network, problem.from, best.edges, problem.fields) <= best.damage
       and best.damage <= problem.fields.size * most_damage_per_field
   }
@@ -403,7 +407,7 @@ fn Problem.candidate(self, state: State, link: Link, edit budget: Budget) -> Can
   prove if @is_real(state) and @leaves(state, link.edge) {
     is_walk(@network, @from, edge.to, state.walk + [link.edge])
       and damage_on(@network, @from, state.walk + [link.edge], @fields) <= least_damage
-      and keeps_essentials(@network, @from, state.walk + [link.edge], @fields)
+      and is_tolerable(@network, @from, state.walk + [link.edge], @fields)
   } by {
     moves_stay_real(self, state, link.edge, values.all)
   }
@@ -418,7 +422,7 @@ fn Problem.candidate(self, state: State, link: Link, edit budget: Budget) -> Can
 fn wear_of(values: Values, populated: Set<Slot>) -> Int { -values.condition() - populated.size }
 
 // The least damage that a chain can end with once its fields have these values. It's exact in the
-// target, and none if an essential field is sure to be lost.
+// target, and none if a field is sure to lose more than it may.
 fn Problem.least_damage(self, values: Values, edit budget: Budget) -> Int? {
   claim succeeds or budget.is_limited()
   claim if succeeds and result is some(least) { @is_paid_for(values.all, least) }
@@ -456,7 +460,7 @@ fn Problem.least_damage(self, values: Values, edit budget: Budget) -> Int? {
   least
 }
 
-// Returns none as soon as an essential field is lost, or the damage has reached `to_beat`.
+// Returns none as soon as a field has lost more than it may, or the damage has reached `to_beat`.
 fn Problem.least_damage_by(
   self,
   ending: Ending,
@@ -483,7 +487,7 @@ fn Problem.least_damage_by(
 
     // The estimate lies between the damage that's already done and what any rival ends with.
     invariant damage >= damage_in(@fields, values.all, at)
-      and has_essentials(@fields, values.all, at)
+      and are_tolerable(@fields, values.all, at)
     invariant every walk: List<Size> {
       if @foresees_all(ending, values.all, walk) {
         damage <= damage_on(@network, @from, walk, @fields[..at])
@@ -516,7 +520,7 @@ fn Problem.least_damage_by(
       }
     }
 
-    if damage >= to_beat or (percent_lost == all_lost and field.is_essential) {
+    if damage >= to_beat or percent_lost > most_loss(field) {
       budget.count(max(at, next - 1) * 2 * glance)
       return none
     }

@@ -4,7 +4,7 @@
 
 part proofs/walks
 
-import ./chains { Field, damage_of, is_allowed, is_populated, leads, meets_requirements }
+import ./chains { Field, damage_of, is_allowed, is_populated, leads, meets_requirements, tolerates }
 import ./converters { Converter, Transfer, declares }
 import ./fates { Place, arrives, hands_on, loss }
 import ./network { Edge, Format, Network, Position, Slot, is_slot }
@@ -127,15 +127,8 @@ pub spec fn damage_on(network: Network, from: Format, walk: [Size], fields: [Fie
   fields.sum(field => Int(field.importance) * loss_on(network, from, walk, field))
 }
 
-pub spec fn keeps_essentials(
-  network: Network,
-  from: Format,
-  walk: [Size],
-  fields: [Field],
-) -> Bool {
-  every field in fields {
-    if field.is_essential { loss_on(network, from, walk, field) < 100 }
-  }
+pub spec fn is_tolerable(network: Network, from: Format, walk: [Size], fields: [Field]) -> Bool {
+  every field in fields { tolerates(field, loss_on(network, from, walk, field)) }
 }
 
 pub spec fn slots_of(network: Network, format: Format, fields: [Field]) -> [Slot] {
@@ -151,7 +144,7 @@ pub spec fn may_take(
 ) -> Bool {
   is_walk(network, from, to, walk)
     and can_run(network, slots_of(network, from, fields), walk)
-    and keeps_essentials(network, from, walk, fields)
+    and is_tolerable(network, from, walk, fields)
 }
 
 // The walks that the search has to consider, which stop as soon as they reach the target.

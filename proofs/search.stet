@@ -52,9 +52,9 @@ spec fn damage_in(fields: [Field], values: [Value], count: Int) -> Int {
     + Int(fields[count - 1].importance) * loss_in(values, count - 1)
 }
 
-spec fn has_essentials(fields: [Field], values: [Value], count: Int) -> Bool {
+spec fn are_tolerable(fields: [Field], values: [Value], count: Int) -> Bool {
   every at, field in fields {
-    if at < count and field.is_essential { loss_in(values, at) < 100 }
+    if at < count { tolerates(field, loss_in(values, at)) }
   }
 }
 
@@ -62,7 +62,7 @@ spec fn has_essentials(fields: [Field], values: [Value], count: Int) -> Bool {
 spec fn Problem.is_paid_for(self, values: [Value], estimate: Int) -> Bool {
   estimate >= damage_in(@fields, values, @fields.size)
     and estimate <= @fields.size * most_damage_per_field
-    and has_essentials(@fields, values, @fields.size)
+    and are_tolerable(@fields, values, @fields.size)
 }
 
 spec fn Problem.is_honest(self, candidate: Candidate, walk: [Size]) -> Bool {
@@ -70,7 +70,7 @@ spec fn Problem.is_honest(self, candidate: Candidate, walk: [Size]) -> Bool {
   @network.edges.get(candidate.link.edge) is some(edge)
     and edge.from == format_at(@network, @from, walk, walk.size - 1)
     and is_walk(@network, @from, edge.to, walk)
-    and keeps_essentials(@network, @from, walk, @fields)
+    and is_tolerable(@network, @from, walk, @fields)
     and damage_on(@network, @from, walk, @fields) <= candidate.least_damage
     and candidate.least_damage <= @fields.size * most_damage_per_field
     and walk.size <= candidate.least_steps
@@ -116,7 +116,7 @@ spec fn Problem.is_rival(self, walk: [Size]) -> Bool {
 }
 
 spec fn Problem.is_within_limits(self, walk: [Size]) -> Bool {
-  keeps_essentials(@network, @from, walk, @fields) and every count in 0..@fields.size + 1 {
+  is_tolerable(@network, @from, walk, @fields) and every count in 0..@fields.size + 1 {
     count < @floors.size and @floors[count] <= damage_on(@network, @from, walk, @fields[..count])
   }
 }
@@ -390,7 +390,7 @@ spec fn is_contender(
   walk: [Size],
   ranked: [Field],
 ) -> Bool {
-  is_direct(network, from, to, at_start, walk) and keeps_essentials(network, from, walk, ranked)
+  is_direct(network, from, to, at_start, walk) and is_tolerable(network, from, walk, ranked)
 }
 
 spec fn are_in_range(floors: [Int]) -> Bool {
@@ -425,8 +425,7 @@ proof fn ranking_changes_nothing(
   fields: [Field],
   ranked: [Field],
 ) {
-  require is_permutation(ranked, fields.filter(field => field.is_essential or field.importance > 0))
+  require is_permutation(ranked, fields.filter(matters))
   claim damage_on(network, from, walk, ranked) == damage_on(network, from, walk, fields)
-  claim keeps_essentials(network, from, walk, ranked)
-    == keeps_essentials(network, from, walk, fields)
+  claim is_tolerable(network, from, walk, ranked) == is_tolerable(network, from, walk, fields)
 }

@@ -268,7 +268,7 @@ pub proof fn cutting_short_does_no_harm(
   spec short = cut_short(network, to, walk)
   claim short.size <= walk.size
     and is_direct(network, from, to, slots_of(network, from, fields), short)
-  claim keeps_essentials(network, from, short, fields)
+  claim is_tolerable(network, from, short, fields)
   claim damage_on(network, from, short, fields) <= damage_on(network, from, walk, fields)
 
   prove every at in 0..short.size {

@@ -176,6 +176,8 @@ test "a refusal is explained in words" {
     :requirements_unmet,
     :essential_lost("x"),
     :essentials_conflict,
+    :over_ceiling("x"),
+    :ceilings_conflict,
   ]
 
   expect refusals.map(refusal => "{refusal}") == [
@@ -187,6 +189,8 @@ test "a refusal is explained in words" {
     "every route requires a field that the record won't have",
     "every route loses the essential field x",
     "no one route keeps all of the essential fields",
+    "every route takes the field x over its ceiling",
+    "no one route meets all of the ceilings and keeps any essential fields",
   ]
 }
 
