@@ -84,6 +84,17 @@ fn has_essentials(record: Record, fields: [Field]) -> Bool {
   fields.all(field => not field.is_essential or record.value_from(field) is not none)
 }
 
+fn meets_ceilings(record: Record, fields: [Field]) -> Bool {
+  fields.all(field => {
+    ceiling = field.ceiling else return true
+    record.value_from(field) is some(best) and best.percent_lost <= ceiling
+  })
+}
+
+fn is_allowed(record: Record, fields: [Field]) -> Bool {
+  has_essentials(record, fields) and meets_ceilings(record, fields)
+}
+
 fn obstacle(question: Question, results: [Record]) -> NoRoute {
   for format in [question.from, question.to] {
     if not question.converters.any(each => each.from == format or each.to == format) {
@@ -101,7 +112,17 @@ fn obstacle(question: Question, results: [Record]) -> NoRoute {
     }
   }
 
-  :essentials_conflict
+  if results.all(record => not has_essentials(record, question.fields)) {
+    return :essentials_conflict
+  }
+
+  for field in question.fields {
+    if results.all(record => not meets_ceilings(record, [field])) {
+      return :over_ceiling(field.name)
+    }
+  }
+
+  :ceilings_conflict
 }
 
 fn places_of(record: Record, field: Field) -> List<Place> {
@@ -126,7 +147,7 @@ fn check_report(question: Question, route: Route) {
     }
   }
 
-  expect record.format == question.to and has_essentials(record, question.fields)
+  expect record.format == question.to and is_allowed(record, question.fields)
   expect route.damage == damage(record, question.fields)
   expect route.outcomes.map(outcome => outcome.field) == question.fields
   expect route.places == question.fields.map(field => places_of(record, field))
@@ -151,7 +172,7 @@ fn check_report(question: Question, route: Route) {
 fn compare(question: Question) -> Route? {
   results = all_results(question)
   best = results
-    .filter(((record, _)) => has_essentials(record, question.fields))
+    .filter(((record, _)) => is_allowed(record, question.fields))
     .map(((record, steps)) => (damage(record, question.fields), steps))
     .min()
 
@@ -366,10 +387,69 @@ fn plain_question(seed: u64) -> Question {
   if seed % 2 == 0 { random_question(seed) } else { wide_question(seed) }
 }
 
+// What each field loses on some route, which is the best for other importances.
+fn some_losses(edit rng: random.Rng, question: Question) -> List<Int> {
+  fields = question.fields.map(field => Field { name: field.name, importance: u32(rng.below(2)) })
+  route = Catalog.new(question.converters).find_route(question.from, question.to, fields) catch _ {
+    return fields.map(_ => 100)
+  }
+
+  route.outcomes.map(outcome => outcome.fate.percent_lost())
+}
+
+// A ceiling is usually just what its field loses on some route, or one less, since those are the
+// ones that decide. Most come from the same route, so that they can be met together.
+fn ceiling_question(seed: u64) -> Question {
+  var rng = random.new(seed ^ 0xce11)
+  var question = if rng.below(3) == 0 { copying_question(seed) } else { plain_question(seed) }
+  usual = some_losses(edit rng, question)
+  other = some_losses(edit rng, question)
+  one_in = 1 + rng.below(3)
+  for at, edit field in question.fields {
+    if rng.below(one_in) > 0 { continue }
+    lost = if rng.below(usual.size) == 0 { max(other[at] - rng.below(2), 0) } else { usual[at] }
+    if lost < 100 { field.ceiling = lost }
+    if rng.below(4) == 0 { field.importance = 0 }
+  }
+
+  question
+}
+
+test "the route is as good as the model's with ceilings too" (seed: u64) {
+  set_time_limit(300s)
+  _ = compare(ceiling_question(seed))
+}
+
+test "the same holds for many fixed questions, whose answers often turn on their ceilings" {
+  set_time_limit(120s)
+  var changed = 0, exact = 0, over = 0, conflicts = 0
+  for seed in 0..1200 {
+    var question = ceiling_question(u64(seed))
+    catalog = Catalog.new(question.converters)
+    route = compare(question) else {
+      refused = answer(catalog, question, :unlimited)
+      if refused is :refusal(:over_ceiling(_)) { over += 1 }
+      if refused is :refusal(:ceilings_conflict) { conflicts += 1 }
+      continue
+    }
+
+    if route.outcomes.any(each => each.fate is :coarsened(_, lost) and each.field.ceiling == lost) {
+      exact += 1
+    }
+
+    for edit field in question.fields { field.ceiling = none }
+    if catalog.find_route(question.from, question.to, question.fields).damage < route.damage {
+      changed += 1
+    }
+  }
+
+  expect changed > 100 and exact > 250 and over > 30 and conflicts > 60
+}
+
 test "a converter's later twin is never used, and the same question gets the same route" (
   seed: u64,
 ) {
-  question = each(plain_question(seed), copying_question(seed))
+  question = each(plain_question(seed), copying_question(seed), ceiling_question(seed))
   twins = question.converters.map(each => Converter { ..each, name: "twin of {each.name}" })
   all = question.converters + twins.reversed()
   route = Catalog.new(all).find_route(question.from, question.to, question.fields) catch _ {
@@ -395,7 +475,7 @@ fn answer(catalog: Catalog, question: Question, limit: WorkLimit) -> Answer {
 test "a call gives up below some limit, and from there on answers as it does with none" (
   seed: u64,
 ) {
-  question = each(plain_question(seed), copying_question(seed))
+  question = each(plain_question(seed), copying_question(seed), ceiling_question(seed))
   catalog = Catalog.new(question.converters)
   unlimited = answer(catalog, question, :unlimited)
   expect unlimited != :refusal(:gave_up)
