@@ -107,7 +107,7 @@ pub fn best_chain(
   at_start = fields.filter_map(field => network.slot(from, field.name))
   prospects = Prospects.new(network, from, to, at_start, edit budget)
 
-  ranked = by_rank(fields)
+  var ranked = by_rank(fields)
   prove at_start == slots_of(network, from, fields)
 
   // It's enough to beat the walks that stop as soon as they arrive, on the fields that matter.
@@ -132,6 +132,12 @@ pub fn best_chain(
   // ignored until a chain breaks one. That only lets more chains in, so a floor still holds, and a
   // best chain that breaks none is the best allowed one.
   var is_watched = List.filled(network.slots.size, false)
+
+  // A field with a ceiling waits its turn by importance, since most ceilings aren't in the way, and
+  // the weighty fields would otherwise wait for them all. But once a chain breaks a ceiling, those
+  // fields get half of the next places, so that the lesser ones aren't weighed in vain.
+  has_ceilings = fields.any(field => field.ceiling is not none)
+  var checked = List<Size>()  // A chain only wins twice if it broke none, so one check will do.
   loop {
     invariant count <= ranked.size
       and floors.size == ranked.size + 1
@@ -186,7 +192,16 @@ pub fn best_chain(
       return best.edges
     }
 
-    count = min(2 * count + 1, ranked.size)
+    var more = count + 1
+    if has_ceilings and best.edges != checked {
+      checked = best.edges
+      broken = broken_ceilings(network, prospects, from, checked, ranked[count..], edit budget)
+      if not broken.is_empty() {
+        more = 2 * bring_forward(edit ranked[count..], broken, count / 2 + 1, edit budget)
+      }
+    }
+
+    count = min(count + more, ranked.size)
   }
 }
 
@@ -208,6 +223,54 @@ fn by_rank(fields: [Field]) -> List<Field> {
 
 fn matters(field: Field) -> Bool {
   field.is_essential or field.ceiling is not none or field.importance > 0
+}
+
+// Returns the fields that a chain takes over their ceilings.
+fn broken_ceilings(
+  network: Network,
+  prospects: Prospects,
+  from: Format,
+  chain: [Size],
+  fields: [Field],
+  edit budget: Budget,
+) -> List<Text> {
+  claim succeeds or budget.is_limited()
+
+  budget.spend(fields.size * glance)
+  capped = fields.filter(field => field.ceiling is not none)
+  budget.spend(capped.sum(field => work.of_name(field.name)))
+  var values = Values.new(capped.map(field => network.slot(from, field.name)))
+  for index in chain {
+    budget.spend(glance)
+    values = values.after(network.edges[index], prospects.may_arrive, edit budget)
+  }
+
+  var is_met = List.filled(capped.size, false)
+  for value in values.all {
+    if value.percent_lost <= most_loss(capped[value.field]) { is_met[value.field] = true }
+  }
+
+  var broken = List<Text>()
+  for at, field in capped {
+    if not is_met[at] { broken.push(field.name) }
+  }
+
+  broken
+}
+
+// Moves up to `room` fields to the front, and returns how many. It chooses those whose ceilings are
+// broken, and then others that have ceilings, which the next chain may break instead.
+fn bring_forward(edit fields: [Field], broken: [Text], room: Size, edit budget: Budget) -> Size {
+  claim is_permutation(fields, old fields)
+
+  budget.count(2 * fields.sum(field => work.of_name(field.name)))
+  var chosen = Set.of(broken.first_items(room))
+  for field in fields {
+    if chosen.size < room and field.ceiling is not none { chosen.add(field.name) }
+  }
+
+  fields.sort_by(field => not chosen.has(field.name))
+  chosen.size
 }
 
 fn solve(problem: Problem, edit budget: Budget) -> Chain? {

@@ -1,11 +1,26 @@
 // Questions that make the search work hard, each in its own way. The tests and scripts share them.
 
-import routes { Catalog, Coarsening, Converter, Copying, Field, Route, WorkLimit }
+import routes { Catalog, Coarsening, Converter, Copying, Field, Loss, Route, WorkLimit }
 
 pub data Question { catalog: Catalog, from: Text, to: Text, fields: List<Field> }
 
 pub fn Question.ask(self, limit: WorkLimit = :at_most(routes.default_work_limit)) -> Route {
   @catalog.find_route(@from, @to, @fields, limit)
+}
+
+// Gives these fields a ceiling.
+pub fn Question.with_ceiling(take self, ceiling: Loss, names: [Text]) -> Question {
+  chosen = Set.of(names)
+  for edit field in @fields {
+    if chosen.has(field.name) { field.ceiling = ceiling }
+  }
+
+  self
+}
+
+pub fn Question.with_ceilings(take self, ceiling: Loss) -> Question {
+  for edit field in @fields { field.ceiling = ceiling }
+  self
 }
 
 fn question(take converters: List<Converter>, from: Str, to: Str, names: [Text]) -> Question {
@@ -64,6 +79,25 @@ pub fn detours(stages: Size) -> Question {
   converters.push(link("t", "end", all))
   var result = question(converters, "s0", "end", all)
   for edit field in result.fields[stages..] { field.importance = 1_000 }
+  result
+}
+
+// Each stage has a short way that loses a small field, another that rounds it by 10%, and a detour
+// that keeps it. Then one of the rivals has to go.
+pub fn rounding_detours(stages: Size, rivals: [Text], importance: u32) -> Question {
+  all = numbered("x", stages) + rivals
+  var converters = List<Converter>()
+  for i in 1..=stages {
+    losing = link("s{i - 1}", "s{i}", all, ["x{i}"])
+    rounded = Coarsening { from: "x{i}", to: "x{i}", percent_lost: 10 }
+    converters.extend([losing, Converter { ..losing, name: "round x{i}", coarsens: [rounded] }])
+    converters.extend([link("s{i - 1}", "m{i}", all), link("m{i}", "s{i}", all)])
+  }
+
+  for name in rivals { converters.push(link("s{stages}", "t", all, [name])) }
+  converters.push(link("t", "end", all))
+  var result = question(converters, "s0", "end", all)
+  for edit field in result.fields[stages..] { field.importance = importance }
   result
 }
 

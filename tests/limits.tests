@@ -2,7 +2,7 @@
 
 import random
 import routes { Field, Route, WorkLimit }
-import ./catalogs { Question, detours, ladder, stamps }
+import ./catalogs { Question, detours, ladder, numbered, rounding_detours, stamps }
 
 const least: WorkLimit = :at_most(0)
 
@@ -87,6 +87,35 @@ test "the default limit is enough for a ladder on which every field has a coarse
   route = catalogs.backed_up_ladder(20).ask()
   expect size_and_damage(route) == (14, 2_150)
   expect route.outcomes.all(outcome => outcome.fate is not :lost(_))
+}
+
+test "and for the same ladder with ceilings" {
+  question = catalogs.backed_up_ladder(20)
+  expect size_and_damage(question.with_ceilings(50).ask()) == (14, 2_150)
+  expect size_and_damage(question.with_ceiling(49, ["x1", "x2"]).ask()) == (13, 2_250)
+}
+
+test "weighty fields that exclude each other don't make it weigh lesser ones that have ceilings" {
+  question =
+    rounding_detours(30, ["p", "q"], 1_000).with_ceiling(each(0, 9, 10, 99), numbered("x", 30))
+  expect size_and_damage(question.ask(modest)) == (62, 100_000)
+}
+
+// The rivals are listed last and are no more important than the others, some of which may have
+// ceilings too.
+fn with_trifles(rivals: [Text]) -> Question {
+  rounding_detours(30, rivals, u32(each(0, 1))).with_ceiling(99, numbered("x", each(0, 2)))
+}
+
+test "a conflict between ceilings is found without weighing the other fields" {
+  rivals = numbered("id", each(2, 5))
+  expect with_trifles(rivals).with_ceiling(50, rivals).ask(modest) fails :ceilings_conflict
+}
+
+test "so is a weighty loss that a ceiling on a trifle forces" {
+  var question = with_trifles(["id", "p"]).with_ceiling(50, ["id"])
+  question.fields[31].importance = 1_000
+  expect size_and_damage(question.ask(modest)) == (62, 100_000)
 }
 
 // Each of these has 40,000 values at some point, from a few hundred copies, or else makes 125,000
