@@ -2,7 +2,7 @@
 // choose. One wide record may only take a few times as long as many narrow ones that have as many
 // fields between them, so the machine's own speed doesn't matter.
 
-import routes { Catalog, Coarsening, Converter, Copying, Field, NoRoute }
+import routes { Catalog, Coarsening, Converter, Copying, Field, Loss, NoRoute }
 import tasks
 
 const narrow = 1_000
@@ -15,9 +15,9 @@ const slack = 6
 type Rule = keeps | renames | coarsens | merges | splits | fans_out | loses | ignores
 
 // What else is said about the fields.
-type Role = plain | essential | required | defaulted
+type Role = plain | essential | capped | required | defaulted
 
-type Obstacle = duplicate | unknown_format | gap | requirement | loss | conflict
+type Obstacle = duplicate | unknown_format | gap | requirement | loss | conflict | ceiling
 
 data Question { converters: List<Converter>, fields: List<Field>, refusal: NoRoute? = none }
 
@@ -58,10 +58,14 @@ fn with_a_route(rule: Rule, role: Role, width: Size) -> Question {
   if role == :required { converters[2].requires = names }
   if role == :defaulted { converters[2].defaults = names }
   is_essential = role == :essential and rule is not :loses | :ignores
-  Question { converters, fields: names.map(name => Field { name, is_essential }) }
+
+  // Where the rule costs 10%, only the intact way is within this.
+  ceiling: Loss? = if role == :capped and rule is not :loses | :ignores { 10 } else { none }
+  Question { converters, fields: names.map(name => Field { name, is_essential, ceiling }) }
 }
 
-// Every field is essential, and where the obstacle concerns one field, that's the last.
+// Every field is essential or has a ceiling, and where the obstacle concerns one field, that's the
+// last.
 fn with_no_route(rule: Rule, obstacle: Obstacle, width: Size) -> Question {
   names = field_names(width)
   last = names[width - 1]
@@ -93,6 +97,10 @@ fn with_no_route(rule: Rule, obstacle: Obstacle, width: Size) -> Question {
     :conflict => {
       converters.push(converter("second, the other way", "m", "z", rule, names[1..]))
       :essentials_conflict
+    }
+    :ceiling => {
+      fields = names.map(name => Field { name, ceiling: 10 })
+      :over_ceiling(last)
     }
   }
 

@@ -140,6 +140,19 @@ pub fn lone_essentials(count: Size) -> Question {
   result
 }
 
+// The same, with a ceiling on each field in place of its being essential.
+pub fn lone_ceilings(count: Size) -> Question {
+  var result = lone_essentials(count).with_ceilings(0)
+  for edit field in result.fields { field.is_essential = false }
+  result
+}
+
+// Any one of these ceilings has to be broken, and the other fields offer many choices on the way.
+pub fn rival_ceilings(count: Size) -> Question {
+  rivals = numbered("id", count)
+  rounding_detours(30, rivals, 0).with_ceiling(50, rivals)
+}
+
 // A value has to go round one converter once for each of its names, which are declared last first.
 pub fn conveyor(length: Size) -> Question {
   renames = List.filled_by(length, at => ("x{length - at - 1}", "x{length - at}"))
