@@ -262,6 +262,7 @@ fn Catalog.obstacle(
   if @search(source, target, relaxed, edit budget) is none { return :requirements_unmet }
 
   essentials = fields.map(field => Field { ..field, importance: 0, ceiling: none })
+  proof relaxing_keeps_requirements(fields, essentials)
   if @first_undeliverable(source, target, essentials, relaxed, edit budget) is some(at) {
     return :essential_lost(fields[at].name)
   }
@@ -272,6 +273,7 @@ fn Catalog.obstacle(
   }
 
   ceilings = fields.map(field => Field { ..field, importance: 0, is_essential: false })
+  proof relaxing_keeps_requirements(fields, ceilings)
   at = @first_undeliverable(source, target, ceilings, relaxed, edit budget)
     else return :ceilings_conflict
   :over_ceiling(fields[at].name)
@@ -287,14 +289,41 @@ fn Catalog.first_undeliverable(
   take relaxed: List<Field>,
   edit budget: Budget,
 ) -> Size? {
+  proved require source != target and max(source, target) < @network.formats.size
+  proved require fields.size <= max_fields and are_relaxed(fields, relaxed)
+  spec from = @network.formats.key_at(source)
+  spec to = @network.formats.key_at(target)
+  proved require @can_run_any(from, to, fields)
+  claim succeeds or budget.is_limited()
+  claim if succeeds and result is some(at) {
+    at < fields.size and not @can_satisfy(fields[at], from, to, fields)
+  }
+
+  claim if succeeds {
+    every at in 0..(result else fields.size) { @can_satisfy(fields[at], from, to, fields) }
+  }
+
   // A chain that delivers one field usually delivers many, and those need no search of their own.
   var least_lost = List.filled(fields.size, fates.all_lost)
   for at, field in fields {
+    invariant are_relaxed(fields, relaxed) and least_lost.size == fields.size
+    invariant every each, least in least_lost {
+      @can_lose_at_most(least, fields[each].name, from, to, fields)
+    }
+
+    invariant every earlier in 0..at { @can_satisfy(fields[earlier], from, to, fields) }
+
     if least_lost[at] <= most_loss(field) { continue }
     bare = replace(edit relaxed[at], field)
+    proof relaxing_keeps_requirements(fields, relaxed)
     steps = @search(source, target, relaxed, edit budget) else return at
     relaxed[at] = bare
     for each, lost in fates.losses(fields.map(each => each.name), steps, edit budget) {
+      invariant least_lost.size == fields.size
+      invariant every index, least in least_lost {
+        @can_lose_at_most(least, fields[index].name, from, to, fields)
+      }
+
       least_lost[each] = min(least_lost[each], lost)
     }
   }

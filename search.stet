@@ -108,6 +108,7 @@ pub fn best_chain(
   prospects = Prospects.new(network, from, to, at_start, edit budget)
 
   var ranked = by_rank(fields)
+  spec first_ranked = ranked
   prove at_start == slots_of(network, from, fields)
 
   // It's enough to beat the walks that stop as soon as they arrive, on the fields that matter.
@@ -143,6 +144,8 @@ pub fn best_chain(
       and floors.size == ranked.size + 1
       and are_in_range(floors)
       and prospects.marks_all_sources(is_watched)
+    invariant is_permutation(ranked, first_ranked)
+      and every later in count + 1..floors.size { floors[later] == 0 }
     invariant every walk: List<Size> {
       if is_contender(network, from, to, at_start, walk, ranked) {
         are_floors_of(network, from, floors, walk, ranked)
@@ -189,6 +192,15 @@ pub fn best_chain(
     if not unmet.is_empty() { continue }
     if count == ranked.size {
       proof ranking_changes_nothing(network, from, best.edges, fields, ranked)
+      prove every walk: List<Size> {
+        damage_on(network, from, walk, ranked) == damage_on(network, from, walk, first_ranked)
+          and is_tolerable(network, from, walk, ranked)
+            == is_tolerable(network, from, walk, first_ranked)
+      } by {
+        ranking_changes_nothing(network, from, walk, fields, ranked)
+        ranking_changes_nothing(network, from, walk, fields, first_ranked)
+      }
+
       return best.edges
     }
 
@@ -197,7 +209,16 @@ pub fn best_chain(
       checked = best.edges
       broken = broken_ceilings(network, prospects, from, checked, ranked[count..], edit budget)
       if not broken.is_empty() {
+        spec before = ranked
         more = 2 * bring_forward(edit ranked[count..], broken, count / 2 + 1, edit budget)
+        prove is_permutation(ranked, before) and ranked[..count] == before[..count]
+        prove every walk: List<Size> {
+          if is_contender(network, from, to, at_start, walk, ranked) {
+            are_floors_of(network, from, floors, walk, ranked)
+          }
+        } by {
+          reordering_keeps_floors(network, from, floors, walk, before, ranked, count)
+        }
       }
     }
 

@@ -61,6 +61,31 @@ spec fn have_same_names(fields: [Field], others: [Field]) -> Bool {
   fields.size == others.size and every at in 0..fields.size { fields[at].name == others[at].name }
 }
 
+spec fn are_relaxed(fields: [Field], relaxed: [Field]) -> Bool {
+  have_same_names(fields, relaxed)
+    and every field in relaxed { not field.is_essential and field.ceiling is none }
+}
+
+spec fn Catalog.can_lose_at_most(
+  self,
+  percent: Int,
+  name: Text,
+  from: Str,
+  to: Str,
+  fields: [Field],
+) -> Bool {
+  0 <= percent <= 100 and any steps: List<Converter> {
+    @can_run(from, to, steps, fields) and fates.loss(name, steps) <= percent
+  }
+}
+
+// Some chain loses no more of this one field than it may.
+spec fn Catalog.can_satisfy(self, field: Field, from: Str, to: Str, fields: [Field]) -> Bool {
+  any steps: List<Converter> {
+    @can_run(from, to, steps, fields) and tolerates(field, fates.loss(field.name, steps))
+  }
+}
+
 proof fn relaxing_keeps_requirements(fields: [Field], relaxed: [Field]) {
   require have_same_names(fields, relaxed)
   claim every steps: List<Converter> {

@@ -418,6 +418,25 @@ proof fn contender_is_a_rival(problem: Problem, walk: [Size], ranked: [Field]) {
   claim problem.is_rival(walk)
 }
 
+// The fields that no search has followed yet have no floors, so they may change places.
+proof fn reordering_keeps_floors(
+  network: Network,
+  from: Format,
+  floors: [Int],
+  walk: [Size],
+  before: [Field],
+  after: [Field],
+  count: Size,
+) {
+  require is_permutation(after, before), count <= before.size, count <= after.size
+  require after[..count] == before[..count]
+  require every later in count + 1..floors.size { floors[later] == 0 }
+  claim is_tolerable(network, from, walk, after) == is_tolerable(network, from, walk, before)
+  claim if are_floors_of(network, from, floors, walk, before) {
+    are_floors_of(network, from, floors, walk, after)
+  }
+}
+
 proof fn ranking_changes_nothing(
   network: Network,
   from: Format,
