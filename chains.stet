@@ -155,6 +155,11 @@ pub fn follow(
     places.push(take trace.places)
   }
 
+  // Without this, the proof needs the longer search.
+  prove every at, field in fields {
+    outcomes[at].field == field and share_lost(outcomes[at].fate) == loss(field.name, steps)
+  }
+
   if outcomes.any(outcome => outcome.fate.percent_lost() > most_loss(outcome.field)) { return none }
 
   defaulted = populated.difference(names_in(places)).into_list()

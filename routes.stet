@@ -306,20 +306,12 @@ fn Catalog.first_undeliverable(
   // A chain that delivers one field usually delivers many, and those need no search of their own.
   var least_lost = List.filled(fields.size, fates.all_lost)
   for at, field in fields {
-    invariant are_relaxed(fields, relaxed) and least_lost.size == fields.size
-    invariant every each, least in least_lost {
-      @can_lose_at_most(least, fields[each].name, from, to, fields)
-    }
-
-    invariant every earlier in 0..at { @can_satisfy(fields[earlier], from, to, fields) }
-
     if least_lost[at] <= most_loss(field) { continue }
     bare = replace(edit relaxed[at], field)
     proof relaxing_keeps_requirements(fields, relaxed)
     steps = @search(source, target, relaxed, edit budget) else return at
     relaxed[at] = bare
     for each, lost in fates.losses(fields.map(each => each.name), steps, edit budget) {
-      invariant least_lost.size == fields.size
       invariant every index, least in least_lost {
         @can_lose_at_most(least, fields[index].name, from, to, fields)
       }

@@ -325,6 +325,8 @@ fn solve(problem: Problem, edit budget: Budget) -> Chain? {
   search.visit(problem, problem.start(), none, edit budget)
   loop {
     invariant search.is_sound(problem)
+
+    // The search never loses track of a rival.
     invariant every walk: List<Size> {
       if problem.is_rival(walk) {
         search.has_cover(problem, walk, 0) and search.tracks(problem, walk, none)
@@ -350,6 +352,7 @@ fn solve(problem: Problem, edit budget: Budget) -> Chain? {
     prove every walk: List<Size> {
       if problem.is_rival(walk) { problem.ranks_with(candidate, walk) }
     } by {
+      // The queue is in the same order as routes are.
       first_ranks_with_all(problem, before.queue.items(), candidate, walk)
     }
 
@@ -566,6 +569,8 @@ fn Problem.least_damage_by(
   var damage = 0, next: Size = 0
   for at, field in @fields {
     invariant damage <= at * most_damage_per_field
+
+    // The values that have been read are just those of the earlier fields.
     invariant next <= values.all.size
       and every index, value in values.all { (index < next) == (value.field < at) }
 
