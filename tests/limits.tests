@@ -142,3 +142,15 @@ test "a catalog with no copies pays nothing for them" {
 
   expect question.ask(:at_most(limit)).steps == question.ask(:unlimited).steps
 }
+
+// Each limit is just what its question needed before there were ceilings.
+test "a record with no ceilings pays nothing for them" {
+  (question, limit) = each(
+    (catalogs.backed_up_ladder(10), 14_258_725),
+    (detours(30), 2_075_341),
+    (catalogs.spare_copies(6, 10), 693_831),
+  )
+
+  expect question.ask(:at_most(limit)).steps == question.ask(:unlimited).steps
+  expect catalogs.lone_essentials(50).ask(:at_most(1_134_637)) fails :essentials_conflict
+}
