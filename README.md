@@ -85,9 +85,34 @@ csv: coarsened to first, losing 50%, damage 50
 From there on each value goes its own way, by the name that it then has. **Values never add up.** A field is worth what its best value is, so two halves count as one half, even if they're merged again. It's only lost when its last value is dropped. A copy is populated only if its source is, and a copy of a default is still only a default.
 
 ## Finding a route
-`catalog.find_route(from, to, fields)` takes every field that the record has populated. A `Field` has an `importance`, which is 1 unless you say and may be 0, and it may be marked `is_essential`. An essential field is never lost, but it may be coarsened, and only its importance counts against that. So give it a high one too.
+`catalog.find_route(from, to, fields)` takes every field that the record has populated. A `Field` has an `importance`, which is 1 unless you say and may be 0, and it may be marked `is_essential`. An essential field is never lost, but it may be coarsened. To limit that, give it a `ceiling`, which is the greatest percentage of it, from 0 to 99, that a route may lose.
 
-A route's **damage** is the sum of each field's importance times the percentage that its best value has lost. That's 100 for a lost field. Percentages add up along a value's way, to at most 99. The route with the least damage wins, and then the one with the fewest steps.
+```stet
+import local/routes { Catalog, Coarsening, Converter, Field }
+
+fn main() {
+  catalog = Catalog.new([
+    Converter { name: "summary", from: "ledger", to: "report", keeps: ["memo"],
+      coarsens: [Coarsening { from: "amount", to: "amount", percent_lost: 90 }] },
+    Converter { name: "figures", from: "ledger", to: "report", keeps: ["amount"] },
+  ])
+
+  // Without its ceiling, the amount would be coarsened by 90% to save the memo.
+  route = catalog.find_route("ledger", "report", [
+    Field { name: "amount", is_essential: true, ceiling: 5 },
+    Field { name: "memo" },
+  ])
+
+  for outcome in route.outcomes { Console.print("{outcome.field.name}: {outcome.fate}") }
+}
+```
+```
+amount: kept
+memo: lost at step 1
+```
+Any field may have a ceiling. It applies to the percentage in the field's fate, so the field's other places may be coarser. Losing exactly the ceiling is fine, and a ceiling of 0 means that the field arrives intact, under any name. A lost field is over every ceiling, so a field that has one has to get through, even if it isn't essential and has no importance. A ceiling only rules routes out, and doesn't change their damage.
+
+A route's **damage** is the sum of each field's importance times the percentage that its best value has lost. That's 100 for a lost field. Percentages add up along a value's way, to at most 99. Of the routes that are allowed, the one with the least damage wins, and then the one with the fewest steps.
 
 | A `Route` has | Which is |
 |-|-|
@@ -102,7 +127,7 @@ A route's **damage** is the sum of each field's importance times the percentage 
 
 A record may have up to 1,000,000 fields (`max_fields`).
 
-With no route, it fails with a `NoRoute` that says why: `:too_many_fields`, `:duplicate_field(name)`, `:unknown_format(name)`, `:not_connected`, `:requirements_unmet`, `:essential_lost(name)` or `:essentials_conflict`. Its one other case is `:gave_up`, which doesn't mean that there's no route (see The limit on work).
+With no route, it fails with a `NoRoute` that says why: `:too_many_fields`, `:duplicate_field(name)`, `:unknown_format(name)`, `:not_connected`, `:requirements_unmet`, `:essential_lost(name)`, `:essentials_conflict`, `:over_ceiling(name)` or `:ceilings_conflict`. The last means that each ceiling can be met, but not all of them on a route that keeps the essential fields. Its one other case is `:gave_up`, which doesn't mean that there's no route (see The limit on work).
 
 The package never looks inside a record, so it trusts your converters to do what they declare.
 
@@ -121,7 +146,7 @@ A unit is roughly a nanosecond. In an optimized build, a call that uses up the d
 
 **When a call gives up,** asking again in the same way won't help. You can:
 - Raise or lift the limit, if you can spare the time and the memory.
-- Give the lesser fields an importance of 0, so that the search doesn't weigh them.
+- Give the lesser fields an importance of 0 and no ceiling, so that the search doesn't weigh them.
 - Make a catalog of fewer converters, or find a route to a format on the way and another from there. The result may then not be the best overall.
 
 ## Speed
@@ -137,9 +162,10 @@ The problem is NP-hard, and some small catalogs take exponential time. These are
 | A converter that requires many defaults, which each take a step of their own, in any order | 0.3 s for 12 defaults, and 8 s for 14 | 12 defaults |
 | A run of stages that each offer two ways of several steps, where the worse way is declared first and starts as well as the better | 0.03 s for 12 stages, and 2 s for 14 | 14 stages |
 | A run of stages that each offer a choice of spare copies, which all last until a forced choice of which field to lose | 0.1 s for 12 stages, and 2 s for 14 | 14 stages |
+| Many ceilings on lesser fields, of which every route breaks one but any one will do, after a run of stages that each offer a choice | 0.01 s for 8 ceilings, and 0.7 s for 12 | 12 ceilings |
 
 ## What's proved
-These hold for every catalog and record, whatever their sizes, copies, importances and percentages, and under any limit on work. A chain is *allowed* if it's made of the catalog's converters, leads from your format to the one that you asked for, meets each step's requirements and loses no essential field.
+These hold for every catalog and record, whatever their sizes, copies, importances, ceilings and percentages, and under any limit on work. A chain is *allowed* if it's made of the catalog's converters, leads from your format to the one that you asked for, meets each step's requirements, loses no essential field and takes no field over its ceiling.
 
 **The choice of route** (`find_route` in routes.stet)
 - The route is allowed, and reports on exactly your fields.
@@ -150,6 +176,7 @@ These hold for every catalog and record, whatever their sizes, copies, importanc
 **What a route says** (`Route` in chains.stet)
 - A field has a place exactly where the declarations hand its own value, step by step, so a default never earns it one, even by being copied. Each is listed once, with the least that's lost on the way there, and in the order that's described above.
 - A field's fate is that of its first place. If it has none, it's lost, at the step that drops its last value.
+- A field that has a ceiling isn't lost, and the percentage in its fate is no more than that ceiling.
 - `damage` is the sum that's described above. Neither it nor the search's estimates of it can overflow.
 - `defaulted` lists, once each, just the fields of the result that are populated and hold nothing from your record.
 - `fate(name)` is the fate of the field with exactly that name, and `places_of(name)` is its places. Each is none if there's no such field.
@@ -168,11 +195,11 @@ These hold for every catalog and record, whatever their sizes, copies, importanc
 - They don't say which `BadDeclaration` you get if there are several problems.
 
 ## What's only tested
-- The search ends without a panic, even among cycles. It's compared with a model that tries every chain, on 1,500 small random catalogs with cycles, and on 400 without that have up to 74 fields, any importance and any coarsening. Another 1,200, of both kinds, have copies, and there the ones with cycles have at most two fields. The model also checks the proofs' definitions, since it shares nothing with them.
+- The search ends without a panic, even among cycles. It's compared with a model that tries every chain, on 1,500 small random catalogs with cycles, and on 400 without that have up to 74 fields, any importance and any coarsening. Another 1,200, of both kinds, have copies, and there the ones with cycles have at most two fields. A further 1,200, of all those kinds, are given ceilings. The model also checks the proofs' definitions, since it shares nothing with them.
 - That a call gives up below some limit, and from there on gives the answer that it does with none.
-- That with the default limit, twenty hard questions each end within 10 s and about 1 GB, and smaller ones of the same kinds are answered. Nine of them have copies.
-- That following copies and listing places count as work, and that six questions with no copies need no more work than they did before there were any.
-- That weighty fields which exclude each other don't make the search try every way of harming the lesser ones.
+- That with the default limit, 23 hard questions each end within 10 s and about 1 GB, and smaller ones of the same kinds are answered. Ten of them have copies, and three have ceilings.
+- That following copies and listing places count as work, and that six questions with no copies need no more work than they did before there were any. Likewise for four with no ceilings.
+- That weighty fields which exclude each other don't make the search try every way of harming the lesser ones, even if those have ceilings. Nor do a few ceilings that conflict with each other, or with a weighty field.
 - How ties in both damage and length are settled.
 - That the time grows in step with the record, and that a converter which is plainly worse than another between the same formats doesn't hold the search up.
 - The wording of each refusal, bad declaration and fate.
