@@ -164,6 +164,8 @@ The problem is NP-hard, and some small catalogs take exponential time. These are
 | A run of stages that each offer a choice of spare copies, which all last until a forced choice of which field to lose | 0.1 s for 12 stages, and 2 s for 14 | 14 stages |
 | Many ceilings on lesser fields, of which every route breaks one but any one will do, after a run of stages that each offer a choice | 0.01 s for 8 ceilings, and 0.7 s for 12 | 12 ceilings |
 
+Essential fields are always weighed first. So many lesser ones that are essential, and may each be coarsened, can also hold up a choice between weighty fields. A ceiling of 99 in place of `is_essential` allows the same routes, and avoids that.
+
 ## What's proved
 These hold for every catalog and record, whatever their sizes, copies, importances, ceilings and percentages, and under any limit on work. A chain is *allowed* if it's made of the catalog's converters, leads from your format to the one that you asked for, meets each step's requirements, loses no essential field and takes no field over its ceiling.
 
