@@ -164,22 +164,24 @@ The problem is NP-hard, and some small catalogs take exponential time. These are
 | A run of stages that each offer a choice of spare copies, which all last until a forced choice of which field to lose | 0.1 s for 12 stages, and 2 s for 14 | 14 stages |
 | Many ceilings on lesser fields, of which every route breaks one but any one will do, after a run of stages that each offer a choice | 0.01 s for 8 ceilings, and 0.7 s for 12 | 12 ceilings |
 
-Essential fields are always weighed first. So many lesser ones that are essential, and may each be coarsened, can also hold up a choice between weighty fields. A ceiling of 99 in place of `is_essential` allows the same routes, and avoids that.
+Essential fields are always weighed first. So many lesser ones that are essential, and may each be coarsened, can also hold up a choice between weighty fields. A ceiling of 99 in place of `is_essential` allows the same routes, and can avoid that, though not always (see REVIEWS.md).
 
 ## What's proved
-These hold for every catalog and record, whatever their sizes, copies, importances, ceilings and percentages, and under any limit on work. A chain is *allowed* if it's made of the catalog's converters, leads from your format to the one that you asked for, meets each step's requirements, loses no essential field and takes no field over its ceiling.
+These hold for every catalog and record, and under any limit on work. A chain of converters is *allowed* if it's made of the catalog's converters, leads from your format to the one that you asked for, meets each step's requirements, loses no essential field and takes no field over its ceiling.
 
 **The choice of route** (`find_route` in routes.stet)
-- The route is allowed, and reports on exactly your fields.
+- The route that you get is an allowed chain, and reports on exactly your fields.
 - No allowed chain does less damage, and none that does the same damage is shorter.
-- Unless the call gives up, you're refused only if no chain is allowed, or your record has too many fields or lists one twice. The reason that's given is true, and it's the first in the list above that applies.
+- Unless the call gives up, you're refused only if no chain is allowed, or your record has too many fields or lists one twice.
+- The reason for a refusal is true. If several apply, you get the one that's listed first under Finding a route.
 - A call never gives up if its limit is lifted. Nor does it if the record has too many fields or a duplicate, or the formats are unknown, unconnected or the same.
 
 **What a route says** (`Route` in chains.stet)
-- A field has a place exactly where the declarations hand its own value, step by step, so a default never earns it one, even by being copied. Each is listed once, with the least that's lost on the way there, and in the order that's described above.
+- A field's places are exactly the names that its own value reaches, going by the declarations. A default never earns it a place, even by being copied.
+- Each place is listed once, with the least that's lost on the way there. The least lost comes first, and among equals the field's original name, and then the rest in the order of their bytes.
 - A field's fate is that of its first place. If it has none, it's lost, at the step that drops its last value.
 - A field that has a ceiling isn't lost, and the percentage in its fate is no more than that ceiling.
-- `damage` is the sum that's described above. Neither it nor the search's estimates of it can overflow.
+- `damage` is the sum of each field's importance times the percentage that it has lost. Neither it nor the search's estimates of it can overflow.
 - `defaulted` lists, once each, just the fields of the result that are populated and hold nothing from your record.
 - `fate(name)` is the fate of the field with exactly that name, and `places_of(name)` is its places. Each is none if there's no such field.
 
@@ -192,7 +194,7 @@ These hold for every catalog and record, whatever their sizes, copies, importanc
 
 ### Where the proofs stop
 - They're about calls that return or fail. It isn't proved that the search ends, or that it never panics. An index or a sum that the compiler can't show to be safe is checked at run time.
-- They don't say how much work a call does, so they'd allow one with a limit to give up too soon, or too late.
+- They don't say how much work a call does. So it isn't proved that a call with a limit, even the default, answers an easy question instead of giving up, or that it gives up in good time.
 - They take the declarations on trust. Nothing checks that your converters do what they declare.
 - They don't say which `BadDeclaration` you get if there are several problems.
 
@@ -201,7 +203,7 @@ These hold for every catalog and record, whatever their sizes, copies, importanc
 - That a call gives up below some limit, and from there on gives the answer that it does with none.
 - That with the default limit, 23 hard questions each end within 10 s and about 1 GB, and smaller ones of the same kinds are answered. Ten of them have copies, and three have ceilings.
 - That following copies and listing places count as work, and that six questions with no copies need no more work than they did before there were any. Likewise for four with no ceilings.
-- That weighty fields which exclude each other don't make the search try every way of harming the lesser ones, even if those have ceilings. Nor do a few ceilings that conflict with each other, or with a weighty field.
+- That weighty fields which exclude each other don't make the search try every way of harming the lesser ones, even if those have ceilings. Nor do a few ceilings that conflict with each other, or with a weighty field. The first is only tested with no other weighty or essential fields, and the second with at most two other ceilings. With more, either can make a call give up (see REVIEWS.md).
 - How ties in both damage and length are settled.
 - That the time grows in step with the record, and that a converter which is plainly worse than another between the same formats doesn't hold the search up.
 - The wording of each refusal, bad declaration and fate.
