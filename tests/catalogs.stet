@@ -197,6 +197,13 @@ pub fn funnel(width: Size, length: Size) -> Question {
   result
 }
 
+// Many fields that don't count are merged into one, which is then given a name of this many bytes.
+pub fn renamed_funnel(width: Size, name_size: Size) -> Question {
+  merged = funnel(width, 0)
+  rename = Converter { ..link("s0", "z", []), renames: [("x", "y".repeat(name_size))] }
+  Question { ..merged, catalog: Catalog.new(merged.catalog.converters + [rename]), to: "z" }
+}
+
 // The ladder, after a step that gives each field a coarse copy, which every later step keeps.
 pub fn backed_up_ladder(versions: Size) -> Question {
   plain = ladder(versions)

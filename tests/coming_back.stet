@@ -49,6 +49,9 @@ fn main() -> u8 {
     comes_back("a long route of large converters", catalogs.wheels([7, 9, 10, 11], 10_000)),
     comes_back("many fates on a long route", catalogs.funnel(100_000, 50_000)),
 
+    // A route repeats a name for each field that arrives under it.
+    comes_back("fates with a long name", catalogs.renamed_funnel(100_000, 40_000), best: (2, 0)),
+
     // Copies multiply a field's values, in the search or only in the report.
     comes_back("a ladder with copies", catalogs.backed_up_ladder(40)),
     comes_back("a choice of spare copies", catalogs.spare_copies(28, 0)),
