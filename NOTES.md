@@ -17,6 +17,7 @@
 11. A field's values never add up. Its damage is that of the one that has lost least, and rules 1 to 9 hold with copies too.
 12. No route takes a field over its ceiling, whatever its importance. A lost field is over every ceiling. In rules 4 and 5, a route that does so isn't allowed.
 13. A ceiling only rules routes out, and changes no route's damage. A record with no ceilings pays nothing for them.
+14. The limit on work bounds a call's memory, however long the names are.
 
 ## Other rules
 - A route may pass through a format more than once, as when a detour picks up a default that a later step requires. A converter may lead from a format to itself.

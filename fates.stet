@@ -125,14 +125,21 @@ pub fn Tracker.trace_of(self, field: Str, edit budget: Budget) -> Trace {
     if places.is_empty() { return Trace { fate: :lost(at), places: [] } }
   }
 
-  if @has_copies { budget.spend(work_to_list(places)) }
+  // With no copies, following the field has paid for its one place, unless that has a long name.
+  // Such a chain may have no steps, and then mustn't fail.
+  if @has_copies {
+    budget.spend(work_to_list(places))
+  } else {
+    budget.count(2 * work.of_keeping(name))
+  }
+
   places.sort_by(place => (place.percent_lost, place.name != field, place.name[..]))
   prove are_places(places, field, @steps)
   Trace { fate: fate_in(places[0], field), places }
 }
 
 // The work of sorting a field's places and keeping them in a route, where its fate repeats a name.
-// It's mostly a price on their memory. With no copies, following the field has paid for its one.
+// It's mostly a price on their memory.
 fn work_to_list(places: [Place]) -> Int {
   prices = places.map(place => 12 * work.of_name(place.name))
   prices.sum() + (prices.max() else 0)

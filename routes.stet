@@ -13,7 +13,7 @@ import ./fates
 import ./network { Format, Network }
 import ./search
 import ./walks { damage_on, may_take, takes }
-import ./work { Budget, of_name }
+import ./work { Budget, of_keeping, of_name }
 
 pub type Converter = converters.Converter
 pub type Coarsening = converters.Coarsening
@@ -125,9 +125,9 @@ pub fn Catalog.find_route(
   claim if fails NoRoute(reason) and reason == :gave_up { work_limit != :unlimited }
 
   if fields.size > max_fields { fail :too_many_fields }
-  var names = Set<Text>()
+  var names = Set<Str>()
   for at, field in fields {
-    invariant every name: Text {
+    invariant every name: Str {
       names.has(name) == any earlier in 0..at { fields[earlier].name == name }
     }
 
@@ -184,6 +184,9 @@ fn Catalog.best_steps(
   }
 
   proof walk_has_a_chain(self, source, target)
+
+  // The searches, and then the route or the refusal, hold up to this many copies of a field's name.
+  budget.spend(8 * fields.sum(field => of_keeping(field.name)))
   steps = @search(source, target, fields, edit budget)
     else fail @obstacle(source, target, fields, edit budget)
 
@@ -231,13 +234,20 @@ fn Catalog.search(
 // The work of copying a step into a route and indexing it. A route may take one large converter
 // thousands of times.
 fn work_to_follow(step: Converter) -> Int {
-  passed = step.keeps.sum(of_name)
-    + step.renames.sum(((from, to)) => max(of_name(from), of_name(to)))
-    + step.coarsens.sum(each => max(of_name(each.from), of_name(each.to)))
-    + step.copies.sum(each => max(of_name(each.from), of_name(each.to)))
-  others = step.requires.sum(of_name) + step.loses.sum(of_name) + step.defaults.sum(of_name)
-  4 * passed + others + of_name(step.name) + of_name(step.from) + of_name(step.to)
+  passed = step.keeps.sum(name => work_to_pass(name, name))
+    + step.renames.sum(((from, to)) => work_to_pass(from, to))
+    + step.coarsens.sum(each => work_to_pass(each.from, each.to))
+    + step.copies.sum(each => work_to_pass(each.from, each.to))
+  listed =
+    step.requires.sum(work_to_copy) + step.loses.sum(work_to_copy) + step.defaults.sum(work_to_copy)
+  passed + listed + work_to_copy(step.name) + work_to_copy(step.from) + work_to_copy(step.to)
 }
+
+fn work_to_pass(from: Str, to: Str) -> Int {
+  4 * max(of_name(from), of_name(to)) + 2 * (of_keeping(from) + of_keeping(to))
+}
+
+fn work_to_copy(name: Str) -> Int { of_name(name) + of_keeping(name) }
 
 // Finds out why there's no route, by asking for less and less of one.
 fn Catalog.obstacle(

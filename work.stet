@@ -32,6 +32,10 @@ pub const copying = 96
 // Copying a name and looking it up.
 pub fn of_name(name: Str) -> Size { 40 + name.size / 2 }
 
+// Keeping one copy of a name, which is a price on its memory. The other prices allow for a name of
+// ordinary length, so only the bytes after that are counted.
+pub fn of_keeping(name: Str) -> Size { max(name.size - 64, 0) * 6 }
+
 // Sorting small items, which takes a pass over them for each bit of their number.
 pub fn of_sorting(count: Size) -> Int {
   count * (64 - Int(u64(count).leading_zeros())) * 2 * glance

@@ -1,6 +1,7 @@
 // Checks that a call comes back in reasonable time and memory, however hard its question is.
 // test/coming_back.sh runs it.
 
+import routes { Catalog, Converter }
 import tasks
 import ./catalogs { Question }
 
@@ -31,6 +32,13 @@ fn all_essential(take question: Question) -> Question {
   question
 }
 
+fn with_long_names(question: Question) -> Question {
+  converters =
+    question.catalog.converters.map(each => Converter { ..each, name: each.name.pad_end(500_000) })
+
+  Question { ..question, catalog: Catalog.new(converters) }
+}
+
 fn main() -> u8 {
   results = [
     comes_back("ladder(40)", catalogs.ladder(40)),
@@ -49,7 +57,8 @@ fn main() -> u8 {
     comes_back("a long route of large converters", catalogs.wheels([7, 9, 10, 11], 10_000)),
     comes_back("many fates on a long route", catalogs.funnel(100_000, 50_000)),
 
-    // A route repeats a name for each field that arrives under it.
+    // A route repeats a name for each field that arrives under it, and each step that mentions it.
+    comes_back("steps with a long name", with_long_names(catalogs.wheels([7, 9, 10, 11], 0))),
     comes_back("fates with a long name", catalogs.renamed_funnel(100_000, 40_000), best: (2, 0)),
 
     // Copies multiply a field's values, in the search or only in the report.

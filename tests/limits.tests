@@ -143,10 +143,11 @@ test "a catalog with no copies pays nothing for them" {
   expect question.ask(:at_most(limit)).steps == question.ask(:unlimited).steps
 }
 
-// Each limit is just what its question needed before there were ceilings.
+// Each limit is just what its question needed before there were ceilings, plus the price of the
+// ladder's long converter names.
 test "a record with no ceilings pays nothing for them" {
   (question, limit) = each(
-    (catalogs.backed_up_ladder(10), 14_258_725),
+    (catalogs.backed_up_ladder(10), 14_258_989),
     (detours(30), 2_075_341),
     (catalogs.spare_copies(6, 10), 693_831),
   )
