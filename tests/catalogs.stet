@@ -1,5 +1,6 @@
 // Questions that make the search work hard, each in its own way. The tests and scripts share them.
 
+import random
 import routes { Catalog, Coarsening, Converter, Copying, Field, Loss, Route, WorkLimit }
 
 pub data Question { catalog: Catalog, from: Text, to: Text, fields: List<Field> }
@@ -21,6 +22,53 @@ pub fn Question.with_ceiling(take self, ceiling: Loss, names: [Text]) -> Questio
 pub fn Question.with_ceilings(take self, ceiling: Loss) -> Question {
   for edit field in @fields { field.ceiling = ceiling }
   self
+}
+
+pub fn Question.with_importance(take self, importance: u32, names: [Text]) -> Question {
+  for edit field in @fields {
+    if names.has(field.name) { field.importance = importance }
+  }
+
+  self
+}
+
+pub fn Question.with_essential(take self, names: [Text]) -> Question {
+  for edit field in @fields {
+    if names.has(field.name) { field.is_essential = true }
+  }
+
+  self
+}
+
+pub fn Question.names(self) -> List<Text> { @fields.map(field => field.name) }
+
+// Declares these converters before the others.
+pub fn Question.with_converters(self, added: [Converter]) -> Question {
+  Question { ..self, catalog: Catalog.new(added + @catalog.converters) }
+}
+
+// Lists these fields before the others, and has every converter keep them.
+pub fn Question.with_bystanders(self, names: [Text], importance: u32) -> Question {
+  converters = @catalog.converters.map(each => Converter { ..each, keeps: each.keeps + names })
+  fields = names.map(name => Field { name, importance }) + @fields
+  Question { ..self, catalog: Catalog.new(converters), fields }
+}
+
+// Each converter that loses the rival loses these fields too.
+pub fn Question.with_companions(self, rival: Text, names: [Text]) -> Question {
+  var converters = @catalog.converters
+  for edit each in converters {
+    if not each.keeps.has(rival) { each.keeps.retain(name => not names.has(name)) }
+  }
+
+  Question { ..self, catalog: Catalog.new(converters) }
+}
+
+pub fn Question.shuffled(self, edit rng: random.Rng) -> Question {
+  var converters = @catalog.converters, fields = @fields
+  rng.shuffle(edit converters)
+  rng.shuffle(edit fields)
+  Question { ..self, catalog: Catalog.new(converters), fields }
 }
 
 fn question(take converters: List<Converter>, from: Str, to: Str, names: [Text]) -> Question {
