@@ -2,7 +2,7 @@
 // the lesser fields, whatever else is in the catalog and the record.
 
 import random
-import routes { Catalog, Converter, WorkLimit }
+import routes { Catalog, Coarsening, Converter, Field, Loss, WorkLimit }
 import ./catalogs { Question, detours, link, numbered, rounding_detours }
 
 // This is several times the work that's needed, and a small part of the default.
@@ -88,4 +88,151 @@ test "a stricter twin of a converter makes no difference" {
   (importance, steps) = each((1, 62), (0, 32))
   question = detours(30).with_converters([twin]).with_importance(u32(importance), xs)
   expect size_and_damage(question) == (steps, 100_000)
+}
+
+// One way through the rivals, which loses one of them and some other fields along with it.
+data Sacrifice { rival: Text, companions: List<Text> }
+
+// A question like detours(30), with all that's needed to work out its answer by hand.
+data Plan {
+  fields: List<Field>,
+
+  // The field that each stage's short way loses, and those that it can round by 10% instead.
+  staged: List<Text>,
+  roundable: List<Text>,
+
+  // The rivals are met after this many stages.
+  sacrifices: List<Sacrifice>,
+  rivals_at: Size,
+
+  // What a converter straight to the target keeps, if there is one.
+  exported: List<Text>?,
+}
+
+// Each draw takes a share of its own, from none of them to all.
+fn some_of(edit rng: random.Rng, names: [Text]) -> List<Text> {
+  share = rng.below(5)
+  names.filter(_ => rng.below(4) < share)
+}
+
+fn random_plan(edit rng: random.Rng) -> Plan {
+  staged = numbered("x", 24 + rng.below(12))
+  rivals = numbered("rival ", 2 + rng.below(3))
+  others = staged + numbered("e", rng.below(30))
+  companions = if rng.below(2) == 0 { some_of(edit rng, others) } else { [] }
+  sacrifices = rivals.map(rival => Sacrifice { rival, companions: some_of(edit rng, companions) })
+
+  // Most fields that have to get through are never lost with a rival, so that there's a route.
+  safe = others.filter(name => not companions.has(name))
+  essential = some_of(edit rng, safe)
+    + if rng.below(4) == 0 { some_of(edit rng, rivals) } else { [] }
+  capped = some_of(edit rng, safe) + if rng.below(3) == 0 { some_of(edit rng, rivals) } else { [] }
+  trifles = some_of(edit rng, others)
+  weighty = some_of(edit rng, others) + if rng.below(4) > 0 { rivals } else { [] }
+  fields = (others + rivals).map(name => {
+    usual = if weighty.has(name) { 1_000 } else { 1 }
+    Field {
+      name,
+      importance: if trifles.has(name) { 0 } else { u32(usual + rng.below(4) / 3) },
+      is_essential: essential.has(name),
+      ceiling: if capped.has(name) { Loss(rng.below(100)) } else { none },
+    }
+  })
+
+  Plan {
+    fields,
+    staged,
+    roundable: some_of(edit rng, staged),
+    sacrifices,
+    rivals_at: if rng.below(2) == 0 { staged.size } else { rng.below(staged.size) },
+    exported: if rng.below(2) == 0 { rivals + some_of(edit rng, others) } else { none },
+  }
+}
+
+fn Plan.converters(self) -> List<Converter> {
+  all = @fields.map(field => field.name)
+  var converters: List<Converter> = [link("s{@staged.size + 1}", "end", all)]
+  for at, name in @staged {
+    stage = if at < @rivals_at { at } else { at + 1 }
+    short = link("s{stage}", "s{stage + 1}", all, [name])
+    converters.extend([short, link(short.from, "m{stage}", all), link("m{stage}", short.to, all)])
+    if @roundable.has(name) {
+      rounded = Coarsening { from: name, to: name, percent_lost: 10 }
+      converters.push(Converter { ..short, name: "round {name}", coarsens: [rounded] })
+    }
+  }
+
+  for each in @sacrifices {
+    converters.push(link("s{@rivals_at}", "s{@rivals_at + 1}", all, each.companions + [each.rival]))
+  }
+
+  if @exported is some(keeps) { converters.push(link("s0", "end", keeps)) }
+  converters
+}
+
+// Adds converters that can't improve any route: stricter twins, and ways back.
+fn with_clutter(edit rng: random.Rng, plan: Plan, converters: [Converter]) -> List<Converter> {
+  all = plan.fields.map(field => field.name)
+  var clutter = List<Converter>()
+  for at in 0..rng.below(4) {
+    original = converters[if rng.below(2) == 0 { 0 } else { rng.below(converters.size) }]
+    clutter.push(Converter { ..original, name: "strict {at}", requires: some_of(edit rng, all) })
+  }
+
+  for at in 0..rng.below(2) * rng.below(20) {
+    stage = rng.below(plan.staged.size + 1)
+    back = link("s{stage + 1}", "s{rng.below(stage + 1)}", all, [all[rng.below(all.size)]])
+    clutter.push(Converter { ..back, name: "back {at}" })
+  }
+
+  clutter + converters
+}
+
+// Returns none if these fields can't all be lost.
+fn Plan.damage_of_losing(self, lost: [Text]) -> Int? {
+  gone = @fields.filter(field => lost.has(field.name))
+  if gone.any(field => field.is_essential or field.ceiling is not none) { return none }
+  gone.sum(field => 100 * Int(field.importance))
+}
+
+// A stage takes one step if that's allowed and does no more damage, and otherwise two.
+fn Plan.steps_when_losing(self, lost: [Text]) -> Int {
+  2 + @fields.filter(field => @staged.has(field.name)).sum(field => {
+    may_lose = not field.is_essential and field.ceiling is none
+    may_round = @roundable.has(field.name) and (field.ceiling else 99) >= 10
+    is_short = lost.has(field.name) or (field.importance == 0 and (may_lose or may_round))
+    if is_short { 1 } else { 2 }
+  })
+}
+
+// The least damage and then the fewest steps, or none if there's no route.
+fn Plan.best(self) -> (Int, Int)? {
+  var routes = List<(Int, Int)>()
+  for each in @sacrifices {
+    lost = each.companions + [each.rival]
+    if @damage_of_losing(lost) is some(damage) { routes.push((damage, @steps_when_losing(lost))) }
+  }
+
+  if @exported is some(keeps) {
+    lost = @fields.map(field => field.name).filter(name => not keeps.has(name))
+    if @damage_of_losing(lost) is some(damage) { routes.push((damage, 1)) }
+  }
+
+  routes.min()
+}
+
+test "any mix of those changes gets its best route, or is told of the conflict" (seed: u64) {
+  set_time_limit(120s)
+  var rng = random.new(seed)
+  plan = random_plan(edit rng)
+  catalog = Catalog.new(with_clutter(edit rng, plan, plan.converters()))
+  listed = Question { catalog, from: "s0", to: "end", fields: plan.fields }
+  question = if rng.below(2) == 0 { listed } else { listed.shuffled(edit rng) }
+  limit: WorkLimit = :at_most(routes.default_work_limit / 10)
+  if plan.best() is some(best) {
+    route = question.ask(limit)
+    expect (route.damage, route.steps.size) == best
+  } else {
+    expect question.ask(limit) fails :essentials_conflict | :ceilings_conflict
+  }
 }
