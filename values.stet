@@ -6,7 +6,7 @@ import ./prospects { is_set }
 import ./work { Budget, allocation, copying, glance, lookup, storing }
 
 // One value of the field at this index. A search keeps millions of these, so they're packed.
-pub data Value { field: u32, percent_lost: u8 where it <= 99, slot: Slot }
+pub data Value { field: u32, percent_lost: u8 where it <= 99, slot: u32 }
 
 // They're in order of field and then slot. A field has none once it's lost, or sure to be.
 pub type Values { pub readonly all: List<Value>, field_count: Size }
@@ -26,7 +26,9 @@ pub fn Values.new(starts: [Slot?]) -> Values {
 
   var all = List<Value>()
   for field, start in starts {
-    if start is some(slot) { all.push(Value { field: u32(field), percent_lost: 0, slot }) }
+    if start is some(slot) {
+      all.push(Value { field: u32(field), percent_lost: 0, slot: u32(slot) })
+    }
   }
 
   Values { all, field_count: starts.size }
@@ -77,7 +79,7 @@ fn keep_best(edit values: List<Value>) {
 
 fn Value.after(self, move: Position) -> Value {
   percent_lost = u8(min(@percent_lost + move.percent_lost, most_coarsened))
-  Value { field: @field, percent_lost, slot: move.slot }
+  Value { field: @field, percent_lost, slot: u32(move.slot) }
 }
 
 // Whether each of the other's values is here too, in as good a condition.
