@@ -66,6 +66,27 @@ pub fn Values.after(self, edge: Edge, may_arrive: [Bool], edit budget: Budget) -
   Values { all, field_count: @field_count }
 }
 
+// The same fields, once they're all lost.
+pub fn Values.all_dropped(self) -> Values { Values { all: [], field_count: @field_count } }
+
+// Gives each field the other's values as well as its own.
+pub fn Values.take_in(edit self, other: Values, edit budget: Budget) {
+  claim if succeeds { are_all_in(old @all, @all) and are_all_in(other.all, @all) }
+
+  budget.spend(work.of_sorting(@all.size + other.all.size) + other.all.size * copying)
+  @all.extend(other.all)
+  keep_best(edit @all)
+}
+
+// The same values, with each slot replaced by its number in a table. They're then only fit to read,
+// since a field's values may no longer be in the order of their slots.
+pub fn Values.renumbered(self, numbers: [Size], edit budget: Budget) -> Values {
+  claim are_renumbered(@all, numbers, result.all)
+
+  budget.count(allocation + @all.size * lookup)
+  Values { ..self, all: @all.map(value => Value { ..value, slot: u32(numbers[value.slot]) }) }
+}
+
 // Puts the values in order, and leaves each field only its best in each slot.
 fn keep_best(edit values: List<Value>) {
   claim are_by_field(values)
@@ -155,6 +176,19 @@ pub spec fn has_as_good(values: [Value], field: Int, position: Position) -> Bool
     value.field == field
       and value.slot == position.slot
       and value.percent_lost <= position.percent_lost
+  }
+}
+
+pub spec fn are_all_in(values: [Value], others: [Value]) -> Bool {
+  every value in values { has_as_good(others, value.field, value.position()) }
+}
+
+pub spec fn are_renumbered(before: [Value], numbers: [Size], after: [Value]) -> Bool {
+  after.size == before.size and every at, value in before {
+    numbers.get(value.slot) is some(number)
+      and after[at].slot == number
+      and after[at].field == value.field
+      and after[at].percent_lost == value.percent_lost
   }
 }
 
