@@ -1,7 +1,7 @@
 // Counts the work of one call, so that the call can give up.
 //
-// Nothing outside this module can see how much is left. So a limit can stop a call, but it can't
-// steer it to a different answer.
+// Other modules can see how much is spent, but not how much is left. So a limit can stop a call,
+// but it can't steer it to a different answer.
 
 pub type WorkLimit = at_most(Size) | unlimited
 
@@ -44,7 +44,7 @@ pub fn of_sorting(count: Size) -> Int {
 pub data Exhausted {}
 
 // With no limit, the most is more than any call could count to in centuries.
-pub type Budget { most: Int, spent: Int = 0 }
+pub type Budget { most: Int, pub readonly spent: Int = 0 }
 
 pub fn Budget.new(limit: WorkLimit) -> Budget {
   match limit {
@@ -63,5 +63,17 @@ pub fn Budget.spend(edit self, units: Int) fails Exhausted {
 // Counts some work, and leaves it to the next `spend` to fail. It's for a single pass over
 // something that has already been paid for.
 pub fn Budget.count(edit self, units: Int) { @spent += units }
+
+// A budget for some work that's only worth this much. It's to be settled afterward, and if it ran
+// out early because this one did, that fails.
+pub fn Budget.portion(self, units: Int) -> Budget { Budget { most: min(units, @most - @spent) } }
+
+// Spends what was used of a portion, and returns how much that is. A price that the portion
+// couldn't meet isn't paid in full, since that work was never done.
+pub fn Budget.settle(edit self, portion: Budget) -> Int fails Exhausted {
+  used = if portion.spent > portion.most { portion.most + 1 } else { portion.spent }
+  @spend(used)
+  used
+}
 
 pub spec fn Budget.is_limited(self) -> Bool { @most < Int.max_value() }
