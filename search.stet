@@ -10,15 +10,20 @@
 // proofs/search.stet says why that's so, and defines the terms in the claims here. To read just the
 // code, run `stet doc search.stet --code`.
 
-part proofs/search
+part forecasts, proofs/forecasts, proofs/search
 
+import ./best_cases { are_best_cases, best_cases }
 import ./chains {
   Field, add_damage, is_at_most, max_fields, most_damage_per_field, most_loss, tolerates,
 }
 import ./fates { all_lost, most_coarsened }
+import ./finishes {
+  Column, Finish, blurred, by_way_of, can_supply, column_of, dead_end, goes_before, offer,
+  stand_for, stands_for, unreached,
+}
 import ./network { Edge, Format, Network, Position, Slot }
 import ./prospects { Ending, Prospects, foresees, has_moves, is_floor_on, is_set }
-import ./values { Value, Values, are_moved, has_as_good }
+import ./values { Value, Values, are_all_in, are_moved, are_renumbered, go_to, has_as_good }
 import ./walks {
   damage_on, edge_at, format_at, is_direct, is_held, is_walk, is_tolerable, loss_on, may_take,
   reaches, slot_of, slots_of,
@@ -46,6 +51,11 @@ data Visit { state: State, link: Link?, populated_bits: u64 }
 
 // A chain that's waiting its turn. Most never get one, so its state isn't kept.
 data Candidate { least_damage: Int, least_steps: Size, steps_left: Size, wear: Int, link: Link }
+
+// A chain ends with more damage than this, or with as much and at least this many steps.
+data Estimate { damage: Int, steps: Size }
+
+Estimate is Ordered
 
 data Chain { edges: List<Size>, damage: Int }
 
@@ -350,7 +360,9 @@ fn solve(problem: Problem, edit budget: Budget) -> Chain? {
 
     // This is why the first to arrive is the best. Without it, the proof needs the longer search.
     prove every walk: List<Size> {
-      if problem.is_rival(walk) { problem.ranks_with(candidate, walk) }
+      if problem.is_rival(walk) {
+        problem.ranks_with(candidate.least_damage, candidate.least_steps, walk)
+      }
     } by {
       // The queue is in the same order as routes are.
       first_ranks_with_all(problem, before.queue.items(), candidate, walk)

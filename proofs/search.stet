@@ -184,7 +184,7 @@ proof fn moves_keep_ahead(
   at: Int,
 ) {
   require problem.is_rival(walk), 0 <= at < walk.size, problem.are_ahead(before, walk, at)
-  require are_moved(before, edge_at(problem.network, walk, at), problem.prospects.may_arrive, after)
+  require go_to(before, edge_at(problem.network, walk, at), problem.prospects.may_arrive, after)
   claim problem.are_ahead(after, walk, at + 1)
 }
 
@@ -286,14 +286,9 @@ proof fn rival_is_queued(problem: Problem, search: Search, walk: [Size], at: Int
   }
 }
 
-// The candidate's estimate is less damage than the walk does, or the same in no more steps.
-spec fn Problem.ranks_with(self, candidate: Candidate, walk: [Size]) -> Bool {
-  is_at_most(
-    candidate.least_damage,
-    candidate.least_steps,
-    damage_on(@network, @from, walk, @fields),
-    walk.size,
-  )
+// This is less damage than the walk does, or the same in no more steps.
+spec fn Problem.ranks_with(self, damage: Int, steps: Int, walk: [Size]) -> Bool {
+  is_at_most(damage, steps, damage_on(@network, @from, walk, @fields), walk.size)
 }
 
 proof fn first_ranks_with_all(
@@ -304,7 +299,7 @@ proof fn first_ranks_with_all(
 ) {
   require every each in queue { not comes_first(each, first) }
   require any each in queue { problem.is_no_worse(each, walk) }
-  claim problem.ranks_with(first, walk)
+  claim problem.ranks_with(first.least_damage, first.least_steps, walk)
 }
 
 proof fn popping_keeps_track(

@@ -1,0 +1,390 @@
+// Works back from the target, to list the ways to finish from each format.
+//
+// Prospects let each field take its own way, so they can't see that two fields exclude each other.
+// The search would then try every way of harming the lesser fields before it gave one of them up.
+// A forecast keeps the ways apart, and so it sees that from the start. It costs much more to make.
+
+part of search
+
+type Forecast {
+  columns: List<Column>,
+
+  // For each format. Any allowed way on from there has a finish that stands for it.
+  finishes: List<List<Finish>>,
+
+  // Whether some format had too many ways to finish, so that a wider forecast would say more.
+  is_blurred: Bool = false,
+}
+
+// What a forecast needs to know of one format while it's being made.
+data Site {
+  // The best that the fields can be here, with columns in place of slots.
+  best_case: Values,
+
+  // How much each column matters.
+  weights: List<F64>,
+}
+
+// Lists up to `width` finishes for each format.
+fn Forecast.new(problem: Problem, width: Size, edit budget: Budget) -> Forecast {
+  proved require problem.prospects.has_true_edges(problem.network)
+  claim every walk: List<Size> {
+    if succeeds and problem.is_rival(walk) { problem.foretells(result, walk) }
+  }
+
+  network = problem.network
+  budget.spend(
+    (network.formats.size + network.edges.size) * allocation + network.slots.size * lookup
+  )
+  order = problem.formats_from_last()
+  start = problem.start().values
+  best = best_cases(network, problem.prospects, problem.from, start, order.reversed(), edit budget)
+  var columns = problem.prospects.may_arrive.map(may => if may { unreached } else { dead_end })
+  weights = best.map(values => problem.give_columns(values, edit columns))
+  var sites = List<Site>()
+  for format, values in best {
+    invariant sites.size == format
+      and every done, site in sites { are_renumbered(best[done].all, columns, site.best_case.all) }
+
+    sites.push(Site {
+      best_case: values.renumbered(columns, edit budget),
+      weights: weights[format],
+    })
+  }
+
+  prove every walk: List<Size> {
+    if problem.is_rival(walk) { problem.are_sites_on(sites, columns, walk) }
+  } by {
+    sites_are_ahead(problem, best, sites, columns, walk)
+  }
+
+  var forecast = Forecast.at_target(problem, columns)
+
+  // An edge is stale until the finishes after it have been taken back along it.
+  incoming = problem.incoming()
+  var is_stale = List.filled(network.edges.size, false)
+  mark(incoming[problem.to], edit is_stale)
+  while is_stale.has(true) {
+    invariant every walk: List<Size> {
+      if problem.is_rival(walk) { problem.is_working_back(forecast, sites, is_stale, walk) }
+    }
+
+    budget.spend((order.size + 2 * is_stale.size) * glance)
+    for format in order {
+      invariant every walk: List<Size> {
+        if problem.is_rival(walk) { problem.is_working_back(forecast, sites, is_stale, walk) }
+      }
+
+      spec before = forecast
+      spec was_stale = is_stale
+      found = forecast.take_back(problem, format, sites[format], edit is_stale, edit budget)
+      spec taken = is_stale
+      spec all_found = found
+      if forecast.add(format, found, sites[format].weights, width, edit budget) {
+        mark(incoming[format], edit is_stale)
+      }
+
+      prove every walk: List<Size> {
+        if problem.is_rival(walk) { problem.is_working_back(forecast, sites, is_stale, walk) }
+      } by {
+        working_back_goes_on(
+          problem, before, forecast, sites, format, all_found, was_stale, taken, is_stale, walk,
+        )
+      }
+    }
+  }
+
+  prove every walk: List<Size> {
+    if problem.is_rival(walk) { problem.foretells(forecast, walk) }
+  } by {
+    working_back_ends(problem, forecast, sites, is_stale, walk, 0)
+  }
+
+  forecast
+}
+
+// So far there's only the target's finish, which has nothing left to do.
+fn Forecast.at_target(problem: Problem, take columns: List<Column>) -> Forecast {
+  claim result.columns == old columns
+  claim every format, listed in result.finishes { format == problem.to or listed.is_empty() }
+  claim every walk: List<Size> {
+    if problem.is_rival(walk) { problem.foretells_at(result, walk, walk.size) }
+  }
+
+  var finishes = List.filled(problem.network.formats.size, List<Finish>())
+  nothing_left = Ending { loss_left: List.filled((columns.max() else dead_end) + 1, u8(0)) }
+  finish = Finish { ending: nothing_left, needs: Set(), steps: 0 }
+  prove every walk: List<Size> {
+    if problem.is_rival(walk) { problem.fits(finish, columns, walk, walk.size) }
+  } by {
+    nothing_left_fits(problem, finish, columns, walk)
+  }
+
+  finishes[problem.to].push(finish)
+  Forecast { columns, finishes }
+}
+
+// Returns the finishes that begin with a stale edge from this format.
+fn Forecast.take_back(
+  self,
+  problem: Problem,
+  format: Format,
+  site: Site,
+  edit is_stale: [Bool],
+  edit budget: Budget,
+) -> List<Finish> {
+  claim every index in 0..is_stale.size {
+    is_stale[index] == (old is_stale)[index] or problem.lists(format, index)
+  }
+
+  claim every walk: List<Size> {
+    if succeeds and problem.is_rival(walk) {
+      problem.is_taken_back(self, site, result, old is_stale, is_stale, walk)
+    }
+  }
+
+  var found = List<Finish>()
+  for index in problem.prospects.outgoing[format] {
+    invariant every each in 0..is_stale.size {
+      is_stale[each] == (old is_stale)[each] or problem.lists(format, each)
+    }
+
+    invariant every walk: List<Size> {
+      if problem.is_rival(walk) {
+        problem.is_taken_back(self, site, found, old is_stale, is_stale, walk)
+      }
+    }
+
+    if not replace(edit is_stale[index], false) { continue }
+    found.append(@finishes_by(problem, index, site, edit budget))
+  }
+
+  found
+}
+
+// Returns the finishes that begin with one edge. It leaves out any that would lose more of a field
+// than is allowed, even in the best case.
+fn Forecast.finishes_by(
+  self,
+  problem: Problem,
+  index: Size,
+  site: Site,
+  edit budget: Budget,
+) -> List<Finish> {
+  claim every walk: List<Size> {
+    every at in 0..walk.size {
+      if succeeds and walk[at] == index and problem.can_step_back(self, site, walk, at) {
+        problem.has_fit(result, @columns, walk, at)
+      }
+    }
+  }
+
+  edge = problem.network.edges[index]
+  later = @finishes[edge.to]
+  all = by_way_of(edge, later, @columns, site.weights.size, problem.is_watched, edit budget)
+  prove every walk: List<Size> {
+    every at in 0..walk.size {
+      if walk[at] == index and problem.can_step_back(self, site, walk, at) {
+        problem.has_fit(all, @columns, walk, at)
+      }
+    }
+  } by {
+    fit_steps_back(problem, all, later, @columns, walk, at)
+  }
+
+  var allowed = List<Finish>()
+  for done, finish in all {
+    invariant every walk: List<Size> {
+      every at in 0..walk.size {
+        if problem.can_step_back(self, site, walk, at)
+            and problem.has_fit(all[..done], @columns, walk, at) {
+          problem.has_fit(allowed, @columns, walk, at)
+        }
+      }
+    }
+
+    prove every walk: List<Size> {
+      every at in 0..walk.size {
+        if problem.can_step_back(self, site, walk, at)
+            and problem.fits(finish, @columns, walk, at) {
+          problem.foresees_all(finish.ending, site.best_case.all, walk)
+            and damage_on(problem.network, problem.from, walk, problem.fields) < Int.max_value()
+        }
+      }
+    } by {
+      fit_is_foreseen(problem, finish, site.best_case.all, @columns, walk, at)
+    }
+
+    budget.spend(allocation)
+    damage = problem.least_damage_by(finish.ending, site.best_case, Int.max_value(), edit budget)
+    if damage is not none { allowed.push(finish) }
+  }
+
+  allowed
+}
+
+// Returns whether that changed the format's finishes.
+fn Forecast.add(
+  edit self,
+  format: Format,
+  take found: List<Finish>,
+  weights: [F64],
+  width: Size,
+  edit budget: Budget,
+) -> Bool {
+  claim if succeeds {
+    @has_added(old self, format, old found) and (result or identical(@finishes, old @finishes))
+  }
+
+  var has_changed = false
+  for done, finish in take found {
+    invariant @has_added(old self, format, (old found)[..done])
+    invariant has_changed or identical(@finishes, old @finishes)
+
+    budget.spend(glance)
+    if offer(edit @finishes[format], finish, edit budget) { has_changed = true }
+  }
+
+  if has_changed and @finishes[format].size > width {
+    @finishes[format] = blurred(@finishes[format], weights, width, edit budget)
+    @is_blurred = true
+  }
+
+  has_changed
+}
+
+// The least that a record with these values can end with, going by the finishes that it can take.
+fn Forecast.estimate(
+  self,
+  problem: Problem,
+  format: Format,
+  values: Values,
+  populated: Set<Slot>,
+  edit budget: Budget,
+) -> Estimate? {
+  claim succeeds or budget.is_limited()
+  claim every walk: List<Size> {
+    every at in 0..walk.size {
+      if succeeds
+          and problem.is_rival(walk)
+          and problem.foretells(self, walk)
+          and problem.is_level(format, values.all, populated, walk, at) {
+        result is some(least) and problem.ranks_with(least.damage, at + least.steps, walk)
+      }
+    }
+  }
+
+  by_column = values.renumbered(@columns, edit budget)
+  var least: Estimate? = none
+  for done, finish in @finishes[format] {
+    invariant every walk: List<Size> {
+      every at in 0..walk.size {
+        if problem.is_rival(walk)
+            and problem.is_level(format, values.all, populated, walk, at)
+            and problem.has_fit(@finishes[format][..done], @columns, walk, at) {
+          least is some(so_far) and problem.ranks_with(so_far.damage, at + so_far.steps, walk)
+        }
+      }
+    }
+
+    prove every walk: List<Size> {
+      every at in 0..walk.size {
+        if problem.is_rival(walk)
+            and problem.is_level(format, values.all, populated, walk, at)
+            and problem.fits(finish, @columns, walk, at) {
+          problem.foresees_all(finish.ending, by_column.all, walk)
+            and damage_on(problem.network, problem.from, walk, problem.fields) < Int.max_value()
+            and at + finish.steps <= walk.size
+            and every slot in finish.needs {
+              not is_set(problem.is_watched, slot) or populated.has(slot)
+            }
+        }
+      }
+    } by {
+      renumbering_keeps_ahead(problem, values.all, by_column.all, @columns, walk, at)
+      fit_is_foreseen(problem, finish, by_column.all, @columns, walk, at)
+    }
+
+    budget.spend((2 + by_column.span()) * glance + finish.needs.size * lookup)
+    if not problem.can_take(finish, populated) { continue }
+    to_beat = if least is some(so_far) { so_far.damage + 1 } else { Int.max_value() }
+    damage = problem.least_damage_by(finish.ending, by_column, to_beat, edit budget) else continue
+    found = Estimate { damage, steps: finish.steps }
+    least = min(least else found, found)
+  }
+
+  least
+}
+
+fn Problem.can_take(self, finish: Finish, populated: Set<Slot>) -> Bool {
+  finish.needs.all(slot => populated.has(slot) or not @is_watched[slot])
+}
+
+// Gives a column to each slot that these values are in, and returns the weights of the columns. A
+// field with no importance still counts for something, since it has to get through.
+fn Problem.give_columns(self, values: Values, edit columns: [Column]) -> List<F64> {
+  var weights = List.filled(unreached + 1, 0.0)
+  for value in values.all {
+    if columns[value.slot] <= unreached {
+      columns[value.slot] = weights.size
+      weights.push(0.0)
+    }
+
+    weights[columns[value.slot]] += F64(max(@fields[value.field].importance, 1))
+  }
+
+  weights
+}
+
+// Lists the formats on the way, each after those that it leads to, except where there's a cycle.
+fn Problem.formats_from_last(self) -> List<Format> {
+  var order = List<Format>(), is_seen = List.filled(@network.formats.size, false)
+  var path: List<(Format, Size)> = [(@from, 0)]
+  is_seen[@from] = true
+  while path.pop() is some((format, tried)) {
+    index = @prospects.outgoing[format].get(tried) else {
+      order.push(format)
+      continue
+    }
+
+    path.push((format, tried + 1))
+    next = @network.edges[index].to
+    if not replace(edit is_seen[next], true) { path.push((next, 0)) }
+  }
+
+  order
+}
+
+// The indexes of the edges into each format that might be part of a route.
+fn Problem.incoming(self) -> List<List<Size>> {
+  claim every leaving in @prospects.outgoing {
+    every index in leaving { @is_listed_in(result, index) }
+  }
+
+  var incoming = List.filled(@network.formats.size, List<Size>())
+  for format, leaving in @prospects.outgoing {
+    invariant every earlier in 0..format {
+      every index in @prospects.outgoing[earlier] { @is_listed_in(incoming, index) }
+    }
+
+    for done, index in leaving {
+      invariant every earlier in 0..format {
+        every each in @prospects.outgoing[earlier] { @is_listed_in(incoming, each) }
+      }
+
+      invariant every each in leaving[..done] { @is_listed_in(incoming, each) }
+
+      incoming[@network.edges[index].to].push(index)
+    }
+  }
+
+  incoming
+}
+
+fn mark(indexes: [Size], edit flags: [Bool]) {
+  claim every index: Size {
+    is_set(flags, index) == (is_set(old flags, index) or indexes.has(index))
+  }
+
+  for index in indexes { flags[index] = true }
+}
