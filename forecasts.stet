@@ -37,7 +37,7 @@ fn Forecast.new(problem: Problem, width: Size, edit budget: Budget) -> Forecast 
     (network.formats.size + network.edges.size) * allocation + network.slots.size * lookup
   )
   order = problem.formats_from_last()
-  start = problem.start().values
+  start = problem.start(edit budget).values
   best = best_cases(network, problem.prospects, problem.from, start, order.reversed(), edit budget)
   var columns = problem.prospects.may_arrive.map(may => if may { unreached } else { dead_end })
   weights = best.map(values => problem.give_columns(values, edit columns))

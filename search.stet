@@ -5,12 +5,13 @@
 // a default that a later step requires.
 //
 // It's an A* search. Chains take turns in order of the least damage and the fewest steps that they
-// might end with, so the first to arrive is the best.
+// might end with, so the first to arrive is the best. Those estimates come from prospects.stet, and
+// for a question that turns out to be hard, from forecasts.stet too, as rounds.stet decides.
 //
 // proofs/search.stet says why that's so, and defines the terms in the claims here. To read just the
 // code, run `stet doc search.stet --code`.
 
-part forecasts, proofs/forecasts, proofs/search
+part forecasts, rounds, proofs/forecasts, proofs/search
 
 import ./best_cases { are_best_cases, best_cases }
 import ./chains {
@@ -57,7 +58,8 @@ data Estimate { damage: Int, steps: Size }
 
 Estimate is Ordered
 
-data Chain { edges: List<Size>, damage: Int }
+// A search ends with the best chain, if there is one. When it pauses, no chain beats the estimate.
+type Progress = ended(List<Size>?) | paused(Estimate)
 
 // What stays the same throughout one search.
 type Problem {
@@ -72,13 +74,10 @@ type Problem {
   // The fields that this search follows.
   fields: [Field],
 
-  // No allowed chain does less damage than floors[n] to the first n fields.
-  floors: [Int],
-
   // The slots whose requirements are enforced, and all those that might feed them.
   is_watched: [Bool],
 }
-  claim @fields.size <= max_fields and are_in_range(@floors)
+  claim @fields.size <= max_fields
 
 type Search {
   visits: List<Visit> = [],
@@ -117,8 +116,7 @@ pub fn best_chain(
   at_start = fields.filter_map(field => network.slot(from, field.name))
   prospects = Prospects.new(network, from, to, at_start, edit budget)
 
-  var ranked = by_rank(fields)
-  spec first_ranked = ranked
+  ranked = by_rank(fields)
   prove at_start == slots_of(network, from, fields)
 
   // It's enough to beat the walks that stop as soon as they arrive, on the fields that matter.
@@ -134,109 +132,35 @@ pub fn best_chain(
     ranking_changes_nothing(network, from, walks.cut_short(network, to, walk), fields, ranked)
   }
 
-  // Prospects can't see that two fields exclude each other, and the search would try every way of
-  // harming the lesser fields before it gave one of them up. So solve for the essential fields
-  // first, and then for more and more of the others. Each answer is a floor for the next search.
-  var floors = List.filled(ranked.size + 1, 0), count = ranked.count(field => field.is_essential)
-
   // Most requirements don't affect the answer, and each one multiplies the states. So a slot's are
-  // ignored until a chain breaks one. That only lets more chains in, so a floor still holds, and a
-  // best chain that breaks none is the best allowed one.
+  // ignored until a chain breaks one. That only lets more chains in, so a best chain that breaks
+  // none is the best allowed one.
   var is_watched = List.filled(network.slots.size, false)
-
-  // A field with a ceiling waits its turn by importance, since most ceilings aren't in the way, and
-  // the weighty fields would otherwise wait for them all. But once a chain breaks a ceiling, those
-  // fields get half of the next places, so that the lesser ones aren't weighed in vain.
-  has_ceilings = fields.any(field => field.ceiling is not none)
-  var checked = List<Size>()  // A chain only wins twice if it broke none, so one check will do.
   loop {
-    invariant count <= ranked.size
-      and floors.size == ranked.size + 1
-      and are_in_range(floors)
-      and prospects.marks_all_sources(is_watched)
-    invariant is_permutation(ranked, first_ranked)
-      and every later in count + 1..floors.size { floors[later] == 0 }
-    invariant every walk: List<Size> {
-      if is_contender(network, from, to, at_start, walk, ranked) {
-        are_floors_of(network, from, floors, walk, ranked)
-      }
-    }
+    invariant prospects.marks_all_sources(is_watched)
 
-    problem = Problem {
-      network,
-      prospects,
-      from,
-      to,
-      at_start,
-      fields: ranked[..count],
-      floors,
-      is_watched,
-    }
-
+    problem = Problem { network, prospects, from, to, at_start, fields: ranked, is_watched }
     prove every walk: List<Size> {
       if is_contender(network, from, to, at_start, walk, ranked) { problem.is_rival(walk) }
-    } by {
-      contender_is_a_rival(problem, walk, ranked)
     }
 
-    best = try solve(problem, edit budget)
-    prove every walk: List<Size> {
-      if is_contender(network, from, to, at_start, walk, ranked) {
-        is_at_most(
-          best.damage,
-          best.edges.size,
-          damage_on(network, from, walk, ranked[..count]),
-          walk.size,
-        )
-      }
+    best = try problem.solve(edit budget)
+    unmet = network.unmet_requirements(best, at_start, edit budget)
+    if unmet.is_empty() {
+      proof ranking_changes_nothing(network, from, best, fields, ranked)
+      return best
     }
 
-    floors[count] = best.damage
-    unmet = network.unmet_requirements(best.edges, at_start, edit budget)
     for slot in unmet {
       invariant prospects.marks_all_sources(is_watched)
 
       prospects.mark_sources(slot, edit is_watched)
     }
-
-    if not unmet.is_empty() { continue }
-    if count == ranked.size {
-      proof ranking_changes_nothing(network, from, best.edges, fields, ranked)
-      prove every walk: List<Size> {
-        damage_on(network, from, walk, ranked) == damage_on(network, from, walk, first_ranked)
-          and is_tolerable(network, from, walk, ranked)
-            == is_tolerable(network, from, walk, first_ranked)
-      } by {
-        ranking_changes_nothing(network, from, walk, fields, ranked)
-        ranking_changes_nothing(network, from, walk, fields, first_ranked)
-      }
-
-      return best.edges
-    }
-
-    var more = count + 1
-    if has_ceilings and best.edges != checked {
-      checked = best.edges
-      broken = broken_ceilings(network, prospects, from, checked, ranked[count..], edit budget)
-      if not broken.is_empty() {
-        spec before = ranked
-        more = 2 * bring_forward(edit ranked[count..], broken, count / 2 + 1, edit budget)
-        prove is_permutation(ranked, before) and ranked[..count] == before[..count]
-        prove every walk: List<Size> {
-          if is_contender(network, from, to, at_start, walk, ranked) {
-            are_floors_of(network, from, floors, walk, ranked)
-          }
-        } by {
-          reordering_keeps_floors(network, from, floors, walk, before, ranked, count)
-        }
-      }
-    }
-
-    count = min(count + more, ranked.size)
   }
 }
 
-// Returns the fields that matter, with the essential ones first and then the most important.
+// Returns the fields that matter, with the essential ones first and then the most important, since
+// those are the quickest to rule an estimate out.
 fn by_rank(fields: [Field]) -> List<Field> {
   claim is_permutation(result, fields.filter(matters))
   claim every j in 0..result.size {
@@ -256,95 +180,46 @@ fn matters(field: Field) -> Bool {
   field.is_essential or field.ceiling is not none or field.importance > 0
 }
 
-// Returns the fields that a chain takes over their ceilings.
-fn broken_ceilings(
-  network: Network,
-  prospects: Prospects,
-  from: Format,
-  chain: [Size],
-  fields: [Field],
-  edit budget: Budget,
-) -> List<Text> {
-  claim succeeds or budget.is_limited()
-
-  budget.spend(fields.size * glance)
-  capped = fields.filter(field => field.ceiling is not none)
-  budget.spend(capped.sum(field => work.of_name(field.name)))
-  var values = Values.new(capped.map(field => network.slot(from, field.name)))
-  for index in chain {
-    budget.spend(glance)
-    values = values.after(network.edges[index], prospects.may_arrive, edit budget)
-  }
-
-  var is_met = List.filled(capped.size, false)
-  for value in values.all {
-    if value.percent_lost <= most_loss(capped[value.field]) { is_met[value.field] = true }
-  }
-
-  var broken = List<Text>()
-  for at, field in capped {
-    if not is_met[at] { broken.push(field.name) }
-  }
-
-  broken
-}
-
-// Moves up to `room` fields to the front, and returns how many. It chooses those whose ceilings are
-// broken, and then others that have ceilings, which the next chain may break instead.
-fn bring_forward(edit fields: [Field], broken: [Text], room: Size, edit budget: Budget) -> Size {
-  claim is_permutation(fields, old fields)
-
-  budget.count(2 * fields.sum(field => work.of_name(field.name)))
-  var chosen = Set.of(broken.first_items(room))
-  for field in fields {
-    if chosen.size < room and field.ceiling is not none { chosen.add(field.name) }
-  }
-
-  fields.sort_by(field => not chosen.has(field.name))
-  chosen.size
-}
-
-fn solve(problem: Problem, edit budget: Budget) -> Chain? {
+fn Search.new(problem: Problem, forecast: Forecast?, edit budget: Budget) -> Search {
   proved require problem.prospects.has_true_edges(problem.network)
+  proved require problem.may_trust(forecast)
   claim succeeds or budget.is_limited()
-  claim if succeeds and result is some(best) {
-    is_walk(problem.network, problem.from, problem.to, best.edges)
-      and is_tolerable(problem.network, problem.from, best.edges, problem.fields)
-      and damage_on(problem.network, problem.from, best.edges, problem.fields) <= best.damage
-      and best.damage <= problem.fields.size * most_damage_per_field
-  }
+  claim if succeeds { result.is_underway(problem) }
 
-  claim every walk: List<Size> {
-    if succeeds and problem.is_rival(walk) {
-      result is some(best)
-        and is_at_most(
-          best.damage,
-          best.edges.size,
-          damage_on(problem.network, problem.from, walk, problem.fields),
-          walk.size,
-        )
-    }
-  }
-
-  budget.spend(problem.fields.sum(field => work.of_name(field.name)))
-  budget.spend((problem.network.formats.size + problem.at_start.size) * glance)
+  budget.spend(problem.network.formats.size * glance)
   var search = Search {
     visits_by_format: List.filled(problem.network.formats.size, List<(u64, Size)>()),
   }
 
-  search.visit(problem, problem.start(), none, edit budget)
-  loop {
-    invariant search.is_sound(problem)
+  search.visit(problem, problem.start(edit budget), none, forecast, edit budget)
+  search
+}
 
-    // The search never loses track of a rival.
-    invariant every walk: List<Size> {
-      if problem.is_rival(walk) {
-        search.has_cover(problem, walk, 0) and search.tracks(problem, walk, none)
-      }
+// Goes on until the search ends, or has done a turn's worth of work.
+fn Search.run(
+  edit self,
+  problem: Problem,
+  forecast: Forecast?,
+  turn: Int?,
+  edit budget: Budget,
+) -> Progress {
+  proved require problem.prospects.has_true_edges(problem.network) and @is_underway(problem)
+  proved require problem.may_trust(forecast)
+  claim succeeds or budget.is_limited()
+  claim if succeeds {
+    if result is :ended(best) { problem.is_answer(best) } else { @is_underway(problem) }
+  }
+
+  began = budget.spent
+  loop {
+    invariant @is_underway(problem)
+
+    if turn is some(most) and budget.spent - began > most and @queue.peek() is some(next) {
+      return :paused(Estimate { damage: next.least_damage, steps: next.least_steps })
     }
 
     // The queue holds something as good as each rival, so the first in it is as good as them all.
-    spec before = search
+    spec before = self
     prove every walk: List<Size> {
       if problem.is_rival(walk) {
         any each in before.queue.items() { problem.is_no_worse(each, walk) }
@@ -353,16 +228,14 @@ fn solve(problem: Problem, edit budget: Budget) -> Chain? {
       rival_is_queued(problem, before, walk, 0)
     }
 
-    candidate = try search.queue.pop(comes_first)
+    candidate = @queue.pop(comes_first) else return :ended(none)
     link = candidate.link
-    prove before.queue.items().has(candidate) and search.is_sound(problem)
+    prove before.queue.items().has(candidate) and @is_sound(problem)
     prove every each in before.queue.items() { not comes_first(each, candidate) }
 
     // This is why the first to arrive is the best. Without it, the proof needs the longer search.
     prove every walk: List<Size> {
-      if problem.is_rival(walk) {
-        problem.ranks_with(candidate.least_damage, candidate.least_steps, walk)
-      }
+      if problem.is_rival(walk) { problem.is_no_worse(candidate, walk) }
     } by {
       // The queue is in the same order as routes are.
       first_ranks_with_all(problem, before.queue.items(), candidate, walk)
@@ -370,30 +243,30 @@ fn solve(problem: Problem, edit budget: Budget) -> Chain? {
 
     prove every walk: List<Size> {
       if problem.is_rival(walk) {
-        search.has_cover(problem, walk, 0) and search.tracks(problem, walk, link)
+        @has_cover(problem, walk, 0) and @tracks(problem, walk, link)
       }
     } by {
-      popping_keeps_track(problem, before, search, candidate, walk)
+      popping_keeps_track(problem, before, self, candidate, walk)
     }
 
     budget.spend(allocation)
-    state = problem.after(search.visits[link.visit].state, link.edge, edit budget)
+    state = problem.after(@visits[link.visit].state, link.edge, edit budget)
     if state.format == problem.to {
-      prove walk_of(search.visits, link).size <= candidate.least_steps
-      return Chain { edges: search.edges_ending_in(link), damage: candidate.least_damage }
+      prove walk_of(@visits, link).size <= candidate.least_steps
+      return :ended(@edges_ending_in(link))
     }
 
     spec reached = state
-    if not search.has_seen_better(state, edit budget) {
-      search.visit(problem, state, link, edit budget)
+    if not @has_seen_better(state, edit budget) {
+      @visit(problem, state, link, forecast, edit budget)
     }
 
     prove every walk: List<Size> {
       if problem.is_rival(walk) {
-        search.has_cover(problem, walk, 0) and search.tracks(problem, walk, none)
+        @has_cover(problem, walk, 0) and @tracks(problem, walk, none)
       }
     } by {
-      tracking_resumes(problem, search, link, reached, walk)
+      tracking_resumes(problem, self, link, reached, walk)
     }
   }
 }
@@ -406,12 +279,14 @@ fn comes_first(a: Candidate, b: Candidate) -> Bool {
     < (b.least_damage, b.least_steps, b.steps_left, b.wear, b.link.visit, b.link.edge)
 }
 
-fn Problem.start(self) -> State {
-  claim @is_real(result) and result.walk == []
+fn Problem.start(self, edit budget: Budget) -> State {
+  claim succeeds or budget.is_limited()
+  claim if succeeds { @is_real(result) and result.walk == [] }
   claim every walk: List<Size> {
-    if @is_rival(walk) { @covers(result, walk, 0) }
+    if succeeds and @is_rival(walk) { @covers(result, walk, 0) }
   }
 
+  budget.spend(@fields.sum(field => work.of_name(field.name)) + @at_start.size * glance)
   State {
     format: @from,
     steps: 0,
@@ -422,8 +297,16 @@ fn Problem.start(self) -> State {
 }
 
 // Records a state, and queues each step that may be taken from it.
-fn Search.visit(edit self, problem: Problem, take state: State, link: Link?, edit budget: Budget) {
+fn Search.visit(
+  edit self,
+  problem: Problem,
+  take state: State,
+  link: Link?,
+  forecast: Forecast?,
+  edit budget: Budget,
+) {
   proved require problem.prospects.has_true_edges(problem.network)
+  proved require problem.may_trust(forecast)
   proved require @is_sound(problem) and problem.is_real(state) and leads_to(@visits, link, state)
   claim succeeds or budget.is_limited()
   claim if succeeds {
@@ -453,7 +336,7 @@ fn Search.visit(edit self, problem: Problem, take state: State, link: Link?, edi
       }
     }
 
-    candidate = problem.candidate(state, Link { visit, edge }, edit budget) else continue
+    candidate = problem.candidate(state, Link { visit, edge }, forecast, edit budget) else continue
     @queue.push(candidate, comes_first)
   }
 
@@ -470,7 +353,14 @@ fn Search.visit(edit self, problem: Problem, take state: State, link: Link?, edi
 }
 
 // Returns none if the link's edge can't be taken from this state.
-fn Problem.candidate(self, state: State, link: Link, edit budget: Budget) -> Candidate? {
+fn Problem.candidate(
+  self,
+  state: State,
+  link: Link,
+  forecast: Forecast?,
+  edit budget: Budget,
+) -> Candidate? {
+  proved require @may_trust(forecast)
   claim succeeds or budget.is_limited()
   claim if succeeds and result is some(found) {
     found.link == link
@@ -512,8 +402,29 @@ fn Problem.candidate(self, state: State, link: Link, edit budget: Budget) -> Can
   }
 
   steps_left = @prospects.steps_left[edge.to] else panic("each usable edge leads to the target")
-  wear = wear_of(values, @populated_after(state, edge, edit budget))
-  Candidate { least_damage, least_steps: state.steps + 1 + steps_left, steps_left, wear, link }
+  populated = @populated_after(state, edge, edit budget)
+  var least = Estimate { damage: least_damage, steps: steps_left }
+  if forecast is some(ahead) and edge.to != @to {
+    prove every walk: List<Size> {
+      every at in 0..walk.size {
+        if @is_rival(walk) and @covers(state, walk, at) and walk[at] == link.edge {
+          @is_level(edge.to, values.all, populated, walk, at + 1)
+        }
+      }
+    } by {
+      watched_values_follow(self, state.populated, populated, walk, at)
+    }
+
+    least = max(least, try ahead.estimate(self, edge.to, values, populated, edit budget))
+  }
+
+  Candidate {
+    least_damage: least.damage,
+    least_steps: state.steps + 1 + least.steps,
+    steps_left: least.steps,
+    wear: wear_of(values, populated),
+    link,
+  }
 }
 
 // Whichever of two states is plainly the better has the less wear, even if their estimates are the
@@ -612,7 +523,7 @@ fn Problem.least_damage_by(
       percent_lost = min(min(percent_lost, most_coarsened), Int(value.percent_lost) + left)
     }
 
-    damage = max(add_damage(damage, field, percent_lost), @floors[at + 1])
+    damage = add_damage(damage, field, percent_lost)
     prove every walk: List<Size> {
       if @foresees_all(ending, values.all, walk) {
         percent_lost <= loss_on(@network, @from, walk, field)

@@ -14,10 +14,9 @@ fn estimate_at_start(fields: [Field], width: Size) -> (Estimate?, Bool) {
   var budget = Budget.new(:unlimited)
   prospects = Prospects.new(network, 0, 3, [], edit budget)
   is_watched = List.filled(network.slots.size, false)
-  floors = List.filled(fields.size + 1, 0)
-  problem = Problem { network, prospects, from: 0, to: 3, at_start: [], fields, floors, is_watched }
+  problem = Problem { network, prospects, from: 0, to: 3, at_start: [], fields, is_watched }
   forecast = Forecast.new(problem, width, edit budget)
-  start = problem.start()
+  start = problem.start(edit budget)
   (forecast.estimate(problem, 0, start.values, start.populated, edit budget), forecast.is_blurred)
 }
 

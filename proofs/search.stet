@@ -72,7 +72,6 @@ spec fn Problem.is_honest(self, candidate: Candidate, walk: [Size]) -> Bool {
     and is_walk(@network, @from, edge.to, walk)
     and is_tolerable(@network, @from, walk, @fields)
     and damage_on(@network, @from, walk, @fields) <= candidate.least_damage
-    and candidate.least_damage <= @fields.size * most_damage_per_field
     and walk.size <= candidate.least_steps
 }
 
@@ -112,13 +111,24 @@ spec fn Problem.is_rival(self, walk: [Size]) -> Bool {
   is_direct(@network, @from, @to, @at_start, walk)
     and @prospects.is_hopeful_of(@network, walk)
     and @prospects.marks_all_sources(@is_watched)
-    and @is_within_limits(walk)
+    and is_tolerable(@network, @from, walk, @fields)
 }
 
-spec fn Problem.is_within_limits(self, walk: [Size]) -> Bool {
-  is_tolerable(@network, @from, walk, @fields) and every count in 0..@fields.size + 1 {
-    count < @floors.size and @floors[count] <= damage_on(@network, @from, walk, @fields[..count])
-  }
+// It's a chain that no rival beats, or else there are no rivals.
+spec fn Problem.is_answer(self, answer: List<Size>?) -> Bool {
+  best = answer else return every walk: List<Size> { not @is_rival(walk) }
+  is_walk(@network, @from, @to, best)
+    and is_tolerable(@network, @from, best, @fields)
+    and every walk: List<Size> {
+      if @is_rival(walk) {
+        @ranks_with(damage_on(@network, @from, best, @fields), best.size, walk)
+      }
+    }
+}
+
+// This is less damage than the walk does, or the same in no more steps.
+spec fn Problem.ranks_with(self, damage: Int, steps: Int, walk: [Size]) -> Bool {
+  is_at_most(damage, steps, damage_on(@network, @from, walk, @fields), walk.size)
 }
 
 // Each value that the walk has now, and that may yet arrive, is here in as good a condition.
@@ -163,7 +173,7 @@ spec fn hope_for(value: Value, ending: Ending) -> Int {
 }
 
 spec fn Problem.foresees_all(self, ending: Ending, values: [Value], walk: [Size]) -> Bool {
-  @is_within_limits(walk) and every field in 0..@fields.size {
+  is_tolerable(@network, @from, walk, @fields) and every field in 0..@fields.size {
     loss = loss_on(@network, @from, walk, @fields[field])
     loss == 100 or any value in values {
       value.field == field and foresees(ending, value.position(), loss)
@@ -172,8 +182,7 @@ spec fn Problem.foresees_all(self, ending: Ending, values: [Value], walk: [Size]
 }
 
 spec fn Problem.is_no_worse(self, candidate: Candidate, walk: [Size]) -> Bool {
-  candidate.least_damage <= damage_on(@network, @from, walk, @fields)
-    and candidate.least_steps <= walk.size
+  @ranks_with(candidate.least_damage, candidate.least_steps, walk)
 }
 
 proof fn moves_keep_ahead(
@@ -276,6 +285,15 @@ spec fn Search.tracks(self, problem: Problem, walk: [Size], in_hand: Link?) -> B
   }
 }
 
+// The search never loses track of a rival.
+spec fn Search.is_underway(self, problem: Problem) -> Bool {
+  @is_sound(problem) and every walk: List<Size> {
+    if problem.is_rival(walk) {
+      @has_cover(problem, walk, 0) and @tracks(problem, walk, none)
+    }
+  }
+}
+
 proof fn rival_is_queued(problem: Problem, search: Search, walk: [Size], at: Int) {
   require search.tracks(problem, walk, none), search.has_cover(problem, walk, at)
   claim any candidate in search.queue.items() { problem.is_no_worse(candidate, walk) }
@@ -286,11 +304,6 @@ proof fn rival_is_queued(problem: Problem, search: Search, walk: [Size], at: Int
   }
 }
 
-// This is less damage than the walk does, or the same in no more steps.
-spec fn Problem.ranks_with(self, damage: Int, steps: Int, walk: [Size]) -> Bool {
-  is_at_most(damage, steps, damage_on(@network, @from, walk, @fields), walk.size)
-}
-
 proof fn first_ranks_with_all(
   problem: Problem,
   queue: [Candidate],
@@ -299,7 +312,7 @@ proof fn first_ranks_with_all(
 ) {
   require every each in queue { not comes_first(each, first) }
   require any each in queue { problem.is_no_worse(each, walk) }
-  claim problem.ranks_with(first.least_damage, first.least_steps, walk)
+  claim problem.is_no_worse(first, walk)
 }
 
 proof fn popping_keeps_track(
@@ -386,50 +399,6 @@ spec fn is_contender(
   ranked: [Field],
 ) -> Bool {
   is_direct(network, from, to, at_start, walk) and is_tolerable(network, from, walk, ranked)
-}
-
-spec fn are_in_range(floors: [Int]) -> Bool {
-  every count, floor in floors { floor <= count * most_damage_per_field }
-}
-
-spec fn are_floors_of(
-  network: Network,
-  from: Format,
-  floors: [Int],
-  walk: [Size],
-  ranked: [Field],
-) -> Bool {
-  every count in 0..ranked.size + 1 {
-    count < floors.size and floors[count] <= damage_on(network, from, walk, ranked[..count])
-  }
-}
-
-proof fn contender_is_a_rival(problem: Problem, walk: [Size], ranked: [Field]) {
-  require is_contender(problem.network, problem.from, problem.to, problem.at_start, walk, ranked)
-  require problem.fields.is_prefix_of(ranked),
-    are_floors_of(problem.network, problem.from, problem.floors, walk, ranked)
-  require problem.prospects.is_hopeful_of(problem.network, walk),
-    problem.prospects.marks_all_sources(problem.is_watched)
-  claim problem.is_rival(walk)
-}
-
-// The fields that no search has followed yet have no floors, so they may change places.
-proof fn reordering_keeps_floors(
-  network: Network,
-  from: Format,
-  floors: [Int],
-  walk: [Size],
-  before: [Field],
-  after: [Field],
-  count: Size,
-) {
-  require is_permutation(after, before), count <= before.size, count <= after.size
-  require after[..count] == before[..count]
-  require every later in count + 1..floors.size { floors[later] == 0 }
-  claim is_tolerable(network, from, walk, after) == is_tolerable(network, from, walk, before)
-  claim if are_floors_of(network, from, floors, walk, before) {
-    are_floors_of(network, from, floors, walk, after)
-  }
 }
 
 proof fn ranking_changes_nothing(

@@ -64,6 +64,19 @@ pub fn Question.with_companions(self, rival: Text, names: [Text]) -> Question {
   Question { ..self, catalog: Catalog.new(converters) }
 }
 
+// Adds steps at the end, in which one of each pair of further weighty fields has to go.
+pub fn Question.with_rival_pairs(self, count: Size) -> Question {
+  rivals = numbered("rival ", 2 * count)
+  wider = @with_bystanders(rivals, 1_000)
+  all = wider.names()
+  var added: List<Converter> = [link(@to, "pair 0", all), link("pair {count}", "out", all)]
+  for at, name in rivals {
+    added.push(link("pair {at / 2}", "pair {at / 2 + 1}", all, [name]))
+  }
+
+  Question { ..wider.with_converters(added), to: "out" }
+}
+
 pub fn Question.shuffled(self, edit rng: random.Rng) -> Question {
   var converters = @catalog.converters, fields = @fields
   rng.shuffle(edit converters)
@@ -154,6 +167,19 @@ pub fn forced_choices(stages: Size) -> Question {
   all = numbered("x", 2 * stages)
   converters = List.filled_by(all.size, at => link("s{at / 2}", "s{at / 2 + 1}", all, [all[at]]))
   question(converters, "s0", "s{stages}", all)
+}
+
+// Each converter gives one field the new name that the last one keeps, in any order.
+pub fn renamings(count: Size) -> Question {
+  olds = numbered("old ", count)
+  news = numbered("new ", count)
+  all = olds + news
+  converters = List.filled_by(count, at => Converter {
+    ..link("in", "in", all, [olds[at], news[at]]),
+    renames: [(olds[at], news[at])],
+  })
+
+  question(converters + [link("in", "out", news)], "in", "out", olds)
 }
 
 // Each stage has two ways that start alike, and only the second goes on to supply a default that's

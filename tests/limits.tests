@@ -24,9 +24,9 @@ test "the default limit gives the route that no limit does, and the least gives 
 }
 
 test "once a limit is high enough, so is every higher one, and they all get the same route" {
-  question = stamps(8)
+  (question, expected) = each((stamps(8), (9, 0)), (detours(20).with_rival_pairs(3), (47, 400_000)))
   best = question.ask(:unlimited)
-  expect size_and_damage(best) == (9, 0)
+  expect size_and_damage(best) == expected
 
   var answered = List<Bool>()
   for limit in rising_limits() {
@@ -129,27 +129,26 @@ test "following copies and listing places count as work, whether or not the fiel
   expect catalogs.mixer(50, 2, importance).ask(limit) fails :gave_up
 }
 
-// Each limit is just what its question needed before there were copies.
+// Each limit is just what its question needs, so a new price that reaches them will show here.
 test "a catalog with no copies pays nothing for them" {
   (question, limit) = each(
-    (ladder(12), 9_972_054),
-    (stamps(8), 9_796_334),
-    (catalogs.exports(50, 10), 299_904),
-    (catalogs.corridor(20, 500, 100), 2_320_304),
-    (catalogs.wheels([3, 4, 5], 100), 2_274_481),
+    (ladder(12), 9_511_581),
+    (stamps(8), 5_185_938),
+    (catalogs.exports(50, 10), 154_468),
+    (catalogs.corridor(20, 500, 100), 1_264_409),
+    (catalogs.wheels([3, 4, 5], 100), 2_281_957),
     (catalogs.funnel(200, 200), 1_108_521),
   )
 
   expect question.ask(:at_most(limit)).steps == question.ask(:unlimited).steps
 }
 
-// Each limit is just what its question needed before there were ceilings, plus the price of the
-// ladder's long converter names.
+// These limits are exact too.
 test "a record with no ceilings pays nothing for them" {
   (question, limit) = each(
-    (catalogs.backed_up_ladder(10), 14_258_989),
-    (detours(30), 2_075_341),
-    (catalogs.spare_copies(6, 10), 693_831),
+    (catalogs.backed_up_ladder(10), 12_499_655),
+    (detours(30), 2_360_632),
+    (catalogs.spare_copies(6, 10), 217_983),
   )
 
   expect question.ask(:at_most(limit)).steps == question.ask(:unlimited).steps

@@ -3,6 +3,7 @@
 
 import random
 import routes { Catalog, Coarsening, Converter, Copying, Field, NoRoute, Place, Route, WorkLimit }
+import ./catalogs
 
 // Each value in a record is one of the original fields or, with no origin, a default.
 data Value { name: Text, origin: Text?, percent_lost: Int = 0 }
@@ -459,6 +460,38 @@ test "a converter's later twin is never used, and the same question gets the sam
   expect route.steps.all(step => question.converters.has(step))
   expect Catalog.new(all).find_route(question.from, question.to, question.fields).steps
     == route.steps
+}
+
+// The same question, after some detours and a choice of rivals that have nothing to do with it.
+// The search only gets past those with a forecast, which then has to be right about all the rest.
+fn behind_rivals(question: Question) -> Question {
+  front = catalogs.rounding_detours(10, ["left", "right"], 1_000)
+  own = question.fields.map(field => field.name)
+  converters = front.with_bystanders(own, 0).catalog.converters
+    + [catalogs.link(front.to, question.from, own + front.names())]
+    + question.converters.map(each => Converter { ..each, keeps: each.keeps + front.names() })
+  Question { ..question, converters, from: front.from, fields: question.fields + front.fields }
+}
+
+fn compare_behind_rivals(question: Question) {
+  longer = behind_rivals(question)
+  twins = longer.converters.map(each => Converter { ..each, name: "twin of {each.name}" })
+  catalog = Catalog.new(longer.converters + twins)
+  route = compare(question) else {
+    refusal = answer(Catalog.new(question.converters), question, :unlimited)
+    if refusal is :refusal(:unknown_format(_)) { return }
+    expect answer(catalog, longer, :unlimited) == refusal
+    return
+  }
+
+  found = catalog.find_route(longer.from, longer.to, longer.fields)
+  expect (found.damage, found.steps.size) == (route.damage + 100_000, route.steps.size + 23)
+  check_report(longer, found)
+}
+
+test "the route is as good as the model's when the search needs a forecast" (seed: u64) {
+  set_time_limit(300s)
+  compare_behind_rivals(each(plain_question(seed), copying_question(seed), ceiling_question(seed)))
 }
 
 type Answer = steps(List<Converter>) | refusal(NoRoute)

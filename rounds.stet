@@ -1,0 +1,63 @@
+// Decides when a search is worth a forecast, and what to do with one.
+//
+// Most questions are answered before they get one. On the others, the search takes turns with wider
+// and wider forecasts. The turns go by the work that's been done, and never by the limit.
+
+part of search
+
+const first_width = 4
+
+// A forecast that's twice as wide usually takes up to four times the work. It may have this many
+// times what the last one did, and is dropped if that isn't enough.
+const room_to_grow = 6
+
+// The search's turn, as a multiple of the last forecast's work. Forecasts don't help with some hard
+// catalogs, and there they only get a small share.
+const turn_after_help = 2
+const turn_otherwise = 24
+
+// Returns the best chain that meets the watched requirements, or none if there's no such chain.
+fn Problem.solve(self, edit budget: Budget) -> List<Size>? {
+  proved require @prospects.has_true_edges(@network)
+  claim succeeds or budget.is_limited()
+  claim if succeeds { @is_answer(result) }
+
+  // This is about what a narrow forecast takes.
+  var allowance = @network.edges.sum(edge => 16 * ((@fields.size + 8) * storing + edge.move_count))
+  var search = Search.new(self, none, edit budget), width = first_width, turn: Int? = allowance / 2
+  var guide: Forecast? = none
+  loop {
+    invariant search.is_underway(self) and @may_trust(guide)
+
+    reached = match search.run(self, guide, turn, edit budget) {
+      :ended(best) => return best
+      :paused(reached) => reached
+    }
+
+    var portion = budget.portion(allowance)
+    attempt: Forecast? = Forecast.new(self, width, edit portion) catch work.Exhausted(_) { none }
+    cost = budget.settle(portion)
+    allowance = max(allowance, cost * room_to_grow)
+    turn = cost * turn_otherwise
+    forecast = attempt else continue
+    width *= 2
+
+    start = @start(edit budget)
+    prove every walk: List<Size> {
+      if @is_rival(walk) {
+        @foretells(forecast, walk) and @is_level(@from, start.values.all, start.populated, walk, 0)
+      }
+    }
+
+    hope = try forecast.estimate(self, @from, start.values, start.populated, edit budget)
+
+    // Starting again costs nothing if the forecast already knows all that the search has found out.
+    if hope >= reached {
+      search = Search.new(self, forecast, edit budget)
+      turn = cost * turn_after_help
+    }
+
+    if not forecast.is_blurred { turn = none }
+    if hope >= reached or not forecast.is_blurred { guide = forecast }
+  }
+}
