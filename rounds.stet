@@ -21,6 +21,7 @@ fn Problem.solve(self, edit budget: Budget) -> List<Size>? {
   proved require @prospects.has_true_edges(@network)
   claim succeeds or budget.is_limited()
   claim if succeeds { @is_answer(result) }
+  decreases if @fields.any(field => field.importance > 0) { 2 } else { 0 }
 
   // This is about what a narrow forecast takes.
   var allowance = @network.edges.sum(edge => 16 * ((@fields.size + 8) * storing + edge.move_count))
@@ -44,12 +45,14 @@ fn Problem.solve(self, edit budget: Budget) -> List<Size>? {
 
     start = @start(edit budget)
     prove every walk: List<Size> {
-      if @is_rival(walk) {
-        @foretells(forecast, walk) and @is_level(@from, start.values.all, start.populated, walk, 0)
-      }
+      if @is_rival(walk) { @is_foretold_from(forecast, start, walk) }
     }
 
     hope = try forecast.estimate(self, @from, start.values, start.populated, edit budget)
+    if hope.damage >= reached.damage and @fields.any(field => field.importance > 0) {
+      best = @best_as_hoped(forecast.hopes(self, start, edit budget), edit budget)
+      if best is not none { return best }
+    }
 
     // Starting again costs nothing if the forecast already knows all that the search has found out.
     if hope >= reached {

@@ -11,7 +11,7 @@
 // proofs/search.stet says why that's so, and defines the terms in the claims here. To read just the
 // code, run `stet doc search.stet --code`.
 
-part forecasts, rounds, proofs/forecasts, proofs/search
+part forecasts, hopes, rounds, proofs/forecasts, proofs/hopes, proofs/search
 
 import ./best_cases { are_best_cases, best_cases }
 import ./chains {

@@ -133,7 +133,7 @@ test "following copies and listing places count as work, whether or not the fiel
 test "a catalog with no copies pays nothing for them" {
   (question, limit) = each(
     (ladder(12), 9_511_581),
-    (stamps(8), 5_185_938),
+    (stamps(8), 5_229_786),
     (catalogs.exports(50, 10), 154_468),
     (catalogs.corridor(20, 500, 100), 1_264_409),
     (catalogs.wheels([3, 4, 5], 100), 2_281_957),
@@ -147,8 +147,8 @@ test "a catalog with no copies pays nothing for them" {
 test "a record with no ceilings pays nothing for them" {
   (question, limit) = each(
     (catalogs.backed_up_ladder(10), 12_499_655),
-    (detours(30), 2_360_632),
-    (catalogs.spare_copies(6, 10), 217_983),
+    (detours(30), 2_489_517),
+    (catalogs.spare_copies(6, 10), 215_073),
   )
 
   expect question.ask(:at_most(limit)).steps == question.ask(:unlimited).steps

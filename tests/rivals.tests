@@ -90,6 +90,49 @@ test "a stricter twin of a converter makes no difference" {
   expect size_and_damage(question) == (steps, 100_000)
 }
 
+test "the lesser fields may be lost along with the rivals, so that their detours are in vain" {
+  question = detours(30).with_companions("p", xs[..15]).with_companions("q", xs[15..])
+  expect size_and_damage(question) == (47, 101_500)
+}
+
+test "the rivals may be no weightier than the rest, and there may be many of them" {
+  expect size_and_damage(rounding().with_importance(1, p_and_q)) == (62, 100)
+  expect size_and_damage(detours(30).with_rival_pairs(3)) == (67, 400_000)
+  expect in_any_order(catalogs.rival_ceilings(30)).ask(modest) fails :ceilings_conflict
+}
+
+test "they may only exclude each other because of a requirement" {
+  all = xs + p_and_q
+  question = detours(30).with_converters([
+    Converter { ..link("s30", "t", all), requires: ["key"] },
+    Converter { ..link("s30", "s30", all, p_and_q), defaults: ["key"] },
+  ])
+
+  expect size_and_damage(question) == (62, 100_000)
+}
+
+// These stages can harm the lesser fields in a billion ways, of which none is better than another.
+test "the ways of harming the lesser fields may be too many to list" {
+  hard = catalogs.forced_choices(30).with_rival_pairs(1)
+  rivals = numbered("rival ", 2)
+  expect size_and_damage(hard.with_converters([link("s0", "pair 1", rivals)])) == (2, 6_000)
+  expect hard.with_ceiling(99, rivals).ask(modest) fails :ceilings_conflict
+}
+
+test "and they may be essential too" {
+  lesser = numbered("x", 60)
+  rounded = lesser.map(name => Coarsening { from: name, to: name, percent_lost: 10 })
+  var converters = catalogs.forced_choices(30).catalog.converters
+  for at, edit converter in converters { converter.coarsens.push(rounded[at]) }
+  hard = Question {
+    ..catalogs.forced_choices(30),
+    catalog: Catalog.new(converters),
+  }.with_essential(lesser).with_rival_pairs(1)
+
+  quick = Converter { ..link("s0", "pair 1", numbered("rival ", 2)), coarsens: rounded }
+  expect size_and_damage(hard.with_converters([quick])) == (2, 600)
+}
+
 // One way through the rivals, which loses one of them and some other fields along with it.
 data Sacrifice { rival: Text, companions: List<Text> }
 

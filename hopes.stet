@@ -1,0 +1,162 @@
+// A short cut for when a forecast is right about the damage, and only the fewest steps are unknown.
+//
+// A chain that does the least damage that's hoped for has to lose just what one of the finishes
+// does, so those losses can be made ceilings. The search then needn't compare ways of harming
+// fields that will be lost anyway, and its forecasts leave out the short ways that it can't take.
+
+part of search
+
+// For each field, the least percentage that it would lose by one finish.
+type Hope = List<u8>
+
+// Returns the hopes of the finishes that are open to the record at the start.
+fn Forecast.hopes(self, problem: Problem, start: State, edit budget: Budget) -> List<Hope> {
+  claim succeeds or budget.is_limited()
+  claim every walk: List<Size> {
+    if succeeds and problem.is_foretold_from(self, start, walk) {
+      any hope in result { problem.is_floor(hope, walk) }
+    }
+  }
+
+  by_column = start.values.renumbered(@columns, edit budget)
+  var hopes = Set<Hope>()
+  for done, finish in @finishes[problem.from] {
+    invariant every walk: List<Size> {
+      if problem.is_foretold_from(self, start, walk)
+          and problem.has_fit(@finishes[problem.from][..done], @columns, walk, 0) {
+        any hope in hopes { problem.is_floor(hope, walk) }
+      }
+    }
+
+    prove every walk: List<Size> {
+      if problem.is_foretold_from(self, start, walk) and problem.fits(finish, @columns, walk, 0) {
+        problem.foresees_all(finish.ending, by_column.all, walk) and every slot in finish.needs {
+          not is_set(problem.is_watched, slot) or start.populated.has(slot)
+        }
+      }
+    } by {
+      renumbering_keeps_ahead(problem, start.values.all, by_column.all, @columns, walk, 0)
+      fit_is_foreseen(problem, finish, by_column.all, @columns, walk, 0)
+    }
+
+    budget.spend(allocation + (finish.needs.size + 2 * by_column.span()) * lookup)
+    if problem.can_take(finish, start.populated) {
+      hopes.add(problem.hope_by(finish.ending, by_column))
+    }
+  }
+
+  hopes.into_list()
+}
+
+// It says nothing of fields with no importance, so that fewer hopes differ.
+fn Problem.hope_by(self, ending: Ending, start: Values) -> Hope {
+  claim every walk: List<Size> {
+    if @foresees_all(ending, start.all, walk) { @is_floor(result, walk) }
+  }
+
+  var hope = List.filled(@fields.size, u8(all_lost))
+  for done, value in start.all {
+    invariant hope.size == @fields.size and every percent in hope { percent <= 100 }
+    invariant every each in start.all[..done] {
+      each.field < hope.size
+        and (@fields[each.field].importance == 0
+          or hope[each.field] <= prospects.left_in(ending.loss_left, each.slot))
+    }
+
+    if @fields[value.field].importance == 0 { continue }
+    hope[value.field] = min(hope[value.field], ending.loss_left[value.slot])
+  }
+
+  hope
+}
+
+// Returns the best chain, if it does no more damage than the best of these hopes.
+fn Problem.best_as_hoped(self, hopes: [Hope], edit budget: Budget) -> List<Size>? {
+  proved require @prospects.has_true_edges(@network)
+  proved require every walk: List<Size> {
+    if @is_rival(walk) {
+      any hope in hopes { @is_floor(hope, walk) }
+    }
+  }
+
+  claim succeeds or budget.is_limited()
+  claim if succeeds and result is not none { @is_answer(result) }
+  decreases 1  // The searches that this starts have no important fields, so they don't call it.
+
+  damages = hopes.map(hope => @damage_of(hope))
+  least = try damages.min()
+  prove every walk: List<Size> {
+    every at, hope in hopes {
+      if @is_floor(hope, walk) {
+        least <= damages[at] <= damage_on(@network, @from, walk, @fields)
+      }
+    }
+  }
+
+  var shortest: List<Size>? = none
+  for done, hope in hopes {
+    invariant if shortest is some(chain) { @keeps_within(least, chain) }
+    invariant every walk: List<Size> {
+      every at in 0..done {
+        if @is_rival(walk) and @keeps_within(least, walk) and @is_floor(hopes[at], walk) {
+          shortest is some(chain) and chain.size <= walk.size
+        }
+      }
+    }
+
+    if damages[done] > least { continue }
+    held = @held_to(hope, edit budget)
+    tighter = Problem { ..self, fields: held }
+    prove every walk: List<Size> {
+      if @is_rival(walk) and @keeps_within(least, walk) and @is_floor(hope, walk) {
+        tighter.is_rival(walk)
+      }
+    }
+
+    chain = tighter.solve(edit budget) else continue
+    prove every walk: List<Size> { damage_on(@network, @from, walk, held) == 0 }
+    if chain.size < (shortest?.size else Int.max_value()) { shortest = chain }
+  }
+
+  shortest
+}
+
+fn Problem.damage_of(self, hope: Hope) -> Int {
+  claim result == hoped_damage(@fields, hope, @fields.size)
+  claim every walk: List<Size> {
+    if @is_floor(hope, walk) { result <= damage_on(@network, @from, walk, @fields) }
+  }
+
+  var damage = 0
+  for at, field in @fields {
+    invariant damage == hoped_damage(@fields, hope, at) and damage <= at * most_damage_per_field
+    invariant every walk: List<Size> {
+      if @is_floor(hope, walk) { damage <= damage_on(@network, @from, walk, @fields[..at]) }
+    }
+
+    if hope[at] > all_lost { panic("a hope is made of percentages") }
+    damage = add_damage(damage, field, hope[at])
+  }
+
+  damage
+}
+
+// Returns the fields that matter once each has its hope for a ceiling, and no importance.
+fn Problem.held_to(self, hope: Hope, edit budget: Budget) -> List<Field> {
+  claim succeeds or budget.is_limited()
+  claim if succeeds { @is_held_to(result, hope, @fields.size) }
+
+  budget.spend(@fields.sum(field => work.of_name(field.name)))
+  var held = List<Field>()
+  for at, field in @fields {
+    invariant @is_held_to(held, hope, at)
+
+    hoped = Int(hope[at])
+    var bound = Field { ..field, importance: 0 }
+    if field.importance > 0 and hoped < most_loss(field) { bound.ceiling = hoped }
+    proof holding_goes_on(self, held, hope, bound, at)
+    if matters(bound) { held.push(bound) }
+  }
+
+  held
+}
