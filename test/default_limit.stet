@@ -17,7 +17,14 @@ fn main() -> u8 {
     is_answered("ladder", catalogs.ladder(24)),
     is_answered("forced choices", catalogs.forced_choices(18)),
     is_answered("defaults in any order", catalogs.stamps(12)),
-    is_answered("false starts", catalogs.false_starts(13)),
+    is_answered("renamings in any order", catalogs.renamings(12)),
+    is_answered("pairs of rivals", catalogs.detours(30).with_rival_pairs(8)),
+    is_answered(
+      "a hundred rivals",
+      catalogs.rounding_detours(30, catalogs.numbered("r", 100), 1_000),
+    ),
+    is_answered("rivals after a ladder", catalogs.ladder(20).with_rival_pairs(4)),
+    is_answered("false starts", catalogs.false_starts(14)),
     is_answered("many exports", catalogs.exports(4_000, 10)),
     is_answered("a value that goes round and round", catalogs.conveyor(2_000)),
     is_answered("a wide record on a long way", catalogs.corridor(1_000, 30_000, 1)),
@@ -26,7 +33,7 @@ fn main() -> u8 {
     is_answered("a long route of large converters", catalogs.wheels([7, 9, 10], 5_000)),
     is_answered("many fates on a long route", catalogs.funnel(10_000, 10_000)),
     is_answered("a ladder with copies", catalogs.backed_up_ladder(22)),
-    is_answered("a choice of spare copies", catalogs.spare_copies(13, 0)),
+    is_answered("a choice of spare copies", catalogs.spare_copies(14, 0)),
     is_answered("a million places", catalogs.hourglass(1_000, 1_000, 1)),
     is_answered("copies that merge", catalogs.mixer(30, 100, 1)),
     is_answered("a ladder with ceilings", catalogs.backed_up_ladder(22).with_ceilings(50)),

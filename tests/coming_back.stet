@@ -47,7 +47,23 @@ fn main() -> u8 {
     // The README's exponential kinds, at twice their size there.
     comes_back("forced choices", catalogs.forced_choices(40)),
     comes_back("defaults in any order", catalogs.stamps(28)),
-    comes_back("false starts", catalogs.false_starts(28)),
+    comes_back("renamings in any order", catalogs.renamings(28), best: (29, 0)),
+    comes_back(
+      "many pairs of rivals",
+      catalogs.detours(30).with_rival_pairs(20),
+      best: (84, 2_100_000),
+    ),
+
+    // Forecasts have to list the ways to finish, and the best cases, for every format.
+    comes_back(
+      "rivals in a wide record",
+      catalogs.detours(30).with_rival_pairs(6).with_bystanders(catalogs.numbered("e", 20_000), 1),
+      best: (70, 700_000),
+    ),
+    comes_back("rivals after many copies", catalogs.mixer(100, 20, 1).with_rival_pairs(20)),
+
+    // Only a forecast can tell these two ways apart in time.
+    comes_back("false starts", catalogs.false_starts(28), best: (57, 0)),
 
     // These are slow in other places: before the search, in its states, and after it.
     comes_back("many exports", catalogs.exports(50_000, 3)),
@@ -63,7 +79,7 @@ fn main() -> u8 {
 
     // Copies multiply a field's values, in the search or only in the report.
     comes_back("a ladder with copies", catalogs.backed_up_ladder(40)),
-    comes_back("a choice of spare copies", catalogs.spare_copies(28, 0)),
+    comes_back("a choice of spare copies", catalogs.spare_copies(28, 0), best: (31, 1)),
     comes_back("many copies in every state", catalogs.spare_copies(28, 20_000)),
     comes_back(
       "many copies that are soon dropped",
