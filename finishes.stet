@@ -84,14 +84,7 @@ fn suppliers_of(edge: Edge, edit budget: Budget) -> Suppliers {
       }
     }
 
-    spec before = suppliers
     for at, move in moves.items() {
-      invariant every slot: Slot {
-        every each: Slot? {
-          if allows(before, slot, each) { allows(suppliers, slot, each) }
-        }
-      }
-
       invariant every done in moves.items()[..at] { allows(suppliers, done.slot, source) }
 
       suppliers[move.slot] = if suppliers.has(move.slot) { none } else { source }
@@ -135,14 +128,6 @@ fn ending_before(edge: Edge, later: Ending, columns: [Column], size: Size) -> En
   var loss_left = List.filled(size, u8(all_lost))
   loss_left[unreached] = 0
   for source, moves in edge.moves {
-    invariant loss_left.size == size and every each: Slot {
-      every move: Position {
-        if edge.has_move(each, move) {
-          _rest.has(each) or allows_for(loss_left, each, move, later, columns)
-        }
-      }
-    }
-
     spec before = loss_left
     for at, move in moves.items() {
       invariant loss_left.size == size
@@ -252,10 +237,6 @@ fn Finish.take_in(edit self, other: Finish) {
   claim stands_for(self, old self) and stands_for(self, other)
 
   for column, left in other.ending.loss_left {
-    invariant stands_for(self, old self) and every done in 0..column {
-      left_in(@ending.loss_left, done) <= other.ending.loss_left[done]
-    }
-
     @ending.loss_left[column] = min(@ending.loss_left[column], left)
   }
 

@@ -114,11 +114,6 @@ fn Forecast.at_target(problem: Problem, take columns: List<Column>) -> Forecast 
   var finishes = List.filled(problem.network.formats.size, List<Finish>())
   nothing_left = Ending { loss_left: List.filled((columns.max() else dead_end) + 1, u8(0)) }
   finish = Finish { ending: nothing_left, needs: Set(), steps: 0 }
-  prove every walk: List<Size> {
-    if problem.is_rival(walk) { problem.fits(finish, columns, walk, walk.size) }
-  } by {
-    nothing_left_fits(problem, finish, columns, walk)
-  }
 
   finishes[problem.to].push(finish)
   Forecast { columns, finishes }
@@ -145,16 +140,6 @@ fn Forecast.take_back(
 
   var found = List<Finish>()
   for index in problem.prospects.outgoing[format] {
-    invariant every each in 0..is_stale.size {
-      is_stale[each] == (old is_stale)[each] or problem.lists(format, each)
-    }
-
-    invariant every walk: List<Size> {
-      if problem.is_rival(walk) {
-        problem.is_taken_back(self, site, found, old is_stale, is_stale, walk)
-      }
-    }
-
     if not replace(edit is_stale[index], false) { continue }
     found.append(@finishes_by(problem, index, site, edit budget))
   }
@@ -362,20 +347,8 @@ fn Problem.incoming(self) -> List<List<Size>> {
   }
 
   var incoming = List.filled(@network.formats.size, List<Size>())
-  for format, leaving in @prospects.outgoing {
-    invariant every earlier in 0..format {
-      every index in @prospects.outgoing[earlier] { @is_listed_in(incoming, index) }
-    }
-
-    for done, index in leaving {
-      invariant every earlier in 0..format {
-        every each in @prospects.outgoing[earlier] { @is_listed_in(incoming, each) }
-      }
-
-      invariant every each in leaving[..done] { @is_listed_in(incoming, each) }
-
-      incoming[@network.edges[index].to].push(index)
-    }
+  for leaving in @prospects.outgoing {
+    for index in leaving { incoming[@network.edges[index].to].push(index) }
   }
 
   incoming

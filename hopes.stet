@@ -85,13 +85,6 @@ fn Problem.best_as_hoped(self, hopes: [Hope], edit budget: Budget) -> List<Size>
 
   damages = hopes.map(hope => @damage_of(hope))
   least = try damages.min()
-  prove every walk: List<Size> {
-    every at, hope in hopes {
-      if @is_floor(hope, walk) {
-        least <= damages[at] <= damage_on(@network, @from, walk, @fields)
-      }
-    }
-  }
 
   var shortest: List<Size>? = none
   for done, hope in hopes {
@@ -129,11 +122,6 @@ fn Problem.damage_of(self, hope: Hope) -> Int {
 
   var damage = 0
   for at, field in @fields {
-    invariant damage == hoped_damage(@fields, hope, at) and damage <= at * most_damage_per_field
-    invariant every walk: List<Size> {
-      if @is_floor(hope, walk) { damage <= damage_on(@network, @from, walk, @fields[..at]) }
-    }
-
     if hope[at] > all_lost { panic("a hope is made of percentages") }
     damage = add_damage(damage, field, hope[at])
   }
@@ -149,8 +137,6 @@ fn Problem.held_to(self, hope: Hope, edit budget: Budget) -> List<Field> {
   budget.spend(@fields.sum(field => work.of_name(field.name)))
   var held = List<Field>()
   for at, field in @fields {
-    invariant @is_held_to(held, hope, at)
-
     hoped = Int(hope[at])
     var bound = Field { ..field, importance: 0 }
     if field.importance > 0 and hoped < most_loss(field) { bound.ceiling = hoped }

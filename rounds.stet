@@ -28,6 +28,7 @@ fn Problem.solve(self, edit budget: Budget) -> List<Size>? {
   var search = Search.new(self, none, edit budget), width = first_width, turn: Int? = allowance / 2
   var guide: Forecast? = none
   loop {
+    // Any forecast's estimates are safe, so a search may go on under a new guide.
     invariant search.is_underway(self) and @may_trust(guide)
 
     reached = match search.run(self, guide, turn, edit budget) {

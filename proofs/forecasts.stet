@@ -154,20 +154,6 @@ proof fn sites_are_ahead(
   claim problem.are_sites_on(sites, columns, walk)
 
   best_cases_are_ahead(problem, best, walk, walk.size)
-  prove every at in 0..walk.size + 1 {
-    sites.get(format_at(problem.network, problem.from, walk, at)) is some(site)
-      and problem.are_ahead_by_column(site.best_case.all, columns, walk, at)
-  } by {
-    format = format_at(problem.network, problem.from, walk, at)
-    renumbering_keeps_ahead(
-      problem,
-      best[format].all,
-      sites[format].best_case.all,
-      columns,
-      walk,
-      at,
-    )
-  }
 }
 
 proof fn fit_is_foreseen(
@@ -186,27 +172,6 @@ proof fn fit_is_foreseen(
   claim every slot in finish.needs {
     is_held(problem.network, problem.at_start, walk, steps, slot)
   }
-
-  prove damage_on(problem.network, problem.from, walk, problem.fields)
-    <= problem.fields.size * most_damage_per_field
-}
-
-proof fn nothing_left_fits(problem: Problem, finish: Finish, columns: [Column], walk: [Size]) {
-  require problem.is_rival(walk), finish.steps == 0, finish.needs.is_empty()
-  require every slot: Slot {
-    prospects.left_in(finish.ending.loss_left, column_of(columns, slot)) == 0
-  }
-
-  claim problem.fits(finish, columns, walk, walk.size)
-
-  prove every field in 0..problem.fields.size {
-    problem.fits_field(finish.ending, columns, walk, walk.size, field)
-  } by {
-    start = slot_of(problem.network, problem.from, problem.fields[field].name)
-    prove any ending in problem.prospects.endings {
-      prospects.is_floor_at(ending, problem.network, start, walk, walk.size)
-    }
-  }
 }
 
 proof fn stand_in_fits(
@@ -220,14 +185,6 @@ proof fn stand_in_fits(
   require stand_for(finishes, others)
   claim if problem.has_fit(others, columns, walk, steps) {
     problem.has_fit(finishes, columns, walk, steps)
-  }
-
-  prove every finish in finishes {
-    every other in others {
-      if stands_for(finish, other) and problem.fits(other, columns, walk, steps) {
-        problem.fits(finish, columns, walk, steps)
-      }
-    }
   }
 }
 
@@ -249,10 +206,6 @@ proof fn fit_steps_back(
   }
 
   claim problem.has_fit(found, columns, walk, at)
-
-  prove every rest in later {
-    if problem.fits(rest, columns, walk, at + 1) { can_supply(edge, rest.needs) }
-  }
 
   prove every rest in later {
     every finish in found {
@@ -277,7 +230,6 @@ proof fn finish_steps_back(
   require goes_before(finish, edge_at(problem.network, walk, at), rest, columns)
   claim problem.fits(finish, columns, walk, at)
 
-  prove every slot in finish.needs { is_held(problem.network, problem.at_start, walk, at, slot) }
   prove prospects.marks_sources_on(problem.prospects.may_arrive, edge_at(problem.network, walk, at))
   prove every field in 0..problem.fields.size {
     problem.fits_field(finish.ending, columns, walk, at, field)

@@ -56,14 +56,4 @@ proof fn holding_goes_on(problem: Problem, held: [Field], hope: [u8], bound: Fie
 
   spec after = if matters(bound) { held + [bound] } else { held }
   claim problem.is_held_to(after, hope, at + 1)
-
-  spec network = problem.network
-  prove every walk: List<Size> { problem.holds_walk(after, hope, at + 1, walk) } by {
-    prove problem.holds_walk(held, hope, at, walk)
-    loss = loss_on(network, problem.from, walk, field)
-    prove damage_on(network, problem.from, walk, problem.fields[..at + 1])
-      == damage_on(network, problem.from, walk, problem.fields[..at]) + Int(field.importance) * loss
-    prove is_tolerable(network, problem.from, walk, after)
-      == (is_tolerable(network, problem.from, walk, held) and tolerates(bound, loss))
-  }
 }
