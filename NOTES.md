@@ -1,7 +1,7 @@
 # Notes
 
 ## Open questions about the spec
-- What should a refusal say when ceilings rule out every route? The ticket on ceilings doesn't say, and none of the older reasons would be true (rule 5). So there are two new ones, `:over_ceiling(name)` and `:ceilings_conflict`, and a caller's `match` that lists every reason has to add them.
+- How many weighty conflicts does rule 9 have to cover? No exact search can cover any number, and the ticket allows that some catalogs are too hard. The default limit is enough for 9 separate pairs of weighty fields, or 100 in one conflict. Beyond that the search may try ways of harming the lesser fields, and give up. README.md lists both kinds.
 
 ## Rules that must always hold
 1. No route loses a field that I marked essential.
@@ -12,7 +12,7 @@
 6. A route leads from my format to the one I asked for, and running it calls my function once for each step, in order, until one fails.
 7. With the limit lifted, a call never gives up.
 8. The same question with the same limit always gets the same answer, and raising the limit never changes an answer other than giving up.
-9. Weighty fields that exclude each other don't make the search try every way of harming the lesser ones, even if those have ceilings.
+9. Weighty fields or ceilings that exclude each other don't make the search try every way of harming the lesser fields, even if those are essential or have ceilings. That holds in whatever order I list the fields and declare the converters.
 10. A route lists a place for a field exactly when the declarations hand that field's own value there, step by step. A default never earns a field a place, even by being copied.
 11. A field's values never add up. Its damage is that of the one that has lost least, and rules 1 to 9 hold with copies too.
 12. No route takes a field over its ceiling, whatever its importance. A lost field is over every ceiling. In rules 4 and 5, a route that does so isn't allowed.
@@ -32,3 +32,4 @@
 - If several essential fields can't get through, the refusal names the first one given.
 - Ceilings are only blamed if there would be a route without them. So an essential field that can't get through is reported as that, even if it has a ceiling.
 - If several fields are over their ceilings on every route, the refusal names the first one given. "Every route" includes those that lose an essential field, so a ceiling that can only be met by losing one is a conflict.
+- Only the bytes of a name after its first 64 are charged for their memory. So a record or a route with very long names may need a higher limit than the same one with short names.

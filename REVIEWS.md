@@ -1,4 +1,5 @@
 # Reviews
+Bugs 1 to 4 below have since been fixed, and so has the long name that escaped the limit. README.md says which catalogs are still too hard.
 
 ## 2027-01-09, after ceilings (e8cd2f0)
 I found no wrong route, wrong refusal or panic. I found two bugs, and in both the search gives up on a kind of question that it's said to handle.
