@@ -202,7 +202,7 @@ These hold for every catalog and record, and under any limit on work. A chain of
 ## What's only tested
 - The search ends without a panic, even among cycles. It's compared with a model that tries every chain, on 1,500 small random catalogs with cycles, and on 400 without that have up to 74 fields, any importance and any coarsening. Another 1,200, of both kinds, have copies, and there the ones with cycles have at most two fields. A further 1,200, of all those kinds, are given ceilings. Some hundreds more are put behind a choice of weighty fields, so that the search has to work back from the target. The model also checks the proofs' definitions, since it shares nothing with them.
 - That a call gives up below some limit, and from there on gives the answer that it does with none.
-- That with the default limit, 29 hard questions each end within 10 s and about 1 GB, and smaller ones of most of those kinds are answered. Ten of them have copies, three have ceilings and three have very long names.
+- That with the default limit, 29 hard questions each end within 10 s and about 1 GB, and smaller ones of most of those kinds are answered. Eleven of them have copies, three have ceilings and three have very long names.
 - That following copies and listing places count as work, and that a route costs at least four units for each byte of its names, on random catalogs with long names in every position. Ten questions with no ceilings, eight of them with no copies, are held to the exact work that they need today.
 - That weighty fields or ceilings which exclude each other don't make the search try every way of harming the lesser fields. Random questions of about 30 stages, with up to four such fields, each get their best route or their refusal within a tenth of the default limit. They mix essential fields, ceilings, fields that nothing harms, fields that are lost together, quick exports, stricter twins and ways back, in any order.
 - How ties in both damage and length are settled.

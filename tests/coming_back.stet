@@ -92,7 +92,7 @@ fn main() -> u8 {
     comes_back("copies that merge, in the search", catalogs.mixer(300, 20, 1)),
     comes_back("copies that merge, in the report", catalogs.mixer(300, 20, 0)),
 
-    // Ceilings are checked between searches, and may each need a search to explain a refusal.
+    // A field with a ceiling is always followed, and may need its own search to explain a refusal.
     comes_back("many ceilings on a long route", catalogs.funnel(100_000, 50_000).with_ceilings(1)),
     comes_back("many values to check", catalogs.hourglass(100_000, 100_000, 0).with_ceilings(50)),
     comes_back("a search for each ceiling", catalogs.lone_ceilings(20_000)),
