@@ -1,0 +1,77 @@
+// Webs of formats, where each format has a few converters to others, which each harm a few fields.
+// They have cycles everywhere. The tests and scripts share them.
+
+import routes { Catalog, Coarsening, Converter, Copying, Field, Percent }
+import ./catalogs { Question }
+
+pub const the_four: List<Text> = ["x0", "x1", "x2", "x3"]
+
+// What a converter does with a field x and its spare y. A field that's restored is lost, and its
+// spare takes its name.
+type Treatment = lost | restored | coarsened(Percent) | kept | kept_alone | copied
+
+fn treat(edit converter: Converter, index: Int, treatment: Treatment) {
+  x: Text = "x{index}"
+  y: Text = "y{index}"
+  match treatment {
+    :lost => {}
+    :restored => converter.renames.push((y, x))
+    :coarsened(percent_lost) => converter.coarsens.push(Coarsening { from: x, to: x, percent_lost })
+    :kept => converter.keeps.extend([x, y])
+    :kept_alone => converter.keeps.push(x)
+    :copied => {
+      converter.keeps.push(x)
+      converter.copies.push(Copying { from: x, to: y })
+    }
+  }
+}
+
+fn Treatment.without_spare(self) -> Treatment {
+  match self {
+    :restored => :lost
+    :kept | :copied => :kept_alone
+    else => self
+  }
+}
+
+table treatment_for(hash: Int) -> Treatment {
+  0 or 2 or 4 or 6 or 8 or 10 => :restored
+  0..=11                      => :lost
+  12..=17                     => :coarsened(30)
+  18..=89                     => :kept
+  else                        => :copied
+}
+
+// Each format has four converters, and the record has twice as many fields as there are formats.
+fn hashed_converters(seed: Int, formats: Size, has_spares: Bool) -> List<Converter> {
+  List.filled_by(4 * formats, c => {
+    to = (c + seed) * (c + seed) * (c + 5) % 1009 % formats
+    var converter = Converter { name: "c{c}", from: "f{c / 4}", to: "f{to}" }
+    for i in 0..2 * formats {
+      treatment = treatment_for((c + seed) * (c + i + 7) * (i + 3) % 1009 % 100)
+      treat(edit converter, i, if has_spares { treatment } else { treatment.without_spare() })
+    }
+
+    converter
+  })
+}
+
+fn question(take converters: List<Converter>, to: Int, width: Size) -> Question {
+  fields = List.filled_by(width, i => Field { name: "x{i}" })
+  Question { catalog: Catalog.new(converters), from: "f0", to: "f{to}", fields }
+}
+
+// It has 30 formats, and the question is how to get from the first to the one with this number.
+pub fn web(seed: Int, to: Int) -> Question { question(hashed_converters(seed, 30, true), to, 60) }
+
+// The same, but each converter requires two fields.
+pub fn strict_web(seed: Int, to: Int) -> Question {
+  var converters = hashed_converters(seed, 30, true)
+  for c, edit converter in converters { converter.requires = ["x{c % 60}", "x{(7 * c + 1) % 60}"] }
+  question(converters, to, 60)
+}
+
+// It's twice the size, and has no copies.
+pub fn large_web(seed: Int, to: Int) -> Question {
+  question(hashed_converters(seed, 60, false), to, 120)
+}
