@@ -1,7 +1,8 @@
 // Webs of formats, where each format has a few converters to others, which each harm a few fields.
 // They have cycles everywhere. The tests and scripts share them.
 
-import routes { Catalog, Coarsening, Converter, Copying, Field, Percent }
+import random
+import routes { Catalog, Coarsening, Converter, Copying, Field, Loss, Percent }
 import ./catalogs { Question }
 
 pub const the_four: List<Text> = ["x0", "x1", "x2", "x3"]
@@ -74,4 +75,61 @@ pub fn strict_web(seed: Int, to: Int) -> Question {
 // It's twice the size, and has no copies.
 pub fn large_web(seed: Int, to: Int) -> Question {
   question(hashed_converters(seed, 60, false), to, 120)
+}
+
+fn one_of(edit rng: random.Rng, choices: [Size]) -> Size { choices[rng.below(choices.size)] }
+
+fn random_converters(edit rng: random.Rng, formats: Size, width: Size) -> List<Converter> {
+  ways_out = one_of(edit rng, [2, 3, 4, 4, 6])
+  reach = one_of(edit rng, [formats, formats, 8])
+  required = one_of(edit rng, [0, 0, 1, 2, 4])
+  supplied = one_of(edit rng, [0, 0, 1, 3])
+
+  // These are percentages of the fields.
+  lost = one_of(edit rng, [4, 8, 12, 16])
+  coarsened = one_of(edit rng, [0, 3, 6, 12])
+  copied = one_of(edit rng, [0, 5, 10])
+
+  List.filled_by(ways_out * formats, c => {
+    from = c / ways_out
+    to = (from + rng.below(2 * reach + 1) - reach).floor_mod(formats)
+    var converter = Converter { name: "c{c}", from: "f{from}", to: "f{to}" }
+    for i in 0..width {
+      treatment: Treatment = match rng.below(100) {
+        roll if roll < lost => if rng.below(2) == 0 { :lost } else { :restored }
+        roll if roll < lost + coarsened => :coarsened(10 + 10 * rng.below(6))
+        roll if roll < 100 - copied => :kept
+        else => :copied
+      }
+
+      treat(edit converter, i, if copied > 0 { treatment } else { treatment.without_spare() })
+    }
+
+    for _ in 0..required { converter.requires.push("x{rng.below(width)}") }
+    for _ in 0..supplied { converter.defaults.push("x{rng.below(width)}") }
+    converter
+  })
+}
+
+// A web of any shape, in any order. A handful of its fields are weighty, essential or have
+// ceilings, or some of each.
+pub fn random_web(seed: u64) -> Question {
+  var rng = random.new(seed)
+  formats = one_of(edit rng, [12, 20, 30, 45, 60])
+  width = one_of(edit rng, [20, 40, 60, 90])
+  var asked =
+    question(random_converters(edit rng, formats, width), 1 + rng.below(formats - 1), width)
+
+  most_usual = one_of(edit rng, [1, 1, 9])
+  for edit field in asked.fields { field.importance = u32(1 + rng.below(most_usual)) }
+  usual_role = rng.below(5)
+  for edit field in asked.fields[..2 + rng.below(7)] {
+    match if usual_role == 4 { rng.below(4) } else { usual_role } {
+      0 => field.is_essential = true
+      1 => field.ceiling = Loss(one_of(edit rng, [0, 10, 50, 99]))
+      else => field.importance = u32(one_of(edit rng, [100, 1_000, 1_000]))
+    }
+  }
+
+  asked.shuffled(edit rng)
 }

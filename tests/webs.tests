@@ -2,7 +2,7 @@
 // harming the lesser fields.
 
 import random
-import routes { Catalog, WorkLimit }
+import routes { Catalog, NoRoute, WorkLimit }
 import ./catalogs { Question }
 import ./webs { large_web, strict_web, the_four, web }
 
@@ -80,4 +80,36 @@ test "the default limit is enough to get to every format of six webs" {
   }
 
   if seed == 4 { expect (steps, damage) == (114, 340_350) }
+}
+
+// The search as it was at commit 6c9faac answered each of the other seeds below 700 within a
+// fortieth of the default limit. The totals that are expected below are of its answers.
+const harder_seeds: List<Int> = [
+  65, 82, 135, 144, 252, 293, 321, 384, 397, 462, 470, 479, 500, 555, 647, 680, 694,
+]
+
+test "webs of other shapes and sizes get their best routes, or the reasons why there are none" {
+  set_time_limit(300s)
+  var found = List<(Int, Int)>(), refusals = List<NoRoute>()
+  for seed in 0..700 {
+    if harder_seeds.has(seed) { continue }
+    question = webs.random_web(u64(seed))
+    route = question.ask(:at_most(routes.default_work_limit / 4)) catch refusal {
+      expect (seed, refusal) != (seed, :gave_up)
+      refusals.push(refusal)
+      continue
+    }
+
+    found.push((route.steps.size, route.damage))
+  }
+
+  expect found.size == 479
+  expect found.sum(((steps, _)) => steps) == 2_120
+  expect found.sum(((_, damage)) => damage) == 13_740_654
+  expect refusals.count(reason => reason is :not_connected) == 46
+  expect refusals.count(reason => reason is :requirements_unmet) == 49
+  expect refusals.count(reason => reason is :essential_lost(_)) == 22
+  expect refusals.count(reason => reason is :essentials_conflict) == 23
+  expect refusals.count(reason => reason is :over_ceiling(_)) == 34
+  expect refusals.count(reason => reason is :ceilings_conflict) == 30
 }
