@@ -248,6 +248,10 @@ fn Forecast.estimate(
   edit budget: Budget,
 ) -> Estimate? {
   claim succeeds or budget.is_limited()
+  claim if succeeds and result is some(least) {
+    least.damage <= problem.fields.size * most_damage_per_field
+  }
+
   claim every walk: List<Size> {
     every at in 0..walk.size {
       if succeeds

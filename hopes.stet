@@ -99,7 +99,7 @@ fn Problem.best_as_hoped(self, hopes: [Hope], edit budget: Budget) -> List<Size>
 
     if damages[done] > least { continue }
     held = @held_to(hope, edit budget)
-    tighter = Problem { ..self, fields: held }
+    tighter = Problem { ..self, fields: held, floors: [] }
     prove every walk: List<Size> {
       if @is_rival(walk) and @keeps_within(least, walk) and @is_floor(hope, walk) {
         tighter.is_rival(walk)

@@ -32,7 +32,7 @@ fn Problem.solve(self, edit budget: Budget) -> List<Size>? {
     invariant search.is_underway(self) and @may_trust(guide)
 
     reached = match search.run(self, guide, turn, edit budget) {
-      :ended(best) => return best
+      :ended(best) => return best?.edges
       :paused(reached) => reached
     }
 

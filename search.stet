@@ -58,8 +58,10 @@ data Estimate { damage: Int, steps: Size }
 
 Estimate is Ordered
 
+data Chain { edges: List<Size>, damage: Int }
+
 // A search ends with the best chain, if there is one. When it pauses, no chain beats the estimate.
-type Progress = ended(List<Size>?) | paused(Estimate)
+type Progress = ended(Chain?) | paused(Estimate)
 
 // What stays the same throughout one search.
 type Problem {
@@ -76,8 +78,11 @@ type Problem {
 
   // The slots whose requirements are enforced, and all those that might feed them.
   is_watched: [Bool],
+
+  // No allowed chain does less damage than floors[n] to the first n fields. It may be empty.
+  floors: [Int] = [],
 }
-  claim @fields.size <= max_fields
+  claim @fields.size <= max_fields and are_in_range(@floors)
 
 type Search {
   visits: List<Visit> = [],
@@ -206,9 +211,7 @@ fn Search.run(
   proved require problem.prospects.has_true_edges(problem.network) and @is_underway(problem)
   proved require problem.may_trust(forecast)
   claim succeeds or budget.is_limited()
-  claim if succeeds {
-    if result is :ended(best) { problem.is_answer(best) } else { @is_underway(problem) }
-  }
+  claim if succeeds { @has_got_to(problem, result) }
 
   began = budget.spent
   loop {
@@ -253,7 +256,7 @@ fn Search.run(
     state = problem.after(@visits[link.visit].state, link.edge, edit budget)
     if state.format == problem.to {
       prove walk_of(@visits, link).size <= candidate.least_steps
-      return :ended(@edges_ending_in(link))
+      return :ended(Chain { edges: @edges_ending_in(link), damage: candidate.least_damage })
     }
 
     spec reached = state
@@ -524,6 +527,7 @@ fn Problem.least_damage_by(
     }
 
     damage = add_damage(damage, field, percent_lost)
+    if at + 1 < @floors.size { damage = max(damage, @floors[at + 1]) }
     prove every walk: List<Size> {
       if @foresees_all(ending, values.all, walk) {
         percent_lost <= loss_on(@network, @from, walk, field)

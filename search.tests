@@ -1,16 +1,20 @@
 import ./converters { Converter }
 
 // The short way to m loses x, and the detour doesn't. From there, p or q has to go.
-fn estimate_at_start(fields: [Field], width: Size) -> (Estimate?, Bool) {
-  network = Network.new([
+// The formats are numbered as they're first mentioned: a, m, b, z and end.
+fn choice_of_rivals() -> Network {
+  Network.new([
     Converter { name: "short", from: "a", to: "m", keeps: ["p", "q"] },
     Converter { name: "out", from: "a", to: "b", keeps: ["x", "p", "q"] },
     Converter { name: "back", from: "b", to: "m", keeps: ["x", "p", "q"] },
     Converter { name: "keep p", from: "m", to: "z", keeps: ["x", "p"] },
     Converter { name: "keep q", from: "m", to: "z", keeps: ["x", "q"] },
+    Converter { name: "export", from: "z", to: "end", keeps: ["x", "p", "q"] },
   ])
+}
 
-  // The formats are numbered as they're first mentioned: a, m, b and z.
+fn estimate_at_start(fields: [Field], width: Size) -> (Estimate?, Bool) {
+  network = choice_of_rivals()
   var budget = Budget.new(:unlimited)
   prospects = Prospects.new(network, 0, 3, [], edit budget)
   is_watched = List.filled(network.slots.size, false)
@@ -33,4 +37,23 @@ test "ways that break a ceiling take no room in it, and their steps don't count"
   capped = [x, p].map(field => Field { ..field, ceiling: 0 })
   expect estimate_at_start(capped + [q], 1) == (Estimate { damage: 700, steps: 3 }, false)
   expect estimate_at_start(capped + [Field { ..q, is_essential: true }], 1) == (none, false)
+}
+
+// Returns where a search has got to after its first step, and the damage that it ends with.
+fn progress_on(floors: [Int]) -> (Int, Int) {
+  network = choice_of_rivals()
+  var budget = Budget.new(:unlimited)
+  prospects = Prospects.new(network, 0, 4, [], edit budget)
+  is_watched = List.filled(network.slots.size, false)
+  fields: List<Field> = [q, p, x]
+  problem = Problem { network, prospects, from: 0, to: 4, at_start: [], fields, is_watched, floors }
+  var search = Search.new(problem, none, edit budget)
+  :paused(reached) = search.run(problem, none, 0, edit budget) else panic("it had no more time")
+  :ended(some(best)) = search.run(problem, none, none, edit budget) else panic("there's a chain")
+  (reached.damage, best.damage)
+}
+
+test "a floor under the first few fields shows their conflict early, and changes no damage" {
+  expect progress_on([]) == (0, 500)
+  expect progress_on([0, 0, 500]) == (500, 500)
 }

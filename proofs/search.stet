@@ -72,6 +72,7 @@ spec fn Problem.is_honest(self, candidate: Candidate, walk: [Size]) -> Bool {
     and is_walk(@network, @from, edge.to, walk)
     and is_tolerable(@network, @from, walk, @fields)
     and damage_on(@network, @from, walk, @fields) <= candidate.least_damage
+    and candidate.least_damage <= @fields.size * most_damage_per_field
     and walk.size <= candidate.least_steps
 }
 
@@ -111,7 +112,30 @@ spec fn Problem.is_rival(self, walk: [Size]) -> Bool {
   is_direct(@network, @from, @to, @at_start, walk)
     and @prospects.is_hopeful_of(@network, walk)
     and @prospects.marks_all_sources(@is_watched)
-    and is_tolerable(@network, @from, walk, @fields)
+    and @is_within_limits(walk)
+}
+
+spec fn Problem.is_within_limits(self, walk: [Size]) -> Bool {
+  is_tolerable(@network, @from, walk, @fields)
+    and are_floors_of(@network, @from, @floors, walk, @fields)
+}
+
+spec fn are_floors_of(
+  network: Network,
+  from: Format,
+  floors: [Int],
+  walk: [Size],
+  fields: [Field],
+) -> Bool {
+  every count in 0..fields.size + 1 {
+    if count < floors.size {
+      floors[count] <= damage_on(network, from, walk, fields[..count])
+    }
+  }
+}
+
+spec fn are_in_range(floors: [Int]) -> Bool {
+  every count, floor in floors { floor <= count * most_damage_per_field }
 }
 
 // It's a chain that no rival beats, or else there are no rivals.
@@ -173,7 +197,7 @@ spec fn hope_for(value: Value, ending: Ending) -> Int {
 }
 
 spec fn Problem.foresees_all(self, ending: Ending, values: [Value], walk: [Size]) -> Bool {
-  is_tolerable(@network, @from, walk, @fields) and every field in 0..@fields.size {
+  @is_within_limits(walk) and every field in 0..@fields.size {
     loss = loss_on(@network, @from, walk, @fields[field])
     loss == 100 or any value in values {
       value.field == field and foresees(ending, value.position(), loss)
@@ -291,6 +315,21 @@ spec fn Search.is_underway(self, problem: Problem) -> Bool {
     if problem.is_rival(walk) {
       @has_cover(problem, walk, 0) and @tracks(problem, walk, none)
     }
+  }
+}
+
+spec fn Search.has_got_to(self, problem: Problem, progress: Progress) -> Bool {
+  match progress {
+    :ended(best) => problem.is_answer(best?.edges)
+      and if best is some(chain) { problem.is_least(chain.damage) }
+    :paused(_) => @is_underway(problem)
+  }
+}
+
+// It will do for a floor under all of the problem's fields.
+spec fn Problem.is_least(self, damage: Int) -> Bool {
+  damage <= @fields.size * most_damage_per_field and every walk: List<Size> {
+    if @is_rival(walk) { damage <= damage_on(@network, @from, walk, @fields) }
   }
 }
 
