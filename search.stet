@@ -11,7 +11,8 @@
 // proofs/search.stet says why that's so, and defines the terms in the claims here. To read just the
 // code, run `stet doc search.stet --code`.
 
-part forecasts, hopes, rounds, proofs/forecasts, proofs/hopes, proofs/search
+part forecasts, hopes, rounds, scouts
+part proofs/forecasts, proofs/hopes, proofs/scouts, proofs/search
 
 import ./best_cases { are_best_cases, best_cases }
 import ./chains {

@@ -57,3 +57,43 @@ test "a floor under the first few fields shows their conflict early, and changes
   expect progress_on([]) == (0, 500)
   expect progress_on([0, 0, 500]) == (500, 500)
 }
+
+// Runs a scout in very short turns. Returns its answer, and the fields that it ended by following.
+fn scouted(network: Network, to: Format, fields: [Field]) -> (Chain?, List<Text>) {
+  var budget = Budget.new(:unlimited)
+  at_start = fields.filter_map(field => network.slot(0, field.name))
+  prospects = Prospects.new(network, 0, to, at_start, edit budget)
+  whole = Problem { network, prospects, from: 0, to, at_start, fields, is_watched: [] }
+  var scout = Scout.new(whole, edit budget)
+  loop {
+    :ended(best) = scout.run(whole, 0, edit budget) else continue
+    return (best, scout.shortlist.problem(whole).fields.map(field => field.name))
+  }
+}
+
+test "a scout ends with the best chain for all of the fields" {
+  (best, followed) = scouted(choice_of_rivals(), 4, [q, p, x])
+  expect best == Chain { edges: [1, 2, 4, 5], damage: 500 }
+  expect followed == ["q", "p", "x"]
+}
+
+test "it finds a conflict between essential fields without following the others" {
+  essential = [q, p].map(field => Field { ..field, is_essential: true })
+  expect scouted(choice_of_rivals(), 4, essential + [x]) == (none, ["q", "p"])
+}
+
+test "fields whose ceilings are broken get half of its next places" {
+  others = ["u", "v", "w"].map(name => Field { name })
+  capped = [p, q].map(field => Field { ..field, ceiling: 0 })
+  expect scouted(choice_of_rivals(), 4, others + [x] + capped) == (none, ["q", "u", "p", "v"])
+}
+
+test "it doesn't end with a chain that breaks a requirement" {
+  network = Network.new([
+    Converter { name: "keep x", from: "a", to: "m", keeps: ["x"] },
+    Converter { name: "stamp", from: "a", to: "m", defaults: ["id"] },
+    Converter { name: "strict", from: "m", to: "z", requires: ["id"], keeps: ["x"] },
+  ])
+
+  expect scouted(network, 2, [x]).0 == Chain { edges: [1, 2], damage: 100 }
+}
