@@ -1,7 +1,7 @@
 # Notes
 
 ## Open questions about the spec
-- How many weighty conflicts does rule 9 have to cover? No exact search can cover any number, and the ticket allows that some catalogs are too hard. The default limit is enough for 9 separate pairs of weighty fields, or 100 in one conflict. Beyond that the search may try ways of harming the lesser fields, and give up. README.md lists both kinds.
+None.
 
 ## Rules that must always hold
 1. No route loses a field that I marked essential.
@@ -12,12 +12,13 @@
 6. A route leads from my format to the one I asked for, and running it calls my function once for each step, in order, until one fails.
 7. With the limit lifted, a call never gives up.
 8. The same question with the same limit always gets the same answer, and raising the limit never changes an answer other than giving up.
-9. Weighty fields or ceilings that exclude each other don't make the search try every way of harming the lesser fields, even if those are essential or have ceilings. That holds in whatever order I list the fields and declare the converters.
+9. Weighty fields, essential fields or ceilings that exclude each other don't make the search try every way of harming the lesser fields, even if those are essential or have ceilings. That holds in a web of formats as in a row of stages, in whatever order I list the fields and declare the converters. It has to cover 9 separate pairs, or 100 fields in one conflict, and beyond that a call may give up.
 10. A route lists a place for a field exactly when the declarations hand that field's own value there, step by step. A default never earns a field a place, even by being copied.
 11. A field's values never add up. Its damage is that of the one that has lost least, and rules 1 to 9 hold with copies too.
 12. No route takes a field over its ceiling, whatever its importance. A lost field is over every ceiling. In rules 4 and 5, a route that does so isn't allowed.
 13. A ceiling only rules routes out, and changes no route's damage. A record with no ceilings pays nothing for them.
 14. The limit on work bounds a call's memory, however long the names are.
+15. A question on a web that the search answered at once at commit 6c9faac, before it had forecasts, is answered within the default limit.
 
 ## Other rules
 - A route may pass through a format more than once, as when a detour picks up a default that a later step requires. A converter may lead from a format to itself.

@@ -71,7 +71,7 @@ fn Problem.hope_by(self, ending: Ending, start: Values) -> Hope {
 }
 
 // Returns the best chain, if it does no more damage than the best of these hopes.
-fn Problem.best_as_hoped(self, hopes: [Hope], edit budget: Budget) -> List<Size>? {
+fn Problem.best_as_hoped(self, hopes: [Hope], edit race: Race, edit budget: Budget) -> List<Size>? {
   proved require @prospects.has_true_edges(@network)
   proved require every walk: List<Size> {
     if @is_rival(walk) {
@@ -79,7 +79,9 @@ fn Problem.best_as_hoped(self, hopes: [Hope], edit budget: Budget) -> List<Size>
     }
   }
 
-  claim succeeds or budget.is_limited()
+  claim identical(race.whole, old race.whole)
+  claim if fails work.Exhausted(_) { budget.is_limited() }
+  claim if fails Overtaken(scout) { race.whole.is_last_word(scout.best) }
   claim if succeeds and result is not none { @is_answer(result) }
   decreases 1  // The searches that this starts have no important fields, so they don't call it.
 
@@ -106,7 +108,7 @@ fn Problem.best_as_hoped(self, hopes: [Hope], edit budget: Budget) -> List<Size>
       }
     }
 
-    chain = tighter.solve(edit budget) else continue
+    chain = tighter.solve(edit race, edit budget) else continue
     prove every walk: List<Size> { damage_on(@network, @from, walk, held) == 0 }
     if chain.size < (shortest?.size else Int.max_value()) { shortest = chain }
   }

@@ -17,21 +17,22 @@ const turn_after_help = 2
 const turn_otherwise = 24
 
 // Returns the best chain that meets the watched requirements, or none if there's no such chain.
-fn Problem.solve(self, edit budget: Budget) -> List<Size>? {
+fn Problem.solve(self, edit race: Race, edit budget: Budget) -> List<Size>? {
   proved require @prospects.has_true_edges(@network)
-  claim succeeds or budget.is_limited()
+  claim identical(race.whole, old race.whole)
+  claim if fails work.Exhausted(_) { budget.is_limited() }
+  claim if fails Overtaken(scout) { race.whole.is_last_word(scout.best) }
   claim if succeeds { @is_answer(result) }
   decreases if @fields.any(field => field.importance > 0) { 2 } else { 0 }
 
-  // This is about what a narrow forecast takes.
-  var allowance = @network.edges.sum(edge => 16 * ((@fields.size + 8) * storing + edge.move_count))
+  var allowance = @work_to_forecast()
   var search = Search.new(self, none, edit budget), width = first_width, turn: Int? = allowance / 2
   var guide: Forecast? = none
   loop {
     // Any forecast's estimates are safe, so a search may go on under a new guide.
     invariant search.is_underway(self) and @may_trust(guide)
 
-    reached = match search.run(self, guide, turn, edit budget) {
+    reached = match search.run_against(edit race, self, guide, turn, edit budget) {
       :ended(best) => return best?.edges
       :paused(reached) => reached
     }
@@ -50,8 +51,9 @@ fn Problem.solve(self, edit budget: Budget) -> List<Size>? {
     }
 
     hope = try forecast.estimate(self, @from, start.values, start.populated, edit budget)
+    race.main_has_reached(hope)
     if hope.damage >= reached.damage and @fields.any(field => field.importance > 0) {
-      best = @best_as_hoped(forecast.hopes(self, start, edit budget), edit budget)
+      best = @best_as_hoped(forecast.hopes(self, start, edit budget), edit race, edit budget)
       if best is not none { return best }
     }
 
@@ -64,4 +66,9 @@ fn Problem.solve(self, edit budget: Budget) -> List<Size>? {
     if not forecast.is_blurred { turn = none }
     if hope >= reached or not forecast.is_blurred { guide = forecast }
   }
+}
+
+// This is about what a narrow forecast takes.
+fn Problem.work_to_forecast(self) -> Int {
+  @network.edges.sum(edge => 16 * ((@fields.size + 8) * storing + edge.move_count))
 }

@@ -6,12 +6,13 @@
 //
 // It's an A* search. Chains take turns in order of the least damage and the fewest steps that they
 // might end with, so the first to arrive is the best. Those estimates come from prospects.stet, and
-// for a question that turns out to be hard, from forecasts.stet too, as rounds.stet decides.
+// for a question that turns out to be hard, from forecasts.stet too, as rounds.stet decides. Such a
+// question is also given to a scout, which runs searches of its own (scouts.stet and races.stet).
 //
 // proofs/search.stet says why that's so, and defines the terms in the claims here. To read just the
 // code, run `stet doc search.stet --code`.
 
-part forecasts, hopes, rounds, scouts
+part forecasts, hopes, races, rounds, scouts
 part proofs/forecasts, proofs/hopes, proofs/scouts, proofs/search
 
 import ./best_cases { are_best_cases, best_cases }
@@ -138,19 +139,26 @@ pub fn best_chain(
     ranking_changes_nothing(network, from, walks.cut_short(network, to, walk), fields, ranked)
   }
 
+  whole = Problem { network, prospects, from, to, at_start, fields: ranked, is_watched: [] }
+  var race = Race { whole, stint: whole.work_to_forecast() / 2, resumed_at: budget.spent }
+  prove every walk: List<Size> {
+    if is_contender(network, from, to, at_start, walk, ranked) { whole.is_rival(walk) }
+  }
+
   // Most requirements don't affect the answer, and each one multiplies the states. So a slot's are
   // ignored until a chain breaks one. That only lets more chains in, so a best chain that breaks
   // none is the best allowed one.
   var is_watched = List.filled(network.slots.size, false)
   loop {
-    invariant prospects.marks_all_sources(is_watched)
+    invariant prospects.marks_all_sources(is_watched) and identical(race.whole, whole)
 
-    problem = Problem { network, prospects, from, to, at_start, fields: ranked, is_watched }
+    problem = Problem { ..whole, is_watched }
     prove every walk: List<Size> {
       if is_contender(network, from, to, at_start, walk, ranked) { problem.is_rival(walk) }
     }
 
-    best = try problem.solve(edit budget)
+    found = problem.solve(edit race, edit budget) catch Overtaken(scout) { scout.best }
+    best = try found
     unmet = network.unmet_requirements(best, at_start, edit budget)
     if unmet.is_empty() {
       proof ranking_changes_nothing(network, from, best, fields, ranked)

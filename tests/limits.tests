@@ -132,11 +132,11 @@ test "following copies and listing places count as work, whether or not the fiel
 // Each limit is just what its question needs, so a new price that reaches them will show here.
 test "a catalog with no copies pays nothing for them" {
   (question, limit) = each(
-    (ladder(12), 9_511_581),
-    (stamps(8), 5_229_786),
+    (ladder(12), 10_891_744),
+    (stamps(8), 6_095_364),
     (catalogs.exports(50, 10), 154_468),
     (catalogs.corridor(20, 500, 100), 1_264_409),
-    (catalogs.wheels([3, 4, 5], 100), 2_281_957),
+    (catalogs.wheels([3, 4, 5], 100), 2_295_680),
     (catalogs.funnel(200, 200), 1_108_521),
   )
 
@@ -146,9 +146,9 @@ test "a catalog with no copies pays nothing for them" {
 // These limits are exact too.
 test "a record with no ceilings pays nothing for them" {
   (question, limit) = each(
-    (catalogs.backed_up_ladder(10), 12_499_655),
-    (detours(30), 2_489_517),
-    (catalogs.spare_copies(6, 10), 215_073),
+    (catalogs.backed_up_ladder(10), 14_204_017),
+    (detours(30), 2_617_370),
+    (catalogs.spare_copies(6, 10), 233_836),
   )
 
   expect question.ask(:at_most(limit)).steps == question.ask(:unlimited).steps
