@@ -5,6 +5,12 @@
 
 part of search
 
+// There are too few ways to harm this many lesser fields for them to hold a search up.
+const few_fields = 7
+
+// A field is plainly the lesser if the one before it is more than this many times as important.
+const steep_fall = 3
+
 type Scout { shortlist: Shortlist, search: Search }
 
 // What the scout's search is about, and what its earlier ones have found out.
@@ -13,13 +19,16 @@ type Shortlist {
   ranked: List<Field>,
   count: Size,
 
+  // What the count is to rise to, perhaps with stops on the way.
+  planned: Size = 0,
+
   floors: List<Int>,
   is_watched: List<Bool>,
 
   // The last chain whose ceilings were checked. One only wins twice if it broke none.
   checked: List<Size> = [],
 }
-  claim @count <= @ranked.size and @ranked.size <= max_fields
+  claim max(@count, @planned) <= @ranked.size and @ranked.size <= max_fields
   claim @floors.size == @ranked.size + 1 and are_in_range(@floors)
   claim every later in @count + 1..@floors.size { @floors[later] == 0 }
 
@@ -103,17 +112,31 @@ fn Shortlist.learn_from(edit self, best: Chain, whole: Problem, edit budget: Bud
     whole.prospects.mark_sources(slot, edit @is_watched)
   }
 
-  if unmet.is_empty() { @lengthen(best.edges, whole, edit budget) }
+  if not unmet.is_empty() { return false }
+  if @planned <= @count { @plan(best.edges, whole, edit budget) }
+  @count = @stop_on_the_way() else @planned
   false
 }
 
-// Doubles the number of fields. One with a ceiling waits its turn by importance, since most
+// The weighty fields need a floor before many lesser ones join them. If the plan would skip that,
+// this returns the count at which their importance falls away.
+fn Shortlist.stop_on_the_way(self) -> Size? {
+  claim if result is some(stop) { @count < stop < @planned }
+
+  for at in @count + 1..@planned - few_fields {
+    if @ranked[at - 1].importance > steep_fall * Int(@ranked[at].importance) { return at }
+  }
+
+  none
+}
+
+// Plans to double the number of fields. One with a ceiling waits its turn by importance, since most
 // ceilings aren't in the way, and the weighty fields would otherwise wait for them all. But once a
 // chain breaks a ceiling, those fields get half of the next places.
-fn Shortlist.lengthen(edit self, chain: [Size], whole: Problem, edit budget: Budget) {
+fn Shortlist.plan(edit self, chain: [Size], whole: Problem, edit budget: Budget) {
   proved require @suits(whole)
   claim succeeds or budget.is_limited()
-  claim if succeeds { @suits(whole) }
+  claim if succeeds { @suits(whole) and @count <= @planned }
 
   var more = @count + 1
   if chain != @checked and @ranked.any(field => field.ceiling is not none) {
@@ -133,7 +156,7 @@ fn Shortlist.lengthen(edit self, chain: [Size], whole: Problem, edit budget: Bud
     }
   }
 
-  @count = min(@count + more, @ranked.size)
+  @planned = min(@count + more, @ranked.size)
 }
 
 // Returns those of these fields that a chain takes over their ceilings.

@@ -4,6 +4,7 @@
 import random
 import routes { Catalog, Coarsening, Converter, Copying, Field, NoRoute, Place, Route, WorkLimit }
 import ./catalogs
+import ./webs
 
 // Each value in a record is one of the original fields or, with no origin, a default.
 data Value { name: Text, origin: Text?, percent_lost: Int = 0 }
@@ -462,10 +463,9 @@ test "a converter's later twin is never used, and the same question gets the sam
     == route.steps
 }
 
-// The same question, after some detours and a choice of rivals that have nothing to do with it.
-// The search only gets past those with a forecast, which then has to be right about all the rest.
-fn behind_rivals(question: Question) -> Question {
-  front = catalogs.rounding_detours(10, ["left", "right"], 1_000)
+// The same question, after a hard one that has nothing to do with it. Whatever gets the search past
+// that one then has to be right about all the rest.
+fn behind(front: catalogs.Question, question: Question) -> Question {
   own = question.fields.map(field => field.name)
   converters = front.with_bystanders(own, 0).catalog.converters
     + [catalogs.link(front.to, question.from, own + front.names())]
@@ -473,8 +473,9 @@ fn behind_rivals(question: Question) -> Question {
   Question { ..question, converters, from: front.from, fields: question.fields + front.fields }
 }
 
-fn compare_behind_rivals(question: Question) {
-  longer = behind_rivals(question)
+// The hard question's own route has this much damage, and this many steps.
+fn compare_behind(front: catalogs.Question, least_damage: Int, steps: Int, question: Question) {
+  longer = behind(front, question)
   twins = longer.converters.map(each => Converter { ..each, name: "twin of {each.name}" })
   catalog = Catalog.new(longer.converters + twins)
   route = compare(question) else {
@@ -485,13 +486,39 @@ fn compare_behind_rivals(question: Question) {
   }
 
   found = catalog.find_route(longer.from, longer.to, longer.fields)
-  expect (found.damage, found.steps.size) == (route.damage + 100_000, route.steps.size + 23)
+  expect found.damage == least_damage + route.damage
+  expect found.steps.size == steps + 1 + route.steps.size
   check_report(longer, found)
 }
 
 test "the route is as good as the model's when the search needs a forecast" (seed: u64) {
   set_time_limit(300s)
-  compare_behind_rivals(each(plain_question(seed), copying_question(seed), ceiling_question(seed)))
+  question = each(plain_question(seed), copying_question(seed), ceiling_question(seed))
+  compare_behind(catalogs.rounding_detours(10, ["left", "right"], 1_000), 100_000, 22, question)
+}
+
+test "and when it needs a scout" {
+  set_time_limit(300s)
+  web = webs.web(4, 19).with_importance(1_000, webs.the_four)
+
+  // Its formats and converters mustn't share names with the question's.
+  converters = web.catalog.converters.map(each => Converter {
+    ..each,
+    name: "web {each.name}",
+    from: "web {each.from}",
+    to: "web {each.to}",
+  })
+
+  front = catalogs.Question {
+    ..web,
+    catalog: Catalog.new(converters),
+    from: "web f0",
+    to: "web f19",
+  }
+
+  for seed in 0..150 {
+    compare_behind(front, 32_220, 4, ceiling_question(u64(seed)))
+  }
 }
 
 type Answer = steps(List<Converter>) | refusal(NoRoute)

@@ -3,7 +3,7 @@
 
 import random
 import routes { Catalog, NoRoute, WorkLimit }
-import ./catalogs { Question }
+import ./catalogs { Question, numbered }
 import ./webs { large_web, strict_web, the_four, web }
 
 const tenth: WorkLimit = :at_most(routes.default_work_limit / 10)
@@ -32,6 +32,18 @@ test "a few fields may matter much more than the rest" {
 
 test "the best route may have to harm two of them" {
   expect size_and_damage(web(2, 14).with_importance(1_000, the_four)) == (7, 63_720)
+}
+
+test "fields that every converter keeps make no difference, whatever their rank" {
+  others = numbered("e", 30)
+  weighty = web(4, 19).with_importance(1_000, the_four)
+  question = each(
+    weighty.with_bystanders(others[..20], 1).with_essential(others),
+    weighty.with_bystanders(others, 1_000),
+    weighty.with_bystanders(others, 1).with_ceiling(50, others),
+  )
+
+  expect size_and_damage(question) == (4, 32_220)
 }
 
 test "a short route through a large web takes a hundredth of the default limit" {
