@@ -3,13 +3,10 @@
 // Each is quick on some questions that the other would never finish. Forecasts see through a row of
 // stages, whatever order the fields are in, but in a web they get more hopeful each time round a
 // cycle. Floors don't mind cycles, but one chain that avoids a conflict hides it from them. Each
-// goes just as it would alone, so a question takes no more than a few times the lesser work.
+// goes just as it would alone, so a question takes no more than a fixed multiple of the lesser
+// work.
 
 part of search
-
-// The scout gets as much work as the main search while it knows of more damage, which shows that
-// its floors are helping. Otherwise the main search gets this many times as much.
-const odds_against_scout = 6
 
 // The scout ended first. It's a failure so that it gets out of the main search from any depth.
 data Overtaken { best: List<Size>? }
@@ -30,6 +27,9 @@ type Race {
   // The damage that each has found to be unavoidable.
   main_damage: Int = 0,
   scout_damage: Int = 0,
+
+  // Whether the latest forecast knew all that the main search had found out.
+  do_forecasts_help: Bool = false,
 }
   claim @whole.prospects.has_true_edges(@whole.network)
   claim if @scout is some(scout) { scout.is_underway(@whole) }
@@ -77,7 +77,7 @@ fn Race.let_scout_keep_up(edit self, edit budget: Budget) {
 
   waited = budget.spent - @resumed_at
   if waited < @stint { return }
-  @credit += if @scout_damage > @main_damage { waited } else { waited / odds_against_scout }
+  @credit += waited / @odds_against_scout()
 
   began = budget.spent
   var scout = @scout.take() else Scout.new(@whole, edit budget)
@@ -89,4 +89,10 @@ fn Race.let_scout_keep_up(edit self, edit budget: Budget) {
   @scout = scout
   @credit -= budget.spent - began
   @resumed_at = budget.spent
+}
+
+// The main search gets this many times as much work as the scout. If the scout knows of more
+// damage, then its floors are helping.
+fn Race.odds_against_scout(self) -> Int {
+  if @do_forecasts_help { 24 } else if @scout_damage > @main_damage { 1 } else { 6 }
 }

@@ -42,6 +42,7 @@ fn Problem.solve(self, edit race: Race, edit budget: Budget) -> List<Size>? {
     cost = budget.settle(portion)
     allowance = max(allowance, cost * room_to_grow)
     turn = cost * turn_otherwise
+    race.do_forecasts_help = false
     forecast = attempt else continue
     width *= 2
 
@@ -52,6 +53,7 @@ fn Problem.solve(self, edit race: Race, edit budget: Budget) -> List<Size>? {
 
     hope = try forecast.estimate(self, @from, start.values, start.populated, edit budget)
     race.main_has_reached(hope)
+    race.do_forecasts_help = hope >= reached
     if hope.damage >= reached.damage and @fields.any(field => field.importance > 0) {
       best = @best_as_hoped(forecast.hopes(self, start, edit budget), edit race, edit budget)
       if best is not none { return best }

@@ -13,6 +13,7 @@ fn is_answered(title: Str, question: Question) -> Bool {
 }
 
 fn main() -> u8 {
+  lesser = catalogs.numbered("x", 30)
   results = [
     is_answered("ladder", catalogs.ladder(24)),
     is_answered("forced choices", catalogs.forced_choices(18)),
@@ -22,6 +23,14 @@ fn main() -> u8 {
     is_answered(
       "a hundred rivals",
       catalogs.rounding_detours(30, catalogs.numbered("r", 100), 1_000),
+    ),
+    is_answered(
+      "pairs of rivals, after essential fields",
+      catalogs.rounding_detours(30, ["p", "q"], 1_000).with_rival_pairs(8).with_essential(lesser),
+    ),
+    is_answered(
+      "a hundred rivals, after essential fields",
+      catalogs.rounding_detours(30, catalogs.numbered("r", 100), 1_000).with_essential(lesser),
     ),
     is_answered("rivals after a ladder", catalogs.ladder(20).with_rival_pairs(4)),
     is_answered("false starts", catalogs.false_starts(14)),

@@ -148,7 +148,7 @@ test "a record with no ceilings pays nothing for them" {
   (question, limit) = each(
     (catalogs.backed_up_ladder(10), 14_204_017),
     (detours(30), 2_617_370),
-    (catalogs.spare_copies(6, 10), 233_836),
+    (catalogs.spare_copies(6, 10), 224_612),
   )
 
   expect question.ask(:at_most(limit)).steps == question.ask(:unlimited).steps
