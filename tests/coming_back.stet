@@ -14,7 +14,7 @@ fn answer(question: Question) -> (Int, Int)? {
 }
 
 // The call may give up. If it doesn't, it has to agree with the best route, where that's known.
-fn comes_back(title: Str, question: Question, best: (Int, Int)? = none) -> Bool {
+pub fn comes_back(title: Str, question: Question, best: (Int, Int)? = none) -> Bool {
   start = Clock.monotonic()
   found = tasks.isolated(limits: limits, () => answer(question)) catch tasks.StopReport(report) {
     Console.print("{title}: STOPPED, since {report.reason}")
