@@ -50,7 +50,7 @@ data State {
 // The last step of a chain: the index of the visit that it started from, and that of its edge.
 data Link { visit: Size, edge: Size }
 
-data Visit { state: State, link: Link?, populated_bits: u64 }
+data Visit { state: State, link: Link?, populated_bits: u64, slot_bits: u64 }
 
 // A chain that's waiting its turn. Most never get one, so its state isn't kept.
 data Candidate { least_damage: Int, least_steps: Size, steps_left: Size, wear: Int, link: Link }
@@ -354,7 +354,13 @@ fn Search.visit(
 
   budget.spend(state.values.work_to_keep())
   @visits_by_format[state.format].push((state.values.harm_bits(), visit))
-  @visits.push(Visit { populated_bits: state.populated_bits(), state, link })
+  @visits.push(Visit {
+    populated_bits: state.populated_bits(),
+    slot_bits: state.values.slot_bits(),
+    state,
+    link,
+  })
+
   prove every walk: List<Size> {
     if problem.is_rival(walk) and (old self).tracks(problem, walk, link) {
       @tracks(problem, walk, link)
@@ -566,11 +572,13 @@ fn Search.has_seen_better(self, state: State, edit budget: Budget) -> Bool {
 
   unharmed = ~state.values.harm_bits()
   needed = state.populated_bits()
+  held = state.values.slot_bits()
   seen = @visits_by_format[state.format]
   better = seen.find_where(((harmed, visit)) => {
     if (harmed & unharmed) != 0 { return false }
     budget.count(fetch)
     (needed & ~@visits[visit].populated_bits) == 0
+      and (held & ~@visits[visit].slot_bits) == 0
       and @visits[visit].state.is_as_good_as(state, edit budget)
   })
 

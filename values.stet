@@ -142,6 +142,14 @@ pub fn Values.harm_bits(self) -> u64 {
   bits | bits_for(next, @field_count)
 }
 
+// Has a bit set for each slot that holds a value, though slots may share one. Values that lack a
+// bit of others can't be as good as those. It tells apart many that have harmed the same fields.
+pub fn Values.slot_bits(self) -> u64 {
+  var bits: u64 = 0
+  for value in @all { bits |= u64(1) << (value.slot % 64) }
+  bits
+}
+
 fn bits_for(first: Int, end: Int) -> u64 {
   var bits: u64 = 0
   for field in first..min(end, first + 64) { bits |= u64(1) << (field % 64) }

@@ -60,3 +60,10 @@ test "values are only as good as others if they match every one of them" {
 test "a field counts as harmed only if none of its values is intact" {
   expect along(start(), [(0, 2, 30), (0, 3, 0), (0, 4, 30), (1, 5, 1)]).harm_bits() == 0b110
 }
+
+test "values that lack a spare are told apart quickly, though they've harmed the same fields" {
+  alone = along(start(), [(0, 2, 0)])
+  spared = along(start(), [(0, 2, 0), (0, 3, 20)])
+  expect alone.harm_bits() == spared.harm_bits()
+  expect (alone.slot_bits(), spared.slot_bits()) == (0b0100, 0b1100)
+}

@@ -136,7 +136,7 @@ test "a catalog with no copies pays nothing for them" {
     (stamps(8), 6_095_364),
     (catalogs.exports(50, 10), 154_468),
     (catalogs.corridor(20, 500, 100), 1_264_409),
-    (catalogs.wheels([3, 4, 5], 100), 2_295_680),
+    (catalogs.wheels([3, 4, 5], 100), 2_289_663),
     (catalogs.funnel(200, 200), 1_108_521),
   )
 
@@ -148,7 +148,7 @@ test "a record with no ceilings pays nothing for them" {
   (question, limit) = each(
     (catalogs.backed_up_ladder(10), 14_204_017),
     (detours(30), 2_617_370),
-    (catalogs.spare_copies(6, 10), 224_612),
+    (catalogs.spare_copies(6, 10), 224_482),
   )
 
   expect question.ask(:at_most(limit)).steps == question.ask(:unlimited).steps
