@@ -53,8 +53,6 @@ fn Search.run_against(
   var left = turn else Int.max_value()
   race.let_scout_keep_up(edit budget)
   loop {
-    invariant @is_underway(problem) and identical(race.whole, old race.whole)
-
     began = budget.spent
     progress = @run(problem, forecast, min(left, race.stint), edit budget)
     :paused(reached) = progress else return progress

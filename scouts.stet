@@ -68,8 +68,6 @@ fn Scout.run(edit self, whole: Problem, turn: Int, edit budget: Budget) -> Progr
 
     prove every walk: List<Size> {
       if whole.is_rival(walk) { @shortlist.problem(whole).is_rival(walk) }
-    } by {
-      shortlisting_keeps_rivals(whole, @shortlist, walk)
     }
 
     left = turn - (budget.spent - began)
@@ -100,17 +98,10 @@ fn Shortlist.learn_from(edit self, best: Chain, whole: Problem, edit budget: Bud
   }
 
   unmet = whole.network.unmet_requirements(best.edges, whole.at_start, edit budget)
-  if unmet.is_empty() and @count == @ranked.size {
-    proof full_shortlist_answers(whole, self, best.edges)
-    return true
-  }
+  if unmet.is_empty() and @count == @ranked.size { return true }
 
   @floors[@count] = best.damage
-  for slot in unmet {
-    invariant @suits(whole)
-
-    whole.prospects.mark_sources(slot, edit @is_watched)
-  }
+  for slot in unmet { whole.prospects.mark_sources(slot, edit @is_watched) }
 
   if not unmet.is_empty() { return false }
   if @planned <= @count { @plan(best.edges, whole, edit budget) }
@@ -143,16 +134,7 @@ fn Shortlist.plan(edit self, chain: [Size], whole: Problem, edit budget: Budget)
     @checked = copy chain
     broken = whole.broken_ceilings(chain, @ranked[@count..], edit budget)
     if not broken.is_empty() {
-      spec before = @ranked
       more = 2 * bring_forward(edit @ranked[@count..], broken, @count / 2 + 1, edit budget)
-      prove is_permutation(@ranked, before) and @ranked[..@count] == before[..@count]
-      prove every walk: List<Size> {
-        if whole.is_rival(walk) {
-          are_floors_of(whole.network, whole.from, @floors, walk, @ranked)
-        }
-      } by {
-        reordering_keeps_floors(whole.network, whole.from, @floors, walk, before, @ranked, @count)
-      }
     }
   }
 

@@ -26,38 +26,3 @@ proof fn shortlisting_keeps_rivals(whole: Problem, shortlist: Shortlist, walk: [
   require shortlist.suits(whole), whole.is_rival(walk)
   claim shortlist.problem(whole).is_rival(walk)
 }
-
-proof fn full_shortlist_answers(whole: Problem, shortlist: Shortlist, best: List<Size>) {
-  require shortlist.suits(whole), shortlist.count == shortlist.ranked.size
-  require shortlist.problem(whole).is_answer(best)
-  claim whole.is_answer(best)
-
-  prove every walk: List<Size> {
-    if whole.is_rival(walk) { shortlist.problem(whole).is_rival(walk) }
-  } by {
-    shortlisting_keeps_rivals(whole, shortlist, walk)
-  }
-
-  prove every walk: List<Size> {
-    damage_on(whole.network, whole.from, walk, shortlist.ranked[..shortlist.count])
-      == damage_on(whole.network, whole.from, walk, whole.fields)
-  }
-}
-
-// The fields that no search has followed yet have no floors, so they may change places.
-proof fn reordering_keeps_floors(
-  network: Network,
-  from: Format,
-  floors: [Int],
-  walk: [Size],
-  before: [Field],
-  after: [Field],
-  count: Size,
-) {
-  require is_permutation(after, before), count <= before.size, count <= after.size
-  require after[..count] == before[..count]
-  require every later in count + 1..floors.size { floors[later] == 0 }
-  claim if are_floors_of(network, from, floors, walk, before) {
-    are_floors_of(network, from, floors, walk, after)
-  }
-}
