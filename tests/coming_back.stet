@@ -5,7 +5,7 @@ import routes { Catalog, Converter }
 import tasks
 import ./catalogs { Question }
 
-const limits = tasks.Limits { cpu: :total(10s), memory: 1_000_000_000 }
+pub const usual_time = 10s
 
 // Returns the route's length and damage, or none if the call gave up.
 fn answer(question: Question) -> (Int, Int)? {
@@ -14,7 +14,13 @@ fn answer(question: Question) -> (Int, Int)? {
 }
 
 // The call may give up. If it doesn't, it has to agree with the best route, where that's known.
-pub fn comes_back(title: Str, question: Question, best: (Int, Int)? = none) -> Bool {
+pub fn comes_back(
+  title: Str,
+  question: Question,
+  best: (Int, Int)? = none,
+  time: Duration = usual_time,
+) -> Bool {
+  limits = tasks.Limits { cpu: :total(time), memory: 1_000_000_000 }
   start = Clock.monotonic()
   found = tasks.isolated(limits: limits, () => answer(question)) catch tasks.StopReport(report) {
     Console.print("{title}: STOPPED, since {report.reason}")

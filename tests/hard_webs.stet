@@ -2,7 +2,7 @@
 // test/hard_webs.sh runs it.
 
 import ./catalogs { Question, link }
-import ./coming_back { comes_back }
+import ./coming_back { comes_back, usual_time }
 import ./webs { the_four }
 
 // The export keeps the four fields together, so no floor shows that they exclude each other on
@@ -11,13 +11,22 @@ fn with_export(question: Question) -> Question {
   question.with_converters([link(question.from, question.to, the_four)])
 }
 
+// A web takes about twice as long as a row of stages to use up the default, which on a slow machine
+// comes close to the usual time.
+fn time_allowed() -> Duration {
+  start = Clock.monotonic()
+  _ = comes_back("a row of stages, to compare with", catalogs.forced_choices(40))
+  max(usual_time, (Clock.monotonic() - start) * 3)
+}
+
 fn main() -> u8 {
+  time = time_allowed()
   weighty = webs.web(4, 19).with_importance(1_000, the_four)
   capped = webs.strict_web(9, 29).with_ceiling(10, the_four)
   results = [
-    comes_back("a web with a quick export", with_export(weighty), best: (1, 5_600)),
-    comes_back("a strict web with a quick export", with_export(capped), best: (1, 5_600)),
-    comes_back("random web 135", webs.random_web(135)),
+    comes_back("a web with a quick export", with_export(weighty), (1, 5_600), time),
+    comes_back("a strict web with a quick export", with_export(capped), (1, 5_600), time),
+    comes_back("random web 135", webs.random_web(135), none, time),
   ]
 
   if results.has(false) { 1 } else { 0 }
