@@ -1,7 +1,8 @@
 # Notes
 
 ## Open questions about the spec
-None.
+- Does rule 9 have to cover every web? I took it to cover those of rule 15, since the owner allows that webs which were too hard before may still give up. Two such kinds do fall under its words. In one, a quick export keeps the weighty fields, which exclude each other on every other route. In the other, the converters require many of the lesser fields. README.md lists both.
+- How quick is "at once" in rule 15? I took it to mean within a tenth of the default limit, which is about a third of a second. A web that needed more than an eighth of the default at that commit may give up now.
 
 ## Rules that must always hold
 1. No route loses a field that I marked essential.

@@ -142,7 +142,7 @@ The search is exact, and some small catalogs would take it hours. So each call h
 
 Work is counted, not timed. The same question with the same limit always gets the same answer, and a higher limit can only turn `:gave_up` into an answer. Whatever the limit, you're told of too many fields, a duplicate field, an unknown format or unconnected formats, and a format's route to itself has no steps. Those take one pass over the record and the catalog, which isn't counted, and a route with no steps holds a few copies of your fields' names.
 
-A unit is roughly a nanosecond. In an optimized build, a call that uses up the default usually takes 0.5 to 6 s and less than 600 MB. Three unusual kinds of question can take more memory: a very wide record on a long route about 1 GB, a route of thousands of steps with large converters about 3 GB, and a wide catalog with tens of thousands of converters into the target 4 GB. The last can also take 10 s. Copies can take a call to about 1 GB too, and so can long names, however long they are. The default is enough for a few million places in all, though not for a copy of every field of the largest record. Both time and memory fall roughly in step with the limit.
+A unit is roughly a nanosecond. In an optimized build, a call that uses up the default usually takes 0.5 to 6 s and less than 600 MB. A web of formats is at the slow end of that, and now and then takes 7 s. Three unusual kinds of question can take more memory: a very wide record on a long route about 1 GB, a route of thousands of steps with large converters about 3 GB, and a wide catalog with tens of thousands of converters into the target 4 GB. The last can also take 10 s. Copies can take a call to about 1 GB too, and so can long names, however long they are. The default is enough for a few million places in all, though not for a copy of every field of the largest record. Both time and memory fall roughly in step with the limit.
 
 **When a call gives up,** asking again in the same way won't help. You can:
 - Raise or lift the limit, if you can spare the time and the memory.
@@ -152,18 +152,27 @@ A unit is roughly a nanosecond. In an optimized build, a call that uses up the d
 ## Speed
 On the random catalogs in test/large_catalogs.stet, the search takes under a millisecond with 100 converters and 30 fields, and half a second with 600 converters, 100 fields and a route of 19 steps. Luck matters at that size: twelve such catalogs took from 0.1 s to 6 s, and up to 400 MB, and the slowest need more than the default limit.
 
-Where there's little to choose, the time grows in step with the record, and 80,000 fields take half a second. It grows with the square of the number of converters that lead into the target: with 10 fields, 4,000 of them, each from its own format, take over a second and about 200 MB.
+Where there's little to choose, the time grows in step with the record, and 80,000 fields take half a second. It grows with the square of the number of converters that lead into the target: with 10 fields, 4,000 of them, each from its own format, take about a second and 200 MB.
 
 Fields that exclude each other, by their weight or by their ceilings, don't usually hold the search up. When a search runs long, it works back from the target to list the ways to finish, and so learns of such a conflict before it weighs the lesser fields. With 30 stages that each offer a detour to save a small field, that takes a few milliseconds. It makes little difference whether those fields are essential or have ceilings, what order anything is listed in, or whether there are quick exports, fields that nothing harms or stricter twins of converters. The time grows with the record, and the default is enough for 30,000 fields on such a catalog.
 
+### Webs
+In a web, each format has a few converters to others, which each harm a few fields, so there are cycles everywhere. Working back from the target says little there. So a search that runs long also takes turns with a second one, which solves for the essential and the weightiest fields first, and then for more and more of the rest. That finds a conflict among a handful of fields, or the reason why there's no route, before it weighs the lesser ones. Whichever search ends first gives the answer. Where the second is no help, it usually adds a sixth to the work.
+
+With 30 formats, 120 converters and 60 fields, of which four are weighty, a question usually takes a millisecond or two. The slowest of 174 took about 0.2 s. Of 10,000 random webs, with 12 to 90 formats and 15 to 200 fields, and with or without copies, requirements, defaults, essential fields and ceilings, half took about a millisecond or less, 95% took under 0.15 s, and 2% gave up. These kinds of web may give up, and there may be others:
+- One whose converters require some of the lesser fields, so that it matters which of those are left. That's true even if the answer is a refusal.
+- One in which the best route is long, or is only a little better than very many others.
+- One in which a converter, such as a quick export, keeps all the weighty fields but few of the rest, while on every other route they exclude each other.
+
+### Hard catalogs
 The problem is NP-hard, and some small catalogs take exponential time. That happens when there are very many ways through and none is plainly better than another. These are the known kinds, and there may be others:
 
 | A catalog with | With no limit, takes | The default is enough for |
 |-|-|-|
-| A run of stages that each force a choice of which field to lose | 0.06 s for 15 stages, and 35 s for 20 | 18 stages |
-| Many separate pairs of weighty fields that exclude each other, after a run of stages that each offer a detour | 0.04 s for 6 pairs, and 12 s for 11 | 9 pairs |
-| A converter that requires many defaults, which each take a step of their own, in any order | 0.3 s for 12 defaults, and 7 s for 14 | 12 defaults |
-| Many fields that each have to be renamed by a step of their own, in any order | 0.6 s for 12 fields, and 14 s for 14 | 12 fields |
+| A run of stages that each force a choice of which field to lose | 0.05 s for 15 stages, and 20 s for 20 | 18 stages |
+| Many separate pairs of weighty fields that exclude each other, after a run of stages that each offer a detour | Up to 0.04 s for 6 pairs, and up to 22 s for 11 | 9 pairs |
+| A converter that requires many defaults, which each take a step of their own, in any order | 0.2 s for 12 defaults, and 4 s for 14 | 12 defaults |
+| Many fields that each have to be renamed by a step of their own, in any order | 0.15 s for 12 fields, and 3 s for 14 | 12 fields |
 
 Two more kinds grow less steeply, but can still use up the default. One is a single choice of which of many weighty fields to lose, after a run of detours, where the default is enough for 100 fields. The other is a large catalog in which most converters harm a few fields, like the random ones above. A catalog that mixes several kinds may give up at smaller sizes.
 
@@ -200,11 +209,13 @@ These hold for every catalog and record, and under any limit on work. A chain of
 - They don't say which `BadDeclaration` you get if there are several problems.
 
 ## What's only tested
-- The search ends without a panic, even among cycles. It's compared with a model that tries every chain, on 1,500 small random catalogs with cycles, and on 400 without that have up to 74 fields, any importance and any coarsening. Another 1,200, of both kinds, have copies, and there the ones with cycles have at most two fields. A further 1,200, of all those kinds, are given ceilings. Some hundreds more are put behind a choice of weighty fields, so that the search has to work back from the target. The model also checks the proofs' definitions, since it shares nothing with them.
+- The search ends without a panic, even among cycles. It's compared with a model that tries every chain, on 1,500 small random catalogs with cycles, and on 400 without that have up to 74 fields, any importance and any coarsening. Another 1,200, of both kinds, have copies, and there the ones with cycles have at most two fields. A further 1,200, of all those kinds, are given ceilings. Some hundreds more are put behind a choice of weighty fields, so that the search has to work back from the target, and 150 behind a web, where only the second search gets through. The model also checks the proofs' definitions, since it shares nothing with them.
 - That a call gives up below some limit, and from there on gives the answer that it does with none.
 - That with the default limit, 29 hard questions each end within 10 s and about 1 GB, and smaller ones of most of those kinds are answered. Eleven of them have copies, three have ceilings and three have very long names.
+- That three webs which are too hard each end within 1 GB and 10 s, or on a slow machine within three times what a hard row of stages takes.
 - That following copies and listing places count as work, and that a route costs at least four units for each byte of its names, on random catalogs with long names in every position. Ten questions with no ceilings, eight of them with no copies, are held to the exact work that they need today.
 - That weighty fields or ceilings which exclude each other don't make the search try every way of harming the lesser fields. Random questions of about 30 stages, with up to four such fields, each get their best route or their refusal within a tenth of the default limit. They mix essential fields, ceilings, fields that nothing harms, fields that are lost together, quick exports, stricter twins and ways back, in any order.
+- That the same goes for a web. Fixed webs of 30 and 60 formats get their best route or their refusal within a tenth of the default limit, in several orders, and 174 questions on six of them within the default. Another 683 random webs, of 12 to 60 formats, each do within a quarter of it.
 - How ties in both damage and length are settled.
 - That the time grows in step with the record, and that a converter which is plainly worse than another between the same formats doesn't hold the search up.
 - The wording of each refusal, bad declaration and fate.
