@@ -310,6 +310,23 @@ pub fn hourglass(width: Size, spread: Size, importance: u32, stem: Str = "y") ->
   with_importance(question([merge, fan], "a", "z", names), importance)
 }
 
+// Many fields that don't count are merged into one. That's copied to many names, and each of those
+// to as many more, of which the last step keeps one. So it has many ways to follow, but few places.
+pub fn crossing_copies(width: Size, spread: Size) -> Question {
+  names = numbered("x", width)
+  coarsens = names.map(from => Coarsening { from, to: "x", percent_lost: 1 })
+  ys = numbered("y", spread)
+  zs = numbered("z", spread)
+  converters: List<Converter> = [
+    Converter { ..link("a", "b", []), coarsens },
+    Converter { ..link("b", "c", []), copies: copies_of("x", ys) },
+    Converter { ..link("c", "d", []), copies: ys.flat_map(name => copies_of(name, zs)) },
+    link("d", "e", ["z1"]),
+  ]
+
+  with_importance(question(converters, "a", "e", names), 0)
+}
+
 // Each step copies every name to every other, so most values are made only to be merged again.
 pub fn mixer(width: Size, length: Size, importance: u32) -> Question {
   names = numbered("x", width)

@@ -112,6 +112,20 @@ test "of two converters that do the same, the first is used" {
   expect chosen([twin, link("a", "z", ["x"])], x_and_y) == ["twin"]
 }
 
+fn by_way_of(format: Str) -> List<Converter> {
+  [link("a", format, ["x"]), link(format, "z", ["x"])]
+}
+
+test "of two routes that do the same, the one that's declared first is used" {
+  expect chosen(by_way_of("m") + by_way_of("n"), x_and_y[..1]) == ["am", "mz"]
+  expect chosen(by_way_of("n") + by_way_of("m"), x_and_y[..1]) == ["an", "nz"]
+}
+
+test "of several fields that are listed twice, the refusal names the first to be repeated" {
+  fields = x_and_y + x_and_y.reversed()
+  expect chosen(by_way_of("m") + by_way_of("n"), fields) fails :duplicate_field("y")
+}
+
 test "a record that's already in the right format needs no steps" {
   route = Catalog.new([]).find_route("a", "a", [Field { name: "x", is_essential: true }])
   expect route.steps.is_empty() and route.damage == 0 and route.fate("x") == :kept
@@ -202,6 +216,14 @@ test "names are compared exactly" {
   expect chosen([needy], essential) fails :requirements_unmet
   expect chosen([link("a", "x", []), link(near, "z", [])], []) fails :not_connected
   expect chosen([needy], essential + [Field { name: near }]) == ["az"]
+}
+
+test "two encodings of one accented letter are different names" {
+  (composed, decomposed) = ("\u{e9}", "e\u{301}")
+  fields = [Field { name: composed }, Field { name: decomposed }]
+  route = Catalog.new([link("a", "z", [composed])]).find_route("a", "z", fields)
+  expect route.outcomes.map(outcome => outcome.fate) == [:kept, :lost(0)]
+  expect route.damage == 100
 }
 
 // There are 2^30 ways through, and no two of them keep the same small fields.

@@ -3,6 +3,7 @@
 import random
 import routes { Field, Route, WorkLimit }
 import ./catalogs { Question, detours, ladder, numbered, rounding_detours, stamps }
+import ./webs { strict_web, the_four, web }
 
 const least: WorkLimit = :at_most(0)
 
@@ -127,6 +128,32 @@ test "following copies and listing places count as work, whether or not the fiel
   expect catalogs.hourglass(200, 200, importance).ask(limit) fails :gave_up
   expect catalogs.hourglass(200, 200, importance).ask().places.all(places => places.size == 200)
   expect catalogs.mixer(50, 2, importance).ask(limit) fails :gave_up
+}
+
+test "each way that a copy is followed counts as work, even if few places are left to list" {
+  question = catalogs.crossing_copies(200, 100)
+  route = question.ask()
+  expect size_and_damage(route) == (4, 0)
+  expect route.outcomes.all(outcome => outcome.fate == :coarsened("z1", 3))
+  expect question.ask(:at_most(10_000_000)) fails :gave_up
+}
+
+test "the default limit is enough for rivals in a record of 30,000 fields" {
+  set_time_limit(120s)
+  question = detours(30).with_bystanders(numbered("e", 29_968), 1)
+  expect size_and_damage(question.ask()) == (62, 100_000)
+}
+
+test "a route through a web needs exactly the work that it does today" {
+  question = web(4, 19).with_importance(1_000, the_four)
+  expect size_and_damage(question.ask(:at_most(6_612_493))) == (4, 32_220)
+  expect question.ask(:at_most(6_612_492)) fails :gave_up
+}
+
+test "a refusal in a web needs exactly the work that it does today" {
+  question = strict_web(6, 16).with_ceiling(10, the_four)
+  expect question.ask(:at_most(23_858_792)) fails :ceilings_conflict
+  expect question.ask(:at_most(23_858_791)) fails :gave_up
 }
 
 // Each limit is just what its question needs, so a new price that reaches them will show here.

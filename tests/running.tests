@@ -1,6 +1,6 @@
 // Running a route through the user's own conversion function.
 
-import routes { Catalog, Converter, Route }
+import routes { Catalog, Converter, Field, Route }
 
 data Jammed { step: Text }
 
@@ -31,6 +31,27 @@ test "a failure stops the run, and reaches the caller" {
   }) fails Jammed { step: "second" }
 
   expect called == ["first", "second"]
+}
+
+test "a converter that a route takes several times is called each time, until a call fails" {
+  renames: List<(Text, Text)> = [("x0", "x1"), ("x1", "x2"), ("x2", "x3")]
+  route = Catalog.new([
+    Converter { name: "shift", from: "a", to: "a", renames },
+    Converter { name: "export", from: "a", to: "z", keeps: ["x3"] },
+  ]).find_route("a", "z", [Field { name: "x0" }])
+
+  expect route.damage == 0 and route.fate("x0") == :renamed("x3")
+  record: Text = "start"
+  expect route.run(record, stamp) == "start shift shift shift export"
+
+  var called = List<Text>()
+  expect route.run(0, (step, count) => {
+    called.push(step.name)
+    if count == 2 { fail Jammed { step: step.name } }
+    count + 1
+  }) fails Jammed { step: "shift" }
+
+  expect called == ["shift", "shift", "shift"]
 }
 
 unique type Upload { bytes: Int }
