@@ -45,13 +45,16 @@ fn main() -> u8 {
     is_answered("a choice of spare copies", catalogs.spare_copies(14, 0)),
     is_answered("a million places", catalogs.hourglass(1_000, 1_000, 1)),
     is_answered("copies that merge", catalogs.mixer(30, 100, 1)),
-    is_answered("a ladder with ceilings", catalogs.backed_up_ladder(22).with_ceilings(50)),
-    is_answered("many ceilings on a long route", catalogs.funnel(10_000, 1_000).with_ceilings(1)),
+    is_answered("a ladder with ceilings", catalogs.backed_up_ladder(22).with_every_ceiling(50)),
+    is_answered(
+      "many ceilings on a long route",
+      catalogs.funnel(10_000, 1_000).with_every_ceiling(1),
+    ),
     is_answered("a search for each ceiling", catalogs.lone_ceilings(2_500)),
     is_answered("ceilings that only conflict all together", catalogs.rival_ceilings(12)),
     is_answered(
       "the largest record, with ceilings",
-      catalogs.corridor(1, 1_000_000, 1_000_000).with_ceilings(0),
+      catalogs.corridor(1, 1_000_000, 1_000_000).with_every_ceiling(0),
     ),
   ]
 

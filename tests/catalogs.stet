@@ -19,22 +19,29 @@ pub fn Question.with_ceiling(take self, ceiling: Loss, names: [Text]) -> Questio
   self
 }
 
-pub fn Question.with_ceilings(take self, ceiling: Loss) -> Question {
+pub fn Question.with_every_ceiling(take self, ceiling: Loss) -> Question {
   for edit field in @fields { field.ceiling = ceiling }
   self
 }
 
 pub fn Question.with_importance(take self, importance: u32, names: [Text]) -> Question {
+  chosen = Set.of(names)
   for edit field in @fields {
-    if names.has(field.name) { field.importance = importance }
+    if chosen.has(field.name) { field.importance = importance }
   }
 
   self
 }
 
+pub fn Question.with_every_importance(take self, importance: u32) -> Question {
+  for edit field in @fields { field.importance = importance }
+  self
+}
+
 pub fn Question.with_essential(take self, names: [Text]) -> Question {
+  chosen = Set.of(names)
   for edit field in @fields {
-    if names.has(field.name) { field.is_essential = true }
+    if chosen.has(field.name) { field.is_essential = true }
   }
 
   self
@@ -45,6 +52,11 @@ pub fn Question.names(self) -> List<Text> { @fields.map(field => field.name) }
 // Declares these converters before the others.
 pub fn Question.with_converters(self, added: [Converter]) -> Question {
   Question { ..self, catalog: Catalog.new(added + @catalog.converters) }
+}
+
+// Adds a converter that goes straight to the target, and keeps just these fields.
+pub fn Question.with_export(self, keeps: [Text]) -> Question {
+  @with_converters([link(@from, @to, keeps)])
 }
 
 // Lists these fields before the others, and has every converter keep them.
@@ -126,40 +138,33 @@ pub fn stamps(count: Size) -> Question {
 }
 
 // Each stage has a short way that loses a small field, and a detour that doesn't. Then one of two
-// weighty fields has to go.
+// weighty rivals has to go.
 pub fn detours(stages: Size) -> Question {
-  all = numbered("x", stages) + ["p", "q"]
-  var converters = List<Converter>()
-  for i in 1..=stages {
-    converters.push(link("s{i - 1}", "s{i}", all, ["x{i}"]))
-    converters.push(link("s{i - 1}", "m{i}", all))
-    converters.push(link("m{i}", "s{i}", all))
-  }
-
-  for name in ["p", "q"] { converters.push(link("s{stages}", "t", all, [name])) }
-  converters.push(link("t", "end", all))
-  var result = question(converters, "s0", "end", all)
-  for edit field in result.fields[stages..] { field.importance = 1_000 }
-  result
+  stages_then_rivals(stages, ["p", "q"], 1_000, can_round: false)
 }
 
-// Each stage has a short way that loses a small field, another that rounds it by 10%, and a detour
-// that keeps it. Then one of the rivals has to go.
+// The same with any rivals, and each stage has a further short way that rounds its field by 10%.
 pub fn rounding_detours(stages: Size, rivals: [Text], importance: u32) -> Question {
+  stages_then_rivals(stages, rivals, importance, can_round: true)
+}
+
+fn stages_then_rivals(stages: Size, rivals: [Text], importance: u32, can_round: Bool) -> Question {
   all = numbered("x", stages) + rivals
   var converters = List<Converter>()
   for i in 1..=stages {
     losing = link("s{i - 1}", "s{i}", all, ["x{i}"])
-    rounded = Coarsening { from: "x{i}", to: "x{i}", percent_lost: 10 }
-    converters.extend([losing, Converter { ..losing, name: "round x{i}", coarsens: [rounded] }])
+    converters.push(losing)
+    if can_round {
+      rounded = Coarsening { from: "x{i}", to: "x{i}", percent_lost: 10 }
+      converters.push(Converter { ..losing, name: "round x{i}", coarsens: [rounded] })
+    }
+
     converters.extend([link("s{i - 1}", "m{i}", all), link("m{i}", "s{i}", all)])
   }
 
   for name in rivals { converters.push(link("s{stages}", "t", all, [name])) }
   converters.push(link("t", "end", all))
-  var result = question(converters, "s0", "end", all)
-  for edit field in result.fields[stages..] { field.importance = importance }
-  result
+  question(converters, "s0", "end", all).with_importance(importance, rivals)
 }
 
 // Each stage forces a choice of which field to lose.
@@ -205,21 +210,20 @@ pub fn exports(count: Size, width: Size) -> Question {
   question(converters, "a", "z", names)
 }
 
-// Every field is essential and has its own way through, so it takes its own search to show that.
-pub fn lone_essentials(count: Size) -> Question {
+// Every field has its own way through, and no way keeps two.
+fn lone_fields(count: Size) -> Question {
   names = numbered("x", count)
   converters = names.map(name => Converter { name, from: "a", to: "m", keeps: [name] })
-  var result = question(converters + [link("m", "z", names)], "a", "z", names)
-  for edit field in result.fields { field.is_essential = true }
-  result
+  question(converters + [link("m", "z", names)], "a", "z", names)
+}
+
+// Each of those fields is essential, so it takes its own search to show that it can get through.
+pub fn lone_essentials(count: Size) -> Question {
+  lone_fields(count).with_essential(numbered("x", count))
 }
 
 // The same, with a ceiling on each field in place of its being essential.
-pub fn lone_ceilings(count: Size) -> Question {
-  var result = lone_essentials(count).with_ceilings(0)
-  for edit field in result.fields { field.is_essential = false }
-  result
-}
+pub fn lone_ceilings(count: Size) -> Question { lone_fields(count).with_every_ceiling(0) }
 
 // Any one of these ceilings has to be broken, and the other fields offer many choices on the way.
 pub fn rival_ceilings(count: Size) -> Question {
@@ -266,9 +270,7 @@ pub fn funnel(width: Size, length: Size) -> Question {
   coarsens = names.map(from => Coarsening { from, to: "x", percent_lost: 1 })
   var converters = List.filled_by(length, at => link("s{at}", "s{at + 1}", ["x"]))
   converters.push(Converter { name: "merge", from: "a", to: "s0", coarsens })
-  var result = question(converters, "a", "s{length}", names)
-  for edit field in result.fields { field.importance = 0 }
-  result
+  question(converters, "a", "s{length}", names).with_every_importance(0)
 }
 
 // Many fields that don't count are merged into one, which is then given a name of this many bytes.
@@ -296,18 +298,13 @@ fn copies_of(from: Str, names: [Text], percent_lost: routes.Percent = 1) -> List
   names.map(to => Copying { from, to, percent_lost })
 }
 
-fn with_importance(take asked: Question, importance: u32) -> Question {
-  for edit field in asked.fields { field.importance = importance }
-  asked
-}
-
 // Many fields are merged into one, which is copied to many names, so each field has all of those
 // places. With no importance, the search ignores them, and only the report has to list them.
 pub fn hourglass(width: Size, spread: Size, importance: u32, stem: Str = "y") -> Question {
   names = numbered("x", width)
   merge = Converter { ..link("a", "m", []), copies: names.flat_map(name => copies_of(name, ["x"])) }
   fan = Converter { ..link("m", "z", []), copies: copies_of("x", numbered(stem, spread)) }
-  with_importance(question([merge, fan], "a", "z", names), importance)
+  question([merge, fan], "a", "z", names).with_every_importance(importance)
 }
 
 // Many fields that don't count are merged into one. That's copied to many names, and each of those
@@ -324,7 +321,7 @@ pub fn crossing_copies(width: Size, spread: Size) -> Question {
     link("d", "e", ["z1"]),
   ]
 
-  with_importance(question(converters, "a", "e", names), 0)
+  question(converters, "a", "e", names).with_every_importance(0)
 }
 
 // Each step copies every name to every other, so most values are made only to be merged again.
@@ -332,7 +329,7 @@ pub fn mixer(width: Size, length: Size, importance: u32) -> Question {
   names = numbered("x", width)
   copies = names.flat_map(name => copies_of(name, names))
   converters = List.filled_by(length, at => Converter { ..link("s{at}", "s{at + 1}", []), copies })
-  with_importance(question(converters, "s0", "s{length}", names), importance)
+  question(converters, "s0", "s{length}", names).with_every_importance(importance)
 }
 
 // Each stage offers a choice of two names to copy a field to, and every copy is kept from then on,

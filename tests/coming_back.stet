@@ -32,12 +32,6 @@ pub fn comes_back(
   found is none or best is none or found == best
 }
 
-// The search then has to follow all the fields from the start.
-fn all_essential(take question: Question) -> Question {
-  for edit field in question.fields { field.is_essential = true }
-  question
-}
-
 fn with_long_names(question: Question) -> Question {
   converters =
     question.catalog.converters.map(each => Converter { ..each, name: each.name.pad_end(500_000) })
@@ -89,18 +83,27 @@ fn main() -> u8 {
     comes_back("many copies in every state", catalogs.spare_copies(28, 20_000)),
     comes_back(
       "many copies that are soon dropped",
-      all_essential(catalogs.dropped_copies(100_000, 1_000)),
+      catalogs.dropped_copies(100_000, 1_000).with_essential(["p", "q"]),
       best: (4, 1),
     ),
-    comes_back("many values to weigh", all_essential(catalogs.hourglass(100_000, 100_000, 1))),
+    comes_back(
+      "many values to weigh",
+      catalogs.hourglass(100_000, 100_000, 1).with_essential(catalogs.numbered("x", 100_000)),
+    ),
     comes_back("many places to list", catalogs.hourglass(100_000, 100_000, 0)),
     comes_back("places with long names", catalogs.hourglass(100_000, 1, 0, "y".repeat(100_000))),
     comes_back("copies that merge, in the search", catalogs.mixer(300, 20, 1)),
     comes_back("copies that merge, in the report", catalogs.mixer(300, 20, 0)),
 
     // A field with a ceiling is always followed, and may need its own search to explain a refusal.
-    comes_back("many ceilings on a long route", catalogs.funnel(100_000, 50_000).with_ceilings(1)),
-    comes_back("many values to check", catalogs.hourglass(100_000, 100_000, 0).with_ceilings(50)),
+    comes_back(
+      "many ceilings on a long route",
+      catalogs.funnel(100_000, 50_000).with_every_ceiling(1),
+    ),
+    comes_back(
+      "many values to check",
+      catalogs.hourglass(100_000, 100_000, 0).with_every_ceiling(50),
+    ),
     comes_back("a search for each ceiling", catalogs.lone_ceilings(20_000)),
   ]
 

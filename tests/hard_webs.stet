@@ -1,15 +1,9 @@
 // Checks that a call comes back in reasonable time and memory on webs that are too hard for it.
 // test/hard_webs.sh runs it.
 
-import ./catalogs { Question, link }
+import ./catalogs
 import ./coming_back { comes_back, usual_time }
 import ./webs { the_four }
-
-// The export keeps the four fields together, so no floor shows that they exclude each other on
-// every other route.
-fn with_export(question: Question) -> Question {
-  question.with_converters([link(question.from, question.to, the_four)])
-}
 
 // A web takes about twice as long as a row of stages to use up the default, which on a slow machine
 // comes close to the usual time.
@@ -23,9 +17,12 @@ fn main() -> u8 {
   time = time_allowed()
   weighty = webs.web(4, 19).with_importance(1_000, the_four)
   capped = webs.strict_web(9, 29).with_ceiling(10, the_four)
+
+  // An export keeps the four fields together, so no floor shows that they exclude each other on
+  // every other route.
   results = [
-    comes_back("a web with a quick export", with_export(weighty), (1, 5_600), time),
-    comes_back("a strict web with a quick export", with_export(capped), (1, 5_600), time),
+    comes_back("a web with a quick export", weighty.with_export(the_four), (1, 5_600), time),
+    comes_back("a strict web with a quick export", capped.with_export(the_four), (1, 5_600), time),
     comes_back("random web 135", webs.random_web(135), none, time),
   ]
 

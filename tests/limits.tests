@@ -44,8 +44,7 @@ test "once a limit is high enough, so is every higher one, and they all get the 
 }
 
 test "a limit that runs out while a refusal is being explained doesn't change the reason" {
-  var question = detours(30)
-  for edit field in question.fields[30..] { field.is_essential = true }
+  question = detours(30).with_essential(["p", "q"])
   expect question.ask() fails :essentials_conflict
 
   for limit in rising_limits() {
@@ -92,7 +91,7 @@ test "the default limit is enough for a ladder on which every field has a coarse
 
 test "and for the same ladder with ceilings" {
   question = catalogs.backed_up_ladder(20)
-  expect size_and_damage(question.with_ceilings(50).ask()) == (14, 2_150)
+  expect size_and_damage(question.with_every_ceiling(50).ask()) == (14, 2_150)
   expect size_and_damage(question.with_ceiling(49, ["x1", "x2"]).ask()) == (13, 2_250)
 }
 

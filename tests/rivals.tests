@@ -28,22 +28,19 @@ fn size_and_damage(question: Question) -> (Int, Int) {
   (route.steps.size, route.damage)
 }
 
-fn with_export(keeps: [Text]) -> Question {
-  detours(30).with_converters([link("s0", "end", keeps)])
-}
-
 test "a quick export of the rivals is taken if it does less damage" {
-  quick = with_export(p_and_q)
+  quick = detours(30).with_export(p_and_q)
   question = each(quick, quick.with_essential(p_and_q), quick.with_importance(30, p_and_q))
   expect size_and_damage(question) == (1, 3_000)
 }
 
 test "it isn't taken if it does more" {
-  expect size_and_damage(with_export(p_and_q).with_importance(29, p_and_q)) == (62, 2_900)
+  expect size_and_damage(detours(30).with_export(p_and_q).with_importance(29, p_and_q))
+    == (62, 2_900)
 }
 
 test "it may keep some of the lesser fields" {
-  expect size_and_damage(with_export(p_and_q + xs[..24])) == (1, 600)
+  expect size_and_damage(detours(30).with_export(p_and_q + xs[..24])) == (1, 600)
 }
 
 test "a few small fields may be lost along with each rival" {
@@ -72,7 +69,7 @@ test "the lesser fields may be essential" {
 }
 
 test "two ceilings that conflict are found among many" {
-  question = rounding().with_importance(1, p_and_q).with_ceilings(50)
+  question = rounding().with_importance(1, p_and_q).with_every_ceiling(50)
   expect in_any_order(question).ask(modest) fails :ceilings_conflict
 }
 
