@@ -1,7 +1,8 @@
 // Checks that the default limit leaves room for each kind of question, at a size that takes up to
 // about a second. The work is counted, so the machine's own speed doesn't matter.
 
-import ../tests/catalogs { Question }
+import ../tests/catalogs
+import ../tests/questions { Question, numbered }
 
 fn is_answered(title: Str, question: Question) -> Bool {
   _ = question.ask() catch refusal {
@@ -13,24 +14,21 @@ fn is_answered(title: Str, question: Question) -> Bool {
 }
 
 fn main() -> u8 {
-  lesser = catalogs.numbered("x", 30)
+  lesser = numbered("x", 30)
   results = [
     is_answered("ladder", catalogs.ladder(24)),
     is_answered("forced choices", catalogs.forced_choices(18)),
     is_answered("defaults in any order", catalogs.stamps(12)),
     is_answered("renamings in any order", catalogs.renamings(12)),
     is_answered("pairs of rivals", catalogs.detours(30).with_rival_pairs(8)),
-    is_answered(
-      "a hundred rivals",
-      catalogs.rounding_detours(30, catalogs.numbered("r", 100), 1_000),
-    ),
+    is_answered("a hundred rivals", catalogs.rounding_detours(30, numbered("r", 100), 1_000)),
     is_answered(
       "pairs of rivals, after essential fields",
       catalogs.rounding_detours(30, ["p", "q"], 1_000).with_rival_pairs(8).with_essential(lesser),
     ),
     is_answered(
       "a hundred rivals, after essential fields",
-      catalogs.rounding_detours(30, catalogs.numbered("r", 100), 1_000).with_essential(lesser),
+      catalogs.rounding_detours(30, numbered("r", 100), 1_000).with_essential(lesser),
     ),
     is_answered("rivals after a ladder", catalogs.ladder(20).with_rival_pairs(4)),
     is_answered("false starts", catalogs.false_starts(14)),

@@ -3,14 +3,15 @@
 
 import routes { Catalog, Converter }
 import tasks
-import ./catalogs { Question }
+import ./catalogs
+import ./questions { Question, numbered, size_and_damage }
 
 pub const usual_time = 10s
 
 // Returns the route's length and damage, or none if the call gave up.
 fn answer(question: Question) -> (Int, Int)? {
   route = question.ask() catch :gave_up { return none }
-  (route.steps.size, route.damage)
+  size_and_damage(route)
 }
 
 // The call may give up. If it doesn't, it has to agree with the best route, where that's known.
@@ -57,7 +58,7 @@ fn main() -> u8 {
     // Forecasts have to list the ways to finish, and the best cases, for every format.
     comes_back(
       "rivals in a wide record",
-      catalogs.detours(30).with_rival_pairs(6).with_bystanders(catalogs.numbered("e", 20_000), 1),
+      catalogs.detours(30).with_rival_pairs(6).with_bystanders(numbered("e", 20_000), 1),
       best: (70, 700_000),
     ),
     comes_back("rivals after many copies", catalogs.mixer(100, 20, 1).with_rival_pairs(20)),
@@ -88,7 +89,7 @@ fn main() -> u8 {
     ),
     comes_back(
       "many values to weigh",
-      catalogs.hourglass(100_000, 100_000, 1).with_essential(catalogs.numbered("x", 100_000)),
+      catalogs.hourglass(100_000, 100_000, 1).with_essential(numbered("x", 100_000)),
     ),
     comes_back("many places to list", catalogs.hourglass(100_000, 100_000, 0)),
     comes_back("places with long names", catalogs.hourglass(100_000, 1, 0, "y".repeat(100_000))),

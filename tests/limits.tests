@@ -1,13 +1,12 @@
 // What a caller gets under each limit on the work of a call.
 
 import random
-import routes { Field, Route, WorkLimit }
-import ./catalogs { Question, detours, ladder, numbered, rounding_detours, stamps }
+import routes { Field, WorkLimit }
+import ./catalogs { detours, ladder, rounding_detours, stamps }
+import ./questions { Question, numbered, size_and_damage }
 import ./webs { strict_web, the_four, web }
 
 const least: WorkLimit = :at_most(0)
-
-fn size_and_damage(route: Route) -> (Int, Int) { (route.steps.size, route.damage) }
 
 // Each is a quarter more than the last, from the least to well past what these questions need.
 fn rising_limits() -> List<Size> {
@@ -64,11 +63,11 @@ test "no limit hides a mistake in the question, or a route with no steps" {
 
 // This is several times the work that's needed. A search that tried every way of harming thirty
 // lesser fields would run out of it at once, however fast the machine.
-const modest: WorkLimit = :at_most(20_000_000)
+const tight: WorkLimit = :at_most(20_000_000)
 
 test "weighty fields that exclude each other don't make the search weigh the lesser ones" {
   question = detours(30)
-  route = question.ask(modest)
+  route = question.ask(tight)
   expect size_and_damage(route) == (62, 100_000)
   expect route.outcomes[..30].all(outcome => outcome.fate == :kept)
   expect question.ask().steps == route.steps
@@ -80,7 +79,7 @@ test "that holds whatever their importances are, and in whatever order they're l
   for edit field in question.fields[30..] { field.importance = u32(10 + rng.below(1_000)) }
   lighter = min(question.fields[30].importance, question.fields[31].importance)
   rng.shuffle(edit question.fields)
-  expect size_and_damage(question.ask(modest)) == (62, Int(lighter) * 100)
+  expect size_and_damage(question.ask(tight)) == (62, Int(lighter) * 100)
 }
 
 test "the default limit is enough for a ladder on which every field has a coarse copy" {
@@ -98,7 +97,7 @@ test "and for the same ladder with ceilings" {
 test "weighty fields that exclude each other don't make it weigh lesser ones that have ceilings" {
   question =
     rounding_detours(30, ["p", "q"], 1_000).with_ceiling(each(0, 9, 10, 99), numbered("x", 30))
-  expect size_and_damage(question.ask(modest)) == (62, 100_000)
+  expect size_and_damage(question.ask(tight)) == (62, 100_000)
 }
 
 // The rivals are listed last and are no more important than the others, some of which may have
@@ -109,13 +108,13 @@ fn with_trifles(rivals: [Text]) -> Question {
 
 test "a conflict between ceilings is found without weighing the other fields" {
   rivals = numbered("id", each(2, 5))
-  expect with_trifles(rivals).with_ceiling(50, rivals).ask(modest) fails :ceilings_conflict
+  expect with_trifles(rivals).with_ceiling(50, rivals).ask(tight) fails :ceilings_conflict
 }
 
 test "so is a weighty loss that a ceiling on a trifle forces" {
   var question = with_trifles(["id", "p"]).with_ceiling(50, ["id"])
   question.fields[31].importance = 1_000
-  expect size_and_damage(question.ask(modest)) == (62, 100_000)
+  expect size_and_damage(question.ask(tight)) == (62, 100_000)
 }
 
 // Each of these has 40,000 values at some point, from a few hundred copies, or else makes 125,000

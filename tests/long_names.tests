@@ -3,7 +3,8 @@
 
 import random
 import routes { Catalog, Coarsening, Converter, Copying, Field, Route }
-import ./catalogs { Question, numbered, renamed_funnel }
+import ./catalogs { renamed_funnel }
+import ./questions { Question, numbered }
 
 test "many fields can be merged under a name of ordinary length" {
   route = renamed_funnel(100_000, 20).ask()

@@ -4,6 +4,7 @@
 import random
 import routes { Catalog, Coarsening, Converter, Copying, Field, NoRoute, Place, Route, WorkLimit }
 import ./catalogs
+import ./questions
 import ./webs
 
 // Each value in a record is one of the original fields or, with no origin, a default.
@@ -465,16 +466,16 @@ test "a converter's later twin is never used, and the same question gets the sam
 
 // The same question, after a hard one that has nothing to do with it. Whatever gets the search past
 // that one then has to be right about all the rest.
-fn behind(front: catalogs.Question, question: Question) -> Question {
+fn behind(front: questions.Question, question: Question) -> Question {
   own = question.fields.map(field => field.name)
   converters = front.with_bystanders(own, 0).catalog.converters
-    + [catalogs.link(front.to, question.from, own + front.names())]
+    + [questions.link(front.to, question.from, own + front.names())]
     + question.converters.map(each => Converter { ..each, keeps: each.keeps + front.names() })
   Question { ..question, converters, from: front.from, fields: question.fields + front.fields }
 }
 
 // The hard question's own route has this much damage, and this many steps.
-fn compare_behind(front: catalogs.Question, least_damage: Int, steps: Int, question: Question) {
+fn compare_behind(front: questions.Question, least_damage: Int, steps: Int, question: Question) {
   longer = behind(front, question)
   twins = longer.converters.map(each => Converter { ..each, name: "twin of {each.name}" })
   catalog = Catalog.new(longer.converters + twins)
@@ -509,7 +510,7 @@ test "and when it needs a scout" {
     to: "web {each.to}",
   })
 
-  front = catalogs.Question {
+  front = questions.Question {
     ..web,
     catalog: Catalog.new(converters),
     from: "web f0",

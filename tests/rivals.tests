@@ -3,7 +3,9 @@
 
 import random
 import routes { Catalog, Coarsening, Converter, Field, Loss, WorkLimit }
-import ./catalogs { Question, detours, link, numbered, rounding_detours }
+import ./catalogs { detours, rounding_detours }
+import ./orders { in_any_order }
+import ./questions { Question, link, numbered, size_and_damage, tenth_of_default }
 
 // This is several times the work that's needed, and a small part of the default.
 const modest: WorkLimit = :at_most(100_000_000)
@@ -13,34 +15,20 @@ const xs = numbered("x", 30)
 
 fn rounding() -> Question { rounding_detours(30, p_and_q, 1_000) }
 
-fn in_any_order(question: Question) -> Question {
-  var rng = random.new(1)
-  each(
-    question,
-    Question { ..question, fields: question.fields.reversed() },
-    Question { ..question, catalog: Catalog.new(question.catalog.converters.reversed()) },
-    question.shuffled(edit rng),
-  )
-}
-
-fn size_and_damage(question: Question) -> (Int, Int) {
-  route = in_any_order(question).ask(modest)
-  (route.steps.size, route.damage)
-}
-
 test "a quick export of the rivals is taken if it does less damage" {
   quick = detours(30).with_export(p_and_q)
   question = each(quick, quick.with_essential(p_and_q), quick.with_importance(30, p_and_q))
-  expect size_and_damage(question) == (1, 3_000)
+  expect size_and_damage(in_any_order(question).ask(modest)) == (1, 3_000)
 }
 
 test "it isn't taken if it does more" {
-  expect size_and_damage(detours(30).with_export(p_and_q).with_importance(29, p_and_q))
-    == (62, 2_900)
+  question = detours(30).with_export(p_and_q).with_importance(29, p_and_q)
+  expect size_and_damage(in_any_order(question).ask(modest)) == (62, 2_900)
 }
 
 test "it may keep some of the lesser fields" {
-  expect size_and_damage(detours(30).with_export(p_and_q + xs[..24])) == (1, 600)
+  question = detours(30).with_export(p_and_q + xs[..24])
+  expect size_and_damage(in_any_order(question).ask(modest)) == (1, 600)
 }
 
 test "a few small fields may be lost along with each rival" {
@@ -49,7 +37,7 @@ test "a few small fields may be lost along with each rival" {
   var question =
     detours(30).with_bystanders(ys + zs, 1).with_companions("p", ys).with_companions("q", zs)
   question.fields = question.fields[8..] + question.fields[..8]
-  expect size_and_damage(question) == (62, 100_400)
+  expect size_and_damage(in_any_order(question).ask(modest)) == (62, 100_400)
 }
 
 test "fields that every converter keeps make no difference" {
@@ -59,12 +47,12 @@ test "fields that every converter keeps make no difference" {
     rounding().with_bystanders(numbered("e", 6), 1_000).with_ceiling(99, xs),
   )
 
-  expect size_and_damage(question) == (62, 100_000)
+  expect size_and_damage(in_any_order(question).ask(modest)) == (62, 100_000)
 }
 
 test "the lesser fields may be essential" {
   route = in_any_order(rounding().with_essential(xs)).ask(modest)
-  expect route.steps.size == 62 and route.damage == 100_000
+  expect size_and_damage(route) == (62, 100_000)
   expect xs.all(name => route.fate(name) == :kept)
 }
 
@@ -76,7 +64,7 @@ test "two ceilings that conflict are found among many" {
 test "so is a ceiling that forces a weighty loss" {
   question = rounding().with_importance(1, ["p"]).with_ceiling(50, xs + ["p"])
   route = in_any_order(question).ask(modest)
-  expect route.steps.size == 62 and route.damage == 100_000
+  expect size_and_damage(route) == (62, 100_000)
   expect route.fate("p") == :kept and route.fate("q") == :lost(60)
 }
 
@@ -84,17 +72,25 @@ test "a stricter twin of a converter makes no difference" {
   twin = Converter { ..link("t", "end", xs + p_and_q), name: "strict", requires: xs }
   (importance, steps) = each((1, 62), (0, 32))
   question = detours(30).with_converters([twin]).with_importance(u32(importance), xs)
-  expect size_and_damage(question) == (steps, 100_000)
+  expect size_and_damage(in_any_order(question).ask(modest)) == (steps, 100_000)
 }
 
 test "the lesser fields may be lost along with the rivals, so that their detours are in vain" {
   question = detours(30).with_companions("p", xs[..15]).with_companions("q", xs[15..])
-  expect size_and_damage(question) == (47, 101_500)
+  expect size_and_damage(in_any_order(question).ask(modest)) == (47, 101_500)
 }
 
-test "the rivals may be no weightier than the rest, and there may be many of them" {
-  expect size_and_damage(rounding().with_importance(1, p_and_q)) == (62, 100)
-  expect size_and_damage(detours(30).with_rival_pairs(3)) == (67, 400_000)
+test "rivals are found if they're no weightier than the rest" {
+  question = rounding().with_importance(1, p_and_q)
+  expect size_and_damage(in_any_order(question).ask(modest)) == (62, 100)
+}
+
+test "several separate pairs of rivals are found" {
+  question = detours(30).with_rival_pairs(3)
+  expect size_and_damage(in_any_order(question).ask(modest)) == (67, 400_000)
+}
+
+test "thirty ceilings that only conflict all together are found" {
   expect in_any_order(catalogs.rival_ceilings(30)).ask(modest) fails :ceilings_conflict
 }
 
@@ -105,14 +101,15 @@ test "they may only exclude each other because of a requirement" {
     Converter { ..link("s30", "s30", all, p_and_q), defaults: ["key"] },
   ])
 
-  expect size_and_damage(question) == (62, 100_000)
+  expect size_and_damage(in_any_order(question).ask(modest)) == (62, 100_000)
 }
 
 // These stages can harm the lesser fields in a billion ways, of which none is better than another.
 test "the ways of harming the lesser fields may be too many to list" {
   hard = catalogs.forced_choices(30).with_rival_pairs(1)
   rivals = numbered("rival ", 2)
-  expect size_and_damage(hard.with_converters([link("s0", "pair 1", rivals)])) == (2, 6_000)
+  question = hard.with_converters([link("s0", "pair 1", rivals)])
+  expect size_and_damage(in_any_order(question).ask(modest)) == (2, 6_000)
   expect hard.with_ceiling(99, rivals).ask(modest) fails :ceilings_conflict
 }
 
@@ -127,7 +124,8 @@ test "and they may be essential too" {
   }.with_essential(lesser).with_rival_pairs(1)
 
   quick = Converter { ..link("s0", "pair 1", numbered("rival ", 2)), coarsens: rounded }
-  expect size_and_damage(hard.with_converters([quick])) == (2, 600)
+  question = hard.with_converters([quick])
+  expect size_and_damage(in_any_order(question).ask(modest)) == (2, 600)
 }
 
 // One way through the rivals, which loses one of them and some other fields along with it.
@@ -268,11 +266,10 @@ test "any mix of those changes gets its best route, or is told of the conflict" 
   catalog = Catalog.new(with_clutter(edit rng, plan, plan.converters()))
   listed = Question { catalog, from: "s0", to: "end", fields: plan.fields }
   question = if rng.below(2) == 0 { listed } else { listed.shuffled(edit rng) }
-  limit: WorkLimit = :at_most(routes.default_work_limit / 10)
   if plan.best() is some(best) {
-    route = question.ask(limit)
+    route = question.ask(tenth_of_default)
     expect (route.damage, route.steps.size) == best
   } else {
-    expect question.ask(limit) fails :essentials_conflict | :ceilings_conflict
+    expect question.ask(tenth_of_default) fails :essentials_conflict | :ceilings_conflict
   }
 }

@@ -2,8 +2,8 @@
 // They have cycles everywhere. The tests and scripts share them.
 
 import random
-import routes { Catalog, Coarsening, Converter, Copying, Field, Loss, Percent }
-import ./catalogs { Question }
+import routes { Coarsening, Converter, Copying, Loss, Percent }
+import ./questions { Question, question }
 
 pub const the_four: List<Text> = ["x0", "x1", "x2", "x3"]
 
@@ -57,24 +57,23 @@ fn hashed_converters(seed: Int, formats: Size, has_spares: Bool) -> List<Convert
   })
 }
 
-fn question(take converters: List<Converter>, to: Int, width: Size) -> Question {
-  fields = List.filled_by(width, i => Field { name: "x{i}" })
-  Question { catalog: Catalog.new(converters), from: "f0", to: "f{to}", fields }
+fn across(take converters: List<Converter>, to: Int, width: Size) -> Question {
+  question(converters, "f0", "f{to}", List.filled_by(width, i => "x{i}"))
 }
 
 // It has 30 formats, and the question is how to get from the first to the one with this number.
-pub fn web(seed: Int, to: Int) -> Question { question(hashed_converters(seed, 30, true), to, 60) }
+pub fn web(seed: Int, to: Int) -> Question { across(hashed_converters(seed, 30, true), to, 60) }
 
 // The same, but each converter requires two fields.
 pub fn strict_web(seed: Int, to: Int) -> Question {
   var converters = hashed_converters(seed, 30, true)
   for c, edit converter in converters { converter.requires = ["x{c % 60}", "x{(7 * c + 1) % 60}"] }
-  question(converters, to, 60)
+  across(converters, to, 60)
 }
 
 // It's twice the size, and has no copies.
 pub fn large_web(seed: Int, to: Int) -> Question {
-  question(hashed_converters(seed, 60, false), to, 120)
+  across(hashed_converters(seed, 60, false), to, 120)
 }
 
 fn one_of(edit rng: random.Rng, choices: [Size]) -> Size { choices[rng.below(choices.size)] }
@@ -117,8 +116,7 @@ pub fn random_web(seed: u64) -> Question {
   var rng = random.new(seed)
   formats = one_of(edit rng, [12, 20, 30, 45, 60])
   width = one_of(edit rng, [20, 40, 60, 90])
-  var asked =
-    question(random_converters(edit rng, formats, width), 1 + rng.below(formats - 1), width)
+  var asked = across(random_converters(edit rng, formats, width), 1 + rng.below(formats - 1), width)
 
   most_usual = one_of(edit rng, [1, 1, 9])
   for edit field in asked.fields { field.importance = u32(1 + rng.below(most_usual)) }

@@ -1,37 +1,20 @@
 // In a web of formats too, fields that exclude each other don't make the search try every way of
 // harming the lesser fields.
 
-import random
-import routes { Catalog, NoRoute, WorkLimit }
-import ./catalogs { Question, numbered }
+import routes { NoRoute }
+import ./orders { in_any_order, with_converters_in_any_order }
+import ./questions { Question, numbered, size_and_damage, tenth_of_default }
 import ./webs { large_web, strict_web, the_four, web }
-
-const tenth: WorkLimit = :at_most(routes.default_work_limit / 10)
-
-fn with_converters_in_any_order(question: Question) -> Question {
-  var rng = random.new(1), shuffled = question.catalog.converters
-  rng.shuffle(edit shuffled)
-  converters = each(question.catalog.converters, question.catalog.converters.reversed(), shuffled)
-  Question { ..question, catalog: Catalog.new(converters) }
-}
-
-fn in_any_order(question: Question) -> Question {
-  fields = each(question.fields, question.fields.reversed())
-  Question { ..with_converters_in_any_order(question), fields }
-}
-
-fn size_and_damage(question: Question, limit: WorkLimit = tenth) -> (Int, Int) {
-  route = in_any_order(question).ask(limit)
-  (route.steps.size, route.damage)
-}
 
 test "a few fields may matter much more than the rest" {
   (importance, best) = each((1_000, (4, 32_220)), (100, (4, 5_220)), (1, (3, 1_910)))
-  expect size_and_damage(web(4, 19).with_importance(u32(importance), the_four)) == best
+  question = web(4, 19).with_importance(u32(importance), the_four)
+  expect size_and_damage(in_any_order(question).ask(tenth_of_default)) == best
 }
 
 test "the best route may have to harm two of them" {
-  expect size_and_damage(web(2, 14).with_importance(1_000, the_four)) == (7, 63_720)
+  question = web(2, 14).with_importance(1_000, the_four)
+  expect size_and_damage(in_any_order(question).ask(tenth_of_default)) == (7, 63_720)
 }
 
 test "fields that every converter keeps make no difference, whatever their rank" {
@@ -43,36 +26,36 @@ test "fields that every converter keeps make no difference, whatever their rank"
     weighty.with_bystanders(others, 1).with_ceiling(50, others),
   )
 
-  expect size_and_damage(question) == (4, 32_220)
+  expect size_and_damage(in_any_order(question).ask(tenth_of_default)) == (4, 32_220)
 }
 
 test "a short route through a large web takes a hundredth of the default limit" {
   question = large_web(1, 15).with_importance(1_000, the_four)
-  limit = each(tenth, :at_most(routes.default_work_limit / 100))
-  expect size_and_damage(question, limit) == (2, 103_340)
+  limit = each(tenth_of_default, :at_most(routes.default_work_limit / 100))
+  expect size_and_damage(in_any_order(question).ask(limit)) == (2, 103_340)
 }
 
 test "essential fields that exclude each other are reported" {
   question = strict_web(12, 17).with_essential(the_four)
-  expect in_any_order(question).ask(tenth) fails :essentials_conflict
+  expect in_any_order(question).ask(tenth_of_default) fails :essentials_conflict
 }
 
 test "so is the first essential field that can't get through" {
   question = with_converters_in_any_order(strict_web(7, 7).with_essential(the_four))
-  expect question.ask(tenth) fails :essential_lost("x0")
-  expect Question { ..question, fields: question.fields.reversed() }.ask(
-    tenth
-  ) fails :essential_lost("x3")
+  expect question.ask(tenth_of_default) fails :essential_lost("x0")
+
+  reversed = Question { ..question, fields: question.fields.reversed() }
+  expect reversed.ask(tenth_of_default) fails :essential_lost("x3")
 }
 
 test "so are ceilings that exclude each other" {
   question = strict_web(6, 16).with_ceiling(10, the_four)
-  expect in_any_order(question).ask(tenth) fails :ceilings_conflict
+  expect in_any_order(question).ask(tenth_of_default) fails :ceilings_conflict
 }
 
 test "and so is a ceiling that can't be met" {
   question = strict_web(9, 29).with_ceiling(10, the_four)
-  expect in_any_order(question).ask(tenth) fails :over_ceiling("x2")
+  expect in_any_order(question).ask(tenth_of_default) fails :over_ceiling("x2")
 }
 
 test "the default limit is enough to get to every format of six webs" {
@@ -112,7 +95,7 @@ test "webs of other shapes and sizes get their best routes, or the reasons why t
       continue
     }
 
-    found.push((route.steps.size, route.damage))
+    found.push(size_and_damage(route))
   }
 
   expect found.size == 479

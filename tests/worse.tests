@@ -4,10 +4,9 @@
 
 import random
 import routes { Catalog, Coarsening, Converter, Field }
+import ./questions { numbered }
 
 const stages = 30
-
-fn numbered(word: Str, count: Size) -> List<Text> { List.filled_by(count, at => "{word} {at}") }
 
 fn without(names: [Text], name: Str) -> List<Text> { names.filter(each => each != name) }
 
@@ -43,9 +42,9 @@ fn summary(take converters: List<Converter>, fields: [Field]) -> Text {
 
 test "worse converters make no difference, in any order" (seed: u64) {
   var rng = random.new(seed)
-  names = numbered("field", 2 * stages)
-  ids = numbered("id", stages)
-  others = numbered("other", rng.below(100))
+  names = numbered("field ", 2 * stages)
+  ids = numbered("id ", stages)
+  others = numbered("other ", rng.below(100))
   all = names + ["x", "y"] + others + ids
 
   var required = List<Text>()
