@@ -1,6 +1,5 @@
 import ./converters { Coarsening }
-
-fn link(from: Str, to: Str) -> Converter { Converter { name: "{from} to {to}", from, to } }
+import ./tests/questions { link }
 
 fn route_by(from: Str, to: Str, take steps: List<Converter>, fields: [Field]) -> Route? {
   var budget = Budget.new(:unlimited)

@@ -1,13 +1,12 @@
 // Which route is chosen, as a user of the package sees it.
 
 import routes { Catalog, Coarsening, Converter, Copying, Field, NoRoute, Percent }
+import ./questions { link, numbered }
 
-fn link(from: Str, to: Str, keeps: [Text]) -> Converter {
-  Converter { name: "{from}{to}", from, to, keeps: copy keeps }
-}
-
+// The names of the route's converters. One that `link` named is just "a to b".
 fn chosen(take converters: List<Converter>, fields: [Field]) -> List<Text> {
-  Catalog.new(converters).find_route("a", "z", fields).steps.map(step => step.name)
+  route = Catalog.new(converters).find_route("a", "z", fields)
+  route.steps.map(step => copy step.name.trim_suffix(", losing []"))
 }
 
 const x_and_y: List<Field> = [Field { name: "x" }, Field { name: "y" }]
@@ -18,10 +17,10 @@ test "a longer route wins if it keeps more of this record" {
     link("a", "b", ["x", "y"]),
     link("b", "z", ["x", "y"]),
   ]
-  expect chosen(converters, x_and_y) == ["ab", "bz"]
-  expect chosen(converters, [Field { name: "x" }]) == ["az"]
-  expect chosen(converters, [Field { name: "y", importance: 0 }]) == ["az"]
-  expect chosen(converters, []) == ["az"]
+  expect chosen(converters, x_and_y) == ["a to b", "b to z"]
+  expect chosen(converters, [Field { name: "x" }]) == ["a to z"]
+  expect chosen(converters, [Field { name: "y", importance: 0 }]) == ["a to z"]
+  expect chosen(converters, []) == ["a to z"]
 }
 
 test "importance decides what to give up, but never outweighs an essential field" {
@@ -32,10 +31,10 @@ test "importance decides what to give up, but never outweighs an essential field
   ]
   heavy_x = Field { name: "x", importance: u32.max_value() }
   expect chosen(converters, [Field { name: "x" }, Field { name: "y", importance: 2 }])
-    == ["ab", "bz"]
-  expect chosen(converters, [heavy_x, Field { name: "y" }]) == ["az"]
+    == ["a to b", "b to z"]
+  expect chosen(converters, [heavy_x, Field { name: "y" }]) == ["a to z"]
   expect chosen(converters, [heavy_x, Field { name: "y", importance: 0, is_essential: true }])
-    == ["ab", "bz"]
+    == ["a to b", "b to z"]
 }
 
 test "one point of importance decides, however large the importances are" {
@@ -46,8 +45,9 @@ test "one point of importance decides, however large the importances are" {
   ]
   importance = u32(each(1, 255, 1_000, 65_535, 1 << 24, (1 << 31) - 1, (1 << 32) - 2))
   x = Field { name: "x", importance }
-  expect chosen(converters, [x, Field { name: "y", importance }]) == ["az"]
-  expect chosen(converters, [x, Field { name: "y", importance: importance + 1 }]) == ["ab", "bz"]
+  expect chosen(converters, [x, Field { name: "y", importance }]) == ["a to z"]
+  expect chosen(converters, [x, Field { name: "y", importance: importance + 1 }])
+    == ["a to b", "b to z"]
 }
 
 test "a milder coarsening beats a harsher one, which beats a loss" {
@@ -70,7 +70,7 @@ test "a milder coarsening beats a harsher one, which beats a loss" {
 test "a route gets no credit for a default" {
   refilling = Converter { ..link("a", "z", ["x"]), defaults: ["y"] }
   detour: List<Converter> = [link("a", "b", ["x", "y"]), link("b", "z", ["x", "y"])]
-  expect chosen([refilling] + detour, x_and_y) == ["ab", "bz"]
+  expect chosen([refilling] + detour, x_and_y) == ["a to b", "b to z"]
   expect chosen([refilling], [Field { name: "y", is_essential: true }]) fails :essential_lost("y")
 }
 
@@ -82,7 +82,7 @@ test "the best way to a format in the middle needn't be part of the best route" 
     link("m", "z", ["y"]),
   ]
   expect chosen(converters, [Field { name: "x", importance: 9 }, Field { name: "y" }])
-    == ["ab", "bm", "mz"]
+    == ["a to b", "b to m", "m to z"]
 }
 
 test "a detour that keeps a field only to lose it later isn't taken" {
@@ -92,7 +92,7 @@ test "a detour that keeps a field only to lose it later isn't taken" {
     link("a", "m", []),
     link("m", "z", []),
   ]
-  expect chosen(converters, x_and_y) == ["am", "mz"]
+  expect chosen(converters, x_and_y) == ["a to m", "m to z"]
 }
 
 test "a route comes back to a format if that meets a requirement" {
@@ -102,13 +102,13 @@ test "a route comes back to a format if that meets a requirement" {
     link("b", "a", ["x", "id"]),
   ]
 
-  expect chosen(converters, x_and_y) == ["ab", "ba", "az"]
-  expect chosen(converters, [Field { name: "id", importance: 0 }]) == ["az"]
+  expect chosen(converters, x_and_y) == ["a to b", "b to a", "a to z"]
+  expect chosen(converters, [Field { name: "id", importance: 0 }]) == ["a to z"]
 }
 
 test "of two converters that do the same, the first is used" {
   twin = Converter { ..link("a", "z", ["x"]), name: "twin" }
-  expect chosen([link("a", "z", ["x"]), twin], x_and_y) == ["az"]
+  expect chosen([link("a", "z", ["x"]), twin], x_and_y) == ["a to z"]
   expect chosen([twin, link("a", "z", ["x"])], x_and_y) == ["twin"]
 }
 
@@ -117,8 +117,8 @@ fn by_way_of(format: Str) -> List<Converter> {
 }
 
 test "of two routes that do the same, the one that's declared first is used" {
-  expect chosen(by_way_of("m") + by_way_of("n"), x_and_y[..1]) == ["am", "mz"]
-  expect chosen(by_way_of("n") + by_way_of("m"), x_and_y[..1]) == ["an", "nz"]
+  expect chosen(by_way_of("m") + by_way_of("n"), x_and_y[..1]) == ["a to m", "m to z"]
+  expect chosen(by_way_of("n") + by_way_of("m"), x_and_y[..1]) == ["a to n", "n to z"]
 }
 
 test "of several fields that are listed twice, the refusal names the first to be repeated" {
@@ -215,7 +215,7 @@ test "names are compared exactly" {
   expect chosen([link("a", "z", [near])], essential) fails :essential_lost("x")
   expect chosen([needy], essential) fails :requirements_unmet
   expect chosen([link("a", "x", []), link(near, "z", [])], []) fails :not_connected
-  expect chosen([needy], essential + [Field { name: near }]) == ["az"]
+  expect chosen([needy], essential + [Field { name: near }]) == ["a to z"]
 }
 
 test "two encodings of one accented letter are different names" {
@@ -262,7 +262,7 @@ const with_id: List<Field> = [
 test "a short chain isn't set aside for a longer one that only looks better so far" {
   all = with_id.map(field => field.name)
   starts: List<Converter> = [link("a", "b", all), link("b", "m", all), link("a", "m", ["x", "id"])]
-  expect chosen(starts + forced_choice(), with_id) == ["am", "mn", "nz"]
+  expect chosen(starts + forced_choice(), with_id) == ["a to m", "m to n", "n to z"]
 }
 
 fn blurring(name: Str, x: Percent, y: Percent) -> Converter {
@@ -275,12 +275,12 @@ fn blurring(name: Str, x: Percent, y: Percent) -> Converter {
 
 test "two chains that coarsen the same fields are told apart by how much" {
   starts: List<Converter> = [blurring("spare y", 50, 10), blurring("spare x", 10, 50)]
-  expect chosen(starts + forced_choice(), with_id) == ["spare x", "mn", "nz"]
+  expect chosen(starts + forced_choice(), with_id) == ["spare x", "m to n", "n to z"]
 }
 
 // In these three, each of thirty stages has a worse converter that is declared before a better one.
 test "a converter that's plainly worse doesn't hold the search up if it only lacks a default" {
-  ids = List.filled_by(30, index => "id {index}")
+  ids = numbered("id ", 30)
   var converters = List<Converter>()
   for at, id in ids {
     plain = link(if at == 0 { "a" } else { "{at}" }, "{at + 1}", ids)
@@ -288,11 +288,11 @@ test "a converter that's plainly worse doesn't hold the search up if it only lac
   }
 
   converters.push(Converter { ..link("30", "z", ids), requires: ids })
-  expect chosen(converters, []) == ids.map(id => "add {id}") + ["30z"]
+  expect chosen(converters, []) == ids.map(id => "add {id}") + ["30 to z"]
 }
 
 test "nor if it only rounds a field, on the way to a forced choice" {
-  others = List.filled_by(100, index => "field {index}")
+  others = numbered("field ", 100)
   all = others + with_id.map(field => field.name)
   var converters = List<Converter>()
   for at, name in others[..30] {
@@ -316,7 +316,7 @@ test "nor if it only rounds a field, on the way to a forced choice" {
 }
 
 test "nor if it only lacks a copy" {
-  spares = List.filled_by(30, index => "spare {index}")
+  spares = numbered("spare ", 30)
   all = spares + with_id.map(field => field.name)
   var converters = List<Converter>()
   for at, spare in spares {

@@ -1,10 +1,7 @@
 // Fields that go to several places, as a user of the package sees them.
 
 import routes { Catalog, Coarsening, Converter, Copying, Field, Loss, Percent, Route }
-
-fn link(from: Str, to: Str, keeps: [Text] = []) -> Converter {
-  Converter { name: "{from} to {to}", from, to, keeps: copy keeps }
-}
+import ./questions { link }
 
 fn copied(from: Str, to: Str, percent_lost: Loss = 0) -> Copying {
   Copying { from, to, percent_lost }
