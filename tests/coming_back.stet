@@ -1,5 +1,5 @@
 // Checks that a call comes back in reasonable time and memory, however hard its question is.
-// test/coming_back.sh runs it.
+// test/hard_questions.sh runs it.
 
 import routes { Catalog, Converter }
 import tasks

@@ -1,5 +1,5 @@
 // Checks that a call comes back in reasonable time and memory on webs that are too hard for it.
-// test/hard_webs.sh runs it.
+// test/hard_questions.sh runs it.
 
 import ./catalogs
 import ./coming_back { comes_back, usual_time }
