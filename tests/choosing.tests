@@ -226,24 +226,6 @@ test "two encodings of one accented letter are different names" {
   expect route.damage == 100
 }
 
-// There are 2^30 ways through, and no two of them keep the same small fields.
-test "a conflict between essential fields is found without weighing the others" {
-  small = List.filled_by(60, index => Field { name: "small {index}" })
-  names = (x_and_y + small).map(field => field.name)
-  var converters = List<Converter>()
-  for index, field in small {
-    stage = link(if index < 2 { "a" } else { "{index / 2}" }, "{index / 2 + 1}", [])
-    keeps = names.filter(name => name != field.name)
-    converters.push(Converter { ..stage, name: "drop {field.name}", keeps })
-  }
-
-  converters.push(Converter { ..link("30", "z", ["x"]), name: "keep x" })
-  converters.push(Converter { ..link("30", "z", ["y"]), name: "keep y" })
-  for edit last in converters[60..] { last.keeps.extend(names[2..]) }
-  essential = x_and_y.map(field => Field { ..field, is_essential: true })
-  expect chosen(converters, small + essential) fails :essentials_conflict
-}
-
 // From m, a record has to give up y to keep the essential field, which the search can't foresee.
 fn forced_choice() -> List<Converter> {
   [

@@ -1,5 +1,6 @@
-// Weighty fields or ceilings that exclude each other don't make the search try every way of harming
-// the lesser fields, whatever else is in the catalog and the record.
+// Rivals are fields that exclude each other, by their weight, by being essential or by their
+// ceilings. They don't make the search try every way of harming the lesser fields, whatever else is
+// in the catalog and the record. webs.tests shows the same of a web of formats.
 
 import random
 import routes { Catalog, Coarsening, Converter, Field, Loss, WorkLimit }
@@ -7,13 +8,69 @@ import ./catalogs { detours, rounding_detours }
 import ./orders { in_any_order }
 import ./questions { Question, link, numbered, size_and_damage, tenth_of_default }
 
-// This is several times the work that's needed, and a small part of the default.
+// Each is several times the work that its tests need. A search that tried every way of harming
+// thirty lesser fields would run out of it at once, however fast the machine.
+const tight: WorkLimit = :at_most(20_000_000)
 const modest: WorkLimit = :at_most(100_000_000)
 
 const p_and_q: List<Text> = ["p", "q"]
 const xs = numbered("x", 30)
 
 fn rounding() -> Question { rounding_detours(30, p_and_q, 1_000) }
+
+test "weighty fields that exclude each other don't make the search weigh the lesser ones" {
+  question = detours(30)
+  route = question.ask(tight)
+  expect size_and_damage(route) == (62, 100_000)
+  expect route.outcomes[..30].all(outcome => outcome.fate == :kept)
+  expect question.ask().steps == route.steps
+}
+
+test "that holds whatever their importances are, and in whatever order they're listed" (seed: u64) {
+  var rng = random.new(seed), question = detours(30)
+  for edit field in question.fields[..30] { field.importance = u32(1 + rng.below(9)) }
+  for edit field in question.fields[30..] { field.importance = u32(10 + rng.below(1_000)) }
+  lighter = min(question.fields[30].importance, question.fields[31].importance)
+  rng.shuffle(edit question.fields)
+  expect size_and_damage(question.ask(tight)) == (62, Int(lighter) * 100)
+}
+
+test "weighty fields that exclude each other don't make it weigh lesser ones that have ceilings" {
+  question = rounding().with_ceiling(each(0, 9, 10, 99), xs)
+  expect size_and_damage(question.ask(tight)) == (62, 100_000)
+}
+
+// The rivals are listed last and are no more important than the others, some of which may have
+// ceilings too.
+fn with_trifles(rivals: [Text]) -> Question {
+  rounding_detours(30, rivals, u32(each(0, 1))).with_ceiling(99, numbered("x", each(0, 2)))
+}
+
+test "a conflict between ceilings is found without weighing the other fields" {
+  rivals = numbered("id", each(2, 5))
+  expect with_trifles(rivals).with_ceiling(50, rivals).ask(tight) fails :ceilings_conflict
+}
+
+test "so is a weighty loss that a ceiling on a trifle forces" {
+  var question = with_trifles(["id", "p"]).with_ceiling(50, ["id"])
+  question.fields[31].importance = 1_000
+  expect size_and_damage(question.ask(tight)) == (62, 100_000)
+}
+
+test "the default limit is enough for rivals in a record of 30,000 fields" {
+  set_time_limit(120s)
+  question = detours(30).with_bystanders(numbered("e", 29_968), 1)
+  expect size_and_damage(question.ask()) == (62, 100_000)
+}
+
+// There are 2^30 ways through, and no two of them keep the same small fields.
+test "a conflict between essential fields is found without weighing the others" {
+  stages = catalogs.forced_choices(30).with_bystanders(p_and_q, 1).with_essential(p_and_q)
+  exports = p_and_q.map(rival => link("s30", "end", stages.names(), [rival]))
+  fields = stages.fields[2..] + stages.fields[..2]
+  question = Question { ..stages.with_converters(exports), to: "end", fields }
+  expect question.ask() fails :essentials_conflict
+}
 
 test "a quick export of the rivals is taken if it does less damage" {
   quick = detours(30).with_export(p_and_q)
