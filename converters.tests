@@ -35,7 +35,7 @@ test "a field that arrives intact can't share its place" {
   })
 }
 
-test "nor can it share its place with one that's coarsened, by however much" {
+test "an intact field can't share its place with one that's coarsened, by however much" {
   coarsening = Coarsening { from: "x", to: "y", percent_lost: each(1, 50, 51, 99) }
   converter = each(
     Converter { ..plain(), keeps: ["y"], coarsens: [coarsening] },

@@ -33,7 +33,7 @@ test "a forecast sees from the start that two fields exclude each other, if it's
   expect estimate_at_start([x, p, q], 1) == (Estimate { damage: 0, steps: 2 }, true)
 }
 
-test "ways that break a ceiling take no room in it, and their steps don't count" {
+test "ways that break a ceiling take no room in a forecast, and their steps don't count" {
   capped = [x, p].map(field => Field { ..field, ceiling: 0 })
   expect estimate_at_start(capped + [q], 1) == (Estimate { damage: 700, steps: 3 }, false)
   expect estimate_at_start(capped + [Field { ..q, is_essential: true }], 1) == (none, false)
@@ -77,18 +77,18 @@ test "a scout ends with the best chain for all of the fields" {
   expect followed == ["q", "p", "x"]
 }
 
-test "it finds a conflict between essential fields without following the others" {
+test "a scout finds a conflict between essential fields without following the others" {
   essential = [q, p].map(field => Field { ..field, is_essential: true })
   expect scouted(choice_of_rivals(), 4, essential + [x]) == (none, ["q", "p"])
 }
 
-test "fields whose ceilings are broken get half of its next places" {
+test "fields whose ceilings are broken get half of the next places on a scout's shortlist" {
   others = ["u", "v", "w"].map(name => Field { name })
   capped = [p, q].map(field => Field { ..field, ceiling: 0 })
   expect scouted(choice_of_rivals(), 4, others + [x] + capped) == (none, ["q", "u", "p", "v"])
 }
 
-test "it doesn't end with a chain that breaks a requirement" {
+test "a scout doesn't end with a chain that breaks a requirement" {
   network = Network.new([
     Converter { name: "keep x", from: "a", to: "m", keeps: ["x"] },
     Converter { name: "stamp", from: "a", to: "m", defaults: ["id"] },

@@ -273,7 +273,7 @@ test "a converter that's plainly worse doesn't hold the search up if it only lac
   expect chosen(converters, []) == ids.map(id => "add {id}") + ["30 to z"]
 }
 
-test "nor if it only rounds a field, on the way to a forced choice" {
+test "a converter that's plainly worse doesn't hold the search up if it only rounds a field" {
   others = numbered("field ", 100)
   all = others + with_id.map(field => field.name)
   var converters = List<Converter>()
@@ -297,7 +297,7 @@ test "nor if it only rounds a field, on the way to a forced choice" {
   expect route.size == 32 and not route.any(name => name.starts_with("round"))
 }
 
-test "nor if it only lacks a copy" {
+test "a converter that's plainly worse doesn't hold the search up if it only lacks a copy" {
   spares = numbered("spare ", 30)
   all = spares + with_id.map(field => field.name)
   var converters = List<Converter>()

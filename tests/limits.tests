@@ -65,7 +65,7 @@ test "the default limit is enough for a ladder on which every field has a coarse
   expect route.outcomes.all(outcome => outcome.fate is not :lost(_))
 }
 
-test "and for the same ladder with ceilings" {
+test "the default limit is enough for a ladder with coarse copies and ceilings" {
   question = catalogs.backed_up_ladder(20)
   expect size_and_damage(question.with_every_ceiling(50).ask()) == (14, 2_150)
   expect size_and_damage(question.with_ceiling(49, ["x1", "x2"]).ask()) == (13, 2_250)

@@ -245,7 +245,7 @@ test "the route is as good as any that the model can find" (seed: u64) {
   _ = compare(random_question(seed))
 }
 
-test "the same holds for many fixed questions, which include the awkward kinds" {
+test "the model agrees on many fixed questions, which include the awkward kinds" {
   set_time_limit(120s)
   found = List.filled_by(1500, seed => seed).filter_map(seed => compare(random_question(u64(seed))))
   expect 500 < found.size < 1250
@@ -305,11 +305,11 @@ fn with_random_rules(edit rng: random.Rng, take plain: Converter, all: [Text]) -
   converter
 }
 
-test "the route is as good as the model's for a wide record too" (seed: u64) {
+test "the route is as good as the model's for a wide record" (seed: u64) {
   _ = compare(wide_question(seed))
 }
 
-test "the same holds for many fixed wide questions, which reach the extremes" {
+test "the model agrees on many fixed wide questions, which reach the extremes" {
   set_time_limit(120s)
   found = List.filled_by(400, seed => seed).filter_map(seed => compare(wide_question(u64(seed))))
   expect 250 < found.size < 390
@@ -361,12 +361,12 @@ fn copying_question(seed: u64) -> Question {
   with_copies(edit rng, question, [0, 0, 1, 1 + rng.below(99), 1 + rng.below(99), 99])
 }
 
-test "the route is as good as the model's with copies too" (seed: u64) {
+test "the route is as good as the model's when converters make copies" (seed: u64) {
   set_time_limit(300s)
   _ = compare(copying_question(seed))
 }
 
-test "the same holds for many fixed questions, whose answers often turn on their copies" {
+test "the model agrees on many fixed questions whose answers often turn on their copies" {
   set_time_limit(120s)
   var spread = 0, changed = 0, refused = 0
   for seed in 0..1200 {
@@ -418,12 +418,12 @@ fn ceiling_question(seed: u64) -> Question {
   question
 }
 
-test "the route is as good as the model's with ceilings too" (seed: u64) {
+test "the route is as good as the model's when fields have ceilings" (seed: u64) {
   set_time_limit(300s)
   _ = compare(ceiling_question(seed))
 }
 
-test "the same holds for many fixed questions, whose answers often turn on their ceilings" {
+test "the model agrees on many fixed questions whose answers often turn on their ceilings" {
   set_time_limit(120s)
   var changed = 0, exact = 0, over = 0, conflicts = 0
   for seed in 0..1200 {
@@ -498,7 +498,7 @@ test "the route is as good as the model's when the search needs a forecast" (see
   compare_behind(catalogs.rounding_detours(10, ["left", "right"], 1_000), 100_000, 22, question)
 }
 
-test "and when it needs a scout" {
+test "the route is as good as the model's when the search needs a scout" {
   set_time_limit(300s)
   web = webs.web(4, 19).with_importance(1_000, webs.the_four)
 

@@ -18,7 +18,7 @@ const xs = numbered("x", 30)
 
 fn rounding() -> Question { rounding_detours(30, p_and_q, 1_000) }
 
-test "weighty fields that exclude each other don't make the search weigh the lesser ones" {
+test "weighty rivals don't make the search weigh the lesser fields" {
   question = detours(30)
   route = question.ask(tight)
   expect size_and_damage(route) == (62, 100_000)
@@ -26,7 +26,7 @@ test "weighty fields that exclude each other don't make the search weigh the les
   expect question.ask().steps == route.steps
 }
 
-test "that holds whatever their importances are, and in whatever order they're listed" (seed: u64) {
+test "weighty rivals are found whatever the fields' importances and order are" (seed: u64) {
   var rng = random.new(seed), question = detours(30)
   for edit field in question.fields[..30] { field.importance = u32(1 + rng.below(9)) }
   for edit field in question.fields[30..] { field.importance = u32(10 + rng.below(1_000)) }
@@ -35,7 +35,7 @@ test "that holds whatever their importances are, and in whatever order they're l
   expect size_and_damage(question.ask(tight)) == (62, Int(lighter) * 100)
 }
 
-test "weighty fields that exclude each other don't make it weigh lesser ones that have ceilings" {
+test "weighty rivals don't make the search weigh lesser fields that have ceilings" {
   question = rounding().with_ceiling(each(0, 9, 10, 99), xs)
   expect size_and_damage(question.ask(tight)) == (62, 100_000)
 }
@@ -51,7 +51,7 @@ test "a conflict between ceilings is found without weighing the other fields" {
   expect with_trifles(rivals).with_ceiling(50, rivals).ask(tight) fails :ceilings_conflict
 }
 
-test "so is a weighty loss that a ceiling on a trifle forces" {
+test "a weighty loss that a ceiling on a trifle forces is found without weighing the other fields" {
   var question = with_trifles(["id", "p"]).with_ceiling(50, ["id"])
   question.fields[31].importance = 1_000
   expect size_and_damage(question.ask(tight)) == (62, 100_000)
@@ -78,12 +78,12 @@ test "a quick export of the rivals is taken if it does less damage" {
   expect size_and_damage(in_any_order(question).ask(modest)) == (1, 3_000)
 }
 
-test "it isn't taken if it does more" {
+test "a quick export of the rivals isn't taken if it does more damage" {
   question = detours(30).with_export(p_and_q).with_importance(29, p_and_q)
   expect size_and_damage(in_any_order(question).ask(modest)) == (62, 2_900)
 }
 
-test "it may keep some of the lesser fields" {
+test "a quick export of the rivals may keep some of the lesser fields" {
   question = detours(30).with_export(p_and_q + xs[..24])
   expect size_and_damage(in_any_order(question).ask(modest)) == (1, 600)
 }
@@ -97,7 +97,7 @@ test "a few small fields may be lost along with each rival" {
   expect size_and_damage(in_any_order(question).ask(modest)) == (62, 100_400)
 }
 
-test "fields that every converter keeps make no difference" {
+test "fields that every converter keeps don't hide the rivals" {
   question = each(
     detours(30).with_bystanders(numbered("e", 20), 1).with_essential(numbered("e", 20)),
     detours(30).with_bystanders(numbered("e", 30), 1_000),
@@ -107,7 +107,7 @@ test "fields that every converter keeps make no difference" {
   expect size_and_damage(in_any_order(question).ask(modest)) == (62, 100_000)
 }
 
-test "the lesser fields may be essential" {
+test "rivals are found if the lesser fields are essential" {
   route = in_any_order(rounding().with_essential(xs)).ask(modest)
   expect size_and_damage(route) == (62, 100_000)
   expect xs.all(name => route.fate(name) == :kept)
@@ -118,14 +118,14 @@ test "two ceilings that conflict are found among many" {
   expect in_any_order(question).ask(modest) fails :ceilings_conflict
 }
 
-test "so is a ceiling that forces a weighty loss" {
+test "a ceiling that forces a weighty loss is found among many" {
   question = rounding().with_importance(1, ["p"]).with_ceiling(50, xs + ["p"])
   route = in_any_order(question).ask(modest)
   expect size_and_damage(route) == (62, 100_000)
   expect route.fate("p") == :kept and route.fate("q") == :lost(60)
 }
 
-test "a stricter twin of a converter makes no difference" {
+test "a stricter twin of a converter doesn't hide the rivals" {
   twin = Converter { ..link("t", "end", xs + p_and_q), name: "strict", requires: xs }
   (importance, steps) = each((1, 62), (0, 32))
   question = detours(30).with_converters([twin]).with_importance(u32(importance), xs)
@@ -151,7 +151,7 @@ test "thirty ceilings that only conflict all together are found" {
   expect in_any_order(catalogs.rival_ceilings(30)).ask(modest) fails :ceilings_conflict
 }
 
-test "they may only exclude each other because of a requirement" {
+test "rivals are found if they only exclude each other because of a requirement" {
   all = xs + p_and_q
   question = detours(30).with_converters([
     Converter { ..link("s30", "t", all), requires: ["key"] },
@@ -162,7 +162,7 @@ test "they may only exclude each other because of a requirement" {
 }
 
 // These stages can harm the lesser fields in a billion ways, of which none is better than another.
-test "the ways of harming the lesser fields may be too many to list" {
+test "rivals are found if there are too many ways of harming the lesser fields to list" {
   hard = catalogs.forced_choices(30).with_rival_pairs(1)
   rivals = numbered("rival ", 2)
   question = hard.with_converters([link("s0", "pair 1", rivals)])
@@ -170,7 +170,7 @@ test "the ways of harming the lesser fields may be too many to list" {
   expect hard.with_ceiling(99, rivals).ask(modest) fails :ceilings_conflict
 }
 
-test "and they may be essential too" {
+test "rivals are found if there are too many ways of rounding essential fields to list" {
   lesser = numbered("x", 60)
   rounded = lesser.map(name => Coarsening { from: name, to: name, percent_lost: 10 })
   var converters = catalogs.forced_choices(30).catalog.converters
@@ -316,7 +316,7 @@ fn Plan.best(self) -> (Int, Int)? {
   routes.min()
 }
 
-test "any mix of those changes gets its best route, or is told of the conflict" (seed: u64) {
+test "a random question with rivals gets its best route, or is told of the conflict" (seed: u64) {
   set_time_limit(120s)
   var rng = random.new(seed)
   plan = random_plan(edit rng)

@@ -1,4 +1,4 @@
-// In a web of formats too, fields that exclude each other don't make the search try every way of
+// In a web of formats, fields that exclude each other don't make the search try every way of
 // harming the lesser fields.
 
 import routes { NoRoute }
@@ -6,18 +6,18 @@ import ./orders { in_any_order, with_converters_in_any_order }
 import ./questions { Question, numbered, size_and_damage, tenth_of_default }
 import ./webs { large_web, strict_web, the_four, web }
 
-test "a few fields may matter much more than the rest" {
+test "a web gets its best route when a few fields matter much more than the rest" {
   (importance, best) = each((1_000, (4, 32_220)), (100, (4, 5_220)), (1, (3, 1_910)))
   question = web(4, 19).with_importance(u32(importance), the_four)
   expect size_and_damage(in_any_order(question).ask(tenth_of_default)) == best
 }
 
-test "the best route may have to harm two of them" {
+test "the best route through a web may have to harm two weighty fields" {
   question = web(2, 14).with_importance(1_000, the_four)
   expect size_and_damage(in_any_order(question).ask(tenth_of_default)) == (7, 63_720)
 }
 
-test "fields that every converter keeps make no difference, whatever their rank" {
+test "fields that every converter in a web keeps make no difference, whatever their rank" {
   others = numbered("e", 30)
   weighty = web(4, 19).with_importance(1_000, the_four)
   question = each(
@@ -35,12 +35,12 @@ test "a short route through a large web takes a hundredth of the default limit" 
   expect size_and_damage(in_any_order(question).ask(limit)) == (2, 103_340)
 }
 
-test "essential fields that exclude each other are reported" {
+test "essential fields that exclude each other in a web are reported" {
   question = strict_web(12, 17).with_essential(the_four)
   expect in_any_order(question).ask(tenth_of_default) fails :essentials_conflict
 }
 
-test "so is the first essential field that can't get through" {
+test "the first essential field that can't get through a web is reported" {
   question = with_converters_in_any_order(strict_web(7, 7).with_essential(the_four))
   expect question.ask(tenth_of_default) fails :essential_lost("x0")
 
@@ -48,12 +48,12 @@ test "so is the first essential field that can't get through" {
   expect reversed.ask(tenth_of_default) fails :essential_lost("x3")
 }
 
-test "so are ceilings that exclude each other" {
+test "ceilings that exclude each other in a web are reported" {
   question = strict_web(6, 16).with_ceiling(10, the_four)
   expect in_any_order(question).ask(tenth_of_default) fails :ceilings_conflict
 }
 
-test "and so is a ceiling that can't be met" {
+test "a ceiling that can't be met in a web is reported" {
   question = strict_web(9, 29).with_ceiling(10, the_four)
   expect in_any_order(question).ask(tenth_of_default) fails :over_ceiling("x2")
 }
@@ -83,7 +83,7 @@ const harder_seeds: List<Int> = [
   65, 82, 135, 144, 252, 293, 321, 384, 397, 462, 470, 479, 500, 555, 647, 680, 694,
 ]
 
-test "webs of other shapes and sizes get their best routes, or the reasons why there are none" {
+test "random webs of many shapes and sizes get their best routes, or the reasons why there are none" {
   set_time_limit(300s)
   var found = List<(Int, Int)>(), refusals = List<NoRoute>()
   for seed in 0..700 {
