@@ -100,7 +100,7 @@ pub fn Tracker.trace_of(self, field: Str, edit budget: Budget) -> Trace {
     invariant followed <= @steps.size
       and are_places([Place { name, percent_lost }], field, @steps[..followed])
 
-    budget.spend(work.of_name(name) / 2)
+    budget.spend(work.of_finding(name))
     spec before = [Place { name, percent_lost }]
     ways = lookup.get(name)?.items() else {
       proof places_follow(before, lookup, [], field, @steps, followed)
@@ -128,21 +128,14 @@ pub fn Tracker.trace_of(self, field: Str, edit budget: Budget) -> Trace {
   // With no copies, following the field has paid for its one place, unless that has a long name.
   // Such a chain may have no steps, and then mustn't fail.
   if @has_copies {
-    budget.spend(work_to_list(places))
+    budget.spend(work.of_places(places.map(place => place.name[..])))
   } else {
-    budget.count(2 * work.of_keeping(name))
+    budget.count(work.of_lone_place(name))
   }
 
   places.sort_by(place => (place.percent_lost, place.name != field, place.name[..]))
   prove are_places(places, field, @steps)
   Trace { fate: fate_in(places[0], field), places }
-}
-
-// The work of sorting a field's places and keeping them in a route, where its fate repeats a name.
-// It's mostly a price on their memory.
-fn work_to_list(places: [Place]) -> Int {
-  prices = places.map(place => 12 * work.of_name(place.name))
-  prices.sum() + (prices.max() else 0)
 }
 
 fn fate_in(place: Place, field: Str) -> Fate {
@@ -155,13 +148,13 @@ fn hand_on(places: [Place], lookup: Lookup, edit budget: Budget) -> List<Place> 
   claim succeeds or budget.is_limited()
   claim if succeeds { are_handed_on(places, lookup, result) }
 
-  budget.spend(2 * work.allocation)
+  budget.spend(2 * work.allocation)  // One is for the map, and one for the result.
   var best = Map<Text, Loss>()
   for at, place in places {
     invariant every name, least in best { is_sent(places, lookup, name, least) }
     invariant are_taken(places[..at], lookup, best)
 
-    budget.spend(work.of_name(place.name) / 2)
+    budget.spend(work.of_finding(place.name))
     ways = lookup.get(place.name)?.items() else continue
     for done, way in ways {
       invariant every name, least in best { is_sent(places, lookup, name, least) }

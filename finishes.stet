@@ -56,9 +56,7 @@ pub fn by_way_of(
 
     budget.spend(2 * allocation + (edge.requires.size + rest.needs.size) * storing)
     needs = needs_before(edge, rest.needs, suppliers, is_watched) else continue
-
-    // The price of a column is mostly for its memory.
-    budget.spend(size * 2 * lookup + edge.move_count * lookup)
+    budget.spend(size * work.column + edge.move_count * lookup)
     ending = ending_before(edge, rest.ending, columns, size)
     found.push(Finish { ending, needs, steps: rest.steps + 1 })
   }

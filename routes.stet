@@ -13,7 +13,7 @@ import ./fates
 import ./network { Format, Network }
 import ./search
 import ./walks { damage_on, may_take, takes }
-import ./work { Budget, of_keeping, of_name }
+import ./work { Budget }
 
 pub type Converter = converters.Converter
 pub type Coarsening = converters.Coarsening
@@ -185,13 +185,12 @@ fn Catalog.best_steps(
 
   proof walk_has_a_chain(self, source, target)
 
-  // The searches, and then the route or the refusal, hold up to this many copies of a field's name.
-  budget.spend(8 * fields.sum(field => of_keeping(field.name)))
+  budget.spend(fields.sum(field => work.of_field(field.name)))
   steps = @search(source, target, fields, edit budget)
     else fail @obstacle(source, target, fields, edit budget)
 
   // Making a Route of the steps is as much work again as the search paid for them.
-  for step in steps { budget.spend(work_to_follow(step)) }
+  for step in steps { budget.spend(work.of_step(step)) }
   steps
 }
 
@@ -225,29 +224,11 @@ fn Catalog.search(
   }
 
   chain = try search.best_chain(@network, source, target, fields, edit budget)
-  for index in chain { budget.spend(work_to_follow(@converters[index])) }
+  for index in chain { budget.spend(work.of_step(@converters[index])) }
   steps = chain.map(index => @converters[index])
   proof walks.walk_matches_chain(@network, source, target, chain, from, to, steps, fields)
   steps
 }
-
-// The work of copying a step into a route and indexing it. A route may take one large converter
-// thousands of times.
-fn work_to_follow(step: Converter) -> Int {
-  passed = step.keeps.sum(name => work_to_pass(name, name))
-    + step.renames.sum(((from, to)) => work_to_pass(from, to))
-    + step.coarsens.sum(each => work_to_pass(each.from, each.to))
-    + step.copies.sum(each => work_to_pass(each.from, each.to))
-  listed =
-    step.requires.sum(work_to_copy) + step.loses.sum(work_to_copy) + step.defaults.sum(work_to_copy)
-  passed + listed + work_to_copy(step.name) + work_to_copy(step.from) + work_to_copy(step.to)
-}
-
-fn work_to_pass(from: Str, to: Str) -> Int {
-  4 * max(of_name(from), of_name(to)) + 2 * (of_keeping(from) + of_keeping(to))
-}
-
-fn work_to_copy(name: Str) -> Int { of_name(name) + of_keeping(name) }
 
 // Finds out why there's no route, by asking for less and less of one.
 fn Catalog.obstacle(

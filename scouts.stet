@@ -38,10 +38,7 @@ fn Scout.new(whole: Problem, edit budget: Budget) -> Scout {
   claim succeeds or budget.is_limited()
   claim if succeeds { result.is_underway(whole) }
 
-  // It keeps a copy of each name, and up to three more while it checks the ceilings.
-  budget.spend(
-    whole.fields.sum(field => work.of_name(field.name) + 4 * work.of_keeping(field.name))
-  )
+  budget.spend(whole.fields.sum(field => work.of_scouting(field.name)))
   budget.spend(whole.network.slots.size * glance)
   shortlist = Shortlist {
     ranked: copy whole.fields,

@@ -3,7 +3,7 @@
 import ./fates { all_lost, most_coarsened }
 import ./network { Edge, Position, Slot }
 import ./prospects { is_set }
-import ./work { Budget, allocation, copying, glance, lookup, storing }
+import ./work { Budget, allocation, copying, glance, lookup }
 
 // One value of the field at this index. A search keeps millions of these, so they're packed.
 pub data Value { field: u32, percent_lost: u8 where it <= 99, slot: u32 }
@@ -39,7 +39,7 @@ pub fn Values.after(self, edge: Edge, may_arrive: [Bool], edit budget: Budget) -
   claim succeeds or budget.is_limited()
   claim if succeeds { are_moved(@all, edge, may_arrive, result.all) }
 
-  budget.count(allocation + @span() * 3 * glance + @all.size * 4 * lookup)
+  budget.count(work.of_moving(@all.size, @span()))
   var all = List<Value>()
   all.reserve_exact(@all.size)
   for at, value in @all {
@@ -159,9 +159,7 @@ fn bits_for(first: Int, end: Int) -> u64 {
 // It's more for values that are plainly better than others. It isn't a measure of damage.
 pub fn Values.condition(self) -> Int { @all.sum(value => all_lost - Int(value.percent_lost)) }
 
-pub fn Values.work_to_keep(self) -> Int {
-  allocation + @field_count * storing + (@span() - @field_count) * copying
-}
+pub fn Values.work_to_keep(self) -> Int { work.of_state(@field_count, @span() - @field_count) }
 
 // The length of a pass over the fields and their values.
 pub fn Values.span(self) -> Size { max(@field_count, @all.size) }

@@ -1,7 +1,10 @@
-// Counts the work of one call, so that the call can give up.
+// Counts the work of one call, so that the call can give up, and has the price of each kind of
+// work. Elsewhere, code only says how many of these it does.
 //
 // Other modules can see how much is spent, but not how much is left. So a limit can stop a call,
 // but it can't steer it to a different answer.
+
+import ./converters { Converter }
 
 pub type WorkLimit = at_most(Size) | unlimited
 
@@ -29,16 +32,85 @@ pub const allocation = 60
 // their memory.
 pub const copying = 96
 
-// Copying a name and looking it up.
-pub fn of_name(name: Str) -> Size { 40 + name.size / 2 }
-
-// Keeping one copy of a name, which is a price on its memory. The other prices allow for a name of
-// ordinary length, so only the bytes after that are counted.
-pub fn of_keeping(name: Str) -> Size { max(name.size - 64, 0) * 6 }
+// Making or keeping one column of a finish, which is mostly a price on its memory.
+pub const column = 8
 
 // Sorting small items, which takes a pass over them for each bit of their number.
 pub fn of_sorting(count: Size) -> Int {
   count * (64 - Int(u64(count).leading_zeros())) * 2 * glance
+}
+
+// Taking values along an edge, where `span` is the length of a pass over them and their fields.
+pub fn of_moving(values: Size, span: Size) -> Int {
+  passes = 3
+  lookups_per_value = 4
+  allocation + span * passes * glance + values * lookups_per_value * lookup
+}
+
+// Keeping a state, whose fields have this many values beyond one each.
+pub fn of_state(fields: Size, further_values: Int) -> Int {
+  allocation + fields * storing + further_values * copying
+}
+
+// The prices below go by the lengths of names.
+
+// Copying a name and looking it up.
+pub fn of_name(name: Str) -> Size { 40 + name.size / 2 }
+
+// Looking a name up without copying it.
+pub fn of_finding(name: Str) -> Size { of_name(name) / 2 }
+
+// Keeping copies of a name, which is a price on their memory. The other prices allow for a name of
+// ordinary length, so only the bytes after that are counted.
+fn of_keeping(name: Str, copies: Size) -> Size {
+  ordinary_size = 64
+  per_byte = 6
+  max(name.size - ordinary_size, 0) * per_byte * copies
+}
+
+// Holding a field's name in the searches, and then in the route or the refusal.
+pub fn of_field(name: Str) -> Size { of_keeping(name, copies: 8) }
+
+// A scout keeps its own copy of a field's name, and up to three more while it checks the ceilings.
+pub fn of_scouting(name: Str) -> Size { of_name(name) + of_keeping(name, copies: 4) }
+
+// Copying a step into a route and indexing it. A route may take one large converter thousands of
+// times.
+pub fn of_step(step: Converter) -> Int {
+  passed = step.keeps.sum(name => of_transfer(name, name))
+    + step.renames.sum(((from, to)) => of_transfer(from, to))
+    + step.coarsens.sum(each => of_transfer(each.from, each.to))
+    + step.copies.sum(each => of_transfer(each.from, each.to))
+  listed =
+    step.requires.sum(of_mention) + step.loses.sum(of_mention) + step.defaults.sum(of_mention)
+  passed + listed + of_mention(step.name) + of_mention(step.from) + of_mention(step.to)
+}
+
+// A field that a step passes on is copied and looked up several times as the route is made, and its
+// names are kept both in the step and in the step's index.
+fn of_transfer(from: Str, to: Str) -> Int {
+  times_handled = 4
+  times_handled * max(of_name(from), of_name(to))
+    + of_keeping(from, copies: 2)
+    + of_keeping(to, copies: 2)
+}
+
+// Any other name in a step is just copied with it.
+fn of_mention(name: Str) -> Int { of_name(name) + of_keeping(name, copies: 1) }
+
+// Keeping a field's only place in a route, where its fate repeats the name.
+pub fn of_lone_place(name: Str) -> Size { of_keeping(name, copies: 2) }
+
+// Sorting a field's places and keeping them in a route, where its fate may repeat any of the names.
+pub fn of_places(names: [Str]) -> Int {
+  longest = names.max_by(name => name.size) else return 0
+  names.sum(of_place) + of_place(longest)
+}
+
+// Copies can multiply places, so this is mostly a price on their memory.
+fn of_place(name: Str) -> Size {
+  names_per_place = 12
+  names_per_place * of_name(name)
 }
 
 pub data Exhausted {}
