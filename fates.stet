@@ -56,6 +56,9 @@ type Lookup = Map<Text, Few<Place>>
 
 pub data Trace { fate: Fate, places: List<Place> }
 
+// A field arrives in some places, in no particular order, or is dropped by the step at an index.
+type Journey = arrived(List<Place>) | dropped(Size)
+
 pub fn Tracker.new(steps: [Converter]) -> Tracker {
   claim result.steps == steps
 
@@ -88,10 +91,42 @@ fn lookup_for(step: Converter) -> Lookup {
   lookup
 }
 
-// Defaults play no part in this, so they can't bring a lost field back or give it a place.
 pub fn Tracker.trace_of(self, field: Str, edit budget: Budget) -> Trace {
   claim succeeds or (budget.is_limited() and @steps.size > 0)
   claim if succeeds { is_report(result.fate, result.places, field, @steps) }
+
+  var places = match @follow(field, edit budget) {
+    :arrived(reached) => reached
+    :dropped(at) => return Trace { fate: :lost(at), places: [] }
+  }
+
+  @pay_to_list(places, edit budget)
+  places.sort_by(place => (place.percent_lost, place.name != field, place.name[..]))
+  prove are_places(places, field, @steps)
+  Trace { fate: fate_in(places[0], field), places }
+}
+
+// With no copies, following the field has paid for its one place, unless that has a long name. Such
+// a chain may have no steps, and then mustn't fail.
+fn Tracker.pay_to_list(self, places: [Place], edit budget: Budget) {
+  claim succeeds or (budget.is_limited() and @steps.size > 0)
+
+  if @has_copies {
+    budget.spend(work.of_places(places.map(place => place.name[..])))
+  } else {
+    budget.count(work.of_lone_place(places[0].name))
+  }
+}
+
+// Defaults play no part in this, so they can't bring a lost field back or give it a place.
+fn Tracker.follow(self, field: Str, edit budget: Budget) -> Journey {
+  claim succeeds or (budget.is_limited() and @steps.size > 0)
+  claim if succeeds {
+    match result {
+      :arrived(places) => places.size > 0 and are_places(places, field, @steps)
+      :dropped(at) => is_report(:lost(at), [], field, @steps)
+    }
+  }
 
   // Most fields never have a second value, and are many times as quick to follow until they do.
   var name = field, percent_lost: Loss = 0, followed: Size = 0
@@ -105,7 +140,7 @@ pub fn Tracker.trace_of(self, field: Str, edit budget: Budget) -> Trace {
     ways = lookup.get(name)?.items() else {
       proof places_follow(before, lookup, [], field, @steps, followed)
       proof last_value_is_dropped(before, field, @steps, followed)
-      return Trace { fate: :lost(followed), places: [] }
+      return :dropped(followed)
     }
 
     [way] = ways else break
@@ -122,20 +157,10 @@ pub fn Tracker.trace_of(self, field: Str, edit budget: Budget) -> Trace {
     spec before = places
     places = hand_on(places, @lookups[at], edit budget)
     proof places_follow(before, @lookups[at], places, field, @steps, at)
-    if places.is_empty() { return Trace { fate: :lost(at), places: [] } }
+    if places.is_empty() { return :dropped(at) }
   }
 
-  // With no copies, following the field has paid for its one place, unless that has a long name.
-  // Such a chain may have no steps, and then mustn't fail.
-  if @has_copies {
-    budget.spend(work.of_places(places.map(place => place.name[..])))
-  } else {
-    budget.count(work.of_lone_place(name))
-  }
-
-  places.sort_by(place => (place.percent_lost, place.name != field, place.name[..]))
-  prove are_places(places, field, @steps)
-  Trace { fate: fate_in(places[0], field), places }
+  :arrived(places)
 }
 
 fn fate_in(place: Place, field: Str) -> Fate {
