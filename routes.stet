@@ -11,7 +11,7 @@ import ./chains {
 import ./converters
 import ./fates
 import ./network { Format, Network }
-import ./search
+import ./search/search
 import ./walks { damage_on, may_take, takes }
 import ./work { Budget }
 

@@ -1,9 +1,9 @@
 // The best that the fields can be on reaching each format, if each could take its own way there.
 
-import ./network { Format, Network }
+import ../network { Format, Network }
 import ./prospects { Prospects }
 import ./values { Values, are_all_in, go_to }
-import ./work { Budget, glance }
+import ../work { Budget, glance }
 
 // The order of the formats only affects the time. It's quickest if most edges lead to later ones.
 pub fn best_cases(

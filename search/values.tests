@@ -1,4 +1,4 @@
-import ./few
+import ../few
 
 // Each move is the slot that it leaves, the slot that it enters and the percentage that it loses.
 fn along(values: Values, moves: [(Slot, Slot, u8)], dead_end: Slot? = none) -> Values {

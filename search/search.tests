@@ -1,4 +1,4 @@
-import ./converters { Converter }
+import ../converters { Converter }
 
 // The short way to m loses x, and the detour doesn't. From there, p or q has to go.
 // The formats are numbered as they're first mentioned: a, m, b, z and end.

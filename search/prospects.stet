@@ -4,10 +4,10 @@
 
 part proofs/prospects
 
-import ./fates { all_lost, most_coarsened }
-import ./network { Edge, Format, Network, Position, Slot, fits, is_in }
-import ./walks { edge_at, format_at, is_direct, is_held, loss_from, reaches }
-import ./work { Budget, allocation, glance, lookup, storing }
+import ../fates { all_lost, most_coarsened }
+import ../network { Edge, Format, Network, Position, Slot, fits, is_in }
+import ../walks { edge_at, format_at, is_direct, is_held, loss_from, reaches }
+import ../work { Budget, allocation, glance, lookup, storing }
 
 // The least that a field in each slot has still to lose, on chains that end with one edge. That's
 // all_lost if it can't arrive.

@@ -1,9 +1,9 @@
 // Where the fields that a search follows have their values, at the end of some chain.
 
-import ./fates { all_lost, most_coarsened }
-import ./network { Edge, Position, Slot }
+import ../fates { all_lost, most_coarsened }
+import ../network { Edge, Position, Slot }
 import ./prospects { is_set }
-import ./work { Budget, allocation, copying, glance, lookup }
+import ../work { Budget, allocation, copying, glance, lookup }
 
 // One value of the field at this index. A search keeps millions of these, so they're packed.
 pub data Value { field: u32, percent_lost: u8 where it <= 99, slot: u32 }

@@ -16,22 +16,22 @@ part forecasts, hopes, races, rounds, scouts
 part proofs/forecasts, proofs/hopes, proofs/scouts, proofs/search
 
 import ./best_cases { are_best_cases, best_cases }
-import ./chains {
+import ../chains {
   Field, add_damage, is_at_most, max_fields, most_damage_per_field, most_loss, tolerates,
 }
-import ./fates { all_lost, most_coarsened }
+import ../fates { all_lost, most_coarsened }
 import ./finishes {
   Column, Finish, blurred, by_way_of, can_supply, column_of, dead_end, goes_before, offer,
   stand_for, stands_for, unreached,
 }
-import ./network { Edge, Format, Network, Position, Slot }
+import ../network { Edge, Format, Network, Position, Slot }
 import ./prospects { Ending, Prospects, foresees, has_moves, is_floor_on, is_set }
 import ./values { Value, Values, are_all_in, are_moved, are_renumbered, go_to, has_as_good }
-import ./walks {
+import ../walks {
   damage_on, edge_at, format_at, is_direct, is_held, is_walk, is_tolerable, loss_on, may_take,
   reaches, slot_of, slots_of,
 }
-import ./work { Budget, allocation, fetch, glance, lookup, storing }
+import ../work { Budget, allocation, fetch, glance, lookup, storing }
 
 // The record, at the end of some chain.
 data State {

@@ -1,10 +1,10 @@
 // Ways to finish a chain from one format, each summed up by what it asks of a record and what it
 // costs. A finish may stand for several ways, and is then at least as hopeful as each of them.
 
-import ./fates { all_lost, most_coarsened }
-import ./network { Edge, Position, Slot }
+import ../fates { all_lost, most_coarsened }
+import ../network { Edge, Position, Slot }
 import ./prospects { Ending, left_in }
-import ./work { Budget, allocation, glance, lookup, storing }
+import ../work { Budget, allocation, glance, lookup, storing }
 
 // A finish only has entries for its own format's slots, so they have numbers of their own.
 pub type Column = Size

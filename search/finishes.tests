@@ -1,4 +1,4 @@
-import ./few
+import ../few
 
 // The first two columns are the shared ones.
 fn finish(losses: [u8], steps: Size, needs: [Slot] = []) -> Finish {

@@ -1,4 +1,4 @@
-import ./converters { Coarsening, Converter }
+import ../converters { Coarsening, Converter }
 
 test "each field has the best that any way brings it, in whatever order the formats are taken" {
   rounded = Coarsening { from: "y", to: "y", percent_lost: 10 }
