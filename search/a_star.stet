@@ -162,7 +162,8 @@ fn Search.visit(
       }
     }
 
-    candidate = problem.candidate(state, Link { visit, edge }, forecast, edit budget) else continue
+    candidate =
+      candidate_for(problem, state, Link { visit, edge }, forecast, edit budget) else continue
     @queue.push(candidate, comes_first)
   }
 
@@ -185,69 +186,76 @@ fn Search.visit(
 }
 
 // Returns none if the link's edge can't be taken from this state.
-fn Problem.candidate(
-  self,
+fn candidate_for(
+  problem: Problem,
   state: State,
   link: Link,
   forecast: Forecast?,
   edit budget: Budget,
 ) -> Candidate? {
-  proved require @may_trust(forecast)
+  proved require problem.may_trust(forecast)
   claim succeeds or budget.is_limited()
   claim if succeeds and result is some(found) {
     found.link == link
-      and if @is_real(state) and @leaves(state, link.edge) { @is_honest_from(state, found) }
+      and if problem.is_real(state) and problem.leaves(state, link.edge) {
+        problem.is_honest_from(state, found)
+      }
   }
 
   claim every walk: List<Size> {
     every at in 0..walk.size {
-      if succeeds and @is_rival(walk) and @covers(state, walk, at) and walk[at] == link.edge {
-        result is some(found) and @is_no_worse(found, walk)
+      if succeeds
+          and problem.is_rival(walk)
+          and problem.covers(state, walk, at)
+          and walk[at] == link.edge {
+        result is some(found) and problem.is_no_worse(found, walk)
       }
     }
   }
 
-  edge = @network.edges[link.edge]
+  edge = problem.network.edges[link.edge]
   for slot in edge.requires {
-    budget.spend(if @is_watched[slot] { lookup } else { glance })
-    if @is_watched[slot] and not state.populated.has(slot) { return none }
+    budget.spend(if problem.is_watched[slot] { lookup } else { glance })
+    if problem.is_watched[slot] and not state.populated.has(slot) { return none }
   }
 
-  values = state.values.after(edge, @prospects.may_arrive, edit budget)
+  values = state.values.after(edge, problem.prospects.may_arrive, edit budget)
   prove every walk: List<Size> {
     every at in 0..walk.size {
-      if @is_rival(walk) and @covers(state, walk, at) and walk[at] == link.edge {
-        @are_ahead(values.all, walk, at + 1)
+      if problem.is_rival(walk) and problem.covers(state, walk, at) and walk[at] == link.edge {
+        problem.are_ahead(values.all, walk, at + 1)
       }
     }
   } by {
-    moves_keep_ahead(self, state.values.all, values.all, walk, at)
+    moves_keep_ahead(problem, state.values.all, values.all, walk, at)
   }
 
-  least_damage = try @least_damage(values, edit budget)
-  prove if @is_real(state) and @leaves(state, link.edge) {
-    is_walk(@network, @from, edge.to, state.walk + [link.edge])
-      and damage_on(@network, @from, state.walk + [link.edge], @fields) <= least_damage
-      and is_tolerable(@network, @from, state.walk + [link.edge], @fields)
+  least_damage = try least_damage_ahead(problem, values, edit budget)
+  prove if problem.is_real(state) and problem.leaves(state, link.edge) {
+    is_walk(problem.network, problem.from, edge.to, state.walk + [link.edge])
+      and damage_on(problem.network, problem.from, state.walk + [link.edge], problem.fields)
+        <= least_damage
+      and is_tolerable(problem.network, problem.from, state.walk + [link.edge], problem.fields)
   } by {
-    moves_stay_real(self, state, link.edge, values.all)
+    moves_stay_real(problem, state, link.edge, values.all)
   }
 
-  steps_left = @prospects.steps_left[edge.to] else panic("each usable edge leads to the target")
-  populated = @populated_after(state, edge, edit budget)
+  steps_left =
+    problem.prospects.steps_left[edge.to] else panic("each usable edge leads to the target")
+  populated = problem.populated_after(state, edge, edit budget)
   var least = Estimate { damage: least_damage, steps: steps_left }
-  if forecast is some(ahead) and edge.to != @to {
+  if forecast is some(ahead) and edge.to != problem.to {
     prove every walk: List<Size> {
       every at in 0..walk.size {
-        if @is_rival(walk) and @covers(state, walk, at) and walk[at] == link.edge {
-          @is_level(edge.to, values.all, populated, walk, at + 1)
+        if problem.is_rival(walk) and problem.covers(state, walk, at) and walk[at] == link.edge {
+          problem.is_level(edge.to, values.all, populated, walk, at + 1)
         }
       }
     } by {
-      watched_values_follow(self, state.populated, populated, walk, at)
+      watched_values_follow(problem, state.populated, populated, walk, at)
     }
 
-    least = max(least, try ahead.estimate(self, edge.to, values, populated, edit budget))
+    least = max(least, try ahead.estimate(problem, edge.to, values, populated, edit budget))
   }
 
   Candidate {

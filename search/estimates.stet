@@ -9,37 +9,40 @@ Estimate is Ordered
 
 // The least damage that a chain can end with once its fields have these values. It's exact in the
 // target, and none if a field is sure to lose more than it may.
-fn Problem.least_damage(self, values: Values, edit budget: Budget) -> Int? {
+fn least_damage_ahead(problem: Problem, values: Values, edit budget: Budget) -> Int? {
   claim succeeds or budget.is_limited()
-  claim if succeeds and result is some(least) { @is_paid_for(values.all, least) }
+  claim if succeeds and result is some(least) { problem.is_paid_for(values.all, least) }
   claim every walk: List<Size> {
     every at in 1..walk.size + 1 {
-      if succeeds and @is_rival(walk) and @are_ahead(values.all, walk, at) {
-        result is some(least) and least <= damage_on(@network, @from, walk, @fields)
+      if succeeds and problem.is_rival(walk) and problem.are_ahead(values.all, walk, at) {
+        result is some(least)
+          and least <= damage_on(problem.network, problem.from, walk, problem.fields)
       }
     }
   }
 
   prove every walk: List<Size> {
     every at in 1..walk.size + 1 {
-      if @is_rival(walk) and @are_ahead(values.all, walk, at) {
-        any ending in @prospects.endings { @foresees_all(ending, values.all, walk) }
+      if problem.is_rival(walk) and problem.are_ahead(values.all, walk, at) {
+        any ending in problem.prospects.endings { problem.foresees_all(ending, values.all, walk) }
       }
     }
   }
 
   var least: Int? = none
-  for at, ending in @prospects.endings {
+  for at, ending in problem.prospects.endings {
     invariant every walk: List<Size> {
-      every earlier in @prospects.endings[..at] {
-        if @foresees_all(earlier, values.all, walk) {
-          least is some(so_far) and so_far <= damage_on(@network, @from, walk, @fields)
+      every earlier in problem.prospects.endings[..at] {
+        if problem.foresees_all(earlier, values.all, walk) {
+          least is some(so_far)
+            and so_far <= damage_on(problem.network, problem.from, walk, problem.fields)
         }
       }
     }
 
     budget.spend(2 * glance)
-    damage = @least_damage_by(ending, values, least else Int.max_value(), edit budget) else continue
+    damage = least_damage_by(problem, ending, values, least else Int.max_value(), edit budget)
+      else continue
     least = damage
   }
 
@@ -47,26 +50,29 @@ fn Problem.least_damage(self, values: Values, edit budget: Budget) -> Int? {
 }
 
 // Returns none as soon as a field has lost more than it may, or the damage has reached `to_beat`.
-fn Problem.least_damage_by(
-  self,
+fn least_damage_by(
+  problem: Problem,
   ending: Ending,
   values: Values,
   to_beat: Int,
   edit budget: Budget,
 ) -> Int? {
-  claim if result is some(least) { @is_paid_for(values.all, least) and least <= max(to_beat, 0) }
+  claim if result is some(least) {
+    problem.is_paid_for(values.all, least) and least <= max(to_beat, 0)
+  }
+
   claim every walk: List<Size> {
-    if @foresees_all(ending, values.all, walk) {
+    if problem.foresees_all(ending, values.all, walk) {
       if result is some(least) {
-        least <= damage_on(@network, @from, walk, @fields)
+        least <= damage_on(problem.network, problem.from, walk, problem.fields)
       } else {
-        to_beat <= damage_on(@network, @from, walk, @fields)
+        to_beat <= damage_on(problem.network, problem.from, walk, problem.fields)
       }
     }
   }
 
   var damage = 0, next: Size = 0
-  for at, field in @fields {
+  for at, field in problem.fields {
     invariant damage <= at * most_damage_per_field
 
     // The values that have been read are just those of the earlier fields.
@@ -74,11 +80,11 @@ fn Problem.least_damage_by(
       and every index, value in values.all { (index < next) == (value.field < at) }
 
     // The estimate lies between the damage that's already done and what any rival ends with.
-    invariant damage >= damage_in(@fields, values.all, at)
-      and are_tolerable(@fields, values.all, at)
+    invariant damage >= damage_in(problem.fields, values.all, at)
+      and are_tolerable(problem.fields, values.all, at)
     invariant every walk: List<Size> {
-      if @foresees_all(ending, values.all, walk) {
-        damage <= damage_on(@network, @from, walk, @fields[..at])
+      if problem.foresees_all(ending, values.all, walk) {
+        damage <= damage_on(problem.network, problem.from, walk, problem.fields[..at])
       }
     }
 
@@ -100,12 +106,12 @@ fn Problem.least_damage_by(
     }
 
     damage = add_damage(damage, field, percent_lost)
-    if at + 1 < @floors.size { damage = max(damage, @floors[at + 1]) }
+    if at + 1 < problem.floors.size { damage = max(damage, problem.floors[at + 1]) }
     prove every walk: List<Size> {
-      if @foresees_all(ending, values.all, walk) {
-        percent_lost <= loss_on(@network, @from, walk, field)
-          and damage <= damage_on(@network, @from, walk, @fields[..at + 1])
-          and damage <= damage_on(@network, @from, walk, @fields)
+      if problem.foresees_all(ending, values.all, walk) {
+        percent_lost <= loss_on(problem.network, problem.from, walk, field)
+          and damage <= damage_on(problem.network, problem.from, walk, problem.fields[..at + 1])
+          and damage <= damage_on(problem.network, problem.from, walk, problem.fields)
       }
     }
 

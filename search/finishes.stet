@@ -24,6 +24,11 @@ pub data Finish {
   steps: Size,
 }
 
+// Whether a record has all of the watched slots that it needs.
+pub fn Finish.is_open_to(self, populated: Set<Slot>, is_watched: [Bool]) -> Bool {
+  @needs.all(slot => populated.has(slot) or not is_watched[slot])
+}
+
 // Returns the finishes that begin with this edge and go on as the later ones do. They have `size`
 // columns, and only the watched slots' requirements count.
 pub fn by_way_of(

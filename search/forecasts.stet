@@ -36,11 +36,11 @@ fn Forecast.new(problem: Problem, width: Size, edit budget: Budget) -> Forecast 
   budget.spend(
     (network.formats.size + network.edges.size) * allocation + network.slots.size * lookup
   )
-  order = problem.formats_from_last()
+  order = formats_from_last(problem)
   start = problem.start(edit budget).values
   best = best_cases(network, problem.prospects, problem.from, start, order.reversed(), edit budget)
   var columns = problem.prospects.may_arrive.map(may => if may { unreached } else { dead_end })
-  weights = best.map(values => problem.give_columns(values, edit columns))
+  weights = best.map(values => give_columns(problem, values, edit columns))
   var sites = List<Site>()
   for format, values in best {
     invariant sites.size == format
@@ -61,7 +61,7 @@ fn Forecast.new(problem: Problem, width: Size, edit budget: Budget) -> Forecast 
   var forecast = Forecast.at_target(problem, columns)
 
   // An edge is stale until the finishes after it have been taken back along it.
-  incoming = problem.incoming()
+  incoming = incoming_edges(problem)
   var is_stale = List.filled(network.edges.size, false)
   mark(incoming[problem.to], edit is_stale)
   while is_stale.has(true) {
@@ -201,7 +201,7 @@ fn Forecast.finishes_by(
     }
 
     budget.spend(allocation)
-    damage = problem.least_damage_by(finish.ending, site.best_case, Int.max_value(), edit budget)
+    damage = least_damage_by(problem, finish.ending, site.best_case, Int.max_value(), edit budget)
     if damage is not none { allowed.push(finish) }
   }
 
@@ -295,9 +295,9 @@ fn Forecast.estimate(
     }
 
     budget.spend((2 + by_column.span()) * glance + finish.needs.size * lookup)
-    if not problem.can_take(finish, populated) { continue }
+    if not finish.is_open_to(populated, problem.is_watched) { continue }
     to_beat = if least is some(so_far) { so_far.damage + 1 } else { Int.max_value() }
-    damage = problem.least_damage_by(finish.ending, by_column, to_beat, edit budget) else continue
+    damage = least_damage_by(problem, finish.ending, by_column, to_beat, edit budget) else continue
     found = Estimate { damage, steps: finish.steps }
     least = min(least else found, found)
   }
@@ -305,13 +305,9 @@ fn Forecast.estimate(
   least
 }
 
-fn Problem.can_take(self, finish: Finish, populated: Set<Slot>) -> Bool {
-  finish.needs.all(slot => populated.has(slot) or not @is_watched[slot])
-}
-
 // Gives a column to each slot that these values are in, and returns the weights of the columns. A
 // field with no importance still counts for something, since it has to get through.
-fn Problem.give_columns(self, values: Values, edit columns: [Column]) -> List<F64> {
+fn give_columns(problem: Problem, values: Values, edit columns: [Column]) -> List<F64> {
   var weights = List.filled(unreached + 1, 0.0)
   for value in values.all {
     if columns[value.slot] <= unreached {
@@ -319,25 +315,25 @@ fn Problem.give_columns(self, values: Values, edit columns: [Column]) -> List<F6
       weights.push(0.0)
     }
 
-    weights[columns[value.slot]] += F64(max(@fields[value.field].importance, 1))
+    weights[columns[value.slot]] += F64(max(problem.fields[value.field].importance, 1))
   }
 
   weights
 }
 
 // Lists the formats on the way, each after those that it leads to, except where there's a cycle.
-fn Problem.formats_from_last(self) -> List<Format> {
-  var order = List<Format>(), is_seen = List.filled(@network.formats.size, false)
-  var path: List<(Format, Size)> = [(@from, 0)]
-  is_seen[@from] = true
+fn formats_from_last(problem: Problem) -> List<Format> {
+  var order = List<Format>(), is_seen = List.filled(problem.network.formats.size, false)
+  var path: List<(Format, Size)> = [(problem.from, 0)]
+  is_seen[problem.from] = true
   while path.pop() is some((format, tried)) {
-    index = @prospects.outgoing[format].get(tried) else {
+    index = problem.prospects.outgoing[format].get(tried) else {
       order.push(format)
       continue
     }
 
     path.push((format, tried + 1))
-    next = @network.edges[index].to
+    next = problem.network.edges[index].to
     if not replace(edit is_seen[next], true) { path.push((next, 0)) }
   }
 
@@ -345,14 +341,14 @@ fn Problem.formats_from_last(self) -> List<Format> {
 }
 
 // The indexes of the edges into each format that might be part of a route.
-fn Problem.incoming(self) -> List<List<Size>> {
-  claim every leaving in @prospects.outgoing {
-    every index in leaving { @is_listed_in(result, index) }
+fn incoming_edges(problem: Problem) -> List<List<Size>> {
+  claim every leaving in problem.prospects.outgoing {
+    every index in leaving { problem.is_listed_in(result, index) }
   }
 
-  var incoming = List.filled(@network.formats.size, List<Size>())
-  for leaving in @prospects.outgoing {
-    for index in leaving { incoming[@network.edges[index].to].push(index) }
+  var incoming = List.filled(problem.network.formats.size, List<Size>())
+  for leaving in problem.prospects.outgoing {
+    for index in leaving { incoming[problem.network.edges[index].to].push(index) }
   }
 
   incoming

@@ -40,8 +40,8 @@ fn Forecast.hopes(self, problem: Problem, start: State, edit budget: Budget) -> 
     }
 
     budget.spend(allocation + (finish.needs.size + 2 * by_column.span()) * lookup)
-    if problem.can_take(finish, start.populated) {
-      hopes.add(problem.hope_by(finish.ending, by_column))
+    if finish.is_open_to(start.populated, problem.is_watched) {
+      hopes.add(hope_by(problem, finish.ending, by_column))
     }
   }
 
@@ -49,21 +49,21 @@ fn Forecast.hopes(self, problem: Problem, start: State, edit budget: Budget) -> 
 }
 
 // It says nothing of fields with no importance, so that fewer hopes differ.
-fn Problem.hope_by(self, ending: Ending, start: Values) -> Hope {
+fn hope_by(problem: Problem, ending: Ending, start: Values) -> Hope {
   claim every walk: List<Size> {
-    if @foresees_all(ending, start.all, walk) { @is_floor(result, walk) }
+    if problem.foresees_all(ending, start.all, walk) { problem.is_floor(result, walk) }
   }
 
-  var hope = List.filled(@fields.size, u8(all_lost))
+  var hope = List.filled(problem.fields.size, u8(all_lost))
   for done, value in start.all {
-    invariant hope.size == @fields.size and every percent in hope { percent <= 100 }
+    invariant hope.size == problem.fields.size and every percent in hope { percent <= 100 }
     invariant every each in start.all[..done] {
       each.field < hope.size
-        and (@fields[each.field].importance == 0
+        and (problem.fields[each.field].importance == 0
           or hope[each.field] <= prospects.left_in(ending.loss_left, each.slot))
     }
 
-    if @fields[value.field].importance == 0 { continue }
+    if problem.fields[value.field].importance == 0 { continue }
     hope[value.field] = min(hope[value.field], ending.loss_left[value.slot])
   }
 
@@ -71,59 +71,70 @@ fn Problem.hope_by(self, ending: Ending, start: Values) -> Hope {
 }
 
 // Returns the best chain, if it does no more damage than the best of these hopes.
-fn Problem.best_as_hoped(self, hopes: [Hope], edit race: Race, edit budget: Budget) -> List<Size>? {
-  proved require @prospects.has_true_edges(@network)
+fn best_as_hoped(
+  problem: Problem,
+  hopes: [Hope],
+  edit race: Race,
+  edit budget: Budget,
+) -> List<Size>? {
+  proved require problem.prospects.has_true_edges(problem.network)
   proved require every walk: List<Size> {
-    if @is_rival(walk) {
-      any hope in hopes { @is_floor(hope, walk) }
+    if problem.is_rival(walk) {
+      any hope in hopes { problem.is_floor(hope, walk) }
     }
   }
 
   claim identical(race.whole, old race.whole)
   claim if fails work.Exhausted(_) { budget.is_limited() }
   claim if fails Overtaken(scout) { race.whole.is_last_word(scout.best) }
-  claim if succeeds and result is not none { @is_answer(result) }
+  claim if succeeds and result is not none { problem.is_answer(result) }
   decreases 1  // The searches that this starts have no important fields, so they don't call it.
 
-  damages = hopes.map(hope => @damage_of(hope))
+  damages = hopes.map(hope => damage_of_hope(problem, hope))
   least = try damages.min()
 
   var shortest: List<Size>? = none
   for done, hope in hopes {
-    invariant if shortest is some(chain) { @keeps_within(least, chain) }
+    invariant if shortest is some(chain) { problem.keeps_within(least, chain) }
     invariant every walk: List<Size> {
       every at in 0..done {
-        if @is_rival(walk) and @keeps_within(least, walk) and @is_floor(hopes[at], walk) {
+        if problem.is_rival(walk)
+            and problem.keeps_within(least, walk)
+            and problem.is_floor(hopes[at], walk) {
           shortest is some(chain) and chain.size <= walk.size
         }
       }
     }
 
     if damages[done] > least { continue }
-    held = @held_to(hope, edit budget)
-    tighter = Problem { ..self, fields: held, floors: [] }
+    held = held_to(problem, hope, edit budget)
+    tighter = Problem { ..problem, fields: held, floors: [] }
     prove every walk: List<Size> {
-      if @is_rival(walk) and @keeps_within(least, walk) and @is_floor(hope, walk) {
+      if problem.is_rival(walk)
+          and problem.keeps_within(least, walk)
+          and problem.is_floor(hope, walk) {
         tighter.is_rival(walk)
       }
     }
 
-    chain = tighter.solve(edit race, edit budget) else continue
-    prove every walk: List<Size> { damage_on(@network, @from, walk, held) == 0 }
+    chain = solve(tighter, edit race, edit budget) else continue
+    prove every walk: List<Size> { damage_on(problem.network, problem.from, walk, held) == 0 }
     if chain.size < (shortest?.size else Int.max_value()) { shortest = chain }
   }
 
   shortest
 }
 
-fn Problem.damage_of(self, hope: Hope) -> Int {
-  claim result == hoped_damage(@fields, hope, @fields.size)
+fn damage_of_hope(problem: Problem, hope: Hope) -> Int {
+  claim result == hoped_damage(problem.fields, hope, problem.fields.size)
   claim every walk: List<Size> {
-    if @is_floor(hope, walk) { result <= damage_on(@network, @from, walk, @fields) }
+    if problem.is_floor(hope, walk) {
+      result <= damage_on(problem.network, problem.from, walk, problem.fields)
+    }
   }
 
   var damage = 0
-  for at, field in @fields {
+  for at, field in problem.fields {
     if hope[at] > all_lost { panic("a hope is made of percentages") }
     damage = add_damage(damage, field, hope[at])
   }
@@ -132,17 +143,17 @@ fn Problem.damage_of(self, hope: Hope) -> Int {
 }
 
 // Returns the fields that matter once each has its hope for a ceiling, and no importance.
-fn Problem.held_to(self, hope: Hope, edit budget: Budget) -> List<Field> {
+fn held_to(problem: Problem, hope: Hope, edit budget: Budget) -> List<Field> {
   claim succeeds or budget.is_limited()
-  claim if succeeds { @is_held_to(result, hope, @fields.size) }
+  claim if succeeds { problem.is_held_to(result, hope, problem.fields.size) }
 
-  budget.spend(@fields.sum(field => work.of_name(field.name)))
+  budget.spend(problem.fields.sum(field => work.of_name(field.name)))
   var held = List<Field>()
-  for at, field in @fields {
+  for at, field in problem.fields {
     hoped = Int(hope[at])
     var bound = Field { ..field, importance: 0 }
     if field.importance > 0 and hoped < most_loss(field) { bound.ceiling = hoped }
-    proof holding_goes_on(self, held, hope, bound, at)
+    proof holding_goes_on(problem, held, hope, bound, at)
     if matters(bound) { held.push(bound) }
   }
 

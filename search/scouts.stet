@@ -129,7 +129,7 @@ fn Shortlist.plan(edit self, chain: [Size], whole: Problem, edit budget: Budget)
   var more = @count + 1
   if chain != @checked and @ranked.any(field => field.ceiling is not none) {
     @checked = copy chain
-    broken = whole.broken_ceilings(chain, @ranked[@count..], edit budget)
+    broken = broken_ceilings(whole, chain, @ranked[@count..], edit budget)
     if not broken.is_empty() {
       more = 2 * bring_forward(edit @ranked[@count..], broken, @count / 2 + 1, edit budget)
     }
@@ -139,8 +139,8 @@ fn Shortlist.plan(edit self, chain: [Size], whole: Problem, edit budget: Budget)
 }
 
 // Returns those of these fields that a chain takes over their ceilings.
-fn Problem.broken_ceilings(
-  self,
+fn broken_ceilings(
+  problem: Problem,
   chain: [Size],
   fields: [Field],
   edit budget: Budget,
@@ -150,10 +150,10 @@ fn Problem.broken_ceilings(
   budget.spend(fields.size * glance)
   capped = fields.filter(field => field.ceiling is not none)
   budget.spend(capped.sum(field => work.of_name(field.name)))
-  var values = Values.new(capped.map(field => @network.slot(@from, field.name)))
+  var values = Values.new(capped.map(field => problem.network.slot(problem.from, field.name)))
   for index in chain {
     budget.spend(glance)
-    values = values.after(@network.edges[index], @prospects.may_arrive, edit budget)
+    values = values.after(problem.network.edges[index], problem.prospects.may_arrive, edit budget)
   }
 
   var is_met = List.filled(capped.size, false)

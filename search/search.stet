@@ -74,7 +74,7 @@ pub fn best_chain(
   }
 
   whole = Problem { network, prospects, from, to, at_start, fields: ranked, is_watched: [] }
-  var race = Race { whole, stint: whole.work_to_forecast() / 2, resumed_at: budget.spent }
+  var race = Race { whole, stint: work_to_forecast(whole) / 2, resumed_at: budget.spent }
   prove every walk: List<Size> {
     if is_contender(network, from, to, at_start, walk, ranked) { whole.is_rival(walk) }
   }
@@ -91,7 +91,7 @@ pub fn best_chain(
       if is_contender(network, from, to, at_start, walk, ranked) { problem.is_rival(walk) }
     }
 
-    found = problem.solve(edit race, edit budget) catch Overtaken(scout) { scout.best }
+    found = solve(problem, edit race, edit budget) catch Overtaken(scout) { scout.best }
     best = try found
     unmet = network.unmet_requirements(best, at_start, edit budget)
     if unmet.is_empty() {
