@@ -37,6 +37,27 @@ data State {
   walk: ProofOnly<List<Size>>,
 }
 
+// Most requirements don't affect the answer, and each one multiplies the states. So a slot's are
+// ignored until a chain breaks one. That only lets more chains in, so a best chain that breaks none
+// is the best allowed one.
+//
+// This watches the required slots that a chain finds empty, and returns whether there are any.
+fn Problem.watch_unmet(self, chain: [Size], edit is_watched: [Bool], edit budget: Budget) -> Bool {
+  proved require @prospects.marks_all_sources(is_watched)
+  claim succeeds or budget.is_limited()
+  claim @prospects.marks_all_sources(is_watched)
+  claim if succeeds { result == not walks.can_run(@network, @at_start, chain) }
+
+  unmet = @network.unmet_requirements(chain, @at_start, edit budget)
+  for slot in unmet {
+    invariant @prospects.marks_all_sources(is_watched)
+
+    @prospects.mark_sources(slot, edit is_watched)
+  }
+
+  not unmet.is_empty()
+}
+
 fn Problem.start(self, edit budget: Budget) -> State {
   claim succeeds or budget.is_limited()
   claim if succeeds { @is_real(result) and result.walk == [] }

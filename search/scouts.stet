@@ -94,13 +94,11 @@ fn Shortlist.learn_from(edit self, best: Chain, whole: Problem, edit budget: Bud
     shortlisting_keeps_rivals(whole, self, walk)
   }
 
-  unmet = whole.network.unmet_requirements(best.edges, whole.at_start, edit budget)
-  if unmet.is_empty() and @count == @ranked.size { return true }
+  has_unmet = whole.watch_unmet(best.edges, edit @is_watched, edit budget)
+  if not has_unmet and @count == @ranked.size { return true }
 
   @floors[@count] = best.damage
-  for slot in unmet { whole.prospects.mark_sources(slot, edit @is_watched) }
-
-  if not unmet.is_empty() { return false }
+  if has_unmet { return false }
   if @planned <= @count { @plan(best.edges, whole, edit budget) }
   @count = @stop_on_the_way() else @planned
   false

@@ -79,9 +79,7 @@ pub fn best_chain(
     if is_contender(network, from, to, at_start, walk, ranked) { whole.is_rival(walk) }
   }
 
-  // Most requirements don't affect the answer, and each one multiplies the states. So a slot's are
-  // ignored until a chain breaks one. That only lets more chains in, so a best chain that breaks
-  // none is the best allowed one.
+  // It solves again, with more slots watched, until the best chain meets every requirement.
   var is_watched = List.filled(network.slots.size, false)
   loop {
     invariant prospects.marks_all_sources(is_watched) and identical(race.whole, whole)
@@ -93,16 +91,9 @@ pub fn best_chain(
 
     found = solve(problem, edit race, edit budget) catch Overtaken(scout) { scout.best }
     best = try found
-    unmet = network.unmet_requirements(best, at_start, edit budget)
-    if unmet.is_empty() {
+    if not whole.watch_unmet(best, edit is_watched, edit budget) {
       proof ranking_changes_nothing(network, from, best, fields, ranked)
       return best
-    }
-
-    for slot in unmet {
-      invariant prospects.marks_all_sources(is_watched)
-
-      prospects.mark_sources(slot, edit is_watched)
     }
   }
 }
