@@ -10,33 +10,34 @@ part of search
 type Hope = List<u8>
 
 // Returns the hopes of the finishes that are open to the record at the start.
-fn Forecast.hopes(self, problem: Problem, start: State, edit budget: Budget) -> List<Hope> {
+fn hopes_of(forecast: Forecast, problem: Problem, start: State, edit budget: Budget) -> List<Hope> {
   claim succeeds or budget.is_limited()
   claim every walk: List<Size> {
-    if succeeds and problem.is_foretold_from(self, start, walk) {
+    if succeeds and problem.is_foretold_from(forecast, start, walk) {
       any hope in result { problem.is_floor(hope, walk) }
     }
   }
 
-  by_column = start.values.renumbered(@columns, edit budget)
+  by_column = start.values.renumbered(forecast.columns, edit budget)
   var hopes = Set<Hope>()
-  for done, finish in @finishes[problem.from] {
+  for done, finish in forecast.finishes[problem.from] {
     invariant every walk: List<Size> {
-      if problem.is_foretold_from(self, start, walk)
-          and problem.has_fit(@finishes[problem.from][..done], @columns, walk, 0) {
+      if problem.is_foretold_from(forecast, start, walk)
+          and problem.has_fit(forecast.finishes[problem.from][..done], forecast.columns, walk, 0) {
         any hope in hopes { problem.is_floor(hope, walk) }
       }
     }
 
     prove every walk: List<Size> {
-      if problem.is_foretold_from(self, start, walk) and problem.fits(finish, @columns, walk, 0) {
+      if problem.is_foretold_from(forecast, start, walk)
+          and problem.fits(finish, forecast.columns, walk, 0) {
         problem.foresees_all(finish.ending, by_column.all, walk) and every slot in finish.needs {
           not is_set(problem.is_watched, slot) or start.populated.has(slot)
         }
       }
     } by {
-      renumbering_keeps_ahead(problem, start.values.all, by_column.all, @columns, walk, 0)
-      fit_is_foreseen(problem, finish, by_column.all, @columns, walk, 0)
+      renumbering_keeps_ahead(problem, start.values.all, by_column.all, forecast.columns, walk, 0)
+      fit_is_foreseen(problem, finish, by_column.all, forecast.columns, walk, 0)
     }
 
     budget.spend(allocation + (finish.needs.size + 2 * by_column.span()) * lookup)

@@ -37,6 +37,8 @@ data State {
   walk: ProofOnly<List<Size>>,
 }
 
+fn Problem.has_important_fields(self) -> Bool { @fields.any(field => field.importance > 0) }
+
 // Most requirements don't affect the answer, and each one multiplies the states. So a slot's are
 // ignored until a chain breaks one. That only lets more chains in, so a best chain that breaks none
 // is the best allowed one.

@@ -8,6 +8,13 @@
 
 part of search
 
+// The main search gets this many times as much work as the scout. A scout that's no help usually
+// adds a sixth to a call. It adds much less while forecasts help, since they can need nearly all of
+// the default limit, and it gets an equal share while it knows of more damage than the main search.
+const usual_odds = 6
+const odds_while_forecasts_help = 24
+const odds_while_floors_help = 1
+
 // The scout ended first. It's a failure so that it gets out of the main search from any depth.
 data Overtaken { best: List<Size>? }
 
@@ -34,33 +41,49 @@ type Race {
   claim @whole.prospects.has_true_edges(@whole.network)
   claim if @scout is some(scout) { scout.is_underway(@whole) }
 
-// Like `run`, but it lets the scout keep up. Only the search's own work counts toward the turn.
-fn Search.run_against(
+fn Race.new(take whole: Problem, budget: Budget) -> Race {
+  proved require whole.prospects.has_true_edges(whole.network)
+  claim identical(result.whole, old whole)
+
+  Race { stint: head_start(whole), resumed_at: budget.spent, whole }
+}
+
+// Runs the main search as `Search.run` does, but lets the scout keep up. Only the search's own work
+// counts toward the turn.
+fn Race.run(
   edit self,
-  edit race: Race,
+  edit search: Search,
   problem: Problem,
   forecast: Forecast?,
   turn: Int?,
   edit budget: Budget,
 ) -> Progress {
-  proved require problem.prospects.has_true_edges(problem.network) and @is_underway(problem)
+  proved require problem.prospects.has_true_edges(problem.network) and search.is_underway(problem)
   proved require problem.may_trust(forecast)
-  claim identical(race.whole, old race.whole)
+  claim identical(@whole, old @whole)
   claim if fails work.Exhausted(_) { budget.is_limited() }
-  claim if fails Overtaken(scout) { race.whole.is_last_word(scout.best) }
-  claim if succeeds { @has_got_to(problem, result) }
+  claim if fails Overtaken(scout) { @whole.is_last_word(scout.best) }
+  claim if succeeds { search.has_got_to(problem, result) }
 
   var left = turn else Int.max_value()
-  race.let_scout_keep_up(edit budget)
+  @let_scout_keep_up(edit budget)
   loop {
     began = budget.spent
-    progress = @run(problem, forecast, min(left, race.stint), edit budget)
+    progress = search.run(problem, forecast, min(left, @stint), edit budget)
     :paused(reached) = progress else return progress
     left -= budget.spent - began
-    race.main_has_reached(reached)
-    race.let_scout_keep_up(edit budget)
+    @main_has_reached(reached)
+    @let_scout_keep_up(edit budget)
     if left < 0 { return progress }
   }
+}
+
+// Until the next forecast is known to help, the scout gets its share as if there were none.
+fn Race.forget_last_forecast(edit self) { @do_forecasts_help = false }
+
+fn Race.note_forecast(edit self, foreseen: Estimate, does_help: Bool) {
+  @main_has_reached(foreseen)
+  @do_forecasts_help = does_help
 }
 
 fn Race.main_has_reached(edit self, estimate: Estimate) {
@@ -89,8 +112,7 @@ fn Race.let_scout_keep_up(edit self, edit budget: Budget) {
   @resumed_at = budget.spent
 }
 
-// The main search gets this many times as much work as the scout. If the scout knows of more
-// damage, then its floors are helping.
 fn Race.odds_against_scout(self) -> Int {
-  if @do_forecasts_help { 24 } else if @scout_damage > @main_damage { 1 } else { 6 }
+  if @do_forecasts_help { return odds_while_forecasts_help }
+  if @scout_damage > @main_damage { odds_while_floors_help } else { usual_odds }
 }

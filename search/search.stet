@@ -74,7 +74,7 @@ pub fn best_chain(
   }
 
   whole = Problem { network, prospects, from, to, at_start, fields: ranked, is_watched: [] }
-  var race = Race { whole, stint: work_to_forecast(whole) / 2, resumed_at: budget.spent }
+  var race = Race.new(whole, budget)
   prove every walk: List<Size> {
     if is_contender(network, from, to, at_start, walk, ranked) { whole.is_rival(walk) }
   }

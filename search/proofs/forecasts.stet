@@ -53,6 +53,10 @@ spec fn Problem.may_trust(self, forecast: Forecast?) -> Bool {
   }
 }
 
+spec fn MainSearch.is_underway(self, problem: Problem) -> Bool {
+  @search.is_underway(problem) and problem.may_trust(@guide)
+}
+
 // A record like this could take the rest of the walk after these steps, and end at least as well.
 spec fn Problem.is_level(
   self,
