@@ -7,6 +7,36 @@ data Estimate { damage: Int, steps: Size }
 
 Estimate is Ordered
 
+// What some values have still to lose, on one way to the target. An ending knows that by slot and a
+// finish by column, so each looks a value up for itself.
+trait Outlook {
+  // The value is the one at this index.
+  loss_left_for(self, at: Size, value: Value) -> u8
+
+  // The same for claims, where it's 100 if there's no such entry.
+  spec left_for(self, at: Int, value: Value) -> Int
+}
+
+Ending is Outlook {
+  fn loss_left_for(self, _at: Size, value: Value) -> u8 { @loss_left[value.slot] }
+
+  spec fn left_for(self, _at: Int, value: Value) -> Int { left_in(@loss_left, value.slot) }
+}
+
+// A finish, for values that are in these columns.
+type FinishOutlook { finish: read Finish, value_columns: [Column] }
+
+FinishOutlook is Outlook {
+  fn loss_left_for(self, at: Size, _value: Value) -> u8 {
+    @finish.loss_left[Int(@value_columns[at])]
+  }
+
+  spec fn left_for(self, at: Int, _value: Value) -> Int {
+    if not (0 <= at < @value_columns.size) { return 100 }
+    left_in_column(@finish.loss_left, @value_columns[at])
+  }
+}
+
 // The least damage that a chain can end with once its fields have these values. It's exact in the
 // target, and none if a field is sure to lose more than it may.
 fn least_damage_ahead(problem: Problem, values: Values, edit budget: Budget) -> Int? {
@@ -52,7 +82,7 @@ fn least_damage_ahead(problem: Problem, values: Values, edit budget: Budget) -> 
 // Returns none as soon as a field has lost more than it may, or the damage has reached `to_beat`.
 fn least_damage_by(
   problem: Problem,
-  ending: Ending,
+  outlook: any Outlook,
   values: Values,
   to_beat: Int,
   edit budget: Budget,
@@ -62,7 +92,7 @@ fn least_damage_by(
   }
 
   claim every walk: List<Size> {
-    if problem.foresees_all(ending, values.all, walk) {
+    if problem.foresees_all(outlook, values.all, walk) {
       if result is some(least) {
         least <= damage_on(problem.network, problem.from, walk, problem.fields)
       } else {
@@ -83,7 +113,7 @@ fn least_damage_by(
     invariant damage >= damage_in(problem.fields, values.all, at)
       and are_tolerable(problem.fields, values.all, at)
     invariant every walk: List<Size> {
-      if problem.foresees_all(ending, values.all, walk) {
+      if problem.foresees_all(outlook, values.all, walk) {
         damage <= damage_on(problem.network, problem.from, walk, problem.fields[..at])
       }
     }
@@ -95,20 +125,22 @@ fn least_damage_by(
       }
 
       invariant loss_in(values.all, at) <= percent_lost <= all_lost
-      invariant every each in values.all[..next] {
-        if each.field == at { percent_lost <= hope_for(each, ending) }
+      invariant every index, each in values.all[..next] {
+        if each.field == at {
+          percent_lost <= least_at_end(each, outlook.left_for(index, each))
+        }
       }
 
+      left = outlook.loss_left_for(next, value)
       next += 1
-      left = ending.loss_left[value.slot]
-      if left >= all_lost { continue }
-      percent_lost = min(min(percent_lost, most_coarsened), Int(value.percent_lost) + left)
+      at_end = min(Int(value.percent_lost) + left, most_coarsened)
+      if left < all_lost { percent_lost = min(percent_lost, at_end) }
     }
 
     damage = add_damage(damage, field, percent_lost)
     if at + 1 < problem.floors.size { damage = max(damage, problem.floors[at + 1]) }
     prove every walk: List<Size> {
-      if problem.foresees_all(ending, values.all, walk) {
+      if problem.foresees_all(outlook, values.all, walk) {
         percent_lost <= loss_on(problem.network, problem.from, walk, field)
           and damage <= damage_on(problem.network, problem.from, walk, problem.fields[..at + 1])
           and damage <= damage_on(problem.network, problem.from, walk, problem.fields)

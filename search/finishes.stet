@@ -3,20 +3,12 @@
 
 import ../fates { all_lost, most_coarsened }
 import ../network { Edge, Position, Slot }
-import ./prospects { Ending, left_in }
+import ./columns { Column, column_of, left_in_column, unreached }
 import ../work { Budget, allocation, glance, lookup, storing }
 
-// A finish only has entries for its own format's slots, so they have numbers of their own.
-pub type Column = Size
-
-// Slots from which nothing can arrive share one column, and those that the search's fields never
-// get to share another. Neither then tells two finishes apart.
-pub const dead_end: Column = 0
-pub const unreached: Column = 1
-
 pub data Finish {
-  // What a field in each column has still to lose.
-  ending: Ending,
+  // The least that a value in each column has still to lose. That's all_lost if it can't arrive.
+  loss_left: List<u8>,
 
   // The slots that have to be populated for its requirements to be met.
   needs: Set<Slot>,
@@ -62,8 +54,8 @@ pub fn by_way_of(
     budget.spend(2 * allocation + (edge.requires.size + rest.needs.size) * storing)
     needs = needs_before(edge, rest.needs, suppliers, is_watched) else continue
     budget.spend(size * work.column + edge.move_count * lookup)
-    ending = ending_before(edge, rest.ending, columns, size)
-    found.push(Finish { ending, needs, steps: rest.steps + 1 })
+    loss_left = loss_before(edge, rest, columns, size)
+    found.push(Finish { loss_left, needs, steps: rest.steps + 1 })
   }
 
   found
@@ -121,15 +113,15 @@ fn needs_before(
   needs
 }
 
-fn ending_before(edge: Edge, later: Ending, columns: [Column], size: Size) -> Ending {
+fn loss_before(edge: Edge, later: Finish, columns: [Column], size: Size) -> List<u8> {
   claim every source: Slot {
     every move: Position {
-      if edge.has_move(source, move) { allows_for(result.loss_left, source, move, later, columns) }
+      if edge.has_move(source, move) { allows_for(result, source, move, later, columns) }
     }
   }
 
   var loss_left = List.filled(size, u8(all_lost))
-  loss_left[unreached] = 0
+  loss_left[Int(unreached)] = 0
   for source, moves in edge.moves {
     spec before = loss_left
     for at, move in moves.items() {
@@ -139,14 +131,14 @@ fn ending_before(edge: Edge, later: Ending, columns: [Column], size: Size) -> En
         allows_for(loss_left, source, done, later, columns)
       }
 
-      left = later.loss_left[columns[move.slot]]
+      left = later.loss_left[Int(columns[move.slot])]
       if left >= all_lost { continue }
-      column = columns[source]
+      column = Int(columns[source])
       loss_left[column] = min(loss_left[column], u8(min(move.percent_lost + left, most_coarsened)))
     }
   }
 
-  Ending { loss_left }
+  loss_left
 }
 
 // Adds a finish to a list in which none beats another, and returns whether that changed the list.
@@ -183,15 +175,15 @@ fn Finish.beats(self, other: Finish, edit budget: Budget) -> Bool {
 
   budget.count(lookup)
   if @steps > other.steps and @needs.size != other.needs.size { return false }
-  if @ending.loss_left.size != other.ending.loss_left.size { panic("they share a format") }
-  for column, left in @ending.loss_left {
-    if left > other.ending.loss_left[column] {
+  if @loss_left.size != other.loss_left.size { panic("they share a format") }
+  for column, left in @loss_left {
+    if left > other.loss_left[column] {
       budget.count(column * glance)
       return false
     }
   }
 
-  budget.count(@ending.loss_left.size * glance + @needs.size * lookup)
+  budget.count(@loss_left.size * glance + @needs.size * lookup)
   other.needs.has_all(@needs)
 }
 
@@ -229,7 +221,7 @@ pub fn blurred(
 fn Finish.gap_to(self, other: Finish, weights: [F64]) -> F64 {
   var gap = 0.0
   for column, weight in weights {
-    apart = Int(@ending.loss_left[column]) - Int(other.ending.loss_left[column])
+    apart = Int(@loss_left[column]) - Int(other.loss_left[column])
     if apart != 0 { gap += weight * F64(apart.abs()) }
   }
 
@@ -239,9 +231,7 @@ fn Finish.gap_to(self, other: Finish, weights: [F64]) -> F64 {
 fn Finish.take_in(edit self, other: Finish) {
   claim stands_for(self, old self) and stands_for(self, other)
 
-  for column, left in other.ending.loss_left {
-    @ending.loss_left[column] = min(@ending.loss_left[column], left)
-  }
+  for column, left in other.loss_left { @loss_left[column] = min(@loss_left[column], left) }
 
   @needs.retain_all(other.needs)
   @steps = min(@steps, other.steps)
@@ -249,15 +239,10 @@ fn Finish.take_in(edit self, other: Finish) {
 
 // The claims are written in terms of these definitions.
 
-pub spec fn column_of(columns: [Column], slot: Slot) -> Column {
-  if slot < columns.size { columns[slot] } else { dead_end }
-}
-
 spec fn is_as_kind(finish: Finish, other: Finish) -> Bool {
-  (every slot in finish.needs { other.needs.has(slot) })
-    and every column, left in other.ending.loss_left {
-      left >= 100 or left_in(finish.ending.loss_left, column) <= left
-    }
+  (every slot in finish.needs { other.needs.has(slot) }) and every column, left in other.loss_left {
+    left >= 100 or (column < finish.loss_left.size and finish.loss_left[column] <= left)
+  }
 }
 
 pub spec fn stands_for(finish: Finish, other: Finish) -> Bool {
@@ -278,9 +263,7 @@ pub spec fn goes_before(finish: Finish, edge: Edge, rest: Finish, columns: [Colu
     and are_needed(finish.needs, edge, rest.needs)
     and every source: Slot {
       every move: Position {
-        if edge.has_move(source, move) {
-          allows_for(finish.ending.loss_left, source, move, rest.ending, columns)
-        }
+        if edge.has_move(source, move) { allows_for(finish.loss_left, source, move, rest, columns) }
       }
     }
 }
@@ -289,11 +272,12 @@ pub spec fn allows_for(
   loss_left: [u8],
   source: Slot,
   move: Position,
-  later: Ending,
+  later: Finish,
   columns: [Column],
 ) -> Bool {
-  left = left_in(later.loss_left, column_of(columns, move.slot))
-  left >= 100 or left_in(loss_left, column_of(columns, source)) <= min(move.percent_lost + left, 99)
+  left = left_in_column(later.loss_left, column_of(columns, move.slot))
+  left >= 100
+    or left_in_column(loss_left, column_of(columns, source)) <= min(move.percent_lost + left, 99)
 }
 
 pub spec fn can_supply(edge: Edge, slots: Set<Slot>) -> Bool {

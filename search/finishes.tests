@@ -2,7 +2,7 @@ import ../few
 
 // The first two columns are the shared ones.
 fn finish(losses: [u8], steps: Size, needs: [Slot] = []) -> Finish {
-  Finish { ending: Ending { loss_left: [100, 0] + losses }, needs: Set.of(needs), steps }
+  Finish { loss_left: [100, 0] + losses, needs: Set.of(needs), steps }
 }
 
 fn after_offers(finishes: [Finish]) -> List<Finish> {

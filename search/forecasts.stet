@@ -7,6 +7,7 @@
 part of search
 
 type Forecast {
+  // For each slot.
   columns: List<Column>,
 
   // For each format. Any allowed way on from there has a finish that stands for it.
@@ -18,8 +19,9 @@ type Forecast {
 
 // What a forecast needs to know of one format while it's being made.
 data Site {
-  // The best that the fields can be here, with columns in place of slots.
+  // The best that the fields can be here, and the column of each of those values.
   best_case: Values,
+  value_columns: List<Column>,
 
   // How much each column matters.
   weights: List<F64>,
@@ -42,20 +44,18 @@ fn Forecast.new(problem: Problem, width: Size, edit budget: Budget) -> Forecast 
   var columns = problem.prospects.may_arrive.map(may => if may { unreached } else { dead_end })
   weights = best.map(values => give_columns(problem, values, edit columns))
   var sites = List<Site>()
-  for format, values in best {
-    invariant sites.size == format
-      and every done, site in sites { are_renumbered(best[done].all, columns, site.best_case.all) }
+  spec cases = best
+  for format, best_case in take best {
+    invariant sites.size == format and are_sites_of(sites, cases, columns)
 
-    sites.push(Site {
-      best_case: values.renumbered(columns, edit budget),
-      weights: weights[format],
-    })
+    value_columns = columns_of(best_case, columns, edit budget)
+    sites.push(Site { best_case, value_columns, weights: weights[format] })
   }
 
   prove every walk: List<Size> {
     if problem.is_rival(walk) { problem.are_sites_on(sites, columns, walk) }
   } by {
-    sites_are_ahead(problem, best, sites, columns, walk)
+    sites_are_ahead(problem, cases, sites, columns, walk)
   }
 
   var forecast = Forecast.at_target(problem, columns)
@@ -112,8 +112,8 @@ fn Forecast.at_target(problem: Problem, take columns: List<Column>) -> Forecast 
   }
 
   var finishes = List.filled(problem.network.formats.size, List<Finish>())
-  nothing_left = Ending { loss_left: List.filled((columns.max() else dead_end) + 1, u8(0)) }
-  finish = Finish { ending: nothing_left, needs: Set(), steps: 0 }
+  nothing_left = List.filled(Int(columns.max() else dead_end) + 1, u8(0))
+  finish = Finish { loss_left: nothing_left, needs: Set(), steps: 0 }
 
   finishes[problem.to].push(finish)
   Forecast { columns, finishes }
@@ -188,20 +188,21 @@ fn Forecast.finishes_by(
       }
     }
 
+    outlook = FinishOutlook { finish, value_columns: site.value_columns }
     prove every walk: List<Size> {
       every at in 0..walk.size {
         if problem.can_step_back(self, site, walk, at)
             and problem.fits(finish, @columns, walk, at) {
-          problem.foresees_all(finish.ending, site.best_case.all, walk)
+          problem.foresees_all(outlook, site.best_case.all, walk)
             and damage_on(problem.network, problem.from, walk, problem.fields) < Int.max_value()
         }
       }
     } by {
-      fit_is_foreseen(problem, finish, site.best_case.all, @columns, walk, at)
+      fit_is_foreseen(problem, finish, site.best_case.all, site.value_columns, @columns, walk, at)
     }
 
     budget.spend(allocation)
-    damage = least_damage_by(problem, finish.ending, site.best_case, Int.max_value(), edit budget)
+    damage = least_damage_by(problem, outlook, site.best_case, Int.max_value(), edit budget)
     if damage is not none { allowed.push(finish) }
   }
 
@@ -263,7 +264,7 @@ fn Forecast.estimate(
     }
   }
 
-  by_column = values.renumbered(@columns, edit budget)
+  value_columns = columns_of(values, @columns, edit budget)
   var least: Estimate? = none
   for done, finish in @finishes[format] {
     invariant every walk: List<Size> {
@@ -276,12 +277,13 @@ fn Forecast.estimate(
       }
     }
 
+    outlook = FinishOutlook { finish, value_columns }
     prove every walk: List<Size> {
       every at in 0..walk.size {
         if problem.is_rival(walk)
             and problem.is_level(format, values.all, populated, walk, at)
             and problem.fits(finish, @columns, walk, at) {
-          problem.foresees_all(finish.ending, by_column.all, walk)
+          problem.foresees_all(outlook, values.all, walk)
             and damage_on(problem.network, problem.from, walk, problem.fields) < Int.max_value()
             and at + finish.steps <= walk.size
             and every slot in finish.needs {
@@ -290,14 +292,13 @@ fn Forecast.estimate(
         }
       }
     } by {
-      renumbering_keeps_ahead(problem, values.all, by_column.all, @columns, walk, at)
-      fit_is_foreseen(problem, finish, by_column.all, @columns, walk, at)
+      fit_is_foreseen(problem, finish, values.all, value_columns, @columns, walk, at)
     }
 
-    budget.spend((2 + by_column.span()) * glance + finish.needs.size * lookup)
+    budget.spend((2 + values.span()) * glance + finish.needs.size * lookup)
     if not finish.is_open_to(populated, problem.is_watched) { continue }
     to_beat = if least is some(so_far) { so_far.damage + 1 } else { Int.max_value() }
-    damage = least_damage_by(problem, finish.ending, by_column, to_beat, edit budget) else continue
+    damage = least_damage_by(problem, outlook, values, to_beat, edit budget) else continue
     found = Estimate { damage, steps: finish.steps }
     least = min(least else found, found)
   }
@@ -308,14 +309,14 @@ fn Forecast.estimate(
 // Gives a column to each slot that these values are in, and returns the weights of the columns. A
 // field with no importance still counts for something, since it has to get through.
 fn give_columns(problem: Problem, values: Values, edit columns: [Column]) -> List<F64> {
-  var weights = List.filled(unreached + 1, 0.0)
+  var weights = List.filled(Int(unreached) + 1, 0.0)
   for value in values.all {
     if columns[value.slot] <= unreached {
-      columns[value.slot] = weights.size
+      columns[value.slot] = Column(weights.size)
       weights.push(0.0)
     }
 
-    weights[columns[value.slot]] += F64(max(problem.fields[value.field].importance, 1))
+    weights[Int(columns[value.slot])] += F64(max(problem.fields[value.field].importance, 1))
   }
 
   weights

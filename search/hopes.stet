@@ -18,7 +18,8 @@ fn hopes_of(forecast: Forecast, problem: Problem, start: State, edit budget: Bud
     }
   }
 
-  by_column = start.values.renumbered(forecast.columns, edit budget)
+  values = start.values
+  value_columns = columns_of(values, forecast.columns, edit budget)
   var hopes = Set<Hope>()
   for done, finish in forecast.finishes[problem.from] {
     invariant every walk: List<Size> {
@@ -28,21 +29,21 @@ fn hopes_of(forecast: Forecast, problem: Problem, start: State, edit budget: Bud
       }
     }
 
+    outlook = FinishOutlook { finish, value_columns }
     prove every walk: List<Size> {
       if problem.is_foretold_from(forecast, start, walk)
           and problem.fits(finish, forecast.columns, walk, 0) {
-        problem.foresees_all(finish.ending, by_column.all, walk) and every slot in finish.needs {
+        problem.foresees_all(outlook, values.all, walk) and every slot in finish.needs {
           not is_set(problem.is_watched, slot) or start.populated.has(slot)
         }
       }
     } by {
-      renumbering_keeps_ahead(problem, start.values.all, by_column.all, forecast.columns, walk, 0)
-      fit_is_foreseen(problem, finish, by_column.all, forecast.columns, walk, 0)
+      fit_is_foreseen(problem, finish, values.all, value_columns, forecast.columns, walk, 0)
     }
 
-    budget.spend(allocation + (finish.needs.size + 2 * by_column.span()) * lookup)
+    budget.spend(allocation + (finish.needs.size + 2 * values.span()) * lookup)
     if finish.is_open_to(start.populated, problem.is_watched) {
-      hopes.add(hope_by(problem, finish.ending, by_column))
+      hopes.add(hope_by(problem, outlook, values))
     }
   }
 
@@ -50,22 +51,22 @@ fn hopes_of(forecast: Forecast, problem: Problem, start: State, edit budget: Bud
 }
 
 // It says nothing of fields with no importance, so that fewer hopes differ.
-fn hope_by(problem: Problem, ending: Ending, start: Values) -> Hope {
+fn hope_by(problem: Problem, outlook: FinishOutlook, start: Values) -> Hope {
   claim every walk: List<Size> {
-    if problem.foresees_all(ending, start.all, walk) { problem.is_floor(result, walk) }
+    if problem.foresees_all(outlook, start.all, walk) { problem.is_floor(result, walk) }
   }
 
   var hope = List.filled(problem.fields.size, u8(all_lost))
   for done, value in start.all {
     invariant hope.size == problem.fields.size and every percent in hope { percent <= 100 }
-    invariant every each in start.all[..done] {
+    invariant every at, each in start.all[..done] {
       each.field < hope.size
         and (problem.fields[each.field].importance == 0
-          or hope[each.field] <= prospects.left_in(ending.loss_left, each.slot))
+          or hope[each.field] <= outlook.left_for(at, each))
     }
 
     if problem.fields[value.field].importance == 0 { continue }
-    hope[value.field] = min(hope[value.field], ending.loss_left[value.slot])
+    hope[value.field] = min(hope[value.field], outlook.loss_left_for(done, value))
   }
 
   hope

@@ -16,13 +16,15 @@ import ../chains {
   Field, add_damage, is_at_most, max_fields, most_damage_per_field, most_loss, tolerates,
 }
 import ../fates { all_lost, most_coarsened }
+import ./columns {
+  Column, are_columns_of, column_of, columns_of, dead_end, left_in_column, unreached,
+}
 import ./finishes {
-  Column, Finish, blurred, by_way_of, can_supply, column_of, dead_end, goes_before, offer,
-  stand_for, stands_for, unreached,
+  Finish, blurred, by_way_of, can_supply, goes_before, offer, stand_for, stands_for,
 }
 import ../network { Edge, Format, Network, Position, Slot }
-import ./prospects { Ending, Prospects, foresees, has_moves, is_floor_on, is_set }
-import ./values { Value, Values, are_all_in, are_moved, are_renumbered, go_to, has_as_good }
+import ./prospects { Ending, Prospects, foresees, has_moves, is_floor_on, is_set, left_in }
+import ./values { Value, Values, are_all_in, are_moved, go_to, has_as_good }
 import ../walks {
   damage_on, edge_at, format_at, is_direct, is_held, is_walk, is_tolerable, loss_on, may_take,
   reaches, slot_of, slots_of,

@@ -3,7 +3,7 @@
 import ../fates { all_lost, most_coarsened }
 import ../network { Edge, Position, Slot }
 import ./prospects { is_set }
-import ../work { Budget, allocation, copying, glance, lookup }
+import ../work { Budget, copying, glance }
 
 // One value of the field at this index. A search keeps millions of these, so they're packed.
 pub data Value { field: u32, percent_lost: u8 where it <= 99, slot: u32 }
@@ -76,15 +76,6 @@ pub fn Values.take_in(edit self, other: Values, edit budget: Budget) {
   budget.spend(work.of_sorting(@all.size + other.all.size) + other.all.size * copying)
   @all.extend(other.all)
   keep_best(edit @all)
-}
-
-// The same values, with each slot replaced by its number in a table. They're then only fit to read,
-// since a field's values may no longer be in the order of their slots.
-pub fn Values.renumbered(self, numbers: [Size], edit budget: Budget) -> Values {
-  claim are_renumbered(@all, numbers, result.all)
-
-  budget.count(allocation + @all.size * lookup)
-  Values { ..self, all: @all.map(value => Value { ..value, slot: u32(numbers[value.slot]) }) }
 }
 
 // Puts the values in order, and leaves each field only its best in each slot.
@@ -187,15 +178,6 @@ pub spec fn has_as_good(values: [Value], field: Int, position: Position) -> Bool
 
 pub spec fn are_all_in(values: [Value], others: [Value]) -> Bool {
   every value in values { has_as_good(others, value.field, value.position()) }
-}
-
-pub spec fn are_renumbered(before: [Value], numbers: [Size], after: [Value]) -> Bool {
-  after.size == before.size and every at, value in before {
-    numbers.get(value.slot) is some(number)
-      and after[at].slot == number
-      and after[at].field == value.field
-      and after[at].percent_lost == value.percent_lost
-  }
 }
 
 // Nothing has appeared but by a move, and no move is left out that might be of use.

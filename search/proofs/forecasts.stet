@@ -8,12 +8,12 @@ spec fn Problem.fits(self, finish: Finish, columns: [Column], walk: [Size], step
   opaque
   finish.steps <= walk.size - steps
     and (every slot in finish.needs { is_held(@network, @at_start, walk, steps, slot) })
-    and every field in 0..@fields.size { @fits_field(finish.ending, columns, walk, steps, field) }
+    and every field in 0..@fields.size { @fits_field(finish, columns, walk, steps, field) }
 }
 
 spec fn Problem.fits_field(
   self,
-  ending: Ending,
+  finish: Finish,
   columns: [Column],
   walk: [Size],
   steps: Int,
@@ -22,9 +22,11 @@ spec fn Problem.fits_field(
   if not (0 <= field < @fields.size) { return true }
   loss = loss_on(@network, @from, walk, @fields[field])
   loss == 100 or any now: Position {
+    left = left_in_column(finish.loss_left, column_of(columns, now.slot))
     @puts(walk, steps, field, now)
       and is_set(@prospects.may_arrive, now.slot)
-      and foresees(ending, Position { ..now, slot: column_of(columns, now.slot) }, loss)
+      and left < 100
+      and min(now.percent_lost + left, 99) <= loss
   }
 }
 
@@ -72,27 +74,23 @@ spec fn Problem.is_level(
     and @has_watched_values(populated, walk, steps)
 }
 
-// Whichever finish fits the walk after these steps, it's hopeful enough of these values.
-spec fn Problem.are_ahead_by_column(
-  self,
-  values: [Value],
-  columns: [Column],
-  walk: [Size],
-  steps: Int,
-) -> Bool {
-  every field in 0..@fields.size {
-    every now: Position {
-      if @puts(walk, steps, field, now) and is_set(@prospects.may_arrive, now.slot) {
-        has_as_good(values, field, Position { ..now, slot: column_of(columns, now.slot) })
-      }
-    }
+// The site's best case is as good as the walk's values after these steps.
+spec fn Problem.is_site_on(self, site: Site, columns: [Column], walk: [Size], steps: Int) -> Bool {
+  @are_ahead(site.best_case.all, walk, steps)
+    and are_columns_of(site.value_columns, site.best_case.all, columns)
+}
+
+spec fn are_sites_of(sites: [Site], best: [Values], columns: [Column]) -> Bool {
+  sites.size <= best.size and every format, site in sites {
+    identical(site.best_case, best[format])
+      and are_columns_of(site.value_columns, site.best_case.all, columns)
   }
 }
 
 spec fn Problem.are_sites_on(self, sites: [Site], columns: [Column], walk: [Size]) -> Bool {
   every at in 0..walk.size + 1 {
     sites.get(format_at(@network, @from, walk, at)) is some(site)
-      and @are_ahead_by_column(site.best_case.all, columns, walk, at)
+      and @is_site_on(site, columns, walk, at)
   }
 }
 
@@ -129,18 +127,6 @@ proof fn best_cases_are_ahead(problem: Problem, best: [Values], walk: [Size], st
   }
 }
 
-proof fn renumbering_keeps_ahead(
-  problem: Problem,
-  before: [Value],
-  after: [Value],
-  columns: [Column],
-  walk: [Size],
-  steps: Int,
-) {
-  require problem.are_ahead(before, walk, steps), are_renumbered(before, columns, after)
-  claim problem.are_ahead_by_column(after, columns, walk, steps)
-}
-
 proof fn sites_are_ahead(
   problem: Problem,
   best: [Values],
@@ -150,11 +136,7 @@ proof fn sites_are_ahead(
 ) {
   require problem.is_rival(walk), are_best_cases(best, problem.network, problem.prospects)
   require problem.from < best.size, problem.are_ahead(best[problem.from].all, walk, 0)
-  require sites.size == best.size,
-    every format, site in sites {
-      are_renumbered(best[format].all, columns, site.best_case.all)
-    }
-
+  require sites.size == best.size, are_sites_of(sites, best, columns)
   claim problem.are_sites_on(sites, columns, walk)
 
   best_cases_are_ahead(problem, best, walk, walk.size)
@@ -164,13 +146,14 @@ proof fn fit_is_foreseen(
   problem: Problem,
   finish: Finish,
   values: [Value],
+  value_columns: [Column],
   columns: [Column],
   walk: [Size],
   steps: Int,
 ) {
   require problem.is_rival(walk), problem.fits(finish, columns, walk, steps)
-  require problem.are_ahead_by_column(values, columns, walk, steps)
-  claim problem.foresees_all(finish.ending, values, walk)
+  require problem.are_ahead(values, walk, steps), are_columns_of(value_columns, values, columns)
+  claim problem.foresees_all(FinishOutlook { finish, value_columns }, values, walk)
   claim damage_on(problem.network, problem.from, walk, problem.fields) < Int.max_value()
   claim steps + finish.steps <= walk.size
   claim every slot in finish.needs {
@@ -236,9 +219,9 @@ proof fn finish_steps_back(
 
   prove prospects.marks_sources_on(problem.prospects.may_arrive, edge_at(problem.network, walk, at))
   prove every field in 0..problem.fields.size {
-    problem.fits_field(finish.ending, columns, walk, at, field)
+    problem.fits_field(finish, columns, walk, at, field)
   } by {
-    prove problem.fits_field(rest.ending, columns, walk, at + 1, field)
+    prove problem.fits_field(rest, columns, walk, at + 1, field)
   }
 }
 
@@ -256,7 +239,7 @@ spec fn Problem.is_listed_in(self, incoming: [List<Size>], index: Size) -> Bool 
 spec fn Problem.can_step_back(self, forecast: Forecast, site: Site, walk: [Size], at: Int) -> Bool {
   @is_rival(walk)
     and @foretells_at(forecast, walk, at + 1)
-    and @are_ahead_by_column(site.best_case.all, forecast.columns, walk, at)
+    and @is_site_on(site, forecast.columns, walk, at)
 }
 
 // For each of the walk's edges that's no longer stale, there's a finish among those found.

@@ -190,17 +190,16 @@ spec fn dominates(state: State, other: State) -> Bool {
     and every slot in other.populated { state.populated.has(slot) }
 }
 
-// The least that a value can have lost when it arrives by this ending.
-spec fn hope_for(value: Value, ending: Ending) -> Int {
-  left = prospects.left_in(ending.loss_left, value.slot)
+// The least that a value can have lost when it arrives, if it has this much still to lose.
+spec fn least_at_end(value: Value, left: Int) -> Int {
   if left < 100 { min(value.percent_lost + left, 99) } else { 100 }
 }
 
-spec fn Problem.foresees_all(self, ending: Ending, values: [Value], walk: [Size]) -> Bool {
+spec fn Problem.foresees_all(self, outlook: any Outlook, values: [Value], walk: [Size]) -> Bool {
   @is_within_limits(walk) and every field in 0..@fields.size {
     loss = loss_on(@network, @from, walk, @fields[field])
-    loss == 100 or any value in values {
-      value.field == field and foresees(ending, value.position(), loss)
+    loss == 100 or any at, value in values {
+      value.field == field and least_at_end(value, outlook.left_for(at, value)) <= loss
     }
   }
 }
