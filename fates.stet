@@ -112,7 +112,7 @@ fn Tracker.pay_to_list(self, places: [Place], edit budget: Budget) {
   claim succeeds or (budget.is_limited() and @steps.size > 0)
 
   if @has_copies {
-    budget.spend(work.of_places(places.map(place => place.name[..])))
+    budget.spend(work.of_places(places))
   } else {
     budget.count(work.of_lone_place(places[0].name))
   }

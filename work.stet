@@ -5,6 +5,7 @@
 // but it can't steer it to a different answer.
 
 import ./converters { Converter }
+import ./fates { Place }
 
 pub type WorkLimit = at_most(Size) | unlimited
 
@@ -102,9 +103,15 @@ fn of_mention(name: Str) -> Int { of_name(name) + of_keeping(name, copies: 1) }
 pub fn of_lone_place(name: Str) -> Size { of_keeping(name, copies: 2) }
 
 // Sorting a field's places and keeping them in a route, where its fate may repeat any of the names.
-pub fn of_places(names: [Str]) -> Int {
-  longest = names.max_by(name => name.size) else return 0
-  names.sum(of_place) + of_place(longest)
+pub fn of_places(places: [Place]) -> Int {
+  var total = 0, dearest = 0
+  for place in places {
+    price = of_place(place.name)
+    total += price
+    dearest = max(dearest, price)
+  }
+
+  total + dearest
 }
 
 // Copies can multiply places, so this is mostly a price on their memory.
