@@ -61,14 +61,14 @@ fn Search.run(
       return :paused(Estimate { damage: next.least_damage, steps: next.least_steps })
     }
 
-    // The queue holds something as good as each rival, so the first in it is as good as them all.
+    // The queue holds something as good as each contender, so its first is as good as them all.
     spec before = self
     prove every walk: List<Size> {
-      if problem.is_rival(walk) {
+      if problem.is_contender(walk) {
         any each in before.queue.items() { problem.is_no_worse(each, walk) }
       }
     } by {
-      rival_is_queued(problem, before, walk, 0)
+      contender_is_queued(problem, before, walk, 0)
     }
 
     candidate = @queue.pop(comes_first) else return :ended(none)
@@ -78,14 +78,14 @@ fn Search.run(
 
     // This is why the first to arrive is the best. Without it, the proof needs the longer search.
     prove every walk: List<Size> {
-      if problem.is_rival(walk) { problem.is_no_worse(candidate, walk) }
+      if problem.is_contender(walk) { problem.is_no_worse(candidate, walk) }
     } by {
       // The queue is in the same order as routes are.
       first_ranks_with_all(problem, before.queue.items(), candidate, walk)
     }
 
     prove every walk: List<Size> {
-      if problem.is_rival(walk) {
+      if problem.is_contender(walk) {
         @has_cover(problem, walk, 0) and @tracks(problem, walk, link)
       }
     } by {
@@ -105,7 +105,7 @@ fn Search.run(
     }
 
     prove every walk: List<Size> {
-      if problem.is_rival(walk) {
+      if problem.is_contender(walk) {
         @has_cover(problem, walk, 0) and @tracks(problem, walk, none)
       }
     } by {
@@ -143,7 +143,7 @@ fn Search.visit(
   }
 
   claim every walk: List<Size> {
-    if succeeds and problem.is_rival(walk) and (old self).tracks(problem, walk, link) {
+    if succeeds and problem.is_contender(walk) and (old self).tracks(problem, walk, link) {
       @tracks(problem, walk, link)
     }
   }
@@ -154,7 +154,7 @@ fn Search.visit(
 
     invariant every walk: List<Size> {
       every at in 0..walk.size {
-        if problem.is_rival(walk)
+        if problem.is_contender(walk)
             and problem.covers(state, walk, at)
             and problem.prospects.outgoing[state.format][..done].has(walk[at]) {
           is_queued(problem, @queue.items(), Link { visit, edge: walk[at] }, walk)
@@ -177,7 +177,7 @@ fn Search.visit(
   })
 
   prove every walk: List<Size> {
-    if problem.is_rival(walk) and (old self).tracks(problem, walk, link) {
+    if problem.is_contender(walk) and (old self).tracks(problem, walk, link) {
       @tracks(problem, walk, link)
     }
   } by {
@@ -205,7 +205,7 @@ fn candidate_for(
   claim every walk: List<Size> {
     every at in 0..walk.size {
       if succeeds
-          and problem.is_rival(walk)
+          and problem.is_contender(walk)
           and problem.covers(state, walk, at)
           and walk[at] == link.edge {
         result is some(found) and problem.is_no_worse(found, walk)
@@ -222,7 +222,7 @@ fn candidate_for(
   values = state.values.after(edge, problem.prospects.may_arrive, edit budget)
   prove every walk: List<Size> {
     every at in 0..walk.size {
-      if problem.is_rival(walk) and problem.covers(state, walk, at) and walk[at] == link.edge {
+      if problem.is_contender(walk) and problem.covers(state, walk, at) and walk[at] == link.edge {
         problem.are_ahead(values.all, walk, at + 1)
       }
     }
@@ -247,7 +247,9 @@ fn candidate_for(
   if forecast is some(ahead) and edge.to != problem.to {
     prove every walk: List<Size> {
       every at in 0..walk.size {
-        if problem.is_rival(walk) and problem.covers(state, walk, at) and walk[at] == link.edge {
+        if problem.is_contender(walk)
+            and problem.covers(state, walk, at)
+            and walk[at] == link.edge {
           problem.is_level(edge.to, values.all, populated, walk, at + 1)
         }
       }

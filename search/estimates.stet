@@ -44,7 +44,7 @@ fn least_damage_ahead(problem: Problem, values: Values, edit budget: Budget) -> 
   claim if succeeds and result is some(least) { problem.is_paid_for(values.all, least) }
   claim every walk: List<Size> {
     every at in 1..walk.size + 1 {
-      if succeeds and problem.is_rival(walk) and problem.are_ahead(values.all, walk, at) {
+      if succeeds and problem.is_contender(walk) and problem.are_ahead(values.all, walk, at) {
         result is some(least)
           and least <= damage_on(problem.network, problem.from, walk, problem.fields)
       }
@@ -53,7 +53,7 @@ fn least_damage_ahead(problem: Problem, values: Values, edit budget: Budget) -> 
 
   prove every walk: List<Size> {
     every at in 1..walk.size + 1 {
-      if problem.is_rival(walk) and problem.are_ahead(values.all, walk, at) {
+      if problem.is_contender(walk) and problem.are_ahead(values.all, walk, at) {
         any ending in problem.prospects.endings { problem.foresees_all(ending, values.all, walk) }
       }
     }
@@ -109,7 +109,7 @@ fn least_damage_by(
     invariant next <= values.all.size
       and every index, value in values.all { (index < next) == (value.field < at) }
 
-    // The estimate lies between the damage that's already done and what any rival ends with.
+    // The estimate lies between the damage that's already done and what any contender ends with.
     invariant damage >= damage_in(problem.fields, values.all, at)
       and are_tolerable(problem.fields, values.all, at)
     invariant every walk: List<Size> {

@@ -1,5 +1,5 @@
 // Ways to finish a chain from one format, each summed up by what it asks of a record and what it
-// costs. A finish may stand for several ways, and is then at least as hopeful as each of them.
+// costs. A finish may stand for several ways, and is then at least as optimistic as each of them.
 
 import ../fates { all_lost, most_coarsened }
 import ../network { Edge, Position, Slot }

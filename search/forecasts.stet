@@ -31,7 +31,7 @@ data Site {
 fn Forecast.new(problem: Problem, width: Size, edit budget: Budget) -> Forecast {
   proved require problem.prospects.has_true_edges(problem.network)
   claim every walk: List<Size> {
-    if succeeds and problem.is_rival(walk) { problem.foretells(result, walk) }
+    if succeeds and problem.is_contender(walk) { problem.foretells(result, walk) }
   }
 
   network = problem.network
@@ -53,7 +53,7 @@ fn Forecast.new(problem: Problem, width: Size, edit budget: Budget) -> Forecast 
   }
 
   prove every walk: List<Size> {
-    if problem.is_rival(walk) { problem.are_sites_on(sites, columns, walk) }
+    if problem.is_contender(walk) { problem.are_sites_on(sites, columns, walk) }
   } by {
     sites_are_ahead(problem, cases, sites, columns, walk)
   }
@@ -66,13 +66,13 @@ fn Forecast.new(problem: Problem, width: Size, edit budget: Budget) -> Forecast 
   mark(incoming[problem.to], edit is_stale)
   while is_stale.has(true) {
     invariant every walk: List<Size> {
-      if problem.is_rival(walk) { problem.is_working_back(forecast, sites, is_stale, walk) }
+      if problem.is_contender(walk) { problem.is_working_back(forecast, sites, is_stale, walk) }
     }
 
     budget.spend((order.size + 2 * is_stale.size) * glance)
     for format in order {
       invariant every walk: List<Size> {
-        if problem.is_rival(walk) { problem.is_working_back(forecast, sites, is_stale, walk) }
+        if problem.is_contender(walk) { problem.is_working_back(forecast, sites, is_stale, walk) }
       }
 
       spec before = forecast
@@ -85,7 +85,7 @@ fn Forecast.new(problem: Problem, width: Size, edit budget: Budget) -> Forecast 
       }
 
       prove every walk: List<Size> {
-        if problem.is_rival(walk) { problem.is_working_back(forecast, sites, is_stale, walk) }
+        if problem.is_contender(walk) { problem.is_working_back(forecast, sites, is_stale, walk) }
       } by {
         working_back_goes_on(
           problem, before, forecast, sites, format, all_found, was_stale, taken, is_stale, walk,
@@ -95,7 +95,7 @@ fn Forecast.new(problem: Problem, width: Size, edit budget: Budget) -> Forecast 
   }
 
   prove every walk: List<Size> {
-    if problem.is_rival(walk) { problem.foretells(forecast, walk) }
+    if problem.is_contender(walk) { problem.foretells(forecast, walk) }
   } by {
     working_back_ends(problem, forecast, sites, is_stale, walk, 0)
   }
@@ -108,7 +108,7 @@ fn Forecast.at_target(problem: Problem, take columns: List<Column>) -> Forecast 
   claim result.columns == old columns
   claim every format, listed in result.finishes { format == problem.to or listed.is_empty() }
   claim every walk: List<Size> {
-    if problem.is_rival(walk) { problem.foretells_at(result, walk, walk.size) }
+    if problem.is_contender(walk) { problem.foretells_at(result, walk, walk.size) }
   }
 
   var finishes = List.filled(problem.network.formats.size, List<Finish>())
@@ -133,7 +133,7 @@ fn Forecast.take_back(
   }
 
   claim every walk: List<Size> {
-    if succeeds and problem.is_rival(walk) {
+    if succeeds and problem.is_contender(walk) {
       problem.is_taken_back(self, site, result, old is_stale, is_stale, walk)
     }
   }
@@ -256,7 +256,7 @@ fn Forecast.estimate(
   claim every walk: List<Size> {
     every at in 0..walk.size {
       if succeeds
-          and problem.is_rival(walk)
+          and problem.is_contender(walk)
           and problem.foretells(self, walk)
           and problem.is_level(format, values.all, populated, walk, at) {
         result is some(least) and problem.ranks_with(least.damage, at + least.steps, walk)
@@ -269,7 +269,7 @@ fn Forecast.estimate(
   for done, finish in @finishes[format] {
     invariant every walk: List<Size> {
       every at in 0..walk.size {
-        if problem.is_rival(walk)
+        if problem.is_contender(walk)
             and problem.is_level(format, values.all, populated, walk, at)
             and problem.has_fit(@finishes[format][..done], @columns, walk, at) {
           least is some(so_far) and problem.ranks_with(so_far.damage, at + so_far.steps, walk)
@@ -280,7 +280,7 @@ fn Forecast.estimate(
     outlook = FinishOutlook { finish, value_columns }
     prove every walk: List<Size> {
       every at in 0..walk.size {
-        if problem.is_rival(walk)
+        if problem.is_contender(walk)
             and problem.is_level(format, values.all, populated, walk, at)
             and problem.fits(finish, @columns, walk, at) {
           problem.foresees_all(outlook, values.all, walk)

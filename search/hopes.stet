@@ -14,7 +14,7 @@ fn hopes_of(forecast: Forecast, problem: Problem, start: State, edit budget: Bud
   claim succeeds or budget.is_limited()
   claim every walk: List<Size> {
     if succeeds and problem.is_foretold_from(forecast, start, walk) {
-      any hope in result { problem.is_floor(hope, walk) }
+      any hope in result { problem.loses_at_least(hope, walk) }
     }
   }
 
@@ -25,7 +25,7 @@ fn hopes_of(forecast: Forecast, problem: Problem, start: State, edit budget: Bud
     invariant every walk: List<Size> {
       if problem.is_foretold_from(forecast, start, walk)
           and problem.has_fit(forecast.finishes[problem.from][..done], forecast.columns, walk, 0) {
-        any hope in hopes { problem.is_floor(hope, walk) }
+        any hope in hopes { problem.loses_at_least(hope, walk) }
       }
     }
 
@@ -53,7 +53,7 @@ fn hopes_of(forecast: Forecast, problem: Problem, start: State, edit budget: Bud
 // It says nothing of fields with no importance, so that fewer hopes differ.
 fn hope_by(problem: Problem, outlook: FinishOutlook, start: Values) -> Hope {
   claim every walk: List<Size> {
-    if problem.foresees_all(outlook, start.all, walk) { problem.is_floor(result, walk) }
+    if problem.foresees_all(outlook, start.all, walk) { problem.loses_at_least(result, walk) }
   }
 
   var hope = List.filled(problem.fields.size, u8(all_lost))
@@ -81,8 +81,8 @@ fn best_as_hoped(
 ) -> List<Size>? {
   proved require problem.prospects.has_true_edges(problem.network)
   proved require every walk: List<Size> {
-    if problem.is_rival(walk) {
-      any hope in hopes { problem.is_floor(hope, walk) }
+    if problem.is_contender(walk) {
+      any hope in hopes { problem.loses_at_least(hope, walk) }
     }
   }
 
@@ -100,9 +100,9 @@ fn best_as_hoped(
     invariant if shortest is some(chain) { problem.keeps_within(least, chain) }
     invariant every walk: List<Size> {
       every at in 0..done {
-        if problem.is_rival(walk)
+        if problem.is_contender(walk)
             and problem.keeps_within(least, walk)
-            and problem.is_floor(hopes[at], walk) {
+            and problem.loses_at_least(hopes[at], walk) {
           shortest is some(chain) and chain.size <= walk.size
         }
       }
@@ -112,10 +112,10 @@ fn best_as_hoped(
     held = held_to(problem, hope, edit budget)
     tighter = Problem { ..problem, fields: held, floors: [] }
     prove every walk: List<Size> {
-      if problem.is_rival(walk)
+      if problem.is_contender(walk)
           and problem.keeps_within(least, walk)
-          and problem.is_floor(hope, walk) {
-        tighter.is_rival(walk)
+          and problem.loses_at_least(hope, walk) {
+        tighter.is_contender(walk)
       }
     }
 
@@ -130,7 +130,7 @@ fn best_as_hoped(
 fn damage_of_hope(problem: Problem, hope: Hope) -> Int {
   claim result == hoped_damage(problem.fields, hope, problem.fields.size)
   claim every walk: List<Size> {
-    if problem.is_floor(hope, walk) {
+    if problem.loses_at_least(hope, walk) {
       result <= damage_on(problem.network, problem.from, walk, problem.fields)
     }
   }

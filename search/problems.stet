@@ -64,7 +64,7 @@ fn Problem.start(self, edit budget: Budget) -> State {
   claim succeeds or budget.is_limited()
   claim if succeeds { @is_real(result) and result.walk == [] }
   claim every walk: List<Size> {
-    if succeeds and @is_rival(walk) { @covers(result, walk, 0) }
+    if succeeds and @is_contender(walk) { @covers(result, walk, 0) }
   }
 
   budget.spend(@fields.sum(field => work.of_name(field.name)) + @at_start.size * glance)
@@ -89,7 +89,7 @@ fn Problem.after(self, state: State, index: Size, edit budget: Budget) -> State 
   claim every walk: List<Size> {
     every at in 0..walk.size {
       if succeeds
-          and @is_rival(walk)
+          and @is_contender(walk)
           and @covers(state, walk, at)
           and walk[at] == index
           and result.format != @to {
@@ -113,7 +113,10 @@ fn Problem.after(self, state: State, index: Size, edit budget: Budget) -> State 
 
   prove every walk: List<Size> {
     every at in 0..walk.size {
-      if @is_rival(walk) and @covers(state, walk, at) and walk[at] == index and next.format != @to {
+      if @is_contender(walk)
+          and @covers(state, walk, at)
+          and walk[at] == index
+          and next.format != @to {
         @covers(next, walk, at + 1)
       }
     }

@@ -1,5 +1,5 @@
 // What can be known about the rest of a chain without searching for it. Everything here errs on the
-// hopeful side, by treating each field and requirement as if it could take its own way. So the
+// optimistic side, by treating each field and requirement as if it could take its own way. So the
 // search can rule out a chain by it, and never lose the best one.
 
 part proofs/prospects
@@ -42,7 +42,7 @@ pub fn Prospects.new(
   claim if succeeds { result.has_true_edges(network) }
   claim every walk: List<Size> {
     if succeeds and is_direct(network, from, to, populated, walk) {
-      result.is_hopeful_of(network, walk)
+      result.is_optimistic_of(network, walk)
     }
   }
 
@@ -80,9 +80,9 @@ pub fn Prospects.new(
   // This sums up the passes above, and is all that the lemma below needs of them.
   prove prospects.is_settled(network, to, runnable)
   prove every walk: List<Size> {
-    if is_direct(network, from, to, populated, walk) { prospects.is_hopeful_of(network, walk) }
+    if is_direct(network, from, to, populated, walk) { prospects.is_optimistic_of(network, walk) }
   } by {
-    settled_is_hopeful(prospects, network, from, to, populated, walk, runnable)
+    settled_is_optimistic(prospects, network, from, to, populated, walk, runnable)
   }
 
   prospects
@@ -401,7 +401,7 @@ pub spec fn Prospects.has_true_edges(self, network: Network) -> Bool {
 }
 
 // Nothing here rules the walk out, or says that it's any longer or more damaging than it is.
-pub spec fn Prospects.is_hopeful_of(self, network: Network, walk: [Size]) -> Bool {
+pub spec fn Prospects.is_optimistic_of(self, network: Network, walk: [Size]) -> Bool {
   (every at in 0..walk.size {
     @outgoing.get(edge_at(network, walk, at).from) is some(leaving) and leaving.has(walk[at])
   })
@@ -409,7 +409,7 @@ pub spec fn Prospects.is_hopeful_of(self, network: Network, walk: [Size]) -> Boo
       distance(@steps_left, edge_at(network, walk, at).to) is some(left) and left < walk.size - at
     })
     and (every at in 0..walk.size - 1 { has_moves(@arrivals, edge_at(network, walk, at)) })
-    and (any ending in @endings { is_floor_on(ending, network, walk) })
+    and (any ending in @endings { foresees_throughout(ending, network, walk) })
     and @marks_all_that_arrive()
     and every at in 0..walk.size { marks_sources_on(@may_arrive, edge_at(network, walk, at)) }
 }
@@ -430,14 +430,14 @@ pub spec fn Prospects.marks_all_that_arrive(self) -> Bool {
   }
 }
 
-// After each step, a field that survives the walk has a value that the ending is hopeful enough of.
-pub spec fn is_floor_on(ending: Ending, network: Network, walk: [Size]) -> Bool {
+// After each step, a field that survives the walk has a value whose loss the ending foresees.
+pub spec fn foresees_throughout(ending: Ending, network: Network, walk: [Size]) -> Bool {
   every start: Slot? {
-    every at in 1..walk.size + 1 { is_floor_at(ending, network, start, walk, at) }
+    every at in 1..walk.size + 1 { foresees_at(ending, network, start, walk, at) }
   }
 }
 
-pub spec fn is_floor_at(
+pub spec fn foresees_at(
   ending: Ending,
   network: Network,
   start: Slot?,

@@ -1,7 +1,7 @@
 // Shares a call's work between the main search and a scout. Whichever ends first has the answer.
 //
 // Each is quick on some questions that the other would never finish. Forecasts see through a row of
-// stages, whatever order the fields are in, but in a web they get more hopeful each time round a
+// stages, whatever order the fields are in, but in a web they get more optimistic each time round a
 // cycle. Floors don't mind cycles, but one chain that avoids a conflict hides it from them. Each
 // goes just as it would alone, so a question takes no more than a fixed multiple of the lesser
 // work.

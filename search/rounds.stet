@@ -47,7 +47,7 @@ fn solve(problem: Problem, edit race: Race, edit budget: Budget) -> List<Size>? 
 
     start = problem.start(edit budget)
     prove every walk: List<Size> {
-      if problem.is_rival(walk) { problem.is_foretold_from(forecast, start, walk) }
+      if problem.is_contender(walk) { problem.is_foretold_from(forecast, start, walk) }
     }
 
     // A forecast helps if it knows from the start all that the search has found out. If it knows as

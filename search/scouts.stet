@@ -64,7 +64,7 @@ fn Scout.run(edit self, whole: Problem, turn: Int, edit budget: Budget) -> Progr
     invariant @is_underway(whole)
 
     prove every walk: List<Size> {
-      if whole.is_rival(walk) { @shortlist.problem(whole).is_rival(walk) }
+      if whole.is_contender(walk) { @shortlist.problem(whole).is_contender(walk) }
     }
 
     left = turn - (budget.spent - began)
@@ -89,9 +89,9 @@ fn Shortlist.learn_from(edit self, best: Chain, whole: Problem, edit budget: Bud
   }
 
   prove every walk: List<Size> {
-    if whole.is_rival(walk) { @problem(whole).is_rival(walk) }
+    if whole.is_contender(walk) { @problem(whole).is_contender(walk) }
   } by {
-    shortlisting_keeps_rivals(whole, self, walk)
+    shortlisting_keeps_contenders(whole, self, walk)
   }
 
   has_unmet = whole.watch_unmet(best.edges, edit @is_watched, edit budget)

@@ -23,7 +23,7 @@ import ./finishes {
   Finish, blurred, by_way_of, can_supply, goes_before, offer, stand_for, stands_for,
 }
 import ../network { Edge, Format, Network, Position, Slot }
-import ./prospects { Ending, Prospects, foresees, has_moves, is_floor_on, is_set, left_in }
+import ./prospects { Ending, Prospects, foresees, has_moves, foresees_throughout, is_set, left_in }
 import ./values { Value, Values, are_all_in, are_moved, go_to, has_as_good }
 import ../walks {
   damage_on, edge_at, format_at, is_direct, is_held, is_walk, is_tolerable, loss_on, may_take,
@@ -65,7 +65,7 @@ pub fn best_chain(
   // It's enough to beat the walks that stop as soon as they arrive, on the fields that matter.
   prove every walk: List<Size> {
     if may_take(network, from, to, walk, fields) {
-      is_contender(network, from, to, at_start, walks.cut_short(network, to, walk), ranked)
+      is_eligible(network, from, to, at_start, walks.cut_short(network, to, walk), ranked)
         and walks.cut_short(network, to, walk).size <= walk.size
         and damage_on(network, from, walks.cut_short(network, to, walk), ranked)
           <= damage_on(network, from, walk, fields)
@@ -78,7 +78,7 @@ pub fn best_chain(
   whole = Problem { network, prospects, from, to, at_start, fields: ranked, is_watched: [] }
   var race = Race.new(whole, budget)
   prove every walk: List<Size> {
-    if is_contender(network, from, to, at_start, walk, ranked) { whole.is_rival(walk) }
+    if is_eligible(network, from, to, at_start, walk, ranked) { whole.is_contender(walk) }
   }
 
   // It solves again, with more slots watched, until the best chain meets every requirement.
@@ -88,7 +88,7 @@ pub fn best_chain(
 
     problem = Problem { ..whole, is_watched }
     prove every walk: List<Size> {
-      if is_contender(network, from, to, at_start, walk, ranked) { problem.is_rival(walk) }
+      if is_eligible(network, from, to, at_start, walk, ranked) { problem.is_contender(walk) }
     }
 
     found = solve(problem, edit race, edit budget) catch Overtaken(scout) { scout.best }

@@ -1,5 +1,5 @@
-// Why a forecast never rules out a rival, or says that it's worse than it is. The finish in the
-// target fits the end of each rival, and each edge takes a fitting finish back by one step.
+// Why a forecast never rules out a contender, or says that it's worse than it is. The finish in the
+// target fits the end of each contender, and each edge takes a fitting finish back by one step.
 
 part of search
 
@@ -51,7 +51,7 @@ spec fn Problem.foretells(self, forecast: Forecast, walk: [Size]) -> Bool {
 
 spec fn Problem.may_trust(self, forecast: Forecast?) -> Bool {
   every walk: List<Size> {
-    if forecast is some(ahead) and @is_rival(walk) { @foretells(ahead, walk) }
+    if forecast is some(ahead) and @is_contender(walk) { @foretells(ahead, walk) }
   }
 }
 
@@ -112,7 +112,7 @@ spec fn Problem.is_working_back(
 }
 
 proof fn best_cases_are_ahead(problem: Problem, best: [Values], walk: [Size], steps: Int) {
-  require problem.is_rival(walk), 0 <= steps <= walk.size
+  require problem.is_contender(walk), 0 <= steps <= walk.size
   require are_best_cases(best, problem.network, problem.prospects)
   require problem.from < best.size, problem.are_ahead(best[problem.from].all, walk, 0)
   claim every at in 0..steps + 1 {
@@ -134,7 +134,7 @@ proof fn sites_are_ahead(
   columns: [Column],
   walk: [Size],
 ) {
-  require problem.is_rival(walk), are_best_cases(best, problem.network, problem.prospects)
+  require problem.is_contender(walk), are_best_cases(best, problem.network, problem.prospects)
   require problem.from < best.size, problem.are_ahead(best[problem.from].all, walk, 0)
   require sites.size == best.size, are_sites_of(sites, best, columns)
   claim problem.are_sites_on(sites, columns, walk)
@@ -151,7 +151,7 @@ proof fn fit_is_foreseen(
   walk: [Size],
   steps: Int,
 ) {
-  require problem.is_rival(walk), problem.fits(finish, columns, walk, steps)
+  require problem.is_contender(walk), problem.fits(finish, columns, walk, steps)
   require problem.are_ahead(values, walk, steps), are_columns_of(value_columns, values, columns)
   claim problem.foresees_all(FinishOutlook { finish, value_columns }, values, walk)
   claim damage_on(problem.network, problem.from, walk, problem.fields) < Int.max_value()
@@ -185,7 +185,9 @@ proof fn fit_steps_back(
 ) {
   spec edge = edge_at(problem.network, walk, at)
 
-  require problem.is_rival(walk), 0 <= at < walk.size, problem.has_fit(later, columns, walk, at + 1)
+  require problem.is_contender(walk),
+    0 <= at < walk.size,
+    problem.has_fit(later, columns, walk, at + 1)
   require every rest in later {
     if can_supply(edge, rest.needs) {
       any finish in found { goes_before(finish, edge, rest, columns) }
@@ -213,7 +215,7 @@ proof fn finish_steps_back(
   walk: [Size],
   at: Int,
 ) {
-  require problem.is_rival(walk), 0 <= at < walk.size, problem.fits(rest, columns, walk, at + 1)
+  require problem.is_contender(walk), 0 <= at < walk.size, problem.fits(rest, columns, walk, at + 1)
   require goes_before(finish, edge_at(problem.network, walk, at), rest, columns)
   claim problem.fits(finish, columns, walk, at)
 
@@ -235,9 +237,9 @@ spec fn Problem.is_listed_in(self, incoming: [List<Size>], index: Size) -> Bool 
     and listed.has(index)
 }
 
-// The walk is a rival that's at this site before a step, and has a finish after it.
+// The walk is a contender that's at this site before a step, and has a finish after it.
 spec fn Problem.can_step_back(self, forecast: Forecast, site: Site, walk: [Size], at: Int) -> Bool {
-  @is_rival(walk)
+  @is_contender(walk)
     and @foretells_at(forecast, walk, at + 1)
     and @is_site_on(site, forecast.columns, walk, at)
 }
@@ -285,7 +287,7 @@ proof fn working_back_goes_on(
   is_stale: [Bool],
   walk: [Size],
 ) {
-  require problem.is_rival(walk), problem.prospects.has_true_edges(problem.network)
+  require problem.is_contender(walk), problem.prospects.has_true_edges(problem.network)
   require problem.is_working_back(before, sites, was_stale, walk), format < sites.size
   require problem.is_taken_back(before, sites[format], found, was_stale, left_stale, walk)
   require after.has_added(before, format, found), format < after.finishes.size

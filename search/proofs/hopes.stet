@@ -3,7 +3,7 @@
 part of search
 
 spec fn Problem.is_foretold_from(self, forecast: Forecast, start: State, walk: [Size]) -> Bool {
-  @is_rival(walk)
+  @is_contender(walk)
     and @foretells(forecast, walk)
     and @is_level(@from, start.values.all, start.populated, walk, 0)
 }
@@ -15,7 +15,7 @@ spec fn Problem.keeps_within(self, damage: Int, walk: [Size]) -> Bool {
 }
 
 // The walk loses at least this much of each important field.
-spec fn Problem.is_floor(self, hope: [u8], walk: [Size]) -> Bool {
+spec fn Problem.loses_at_least(self, hope: [u8], walk: [Size]) -> Bool {
   hope.size == @fields.size and every at, field in @fields {
     field.importance == 0 or hope[at] <= loss_on(@network, @from, walk, field)
   }
@@ -40,7 +40,7 @@ spec fn Problem.holds_walk(self, held: [Field], hope: [u8], count: Int, walk: [S
   is_as_hoped = is_tolerable(@network, @from, walk, @fields[..count]) and damage <= hoped
   is_let_through = is_tolerable(@network, @from, walk, held)
   (if is_let_through { is_as_hoped })
-    and if @is_floor(hope, walk) { hoped <= damage and is_let_through == is_as_hoped }
+    and if @loses_at_least(hope, walk) { hoped <= damage and is_let_through == is_as_hoped }
 }
 
 proof fn holding_goes_on(problem: Problem, held: [Field], hope: [u8], bound: Field, at: Size) {

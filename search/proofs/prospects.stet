@@ -76,7 +76,7 @@ spec fn is_in_order(queue: [(Format, Size)], steps_left: [Size?]) -> Bool {
     }
 }
 
-proof fn steps_are_a_floor(
+proof fn steps_left_are_optimistic(
   network: Network,
   from: Format,
   to: Format,
@@ -99,7 +99,7 @@ proof fn steps_are_a_floor(
   decreases walk.size - first
 
   if first + 1 < walk.size {
-    steps_are_a_floor(network, from, to, at_start, walk, edges, steps_left, first + 1)
+    steps_left_are_optimistic(network, from, to, at_start, walk, edges, steps_left, first + 1)
   }
 }
 
@@ -175,7 +175,7 @@ spec fn is_ending_of(ending: Ending, last: Edge, arrivals: [List<Position>]) -> 
   has_last_moves(ending.loss_left, last) and is_relaxed_but(ending.loss_left, arrivals, [])
 }
 
-proof fn ending_is_a_floor(
+proof fn ending_foresees_throughout(
   network: Network,
   walk: [Size],
   ending: Ending,
@@ -183,16 +183,16 @@ proof fn ending_is_a_floor(
 ) {
   require walk.size > 0, is_ending_of(ending, edge_at(network, walk, walk.size - 1), arrivals)
   require every at in 0..walk.size - 1 { has_moves(arrivals, edge_at(network, walk, at)) }
-  claim is_floor_on(ending, network, walk)
+  claim foresees_throughout(ending, network, walk)
 
   prove every start: Slot? {
-    every at in 1..walk.size + 1 { is_floor_at(ending, network, start, walk, at) }
+    every at in 1..walk.size + 1 { foresees_at(ending, network, start, walk, at) }
   } by {
-    ending_foresees(network, walk, ending, arrivals, start, at)
+    ending_foresees_at(network, walk, ending, arrivals, start, at)
   }
 }
 
-proof fn ending_foresees(
+proof fn ending_foresees_at(
   network: Network,
   walk: [Size],
   ending: Ending,
@@ -203,11 +203,11 @@ proof fn ending_foresees(
   require 1 <= at <= walk.size,
     is_ending_of(ending, edge_at(network, walk, walk.size - 1), arrivals)
   require every step in 0..walk.size - 1 { has_moves(arrivals, edge_at(network, walk, step)) }
-  claim is_floor_at(ending, network, start, walk, at)
+  claim foresees_at(ending, network, start, walk, at)
   decreases walk.size - at
 
   if at < walk.size {
-    ending_foresees(network, walk, ending, arrivals, start, at + 1)
+    ending_foresees_at(network, walk, ending, arrivals, start, at + 1)
   }
 }
 
@@ -247,7 +247,7 @@ spec fn Prospects.is_settled(self, network: Network, to: Format, edges: [Size]) 
     }
 }
 
-proof fn settled_is_hopeful(
+proof fn settled_is_optimistic(
   prospects: Prospects,
   network: Network,
   from: Format,
@@ -258,14 +258,14 @@ proof fn settled_is_hopeful(
 ) {
   require prospects.is_settled(network, to, edges)
   require is_direct(network, from, to, at_start, walk), every index in walk { edges.has(index) }
-  claim prospects.is_hopeful_of(network, walk)
+  claim prospects.is_optimistic_of(network, walk)
 
-  steps_are_a_floor(network, from, to, at_start, walk, edges, prospects.steps_left, 0)
+  steps_left_are_optimistic(network, from, to, at_start, walk, edges, prospects.steps_left, 0)
 
   last = edge_at(network, walk, walk.size - 1)
   prove every ending in prospects.endings {
-    if is_ending_of(ending, last, prospects.arrivals) { is_floor_on(ending, network, walk) }
+    if is_ending_of(ending, last, prospects.arrivals) { foresees_throughout(ending, network, walk) }
   } by {
-    ending_is_a_floor(network, walk, ending, prospects.arrivals)
+    ending_foresees_throughout(network, walk, ending, prospects.arrivals)
   }
 }

@@ -1,5 +1,5 @@
 // Why the scout's answer is that of the whole problem. Following fewer fields only lets more chains
-// in, so each of its searches has all of the whole problem's rivals, and finds a true floor.
+// in, so each of its searches has all of the whole problem's contenders, and finds a true floor.
 
 part of search
 
@@ -12,7 +12,7 @@ spec fn Shortlist.suits(self, whole: Problem) -> Bool {
   is_permutation(@ranked, whole.fields)
     and whole.prospects.marks_all_sources(@is_watched)
     and every walk: List<Size> {
-      if whole.is_rival(walk) {
+      if whole.is_contender(walk) {
         are_floors_of(whole.network, whole.from, @floors, walk, @ranked)
       }
     }
@@ -22,7 +22,7 @@ spec fn Scout.is_underway(self, whole: Problem) -> Bool {
   @shortlist.suits(whole) and @search.is_underway(@shortlist.problem(whole))
 }
 
-proof fn shortlisting_keeps_rivals(whole: Problem, shortlist: Shortlist, walk: [Size]) {
-  require shortlist.suits(whole), whole.is_rival(walk)
-  claim shortlist.problem(whole).is_rival(walk)
+proof fn shortlisting_keeps_contenders(whole: Problem, shortlist: Shortlist, walk: [Size]) {
+  require shortlist.suits(whole), whole.is_contender(walk)
+  claim shortlist.problem(whole).is_contender(walk)
 }

@@ -1,8 +1,8 @@
 // Why the search finds the best chain. There are two halves:
 // - It never flatters a chain. Each state is real, and so each candidate is honest.
-// - It never loses track of a rival, which is any allowed walk. The start covers the rival, and
-//   from a state that covers it, its next step is either queued with no worse a score, or leads to
-//   another such state. So whatever leaves the queue first is no worse than the rival.
+// - It never loses track of a contender, which is any allowed walk. The start covers the contender,
+//   and from a state that covers it, its next step is either queued with no worse a score, or leads
+//   to another such state. So whatever leaves the queue first is no worse than the contender.
 
 part of search
 
@@ -107,10 +107,10 @@ proof fn moves_stay_real(problem: Problem, state: State, index: Size, after: [Va
 
 // The second half.
 
-spec fn Problem.is_rival(self, walk: [Size]) -> Bool {
+spec fn Problem.is_contender(self, walk: [Size]) -> Bool {
   opaque
   is_direct(@network, @from, @to, @at_start, walk)
-    and @prospects.is_hopeful_of(@network, walk)
+    and @prospects.is_optimistic_of(@network, walk)
     and @prospects.marks_all_sources(@is_watched)
     and @is_within_limits(walk)
 }
@@ -138,13 +138,13 @@ spec fn are_in_range(floors: [Int]) -> Bool {
   every count, floor in floors { floor <= count * most_damage_per_field }
 }
 
-// It's a chain that no rival beats, or else there are no rivals.
+// It's a chain that no contender beats, or else there are no contenders.
 spec fn Problem.is_answer(self, answer: List<Size>?) -> Bool {
-  best = answer else return every walk: List<Size> { not @is_rival(walk) }
+  best = answer else return every walk: List<Size> { not @is_contender(walk) }
   is_walk(@network, @from, @to, best)
     and is_tolerable(@network, @from, best, @fields)
     and every walk: List<Size> {
-      if @is_rival(walk) {
+      if @is_contender(walk) {
         @ranks_with(damage_on(@network, @from, best, @fields), best.size, walk)
       }
     }
@@ -215,7 +215,7 @@ proof fn moves_keep_ahead(
   walk: [Size],
   at: Int,
 ) {
-  require problem.is_rival(walk), 0 <= at < walk.size, problem.are_ahead(before, walk, at)
+  require problem.is_contender(walk), 0 <= at < walk.size, problem.are_ahead(before, walk, at)
   require go_to(before, edge_at(problem.network, walk, at), problem.prospects.may_arrive, after)
   claim problem.are_ahead(after, walk, at + 1)
 }
@@ -227,7 +227,7 @@ proof fn watched_values_follow(
   walk: [Size],
   at: Int,
 ) {
-  require problem.is_rival(walk),
+  require problem.is_contender(walk),
     0 <= at < walk.size - 1,
     problem.has_watched_values(before, walk, at)
   require every slot in 0..problem.is_watched.size {
@@ -308,10 +308,10 @@ spec fn Search.tracks(self, problem: Problem, walk: [Size], in_hand: Link?) -> B
   }
 }
 
-// The search never loses track of a rival.
+// The search never loses track of a contender.
 spec fn Search.is_underway(self, problem: Problem) -> Bool {
   @is_sound(problem) and every walk: List<Size> {
-    if problem.is_rival(walk) {
+    if problem.is_contender(walk) {
       @has_cover(problem, walk, 0) and @tracks(problem, walk, none)
     }
   }
@@ -328,17 +328,17 @@ spec fn Search.has_got_to(self, problem: Problem, progress: Progress) -> Bool {
 // It will do for a floor under all of the problem's fields.
 spec fn Problem.is_least(self, damage: Int) -> Bool {
   damage <= @fields.size * most_damage_per_field and every walk: List<Size> {
-    if @is_rival(walk) { damage <= damage_on(@network, @from, walk, @fields) }
+    if @is_contender(walk) { damage <= damage_on(@network, @from, walk, @fields) }
   }
 }
 
-proof fn rival_is_queued(problem: Problem, search: Search, walk: [Size], at: Int) {
+proof fn contender_is_queued(problem: Problem, search: Search, walk: [Size], at: Int) {
   require search.tracks(problem, walk, none), search.has_cover(problem, walk, at)
   claim any candidate in search.queue.items() { problem.is_no_worse(candidate, walk) }
   decreases max(walk.size - at, 0)
 
   if at < walk.size and search.has_cover(problem, walk, at + 1) {
-    rival_is_queued(problem, search, walk, at + 1)
+    contender_is_queued(problem, search, walk, at + 1)
   }
 }
 
@@ -372,7 +372,7 @@ proof fn visiting_keeps_track(
   in_hand: Link?,
   walk: [Size],
 ) {
-  require before.tracks(problem, walk, in_hand), problem.is_rival(walk)
+  require before.tracks(problem, walk, in_hand), problem.is_contender(walk)
   require after.visits.size == before.visits.size + 1,
     identical(after.visits[..before.visits.size], before.visits)
   require every each in before.queue.items() { after.queue.items().has(each) }
@@ -427,8 +427,8 @@ proof fn tracking_resumes(
 
 // From one search to the next.
 
-// A walk that every search has to reckon with.
-spec fn is_contender(
+// A walk that's a contender in every search, whichever slots it watches.
+spec fn is_eligible(
   network: Network,
   from: Format,
   to: Format,
