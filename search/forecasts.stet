@@ -39,25 +39,8 @@ fn Forecast.new(problem: Problem, width: Size, edit budget: Budget) -> Forecast 
     (network.formats.size + network.edges.size) * allocation + network.slots.size * lookup
   )
   order = formats_from_last(problem)
-  start = problem.start(edit budget).values
-  best = best_cases(network, problem.prospects, problem.from, start, order.reversed(), edit budget)
   var columns = problem.prospects.may_arrive.map(may => if may { unreached } else { dead_end })
-  weights = best.map(values => give_columns(problem, values, edit columns))
-  var sites = List<Site>()
-  spec cases = best
-  for format, best_case in take best {
-    invariant sites.size == format and are_sites_of(sites, cases, columns)
-
-    value_columns = columns_of(best_case, columns, edit budget)
-    sites.push(Site { best_case, value_columns, weights: weights[format] })
-  }
-
-  prove every walk: List<Size> {
-    if problem.is_contender(walk) { problem.are_sites_on(sites, columns, walk) }
-  } by {
-    sites_are_ahead(problem, cases, sites, columns, walk)
-  }
-
+  sites = sites_for(problem, order.reversed(), edit columns, edit budget)
   var forecast = Forecast.at_target(problem, columns)
 
   // An edge is stale until the finishes after it have been taken back along it.
@@ -101,6 +84,38 @@ fn Forecast.new(problem: Problem, width: Size, edit budget: Budget) -> Forecast 
   }
 
   forecast
+}
+
+// Returns a site for each format, and gives a column to each slot that a field can get to.
+fn sites_for(
+  problem: Problem,
+  order: [Format],
+  edit columns: [Column],
+  edit budget: Budget,
+) -> List<Site> {
+  claim every walk: List<Size> {
+    if succeeds and problem.is_contender(walk) { problem.are_sites_on(result, columns, walk) }
+  }
+
+  start = problem.start(edit budget).values
+  best = best_cases(problem.network, problem.prospects, problem.from, start, order, edit budget)
+  weights = best.map(values => give_columns(problem, values, edit columns))
+  var sites = List<Site>()
+  spec cases = best
+  for format, best_case in take best {
+    invariant sites.size == format and are_sites_of(sites, cases, columns)
+
+    value_columns = columns_of(best_case, columns, edit budget)
+    sites.push(Site { best_case, value_columns, weights: weights[format] })
+  }
+
+  prove every walk: List<Size> {
+    if problem.is_contender(walk) { problem.are_sites_on(sites, columns, walk) }
+  } by {
+    sites_are_ahead(problem, cases, sites, columns, walk)
+  }
+
+  sites
 }
 
 // So far there's only the target's finish, which has nothing left to do.
