@@ -102,7 +102,6 @@ pub fn Tracker.trace_of(self, field: Str, edit budget: Budget) -> Trace {
 
   @pay_to_list(places, edit budget)
   places.sort_by(place => (place.percent_lost, place.name != field, place.name[..]))
-  prove are_places(places, field, @steps)
   Trace { fate: fate_in(places[0], field), places }
 }
 

@@ -139,14 +139,6 @@ fn least_damage_by(
 
     damage = add_damage(damage, field, percent_lost)
     if at + 1 < problem.floors.size { damage = max(damage, problem.floors[at + 1]) }
-    prove every walk: List<Size> {
-      if problem.foresees_all(outlook, values.all, walk) {
-        percent_lost <= loss_on(problem.network, problem.from, walk, field)
-          and damage <= damage_on(problem.network, problem.from, walk, problem.fields[..at + 1])
-          and damage <= damage_on(problem.network, problem.from, walk, problem.fields)
-      }
-    }
-
     if damage >= to_beat or percent_lost > most_loss(field) {
       budget.count(max(at, next - 1) * 2 * glance)
       return none

@@ -32,6 +32,7 @@ fn solve(problem: Problem, edit race: Race, edit budget: Budget) -> List<Size>? 
 
   var main = MainSearch.new(problem, edit budget), forecaster = Forecaster.new(problem)
   loop {
+    // No round loses track of a contender, whatever becomes of its forecast.
     invariant main.is_underway(problem)
 
     reached = match race.run(edit main.search, problem, main.guide, main.turn, edit budget) {

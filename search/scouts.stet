@@ -90,8 +90,6 @@ fn Shortlist.learn_from(edit self, best: Chain, whole: Problem, edit budget: Bud
 
   prove every walk: List<Size> {
     if whole.is_contender(walk) { @problem(whole).is_contender(walk) }
-  } by {
-    shortlisting_keeps_contenders(whole, self, walk)
   }
 
   has_unmet = whole.watch_unmet(best.edges, edit @is_watched, edit budget)

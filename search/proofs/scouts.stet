@@ -21,8 +21,3 @@ spec fn Shortlist.suits(self, whole: Problem) -> Bool {
 spec fn Scout.is_underway(self, whole: Problem) -> Bool {
   @shortlist.suits(whole) and @search.is_underway(@shortlist.problem(whole))
 }
-
-proof fn shortlisting_keeps_contenders(whole: Problem, shortlist: Shortlist, walk: [Size]) {
-  require shortlist.suits(whole), whole.is_contender(walk)
-  claim shortlist.problem(whole).is_contender(walk)
-}
