@@ -4,32 +4,58 @@
 // the record and not just the formats. A chain may visit a format twice, as when a detour picks up
 // a default that a later step requires.
 //
-// The search itself is in a_star.stet. Its estimates come from prospects.stet, and for a question
-// that turns out to be hard, from forecasts.stet too, as rounds.stet decides. Such a question is
-// also given to a scout, which runs searches of its own (scouts.stet and races.stet).
+// How it fits together, from the outside in:
+// 1. `best_chain`, below, ranks the fields and states a *problem* (problems.stet). It ignores the
+//    requirements at first, and solves again with more slots *watched* if a chain breaks one.
+// 2. `solve` (rounds.stet) gives the *main search* a turn. Most problems end there. Otherwise it
+//    makes a wider forecast after each turn, tries its hopes, and lets it guide the search.
+// 3. Meanwhile a *race* (races.stet) gives a share of the work to a *scout* (scouts.stet), which
+//    solves for a few fields first and then for more and more. Whichever ends first has the answer.
+// 4. The main search and each of the scout's are A* searches (a_star.stet) over *states*, which
+//    hold the *values* that the fields have so far (values.stet).
+// 5. A search takes chains in order of their *estimates* (estimates.stet). An estimate is always
+//    optimistic, so a better one only saves work, and the first chain to arrive is still the best.
+//
+// Estimates come from three sources:
+// - *Prospects* (prospects.stet) are cheap, and every search has them. They let each field take its
+//   own way. An *ending* is what's left to lose from each slot, by one edge into the target.
+// - A *forecast* (forecasts.stet) keeps the ways apart, and so sees that fields exclude each other.
+//   It lists *finishes* for each format (finishes.stet). A finish is what's left to lose by one way
+//   from there, and goes by *column* and not by slot (columns.stet). It's left out if even the
+//   *best case* for the fields there (best_cases.stet) would lose more than is allowed.
+// - A *floor* is the least damage that the scout has found for its first few fields. Only its own
+//   later searches stand on it.
+//
+// A *hope* (hopes.stet) is what each field would lose by one finish from the start. Made into
+// ceilings, it gives a smaller problem, which goes to `solve` again.
+//
+// A *slot* is a field of one format, and an *edge* is a converter (network.stet). The code calls a
+// list of edges a chain, and the claims call it a *walk*. A *contender* is any allowed walk, which
+// the answer has to match or beat. The tests' *rivals* are fields that exclude each other.
+//
+// The files in proofs/ say why the answer is the best, and define the terms in the claims. To read
+// just the code of a file, run `stet doc search/rounds.stet --code`.
 
 part a_star, estimates, forecasts, hopes, problems, races, rounds, scouts
 part proofs/forecasts, proofs/hopes, proofs/scouts, proofs/search
 
-import ./best_cases { are_best_cases, best_cases }
 import ../chains {
   Field, add_damage, is_at_most, max_fields, most_damage_per_field, most_loss, tolerates,
 }
 import ../fates { all_lost, most_coarsened }
-import ./columns {
-  Column, are_columns_of, column_of, columns_of, dead_end, left_in_column, unreached,
-}
-import ./finishes {
-  Finish, blurred, by_way_of, can_supply, goes_before, offer, stand_for, stands_for,
-}
 import ../network { Edge, Format, Network, Position, Slot }
-import ./prospects { Ending, Prospects, foresees, has_moves, foresees_throughout, is_set, left_in }
-import ./values { Value, Values, are_all_in, are_moved, go_to, has_as_good }
 import ../walks {
-  damage_on, edge_at, format_at, is_direct, is_held, is_walk, is_tolerable, loss_on, may_take,
+  damage_on, edge_at, format_at, is_direct, is_held, is_tolerable, is_walk, loss_on, may_take,
   reaches, slot_of, slots_of,
 }
 import ../work { Budget, allocation, fetch, glance, lookup, storing }
+import ./best_cases { are_best_cases, best_cases }
+import ./columns {
+  Column, are_columns_of, column_of, columns_of, dead_end, left_in_column, unreached,
+}
+import ./finishes { Finish, blurred, by_way_of, can_supply, goes_before, offer, stand_for }
+import ./prospects { Ending, Prospects, is_set, left_in }
+import ./values { Value, Values, are_moved, go_to, has_as_good }
 
 // Returns the indexes of the chain's converters, or none if no chain is allowed.
 pub fn best_chain(
