@@ -1,7 +1,10 @@
 # routes
-Chooses a chain of converters between two record formats, by tracking which of a particular record's fields survive each step. You declare what each converter does to the fields. Given a record's populated fields and their importance, the package returns the least damaging route and each field's fate, and can run the route through your own conversion function.
+This Stet package chooses a chain of converters between two record formats. It's for a product that has many formats and converters between only some of them, where the shortest chain may drop something that matters.
 
-Add it to a Stet program with `stet add PATH/TO/THIS/FOLDER local/routes`.
+You declare what each converter does to the fields, and say which fields a particular record has and how important they are. The package finds the route that does the least damage to that record, and tells you what becomes of each field. It can then run the route, by calling your own conversion function for each step.
+
+## A first route
+Add the package to a Stet program with `stet add PATH/TO/THIS/FOLDER local/routes`. This program makes a catalog of three converters, finds a route for a contact and runs it.
 
 ```stet
 import local/routes { Catalog, Coarsening, Converter, Field }
@@ -32,7 +35,7 @@ email: kept
 born: coarsened to year, losing 60%
 Ann > write vCard > read vCard
 ```
-demo/main.stet is a longer example, in which three contacts take different routes.
+The quick export is shorter, but it would lose the date of birth, so the route goes by way of a vCard. You can make one catalog and ask it about any number of records. demo/main.stet is a longer example, in which three contacts take different routes.
 
 ## Declaring converters
 A `Converter` has a unique `name`, the formats that it goes `from` and `to`, and any of these lists. **A field that it doesn't mention is lost.**
@@ -114,67 +117,78 @@ Any field may have a ceiling. It applies to the percentage in the field's fate, 
 
 A route's **damage** is the sum of each field's importance times the percentage that its best value has lost. That's 100 for a lost field. Percentages add up along a value's way, to at most 99. Of the routes that are allowed, the one with the least damage wins, and then the one with the fewest steps.
 
-| A `Route` has | Which is |
+### What a route tells you
+- `steps` lists the converters, in order, and `damage` is the sum above.
+- `outcomes` lists each field with its fate, which is `:kept`, `:renamed(name)`, `:coarsened(name, percent)` or `:lost(index of the step)`. A field's fate is that of its first place.
+- `places` has a list for the outcome at each index. The list has a `Place` for every `name` in the result that holds something of that field, with the least `percent_lost` by which it gets there. The least lost is first. Among equals the field's original name is, and the rest are in the order of their bytes. A lost field's list is empty.
+- `fate(name)` and `places_of(name)` look up one field by its original name.
+- `defaulted` lists the fields of the result that only hold a default.
+
+### When there's no route
+`find_route` fails with a `NoRoute`, which gives the first of these reasons that applies.
+
+| Reason | Meaning |
 |-|-|
-| `steps` | The converters, in order |
-| `outcomes` | Each field and its fate: `:kept`, `:renamed(name)`, `:coarsened(name, percent)` or `:lost(index of the step)`. It's that of the field's first place |
-| `fate(name)` | One field's fate, by its original name |
-| `places` | A list for the outcome at each index. It has a `Place` for every `name` in the result that holds something of that field, with the least `percent_lost` by which it gets there. The least lost is first. Among equals the field's original name is, and the rest are in the order of their bytes. A lost field's list is empty |
-| `places_of(name)` | One field's places, by its original name |
-| `defaulted` | The fields of the result that only hold a default |
-| `damage` | The sum above |
-| `run(record, convert)` | Calls `convert(step, record)` for each step. If that fails, it stops and passes your failure on |
+| `:too_many_fields` | The record has more than 1,000,000 fields (`max_fields`). |
+| `:duplicate_field(name)` | The record lists this field twice. |
+| `:unknown_format(name)` | No converter reads or writes this format. |
+| `:not_connected` | No chain of converters joins the two formats. |
+| `:requirements_unmet` | Every chain requires a field that the record won't have. |
+| `:essential_lost(name)` | Every chain that the record can take loses this essential field. |
+| `:essentials_conflict` | Each essential field can get through, but no one chain keeps them all. |
+| `:over_ceiling(name)` | Every chain that the record can take loses more of this field than its ceiling. |
+| `:ceilings_conflict` | Each ceiling can be met, but not all of them on a route that keeps the essential fields. |
 
-A record may have up to 1,000,000 fields (`max_fields`).
+It may also fail with `:gave_up`, which doesn't mean that there's no route (see When a call gives up).
 
-With no route, it fails with a `NoRoute` that says why: `:too_many_fields`, `:duplicate_field(name)`, `:unknown_format(name)`, `:not_connected`, `:requirements_unmet`, `:essential_lost(name)`, `:essentials_conflict`, `:over_ceiling(name)` or `:ceilings_conflict`. The last means that each ceiling can be met, but not all of them on a route that keeps the essential fields. Its one other case is `:gave_up`, which doesn't mean that there's no route (see The limit on work).
+## Running a route
+`route.run(record, convert)` calls `convert(step, record)` for each step, in order, and passes each call what the one before it returned. It returns the last result. If a call fails, it stops there and passes your failure on.
 
-The package never looks inside a record, so it trusts your converters to do what they declare.
+The record can be of any type. The package never looks inside it, so it trusts your converters to do what they declare.
 
-## The limit on work
-The search is exact, and some small catalogs would take it hours. So each call has a limit on its work, which includes following copies, listing places, keeping copies of long names and finding out why there's no route. If that runs out, the call fails with `:gave_up`, and a route may still exist. It never settles for a route that may not be the best.
+## When a call gives up
+The search is exact, and some small catalogs would take it hours. So each call has a limit on its work, which includes following copies, listing places, keeping long names and finding out why there's no route. If that runs out, the call fails with `:gave_up`, and a route may still exist. It never settles for a route that may not be the best.
 
-| To | Pass `find_route` |
-|-|-|
-| Use the default of 4,000,000,000 units | Nothing |
-| Set a limit for this call, from 0 up | `work_limit: :at_most(routes.default_work_limit / 10)` |
-| Lift the limit | `work_limit: :unlimited` |
-
-Work is counted, not timed. The same question with the same limit always gets the same answer, and a higher limit can only turn `:gave_up` into an answer. Whatever the limit, you're told of too many fields, a duplicate field, an unknown format or unconnected formats, and a format's route to itself has no steps. Those take one pass over the record and the catalog, which isn't counted, and a route with no steps holds a few copies of your fields' names.
-
-A unit is roughly a nanosecond. In an optimized build, a call that uses up the default usually takes 0.5 to 6 s and less than 600 MB. A web of formats is at the slow end of that, and now and then takes 7 s. Three unusual kinds of question can take more memory: a very wide record on a long route about 1 GB, a route of thousands of steps with large converters about 3 GB, and a wide catalog with tens of thousands of converters into the target 4 GB. The last can also take 10 s. Copies can take a call to about 1 GB too, and so can long names, however long they are. The default is enough for a few million places in all, though not for a copy of every field of the largest record. Both time and memory fall roughly in step with the limit.
-
-**When a call gives up,** asking again in the same way won't help. You can:
-- Raise or lift the limit, if you can spare the time and the memory.
+Work is counted, not timed, so asking again in the same way won't help. You can do one of these instead:
+- Raise the limit, if you can spare the time and the memory. The default is 4,000,000,000 units, and passing `work_limit: :at_most(2 * routes.default_work_limit)` to `find_route` doubles it. A higher limit can only turn `:gave_up` into an answer. You can also lower it, as far as 0, to give up sooner.
+- Lift the limit, by passing `work_limit: :unlimited`.
 - Give the lesser fields an importance of 0 and no ceiling, so that the search doesn't weigh them.
 - Make a catalog of fewer converters, or find a route to a format on the way and another from there. The result may then not be the best overall.
 
-## Speed
-On the random catalogs in test/large_catalogs.stet, the search takes under a millisecond with 100 converters and 30 fields, and half a second with 600 converters, 100 fields and a route of 19 steps. Luck matters at that size: twelve such catalogs took from 0.1 s to 6 s, and up to 400 MB, and the slowest need more than the default limit.
+Whatever the limit, you're told of too many fields, a duplicate field, an unknown format or unconnected formats, and a format's route to itself has no steps. Those take one pass over the record and the catalog, which isn't counted, and a route with no steps holds a few copies of your fields' names.
 
-Where there's little to choose, the time grows in step with the record, and 80,000 fields take half a second. It grows with the square of the number of converters that lead into the target: with 10 fields, 4,000 of them, each from its own format, take about a second and 200 MB.
+## Limits
+These figures are for an optimized build. An ordinary question, with 100 converters and 30 fields, takes under a millisecond.
 
-Fields that exclude each other, by their weight or by their ceilings, don't usually hold the search up. When a search runs long, it works back from the target to list the ways to finish, and so learns of such a conflict before it weighs the lesser fields. With 30 stages that each offer a detour to save a small field, that takes a few milliseconds. It makes little difference whether those fields are essential or have ceilings, what order anything is listed in, or whether there are quick exports, fields that nothing harms or stricter twins of converters. The time grows with the record, and the default is enough for 30,000 fields on such a catalog.
+### Which questions may give up
+A question is hard when there are very many ways through and none is plainly better than another. These are the known kinds, and there may be others. A catalog that mixes several kinds may give up at smaller sizes.
 
-### Webs
-In a web, each format has a few converters to others, which each harm a few fields, so there are cycles everywhere. Working back from the target says little there. So a search that runs long also takes turns with a second one, which solves for the essential and the weightiest fields first, and then for more and more of the rest. That finds a conflict among a handful of fields, or the reason why there's no route, before it weighs the lesser ones. Whichever search ends first gives the answer. Where the second is no help, it usually adds a sixth to the work.
-
-With 30 formats, 120 converters and 60 fields, of which four are weighty, a question usually takes a millisecond or two. The slowest of 174 took about 0.2 s. Of 10,000 random webs, with 12 to 90 formats and 15 to 200 fields, and with or without copies, requirements, defaults, essential fields and ceilings, half took about a millisecond or less, 95% took under 0.15 s, and 2% gave up. These kinds of web may give up, and there may be others:
-- One whose converters require some of the lesser fields, so that it matters which of those are left. That's true even if the answer is a refusal.
-- One in which the best route is long, or is only a little better than very many others.
-- One in which a converter, such as a quick export, keeps all the weighty fields but few of the rest, while on every other route they exclude each other.
-
-### Hard catalogs
-The problem is NP-hard, and some small catalogs take exponential time. That happens when there are very many ways through and none is plainly better than another. These are the known kinds, and there may be others:
-
-| A catalog with | With no limit, takes | The default is enough for |
+| A catalog with | The default is enough for | With no limit, it takes |
 |-|-|-|
-| A run of stages that each force a choice of which field to lose | 0.05 s for 15 stages, and 20 s for 20 | 18 stages |
-| Many separate pairs of weighty fields that exclude each other, after a run of stages that each offer a detour | Up to 0.04 s for 6 pairs, and up to 22 s for 11 | 9 pairs |
-| A converter that requires many defaults, which each take a step of their own, in any order | 0.2 s for 12 defaults, and 4 s for 14 | 12 defaults |
-| Many fields that each have to be renamed by a step of their own, in any order | 0.15 s for 12 fields, and 3 s for 14 | 12 fields |
+| A run of stages that each force a choice of which field to lose | 18 stages | 0.05 s for 15 stages, and 20 s for 20 |
+| A converter that requires many defaults, which each take a step of their own, in any order | 12 defaults | 0.2 s for 12 defaults, and 4 s for 14 |
+| Many fields that each have to be renamed by a step of their own, in any order | 12 fields | 0.15 s for 12 fields, and 3 s for 14 |
+| Many separate pairs of weighty fields that exclude each other, after a run of detours | 9 pairs | Up to 0.04 s for 6 pairs, and up to 22 s for 11 |
 
-Two more kinds grow less steeply, but can still use up the default. One is a single choice of which of many weighty fields to lose, after a run of detours, where the default is enough for 100 fields. The other is a large catalog in which most converters harm a few fields, like the random ones above. A catalog that mixes several kinds may give up at smaller sizes.
+**Fields that exclude each other** aren't usually a problem, whether that's by their weight, by being essential or by their ceilings. After 30 stages that each offer a detour to save a small field, such a conflict takes a few milliseconds, in whatever order things are listed. On such a catalog, the default is enough for a record of 30,000 fields, or for a single choice of which of 100 weighty fields to lose.
+
+The default isn't always enough for 9 pairs that are barely weightier than the rest. After 30 detours for fields of importance 1, pairs of importance 1 or 2 gave up in all seven shuffled orders that were tried. At importance 3, or with 8 pairs, all were answered.
+
+**A large catalog** in which most converters harm a few fields may give up. One with 600 converters, 100 fields and a route of 19 steps takes half a second, but luck matters at that size. Twelve such catalogs took from 0.1 s to 6 s, and up to 400 MB, and the slowest need more than the default.
+
+**A web** is a catalog in which each format has a few converters to others, so that there are cycles everywhere. With 30 formats, 120 converters and 60 fields, of which four are weighty, a question usually takes a millisecond or two, and the slowest of 174 took about 0.2 s. Of 10,000 random webs, with 12 to 90 formats and 15 to 200 fields, half took about a millisecond or less, 95% took under 0.15 s, and 2% gave up. A web may give up in these cases:
+- Its converters require some of the lesser fields, so that it matters which of those are left. That's true even if the answer is a refusal.
+- Its best route is long, or is only a little better than very many others.
+- One converter, such as a quick export, keeps all the weighty fields but few of the rest, while on every other route they exclude each other.
+
+**Very many copies** may give up too. The default is enough for a few million places in all, though not for a copy of every field of the largest record.
+
+### Time and memory
+- A unit of work is roughly a nanosecond. A call that uses up the default usually takes 0.5 to 6 s and less than 600 MB. A web is at the slow end of that, and now and then takes 7 s. Both time and memory fall roughly in step with the limit.
+- Some unusual questions take more within the default. A very wide record on a long route can take about 1 GB, and so can copies, and long names however long they are. A route of thousands of steps with large converters can take about 3 GB. A wide catalog with tens of thousands of converters into the target can take 4 GB and 10 s.
+- Where there's little to choose, the time grows in step with the record, and 80,000 fields take half a second. A record of 1,000,000 fields, kept by five converters in a row, took 6 to 8 s and 1.9 GB, counting the catalog and the record.
+- The time grows with the square of the number of converters that lead into the target. With 10 fields, 4,000 of them, each from its own format, take about a second and 200 MB.
+- `fate(name)` and `places_of(name)` scan the record. Calling `fate` for each of 80,000 fields took 10 s, which you can avoid by reading `outcomes`.
 
 ## What's proved
 These hold for every catalog and record, and under any limit on work. A chain of converters is *allowed* if it's made of the catalog's converters, leads from your format to the one that you asked for, meets each step's requirements, loses no essential field and takes no field over its ceiling.
@@ -183,7 +197,7 @@ These hold for every catalog and record, and under any limit on work. A chain of
 - The route that you get is an allowed chain, and reports on exactly your fields.
 - No allowed chain does less damage, and none that does the same damage is shorter.
 - Unless the call gives up, you're refused only if no chain is allowed, or your record has too many fields or lists one twice.
-- The reason for a refusal is true. If several apply, you get the one that's listed first under Finding a route.
+- The reason for a refusal is true. If several apply, you get the one that's listed first under When there's no route.
 - A call never gives up if its limit is lifted. Nor does it if the record has too many fields or a duplicate, or the formats are unknown, unconnected or the same.
 
 **What a route says** (`Route` in chains.stet)
@@ -209,15 +223,16 @@ These hold for every catalog and record, and under any limit on work. A chain of
 - They don't say which `BadDeclaration` you get if there are several problems.
 
 ## What's only tested
-- The search ends without a panic, even among cycles. It's compared with a model that tries every chain, on 1,500 small random catalogs with cycles, and on 400 without that have up to 74 fields, any importance and any coarsening. Another 1,200, of both kinds, have copies, and there the ones with cycles have at most two fields. A further 1,200, of all those kinds, are given ceilings. Some hundreds more are put behind a choice of weighty fields, so that the search has to work back from the target, and 150 behind a web, where only the second search gets through. The model also checks the proofs' definitions, since it shares nothing with them.
-- That a call gives up below some limit, and from there on gives the answer that it does with none.
-- That with the default limit, 29 hard questions each end within 10 s and about 1 GB, and smaller ones of most of those kinds are answered. Eleven of them have copies, three have ceilings and three have very long names.
-- That three webs which are too hard each end within 1 GB and 10 s, or on a slow machine within three times what a hard row of stages takes.
-- That following copies and listing places count as work, and that a route costs at least four units for each byte of its names, on random catalogs with long names in every position. Ten questions with no ceilings, eight of them with no copies, are held to the exact work that they need today.
-- That weighty fields or ceilings which exclude each other don't make the search try every way of harming the lesser fields. Random questions of about 30 stages, with up to four such fields, each get their best route or their refusal within a tenth of the default limit. They mix essential fields, ceilings, fields that nothing harms, fields that are lost together, quick exports, stricter twins and ways back, in any order.
-- That the same goes for a web. Fixed webs of 30 and 60 formats get their best route or their refusal within a tenth of the default limit, in several orders, and 174 questions on six of them within the default. Another 683 random webs, of 12 to 60 formats, each do within a quarter of it.
-- How ties in both damage and length are settled.
-- That the time grows in step with the record, and that a converter which is plainly worse than another between the same formats doesn't hold the search up.
-- The wording of each refusal, bad declaration and fate.
+- The search ends without a panic, even among cycles. Its answers are compared with those of a model that tries every chain, on about 4,300 fixed random questions and on further generated ones. They include cycles, copies, ceilings and records of up to 74 fields, though those with both cycles and copies have at most two fields. Some hundreds are also put behind a hard conflict or a web. The model also checks the proofs' definitions, since it shares nothing with them.
+- A call gives up below some limit, and from there on gives the answer that it does with none. Twelve questions are held to the exact work that they need today.
+- With the default limit, 29 hard questions each end within 10 s and about 1 GB, and smaller ones of most of those kinds are answered. Three webs that are too hard each end within 1 GB and 10 s, or on a slow machine within three times what a hard row of stages takes.
+- Following copies and listing places count as work, and a route costs at least four units for each byte of its names.
+- Fields that exclude each other don't make the search try every way of harming the lesser ones. Random questions of about 30 stages, with up to four such fields, get their best route or their refusal within a tenth of the default limit. So do some fixed webs of 30 and 60 formats, in several orders. Another 174 questions on six webs are answered within the default, and 683 random webs within a quarter of it.
+- Ties in both damage and length are settled in the same way each time.
+- The time grows in step with the record, and a converter that's plainly worse than another between the same formats doesn't hold the search up.
+- Each refusal, bad declaration and fate has the wording that's intended.
 
-A script prints the timings for its random catalogs, but doesn't fail if they grow. The other figures for time and memory were measured by hand.
+test/large_catalogs.stet prints the timings for its random catalogs, but doesn't fail if they grow. The other figures for time and memory were measured by hand.
+
+## Working on the package
+routes.stet has what callers use, and the top of search/search.stet explains how the search fits together. NOTES.md lists the rules that a change has to keep. Check a change with `stet prove --thorough` and then `stet test --thorough --scripts`.
